@@ -1,0 +1,76 @@
+// What the old buckets say about a set of requests.
+//
+// Hosts and releases have different boundaries. Forcing them into common buckets would lose detail,
+// so a Histogram keeps each bucket with its own range, and the ranges may overlap.
+import ./latency { Latency }
+
+pub type Count = Int where it >= 0
+
+// The lower end of a first bucket, which holds even a request that took no time.
+pub const below_zero = -1
+
+// `count` requests each took more than `above`, and at most `up_to`.
+pub data Bucket { above: Int, up_to: Latency, count: Count } where below_zero <= above < up_to
+
+pub data Histogram { buckets: List<Bucket> = [] }
+
+// The fewest of the bucket's requests that can have taken at most `limit`.
+pub fn Bucket.fewest_within(self, limit: Latency) -> Count {
+  if @up_to <= limit { @count } else { 0 }
+}
+
+// The most of the bucket's requests that can have taken at most `limit`.
+pub fn Bucket.most_within(self, limit: Latency) -> Count {
+  if @above < limit { @count } else { 0 }
+}
+
+pub fn Histogram.total(self) -> Count { @buckets.sum(bucket => bucket.count) }
+
+pub fn Histogram.fewest_within(self, limit: Latency) -> Count {
+  @buckets.sum(bucket => bucket.fewest_within(limit))
+}
+
+pub fn Histogram.most_within(self, limit: Latency) -> Count {
+  @buckets.sum(bucket => bucket.most_within(limit))
+}
+
+// Buckets are kept in order of their ranges, so that one with the same range is quick to find.
+fn Histogram.add_bucket(edit self, bucket: Bucket) {
+  claim @total() == old @total() + bucket.count
+  claim every limit: Latency {
+    @fewest_within(limit) == (old self).fewest_within(limit) + bucket.fewest_within(limit)
+      and @most_within(limit) == (old self).most_within(limit) + bucket.most_within(limit)
+  }
+
+  at = @buckets.partition_point(kept => (kept.above, kept.up_to) < (bucket.above, bucket.up_to))
+  if @buckets.get(at) is some(kept) and kept.above == bucket.above and kept.up_to == bucket.up_to {
+    @buckets[at].count += bucket.count
+  } else {
+    @buckets.insert(at, bucket)
+  }
+}
+
+pub fn Histogram.add(edit self, other: Histogram) {
+  // Combining loses no request, and nothing that's known about how long they took.
+  claim @total() == old @total() + other.total()
+  claim every limit: Latency {
+    @fewest_within(limit) == (old self).fewest_within(limit) + other.fewest_within(limit)
+      and @most_within(limit) == (old self).most_within(limit) + other.most_within(limit)
+  }
+
+  for at, bucket in other.buckets {
+    invariant every limit: Latency {
+      @buckets.sum(kept => kept.fewest_within(limit))
+        == (old @buckets).sum(kept => kept.fewest_within(limit))
+          + other.buckets[..at].sum(added => added.fewest_within(limit))
+    }
+
+    invariant every limit: Latency {
+      @buckets.sum(kept => kept.most_within(limit))
+        == (old @buckets).sum(kept => kept.most_within(limit))
+          + other.buckets[..at].sum(added => added.most_within(limit))
+    }
+
+    if bucket.count > 0 { @add_bucket(bucket) }
+  }
+}
