@@ -50,3 +50,8 @@ pub proof fn all_are_bounded(placement: [List<Int>], buckets: [Bucket], limit: L
     all_are_bounded(placement[..last], buckets[..last], limit)
   }
 }
+
+pub proof fn count_never_falls(placement: [List<Int>], lower: Int, higher: Int) {
+  require lower <= higher
+  claim count_within(placement, lower) <= count_within(placement, higher)
+}

@@ -1,0 +1,148 @@
+// Decides whether a period certainly missed a service target, certainly met it, or neither.
+import ./histogram { Histogram }
+import ./latency { Latency }
+import ./placement {
+  all_are_bounded, count_within, places_all, places_some, request_count, some_are_bounded,
+}
+import ./series { Layout }
+
+pub type Percent = Decimal(6) where 0 < it <= 100
+
+// 100%, in a Percent's units.
+pub const whole = 100_000_000
+
+// At least `percent` of a period's requests should take no longer than `limit`.
+pub data Target { percent: Percent, limit: Latency }
+
+// What's known of a period. The `dated` requests belong to it. The `undated` ones come from a gap
+// in a host's scrapes, so any number of them may belong to it.
+pub data Evidence { dated: Histogram = Histogram {}, undated: Histogram = Histogram {} }
+
+pub fn Evidence.is_empty(self) -> Bool { @dated.total() == 0 and @undated.total() == 0 }
+
+pub type Verdict = met | breach | uncertain
+
+// One account of what happened in a period: how long each of its requests took.
+pub data Account { dated: List<List<Int>>, undated: List<List<Int>> }
+
+pub spec fn Account.fits(self, evidence: Evidence) -> Bool {
+  places_all(@dated, evidence.dated.buckets) and places_some(@undated, evidence.undated.buckets)
+}
+
+// Fewer than `percent` of the requests took at most `limit`. So that percentile is above `limit`.
+pub spec fn Account.misses(self, percent: Percent, limit: Int) -> Bool {
+  (count_within(@dated, limit) + count_within(@undated, limit)) * 100_000_000
+    < (request_count(@dated) + request_count(@undated)) * percent.units
+}
+
+fn is_too_slow(fast: Int, slow: Int, percent: Percent) -> Bool {
+  i128(fast) * (whole - percent.units) < i128(slow) * percent.units
+}
+
+// Tries the best case: each request is as fast as its bucket allows, and only the fast undated ones
+// belong to the period.
+pub fn Evidence.must_miss(self, percent: Percent, limit: Latency) -> Bool {
+  claim every real: Account {
+    if result and real.fits(self) { real.misses(percent, limit) }
+  } by {
+    bounds_decide(real, self, percent, limit)
+  }
+
+  fast = @dated.most_within(limit)
+  is_too_slow(fast + @undated.most_within(limit), @dated.total() - fast, percent)
+}
+
+// Tries the worst case, which is the opposite.
+pub fn Evidence.must_meet(self, percent: Percent, limit: Latency) -> Bool {
+  claim every real: Account {
+    if result and real.fits(self) { not real.misses(percent, limit) }
+  } by {
+    bounds_decide(real, self, percent, limit)
+  }
+
+  fast = @dated.fewest_within(limit)
+  slow_undated = @undated.total() - @undated.fewest_within(limit)
+  not is_too_slow(fast, @dated.total() - fast + slow_undated, percent)
+}
+
+// An account is no better than the best case, and no worse than the worst.
+proof fn bounds_decide(real: Account, evidence: Evidence, percent: Percent, limit: Latency) {
+  spec dated = evidence.dated.buckets
+  spec undated = evidence.undated.buckets
+  spec total = dated.sum(bucket => bucket.count)
+  spec most = dated.sum(bucket => bucket.most_within(limit))
+  spec fewest = dated.sum(bucket => bucket.fewest_within(limit))
+  spec fast_undated = undated.sum(bucket => bucket.most_within(limit))
+  spec slow_undated =
+    undated.sum(bucket => bucket.count) - undated.sum(bucket => bucket.fewest_within(limit))
+  claim if real.fits(evidence)
+      and (most + fast_undated) * (whole - percent.units) < (total - most) * percent.units {
+    real.misses(percent, limit)
+  }
+
+  claim if real.fits(evidence) and real.misses(percent, limit) {
+    fewest * (whole - percent.units) < (total - fewest + slow_undated) * percent.units
+  }
+
+  if real.fits(evidence) {
+    all_are_bounded(real.dated, dated, limit)
+    some_are_bounded(real.undated, undated, limit)
+  }
+}
+
+pub fn by_old_buckets(evidence: Evidence, target: Target) -> Verdict {
+  claim every real: Account {
+    if real.fits(evidence) { is_true_of(result, real, target) }
+  }
+
+  if evidence.must_miss(target.percent, target.limit) { return :breach }
+  if evidence.must_meet(target.percent, target.limit) { :met } else { :uncertain }
+}
+
+// Uses only the bounds on the counts at the new boundaries, since an estimate proves nothing.
+pub fn by_new_buckets(evidence: Evidence, target: Target, layout: Layout) -> Verdict {
+  claim every real: Account {
+    if real.fits(evidence) { is_true_of(result, real, target) }
+  }
+
+  if layout.boundaries.first_where(boundary => boundary >= target.limit) is some(above)
+      and evidence.must_miss(target.percent, above) {
+    prove every real: Account {
+      if real.misses(target.percent, above) { real.misses(target.percent, target.limit) }
+    } by {
+      lower_limit_is_missed_too(real, target.percent, target.limit, above)
+    }
+
+    return :breach
+  }
+
+  if layout.boundaries.last_where(boundary => boundary <= target.limit) is some(below)
+      and evidence.must_meet(target.percent, below) {
+    prove every real: Account {
+      if real.misses(target.percent, target.limit) { real.misses(target.percent, below) }
+    } by {
+      lower_limit_is_missed_too(real, target.percent, below, target.limit)
+    }
+
+    return :met
+  }
+
+  // An empty period needs no boundary to show that it missed nothing.
+  if evidence.is_empty() { by_old_buckets(evidence, target) } else { :uncertain }
+}
+
+spec fn is_true_of(verdict: Verdict, real: Account, target: Target) -> Bool {
+  match verdict {
+    :breach => real.misses(target.percent, target.limit)
+    :met => not real.misses(target.percent, target.limit)
+    :uncertain => true
+  }
+}
+
+proof fn lower_limit_is_missed_too(real: Account, percent: Percent, lower: Int, higher: Int) {
+  require lower <= higher
+  claim if real.misses(percent, higher) { real.misses(percent, lower) }
+
+  placement.count_never_falls(real.dated, lower, higher)
+  placement.count_never_falls(real.undated, lower, higher)
+}
