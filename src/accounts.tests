@@ -2,6 +2,8 @@
 import ./histogram { Bucket, Histogram }
 import ./verdict { Evidence }
 
+pub type WholePercent = Int where 1 <= it <= 100
+
 type Time = Int where 0 <= it <= 3
 type Spread = Int where 0 <= it <= 2
 

@@ -1,4 +1,4 @@
-import ./accounts { Requests, evidence_of, possible_percentiles }
+import ./accounts { Requests, WholePercent, evidence_of, possible_percentiles }
 import ./latency { unbounded }
 import ./samples { histogram_of }
 
@@ -28,7 +28,6 @@ test "a breach is lost if the new boundaries are too far from the limit" {
     == :breach
 }
 
-type WholePercent = Int where 1 <= it <= 100
 type Limit = Int where 0 <= it <= 5
 
 fn model(requests: Requests, percentiles: [Int], limit: Int) -> Verdict {
