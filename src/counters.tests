@@ -1,0 +1,69 @@
+import ./samples { histogram_of }
+
+const inf = unbounded
+
+fn scrape(second: Int, counts: [(Int, Int)], started: Int? = none) -> Scrape {
+  Scrape {
+    time: Moment.from_seconds(second),
+    started: started.map(start => Moment.from_seconds(start)),
+    readings: counts.map(((up_to, count)) => Reading { up_to, count }),
+  }
+}
+
+fn spans(scrapes: [Scrape]) -> List<Span> {
+  var found = List<Span>()
+  each_span(scrapes, Moment.epoch(), span => found.push(span))
+  found
+}
+
+fn span(from: Int, to: Int, continuity: Continuity, counts: [(Int, Int)]) -> Span {
+  requests = histogram_of(counts)
+  Span { from: Moment.from_seconds(from), to: Moment.from_seconds(to), requests, continuity }
+}
+
+test "the first scrape is a baseline for the second" {
+  expect spans([scrape(0, [(10, 5), (inf, 8)]), scrape(60, [(10, 9), (inf, 13)])])
+    == [span(0, 60, :unbroken, [(10, 4), (inf, 1)])]
+}
+
+test "one bucket that shrinks shows a restart, though every cumulative count grew" {
+  expect spans([scrape(0, [(10, 5), (inf, 8)]), scrape(60, [(10, 20), (inf, 21)])])
+    == [span(0, 60, :restart, [(10, 20), (inf, 1)])]
+}
+
+test "a boundary that moves shows a restart, though nothing shrank" {
+  expect spans([
+    scrape(0, [(10, 5), (inf, 8)]),
+    scrape(60, [(20, 30), (inf, 40)]),
+    scrape(120, [(20, 31), (inf, 41)]),
+  ])
+    == [span(0, 60, :restart, [(20, 30), (inf, 10)]), span(60, 120, :unbroken, [(20, 1), (inf, 0)])]
+}
+
+test "missing rows aren't a restart, and only make the buckets wider" {
+  scrapes = [
+    scrape(0, [(20, 800), (inf, 900)]),
+    scrape(60, [(10, 501), (20, 802), (inf, 903)]),
+    scrape(120, [(10, 502), (inf, 906)]),
+    scrape(180, [(20, 806), (inf, 909)]),
+  ]
+  expect spans(scrapes) == [
+    span(0, 60, :missing_rows, [(20, 2), (inf, 1)]),
+    span(60, 120, :missing_rows, [(10, 1), (inf, 2)]),
+    span(120, 180, :missing_rows, [(inf, 3)]),
+  ]
+}
+
+test "a start time shows a restart that the counts hide" {
+  expect spans([scrape(0, [(inf, 8)], started: -5), scrape(60, [(inf, 20)], started: 30)])
+    == [span(30, 60, :restart, [(inf, 20)])]
+}
+
+test "a start time that wobbles isn't a restart" {
+  expect spans([scrape(0, [(inf, 8)], started: -5), scrape(60, [(inf, 20)], started: -4)])
+    == [span(0, 60, :unbroken, [(inf, 12)])]
+}
+
+test "a host that began during the history keeps its first counts" {
+  expect spans([scrape(60, [(inf, 8)], started: 50)]) == [span(50, 60, :new_host, [(inf, 8)])]
+}
