@@ -34,13 +34,25 @@ pub fn Histogram.most_within(self, limit: Latency) -> Count {
   @buckets.sum(bucket => bucket.most_within(limit))
 }
 
+// Combining has lost no request, and nothing that's known about how long they took.
+pub spec fn is_sum_of(both: [Bucket], first: [Bucket], second: [Bucket]) -> Bool {
+  both.sum(bucket => bucket.count)
+      == first.sum(bucket => bucket.count) + second.sum(bucket => bucket.count)
+    and every limit: Latency {
+      both.sum(bucket => bucket.fewest_within(limit))
+        == first.sum(bucket => bucket.fewest_within(limit))
+          + second.sum(bucket => bucket.fewest_within(limit))
+    }
+    and every limit: Latency {
+      both.sum(bucket => bucket.most_within(limit))
+        == first.sum(bucket => bucket.most_within(limit))
+          + second.sum(bucket => bucket.most_within(limit))
+    }
+}
+
 // Buckets are kept in order of their ranges, so that one with the same range is quick to find.
 fn Histogram.add_bucket(edit self, bucket: Bucket) {
-  claim @total() == old @total() + bucket.count
-  claim every limit: Latency {
-    @fewest_within(limit) == (old self).fewest_within(limit) + bucket.fewest_within(limit)
-      and @most_within(limit) == (old self).most_within(limit) + bucket.most_within(limit)
-  }
+  claim is_sum_of(@buckets, old @buckets, [bucket])
 
   at = @buckets.partition_point(kept => (kept.above, kept.up_to) < (bucket.above, bucket.up_to))
   if @buckets.get(at) is some(kept) and kept.above == bucket.above and kept.up_to == bucket.up_to {
@@ -51,25 +63,10 @@ fn Histogram.add_bucket(edit self, bucket: Bucket) {
 }
 
 pub fn Histogram.add(edit self, other: Histogram) {
-  // Combining loses no request, and nothing that's known about how long they took.
-  claim @total() == old @total() + other.total()
-  claim every limit: Latency {
-    @fewest_within(limit) == (old self).fewest_within(limit) + other.fewest_within(limit)
-      and @most_within(limit) == (old self).most_within(limit) + other.most_within(limit)
-  }
+  claim is_sum_of(@buckets, old @buckets, other.buckets)
 
   for at, bucket in other.buckets {
-    invariant every limit: Latency {
-      @buckets.sum(kept => kept.fewest_within(limit))
-        == (old @buckets).sum(kept => kept.fewest_within(limit))
-          + other.buckets[..at].sum(added => added.fewest_within(limit))
-    }
-
-    invariant every limit: Latency {
-      @buckets.sum(kept => kept.most_within(limit))
-        == (old @buckets).sum(kept => kept.most_within(limit))
-          + other.buckets[..at].sum(added => added.most_within(limit))
-    }
+    invariant is_sum_of(@buckets, old @buckets, other.buckets[..at])
 
     if bucket.count > 0 { @add_bucket(bucket) }
   }

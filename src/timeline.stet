@@ -1,0 +1,74 @@
+// Combines every host's requests into periods of one length.
+import ./counters { Span }
+import ./histogram { Count, Histogram }
+import ./verdict { Evidence }
+
+// The upper limit keeps a period's start among the years that can be written.
+pub type PeriodLength = Duration
+  where 1s <= it <= 8_760_000h, "has to be from a second to 1000 years"
+
+// A period includes its end but not its start. `requests` are those that were first scraped in it,
+// which are the ones that the new series gets.
+pub data Period {
+  start: Moment,
+  requests: Histogram = Histogram {},
+  evidence: Evidence = Evidence {},
+  restarts: Int = 0,
+}
+
+pub data TooManyRequests {}
+
+pub type Timeline {
+  length: PeriodLength,
+  periods: Map<Moment, Period> = Map(),
+  gaps: List<Span> = [],
+  pub readonly total: Count = 0,
+}
+
+pub fn Timeline.new(length: PeriodLength) -> Timeline { Timeline { length } }
+
+fn period_of(time: Moment, length: PeriodLength) -> Moment { (time - 1us).round_down(length) }
+
+// The host went a whole period without a scrape.
+fn is_gap(span: Span, length: PeriodLength) -> Bool {
+  period_of(span.to, length) - period_of(span.from, length) > length
+}
+
+spec fn Timeline.requests_in(self, start: Moment) -> Int {
+  period = @periods.get(start) else return 0
+  period.requests.buckets.sum(bucket => bucket.count)
+}
+
+pub fn Timeline.add(edit self, span: Span) {
+  // One period gains exactly the span's requests, and no other's number changes.
+  claim if succeeds {
+    every start: Moment {
+      @requests_in(start) - (old self).requests_in(start)
+        == if start == period_of(span.to, @length) { span.requests.total() } else { 0 }
+    }
+  }
+
+  claim fails == (old @total + span.requests.total() > Int.max_value())
+
+  // Every later sum is a part of this one, so none of them can overflow.
+  @total = @total.checked_add(span.requests.total()) else fail TooManyRequests {}
+
+  start = period_of(span.to, @length)
+  edit period = @periods.get_or_insert(start, Period { start })
+  period.requests.add(span.requests)
+  if span.continuity is :restart { period.restarts += 1 }
+  if is_gap(span, @length) { @gaps.push(span) } else { period.evidence.dated.add(span.requests) }
+}
+
+// Returns the periods in order, each with the requests of the gaps that overlap it.
+pub fn Timeline.finish(take self) -> List<Period> {
+  var periods = @periods.values()
+  periods.sort_by(period => period.start)
+  for gap in @gaps {
+    first = periods.partition_point(period => period.start + @length <= gap.from)
+    end = periods.partition_point(period => period.start < gap.to)
+    for at in first..end { periods[at].evidence.undated.add(gap.requests) }
+  }
+
+  periods
+}

@@ -1,0 +1,39 @@
+import ./samples { histogram_of }
+
+// Takes each span's two times and its count, for periods of 100 seconds. Returns each period's
+// start, and how many requests it has in the series, dated and undated.
+fn combine(spans: [(Int, Int, Int)]) -> List<(Int, Int, Int, Int)> {
+  var timeline = Timeline.new(100s)
+  for (from, to, count) in spans {
+    timeline.add(Span {
+      from: Moment.from_seconds(from),
+      to: Moment.from_seconds(to),
+      requests: histogram_of([(10, count)]),
+      continuity: :unbroken,
+    })
+  }
+
+  timeline.finish().map(period => {
+    known = period.evidence
+    (period.start.seconds(), period.requests.total(), known.dated.total(), known.undated.total())
+  })
+}
+
+test "hosts are combined, and a scrape at a period's end belongs to that period" {
+  expect combine([(100, 200, 1), (0, 100, 2), (40, 70, 4), (70, 101, 8)])
+    == [(0, 6, 6, 0), (100, 9, 9, 0)]
+}
+
+test "a gap's requests are counted once, but are in doubt wherever it reaches" {
+  steady = [(0, 100, 1), (100, 200, 1), (200, 300, 1), (300, 400, 1)]
+  expect combine(steady + [(100, 300, 50)])
+    == [(0, 1, 1, 0), (100, 1, 1, 50), (200, 51, 1, 50), (300, 1, 1, 0)]
+}
+
+test "a scrape far in the future adds just one period" {
+  expect combine([(0, 250_000_000_000, 3)]) == [(249_999_999_900, 3, 0, 3)]
+}
+
+test "a total that's too large is refused" {
+  expect combine([(0, 100, Int.max_value()), (100, 200, 1)]) fails TooManyRequests {}
+}
