@@ -1,0 +1,120 @@
+// Reads the old system's export, and gathers its rows into each host's scrapes.
+import csv
+import time
+import ./counters { Reading, Scrape }
+import ./histogram { Count }
+import ./latency { unbounded }
+
+pub data Invalid { message: Text }
+
+pub data Host { name: Text, scrapes: List<Scrape> }
+
+data Row { time: Moment, host: Str, reading: Reading, started: Moment? }
+
+// The rows of one scrape that have been read so far, in order of their boundaries.
+data Draft { started: Moment?, readings: List<Reading> = [] }
+
+// Rows may come in any order, so no scrape is known to be whole until all have been read.
+pub type Export { drafts: Map<Text, Map<Moment, Draft>> = Map() }
+
+pub fn Export.new() -> Export { Export {} }
+
+type UnixTime = Decimal(6)
+type WholeNumber = Decimal(0)
+
+fn parse_time(text: Str) -> Moment? {
+  moment = try (time.parse(text) else Moment.checked_from_micros((try UnixTime.read(text)).units))
+  if moment >= Moment.epoch() and moment.ms() <= time.max_millis { moment } else { none }
+}
+
+fn cell(rows: csv.LineReader, column: Str) -> Str {
+  text = rows.get(column) else fail Invalid { message: "the header has no column \"{column}\"" }
+  text.trim()
+}
+
+fn bad_time(column: Str) -> Invalid {
+  Invalid { message: "{column} has to be an RFC 3339 time or Unix seconds, from 1970 to 9999" }
+}
+
+fn parse_row(rows: csv.LineReader) -> Row {
+  scraped = parse_time(cell(rows, "time")) else fail bad_time("time")
+  host = cell(rows, "host")
+  if host.is_empty() { fail Invalid { message: "host is empty" } }
+  up_to = latency.parse(cell(rows, "le"))
+    else fail Invalid { message: "le has to be from 0 to 9e9 seconds, or +Inf" }
+  count = parse_count(cell(rows, "count"))
+    else fail Invalid { message: "count has to be a whole number from 0 to 2^63 - 1" }
+
+  var started: Moment? = none
+  if rows.get("started") is some(text) and not text.is_blank() {
+    start = parse_time(text.trim()) else fail bad_time("started")
+    if start > scraped { fail Invalid { message: "started is later than time" } }
+    started = start
+  }
+
+  Row { time: scraped, host, reading: Reading { up_to, count }, started }
+}
+
+// Exporters print counts as floats, such as 12.0 and 1.5e+06.
+fn parse_count(text: Str) -> Count? { Count.of((try WholeNumber.read(text)).units) }
+
+// A row that's repeated exactly, as where two exports overlap, counts once.
+fn Export.add(edit self, row: Row) {
+  edit drafts = @drafts.get_or_insert(row.host, Map())
+  edit draft = drafts.get_or_insert(row.time, Draft { started: row.started })
+  if draft.started != row.started {
+    fail Invalid { message: "an earlier row has a different started for this time and host" }
+  }
+
+  at = draft.readings.partition_point(reading => reading.up_to < row.reading.up_to)
+  if at == draft.readings.size or draft.readings[at].up_to != row.reading.up_to {
+    draft.readings.insert(at, row.reading)
+  } else if draft.readings[at].count != row.reading.count {
+    fail Invalid { message: "an earlier row has a different count for this time, host and le" }
+  }
+}
+
+// Takes what `rows` made of a line, or of the end of its file.
+pub fn Export.accept(edit self, rows: csv.LineReader, outcome: csv.LineResult) {
+  match outcome {
+    :row => @add(parse_row(rows)) catch e {
+      fail Invalid { message: "line {rows.line}: {e.message}" }
+    }
+    :need_input => {}
+    :invalid(kind) => fail Invalid { message: "line {rows.error_line()}: {kind.message()}" }
+  }
+}
+
+fn to_scrape(scraped: Moment, take draft: Draft) -> Scrape {
+  if draft.readings.last()?.up_to != unbounded {
+    fail Invalid { message: "there's no +Inf row, so the number of requests isn't known" }
+  }
+
+  if not counters.is_cumulative(draft.readings) {
+    fail Invalid { message: "the counts fall as le rises" }
+  }
+
+  Scrape { time: scraped, started: draft.started, readings: draft.readings }
+}
+
+fn invalid_scrape(host: Str, scraped: Moment, message: Str) -> Invalid {
+  Invalid { message: "host {host} at {time.Timestamp.of(scraped)}: {message}" }
+}
+
+// Returns each host's scrapes, oldest first.
+pub fn Export.finish(take self) -> List<Host> {
+  var hosts = List<Host>()
+  for name in @drafts.keys() {
+    var drafts = @drafts.swap_remove(name) else panic("it's one of the keys")
+    var scrapes = List<Scrape>()
+    for scraped in drafts.keys().sorted() {
+      draft = drafts.swap_remove(scraped) else panic("it's one of the keys")
+      scrape = to_scrape(scraped, draft) catch e { fail invalid_scrape(name, scraped, e.message) }
+      scrapes.push(scrape)
+    }
+
+    hosts.push(Host { name, scrapes })
+  }
+
+  hosts
+}

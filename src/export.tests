@@ -1,0 +1,58 @@
+fn hosts_in(text: Str) -> List<Host> {
+  var export = Export.new(), rows = csv.named_line_reader(',')
+  for line in text.lines() {
+    outcome = rows.add_line(line)
+    export.accept(rows, outcome)
+  }
+
+  export.finish()
+}
+
+fn refusal(rows: Str) -> Text {
+  _ = hosts_in("time,host,le,count,started\n{rows}") catch e { return e.message }
+  "accepted"
+}
+
+test "rows come in any order and spelling, and a repeat counts once" {
+  text = """
+    count,le,note,host,time
+    1.5e1,+Inf,,a,120
+    3,0.50,,a,1970-01-01T01:02:00+01:00
+    2.0,inf,x, a ,60
+    3,5e-1,,a,120.0
+    """
+  half = Reading { up_to: 500_000_000, count: 3 }
+  scrapes: List<Scrape> = [
+    Scrape { time: Moment.from_seconds(60), readings: [Reading { up_to: unbounded, count: 2 }] },
+    Scrape {
+      time: Moment.from_seconds(120),
+      readings: [half, Reading { up_to: unbounded, count: 15 }],
+    },
+  ]
+  expect hosts_in(text) == [Host { name: "a", scrapes }]
+}
+
+test "a bad cell is refused, with its line" {
+  expect refusal("{each("noon", "-1", "1700000000000", "1969-12-31T00:00:00Z")},a,+Inf,1,")
+    == "line 2: time has to be an RFC 3339 time or Unix seconds, from 1970 to 9999"
+  expect refusal("0,a,+Inf,{each("", "-1", "1.5", "NaN", "9223372036854775808")},")
+    == "line 2: count has to be a whole number from 0 to 2^63 - 1"
+  expect refusal("0,a,-1,1,") == "line 2: le has to be from 0 to 9e9 seconds, or +Inf"
+  expect refusal("0,,+Inf,1,") == "line 2: host is empty"
+  expect refusal("0,a,+Inf,1,5") == "line 2: started is later than time"
+  expect hosts_in("time,host,count\n0,a,1") fails Invalid {
+    message: "line 2: the header has no column \"le\"",
+  }
+}
+
+test "rows that disagree are refused" {
+  expect refusal("0,a,+Inf,1,\n0,a,+Inf,2,")
+    == "line 3: an earlier row has a different count for this time, host and le"
+  expect refusal("9,a,1,1,\n9,a,+Inf,2,5")
+    == "line 3: an earlier row has a different started for this time and host"
+}
+
+test "a scrape that isn't a histogram is refused" {
+  expect refusal("0,a,1,1,").starts_with("host a at 1970-01-01T00:00:00Z: there's no +Inf row")
+  expect refusal("0,a,1,5,\n0,a,+Inf,4,").contains("the counts fall as le rises")
+}
