@@ -1,0 +1,73 @@
+// Turns the hosts' scrapes into periods, and says which of them can still be judged.
+import ./counters
+import ./export { Host }
+import ./series { Layout }
+import ./timeline { Period, PeriodLength, Timeline }
+import ./verdict { Evidence, Target, Verdict }
+
+pub data History {
+  periods: List<Period>,
+  host_count: Int,
+  request_count: Int,
+  // What the hosts had already counted at their first scrapes, which belongs to no known period.
+  baseline_count: i128,
+  // The spans in which a boundary came or went, with no sign of a restart.
+  partial_spans: Int,
+}
+
+pub fn recover(hosts: [Host], length: PeriodLength) -> History? {
+  first_scrapes = hosts.filter_map(host => host.scrapes.first())
+  start = try first_scrapes.map(scrape => scrape.time).min()
+  var baseline_count: i128 = 0
+  for scrape in first_scrapes {
+    baseline_count += scrape.readings[scrape.readings.size - 1].count
+  }
+
+  var combined = Timeline.new(length), partial_spans = 0
+  for host in hosts {
+    counters.each_span(host.scrapes, start, span => {
+      combined.add(span)
+      match span.continuity {
+        :new_host => baseline_count -= span.requests.total()
+        :missing_rows => partial_spans += 1
+        :unbroken | :restart => {}
+      }
+    })
+  }
+
+  request_count = combined.total
+  History {
+    periods: combined.finish(),
+    host_count: hosts.size,
+    request_count,
+    baseline_count,
+    partial_spans,
+  }
+}
+
+// Why a period that may have missed the target can't be proved to have.
+pub type Doubt = lost_in_new_buckets | old_buckets_too_wide | scrape_gap
+
+pub data Judgment { by_old: Verdict, by_new: Verdict, doubt: Doubt? }
+
+pub fn judge(period: Period, target: Target, layout: Layout) -> Judgment {
+  // No miss goes unreported: the new buckets prove it, or else the period is listed as in doubt.
+  claim every real: verdict.Account {
+    if real.fits(period.evidence) and real.misses(target.percent, target.limit) {
+      result.by_new is :breach or result.doubt is not none
+    }
+  }
+
+  by_old = verdict.by_old_buckets(period.evidence, target)
+  by_new = verdict.by_new_buckets(period.evidence, target, layout)
+  doubt: Doubt? = match by_old {
+    :met => none
+    :breach => if by_new is :breach { none } else { :lost_in_new_buckets }
+    :uncertain => {
+      if_all_dated = verdict.by_old_buckets(Evidence { dated: period.requests }, target)
+      if if_all_dated is :uncertain { :old_buckets_too_wide } else { :scrape_gap }
+    }
+  }
+
+  Judgment { by_old, by_new, doubt }
+}
