@@ -1,0 +1,106 @@
+// The three CSV files and the summary. No cell holds text from the export, so none needs quotes.
+import time
+import ./history { History }
+import ./latency { unbounded }
+import ./percentile
+import ./series { Layout }
+import ./timeline { Period }
+import ./verdict { Percent, Target }
+
+// What the user asked for.
+pub data Report { layout: Layout, target: Target, percents: List<Percent> }
+
+pub type Sheet = series | periods | unprovable
+
+pub fn Report.header(self, sheet: Sheet) -> Text {
+  match sheet {
+    :series => "period,le,in_bucket,count,count_at_least,count_at_most\n"
+    :periods => {
+      bounds = @percents.map(percent => "{name_of(percent)}_low,{name_of(percent)}_high,").join("")
+      "period,requests,undated,restarts,{bounds}old_verdict,new_verdict\n"
+    }
+    :unprovable => "period,requests,slow_at_least,slow_at_most,reason\n"
+  }
+}
+
+pub fn Report.rows(self, sheet: Sheet, period: Period) -> Text {
+  start = "{time.Timestamp.of(period.start)}"
+  match sheet {
+    :series => @series_rows(start, period)
+    :periods => @period_row(start, period)
+    :unprovable => @unprovable_row(start, period)
+  }
+}
+
+fn name_of(percent: Percent) -> Text { "p{percent.text().without_trailing_zeros()}" }
+
+fn Report.series_rows(self, start: Str, period: Period) -> Text {
+  var rows = ""
+  for new in series.redistribute(period.requests, @layout) {
+    boundary = latency.format(new.up_to)
+    rows.add("{start},{boundary},{new.in_bucket},{new.count},{new.at_least},{new.at_most}\n")
+  }
+
+  rows
+}
+
+fn Report.period_row(self, start: Str, period: Period) -> Text {
+  counts = "{period.requests.total()},{period.evidence.undated.total()},{period.restarts}"
+  bounds = @percents.map(percent => percentile_cells(period, percent)).join("")
+  judgment = history.judge(period, @target, @layout)
+  "{start},{counts},{bounds}{judgment.by_old.name},{judgment.by_new.name}\n"
+}
+
+fn percentile_cells(period: Period, percent: Percent) -> Text {
+  if period.evidence.is_empty() { return ",," }
+  bounds = percentile.bounds(period.evidence, percent)
+  "{latency.format(bounds.above else 0)},{latency.format(bounds.up_to else unbounded)},"
+}
+
+fn Report.unprovable_row(self, start: Str, period: Period) -> Text {
+  doubt = history.judge(period, @target, @layout).doubt else return ""
+  total = period.requests.total()
+  at_least = total - period.requests.most_within(@target.limit)
+  at_most = total - period.requests.fewest_within(@target.limit)
+  "{start},{total},{at_least},{at_most},{doubt.name}\n"
+}
+
+pub fn Report.summary(self, past: History) -> Text {
+  judgments = past.periods.map(period => history.judge(period, @target, @layout))
+  requests = past.request_count.with_noun("request", "requests")
+  hosts = past.host_count.with_noun("host", "hosts")
+  periods = past.periods.size.with_noun("period", "periods")
+  restarts = past.periods.sum(period => period.restarts).with_noun("restart", "restarts")
+  var text = "Carried {requests} from {hosts} into {periods}, across {restarts}.\n"
+  text.add(
+    "Periods by the target, {name_of(@target.percent)} <= {latency.format(@target.limit)}:\n"
+  )
+  tallies = [
+    (judgments.count(judgment => judgment.by_old is :met), "met"),
+    (
+      judgments.count(judgment => judgment.by_new is :breach),
+      "breach, which the new buckets still prove",
+    ),
+    (
+      judgments.count(judgment => judgment.doubt == :lost_in_new_buckets),
+      "breach, which only the old buckets prove",
+    ),
+    (
+      judgments.count(judgment => judgment.by_old is :uncertain),
+      "uncertain, even in the old buckets",
+    ),
+  ]
+  for (count, label) in tallies { text.add("{count.with_commas().pad_start(9)} {label}\n") }
+
+  if past.baseline_count > 0 {
+    text.add("Requests left out, from before each host's first scrape: {past.baseline_count}\n")
+  }
+
+  if past.partial_spans > 0 {
+    text.add(
+      "Scrapes that gained or lost a boundary with no sign of a restart: {past.partial_spans}\n"
+    )
+  }
+
+  text
+}
