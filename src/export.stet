@@ -27,8 +27,12 @@ fn parse_time(text: Str) -> Moment? {
   if moment >= Moment.epoch() and moment.ms() <= time.max_millis { moment } else { none }
 }
 
+fn no_column(column: Str) -> Invalid {
+  Invalid { message: "the header has no column \"{column}\"" }
+}
+
 fn cell(rows: csv.LineReader, column: Str) -> Str {
-  text = rows.get(column) else fail Invalid { message: "the header has no column \"{column}\"" }
+  text = rows.get(column) else fail no_column(column)
   text.trim()
 }
 
@@ -74,8 +78,23 @@ fn Export.add(edit self, row: Row) {
   }
 }
 
-// Takes what `rows` made of a line, or of the end of its file.
-pub fn Export.accept(edit self, rows: csv.LineReader, outcome: csv.LineResult) {
+// Each file needs its own `rows`, which remembers that file's header.
+pub fn Export.add_line(edit self, edit rows: csv.LineReader, line: [u8]) {
+  outcome = rows.add_line(line)
+  @accept(rows, outcome)
+}
+
+// A file with no rows still needs a header, so that a failed download isn't taken for a quiet
+// month.
+pub fn Export.end_file(edit self, edit rows: csv.LineReader) {
+  outcome = rows.end()
+  @accept(rows, outcome)
+  for column in ["time", "host", "le", "count"] {
+    if not rows.names.has(column) { fail no_column(column) }
+  }
+}
+
+fn Export.accept(edit self, rows: csv.LineReader, outcome: csv.LineResult) {
   match outcome {
     :row => @add(parse_row(rows)) catch e {
       fail Invalid { message: "line {rows.line}: {e.message}" }

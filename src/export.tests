@@ -1,10 +1,7 @@
 fn hosts_in(text: Str) -> List<Host> {
   var export = Export.new(), rows = csv.named_line_reader(',')
-  for line in text.lines() {
-    outcome = rows.add_line(line)
-    export.accept(rows, outcome)
-  }
-
+  for line in text.lines() { export.add_line(edit rows, line) }
+  export.end_file(edit rows)
   export.finish()
 }
 

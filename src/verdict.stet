@@ -6,7 +6,8 @@ import ./placement {
 }
 import ./series { Layout }
 
-pub type Percent = Decimal(6) where 0 < it <= 100
+pub type SixPlaces = Decimal(6)
+pub type Percent = SixPlaces where 0 < it <= 100
 
 // 100%, in a Percent's units.
 pub const whole = 100_000_000
