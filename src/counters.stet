@@ -79,7 +79,8 @@ fn increase(before: [Reading], after: [Reading]) -> Histogram? {
   if is_cumulative(differences) { to_histogram(differences) } else { none }
 }
 
-fn growth(before: [Reading], now: Reading) -> Int? {
+// Returns none if the earlier scrape has no such boundary.
+pub fn growth(before: [Reading], now: Reading) -> Int? {
   earlier = try before.first_where(reading => reading.up_to == now.up_to)
   now.count - earlier.count
 }
@@ -90,7 +91,7 @@ fn has_boundaries_of(readings: [Reading], other: [Reading]) -> Bool {
 
 // A row that the export dropped also changes the boundaries, and to take that for a restart would
 // count the host's whole running total again. So only a boundary that has moved shows a release.
-fn is_new_release(known: [Reading], readings: [Reading]) -> Bool {
+pub fn is_new_release(known: [Reading], readings: [Reading]) -> Bool {
   not has_boundaries_of(known, readings) and not has_boundaries_of(readings, known)
 }
 

@@ -7,6 +7,9 @@ import ./latency { unbounded }
 
 pub data Invalid { message: Text }
 
+// Whether a row's count includes the buckets below it.
+pub type Counts = cumulative | per_bucket
+
 pub data Host { name: Text, scrapes: List<Scrape> }
 
 data Row { time: Moment, host: Str, reading: Reading, started: Moment? }
@@ -104,13 +107,33 @@ fn Export.accept(edit self, rows: csv.LineReader, outcome: csv.LineResult) {
   }
 }
 
-fn to_scrape(scraped: Moment, take draft: Draft) -> Scrape {
+fn accumulate(edit readings: List<Reading>) {
+  var total: Count = 0
+  for edit reading in readings {
+    total = total.checked_add(reading.count)
+      else fail Invalid { message: "the counts add up to more than 2^63 - 1" }
+    reading.count = total
+  }
+}
+
+// With per-bucket counts, a lost row takes its requests with it. That would pass for a restart, and
+// the host's whole running total would be counted again.
+fn has_lost_row(before: [Reading], after: [Reading]) -> Bool {
+  before.size != after.size
+    and not counters.is_new_release(before, after)
+    and not after.any(now => counters.growth(before, now) is some(grown) and grown < 0)
+}
+
+fn to_scrape(scraped: Moment, take draft: Draft, counts: Counts) -> Scrape {
+  if counts is :per_bucket { accumulate(edit draft.readings) }
   if draft.readings.last()?.up_to != unbounded {
     fail Invalid { message: "there's no +Inf row, so the number of requests isn't known" }
   }
 
   if not counters.is_cumulative(draft.readings) {
-    fail Invalid { message: "the counts fall as le rises" }
+    fail Invalid {
+      message: "the counts fall as le rises. If each is one bucket's own, pass --per-bucket",
+    }
   }
 
   Scrape { time: scraped, started: draft.started, readings: draft.readings }
@@ -120,19 +143,36 @@ fn invalid_scrape(host: Str, scraped: Moment, message: Str) -> Invalid {
   Invalid { message: "host {host} at {time.Timestamp.of(scraped)}: {message}" }
 }
 
-// Returns each host's scrapes, oldest first.
-pub fn Export.finish(take self) -> List<Host> {
-  var hosts = List<Host>()
-  for name in @drafts.keys() {
-    var drafts = @drafts.swap_remove(name) else panic("it's one of the keys")
-    var scrapes = List<Scrape>()
-    for scraped in drafts.keys().sorted() {
-      draft = drafts.swap_remove(scraped) else panic("it's one of the keys")
-      scrape = to_scrape(scraped, draft) catch e { fail invalid_scrape(name, scraped, e.message) }
-      scrapes.push(scrape)
+fn to_host(name: Str, take drafts: Map<Moment, Draft>, counts: Counts) -> Host {
+  var scrapes = List<Scrape>(), previous_rows = List<Reading>()
+  for scraped in drafts.keys().sorted() {
+    draft = drafts.swap_remove(scraped) else panic("it's one of the keys")
+    may_lack_row = counts is :per_bucket and has_lost_row(previous_rows, draft.readings)
+    previous_rows = draft.readings
+    scrape = to_scrape(scraped, draft, counts) catch e {
+      fail invalid_scrape(name, scraped, e.message)
     }
 
-    hosts.push(Host { name, scrapes })
+    if may_lack_row and scrapes.last() is some(before) and scrape.start_since(before) is none {
+      fail invalid_scrape(
+        name,
+        scraped,
+        "this scrape or the one before lacks a row. Add it, or give started if the host restarted",
+      )
+    }
+
+    scrapes.push(scrape)
+  }
+
+  Host { name, scrapes }
+}
+
+// Returns each host's scrapes, oldest first.
+pub fn Export.finish(take self, counts: Counts) -> List<Host> {
+  var hosts = List<Host>()
+  for name in @drafts.keys() {
+    drafts = @drafts.swap_remove(name) else panic("it's one of the keys")
+    hosts.push(to_host(name, drafts, counts))
   }
 
   hosts

@@ -1,12 +1,12 @@
-fn hosts_in(text: Str) -> List<Host> {
+fn hosts_in(text: Str, counts: Counts = :cumulative) -> List<Host> {
   var export = Export.new(), rows = csv.named_line_reader(',')
   for line in text.lines() { export.add_line(edit rows, line) }
   export.end_file(edit rows)
-  export.finish()
+  export.finish(counts)
 }
 
-fn refusal(rows: Str) -> Text {
-  _ = hosts_in("time,host,le,count,started\n{rows}") catch e { return e.message }
+fn refusal(rows: Str, counts: Counts = :cumulative) -> Text {
+  _ = hosts_in("time,host,le,count,started\n{rows}", counts) catch e { return e.message }
   "accepted"
 }
 
@@ -52,4 +52,17 @@ test "rows that disagree are refused" {
 test "a scrape that isn't a histogram is refused" {
   expect refusal("0,a,1,1,").starts_with("host a at 1970-01-01T00:00:00Z: there's no +Inf row")
   expect refusal("0,a,1,5,\n0,a,+Inf,4,").contains("the counts fall as le rises")
+}
+
+test "per-bucket counts are added up" {
+  expect hosts_in("time,host,le,count\n0,a,inf,1\n0,a,1,5\n0,a,2,3", :per_bucket)
+    == hosts_in("time,host,le,count\n0,a,1,5\n0,a,2,8\n0,a,inf,9")
+  expect refusal("0,a,1,{Int.max_value()},\n0,a,inf,1,", :per_bucket).contains("add up to more")
+}
+
+test "a lost per-bucket row is refused, unless something shows a restart" {
+  first = "0,a,1,500,\n0,a,inf,7,\n"
+  expect refusal("{first}60,a,inf,8,", :per_bucket).contains("lacks a row")
+  expect refusal("0,a,inf,7,\n60,a,1,500,\n60,a,inf,8,", :per_bucket).contains("lacks a row")
+  expect refusal("{first}60,a,inf,{each("6,", "8,30")}", :per_bucket) == "accepted"
 }

@@ -18,6 +18,7 @@ data Options {
   out: cli.File,  // a new folder for series.csv, periods.csv and unprovable.csv
   period: PeriodLength = 1h,  // the length of a period
   percentiles: Text = "95,99,99.9",  // the percentiles to bound
+  per_bucket: Bool,  // each count is one bucket's own, and leaves out those below
 }
 
 type Exports = List<cli.FileOrDash> where it.size > 0
@@ -60,7 +61,8 @@ fn read_history(options: Options) -> History {
     }
   }
 
-  hosts = gathered.finish() catch e { fail Failure.bad_export(e.message) }
+  counts: export.Counts = if options.per_bucket { :per_bucket } else { :cumulative }
+  hosts = gathered.finish(counts) catch e { fail Failure.bad_export(e.message) }
   past = history.recover(hosts, options.period) catch timeline.TooManyRequests(_) {
     fail Failure.bad_export("the export has more than 2^63 - 1 requests in all")
   }
