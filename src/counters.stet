@@ -117,10 +117,10 @@ fn span_between(before: Scrape, after: Scrape, known: [Reading]) -> Span {
 }
 
 // Takes one host's scrapes, oldest first. The first is only a baseline, unless its process is known
-// to have begun since `history_start`.
+// to have begun during the history.
 pub fn each_span<E>(scrapes: [Scrape], history_start: Moment, handle: fn(Span) fails E) {
   first = scrapes.first() else return
-  if first.started is some(started) and started >= history_start {
+  if first.started is some(started) and started >= history_start and first.time > history_start {
     requests = to_histogram(first.readings)
     handle(Span { from: started, to: first.time, requests, continuity: :new_host })
   }

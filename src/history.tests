@@ -25,7 +25,7 @@ test "a breach that's still proved isn't in doubt, and nor is a period that met 
 
 fn host(name: Str, started: Moment?, counts: [Int]) -> Host {
   scrapes = List.filled_by(counts.size, at => Scrape {
-    time: Moment.from_seconds(60 * (at + 1)),
+    time: (started else Moment.epoch()) + 1m * (at + 1),
     started,
     readings: [Reading { up_to: unbounded, count: counts[at] }],
   })

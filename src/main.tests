@@ -1,4 +1,5 @@
 // These tests run the real main on a simulated machine.
+import random
 import server/scenarios {
   CommandResult, check_all_or_nothing, check_concurrent, read_file, run_command, write_file,
 }
@@ -94,4 +95,107 @@ test "two runs at once don't mix their files" with scenarios {
       "busy",
     ])
   )
+}
+
+// A made-up fleet, whose requests are known one by one. In each hour, two hosts serve some requests
+// and are scraped once. A host may first restart, with any of three sets of boundaries.
+type Seconds = Int where 0 <= it <= 7
+type Release = Int where 0 <= it <= 2
+type Served = List<Seconds> where it.size <= 12
+data HostHour { restart: Release?, served: Served }
+type Fleet = List<[HostHour; 2]> where 1 <= it.size <= 6
+
+// Every release has the boundary 4.
+const releases: List<List<Int>> = [[2, 4], [0, 3, 4, 6], [1, 2, 4]]
+
+fn export_rows(fleet: Fleet, host: Int, per_bucket: Bool) -> List<Text> {
+  var rows = ["2", "4", "inf"].map(le => "0,h{host},{le},0,0")
+  var release = 0, started = 0, seen = List<Int>()
+  for hour, hosts in fleet {
+    if hosts[host].restart is some(next) {
+      (release, started) = (next, hour * 3600 + 1)
+      seen.clear()
+    }
+
+    for seconds in hosts[host].served { seen.push(seconds) }
+    var below = 0
+    for boundary in releases[release] + [99] {
+      le = if boundary == 99 { "inf" } else { "{boundary}" }
+      count = seen.count(seconds => seconds <= boundary)
+      rows.push("{(hour + 1) * 3600},h{host},{le},{count - below},{started}")
+      if per_bucket { below = count }
+    }
+  }
+
+  rows
+}
+
+fn saved_rows(name: Str) -> List<List<Text>> {
+  copy csv.rows(read_file("new/{name}.csv") else panic("it was saved"), ',')[1..]
+}
+
+fn number(cell: Str) -> Int {
+  if cell == "+Inf" { 99 } else { cell.to_int() else panic("not a number") }
+}
+
+test "the files agree with what a fleet really served" (
+  fleet: Fleet,
+  limit: Seconds,
+  per_bucket: Bool,
+  seed: u64,
+) with scenarios {
+  var rows = export_rows(fleet, 0, per_bucket) + export_rows(fleet, 1, per_bucket)
+  rows += export_rows(fleet, 1, per_bucket)
+  var rng = random.new(seed)
+  rng.shuffle(edit rows)
+  with_tool(() => {
+    flag = if per_bucket { " --per-bucket" } else { "" }
+    command = "- --buckets 1,4,5 --target p75={limit} --percentiles 75 --out new{flag}"
+    expect run_command(command, input: "time,host,le,count,started\n{rows.join("\n")}").exit_code
+      == 0
+    (buckets, periods) = (saved_rows("series"), saved_rows("periods"))
+    expect periods.size == fleet.size and buckets.size == 4 * fleet.size
+    for hour, hosts in fleet {
+      served = (hosts[0].served + hosts[1].served).sorted()
+      expect_series(buckets[4 * hour..4 * hour + 4], served)
+      expect_period(periods[hour], served, limit)
+    }
+  })
+}
+
+fn expect_series(rows: [List<Text>], served: [Seconds]) {
+  var sum = 0
+  for row in rows {
+    [le, in_bucket, count, at_least, at_most] =
+      row[1..].map(cell => number(cell)) else panic("a row has six cells")
+    real = served.count(seconds => seconds <= le)
+    sum += in_bucket
+    expect in_bucket >= 0 and count == sum and at_least <= real <= at_most
+    if le is 4 | 99 { expect at_least == count == real == at_most }
+  }
+}
+
+fn expect_period(row: [Text], served: [Seconds], limit: Int) {
+  [start, requests, _, _, low, high, by_old, by_new] = row else panic("a row has eight cells")
+  expect number(requests) == served.size
+  if served.is_empty() { return }
+  p75 = served[(served.size * 3).ceil_div(4) - 1]
+  expect number(low) <= p75 <= number(high)
+  real = if p75 > limit { "breach" } else { "met" }
+  for said in [by_old, by_new] { expect said == real or (said == "uncertain" and limit != 4) }
+  is_listed = saved_rows("unprovable").any(listed => listed[0] == start)
+  expect is_listed == (by_old != "met" and by_new != "breach")
+}
+
+test "a damaged export is read or refused, and never crashes the program" (
+  position: u16,
+  new_byte: u8?,
+) with scenarios {
+  var input = copy sample.bytes
+  index = Int(position) % input.size
+  if new_byte is some(byte) { input[index] = byte } else { input.truncate(index) }
+  with_tool(() => {
+    exit_code = run_command("- {usual} --out new", input: input).exit_code
+    expect exit_code == if read_file("new/series.csv") is none { 1 } else { 0 }
+  })
 }
