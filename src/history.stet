@@ -46,7 +46,11 @@ pub fn recover(hosts: [Host], length: PeriodLength) -> History? {
 }
 
 // Why a period that may have missed the target can't be proved to have.
-pub type Doubt = lost_in_new_buckets | old_buckets_too_wide | scrape_gap
+pub table Doubt        | label: Str {
+  lost_in_new_buckets  | "breach, which only the old buckets prove"
+  old_buckets_too_wide | "uncertain, as the old buckets were too wide"
+  scrape_gap           | "uncertain, as a host went a whole period without a scrape"
+}
 
 pub data Judgment { by_old: Verdict, by_new: Verdict, doubt: Doubt? }
 

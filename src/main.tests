@@ -32,7 +32,8 @@ test "a run saves three files, and prints a summary" with scenarios {
                 0 met
                 0 breach, which the new buckets still prove
                 1 breach, which only the old buckets prove
-                0 uncertain, even in the old buckets
+                0 uncertain, as the old buckets were too wide
+                0 uncertain, as a host went a whole period without a scrape
         Requests left out, from before each host's first scrape: 50
 
         """,

@@ -65,6 +65,8 @@ fn Report.unprovable_row(self, start: Str, period: Period) -> Text {
   "{start},{total},{at_least},{at_most},{doubt.name}\n"
 }
 
+fn tally(count: Int, label: Str) -> Text { "{count.with_commas().pad_start(9)} {label}\n" }
+
 pub fn Report.summary(self, past: History) -> Text {
   judgments = past.periods.map(period => history.judge(period, @target, @layout))
   requests = past.request_count.with_noun("request", "requests")
@@ -75,22 +77,12 @@ pub fn Report.summary(self, past: History) -> Text {
   text.add(
     "Periods by the target, {name_of(@target.percent)} <= {latency.format(@target.limit)}:\n"
   )
-  tallies = [
-    (judgments.count(judgment => judgment.by_old is :met), "met"),
-    (
-      judgments.count(judgment => judgment.by_new is :breach),
-      "breach, which the new buckets still prove",
-    ),
-    (
-      judgments.count(judgment => judgment.doubt == :lost_in_new_buckets),
-      "breach, which only the old buckets prove",
-    ),
-    (
-      judgments.count(judgment => judgment.by_old is :uncertain),
-      "uncertain, even in the old buckets",
-    ),
-  ]
-  for (count, label) in tallies { text.add("{count.with_commas().pad_start(9)} {label}\n") }
+  text.add(tally(judgments.count(judgment => judgment.by_old is :met), "met"))
+  still_proved = judgments.count(judgment => judgment.by_new is :breach)
+  text.add(tally(still_proved, "breach, which the new buckets still prove"))
+  for doubt in history.Doubt.all {
+    text.add(tally(judgments.count(judgment => judgment.doubt == doubt), doubt.label))
+  }
 
   if past.baseline_count > 0 {
     text.add("Requests left out, from before each host's first scrape: {past.baseline_count}\n")
