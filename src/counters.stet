@@ -38,8 +38,6 @@ fn to_histogram(readings: [Reading]) -> Histogram {
 
   var buckets = List<Bucket>(), above = below_zero, below = 0
   for at, reading in readings {
-    invariant above == if at == 0 { below_zero } else { readings[at - 1].up_to }
-    invariant below == if at == 0 { 0 } else { readings[at - 1].count }
     invariant every limit: Latency {
       if limit >= above { has_exactly(buckets, below, limit) }
     }

@@ -31,10 +31,6 @@ pub fn bounds(evidence: Evidence, percent: Percent) -> Bounds {
 
   var above: Latency? = none
   for time in edges(evidence) {
-    invariant every real: Account {
-      if real.fits(evidence) and above is some(missed) { real.misses(percent, missed) }
-    }
-
     if evidence.must_meet(percent, time) { return Bounds { above, up_to: time } }
     if evidence.must_miss(percent, time) { above = time }
   }

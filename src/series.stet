@@ -46,6 +46,7 @@ spec fn is_faithful(new: NewBucket, requests: Histogram) -> Bool {
 fn new_bucket(requests: Histogram, up_to: Latency, below: Int) -> NewBucket {
   claim is_faithful(result, requests)
 
+  // No placement gets outside the bounds, by induction on the buckets.
   prove every real: List<List<Int>> {
     if places_all(real, requests.buckets) {
       requests.buckets.sum(bucket => bucket.fewest_within(up_to))
@@ -93,6 +94,7 @@ pub fn redistribute(requests: Histogram, layout: Layout) -> List<NewBucket> {
 
     invariant every new in buckets { new.in_bucket >= 0 and is_faithful(new, requests) }
 
+    // Rounding each old bucket's running share, and not each piece, keeps the counts from falling.
     prove if at > 0 {
       every bucket in requests.buckets {
         estimate_within(bucket, layout.boundaries[at - 1]) <= estimate_within(bucket, up_to)

@@ -108,6 +108,7 @@ pub fn by_new_buckets(evidence: Evidence, target: Target, layout: Layout) -> Ver
 
   if layout.boundaries.first_where(boundary => boundary >= target.limit) is some(above)
       and evidence.must_miss(target.percent, above) {
+    // To miss a looser limit is to miss the target.
     prove every real: Account {
       if real.misses(target.percent, above) { real.misses(target.percent, target.limit) }
     } by {
@@ -119,6 +120,7 @@ pub fn by_new_buckets(evidence: Evidence, target: Target, layout: Layout) -> Ver
 
   if layout.boundaries.last_where(boundary => boundary <= target.limit) is some(below)
       and evidence.must_meet(target.percent, below) {
+    // To meet a stricter limit is to meet the target.
     prove every real: Account {
       if real.misses(target.percent, target.limit) { real.misses(target.percent, below) }
     } by {
@@ -145,5 +147,5 @@ proof fn lower_limit_is_missed_too(real: Account, percent: Percent, lower: Int, 
   claim if real.misses(percent, higher) { real.misses(percent, lower) }
 
   placement.count_never_falls(real.dated, lower, higher)
-  placement.count_never_falls(real.undated, lower, higher)
+  placement.count_never_falls(real.undated, lower, higher)  // The same goes for these.
 }
