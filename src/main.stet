@@ -92,7 +92,7 @@ fn run(options: Options) {
   wanted = report_for(options)
   past = read_history(options)
   save(options.out.path(), wanted, past) catch e {
-    fail Failure.write_failed("can't save --out: {e}")
+    fail Failure.write_failed("can't make the new folder \"{options.out.text()}\": {e}")
   }
 
   Console.print(wanted.summary(past).trim_end())
