@@ -1,5 +1,10 @@
 # Notes
 
+## Open questions
+- **What does the old export look like?** SPEC.md gives no format, so the program reads the CSV that README.md describes. Counts are taken as cumulative unless `--per-bucket` says otherwise.
+- **Which periods "can no longer be proved"?** That could mean breaches that the new buckets lose, or also periods that were never certain. unprovable.csv has both, and `reason` tells them apart.
+- **Is a change of boundaries always a restart?** A dropped row looks the same, and to take one for a restart would count a host's whole running total twice. So if boundaries only come or only go, and nothing else shows a restart, the counters are taken to go on, and the summary counts such scrapes. If it was a restart, that span is undercounted, as with any restart after which every bucket outgrows its old count by the next scrape. A `started` column settles both.
+
 ## Rules that must always hold
 1. Each period keeps exactly its number of requests.
 2. No bucket goes negative, even across a restart.
@@ -8,3 +13,16 @@
 5. The true percentile is never outside the bounds that I'm given.
 6. No request is counted twice, whatever the order of the export's rows.
 7. A run never overwrites my files, and never leaves half a result.
+
+## Other rules
+- A host has restarted if a bucket has fewer requests than before, if one boundary has gone and another has come, or if `started` has changed to a time since the last scrape. All of that scrape's counts are then new.
+- With `--per-bucket`, boundaries that only come or only go with no sign of a restart are refused, since a dropped row takes its requests with it.
+- A host's first scrape is only a baseline, unless `started` shows that it began during the history.
+- Periods are counted from the start of 1970 in UTC, so weeks begin on Thursday. Each includes its end but not its start.
+- Requests count in the period in which they were first scraped, even if the scrape before was in the previous period. They're undated only if their host skipped a whole period.
+- A period in which no host was scraped has no rows. One with no requests meets the target, and has no percentiles.
+- Estimates spread an old bucket's requests evenly over its range. Those in an old `+Inf` bucket stay in `+Inf`.
+- The 99th percentile is the time of the slowest request among the fastest 99%, rounding that number of requests up. Exactly 99% within the limit meets a target of p99. A percentile may have six decimal places.
+- Boundaries are rounded to the nanosecond, so 0.3 and 0.30000000000000004 are the same one.
+- A repeated row counts once, and other columns are ignored. Rows that disagree, a bad cell, or cumulative counts that fall as `le` rises stop the run, and nothing is saved.
+- Times are from 1970 to 9999, and a history has at most 2^63 - 1 requests.
