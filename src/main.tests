@@ -200,3 +200,41 @@ test "a damaged export is read or refused, and never crashes the program" (
     expect exit_code == if read_file("new/series.csv") is none { 1 } else { 0 }
   })
 }
+
+// One host's export for a day. Each scrape has its time, and its running counts up to 0.3 and +Inf.
+fn export_of(scrapes: [(Str, Int, Int)]) -> Text {
+  var text = "time,host,le,count\n"
+  for (clock, fast, all) in scrapes {
+    text.add("2025-03-04T{clock}Z,a,0.3,{fast}\n2025-03-04T{clock}Z,a,+Inf,{all}\n")
+  }
+
+  text
+}
+
+// Returns the summary.
+fn carry(input: Str) -> Text {
+  ran = run_command("- --buckets 0.3,1 --target p99=0.3 --percentiles 99 --out new", input: input)
+  expect ran.exit_code == 0
+  ran.stdout
+}
+
+// The saved rows, with each period's start cut down to its hour.
+fn saved_lines(name: Str) -> List<Text> {
+  saved_rows(name).map(row => row.join(",").replace("2025-03-04T", "").replace(":00:00Z", "h"))
+}
+
+test "an incident that straddles an edge leaves both hours uncertain" with scenarios {
+  with_tool(() => {
+    _ = carry(export_of([
+      ("09:00:05", 0, 0),
+      ("10:00:05", 1000, 1000),
+      ("11:00:05", 1500, 2000),
+      ("12:00:05", 2500, 3000),
+    ]))
+    expect saved_lines("periods").last_items(3) == [
+      "10h,1000,2000,0,0,+Inf,uncertain,uncertain",
+      "11h,1000,2000,0,0,+Inf,uncertain,uncertain",
+      "12h,1000,1000,0,0,0.3,met,met",
+    ]
+  })
+}
