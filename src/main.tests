@@ -1,5 +1,6 @@
 // These tests run the real main on a simulated machine.
 import random
+import time
 import server/scenarios {
   CommandResult, check_all_or_nothing, check_concurrent, read_file, run_command, write_file,
 }
@@ -237,4 +238,85 @@ test "an incident that straddles an edge leaves both hours uncertain" with scena
       "12h,1000,1000,0,0,0.3,met,met",
     ]
   })
+}
+
+// A fleet that's scraped at any times, in periods of four seconds. A host waits between scrapes,
+// may restart as it waits, and serves its calls at any moments after that.
+type Wait = Int where 1 <= it <= 13
+type Offset = Int where 0 <= it <= 12
+data Call { offset: Offset, took: Seconds }
+type Calls = List<Call> where it.size <= 4
+data Stretch { wait: Wait, restart: Offset?, calls: Calls }
+type Stretches = List<Stretch> where 1 <= it.size <= 5
+data DriftingHost { begins: Offset, is_new: Bool, stretches: Stretches }
+type DriftingFleet = List<DriftingHost> where 1 <= it.size <= 3
+
+data ServedCall { second: Int, took: Seconds }
+
+fn scrape_rows(second: Int, host: Int, seen: [Seconds], started: Str) -> Text {
+  row = "{second},h{host},{started}"
+  "{row},2,{seen.count(took => took <= 2)}\n{row},4,{seen.count(took => took <= 4)}\n"
+    + "{row},inf,{seen.size}\n"
+}
+
+// Returns the export, and when each of its requests was really served.
+fn play(fleet: DriftingFleet) -> (Text, List<ServedCall>) {
+  var input = "time,host,started,le,count\n0,oldest,,inf,0\n", served = List<ServedCall>()
+  for number, host in fleet {
+    var now: Int = host.begins, seen = List<Seconds>()
+    var started = if host.is_new { "{now}" } else { "" }
+    if not host.is_new { input.add(scrape_rows(now, number, seen, started)) }
+    for stretch in host.stretches {
+      end = now + stretch.wait
+      if stretch.restart is some(offset) {
+        now += offset % stretch.wait
+        started = "{now}"
+        seen.clear()
+      }
+
+      for call in stretch.calls {
+        served.push(ServedCall { second: now + 1 + call.offset % (end - now), took: call.took })
+        seen.push(call.took)
+      }
+
+      now = end
+      input.add(scrape_rows(now, number, seen, started))
+    }
+  }
+
+  (input, served)
+}
+
+fn start_of(row: [Text]) -> Int { (time.parse(row[0]) else panic("not a time")).seconds() }
+
+test "whenever the hosts were scraped, what's said of a period is true" (
+  fleet: DriftingFleet,
+  limit: Seconds,
+) with scenarios {
+  (input, served) = play(fleet)
+  with_tool(() => {
+    command = "- --buckets 1,4,5 --target p75={limit} --percentiles 75 --period 4s --out new"
+    expect run_command(command, input: input).exit_code == 0
+    expect saved_rows("series").sum(row => number(row[2])) == served.size
+    for row in saved_rows("periods") {
+      start = start_of(row)
+      times = served.filter(call => start < call.second <= start + 4).map(call => call.took)
+      expect_true_of(row, times.sorted(), limit)
+    }
+  })
+}
+
+fn expect_true_of(row: [Text], served: [Seconds], limit: Int) {
+  [start, _, _, _, low, high, by_old, by_new] = row else panic("a row has eight cells")
+  var real = "met"
+  if not served.is_empty() {
+    p75 = served[(served.size * 3).ceil_div(4) - 1]
+    expect not high.is_empty() and p75 <= number(high)
+    expect low == "0" or number(low) < p75
+    if p75 > limit { real = "breach" }
+  }
+
+  for said in [by_old, by_new] { expect said == real or said == "uncertain" }
+  is_listed = saved_rows("unprovable").any(listed => listed[0] == start)
+  expect real == "met" or by_new == "breach" or is_listed
 }

@@ -39,12 +39,24 @@ spec fn Timeline.requests_in(self, start: Moment) -> Int {
   period.requests.buckets.sum(bucket => bucket.count)
 }
 
+spec fn Timeline.dated_in(self, start: Moment) -> Int {
+  period = @periods.get(start) else return 0
+  period.evidence.dated.buckets.sum(bucket => bucket.count)
+}
+
 pub fn Timeline.add(edit self, span: Span) {
   // One period gains exactly the span's requests, and no other's number changes.
   claim if succeeds {
     every start: Moment {
       @requests_in(start) - (old self).requests_in(start)
         == if start == period_of(span.to, @length) { span.requests.total() } else { 0 }
+    }
+  }
+
+  // No request is dated to a period if it may have been served outside it.
+  claim every start: Moment {
+    if @dated_in(start) != (old self).dated_in(start) {
+      start <= span.from and span.to <= start + @length
     }
   }
 
