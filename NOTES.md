@@ -11,15 +11,17 @@
 3. The count below a boundary that both systems share stays exact.
 4. A period is called a breach only if every placement of its requests within the old buckets would make it one, and is called met only if none would.
 5. The true percentile is never outside the bounds that I'm given.
-6. No request is counted twice, whatever the order of the export's rows.
+6. The series counts every request exactly once, in the period in which it was first scraped, whatever the order of the export's rows.
 7. A run never overwrites my files, and never leaves half a result.
+8. Whenever the hosts were scraped, `breach`, `met` and the bounds on percentiles are true of the recorded requests that were really served in that period.
 
 ## Other rules
 - A host has restarted if a bucket has fewer requests than before, if one boundary has gone and another has come, or if `started` has changed to a time since the last scrape. All of that scrape's counts are then new.
 - With `--per-bucket`, boundaries that only come or only go with no sign of a restart are refused, since a dropped row takes its requests with it.
 - A host's first scrape is only a baseline, unless `started` shows that it began during the history.
 - Periods are counted from the start of 1970 in UTC, so weeks begin on Thursday. Each includes its end but not its start.
-- Requests count in the period in which they were first scraped, even if the scrape before was in the previous period. They're undated only if their host skipped a whole period.
+- Requests were served after their host's previous scrape (or after `started`, where that shows a restart or a new host), and no later than the scrape that counted them. If that stretch lies within one period, they're dated to it. Otherwise they're undated in every period that it overlaps, however slightly. To begin or end on an edge isn't to cross it.
+- If `started` is the very time of the scrape, its requests are dated to that scrape's period.
 - A period in which no host was scraped has no rows. One with no requests meets the target, and has no percentiles.
 - Estimates spread an old bucket's requests evenly over its range. Those in an old `+Inf` bucket stay in `+Inf`.
 - The 99th percentile is the time of the slowest request among the fastest 99%, rounding that number of requests up. Exactly 99% within the limit meets a target of p99. A percentile may have six decimal places.

@@ -14,7 +14,7 @@ That target says that 99% of a period's requests should take at most 0.3 seconds
             1 breach, which the new buckets still prove
             1 breach, which only the old buckets prove
             1 uncertain, as the old buckets were too wide
-            0 uncertain, as a host went a whole period without a scrape
+            0 uncertain, as some requests can't be dated to one period
     Requests left out, from before each host's first scrape: 10637
 
 To lose no breach, make the target's limit one of the new boundaries. The other options are
@@ -51,8 +51,8 @@ true count is from `count_at_least` to `count_at_most`.
 - `old_verdict`, which is `breach` if every placement of requests within the old buckets misses the
   target, `met` if none does, and otherwise `uncertain`.
 - `new_verdict`, which is what can still be said from the bounds at the new boundaries alone.
-- `undated`, the requests that may or may not belong here, because their host went a whole period
-  without a scrape. The verdicts and percentile bounds allow for either.
+- `undated`, the requests that may or may not belong here, because the time between their host's
+  two scrapes crosses an edge of the period. The verdicts and percentile bounds allow for either.
 
 **unprovable.csv** lists the periods that missed the target, or may have, where the new buckets
 can't prove it. It bounds how many of their `requests` were too slow, and gives a `reason`:

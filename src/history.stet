@@ -49,7 +49,7 @@ pub fn recover(hosts: [Host], length: PeriodLength) -> History? {
 pub table Doubt        | label: Str {
   lost_in_new_buckets  | "breach, which only the old buckets prove"
   old_buckets_too_wide | "uncertain, as the old buckets were too wide"
-  scrape_gap           | "uncertain, as a host went a whole period without a scrape"
+  scrape_gap           | "uncertain, as some requests can't be dated to one period"
 }
 
 pub data Judgment { by_old: Verdict, by_new: Verdict, doubt: Doubt? }

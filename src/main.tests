@@ -34,7 +34,7 @@ test "a run saves three files, and prints a summary" with scenarios {
                 0 breach, which the new buckets still prove
                 1 breach, which only the old buckets prove
                 0 uncertain, as the old buckets were too wide
-                0 uncertain, as a host went a whole period without a scrape
+                0 uncertain, as some requests can't be dated to one period
         Requests left out, from before each host's first scrape: 50
 
         """,
@@ -219,6 +219,26 @@ fn carry(input: Str) -> Text {
   ran.stdout
 }
 
+fn summary_of(
+  requests: Str,
+  periods: Int,
+  restarts: Str = "0 restarts",
+  met: Int = 0,
+  breach: Int = 0,
+  scrape_gap: Int = 0,
+) -> Text {
+  """
+    Carried {requests} requests from 1 host into {periods} periods, across {restarts}.
+    Periods by the target, p99 <= 0.3:
+            {met} met
+            {breach} breach, which the new buckets still prove
+            0 breach, which only the old buckets prove
+            0 uncertain, as the old buckets were too wide
+            {scrape_gap} uncertain, as some requests can't be dated to one period
+
+    """
+}
+
 // The saved rows, with each period's start cut down to its hour.
 fn saved_lines(name: Str) -> List<Text> {
   saved_rows(name).map(row => row.join(",").replace("2025-03-04T", "").replace(":00:00Z", "h"))
@@ -237,6 +257,34 @@ test "an incident that straddles an edge leaves both hours uncertain" with scena
       "11h,1000,2000,0,0,+Inf,uncertain,uncertain",
       "12h,1000,1000,0,0,0.3,met,met",
     ]
+  })
+}
+
+test "scrapes on the edges leave nothing undated" with scenarios {
+  with_tool(() => {
+    summary = carry(export_of([
+      ("09:00:00", 0, 0),
+      ("10:00:00", 1000, 1000),
+      ("11:00:00", 1500, 2000),
+      ("12:00:00", 2500, 3000),
+    ]))
+    expect summary == summary_of("3,000", periods: 3, met: 2, breach: 1)
+    expect saved_rows("periods").all(row => row[2] == "0")
+  })
+}
+
+test "a restart's requests are dated from when it started" with scenarios {
+  with_tool(() => {
+    summary = carry("""
+      time,host,le,count,started
+      2025-03-04T09:00:00Z,a,0.3,0,2025-03-04T08:00:00Z
+      2025-03-04T09:00:00Z,a,+Inf,0,2025-03-04T08:00:00Z
+      2025-03-04T09:50:00Z,a,0.3,1000,2025-03-04T08:00:00Z
+      2025-03-04T09:50:00Z,a,+Inf,1000,2025-03-04T08:00:00Z
+      2025-03-04T10:20:00Z,a,0.3,50,2025-03-04T10:00:00Z
+      2025-03-04T10:20:00Z,a,+Inf,100,2025-03-04T10:00:00Z
+      """)
+    expect summary == summary_of("1,100", periods: 2, restarts: "1 restart", met: 1, breach: 1)
   })
 }
 

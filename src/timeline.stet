@@ -21,18 +21,14 @@ pub data TooManyRequests {}
 pub type Timeline {
   length: PeriodLength,
   periods: Map<Moment, Period> = Map(),
-  gaps: List<Span> = [],
+  // The spans that cross a period's edge.
+  crossings: List<Span> = [],
   pub readonly total: Count = 0,
 }
 
 pub fn Timeline.new(length: PeriodLength) -> Timeline { Timeline { length } }
 
 fn period_of(time: Moment, length: PeriodLength) -> Moment { (time - 1us).round_down(length) }
-
-// The host went a whole period without a scrape.
-fn is_gap(span: Span, length: PeriodLength) -> Bool {
-  period_of(span.to, length) - period_of(span.from, length) > length
-}
 
 spec fn Timeline.requests_in(self, start: Moment) -> Int {
   period = @periods.get(start) else return 0
@@ -69,17 +65,17 @@ pub fn Timeline.add(edit self, span: Span) {
   edit period = @periods.get_or_insert(start, Period { start })
   period.requests.add(span.requests)
   if span.continuity is :restart { period.restarts += 1 }
-  if is_gap(span, @length) { @gaps.push(span) } else { period.evidence.dated.add(span.requests) }
+  if span.from >= start { period.evidence.dated.add(span.requests) } else { @crossings.push(span) }
 }
 
-// Returns the periods in order, each with the requests of the gaps that overlap it.
+// Returns the periods in order, each with the requests of the crossings that overlap it.
 pub fn Timeline.finish(take self) -> List<Period> {
   var periods = @periods.values()
   periods.sort_by(period => period.start)
-  for gap in @gaps {
-    first = periods.partition_point(period => period.start + @length <= gap.from)
-    end = periods.partition_point(period => period.start < gap.to)
-    for at in first..end { periods[at].evidence.undated.add(gap.requests) }
+  for span in @crossings {
+    first = periods.partition_point(period => period.start + @length <= span.from)
+    end = periods.partition_point(period => period.start < span.to)
+    for at in first..end { periods[at].evidence.undated.add(span.requests) }
   }
 
   periods

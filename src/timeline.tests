@@ -21,7 +21,12 @@ fn combine(spans: [(Int, Int, Int)]) -> List<(Int, Int, Int, Int)> {
 
 test "hosts are combined, and a scrape at a period's end belongs to that period" {
   expect combine([(100, 200, 1), (0, 100, 2), (40, 70, 4), (70, 101, 8)])
-    == [(0, 6, 6, 0), (100, 9, 9, 0)]
+    == [(0, 6, 6, 8), (100, 9, 1, 8)]
+}
+
+test "a span that only begins or ends on an edge doesn't cross it" {
+  expect combine([(0, 100, 1), (100, 101, 2), (199, 200, 4), (200, 200, 8), (200, 300, 16)])
+    == [(0, 1, 1, 0), (100, 14, 14, 0), (200, 16, 16, 0)]
 }
 
 test "a gap's requests are counted once, but are in doubt wherever it reaches" {

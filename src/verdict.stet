@@ -15,8 +15,8 @@ pub const whole = 100_000_000
 // At least `percent` of a period's requests should take no longer than `limit`.
 pub data Target { percent: Percent, limit: Latency }
 
-// What's known of a period. The `dated` requests belong to it. The `undated` ones come from a gap
-// in a host's scrapes, so any number of them may belong to it.
+// What's known of a period. The `dated` requests belong to it. The `undated` ones were served
+// between two times that aren't both within it, so any number of them may belong to it.
 pub data Evidence { dated: Histogram = Histogram {}, undated: Histogram = Histogram {} }
 
 pub fn Evidence.is_empty(self) -> Bool { @dated.total() == 0 and @undated.total() == 0 }
