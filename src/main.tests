@@ -288,6 +288,21 @@ test "a restart's requests are dated from when it started" with scenarios {
   })
 }
 
+test "only dated requests are certain to have been slow in their period" with scenarios {
+  with_tool(() => {
+    summary = carry(export_of([
+      ("09:00:00", 0, 0),
+      ("09:59:30", 1000, 1000),
+      ("10:00:30", 1015, 1020),
+      ("10:59:30", 1515, 2020),
+      ("11:00:30", 1520, 2040),
+      ("12:00:00", 2520, 3040),
+    ]))
+    expect summary == summary_of("3,040", periods: 3, met: 1, breach: 1, scrape_gap: 1)
+    expect saved_lines("unprovable") == ["11h,1020,0,15,scrape_gap"]
+  })
+}
+
 // A fleet that's scraped at any times, in periods of four seconds. A host waits between scrapes,
 // may restart as it waits, and serves its calls at any moments after that.
 type Wait = Int where 1 <= it <= 13
