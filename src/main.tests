@@ -380,6 +380,9 @@ fn expect_true_of(row: [Text], served: [Seconds], limit: Int) {
   }
 
   for said in [by_old, by_new] { expect said == real or said == "uncertain" }
-  is_listed = saved_rows("unprovable").any(listed => listed[0] == start)
-  expect real == "met" or by_new == "breach" or is_listed
+  if saved_rows("unprovable").first_where(listed => listed[0] == start) is some(listed) {
+    expect number(listed[2]) <= served.count(took => took > limit) <= number(listed[3])
+  } else {
+    expect real == "met" or by_new == "breach"
+  }
 }

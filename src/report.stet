@@ -59,10 +59,8 @@ fn percentile_cells(period: Period, percent: Percent) -> Text {
 
 fn Report.unprovable_row(self, start: Str, period: Period) -> Text {
   doubt = history.judge(period, @target, @layout).doubt else return ""
-  total = period.requests.total()
-  at_least = total - period.requests.most_within(@target.limit)
-  at_most = total - period.requests.fewest_within(@target.limit)
-  "{start},{total},{at_least},{at_most},{doubt.name}\n"
+  slow = history.count_slow(period, @target.limit)
+  "{start},{period.requests.total()},{slow.at_least},{slow.at_most},{doubt.name}\n"
 }
 
 fn tally(count: Int, label: Str) -> Text { "{count.with_commas().pad_start(9)} {label}\n" }

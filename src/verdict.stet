@@ -36,6 +36,13 @@ pub spec fn Account.misses(self, percent: Percent, limit: Int) -> Bool {
     < (request_count(@dated) + request_count(@undated)) * percent.units
 }
 
+pub spec fn Account.slower_than(self, limit: Int) -> Int {
+  request_count(@dated)
+    + request_count(@undated)
+    - count_within(@dated, limit)
+    - count_within(@undated, limit)
+}
+
 fn is_too_slow(fast: Int, slow: Int, percent: Percent) -> Bool {
   i128(fast) * (whole - percent.units) < i128(slow) * percent.units
 }
