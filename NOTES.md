@@ -13,7 +13,7 @@
 5. The true percentile is never outside the bounds that I'm given.
 6. The series counts every request exactly once, in the period in which it was first scraped, whatever the order of the export's rows.
 7. A run never overwrites my files, and never leaves half a result.
-8. Whenever the hosts were scraped, `breach`, `met` and the bounds on percentiles are true of the recorded requests that were really served in that period.
+8. Whenever the hosts were scraped, `breach`, `met` and the bounds on percentiles and slow requests are true of the recorded requests that were really served in that period.
 
 ## Other rules
 - A host has restarted if a bucket has fewer requests than before, if one boundary has gone and another has come, or if `started` has changed to a time since the last scrape. All of that scrape's counts are then new.

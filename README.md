@@ -55,8 +55,9 @@ true count is from `count_at_least` to `count_at_most`.
   two scrapes crosses an edge of the period. The verdicts and percentile bounds allow for either.
 
 **unprovable.csv** lists the periods that missed the target, or may have, where the new buckets
-can't prove it. It bounds how many of their `requests` were too slow, and gives a `reason`:
-`lost_in_new_buckets`, `old_buckets_too_wide` or `scrape_gap`.
+can't prove it. `slow_at_least` counts the dated requests that were certainly too slow, and
+`slow_at_most` the dated and undated ones that may have been, so it can be more than `requests`. The
+`reason` is `lost_in_new_buckets`, `old_buckets_too_wide` or `scrape_gap`.
 
 All of this is about the requests that were recorded. Those that a host served between its last
 scrape and a restart are in no export. NOTES.md says how restarts are found.

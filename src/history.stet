@@ -1,7 +1,6 @@
 // Turns the hosts' scrapes into periods, and says which of them can still be judged.
 import ./counters
 import ./export { Host }
-import ./latency { Latency }
 import ./series { Layout }
 import ./timeline { Period, PeriodLength, Timeline }
 import ./verdict { Evidence, Target, Verdict }
@@ -75,19 +74,4 @@ pub fn judge(period: Period, target: Target, layout: Layout) -> Judgment {
   }
 
   Judgment { by_old, by_new, doubt }
-}
-
-pub data SlowCount { at_least: Int, at_most: Int }
-
-// Bounds how many of the requests that were served in the period took longer than `limit`.
-pub fn count_slow(period: Period, limit: Latency) -> SlowCount {
-  claim every real: verdict.Account {
-    if real.fits(period.evidence) { result.at_least <= real.slower_than(limit) <= result.at_most }
-  }
-
-  total = period.requests.total()
-  SlowCount {
-    at_least: total - period.requests.most_within(limit),
-    at_most: total - period.requests.fewest_within(limit),
-  }
 }

@@ -59,7 +59,7 @@ fn percentile_cells(period: Period, percent: Percent) -> Text {
 
 fn Report.unprovable_row(self, start: Str, period: Period) -> Text {
   doubt = history.judge(period, @target, @layout).doubt else return ""
-  slow = history.count_slow(period, @target.limit)
+  slow = period.evidence.count_slow(@target.limit)
   "{start},{period.requests.total()},{slow.at_least},{slow.at_most},{doubt.name}\n"
 }
 

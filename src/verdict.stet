@@ -36,7 +36,7 @@ pub spec fn Account.misses(self, percent: Percent, limit: Int) -> Bool {
     < (request_count(@dated) + request_count(@undated)) * percent.units
 }
 
-pub spec fn Account.slower_than(self, limit: Int) -> Int {
+spec fn Account.slower_than(self, limit: Int) -> Int {
   request_count(@dated)
     + request_count(@undated)
     - count_within(@dated, limit)
@@ -95,6 +95,26 @@ proof fn bounds_decide(real: Account, evidence: Evidence, percent: Percent, limi
   if real.fits(evidence) {
     all_are_bounded(real.dated, dated, limit)
     some_are_bounded(real.undated, undated, limit)
+  }
+}
+
+pub data SlowCount { at_least: Int, at_most: Int }
+
+// Bounds how many of the requests that were served in the period took longer than `limit`.
+pub fn Evidence.count_slow(self, limit: Latency) -> SlowCount {
+  claim every real: Account {
+    if real.fits(self) { result.at_least <= real.slower_than(limit) <= result.at_most }
+  } by {
+    if real.fits(self) {
+      all_are_bounded(real.dated, @dated.buckets, limit)
+      some_are_bounded(real.undated, @undated.buckets, limit)
+    }
+  }
+
+  slow_undated = @undated.total() - @undated.fewest_within(limit)
+  SlowCount {
+    at_least: @dated.total() - @dated.most_within(limit),
+    at_most: @dated.total() - @dated.fewest_within(limit) + slow_undated,
   }
 }
 

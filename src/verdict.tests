@@ -59,3 +59,10 @@ test "both verdicts match a trial of every placement" (
   expect by_new_buckets(evidence_of(requests), target, Layout { boundaries })
     == model(requests, blurred, limit)
 }
+
+test "the bounds on slow requests are as tight as they can be" (requests: Requests, limit: Limit) {
+  expect evidence_of(requests).count_slow(limit) == SlowCount {
+    at_least: requests.count(request => not request.is_undated and request.least > limit),
+    at_most: requests.count(request => request.least + request.spread > limit),
+  }
+}
