@@ -246,13 +246,15 @@ fn saved_lines(name: Str) -> List<Text> {
 
 test "an incident that straddles an edge leaves both hours uncertain" with scenarios {
   with_tool(() => {
-    _ = carry(export_of([
+    summary = carry(export_of([
       ("09:00:05", 0, 0),
       ("10:00:05", 1000, 1000),
       ("11:00:05", 1500, 2000),
       ("12:00:05", 2500, 3000),
     ]))
-    expect saved_lines("periods").last_items(3) == [
+    expect summary == summary_of("3,000", periods: 4, met: 2, scrape_gap: 2)
+    expect saved_lines("periods") == [
+      "09h,0,1000,0,0,0.3,met,met",
       "10h,1000,2000,0,0,+Inf,uncertain,uncertain",
       "11h,1000,2000,0,0,+Inf,uncertain,uncertain",
       "12h,1000,1000,0,0,0.3,met,met",
@@ -300,6 +302,25 @@ test "only dated requests are certain to have been slow in their period" with sc
     ]))
     expect summary == summary_of("3,040", periods: 3, met: 1, breach: 1, scrape_gap: 1)
     expect saved_lines("unprovable") == ["11h,1020,0,15,scrape_gap"]
+  })
+}
+
+test "hours without a scrape are listed, though not in the series" with scenarios {
+  with_tool(() => {
+    summary = carry(export_of([("09:00:00", 0, 0), ("10:00:00", 10, 10), ("13:00:00", 1500, 2000)]))
+    expect saved_lines("unprovable")
+      == ["10h,0,0,500,scrape_gap", "11h,0,0,500,scrape_gap", "12h,1990,0,500,scrape_gap"]
+    expect summary == summary_of("2,000", periods: 4, met: 1, scrape_gap: 3)
+    expect saved_lines("series").map(line => line.first_bytes(3)).join(" ")
+      == "09h 09h 09h 12h 12h 12h"
+  })
+}
+
+test "idle hours without a scrape aren't listed" with scenarios {
+  with_tool(() => {
+    summary = carry(export_of([("09:00:00", 0, 0), ("10:00:00", 100, 100), ("13:00:00", 100, 100)]))
+    expect summary == summary_of("100", periods: 2, met: 2)
+    expect saved_rows("series").size == 6
   })
 }
 
