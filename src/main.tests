@@ -382,7 +382,12 @@ test "whenever the hosts were scraped, what's said of a period is true" (
     command = "- --buckets 1,4,5 --target p75={limit} --percentiles 75 --period 4s --out new"
     expect run_command(command, input: input).exit_code == 0
     expect saved_rows("series").sum(row => number(row[2])) == served.size
-    for row in saved_rows("periods") {
+    rows = saved_rows("periods")
+    for call in served {
+      expect rows.any(row => start_of(row) < call.second <= start_of(row) + 4)
+    }
+
+    for row in rows {
       start = start_of(row)
       times = served.filter(call => start < call.second <= start + 4).map(call => call.took)
       expect_true_of(row, times.sorted(), limit)

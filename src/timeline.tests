@@ -42,3 +42,48 @@ test "a scrape far in the future adds just one period" {
 test "a total that's too large is refused" {
   expect combine([(0, 100, Int.max_value()), (100, 200, 1)]) fails TooManyRequests {}
 }
+
+type Second = Int where 0 <= it <= 40
+type Few = Int where 0 <= it <= 2
+data Drawn { from: Second, to: Second, fast: Few, slow: Few, limit: Few }
+type DrawnSpans = List<Drawn> where it.size <= 8
+
+fn Drawn.span(self) -> Span {
+  Span {
+    from: Moment.from_seconds(min(@from, @to)),
+    to: Moment.from_seconds(max(@from, @to) + 1),
+    requests: histogram_of([(@limit, @fast), (10, @slow)]),
+    continuity: :unbroken,
+  }
+}
+
+// Tries each second of a span, for periods of five seconds.
+fn plain_periods(spans: [Span]) -> List<Period> {
+  var periods = List<Period>()
+  for start in 0..=40 by 5 {
+    var period = Period { start: Moment.from_seconds(start) }, is_scraped = false
+    for span in spans {
+      (from, to) = (span.from.seconds(), span.to.seconds())
+      inside = List.filled_by(to - from, at => start < from + 1 + at <= start + 5)
+      if inside.last() == true {
+        is_scraped = true
+        period.requests.add(span.requests)
+      }
+
+      if not inside.has(true) { continue }
+      edit side = if inside.has(false) { period.evidence.undated } else { period.evidence.dated }
+      side.add(span.requests)
+    }
+
+    if is_scraped or period.evidence.undated.total() > 0 { periods.push(period) }
+  }
+
+  periods
+}
+
+test "the periods agree with a trial of each second of each span" (drawn: DrawnSpans) {
+  spans = drawn.map(one => one.span())
+  var timeline = Timeline.new(5s)
+  for span in spans { timeline.add(span) }
+  expect timeline.finish() == plain_periods(spans)
+}
