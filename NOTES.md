@@ -14,6 +14,7 @@
 6. The series counts every request exactly once, in the period in which it was first scraped, whatever the order of the export's rows.
 7. A run never overwrites my files, and never leaves half a result.
 8. Whenever the hosts were scraped, `breach`, `met` and the bounds on percentiles and slow requests are true of the recorded requests that were really served in that period.
+9. A period whose recorded requests really missed the target is a `breach` in the new buckets, or is in unprovable.csv.
 
 ## Other rules
 - A host has restarted if a bucket has fewer requests than before, if one boundary has gone and another has come, or if `started` has changed to a time since the last scrape. All of that scrape's counts are then new.
@@ -22,7 +23,9 @@
 - Periods are counted from the start of 1970 in UTC, so weeks begin on Thursday. Each includes its end but not its start.
 - Requests were served after their host's previous scrape (or after `started`, where that shows a restart or a new host), and no later than the scrape that counted them. If that stretch lies within one period, they're dated to it. Otherwise they're undated in every period that it overlaps, however slightly. To begin or end on an edge isn't to cross it.
 - If `started` is the very time of the scrape, its requests are dated to that scrape's period.
-- A period in which no host was scraped has no rows. One with no requests meets the target, and has no percentiles.
+- A period in which no host was scraped has no rows unless it has undated requests. A host's baseline isn't a scrape for this purpose.
+- A period with no requests, dated or undated, meets the target, and has no percentiles.
+- An uncertain period's reason is `scrape_gap` if the requests that were first scraped in it would give a certain verdict by themselves, and otherwise `old_buckets_too_wide`.
 - Estimates spread an old bucket's requests evenly over its range. Those in an old `+Inf` bucket stay in `+Inf`.
 - The 99th percentile is the time of the slowest request among the fastest 99%, rounding that number of requests up. Exactly 99% within the limit meets a target of p99. A percentile may have six decimal places.
 - Boundaries are rounded to the nanosecond, so 0.3 and 0.30000000000000004 are the same one.

@@ -54,6 +54,10 @@ true count is from `count_at_least` to `count_at_most`.
 - `undated`, the requests that may or may not belong here, because the time between their host's
   two scrapes crosses an edge of the period. The verdicts and percentile bounds allow for either.
 
+A period that has undated requests gets a row even if no host was scraped in it. Its `requests` is
+then 0, and it has no rows in series.csv. If that would add more than 1,000,000 rows, the run exits
+with 1 and saves nothing, so check the export's times or choose a longer `--period`.
+
 **unprovable.csv** lists the periods that missed the target, or may have, where the new buckets
 can't prove it. `slow_at_least` counts the dated requests that were certainly too slow, and
 `slow_at_most` the dated and undated ones that may have been, so it can be more than `requests`. The

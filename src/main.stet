@@ -63,8 +63,13 @@ fn read_history(options: Options) -> History {
 
   counts: export.Counts = if options.per_bucket { :per_bucket } else { :cumulative }
   hosts = gathered.finish(counts) catch e { fail Failure.bad_export(e.message) }
-  past = history.recover(hosts, options.period) catch timeline.TooManyRequests(_) {
-    fail Failure.bad_export("the export has more than 2^63 - 1 requests in all")
+  past = history.recover(hosts, options.period) catch e {
+    fail Failure.bad_export(match e {
+      timeline.TooManyRequests(_) => "the export has more than 2^63 - 1 requests in all"
+      timeline.TooManyPeriods(_) =>
+        "more than {timeline.max_unscraped_periods.with_commas()} periods have undated requests "
+          + "but no scrape, so check the export's times or choose a longer --period"
+    })
   }
 
   past else fail Failure.bad_export("the export has no rows")

@@ -324,6 +324,18 @@ test "idle hours without a scrape aren't listed" with scenarios {
   })
 }
 
+test "a stray time that would add too many periods is refused" with scenarios {
+  with_tool(() => {
+    input = "time,host,le,count\n0,a,+Inf,0\n2025-03-04T09:00:00Z,a,+Inf,10\n"
+    expect run_command("- {usual} --period 1s --out new", input: input) == refusal(
+      1,
+      "more than 1,000,000 periods have undated requests but no scrape, "
+        + "so check the export's times or choose a longer --period",
+    )
+    expect read_file("new/periods.csv") is none
+  })
+}
+
 // A fleet that's scraped at any times, in periods of four seconds. A host waits between scrapes,
 // may restart as it waits, and serves its calls at any moments after that.
 type Wait = Int where 1 <= it <= 13

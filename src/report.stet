@@ -35,6 +35,7 @@ pub fn Report.rows(self, sheet: Sheet, period: Period) -> Text {
 fn name_of(percent: Percent) -> Text { "p{percent.text().without_trailing_zeros()}" }
 
 fn Report.series_rows(self, start: Str, period: Period) -> Text {
+  if not period.is_scraped { return "" }
   var rows = ""
   for new in series.redistribute(period.requests, @layout) {
     boundary = latency.format(new.up_to)

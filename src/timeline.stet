@@ -8,20 +8,24 @@ pub type PeriodLength = Duration
   where 1s <= it <= 8_760_000h, "has to be from a second to 1000 years"
 
 // A period includes its end but not its start. `requests` are those that were first scraped in it,
-// which are the ones that the new series gets.
+// which are the ones that the new series gets. One that isn't scraped only has undated requests.
 pub data Period {
   start: Moment,
   requests: Histogram = Histogram {},
   evidence: Evidence = Evidence {},
   restarts: Int = 0,
+  is_scraped: Bool = true,
 }
 
+pub const max_unscraped_periods = 1_000_000
+
 pub data TooManyRequests {}
+pub data TooManyPeriods {}
 
 pub type Timeline {
   length: PeriodLength,
   periods: Map<Moment, Period> = Map(),
-  // The spans that cross a period's edge.
+  // The spans that have requests, and cross a period's edge.
   crossings: List<Span> = [],
   pub readonly total: Count = 0,
 }
@@ -65,11 +69,31 @@ pub fn Timeline.add(edit self, span: Span) {
   edit period = @periods.get_or_insert(start, Period { start })
   period.requests.add(span.requests)
   if span.continuity is :restart { period.restarts += 1 }
-  if span.from >= start { period.evidence.dated.add(span.requests) } else { @crossings.push(span) }
+  if span.from >= start {
+    period.evidence.dated.add(span.requests)
+  } else if span.requests.total() > 0 {
+    @crossings.push(span)
+  }
+}
+
+// Adds the periods that a crossing overlaps, but in which no host was scraped.
+fn Timeline.add_unscraped(edit self, max_added: Int) {
+  @crossings.sort_by(span => span.from)
+  var start = (@crossings.first() else return).from.round_down(@length)
+  scraped_count = @periods.size
+  for span in @crossings {
+    start = max(start, span.from.round_down(@length))
+    while start < span.to {
+      if not @periods.has(start) { @periods[start] = Period { start, is_scraped: false } }
+      if @periods.size - scraped_count > max_added { fail TooManyPeriods {} }
+      start += @length
+    }
+  }
 }
 
 // Returns the periods in order, each with the requests of the crossings that overlap it.
-pub fn Timeline.finish(take self) -> List<Period> {
+pub fn Timeline.finish(take self, max_added: Int = max_unscraped_periods) -> List<Period> {
+  @add_unscraped(max_added)
   var periods = @periods.values()
   periods.sort_by(period => period.start)
   for span in @crossings {

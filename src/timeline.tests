@@ -35,8 +35,12 @@ test "a gap's requests are counted once, but are in doubt wherever it reaches" {
     == [(0, 1, 1, 0), (100, 1, 1, 50), (200, 51, 1, 50), (300, 1, 1, 0)]
 }
 
-test "a scrape far in the future adds just one period" {
-  expect combine([(0, 250_000_000_000, 3)]) == [(249_999_999_900, 3, 0, 3)]
+test "a scrape far in the future adds just one period if it has no requests" {
+  expect combine([(0, 250_000_000_000, 0)]) == [(249_999_999_900, 0, 0, 0)]
+}
+
+test "a scrape far in the future is refused if it has requests" {
+  expect combine([(0, 250_000_000_000, 3)]) fails TooManyPeriods {}
 }
 
 test "a total that's too large is refused" {
@@ -61,12 +65,12 @@ fn Drawn.span(self) -> Span {
 fn plain_periods(spans: [Span]) -> List<Period> {
   var periods = List<Period>()
   for start in 0..=40 by 5 {
-    var period = Period { start: Moment.from_seconds(start) }, is_scraped = false
+    var period = Period { start: Moment.from_seconds(start), is_scraped: false }
     for span in spans {
       (from, to) = (span.from.seconds(), span.to.seconds())
       inside = List.filled_by(to - from, at => start < from + 1 + at <= start + 5)
       if inside.last() == true {
-        is_scraped = true
+        period.is_scraped = true
         period.requests.add(span.requests)
       }
 
@@ -75,7 +79,7 @@ fn plain_periods(spans: [Span]) -> List<Period> {
       side.add(span.requests)
     }
 
-    if is_scraped or period.evidence.undated.total() > 0 { periods.push(period) }
+    if period.is_scraped or period.evidence.undated.total() > 0 { periods.push(period) }
   }
 
   periods
@@ -85,5 +89,10 @@ test "the periods agree with a trial of each second of each span" (drawn: DrawnS
   spans = drawn.map(one => one.span())
   var timeline = Timeline.new(5s)
   for span in spans { timeline.add(span) }
-  expect timeline.finish() == plain_periods(spans)
+  periods = plain_periods(spans)
+  added = periods.count(period => not period.is_scraped)
+  expect timeline.finish(max_added: added) == periods
+  if added > 0 {
+    expect timeline.finish(max_added: added - 1) fails TooManyPeriods {}
+  }
 }
