@@ -51,10 +51,14 @@ pub spec fn is_sum_of(both: [Bucket], first: [Bucket], second: [Bucket]) -> Bool
 }
 
 // Buckets are kept in order of their ranges, so that one with the same range is quick to find.
+fn Histogram.place_of(self, bucket: Bucket) -> Int {
+  @buckets.partition_point(kept => (kept.above, kept.up_to) < (bucket.above, bucket.up_to))
+}
+
 fn Histogram.add_bucket(edit self, bucket: Bucket) {
   claim is_sum_of(@buckets, old @buckets, [bucket])
 
-  at = @buckets.partition_point(kept => (kept.above, kept.up_to) < (bucket.above, bucket.up_to))
+  at = @place_of(bucket)
   if @buckets.get(at) is some(kept) and kept.above == bucket.above and kept.up_to == bucket.up_to {
     @buckets[at].count += bucket.count
   } else {
@@ -69,5 +73,15 @@ pub fn Histogram.add(edit self, other: Histogram) {
     invariant is_sum_of(@buckets, old @buckets, other.buckets[..at])
 
     if bucket.count > 0 { @add_bucket(bucket) }
+  }
+}
+
+// Takes away requests that `add` put in.
+pub fn Histogram.remove(edit self, other: Histogram) {
+  for bucket in other.buckets {
+    if bucket.count == 0 { continue }
+    at = @place_of(bucket)
+    @buckets[at].count -= bucket.count
+    if @buckets[at].count == 0 { @buckets.remove(at) }
   }
 }

@@ -17,3 +17,12 @@ test "combining joins equal ranges, and keeps the others apart" {
     Bucket { above: 10, up_to: 30, count: 3 },
   ]
 }
+
+test "removing undoes adding" {
+  kept = histogram_of([(10, 5), (30, 3)])
+  passing = histogram_of([(10, 1), (20, 2), (30, 0)])
+  var requests = copy kept
+  requests.add(passing)
+  requests.remove(passing)
+  expect requests == kept
+}

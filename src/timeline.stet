@@ -22,11 +22,14 @@ pub const max_unscraped_periods = 1_000_000
 pub data TooManyRequests {}
 pub data TooManyPeriods {}
 
+// The starts of the first and last periods that a span overlaps.
+data Reach { first: Moment, last: Moment }
+
 pub type Timeline {
   length: PeriodLength,
   periods: Map<Moment, Period> = Map(),
-  // The spans that have requests, and cross a period's edge.
-  crossings: List<Span> = [],
+  // The requests of the spans that cross a period's edge.
+  crossings: Map<Reach, Histogram> = Map(),
   pub readonly total: Count = 0,
 }
 
@@ -72,18 +75,19 @@ pub fn Timeline.add(edit self, span: Span) {
   if span.from >= start {
     period.evidence.dated.add(span.requests)
   } else if span.requests.total() > 0 {
-    @crossings.push(span)
+    reach = Reach { first: span.from.round_down(@length), last: start }
+    @crossings.get_or_insert(reach, Histogram {}).add(span.requests)
   }
 }
 
 // Adds the periods that a crossing overlaps, but in which no host was scraped.
 fn Timeline.add_unscraped(edit self, max_added: Int) {
-  @crossings.sort_by(span => span.from)
-  var start = (@crossings.first() else return).from.round_down(@length)
+  reaches = @crossings.keys().sorted_by(reach => reach.first)
+  var start = (reaches.first() else return).first
   scraped_count = @periods.size
-  for span in @crossings {
-    start = max(start, span.from.round_down(@length))
-    while start < span.to {
+  for reach in reaches {
+    start = max(start, reach.first)
+    while start < reach.last {
       if not @periods.has(start) { @periods[start] = Period { start, is_scraped: false } }
       if @periods.size - scraped_count > max_added { fail TooManyPeriods {} }
       start += @length
@@ -96,10 +100,18 @@ pub fn Timeline.finish(take self, max_added: Int = max_unscraped_periods) -> Lis
   @add_unscraped(max_added)
   var periods = @periods.values()
   periods.sort_by(period => period.start)
-  for span in @crossings {
-    first = periods.partition_point(period => period.start + @length <= span.from)
-    end = periods.partition_point(period => period.start < span.to)
-    for at in first..end { periods[at].evidence.undated.add(span.requests) }
+  opening = @crossings.keys().group_by(reach => reach.first)
+  closing = @crossings.keys().group_by(reach => reach.last)
+  var undated = Histogram {}
+  for edit period in periods {
+    if opening.get(period.start) is some(reaches) {
+      for reach in reaches { undated.add(@crossings[reach]) }
+    }
+
+    period.evidence.undated = undated
+    if closing.get(period.start) is some(reaches) {
+      for reach in reaches { undated.remove(@crossings[reach]) }
+    }
   }
 
   periods
