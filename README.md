@@ -44,13 +44,13 @@ memory: three years of 30 hosts, in 35 million rows, took 8 seconds and 1.1 GB.
 `--out` names a new or empty folder, which gets three files. `period` is a period's start, in UTC.
 
 **series.csv** has the new buckets, for all hosts together. It counts each request once, in the
-period in which it was first scraped. `in_bucket` is a bucket's own count, and `count` includes those
-below. Where a new boundary cuts an old bucket, these are estimates, and the true count is from
-`count_at_least` to `count_at_most`. Those bounds are about the requests that are counted there,
-some of which may have been served in an earlier period.
+period in which it was first scraped. `in_bucket` is a bucket's own count, and `count` includes
+those below. Where a new boundary cuts an old bucket, these are estimates, and the true count is
+from `count_at_least` to `count_at_most`. Those bounds are about the requests that are counted
+there, some of which may have been served in an earlier period.
 
-**periods.csv** has each period's `requests`, as the series counts them, and its `restarts`. The rest
-is about the requests that were really served in it:
+**periods.csv** has each period's `requests`, as the series counts them, and its `restarts`. The
+rest is about the requests that were really served in it:
 - bounds such as `p99_low` and `p99_high`, from the old buckets. The percentile is above the first
   (unless that's 0), and at most the second.
 - `old_verdict`, which is `breach` if every placement of requests within the old buckets misses the
@@ -91,8 +91,8 @@ Only tested:
   series, and writing the files. Two tests check the whole command against simulated fleets whose
   every request is known, one of which is scraped at any times.
 - That requests are dated whenever they can be, that the rest are undated in just the periods that
-  their stretch overlaps, and that each of those gets a row, up to the limit. These are compared with
-  a plain model.
+  their stretch overlaps, and that each of those gets a row, up to the limit. These are compared
+  with a plain model.
 - That a verdict is `uncertain` only when it has to be, and that the bounds on percentiles and slow
   requests are as tight as they can be. These are compared with plain models of small periods.
 - That the folder is whole or absent after a crash, and that nothing is overwritten.

@@ -54,6 +54,7 @@ fn new_bucket(requests: Histogram, up_to: Latency, below: Int) -> NewBucket {
         <= requests.buckets.sum(bucket => bucket.most_within(up_to))
     }
   } by {
+    // The induction is in this lemma.
     if places_all(real, requests.buckets) { all_are_bounded(real, requests.buckets, up_to) }
   }
 

@@ -151,7 +151,7 @@ pub fn by_new_buckets(evidence: Evidence, target: Target, layout: Layout) -> Ver
     prove every real: Account {
       if real.misses(target.percent, target.limit) { real.misses(target.percent, below) }
     } by {
-      lower_limit_is_missed_too(real, target.percent, below, target.limit)
+      lower_limit_is_missed_too(real, target.percent, below, target.limit)  // As for a breach.
     }
 
     return :met
