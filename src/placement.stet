@@ -55,3 +55,45 @@ pub proof fn count_never_falls(placement: [List<Int>], lower: Int, higher: Int) 
   require lower <= higher
   claim count_within(placement, lower) <= count_within(placement, higher)
 }
+
+// Every request is as fast as its bucket allows.
+pub spec fn fastest(buckets: [Bucket]) -> [List<Int>] {
+  buckets.map(bucket => repeated(bucket.above + 1, bucket.count))
+}
+
+// The same, with just the requests that are then within `limit`.
+pub spec fn only_fast(buckets: [Bucket], limit: Latency) -> [List<Int>] {
+  buckets.map(bucket => repeated(bucket.above + 1, bucket.most_within(limit)))
+}
+
+// Every request is as slow as its bucket allows.
+pub spec fn slowest(buckets: [Bucket]) -> [List<Int>] {
+  buckets.map(bucket => repeated(bucket.up_to, bucket.count))
+}
+
+// The same, with just the requests that are then above `limit`.
+pub spec fn only_slow(buckets: [Bucket], limit: Latency) -> [List<Int>] {
+  buckets.map(bucket => repeated(bucket.up_to, bucket.count - bucket.fewest_within(limit)))
+}
+
+spec fn repeated(time: Int, count: Int) -> List<Int> {
+  claim result.size == max(count, 0) and every each in result { each == time }
+
+  if count <= 0 { [] } else { repeated(time, count - 1) + [time] }
+}
+
+pub proof fn fastest_reaches_bound(buckets: [Bucket], limit: Latency) {
+  spec most = buckets.sum(bucket => bucket.most_within(limit))
+  claim places_all(fastest(buckets), buckets) and count_within(fastest(buckets), limit) == most
+  claim places_some(only_fast(buckets, limit), buckets)
+  claim request_count(only_fast(buckets, limit)) == most
+  claim count_within(only_fast(buckets, limit), limit) == most
+}
+
+pub proof fn slowest_reaches_bound(buckets: [Bucket], limit: Latency) {
+  spec fewest = buckets.sum(bucket => bucket.fewest_within(limit))
+  claim places_all(slowest(buckets), buckets) and count_within(slowest(buckets), limit) == fewest
+  claim places_some(only_slow(buckets, limit), buckets)
+  claim request_count(only_slow(buckets, limit)) == buckets.sum(bucket => bucket.count) - fewest
+  claim count_within(only_slow(buckets, limit), limit) == 0
+}

@@ -2,9 +2,12 @@
 import ./histogram { Histogram }
 import ./latency { Latency }
 import ./placement {
-  all_are_bounded, count_within, places_all, places_some, request_count, some_are_bounded,
+  all_are_bounded, count_within, fastest, only_fast, only_slow, places_all, places_some,
+  request_count, slowest, some_are_bounded,
 }
 import ./series { Layout }
+
+part lemmas/verdict
 
 pub type SixPlaces = Decimal(6)
 pub type Percent = SixPlaces where 0 < it <= 100
@@ -24,7 +27,7 @@ pub fn Evidence.is_empty(self) -> Bool { @dated.total() == 0 and @undated.total(
 pub type Verdict = met | breach | uncertain
 
 // One account of what happened in a period: how long each of its requests took.
-pub data Account { dated: List<List<Int>>, undated: List<List<Int>> }
+pub spec data Account { dated: List<List<Int>>, undated: List<List<Int>> }
 
 pub spec fn Account.fits(self, evidence: Evidence) -> Bool {
   places_all(@dated, evidence.dated.buckets) and places_some(@undated, evidence.undated.buckets)
@@ -34,6 +37,15 @@ pub spec fn Account.fits(self, evidence: Evidence) -> Bool {
 pub spec fn Account.misses(self, percent: Percent, limit: Int) -> Bool {
   (count_within(@dated, limit) + count_within(@undated, limit)) * 100_000_000
     < (request_count(@dated) + request_count(@undated)) * percent.units
+}
+
+// Some account that fits the evidence misses the target.
+pub spec fn Evidence.may_miss(self, percent: Percent, limit: Int) -> Bool {
+  any real: Account { real.fits(self) and real.misses(percent, limit) }
+}
+
+pub spec fn Evidence.may_meet(self, percent: Percent, limit: Int) -> Bool {
+  any real: Account { real.fits(self) and not real.misses(percent, limit) }
 }
 
 spec fn Account.slower_than(self, limit: Int) -> Int {
@@ -56,6 +68,8 @@ pub fn Evidence.must_miss(self, percent: Percent, limit: Latency) -> Bool {
     bounds_decide(real, self, percent, limit)
   }
 
+  claim result or @may_meet(percent, limit) by { best_case_fits(self, limit) }
+
   fast = @dated.most_within(limit)
   is_too_slow(fast + @undated.most_within(limit), @dated.total() - fast, percent)
 }
@@ -68,34 +82,11 @@ pub fn Evidence.must_meet(self, percent: Percent, limit: Latency) -> Bool {
     bounds_decide(real, self, percent, limit)
   }
 
+  claim result or @may_miss(percent, limit) by { worst_case_fits(self, limit) }
+
   fast = @dated.fewest_within(limit)
   slow_undated = @undated.total() - @undated.fewest_within(limit)
   not is_too_slow(fast, @dated.total() - fast + slow_undated, percent)
-}
-
-// An account is no better than the best case, and no worse than the worst.
-proof fn bounds_decide(real: Account, evidence: Evidence, percent: Percent, limit: Latency) {
-  spec dated = evidence.dated.buckets
-  spec undated = evidence.undated.buckets
-  spec total = dated.sum(bucket => bucket.count)
-  spec most = dated.sum(bucket => bucket.most_within(limit))
-  spec fewest = dated.sum(bucket => bucket.fewest_within(limit))
-  spec fast_undated = undated.sum(bucket => bucket.most_within(limit))
-  spec slow_undated =
-    undated.sum(bucket => bucket.count) - undated.sum(bucket => bucket.fewest_within(limit))
-  claim if real.fits(evidence)
-      and (most + fast_undated) * (whole - percent.units) < (total - most) * percent.units {
-    real.misses(percent, limit)
-  }
-
-  claim if real.fits(evidence) and real.misses(percent, limit) {
-    fewest * (whole - percent.units) < (total - fewest + slow_undated) * percent.units
-  }
-
-  if real.fits(evidence) {
-    all_are_bounded(real.dated, dated, limit)
-    some_are_bounded(real.undated, undated, limit)
-  }
 }
 
 pub data SlowCount { at_least: Int, at_most: Int }
@@ -111,6 +102,19 @@ pub fn Evidence.count_slow(self, limit: Latency) -> SlowCount {
     }
   }
 
+  // Each bound is reached.
+  claim any real: Account {
+    real.fits(self) and real.slower_than(limit) == result.at_least
+  } by {
+    best_case_fits(self, limit)
+  }
+
+  claim any real: Account {
+    real.fits(self) and real.slower_than(limit) == result.at_most
+  } by {
+    worst_case_fits(self, limit)
+  }
+
   slow_undated = @undated.total() - @undated.fewest_within(limit)
   SlowCount {
     at_least: @dated.total() - @dated.most_within(limit),
@@ -121,6 +125,12 @@ pub fn Evidence.count_slow(self, limit: Latency) -> SlowCount {
 pub fn by_old_buckets(evidence: Evidence, target: Target) -> Verdict {
   claim every real: Account {
     if real.fits(evidence) { is_true_of(result, real, target) }
+  }
+
+  // The verdict is certain whenever it can be.
+  claim if result is :uncertain {
+    evidence.may_miss(target.percent, target.limit)
+      and evidence.may_meet(target.percent, target.limit)
   }
 
   if evidence.must_miss(target.percent, target.limit) { return :breach }
@@ -167,12 +177,4 @@ spec fn is_true_of(verdict: Verdict, real: Account, target: Target) -> Bool {
     :met => not real.misses(target.percent, target.limit)
     :uncertain => true
   }
-}
-
-proof fn lower_limit_is_missed_too(real: Account, percent: Percent, lower: Int, higher: Int) {
-  require lower <= higher
-  claim if real.misses(percent, higher) { real.misses(percent, lower) }
-
-  placement.count_never_falls(real.dated, lower, higher)
-  placement.count_never_falls(real.undated, lower, higher)  // The same goes for these.
 }
