@@ -62,6 +62,17 @@ pub fn judge(period: Period, target: Target, layout: Layout) -> Judgment {
     }
   }
 
+  // The verdicts are about the period's dated and undated requests.
+  claim result.by_old == verdict.by_old_buckets(period.evidence, target)
+  claim result.by_new == verdict.by_new_buckets(period.evidence, target, layout)
+
+  // Nor is a period listed without cause, or called a lost breach unless it was a breach.
+  claim if result.doubt is some(doubt) {
+    period.evidence.may_miss(target.percent, target.limit)
+      and result.by_new is not :breach
+      and (doubt is :lost_in_new_buckets) != period.evidence.may_meet(target.percent, target.limit)
+  }
+
   by_old = verdict.by_old_buckets(period.evidence, target)
   by_new = verdict.by_new_buckets(period.evidence, target, layout)
   doubt: Doubt? = match by_old {

@@ -97,3 +97,38 @@ pub proof fn slowest_reaches_bound(buckets: [Bucket], limit: Latency) {
   claim request_count(only_slow(buckets, limit)) == buckets.sum(bucket => bucket.count) - fewest
   claim count_within(only_slow(buckets, limit), limit) == 0
 }
+
+pub proof fn none_is_negative(placement: [List<Int>], buckets: [Bucket]) {
+  require places_some(placement, buckets)
+  claim count_within(placement, -1) == 0
+
+  if buckets.size > 0 {
+    last = buckets.size - 1
+    none_is_negative(placement[..last], buckets[..last])
+  }
+}
+
+// Has every request that took from `low` to `high` take `to` instead.
+pub spec fn moved(placement: [List<Int>], low: Int, high: Int, to: Int) -> [List<Int>] {
+  placement.map(times => times.map(time => if low <= time <= high { to } else { time }))
+}
+
+// Only a limit inside that range can tell the difference.
+pub proof fn count_after_move(placement: [List<Int>], low: Int, high: Int, to: Int, limit: Int) {
+  require low <= to <= high
+
+  spec same_as = if limit < low or limit >= high {
+    limit
+  } else if limit < to {
+    low - 1
+  } else {
+    high
+  }
+
+  claim request_count(moved(placement, low, high, to)) == request_count(placement)
+  claim count_within(moved(placement, low, high, to), limit) == count_within(placement, same_as)
+
+  if placement.size > 0 {
+    count_after_move(placement[..placement.size - 1], low, high, to, limit)
+  }
+}

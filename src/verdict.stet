@@ -48,11 +48,10 @@ pub spec fn Evidence.may_meet(self, percent: Percent, limit: Int) -> Bool {
   any real: Account { real.fits(self) and not real.misses(percent, limit) }
 }
 
+spec fn Account.size(self) -> Int { request_count(@dated) + request_count(@undated) }
+
 spec fn Account.slower_than(self, limit: Int) -> Int {
-  request_count(@dated)
-    + request_count(@undated)
-    - count_within(@dated, limit)
-    - count_within(@undated, limit)
+  @size() - count_within(@dated, limit) - count_within(@undated, limit)
 }
 
 fn is_too_slow(fast: Int, slow: Int, percent: Percent) -> Bool {
@@ -137,10 +136,48 @@ pub fn by_old_buckets(evidence: Evidence, target: Target) -> Verdict {
   if evidence.must_meet(target.percent, target.limit) { :met } else { :uncertain }
 }
 
+// The two accounts would fill the new buckets in just the same way.
+spec fn Account.looks_like(self, other: Account, layout: Layout) -> Bool {
+  @size() == other.size() and every boundary in layout.boundaries {
+    @slower_than(boundary) == other.slower_than(boundary)
+  }
+}
+
+// The new buckets can't tell what may have happened from something that has this outcome.
+pub spec fn Evidence.may_seem(self, target: Target, layout: Layout, is_miss: Bool) -> Bool {
+  any real: Account {
+    real.fits(self) and any twin: Account {
+      twin.looks_like(real, layout) and twin.misses(target.percent, target.limit) == is_miss
+    }
+  }
+}
+
 // Uses only the bounds on the counts at the new boundaries, since an estimate proves nothing.
 pub fn by_new_buckets(evidence: Evidence, target: Target, layout: Layout) -> Verdict {
   claim every real: Account {
     if real.fits(evidence) { is_true_of(result, real, target) }
+  }
+
+  // It says nothing that the new buckets don't show.
+  claim if result is :breach { not evidence.may_seem(target, layout, is_miss: false) }
+  claim if result is :met { not evidence.may_seem(target, layout, is_miss: true) }
+
+  // The verdict is certain whenever the new buckets allow it to be.
+  claim if result is :uncertain {
+    evidence.may_seem(target, layout, is_miss: true)
+      and evidence.may_seem(target, layout, is_miss: false)
+  } by {
+    if result is :uncertain {
+      spec above =
+        layout.boundaries.first_where(boundary => boundary >= target.limit) else latency.unbounded
+      may_seem_met(evidence, target, layout, above)
+      if layout.boundaries.last_where(boundary => boundary <= target.limit) is some(below) {
+        may_seem_missed(evidence, target, layout, below)
+      } else {
+        nothing_is_instant(evidence, target.percent)
+        may_seem_missed(evidence, target, layout, -1)
+      }
+    }
   }
 
   if layout.boundaries.first_where(boundary => boundary >= target.limit) is some(above)
@@ -152,6 +189,7 @@ pub fn by_new_buckets(evidence: Evidence, target: Target, layout: Layout) -> Ver
       lower_limit_is_missed_too(real, target.percent, target.limit, above)
     }
 
+    proof miss_is_seen(evidence, target, layout, above)
     return :breach
   }
 
@@ -164,11 +202,14 @@ pub fn by_new_buckets(evidence: Evidence, target: Target, layout: Layout) -> Ver
       lower_limit_is_missed_too(real, target.percent, below, target.limit)  // As for a breach.
     }
 
+    proof meet_is_seen(evidence, target, layout, below)
     return :met
   }
 
   // An empty period needs no boundary to show that it missed nothing.
-  if evidence.is_empty() { by_old_buckets(evidence, target) } else { :uncertain }
+  if not evidence.is_empty() { return :uncertain }
+  proof emptiness_is_seen(evidence, target, layout)
+  by_old_buckets(evidence, target)
 }
 
 spec fn is_true_of(verdict: Verdict, real: Account, target: Target) -> Bool {

@@ -78,3 +78,128 @@ proof fn lower_limit_is_missed_too(real: Account, percent: Percent, lower: Int, 
   placement.count_never_falls(real.dated, lower, higher)
   placement.count_never_falls(real.undated, lower, higher)  // The same goes for these.
 }
+
+// Any request at all misses a limit below zero.
+pub proof fn nothing_is_instant(evidence: Evidence, percent: Percent) {
+  spec dated = evidence.dated.buckets
+  spec undated = evidence.undated.buckets
+
+  require dated.sum(bucket => bucket.count) + undated.sum(bucket => bucket.count) > 0
+
+  claim evidence.may_miss(percent, -1)
+
+  spec real = Account { dated: slowest(dated), undated: slowest(undated) }
+  placement.slowest_reaches_bound(dated, 0)
+  placement.slowest_reaches_bound(undated, 0)
+  all_are_bounded(real.dated, dated, 0)
+  all_are_bounded(real.undated, undated, 0)
+  placement.none_is_negative(real.dated, dated)
+  placement.none_is_negative(real.undated, undated)
+  prove real.fits(evidence) and real.misses(percent, -1)
+}
+
+spec fn Account.moved(self, low: Int, high: Int, to: Int) -> Account {
+  Account {
+    dated: placement.moved(@dated, low, high, to),
+    undated: placement.moved(@undated, low, high, to),
+  }
+}
+
+// Requests can move about within a new bucket without changing its count.
+proof fn move_is_unseen(real: Account, layout: Layout, low: Int, high: Int, to: Int) {
+  require low <= to <= high
+  require every boundary in layout.boundaries { boundary < low or boundary >= high }
+  claim real.moved(low, high, to).looks_like(real, layout)
+
+  placement.count_after_move(real.dated, low, high, to, 0)
+  placement.count_after_move(real.undated, low, high, to, 0)
+  prove every boundary in layout.boundaries {
+    real.moved(low, high, to).slower_than(boundary) == real.slower_than(boundary)
+  } by {
+    placement.count_after_move(real.dated, low, high, to, boundary)
+    placement.count_after_move(real.undated, low, high, to, boundary)
+  }
+}
+
+// The requests from the limit to the next boundary might all have been within the limit.
+proof fn may_seem_met(evidence: Evidence, target: Target, layout: Layout, above: Int) {
+  spec limit = target.limit
+
+  require above >= limit and evidence.may_meet(target.percent, above)
+  require every boundary in layout.boundaries { boundary < limit or boundary >= above }
+
+  claim evidence.may_seem(target, layout, is_miss: false)
+
+  prove every real: Account {
+    if real.fits(evidence) and not real.misses(target.percent, above) {
+      evidence.may_seem(target, layout, is_miss: false)
+    }
+  } by {
+    move_is_unseen(real, layout, limit, above, limit)
+    placement.count_after_move(real.dated, limit, above, limit, limit)
+    placement.count_after_move(real.undated, limit, above, limit, limit)
+    prove not real.moved(limit, above, limit).misses(target.percent, limit)
+  }
+}
+
+// Those from the previous boundary to the limit might all have been just above it.
+proof fn may_seem_missed(evidence: Evidence, target: Target, layout: Layout, below: Int) {
+  spec limit = target.limit
+
+  require below <= limit and evidence.may_miss(target.percent, below)
+  require every boundary in layout.boundaries { boundary <= below or boundary > limit }
+
+  claim evidence.may_seem(target, layout, is_miss: true)
+
+  prove every real: Account {
+    if real.fits(evidence) and real.misses(target.percent, below) {
+      evidence.may_seem(target, layout, is_miss: true)
+    }
+  } by {
+    move_is_unseen(real, layout, below + 1, limit + 1, limit + 1)
+    placement.count_after_move(real.dated, below + 1, limit + 1, limit + 1, limit)
+    placement.count_after_move(real.undated, below + 1, limit + 1, limit + 1, limit)
+    prove real.moved(below + 1, limit + 1, limit + 1).misses(target.percent, limit)
+  }
+}
+
+proof fn miss_is_seen(evidence: Evidence, target: Target, layout: Layout, above: Latency) {
+  require above >= target.limit and layout.boundaries.has(above)
+  require not evidence.may_meet(target.percent, above)
+  claim not evidence.may_seem(target, layout, is_miss: false)
+
+  prove every twin: Account {
+    if twin.misses(target.percent, above) { twin.misses(target.percent, target.limit) }
+  } by {
+    lower_limit_is_missed_too(twin, target.percent, target.limit, above)
+  }
+}
+
+proof fn meet_is_seen(evidence: Evidence, target: Target, layout: Layout, below: Latency) {
+  require below <= target.limit and layout.boundaries.has(below)
+  require not evidence.may_miss(target.percent, below)
+  claim not evidence.may_seem(target, layout, is_miss: true)
+
+  prove every twin: Account {
+    if twin.misses(target.percent, target.limit) { twin.misses(target.percent, below) }
+  } by {
+    lower_limit_is_missed_too(twin, target.percent, below, target.limit)
+  }
+}
+
+proof fn emptiness_is_seen(evidence: Evidence, target: Target, layout: Layout) {
+  require evidence.dated.buckets.sum(bucket => bucket.count) == 0
+  require evidence.undated.buckets.sum(bucket => bucket.count) == 0
+  claim not evidence.may_seem(target, layout, is_miss: true)
+
+  prove every real: Account {
+    if real.fits(evidence) { real.size() == 0 }
+  } by {
+    all_are_bounded(real.dated, evidence.dated.buckets, 0)
+    some_are_bounded(real.undated, evidence.undated.buckets, 0)
+  }
+
+  prove every twin: Account {
+    if twin.size() == 0 { not twin.misses(target.percent, target.limit) }
+  }
+}
