@@ -174,7 +174,7 @@ pub fn by_new_buckets(evidence: Evidence, target: Target, layout: Layout) -> Ver
       if layout.boundaries.last_where(boundary => boundary <= target.limit) is some(below) {
         may_seem_missed(evidence, target, layout, below)
       } else {
-        nothing_is_instant(evidence, target.percent)
+        ends_are_certain(evidence, target.percent)
         may_seem_missed(evidence, target, layout, -1)
       }
     }

@@ -79,23 +79,75 @@ proof fn lower_limit_is_missed_too(real: Account, percent: Percent, lower: Int, 
   placement.count_never_falls(real.undated, lower, higher)  // The same goes for these.
 }
 
-// Any request at all misses a limit below zero.
-pub proof fn nothing_is_instant(evidence: Evidence, percent: Percent) {
+// Any request at all misses a limit below zero, and none misses +Inf.
+pub proof fn ends_are_certain(evidence: Evidence, percent: Percent) {
   spec dated = evidence.dated.buckets
   spec undated = evidence.undated.buckets
+  claim if dated.sum(bucket => bucket.count) + undated.sum(bucket => bucket.count) > 0 {
+    evidence.may_miss(percent, -1)
+  }
 
-  require dated.sum(bucket => bucket.count) + undated.sum(bucket => bucket.count) > 0
-
-  claim evidence.may_miss(percent, -1)
+  claim evidence.may_meet(percent, latency.unbounded)
 
   spec real = Account { dated: slowest(dated), undated: slowest(undated) }
   placement.slowest_reaches_bound(dated, 0)
   placement.slowest_reaches_bound(undated, 0)
-  all_are_bounded(real.dated, dated, 0)
-  all_are_bounded(real.undated, undated, 0)
+  all_are_bounded(real.dated, dated, latency.unbounded)
+  all_are_bounded(real.undated, undated, latency.unbounded)
   placement.none_is_negative(real.dated, dated)
   placement.none_is_negative(real.undated, undated)
-  prove real.fits(evidence) and real.misses(percent, -1)
+  prove real.fits(evidence) and not real.misses(percent, latency.unbounded)
+}
+
+// Nothing changes between two limits, unless a bucket begins or ends there.
+pub proof fn only_edges_matter(evidence: Evidence, percent: Percent, low: Int, high: Latency) {
+  spec dated = evidence.dated.buckets
+  spec undated = evidence.undated.buckets
+
+  require -1 <= low < high
+  require every bucket in dated { not (low < bucket.above < high or low < bucket.up_to < high) }
+  require every bucket in undated { not (low < bucket.above < high or low < bucket.up_to < high) }
+
+  claim evidence.may_meet(percent, high) or evidence.may_miss(percent, high)
+  claim if evidence.may_meet(percent, high) { evidence.may_meet(percent, low + 1) }
+  claim if evidence.may_miss(percent, low) { evidence.may_miss(percent, high - 1) }
+
+  best_case_fits(evidence, low + 1)
+  prove dated.sum(bucket => bucket.most_within(low + 1))
+    == dated.sum(bucket => bucket.most_within(high))
+  prove undated.sum(bucket => bucket.most_within(low + 1))
+    == undated.sum(bucket => bucket.most_within(high))
+  prove every real: Account {
+    if real.fits(evidence) and not real.misses(percent, high) {
+      not best_case(evidence, low + 1).misses(percent, low + 1)
+    }
+  } by {
+    bounds_decide(real, evidence, percent, high)
+  }
+
+  if high > 0 {
+    worst_case_fits(evidence, high - 1)
+    prove every real: Account {
+      if real.fits(evidence) and real.misses(percent, low) {
+        worst_case(evidence, high - 1).misses(percent, high - 1)
+      }
+    } by {
+      if low >= 0 {
+        bounds_decide(real, evidence, percent, low)
+        prove dated.sum(bucket => bucket.fewest_within(low))
+          == dated.sum(bucket => bucket.fewest_within(high - 1))
+        prove undated.sum(bucket => bucket.fewest_within(low))
+          == undated.sum(bucket => bucket.fewest_within(high - 1))
+      } else {
+        some_are_bounded(real.dated, dated, high - 1)
+        some_are_bounded(real.undated, undated, high - 1)
+        prove dated.sum(bucket => bucket.fewest_within(high - 1)) == 0
+        prove undated.sum(bucket => bucket.fewest_within(high - 1)) == 0
+        prove real.size() > 0
+        prove worst_case(evidence, high - 1).size() > 0
+      }
+    }
+  }
 }
 
 spec fn Account.moved(self, low: Int, high: Int, to: Int) -> Account {
