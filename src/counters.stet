@@ -1,4 +1,5 @@
 // Recovers the requests between one host's scrapes from its running counts.
+import time
 import ./histogram { Bucket, Count, Histogram, below_zero }
 import ./latency { Latency, unbounded }
 
@@ -13,8 +14,11 @@ pub data Scrape { time: Moment, started: Moment? = none, readings: Readings }
 // :missing_rows means that the counters went on, but one of the two scrapes lacked some boundaries.
 pub type Continuity = unbroken | missing_rows | restart | new_host
 
+// From 1970 to 9999, which leaves room to add or subtract any period's length.
+pub type Time = Moment where 0 <= it.ms() <= time.max_millis
+
 // The requests that a host served after `from`, and up to `to`.
-pub data Span { from: Moment, to: Moment, requests: Histogram, continuity: Continuity }
+pub data Span { from: Time, to: Time, requests: Histogram, continuity: Continuity }
 
 // The boundaries rise, and the counts never fall.
 pub fn is_cumulative(readings: [Reading]) -> Bool {

@@ -34,20 +34,30 @@ pub fn Histogram.most_within(self, limit: Latency) -> Count {
   @buckets.sum(bucket => bucket.most_within(limit))
 }
 
+// Each of the things that a histogram can say. Two that agree on all of these hold the same
+// requests.
+pub type Measure = total | fewest_within(Latency) | most_within(Latency) | in_range(Int, Latency)
+
+spec fn Bucket.measured(self, measure: Measure) -> Int {
+  match measure {
+    :total => @count
+    :fewest_within(limit) => @fewest_within(limit)
+    :most_within(limit) => @most_within(limit)
+    :in_range(above, up_to) => if @above == above and @up_to == up_to { @count } else { 0 }
+  }
+}
+
+pub spec fn measured(buckets: [Bucket], measure: Measure) -> Int {
+  claim result >= 0
+
+  buckets.sum(bucket => bucket.measured(measure))
+}
+
 // Combining has lost no request, and nothing that's known about how long they took.
 pub spec fn is_sum_of(both: [Bucket], first: [Bucket], second: [Bucket]) -> Bool {
-  both.sum(bucket => bucket.count)
-      == first.sum(bucket => bucket.count) + second.sum(bucket => bucket.count)
-    and every limit: Latency {
-      both.sum(bucket => bucket.fewest_within(limit))
-        == first.sum(bucket => bucket.fewest_within(limit))
-          + second.sum(bucket => bucket.fewest_within(limit))
-    }
-    and every limit: Latency {
-      both.sum(bucket => bucket.most_within(limit))
-        == first.sum(bucket => bucket.most_within(limit))
-          + second.sum(bucket => bucket.most_within(limit))
-    }
+  every measure: Measure {
+    measured(both, measure) == measured(first, measure) + measured(second, measure)
+  }
 }
 
 // Buckets are kept in order of their ranges, so that one with the same range is quick to find.

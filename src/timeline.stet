@@ -1,6 +1,6 @@
 // Combines every host's requests into periods of one length.
-import ./counters { Span }
-import ./histogram { Count, Histogram }
+import ./counters { Span, Time }
+import ./histogram { Count, Histogram, Measure, measured }
 import ./verdict { Evidence }
 
 // The upper limit keeps a period's start among the years that can be written.
@@ -25,50 +25,145 @@ pub data TooManyPeriods {}
 // The starts of the first and last periods that a span overlaps.
 data Reach { first: Moment, last: Moment }
 
-pub type Timeline {
+spec fn Reach.has(self, start: Moment) -> Bool { @first <= start <= @last }
+
+// Periods are counted from the start of 1970.
+pub spec fn is_start(start: Moment, length: PeriodLength) -> Bool {
+  start.micros() % length.micros() == 0
+}
+
+// The ways in which a period can have a span's requests.
+pub type Share = scraped | dated | undated
+
+// Says which periods have a span's requests, without the rounding that the code uses to find them.
+pub spec fn has_share(start: Moment, length: PeriodLength, span: Span, share: Share) -> Bool {
+  (from, to) = (span.from.micros() - start.micros(), span.to.micros() - start.micros())
+  is_inside = 0 <= from and 0 < to <= length.micros()
+  match share {
+    :scraped => 0 < to <= length.micros()
+    :dated => is_inside
+    :undated => 0 < to and from < length.micros() and not is_inside
+  }
+}
+
+// Whenever a request was served, that period has it, dated or undated. No other has it as dated.
+pub proof fn is_where_it_was_served(
+  span: Span,
+  served: Moment,
+  start: Moment,
   length: PeriodLength,
+) {
+  require span.from < served <= span.to
+  claim if 0 < served.micros() - start.micros() <= length.micros() {
+    has_share(start, length, span, :dated) != has_share(start, length, span, :undated)
+  } else {
+    not has_share(start, length, span, :dated)
+  }
+}
+
+// What a period should get from these spans.
+pub spec fn due(
+  spans: [Span],
+  start: Moment,
+  length: PeriodLength,
+  share: Share,
+  measure: Measure,
+) -> Int {
+  spans.sum(span => if has_share(start, length, span, share) {
+    measured(span.requests.buckets, measure)
+  } else {
+    0
+  })
+}
+
+pub type Timeline {
+  pub readonly length: PeriodLength,
   periods: Map<Moment, Period> = Map(),
   // The requests of the spans that cross a period's edge.
   crossings: Map<Reach, Histogram> = Map(),
   pub readonly total: Count = 0,
+  pub readonly spans: ProofOnly<List<Span>> = proof_only([]),
+}
+  claim @total == @spans.sum(span => measured(span.requests.buckets, :total))
+
+  // Each period holds just what it's due from the spans that have been added.
+  claim every start: Moment {
+    every share: Share {
+      every measure: Measure {
+        if is_start(start, @length) {
+          held(@periods, @crossings, start, share, measure)
+            == due(@spans, start, @length, share, measure)
+        }
+      }
+    }
+  }
+
+pub fn Timeline.new(length: PeriodLength) -> Timeline {
+  claim result.length == length and result.spans == []
+
+  Timeline { length }
 }
 
-pub fn Timeline.new(length: PeriodLength) -> Timeline { Timeline { length } }
+fn period_of(time: Time, length: PeriodLength) -> Moment {
+  claim is_start(result, length) and 0 < time.micros() - result.micros() <= length.micros()
 
-fn period_of(time: Moment, length: PeriodLength) -> Moment { (time - 1us).round_down(length) }
-
-spec fn Timeline.requests_in(self, start: Moment) -> Int {
-  period = @periods.get(start) else return 0
-  period.requests.buckets.sum(bucket => bucket.count)
+  (time - 1us).round_down(length)
 }
 
-spec fn Timeline.dated_in(self, start: Moment) -> Int {
-  period = @periods.get(start) else return 0
-  period.evidence.dated.buckets.sum(bucket => bucket.count)
+spec fn crossing(crossings: Map<Reach, Histogram>, start: Moment, measure: Measure) -> Int {
+  crossings.entry_list()
+    .sum(entry => if entry.key.has(start) { measured(entry.value.buckets, measure) } else { 0 })
+}
+
+spec fn held(
+  periods: Map<Moment, Period>,
+  crossings: Map<Reach, Histogram>,
+  start: Moment,
+  share: Share,
+  measure: Measure,
+) -> Int {
+  if share is :undated { return crossing(crossings, start, measure) }
+  period = periods.get(start) else return 0
+  if share is :scraped {
+    measured(period.requests.buckets, measure)
+  } else {
+    measured(period.evidence.dated.buckets, measure)
+  }
+}
+
+// Two periods are at least a period's length apart.
+proof fn starts_are_apart(first: Moment, second: Moment, length: PeriodLength) {
+  claim if is_start(first, length) and is_start(second, length) and first < second {
+    first.micros() + length.micros() <= second.micros()
+  }
 }
 
 pub fn Timeline.add(edit self, span: Span) {
-  // One period gains exactly the span's requests, and no other's number changes.
-  claim if succeeds {
-    every start: Moment {
-      @requests_in(start) - (old self).requests_in(start)
-        == if start == period_of(span.to, @length) { span.requests.total() } else { 0 }
-    }
-  }
-
-  // No request is dated to a period if it may have been served outside it.
-  claim every start: Moment {
-    if @dated_in(start) != (old self).dated_in(start) {
-      start <= span.from and span.to <= start + @length
-    }
-  }
-
+  claim @length == old @length
+  claim if succeeds { @spans == old @spans + [span] }
   claim fails == (old @total + span.requests.total() > Int.max_value())
 
   // Every later sum is a part of this one, so none of them can overflow.
   @total = @total.checked_add(span.requests.total()) else fail TooManyRequests {}
 
+  @spans = proof_only(@spans + [span])
+
   start = period_of(span.to, @length)
+  spec first = span.from.round_down(@length)
+  prove every other: Moment {
+    if is_start(other, @length) {
+      has_share(other, @length, span, :scraped) == (other == start)
+        and has_share(other, @length, span, :dated) == (other == start and span.from >= start)
+        and has_share(other, @length, span, :undated)
+          == (span.from < start and first <= other <= start)
+    }
+  } by {
+    starts_are_apart(other, start, @length)
+    starts_are_apart(start, other, @length)
+    starts_are_apart(other, first, @length)
+    starts_are_apart(first, other, @length)
+  }
+
   edit period = @periods.get_or_insert(start, Period { start })
   period.requests.add(span.requests)
   if span.continuity is :restart { period.restarts += 1 }
