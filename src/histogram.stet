@@ -60,13 +60,28 @@ pub spec fn is_sum_of(both: [Bucket], first: [Bucket], second: [Bucket]) -> Bool
   }
 }
 
+fn Bucket.is_before(self, other: Bucket) -> Bool {
+  @above < other.above or (@above == other.above and @up_to < other.up_to)
+}
+
 // Buckets are kept in order of their ranges, so that one with the same range is quick to find.
+pub spec fn is_ordered(buckets: [Bucket]) -> Bool {
+  every first in 0..buckets.size {
+    every second in first + 1..buckets.size { buckets[first].is_before(buckets[second]) }
+  }
+}
+
 fn Histogram.place_of(self, bucket: Bucket) -> Int {
-  @buckets.partition_point(kept => (kept.above, kept.up_to) < (bucket.above, bucket.up_to))
+  claim if is_ordered(@buckets) {
+    every at, kept in @buckets { kept.is_before(bucket) == (at < result) }
+  }
+
+  @buckets.partition_point(kept => kept.is_before(bucket))
 }
 
 fn Histogram.add_bucket(edit self, bucket: Bucket) {
   claim is_sum_of(@buckets, old @buckets, [bucket])
+  claim if is_ordered(old @buckets) { is_ordered(@buckets) }
 
   at = @place_of(bucket)
   if @buckets.get(at) is some(kept) and kept.above == bucket.above and kept.up_to == bucket.up_to {
@@ -78,20 +93,57 @@ fn Histogram.add_bucket(edit self, bucket: Bucket) {
 
 pub fn Histogram.add(edit self, other: Histogram) {
   claim is_sum_of(@buckets, old @buckets, other.buckets)
+  claim if is_ordered(old @buckets) { is_ordered(@buckets) }
 
   for at, bucket in other.buckets {
     invariant is_sum_of(@buckets, old @buckets, other.buckets[..at])
+    invariant if is_ordered(old @buckets) { is_ordered(@buckets) }
 
     if bucket.count > 0 { @add_bucket(bucket) }
   }
 }
 
+proof fn range_is_in_one_place(buckets: [Bucket], bucket: Bucket, at: Int) {
+  require is_ordered(buckets) and 0 <= at <= buckets.size
+  require every index, kept in buckets { kept.is_before(bucket) == (index < at) }
+
+  spec range = Measure.in_range(bucket.above, bucket.up_to)
+  claim measured(buckets, range) == if at < buckets.size { buckets[at].measured(range) } else { 0 }
+
+  prove measured(buckets[..at], range) == 0
+  if at < buckets.size { prove measured(buckets[at + 1..], range) == 0 }
+}
+
+fn Histogram.remove_bucket(edit self, bucket: Bucket) {
+  proved require is_ordered(@buckets)
+  proved require 0 < bucket.count <= measured(@buckets, :in_range(bucket.above, bucket.up_to))
+  claim is_sum_of(old @buckets, @buckets, [bucket]) and is_ordered(@buckets)
+  claim never panics
+
+  at = @place_of(bucket)
+  proof range_is_in_one_place(@buckets, bucket, at)
+  @buckets[at].count -= bucket.count
+  if @buckets[at].count == 0 { @buckets.remove(at) }
+}
+
 // Takes away requests that `add` put in.
 pub fn Histogram.remove(edit self, other: Histogram) {
-  for bucket in other.buckets {
-    if bucket.count == 0 { continue }
-    at = @place_of(bucket)
-    @buckets[at].count -= bucket.count
-    if @buckets[at].count == 0 { @buckets.remove(at) }
+  proved require is_ordered(@buckets)
+  proved require every measure: Measure {
+    measured(other.buckets, measure) <= measured(@buckets, measure)
+  }
+
+  claim is_sum_of(old @buckets, @buckets, other.buckets) and is_ordered(@buckets)
+  claim never panics
+
+  for at, bucket in other.buckets {
+    invariant is_sum_of(old @buckets, @buckets, other.buckets[..at]) and is_ordered(@buckets)
+
+    spec range = Measure.in_range(bucket.above, bucket.up_to)
+    prove measured(other.buckets[..at], range)
+        + bucket.count
+        + measured(other.buckets[at + 1..], range)
+      == measured(other.buckets, range)
+    if bucket.count > 0 { @remove_bucket(bucket) }
   }
 }

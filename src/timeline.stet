@@ -1,7 +1,9 @@
 // Combines every host's requests into periods of one length.
 import ./counters { Span, Time }
-import ./histogram { Count, Histogram, Measure, measured }
+import ./histogram { Count, Histogram, Measure, is_ordered, measured }
 import ./verdict { Evidence }
+
+part lemmas/timeline
 
 // The upper limit keeps a period's start among the years that can be written.
 pub type PeriodLength = Duration
@@ -98,6 +100,13 @@ pub type Timeline {
     }
   }
 
+  claim every start, period in @periods {
+    period.start == start and is_start(start, @length) and period.is_scraped
+  }
+  claim every reach, requests in @crossings {
+    reach.is_whole(@length) and @periods.has(reach.last) and measured(requests.buckets, :total) > 0
+  }
+
 pub fn Timeline.new(length: PeriodLength) -> Timeline {
   claim result.length == length and result.spans == []
 
@@ -108,11 +117,6 @@ fn period_of(time: Time, length: PeriodLength) -> Moment {
   claim is_start(result, length) and 0 < time.micros() - result.micros() <= length.micros()
 
   (time - 1us).round_down(length)
-}
-
-spec fn crossing(crossings: Map<Reach, Histogram>, start: Moment, measure: Measure) -> Int {
-  crossings.entry_list()
-    .sum(entry => if entry.key.has(start) { measured(entry.value.buckets, measure) } else { 0 })
 }
 
 spec fn held(
@@ -131,13 +135,6 @@ spec fn held(
   }
 }
 
-// Two periods are at least a period's length apart.
-proof fn starts_are_apart(first: Moment, second: Moment, length: PeriodLength) {
-  claim if is_start(first, length) and is_start(second, length) and first < second {
-    first.micros() + length.micros() <= second.micros()
-  }
-}
-
 pub fn Timeline.add(edit self, span: Span) {
   claim @length == old @length
   claim if succeeds { @spans == old @spans + [span] }
@@ -149,21 +146,7 @@ pub fn Timeline.add(edit self, span: Span) {
   @spans = proof_only(@spans + [span])
 
   start = period_of(span.to, @length)
-  spec first = span.from.round_down(@length)
-  prove every other: Moment {
-    if is_start(other, @length) {
-      has_share(other, @length, span, :scraped) == (other == start)
-        and has_share(other, @length, span, :dated) == (other == start and span.from >= start)
-        and has_share(other, @length, span, :undated)
-          == (span.from < start and first <= other <= start)
-    }
-  } by {
-    starts_are_apart(other, start, @length)
-    starts_are_apart(start, other, @length)
-    starts_are_apart(other, first, @length)
-    starts_are_apart(first, other, @length)
-  }
-
+  proof rounding_finds_shares(span, start, span.from.round_down(@length), @length)
   edit period = @periods.get_or_insert(start, Period { start })
   period.requests.add(span.requests)
   if span.continuity is :restart { period.restarts += 1 }
@@ -176,38 +159,158 @@ pub fn Timeline.add(edit self, span: Span) {
 }
 
 // Adds the periods that a crossing overlaps, but in which no host was scraped.
-fn Timeline.add_unscraped(edit self, max_added: Int) {
-  reaches = @crossings.keys().sorted_by(reach => reach.first)
+fn add_unscraped(
+  edit periods: Map<Moment, Period>,
+  take reaches: List<Reach>,
+  length: PeriodLength,
+  max_added: Int,
+) {
+  proved require every reach in reaches { reach.is_whole(length) and periods.has(reach.last) }
+  claim only_adds(periods, old periods, old reaches, length)
+  claim if succeeds {
+    every reach in old reaches {
+      every start: Moment {
+        if is_start(start, length) and reach.has(start) { periods.has(start) }
+      }
+    }
+  }
+
+  reaches.sort_by(reach => reach.first)
   var start = (reaches.first() else return).first
-  scraped_count = @periods.size
-  for reach in reaches {
+  scraped_count = periods.size
+  for at, reach in reaches {
+    invariant is_start(start, length) and only_adds(periods, old periods, reaches, length)
+    invariant every done in reaches[..at] {
+      done.last <= start and has_all(periods, done.first, done.last, length)
+    }
+
+    invariant at == reaches.size or has_all(periods, reaches[at].first, start, length)
+
     start = max(start, reach.first)
     while start < reach.last {
-      if not @periods.has(start) { @periods[start] = Period { start, is_scraped: false } }
-      if @periods.size - scraped_count > max_added { fail TooManyPeriods {} }
-      start += @length
+      invariant is_start(start, length)
+        and reach.first <= start
+        and only_adds(periods, old periods, reaches, length)
+      invariant every done in reaches[..at] {
+        done.last <= start and has_all(periods, done.first, done.last, length)
+      }
+
+      invariant has_all(periods, reach.first, start, length)
+
+      if not periods.has(start) { periods[start] = Period { start, is_scraped: false } }
+      if periods.size - scraped_count > max_added { fail TooManyPeriods {} }
+      proof next_start(start, length)
+      start += length
     }
+  }
+}
+
+// Gives each period the requests of the crossings that overlap it.
+fn hand_out(edit periods: List<Period>, crossings: Map<Reach, Histogram>) {
+  proved require is_rising(periods)
+  proved require every reach, _ in crossings {
+    reach.first <= reach.last and has_row(periods, reach.first) and has_row(periods, reach.last)
+  }
+
+  claim periods.size == (old periods).size
+  claim every at, period in periods { is_handed(period, (old periods)[at], crossings) }
+
+  opening = crossings.keys().group_by(reach => reach.first)
+  closing = crossings.keys().group_by(reach => reach.last)
+  var undated = Histogram {}
+  for at, edit period in periods {
+    invariant every index in 0..at { is_handed(periods[index], (old periods)[index], crossings) }
+    invariant is_ordered(undated.buckets)
+    invariant at == periods.size or every measure: Measure {
+      measured(undated.buckets, measure) == carried(crossings, (old periods)[at].start, measure)
+    }
+
+    spec start = period.start
+    proof crossings_at(crossings, start)
+    if opening.get(period.start) is some(reaches) { add_all(edit undated, reaches, crossings) }
+    prove every measure: Measure {
+      measured(undated.buckets, measure) == crossing(crossings, start, measure)
+    }
+
+    period.evidence.undated = undated
+    if closing.get(period.start) is some(reaches) { remove_all(edit undated, reaches, crossings) }
+    prove every measure: Measure {
+      measured(undated.buckets, measure) == leaving(crossings, start, measure)
+    }
+
+    proof none_between(crossings, old periods, at)
+  }
+}
+
+spec fn is_rising(periods: [Period]) -> Bool {
+  every first in 0..periods.size {
+    every second in first + 1..periods.size { periods[first].start < periods[second].start }
+  }
+}
+
+spec fn has_row(periods: [Period], start: Moment) -> Bool {
+  periods.any(period => period.start == start)
+}
+
+fn add_all(edit undated: Histogram, reaches: [Reach], crossings: Map<Reach, Histogram>) {
+  proved require is_ordered(undated.buckets)
+  claim is_ordered(undated.buckets)
+  claim every measure: Measure {
+    measured(undated.buckets, measure)
+      == measured(old undated.buckets, measure)
+        + reaches.sum(reach => weight(crossings, reach, measure))
+  }
+
+  for at, reach in reaches {
+    invariant is_ordered(undated.buckets)
+    invariant every measure: Measure {
+      measured(undated.buckets, measure)
+        == measured(old undated.buckets, measure)
+          + reaches[..at].sum(done => weight(crossings, done, measure))
+    }
+
+    undated.add(crossings[reach])
+  }
+}
+
+fn remove_all(edit undated: Histogram, reaches: [Reach], crossings: Map<Reach, Histogram>) {
+  proved require is_ordered(undated.buckets)
+  proved require every measure: Measure {
+    reaches.sum(reach => weight(crossings, reach, measure)) <= measured(undated.buckets, measure)
+  }
+
+  claim is_ordered(undated.buckets)
+  claim every measure: Measure {
+    measured(undated.buckets, measure)
+      == measured(old undated.buckets, measure)
+        - reaches.sum(reach => weight(crossings, reach, measure))
+  }
+
+  for at, reach in reaches {
+    invariant is_ordered(undated.buckets)
+    invariant every measure: Measure {
+      measured(undated.buckets, measure)
+        == measured(old undated.buckets, measure)
+          - reaches[..at].sum(done => weight(crossings, done, measure))
+    }
+
+    prove every measure: Measure {
+      reaches[..at].sum(done => weight(crossings, done, measure))
+          + weight(crossings, reach, measure)
+        <= reaches.sum(done => weight(crossings, done, measure))
+    }
+
+    undated.remove(crossings[reach])
   }
 }
 
 // Returns the periods in order, each with the requests of the crossings that overlap it.
 pub fn Timeline.finish(take self, max_added: Int = max_unscraped_periods) -> List<Period> {
-  @add_unscraped(max_added)
-  var periods = @periods.values()
+  Timeline { length, periods: by_start, crossings, .. } = take self
+  var all = by_start
+  add_unscraped(edit all, crossings.keys(), length, max_added)
+  var periods = all.values()
   periods.sort_by(period => period.start)
-  opening = @crossings.keys().group_by(reach => reach.first)
-  closing = @crossings.keys().group_by(reach => reach.last)
-  var undated = Histogram {}
-  for edit period in periods {
-    if opening.get(period.start) is some(reaches) {
-      for reach in reaches { undated.add(@crossings[reach]) }
-    }
-
-    period.evidence.undated = undated
-    if closing.get(period.start) is some(reaches) {
-      for reach in reaches { undated.remove(@crossings[reach]) }
-    }
-  }
-
+  hand_out(edit periods, crossings)
   periods
 }

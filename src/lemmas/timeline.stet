@@ -1,0 +1,176 @@
+// The lemmas behind the claims in timeline.stet, and the terms that only its helpers use.
+part of timeline
+
+// Two periods are at least a period's length apart.
+proof fn starts_are_apart(first: Moment, second: Moment, length: PeriodLength) {
+  claim if is_start(first, length) and is_start(second, length) and first < second {
+    first.micros() + length.micros() <= second.micros()
+  }
+}
+
+proof fn next_start(start: Moment, length: PeriodLength) {
+  require is_start(start, length)
+  claim (start.micros() + length.micros()) % length.micros() == 0
+  claim every other: Moment {
+    if is_start(other, length) and start < other {
+      start.micros() + length.micros() <= other.micros()
+    }
+  } by {
+    starts_are_apart(start, other, length)
+  }
+}
+
+proof fn rounding_finds_shares(span: Span, last: Moment, first: Moment, length: PeriodLength) {
+  require is_start(last, length) and 0 < span.to.micros() - last.micros() <= length.micros()
+  require is_start(first, length) and 0 <= span.from.micros() - first.micros() < length.micros()
+  claim every start: Moment {
+    if is_start(start, length) {
+      has_share(start, length, span, :scraped) == (start == last)
+        and has_share(start, length, span, :dated) == (start == last and span.from >= last)
+        and has_share(start, length, span, :undated)
+          == (span.from < last and first <= start <= last)
+    }
+  } by {
+    starts_are_apart(start, last, length)
+    starts_are_apart(last, start, length)
+    starts_are_apart(start, first, length)
+    starts_are_apart(first, start, length)
+  }
+}
+
+// It runs from one period's start to a later one's.
+spec fn Reach.is_whole(self, length: PeriodLength) -> Bool {
+  is_start(@first, length) and is_start(@last, length) and @first < @last
+}
+
+// No period is missing from `from` until `before`.
+spec fn has_all(
+  periods: Map<Moment, Period>,
+  from: Moment,
+  before: Moment,
+  length: PeriodLength,
+) -> Bool {
+  every start: Moment {
+    if is_start(start, length) and from <= start < before { periods.has(start) }
+  }
+}
+
+// The only new periods are empty ones that a crossing overlaps.
+spec fn only_adds(
+  periods: Map<Moment, Period>,
+  before: Map<Moment, Period>,
+  reaches: [Reach],
+  length: PeriodLength,
+) -> Bool {
+  every start: Moment {
+    identical(periods.get(start), before.get(start))
+      or (not before.has(start)
+        and is_start(start, length)
+        and identical(periods.get(start), some(Period { start, is_scraped: false }))
+        and reaches.any(reach => reach.has(start)))
+  }
+}
+
+// Only the undated requests have changed, and they're those of the crossings that overlap it.
+spec fn is_handed(period: Period, before: Period, crossings: Map<Reach, Histogram>) -> Bool {
+  identical(period, Period {
+    ..before,
+    evidence: Evidence { ..before.evidence, undated: period.evidence.undated },
+  })
+    and every measure: Measure {
+      measured(period.evidence.undated.buckets, measure)
+        == crossing(crossings, before.start, measure)
+    }
+}
+
+spec fn weight(crossings: Map<Reach, Histogram>, reach: Reach, measure: Measure) -> Int {
+  claim result >= 0
+
+  requests = crossings.get(reach) else return 0
+  measured(requests.buckets, measure)
+}
+
+// The crossings that overlap this period.
+spec fn crossing(crossings: Map<Reach, Histogram>, start: Moment, measure: Measure) -> Int {
+  crossings.entry_list()
+    .sum(entry => if entry.key.has(start) { measured(entry.value.buckets, measure) } else { 0 })
+}
+
+// The crossings that began before this period, and reach it.
+spec fn carried(crossings: Map<Reach, Histogram>, start: Moment, measure: Measure) -> Int {
+  crossings.keys().sum(reach => if reach.first < start <= reach.last {
+    weight(crossings, reach, measure)
+  } else {
+    0
+  })
+}
+
+// The crossings that overlap this period, and go on to the next.
+spec fn leaving(crossings: Map<Reach, Histogram>, start: Moment, measure: Measure) -> Int {
+  claim result >= 0
+
+  crossings.keys().sum(reach => if reach.first <= start < reach.last {
+    weight(crossings, reach, measure)
+  } else {
+    0
+  })
+}
+
+proof fn crossing_by_keys(crossings: Map<Reach, Histogram>, start: Moment, measure: Measure) {
+  claim crossing(crossings, start, measure) == crossings.keys()
+    .sum(reach => if reach.has(start) { weight(crossings, reach, measure) } else { 0 })
+}
+
+// What the running total gains and loses at one period.
+proof fn crossings_at(crossings: Map<Reach, Histogram>, start: Moment) {
+  require every reach, _ in crossings { reach.first <= reach.last }
+  claim every measure: Measure {
+    crossing(crossings, start, measure)
+      == carried(crossings, start, measure)
+        + crossings.keys()
+          .filter(reach => reach.first == start)
+          .sum(reach => weight(crossings, reach, measure))
+  } by {
+    crossing_by_keys(crossings, start, measure)
+    filter_sum(
+      crossings.keys(),
+      reach => reach.first == start,
+      reach => weight(crossings, reach, measure),
+    )
+  }
+
+  claim every measure: Measure {
+    crossing(crossings, start, measure)
+      == leaving(crossings, start, measure)
+        + crossings.keys()
+          .filter(reach => reach.last == start)
+          .sum(reach => weight(crossings, reach, measure))
+  } by {
+    crossing_by_keys(crossings, start, measure)
+    filter_sum(
+      crossings.keys(),
+      reach => reach.last == start,
+      reach => weight(crossings, reach, measure),
+    )
+  }
+}
+
+// No crossing begins or ends between two rows.
+proof fn none_between(crossings: Map<Reach, Histogram>, periods: [Period], at: Int) {
+  require is_rising(periods) and 0 <= at < periods.size
+  require every reach, _ in crossings {
+    has_row(periods, reach.first) and has_row(periods, reach.last)
+  }
+
+  claim at + 1 == periods.size or every measure: Measure {
+    leaving(crossings, periods[at].start, measure)
+      == carried(crossings, periods[at + 1].start, measure)
+  }
+
+  if at + 1 < periods.size {
+    prove every reach in crossings.keys() {
+      (reach.first <= periods[at].start < reach.last)
+        == (reach.first < periods[at + 1].start <= reach.last)
+    }
+  }
+}
