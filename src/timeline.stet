@@ -78,6 +78,38 @@ pub spec fn due(
   })
 }
 
+spec fn has_scrape(spans: [Span], start: Moment, length: PeriodLength) -> Bool {
+  spans.any(span => has_share(start, length, span, :scraped))
+}
+
+// The period has all that it's due, and nothing else.
+spec fn Period.has_due(self, spans: [Span], length: PeriodLength) -> Bool {
+  is_start(@start, length)
+    and @is_scraped == has_scrape(spans, @start, length)
+    and every measure: Measure {
+      measured(@requests.buckets, measure) == due(spans, @start, length, :scraped, measure)
+        and measured(@evidence.dated.buckets, measure)
+          == due(spans, @start, length, :dated, measure)
+        and measured(@evidence.undated.buckets, measure)
+          == due(spans, @start, length, :undated, measure)
+    }
+}
+
+// There's one row for each period that has a scrape or undated requests, and no others. Each has
+// what it's due, and the series counts every request once.
+pub spec fn are_periods_of(periods: [Period], spans: [Span], length: PeriodLength) -> Bool {
+  is_rising(periods)
+    and periods.all(period => period.has_due(spans, length))
+    and periods.sum(period => measured(period.requests.buckets, :total))
+      == spans.sum(span => measured(span.requests.buckets, :total))
+    and every start: Moment {
+      if is_start(start, length) {
+        has_row(periods, start)
+          == (has_scrape(spans, start, length) or due(spans, start, length, :undated, :total) > 0)
+      }
+    }
+}
+
 pub type Timeline {
   pub readonly length: PeriodLength,
   periods: Map<Moment, Period> = Map(),
@@ -87,6 +119,7 @@ pub type Timeline {
   pub readonly spans: ProofOnly<List<Span>> = proof_only([]),
 }
   claim @total == @spans.sum(span => measured(span.requests.buckets, :total))
+  claim @total == series_total(@periods)
 
   // Each period holds just what it's due from the spans that have been added.
   claim every start: Moment {
@@ -100,9 +133,14 @@ pub type Timeline {
     }
   }
 
+  claim every start: Moment {
+    if is_start(start, @length) { @periods.has(start) == has_scrape(@spans, start, @length) }
+  }
+
   claim every start, period in @periods {
     period.start == start and is_start(start, @length) and period.is_scraped
   }
+
   claim every reach, requests in @crossings {
     reach.is_whole(@length) and @periods.has(reach.last) and measured(requests.buckets, :total) > 0
   }
@@ -167,6 +205,7 @@ fn add_unscraped(
 ) {
   proved require every reach in reaches { reach.is_whole(length) and periods.has(reach.last) }
   claim only_adds(periods, old periods, old reaches, length)
+  claim series_total(periods) == series_total(old periods)
   claim if succeeds {
     every reach in old reaches {
       every start: Moment {
@@ -184,6 +223,7 @@ fn add_unscraped(
       done.last <= start and has_all(periods, done.first, done.last, length)
     }
 
+    invariant series_total(periods) == series_total(old periods)
     invariant at == reaches.size or has_all(periods, reaches[at].first, start, length)
 
     start = max(start, reach.first)
@@ -196,6 +236,7 @@ fn add_unscraped(
       }
 
       invariant has_all(periods, reach.first, start, length)
+      invariant series_total(periods) == series_total(old periods)
 
       if not periods.has(start) { periods[start] = Period { start, is_scraped: false } }
       if periods.size - scraped_count > max_added { fail TooManyPeriods {} }
@@ -306,11 +347,33 @@ fn remove_all(edit undated: Histogram, reaches: [Reach], crossings: Map<Reach, H
 
 // Returns the periods in order, each with the requests of the crossings that overlap it.
 pub fn Timeline.finish(take self, max_added: Int = max_unscraped_periods) -> List<Period> {
-  Timeline { length, periods: by_start, crossings, .. } = take self
-  var all = by_start
-  add_unscraped(edit all, crossings.keys(), length, max_added)
-  var periods = all.values()
+  claim if succeeds { are_periods_of(result, (old self).spans, (old self).length) }
+
+  spec timeline = self
+  Timeline { length, periods: scraped, crossings, .. } = take self
+  var by_start = scraped
+  add_unscraped(edit by_start, crossings.keys(), length, max_added)
+  var periods = by_start.values()
   periods.sort_by(period => period.start)
+  spec sorted = periods
+  prove every start: Moment { has_row(sorted, start) == by_start.has(start) }
+  prove every period in sorted { identical(by_start.get(period.start), some(period)) }
+  prove sorted.sum(period => measured(period.requests.buckets, :total)) == timeline.total
   hand_out(edit periods, crossings)
+  proof rows_are_kept(periods, sorted, crossings)
+  prove every at, period in periods { period.has_due(timeline.spans, length) } by {
+    row_has_due(timeline, sorted[at], period)
+  }
+
+  prove every start: Moment {
+    if is_start(start, length) {
+      by_start.has(start)
+        == (has_scrape(timeline.spans, start, length)
+          or due(timeline.spans, start, length, :undated, :total) > 0)
+    }
+  } by {
+    undated_means_crossing(timeline, start)
+  }
+
   periods
 }

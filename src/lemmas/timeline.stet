@@ -174,3 +174,45 @@ proof fn none_between(crossings: Map<Reach, Histogram>, periods: [Period], at: I
     }
   }
 }
+
+spec fn series_total(periods: Map<Moment, Period>) -> Int {
+  periods.values().sum(period => measured(period.requests.buckets, :total))
+}
+
+proof fn rows_are_kept(periods: [Period], before: [Period], crossings: Map<Reach, Histogram>) {
+  require periods.size == before.size and is_rising(before)
+  require every at, period in periods { is_handed(period, before[at], crossings) }
+  claim is_rising(periods)
+  claim every start: Moment { has_row(periods, start) == has_row(before, start) }
+  claim periods.sum(period => measured(period.requests.buckets, :total))
+    == before.sum(period => measured(period.requests.buckets, :total))
+
+  prove periods.map(period => period.start) == before.map(period => period.start)
+}
+
+proof fn row_has_due(timeline: Timeline, before: Period, period: Period) {
+  require is_start(before.start, timeline.length) and is_handed(period, before, timeline.crossings)
+  require identical(before, timeline.periods.get(before.start)
+    else Period { start: before.start, is_scraped: false })
+  claim period.has_due(timeline.spans, timeline.length)
+
+  prove every measure: Measure {
+    held(timeline.periods, timeline.crossings, before.start, :scraped, measure)
+        == measured(period.requests.buckets, measure)
+      and held(timeline.periods, timeline.crossings, before.start, :dated, measure)
+        == measured(period.evidence.dated.buckets, measure)
+      and held(timeline.periods, timeline.crossings, before.start, :undated, measure)
+        == measured(period.evidence.undated.buckets, measure)
+  }
+}
+
+proof fn undated_means_crossing(timeline: Timeline, start: Moment) {
+  require is_start(start, timeline.length)
+  claim (due(timeline.spans, start, timeline.length, :undated, :total) > 0)
+    == timeline.crossings.keys().any(reach => reach.has(start))
+
+  prove held(timeline.periods, timeline.crossings, start, :undated, :total)
+    == crossing(timeline.crossings, start, :total)
+
+  crossing_by_keys(timeline.crossings, start, :total)
+}
