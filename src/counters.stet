@@ -36,9 +36,81 @@ spec fn has_exactly(buckets: [Bucket], count: Int, up_to: Latency) -> Bool {
     and buckets.sum(bucket => bucket.most_within(up_to)) == count
 }
 
+spec fn has_boundary(readings: [Reading], up_to: Int) -> Bool {
+  readings.any(reading => reading.up_to == up_to)
+}
+
+// No bucket is narrower than these readings show it to be.
+spec fn has_edges_in(buckets: [Bucket], readings: [Reading]) -> Bool {
+  every bucket in buckets {
+    has_boundary(readings, bucket.up_to)
+      and (bucket.above == below_zero or has_boundary(readings, bucket.above))
+  }
+}
+
+// The buckets hold all that the counters have counted.
+spec fn is_all_of(buckets: [Bucket], readings: [Reading]) -> Bool {
+  has_edges_in(buckets, readings)
+    and every reading in readings { has_exactly(buckets, reading.count, reading.up_to) }
+}
+
+// The buckets hold what the counters have gained, at each boundary that both scrapes have.
+spec fn is_gain(buckets: [Bucket], before: [Reading], after: [Reading]) -> Bool {
+  has_edges_in(buckets, before) and has_edges_in(buckets, after) and every earlier in before {
+    every now in after {
+      if now.up_to == earlier.up_to { has_exactly(buckets, now.count - earlier.count, now.up_to) }
+    }
+  }
+}
+
+// There are fewer requests than before up to some boundary, or between two of them.
+spec fn has_shrunk(before: [Reading], after: [Reading]) -> Bool {
+  any high in after {
+    growth(before, high) is some(grown)
+      and (grown < 0 or any low in after {
+        low.up_to < high.up_to and growth(before, low) is some(part) and grown < part
+      })
+  }
+}
+
+// One boundary has gone, and another has come.
+spec fn has_moved(before: [Reading], after: [Reading]) -> Bool {
+  before.any(reading => not has_boundary(after, reading.up_to))
+    and after.any(reading => not has_boundary(before, reading.up_to))
+}
+
+spec fn has_begun_anew(before: Scrape, after: Scrape) -> Bool {
+  after.started is some(started) and started >= before.time and before.started != started
+}
+
+spec fn shows_restart(before: Scrape, after: Scrape, known: [Reading]) -> Bool {
+  has_begun_anew(before, after)
+    or has_shrunk(before.readings, after.readings)
+    or has_moved(known, after.readings)
+}
+
+spec fn Span.lies_between(self, before: Scrape, after: Scrape) -> Bool {
+  @to == after.time
+    and (if has_begun_anew(before, after) { after.started == @from } else { @from == before.time })
+    and match @continuity {
+      :restart => is_all_of(@requests.buckets, after.readings)
+      :unbroken | :missing_rows => is_gain(@requests.buckets, before.readings, after.readings)
+      :new_host => false
+    }
+}
+
+proof fn all_rise(readings: [Reading]) {
+  require is_cumulative(readings)
+  claim every low in 0..readings.size {
+    every high in low + 1..readings.size {
+      readings[low].up_to < readings[high].up_to and readings[low].count <= readings[high].count
+    }
+  }
+}
+
 fn to_histogram(readings: [Reading]) -> Histogram {
   require is_cumulative(readings)
-  claim every reading in readings { has_exactly(result.buckets, reading.count, reading.up_to) }
+  claim is_all_of(result.buckets, readings)
 
   var buckets = List<Bucket>(), above = below_zero, below = 0
   for at, reading in readings {
@@ -50,6 +122,9 @@ fn to_histogram(readings: [Reading]) -> Histogram {
       done.up_to <= above and has_exactly(buckets, done.count, done.up_to)
     }
 
+    invariant has_edges_in(buckets, readings)
+      and (above == below_zero or has_boundary(readings, above))
+
     buckets.push(Bucket { above, up_to: reading.up_to, count: reading.count - below })
     (above, below) = (reading.up_to, reading.count)
   }
@@ -59,13 +134,12 @@ fn to_histogram(readings: [Reading]) -> Histogram {
 
 // Subtracts the counts at the boundaries that both scrapes have. Returns none if a bucket has fewer
 // requests than before, which only a restart explains.
-fn increase(before: [Reading], after: [Reading]) -> Histogram? {
-  claim if result is some(requests) {
-    every now in after {
-      if growth(before, now) is some(grown) { has_exactly(requests.buckets, grown, now.up_to) }
-    }
-  }
+fn increase(before: Readings, after: Readings) -> Histogram? {
+  claim if result is some(requests) { is_gain(requests.buckets, before, after) }
+  claim (result is none) == has_shrunk(before, after)
 
+  proof all_rise(before)
+  proof all_rise(after)
   var differences = List<Reading>()
   for at, now in after {
     invariant every done in after[..at] {
@@ -74,15 +148,32 @@ fn increase(before: [Reading], after: [Reading]) -> Histogram? {
       }
     }
 
+    invariant every found in differences {
+      any done in after[..at] {
+        done.up_to == found.up_to and growth(before, done) == found.count
+      }
+    }
+
+    invariant every index in 1..differences.size {
+      differences[index - 1].up_to < differences[index].up_to
+    }
+
     grown = growth(before, now) else continue
     differences.push(Reading { up_to: now.up_to, count: try Count.of(grown) })
   }
 
-  if is_cumulative(differences) { to_histogram(differences) } else { none }
+  if not is_cumulative(differences) { return none }
+  proof all_rise(differences)
+  to_histogram(differences)
 }
 
 // Returns none if the earlier scrape has no such boundary.
 pub fn growth(before: [Reading], now: Reading) -> Int? {
+  claim (result is none) != has_boundary(before, now.up_to)
+  claim if result is some(grown) {
+    before.any(earlier => earlier.up_to == now.up_to and earlier.count + grown == now.count)
+  }
+
   earlier = try before.first_where(reading => reading.up_to == now.up_to)
   now.count - earlier.count
 }
@@ -105,6 +196,9 @@ pub fn Scrape.start_since(self, before: Scrape) -> Moment? {
 
 // `known` is the fullest scrape since the last restart.
 fn span_between(before: Scrape, after: Scrape, known: [Reading]) -> Span {
+  claim result.lies_between(before, after)
+  claim (result.continuity is :restart) == shows_restart(before, after, known)
+
   started = after.start_since(before)
   if started is none
       and not is_new_release(known, after.readings)
