@@ -1,7 +1,9 @@
 // Recovers the requests between one host's scrapes from its running counts.
 import time
-import ./histogram { Bucket, Count, Histogram, below_zero }
+import ./histogram { Bucket, Count, Histogram, below_zero, measured }
 import ./latency { Latency, unbounded }
+
+part lemmas/counters
 
 // `count` requests have taken at most `up_to`.
 pub data Reading { up_to: Latency, count: Count }
@@ -10,6 +12,12 @@ pub type Readings = List<Reading> where is_complete(it)
 
 // One host's counters at one time. `started` is when its process began, if the export says.
 pub data Scrape { time: Moment, started: Moment? = none, readings: Readings }
+  where (started else time) <= time
+
+// One host's scrapes, oldest first.
+pub type Scrapes = List<Scrape> where every at in 1..it.size { it[at - 1].time < it[at].time }
+
+pub fn Scrape.total(self) -> Count { @readings[@readings.size - 1].count }
 
 // :missing_rows means that the counters went on, but one of the two scrapes lacked some boundaries.
 pub type Continuity = unbroken | missing_rows | restart | new_host
@@ -99,15 +107,6 @@ spec fn Span.lies_between(self, before: Scrape, after: Scrape) -> Bool {
     }
 }
 
-proof fn all_rise(readings: [Reading]) {
-  require is_cumulative(readings)
-  claim every low in 0..readings.size {
-    every high in low + 1..readings.size {
-      readings[low].up_to < readings[high].up_to and readings[low].count <= readings[high].count
-    }
-  }
-}
-
 fn to_histogram(readings: [Reading]) -> Histogram {
   require is_cumulative(readings)
   claim is_all_of(result.buckets, readings)
@@ -194,6 +193,13 @@ pub fn Scrape.start_since(self, before: Scrape) -> Moment? {
   if started >= before.time and @started != before.started { started } else { none }
 }
 
+// Returns when the process began, if that was during the history, and it isn't the first scrape of
+// all.
+pub fn Scrape.start_during(self, history_start: Moment) -> Moment? {
+  started = try @started
+  if started >= history_start and @time > history_start { started } else { none }
+}
+
 // `known` is the fullest scrape since the last restart.
 fn span_between(before: Scrape, after: Scrape, known: [Reading]) -> Span {
   claim result.lies_between(before, after)
@@ -212,17 +218,121 @@ fn span_between(before: Scrape, after: Scrape, known: [Reading]) -> Span {
   Span { from: started else before.time, to: after.time, requests, continuity: :restart }
 }
 
+// The first scrape is more than a baseline.
+spec fn is_new_host(scrapes: [Scrape], history_start: Moment) -> Bool {
+  scrapes.first() is some(first)
+    and first.time > history_start
+    and first.started is some(started)
+    and started >= history_start
+}
+
+// The first of the fullest scrapes from the last restart up to `at`.
+spec fn fullest_up_to(scrapes: [Scrape], at: Int) -> Int {
+  claim 0 <= result <= max(at, 0)
+
+  if at <= 0 or at >= scrapes.size { return 0 }
+  fullest = fullest_up_to(scrapes, at - 1)
+  known = scrapes[fullest].readings
+  if scrapes[at].readings.size > known.size or shows_restart(scrapes[at - 1], scrapes[at], known) {
+    at
+  } else {
+    fullest
+  }
+}
+
+// This is the span that ends at that scrape.
+spec fn Span.ends_at(self, scrapes: [Scrape], at: Int) -> Bool {
+  0 <= at < scrapes.size
+    and if at == 0 {
+      first = scrapes[0]
+      @continuity is :new_host
+        and first.started == @from
+        and @to == first.time
+        and is_all_of(@requests.buckets, first.readings)
+    } else {
+      @lies_between(scrapes[at - 1], scrapes[at])
+        and (@continuity is :restart) == has_restarted(scrapes, at)
+    }
+}
+
+pub spec fn baseline_size(scrapes: [Scrape], history_start: Moment) -> Int {
+  if scrapes.is_empty() or is_new_host(scrapes, history_start) { 0 } else { 1 }
+}
+
+pub spec fn are_first_spans_of(spans: [Span], scrapes: [Scrape], history_start: Moment) -> Bool {
+  every at, span in spans {
+    span.ends_at(scrapes, at + baseline_size(scrapes, history_start))
+  }
+}
+
+// Each scrape ends one span, unless it's a baseline.
+pub spec fn are_spans_of(spans: [Span], scrapes: [Scrape], history_start: Moment) -> Bool {
+  spans.size + baseline_size(scrapes, history_start) == scrapes.size
+    and are_first_spans_of(spans, scrapes, history_start)
+}
+
+// No two spans overlap. The only hole is from a scrape to the restart that `started` shows after
+// it.
+pub proof fn spans_follow_each_other(spans: [Span], scrapes: Scrapes, history_start: Moment) {
+  require are_spans_of(spans, scrapes, history_start)
+  claim every span in spans { span.from <= span.to }
+  claim every at in 1..spans.size {
+    spans[at - 1].to == spans[at].from
+      or (spans[at - 1].to < spans[at].from
+        and spans[at].continuity is :restart
+        and scrapes.any(scrape => scrape.started == spans[at].from))
+  }
+
+  claim spans.last() is none or spans.last()?.to == scrapes.last()?.time
+}
+
+spec fn count_at(scrape: Scrape, up_to: Latency) -> Int {
+  scrape.readings.first_where(reading => reading.up_to == up_to)?.count else 0
+}
+
+spec fn has_restarted(scrapes: [Scrape], at: Int) -> Bool {
+  0 < at < scrapes.size
+    and shows_restart(
+      scrapes[at - 1],
+      scrapes[at],
+      scrapes[fullest_up_to(scrapes, at - 1)].readings,
+    )
+}
+
+// The count at this scrape, and the last one before each earlier restart.
+spec fn counted_by(scrapes: [Scrape], last: Int, up_to: Latency) -> Int {
+  if not (0 <= last < scrapes.size) { return 0 }
+  count_at(scrapes[last], up_to) + range_list(0, last)
+    .sum(at => if has_restarted(scrapes, at + 1) { count_at(scrapes[at], up_to) } else { 0 })
+}
+
+// At +Inf, and at any other boundary that every scrape has, the spans add up to the last count of
+// each process, less the baseline.
+pub proof fn spans_add_up(spans: [Span], scrapes: [Scrape], history_start: Moment, up_to: Latency) {
+  require scrapes.size > 0 and are_spans_of(spans, scrapes, history_start)
+  require up_to == unbounded or scrapes.all(scrape => has_boundary(scrape.readings, up_to))
+
+  spec shown = counted_by(scrapes, scrapes.size - 1, up_to)
+    - baseline_size(scrapes, history_start) * count_at(scrapes[0], up_to)
+  claim spans.sum(span => measured(span.requests.buckets, :fewest_within(up_to))) == shown
+  claim spans.sum(span => measured(span.requests.buckets, :most_within(up_to))) == shown
+
+  first_spans_add_up(spans, scrapes, history_start, up_to, scrapes.size - 1)
+}
+
 // Takes one host's scrapes, oldest first. The first is only a baseline, unless its process is known
 // to have begun during the history.
 pub fn each_span<E>(scrapes: [Scrape], history_start: Moment, handle: fn(Span) fails E) {
   first = scrapes.first() else return
-  if first.started is some(started) and started >= history_start and first.time > history_start {
+  if first.start_during(history_start) is some(started) {
     requests = to_histogram(first.readings)
     handle(Span { from: started, to: first.time, requests, continuity: :new_host })
   }
 
   var fullest = 0
   for at in 1..scrapes.size {
+    invariant fullest == fullest_up_to(scrapes, at - 1)
+
     span = span_between(scrapes[at - 1], scrapes[at], scrapes[fullest].readings)
     is_fuller = scrapes[at].readings.size > scrapes[fullest].readings.size
     if is_fuller or span.continuity is :restart { fullest = at }

@@ -1,7 +1,7 @@
 // Reads the old system's export, and gathers its rows into each host's scrapes.
 import csv
 import time
-import ./counters { Reading, Scrape }
+import ./counters { Reading, Scrape, Scrapes }
 import ./histogram { Count }
 import ./latency { unbounded }
 
@@ -10,7 +10,7 @@ pub data Invalid { message: Text }
 // Whether a row's count includes the buckets below it.
 pub type Counts = cumulative | per_bucket
 
-pub data Host { name: Text, scrapes: List<Scrape> }
+pub data Host { name: Text, scrapes: Scrapes }
 
 data Row { time: Moment, host: Str, reading: Reading, started: Moment? }
 

@@ -1,5 +1,5 @@
 // Turns the hosts' scrapes into periods, and says which of them can still be judged.
-import ./counters
+import ./counters { Scrape, Span }
 import ./export { Host }
 import ./series { Layout }
 import ./timeline { Period, PeriodLength, Timeline }
@@ -20,19 +20,12 @@ pub fn recover(hosts: [Host], length: PeriodLength) -> History? {
   start = try first_scrapes.map(scrape => scrape.time).min()
   var baseline_count: i128 = 0
   for scrape in first_scrapes {
-    baseline_count += scrape.readings[scrape.readings.size - 1].count
+    if scrape.start_during(start) is none { baseline_count += scrape.total() }
   }
 
   var combined = Timeline.new(length), partial_spans = 0
   for host in hosts {
-    counters.each_span(host.scrapes, start, span => {
-      combined.add(span)
-      match span.continuity {
-        :new_host => baseline_count -= span.requests.total()
-        :missing_rows => partial_spans += 1
-        :unbroken | :restart => {}
-      }
-    })
+    partial_spans += add_host(edit combined, host.scrapes, start)
   }
 
   request_count = combined.total
@@ -43,6 +36,32 @@ pub fn recover(hosts: [Host], length: PeriodLength) -> History? {
     baseline_count,
     partial_spans,
   }
+}
+
+// Returns how many of the host's spans lacked rows.
+fn add_host(edit combined: Timeline, scrapes: [Scrape], start: Moment) -> Int {
+  claim combined.length == old combined.length
+  claim if succeeds {
+    (old combined.spans).is_prefix_of(combined.spans)
+      and counters.are_spans_of(combined.spans[(old combined.spans).size..], scrapes, start)
+  }
+
+  var partial_spans = 0
+  spec var added = List<Span>()
+  spec var next_scrape = counters.baseline_size(scrapes, start)
+  counters.each_span(scrapes, start, span => {
+    invariant combined.length == old combined.length
+    invariant combined.spans == old combined.spans + added
+    invariant next_scrape == counters.baseline_size(scrapes, start) + added.size
+    invariant counters.are_first_spans_of(added, scrapes, start)
+
+    combined.add(span)
+    spec added = added + [span]
+    spec next_scrape += 1
+    if span.continuity is :missing_rows { partial_spans += 1 }
+  })
+
+  partial_spans
 }
 
 // Why a period that may have missed the target can't be proved to have.
