@@ -1,6 +1,7 @@
 // Turns the hosts' scrapes into periods, and says which of them can still be judged.
 import ./counters { Scrape, Span }
 import ./export { Host }
+import ./histogram { measured }
 import ./series { Layout }
 import ./timeline { Period, PeriodLength, Timeline }
 import ./verdict { Evidence, Target, Verdict }
@@ -15,19 +16,59 @@ pub data History {
   partial_spans: Int,
 }
 
+// When the history began, and each host's spans.
+spec data Recovery { start: Moment, spans: List<List<Span>> }
+
+spec fn Recovery.is_of(self, hosts: [Host]) -> Bool {
+  hosts.any(host => host.scrapes.first()?.time == @start)
+    and hosts.all(host => host.scrapes.is_empty() or @start <= host.scrapes[0].time)
+    and @spans.size == hosts.size
+    and every at, host in hosts { counters.are_spans_of(@spans[at], host.scrapes, @start) }
+}
+
+// The periods are those of every span of every host. What's left out is reported as a baseline.
+spec fn History.is_of(self, hosts: [Host], length: PeriodLength) -> Bool {
+  any found: Recovery {
+    found.is_of(hosts)
+      and timeline.are_periods_of(@periods, found.spans.flat_map(spans => spans), length)
+      and @request_count == @periods.sum(period => measured(period.requests.buckets, :total))
+      and @baseline_count == hosts.sum(host => left_out(host.scrapes, found.start))
+  }
+}
+
+spec fn left_out(scrapes: [Scrape], start: Moment) -> Int {
+  first = scrapes.first() else return 0
+  if counters.baseline_size(scrapes, start) == 0 { 0 } else { first.total() }
+}
+
 pub fn recover(hosts: [Host], length: PeriodLength) -> History? {
-  first_scrapes = hosts.filter_map(host => host.scrapes.first())
-  start = try first_scrapes.map(scrape => scrape.time).min()
-  var baseline_count: i128 = 0
-  for scrape in first_scrapes {
-    if scrape.start_during(start) is none { baseline_count += scrape.total() }
+  claim if succeeds {
+    (result is none) == hosts.all(host => host.scrapes.is_empty())
   }
 
-  var combined = Timeline.new(length), partial_spans = 0
-  for host in hosts {
+  claim if succeeds and result is some(past) { past.is_of(hosts, length) }
+
+  start = try hosts.filter_map(host => host.scrapes.first()?.time).min()
+  var combined = Timeline.new(length), baseline_count: i128 = 0, partial_spans = 0
+  spec var spans = List<List<Span>>()
+  for at, host in hosts {
+    invariant combined.length == length and combined.spans == spans.flat_map(own => own)
+    invariant spans.size == at and every done in 0..at {
+      counters.are_spans_of(spans[done], hosts[done].scrapes, start)
+    }
+
+    invariant baseline_count == hosts[..at].sum(done => left_out(done.scrapes, start))
+
+    if host.scrapes.first() is some(first) and first.start_during(start) is none {
+      baseline_count += first.total()
+    }
+
+    spec before = combined.spans.size
     partial_spans += add_host(edit combined, host.scrapes, start)
+    spec spans = spans + [combined.spans[before..]]
   }
 
+  prove Recovery { start, spans }.is_of(hosts)
   request_count = combined.total
   History {
     periods: combined.finish(),
