@@ -94,7 +94,7 @@ spec fn has_begun_anew(before: Scrape, after: Scrape) -> Bool {
 spec fn shows_restart(before: Scrape, after: Scrape, known: [Reading]) -> Bool {
   has_begun_anew(before, after)
     or has_shrunk(before.readings, after.readings)
-    or has_moved(known, after.readings)
+    or (after.started is none and has_moved(known, after.readings))
 }
 
 spec fn Span.lies_between(self, before: Scrape, after: Scrape) -> Bool {
@@ -183,8 +183,11 @@ fn has_boundaries_of(readings: [Reading], other: [Reading]) -> Bool {
 
 // A row that the export dropped also changes the boundaries, and to take that for a restart would
 // count the host's whole running total again. So only a boundary that has moved shows a release.
-pub fn is_new_release(known: [Reading], readings: [Reading]) -> Bool {
-  not has_boundaries_of(known, readings) and not has_boundaries_of(readings, known)
+// Two scrapes that lack different rows look like that too, so `started` decides where it's given.
+pub fn Scrape.is_new_release(self, known: [Reading]) -> Bool {
+  @started is none
+    and not has_boundaries_of(known, @readings)
+    and not has_boundaries_of(@readings, known)
 }
 
 // Returns when the process began, if that was since the scrape before.
@@ -207,7 +210,7 @@ fn span_between(before: Scrape, after: Scrape, known: [Reading]) -> Span {
 
   started = after.start_since(before)
   if started is none
-      and not is_new_release(known, after.readings)
+      and not after.is_new_release(known)
       and increase(before.readings, after.readings) is some(requests) {
     is_whole = before.readings.size == requests.buckets.size == after.readings.size
     continuity: Continuity = if is_whole { :unbroken } else { :missing_rows }

@@ -54,6 +54,13 @@ test "missing rows aren't a restart, and only make the buckets wider" {
   ]
 }
 
+test "two scrapes that lack different rows aren't a release if the start time says so" {
+  expect spans([
+    scrape(0, [(10, 500), (inf, 900)], started: -5),
+    scrape(60, [(20, 802), (inf, 903)], started: each(-5, -4)),
+  ]) == [span(0, 60, :missing_rows, [(inf, 3)])]
+}
+
 test "a start time shows a restart that the counts hide" {
   expect spans([scrape(0, [(inf, 8)], started: -5), scrape(60, [(inf, 20)], started: 30)])
     == [span(30, 60, :restart, [(inf, 20)])]

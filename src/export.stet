@@ -119,8 +119,7 @@ fn accumulate(edit readings: List<Reading>) {
 // With per-bucket counts, a lost row takes its requests with it. That would pass for a restart, and
 // the host's whole running total would be counted again.
 fn has_lost_row(before: [Reading], after: [Reading]) -> Bool {
-  before.size != after.size
-    and not counters.is_new_release(before, after)
+  (before.size != after.size or after.any(now => counters.growth(before, now) is none))
     and not after.any(now => counters.growth(before, now) is some(grown) and grown < 0)
 }
 
@@ -153,7 +152,10 @@ fn to_host(name: Str, take drafts: Map<Moment, Draft>, counts: Counts) -> Host {
       fail invalid_scrape(name, scraped, e.message)
     }
 
-    if may_lack_row and scrapes.last() is some(before) and scrape.start_since(before) is none {
+    if may_lack_row
+        and scrapes.last() is some(before)
+        and scrape.start_since(before) is none
+        and not scrape.is_new_release(before.readings) {
       fail invalid_scrape(
         name,
         scraped,

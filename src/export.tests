@@ -66,3 +66,9 @@ test "a lost per-bucket row is refused, unless something shows a restart" {
   expect refusal("0,a,inf,7,\n60,a,1,500,\n60,a,inf,8,", :per_bucket).contains("lacks a row")
   expect refusal("{first}60,a,inf,{each("6,", "8,30")}", :per_bucket) == "accepted"
 }
+
+test "per-bucket scrapes that lack different rows are refused if the start time shows it" {
+  expect refusal("9,a,1,500,5\n9,a,inf,7,5\n60,a,2,30,5\n60,a,inf,8,5", :per_bucket)
+    .contains("lacks a row")
+  expect refusal("9,a,1,500,\n9,a,inf,7,\n60,a,2,30,\n60,a,inf,8,", :per_bucket) == "accepted"
+}

@@ -4,6 +4,7 @@ import time
 import server/scenarios {
   CommandResult, check_all_or_nothing, check_concurrent, read_file, run_command, write_file,
 }
+import ./fleets { DriftingFleet, Played, Release, Seconds, infinite, releases }
 
 const sample = """
   time,host,le,count
@@ -101,14 +102,9 @@ test "two runs at once don't mix their files" with scenarios {
 
 // A made-up fleet, whose requests are known one by one. In each hour, two hosts serve some requests
 // and are scraped once. A host may first restart, with any of three sets of boundaries.
-type Seconds = Int where 0 <= it <= 7
-type Release = Int where 0 <= it <= 2
 type Served = List<Seconds> where it.size <= 12
 data HostHour { restart: Release?, served: Served }
 type Fleet = List<[HostHour; 2]> where 1 <= it.size <= 6
-
-// Every release has the boundary 4.
-const releases: List<List<Int>> = [[2, 4], [0, 3, 4, 6], [1, 2, 4]]
 
 fn export_rows(fleet: Fleet, host: Int, per_bucket: Bool) -> List<Text> {
   var rows = ["2", "4", "inf"].map(le => "0,h{host},{le},0,0")
@@ -121,8 +117,8 @@ fn export_rows(fleet: Fleet, host: Int, per_bucket: Bool) -> List<Text> {
 
     for seconds in hosts[host].served { seen.push(seconds) }
     var below = 0
-    for boundary in releases[release] + [99] {
-      le = if boundary == 99 { "inf" } else { "{boundary}" }
+    for boundary in releases[release] + [infinite] {
+      le = if boundary == infinite { "inf" } else { "{boundary}" }
       count = seen.count(seconds => seconds <= boundary)
       rows.push("{(hour + 1) * 3600},h{host},{le},{count - below},{started}")
       if per_bucket { below = count }
@@ -137,7 +133,7 @@ fn saved_rows(name: Str) -> List<List<Text>> {
 }
 
 fn number(cell: Str) -> Int {
-  if cell == "+Inf" { 99 } else { cell.to_int() else panic("not a number") }
+  if cell == "+Inf" { infinite } else { cell.to_int() else panic("not a number") }
 }
 
 test "the files agree with what a fleet really served" (
@@ -159,13 +155,13 @@ test "the files agree with what a fleet really served" (
     expect periods.size == fleet.size and buckets.size == 4 * fleet.size
     for hour, hosts in fleet {
       served = (hosts[0].served + hosts[1].served).sorted()
-      expect_series(buckets[4 * hour..4 * hour + 4], served)
+      expect_series(buckets[4 * hour..4 * hour + 4], served, shared: [4, infinite])
       expect_period(periods[hour], served, limit)
     }
   })
 }
 
-fn expect_series(rows: [List<Text>], served: [Seconds]) {
+fn expect_series(rows: [List<Text>], served: [Seconds], shared: [Int]) {
   var sum = 0
   for row in rows {
     [le, in_bucket, count, at_least, at_most] =
@@ -173,7 +169,7 @@ fn expect_series(rows: [List<Text>], served: [Seconds]) {
     real = served.count(seconds => seconds <= le)
     sum += in_bucket
     expect in_bucket >= 0 and count == sum and at_least <= real <= at_most
-    if le is 4 | 99 { expect at_least == count == real == at_most }
+    if shared.has(le) { expect at_least == count == real == at_most }
   }
 }
 
@@ -336,75 +332,45 @@ test "a stray time that would add too many periods is refused" with scenarios {
   })
 }
 
-// A fleet that's scraped at any times, in periods of four seconds. A host waits between scrapes,
-// may restart as it waits, and serves its calls at any moments after that.
-type Wait = Int where 1 <= it <= 13
-type Offset = Int where 0 <= it <= 12
-data Call { offset: Offset, took: Seconds }
-type Calls = List<Call> where it.size <= 4
-data Stretch { wait: Wait, restart: Offset?, calls: Calls }
-type Stretches = List<Stretch> where 1 <= it.size <= 5
-data DriftingHost { begins: Offset, is_new: Bool, stretches: Stretches }
-type DriftingFleet = List<DriftingHost> where 1 <= it.size <= 3
-
-data ServedCall { second: Int, took: Seconds }
-
-fn scrape_rows(second: Int, host: Int, seen: [Seconds], started: Str) -> Text {
-  row = "{second},h{host},{started}"
-  "{row},2,{seen.count(took => took <= 2)}\n{row},4,{seen.count(took => took <= 4)}\n"
-    + "{row},inf,{seen.size}\n"
-}
-
-// Returns the export, and when each of its requests was really served.
-fn play(fleet: DriftingFleet) -> (Text, List<ServedCall>) {
-  var input = "time,host,started,le,count\n0,oldest,,inf,0\n", served = List<ServedCall>()
-  for number, host in fleet {
-    var now: Int = host.begins, seen = List<Seconds>()
-    var started = if host.is_new { "{now}" } else { "" }
-    if not host.is_new { input.add(scrape_rows(now, number, seen, started)) }
-    for stretch in host.stretches {
-      end = now + stretch.wait
-      if stretch.restart is some(offset) {
-        now += offset % stretch.wait
-        started = "{now}"
-        seen.clear()
-      }
-
-      for call in stretch.calls {
-        served.push(ServedCall { second: now + 1 + call.offset % (end - now), took: call.took })
-        seen.push(call.took)
-      }
-
-      now = end
-      input.add(scrape_rows(now, number, seen, started))
-    }
-  }
-
-  (input, served)
-}
-
 fn start_of(row: [Text]) -> Int { (time.parse(row[0]) else panic("not a time")).seconds() }
 
 test "whenever the hosts were scraped, what's said of a period is true" (
   fleet: DriftingFleet,
   limit: Seconds,
 ) with scenarios {
-  (input, served) = play(fleet)
+  played = fleets.play(fleet)
+  served = played.served
   with_tool(() => {
     command = "- --buckets 1,4,5 --target p75={limit} --percentiles 75 --period 4s --out new"
-    expect run_command(command, input: input).exit_code == 0
+    expect run_command(command, input: played.input).exit_code == 0
     expect saved_rows("series").sum(row => number(row[2])) == served.size
     rows = saved_rows("periods")
+    expect rows.sum(row => number(row[3])) == played.restarts.size
     for call in served {
       expect rows.any(row => start_of(row) < call.second <= start_of(row) + 4)
     }
 
     for row in rows {
       start = start_of(row)
+      expect_counts(row, played)
       times = served.filter(call => start < call.second <= start + 4).map(call => call.took)
       expect_true_of(row, times.sorted(), limit)
     }
   })
+}
+
+fn expect_counts(row: [Text], played: Played) {
+  (start, end) = (start_of(row), start_of(row) + 4)
+  counted = played.served.filter(call => start < call.scraped <= end)
+  overlapping = played.served.filter(call => call.from < end and start < call.scraped)
+  expect number(row[1]) == counted.size
+  expect number(row[2]) == overlapping.count(call => call.from < start or end < call.scraped)
+  expect number(row[3]) == played.restarts.count(scraped => start < scraped <= end)
+
+  buckets = saved_rows("series").filter(bucket => bucket[0] == row[0])
+  expect buckets.size == 4 or counted.is_empty()
+  shared = [1, 4, infinite].filter(le => counted.all(call => call.shown_at.has(le)))
+  expect_series(buckets, counted.map(call => call.took), shared)
 }
 
 fn expect_true_of(row: [Text], served: [Seconds], limit: Int) {

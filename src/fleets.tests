@@ -1,0 +1,133 @@
+// A made-up fleet that's scraped at any times, and whose every request is known. A host waits
+// between scrapes, may restart with another release as it waits, and serves its calls at any
+// moments after that. Any scrape may lose rows.
+
+pub type Seconds = Int where 0 <= it <= 7
+pub type Release = Int where 0 <= it <= 2
+
+// Every release has the boundary 4.
+pub const releases: List<List<Int>> = [[2, 4], [0, 3, 4, 6], [1, 2, 4]]
+
+// Stands for +Inf.
+pub const infinite = 99
+
+type Wait = Int where 1 <= it <= 13
+type Offset = Int where 0 <= it <= 12
+type Opening = Int where 1 <= it <= 4
+
+// Has a bit for each of a release's boundaries.
+type LostRows = Int where 1 <= it <= 15
+
+data Call { offset: Offset, took: Seconds }
+type Calls = List<Call> where it.size <= 4
+data Restart { offset: Offset, release: Release }
+data Stretch { wait: Wait, restart: Restart?, calls: Calls, lost: LostRows? }
+type Stretches = List<Stretch> where 1 <= it.size <= 5
+
+// The first scrape of a host that was running before the history began.
+data Baseline { lost: LostRows? }
+
+data DriftingHost {
+  begins: Offset,
+  release: Release,
+  baseline: Baseline?,
+  has_started: Bool,
+  stretches: Stretches,
+}
+
+type DriftingHosts = List<DriftingHost> where 1 <= it.size <= 3
+pub data DriftingFleet { opening: Opening, hosts: DriftingHosts }
+
+// The export only shows that it was served after `from`, and by the time it was `scraped`.
+pub data ServedCall { second: Int, took: Seconds, from: Int, scraped: Int, shown_at: List<Int> }
+
+// The export, and what really happened.
+pub data Played { input: Text, served: List<ServedCall> = [], restarts: List<Int> = [] }
+
+// What one scrape shows.
+data View { boundaries: List<Int>, seen: List<Seconds> }
+
+fn View.count(self, above: Int, up_to: Int) -> Int { @seen.count(took => above < took <= up_to) }
+
+fn View.rows(self, prefix: Str) -> Text {
+  @boundaries
+    .map(le => "{prefix},{if le == infinite { "inf" } else { "{le}" }},{@count(-1, le)}\n")
+    .join("")
+}
+
+fn boundaries_of(release: Release, lost: LostRows?) -> List<Int> {
+  var kept = List<Int>()
+  for at, boundary in releases[release] {
+    if (((lost else 0) >> at) & 1) == 0 { kept.push(boundary) }
+  }
+
+  kept + [infinite]
+}
+
+fn looks_like_release(before: [Int], after: [Int]) -> Bool {
+  before.any(le => not after.has(le)) and after.any(le => not before.has(le))
+}
+
+fn has_fewer(before: View, after: View) -> Bool {
+  shared = after.boundaries.filter(le => before.boundaries.has(le))
+  shared.any(
+    up_to => ([-1] + shared).any(above => after.count(above, up_to) < before.count(above, up_to))
+  )
+}
+
+// Without `started`, the counts can hide a restart, and lost rows can pass for a release. Nothing
+// could tell those apart from what they look like. So even a host that doesn't give `started` does
+// so after a hidden restart, and it keeps the rows whose loss would look like a release.
+fn Played.add_host(edit self, name: Str, host: DriftingHost, opening: Int) {
+  var now = opening + host.begins, release = host.release, started = "{now}"
+  var last = View { boundaries: [infinite], seen: [] }, fullest = List<Int>()
+  if host.baseline is some(baseline) {
+    started = if host.has_started { "0" } else { "" }
+    last.boundaries = boundaries_of(release, baseline.lost)
+    fullest = copy last.boundaries
+    @input.add(last.rows("{now},{name},{started}"))
+  }
+
+  for at, stretch in host.stretches {
+    (previous, end) = (now, now + stretch.wait)
+    var view = View { boundaries: [], seen: last.seen }
+    if stretch.restart is some(restart) {
+      now += restart.offset % stretch.wait
+      release = restart.release
+      view.seen.clear()
+    }
+
+    for call in stretch.calls { view.seen.push(call.took) }
+    view.boundaries = boundaries_of(release, stretch.lost)
+    is_first = at == 0 and host.baseline is none
+    var from = previous, shown_at = copy view.boundaries
+    if is_first or stretch.restart is not none {
+      if not is_first { @restarts.push(end) }
+      is_shown = has_fewer(last, view) or looks_like_release(fullest, view.boundaries)
+      started = if is_first or host.has_started or not is_shown { "{now}" } else { "" }
+      if not started.is_empty() { from = now }
+      fullest.clear()
+    } else {
+      if started.is_empty() and looks_like_release(fullest, view.boundaries) {
+        view.boundaries = boundaries_of(release, none)
+      }
+
+      shown_at = view.boundaries.filter(le => last.boundaries.has(le))
+    }
+
+    for call in stretch.calls {
+      second = now + 1 + call.offset % (end - now)
+      @served.push(ServedCall { second, took: call.took, from, scraped: end, shown_at })
+    }
+
+    if view.boundaries.size > fullest.size { fullest = copy view.boundaries }
+    @input.add(view.rows("{end},{name},{started}"))
+    (now, last) = (end, view)
+  }
+}
+
+pub fn play(fleet: DriftingFleet) -> Played {
+  var played = Played { input: "time,host,started,le,count\n{fleet.opening},oldest,,inf,0\n" }
+  for number, host in fleet.hosts { played.add_host("h{number}", host, fleet.opening) }
+  played
+}
