@@ -11,8 +11,13 @@ pub data Reading { up_to: Latency, count: Count }
 pub type Readings = List<Reading> where is_complete(it)
 
 // One host's counters at one time. `started` is when its process began, if the export says.
-pub data Scrape { time: Moment, started: Moment? = none, readings: Readings }
-  where (started else time) <= time
+// `is_reset` means that a per-bucket row has fallen, which the cumulative counts needn't show.
+pub data Scrape {
+  time: Moment,
+  started: Moment? = none,
+  is_reset: Bool = false,
+  readings: Readings,
+} where (started else time) <= time
 
 // One host's scrapes, oldest first.
 pub type Scrapes = List<Scrape> where every at in 1..it.size { it[at - 1].time < it[at].time }
@@ -93,6 +98,7 @@ spec fn has_begun_anew(before: Scrape, after: Scrape) -> Bool {
 
 spec fn shows_restart(before: Scrape, after: Scrape, known: [Reading]) -> Bool {
   has_begun_anew(before, after)
+    or after.is_reset
     or has_shrunk(before.readings, after.readings)
     or (after.started is none and has_moved(known, after.readings))
 }
@@ -210,6 +216,7 @@ fn span_between(before: Scrape, after: Scrape, known: [Reading]) -> Span {
 
   started = after.start_since(before)
   if started is none
+      and not after.is_reset
       and not after.is_new_release(known)
       and increase(before.readings, after.readings) is some(requests) {
     is_whole = before.readings.size == requests.buckets.size == after.readings.size

@@ -116,14 +116,22 @@ fn accumulate(edit readings: List<Reading>) {
   }
 }
 
-// With per-bucket counts, a lost row takes its requests with it. That would pass for a restart, and
-// the host's whole running total would be counted again.
-fn has_lost_row(before: [Reading], after: [Reading]) -> Bool {
-  (before.size != after.size or after.any(now => counters.growth(before, now) is none))
-    and not after.any(now => counters.growth(before, now) is some(grown) and grown < 0)
+fn has_fallen(before: [Reading], after: [Reading]) -> Bool {
+  after.any(now => counters.growth(before, now) is some(grown) and grown < 0)
 }
 
-fn to_scrape(scraped: Moment, take draft: Draft, counts: Counts) -> Scrape {
+// With per-bucket counts, a lost row takes its requests with it. That would pass for a restart, and
+// the host's whole running total would be counted again.
+fn has_lost_row(before: Scrape, after: Scrape) -> Bool {
+  is_changed = before.readings.size != after.readings.size
+    or after.readings.any(now => counters.growth(before.readings, now) is none)
+  is_changed
+    and not after.is_reset
+    and after.start_since(before) is none
+    and not after.is_new_release(before.readings)
+}
+
+fn to_scrape(scraped: Moment, take draft: Draft, counts: Counts, is_reset: Bool) -> Scrape {
   if counts is :per_bucket { accumulate(edit draft.readings) }
   if draft.readings.last()?.up_to != unbounded {
     fail Invalid { message: "there's no +Inf row, so the number of requests isn't known" }
@@ -135,7 +143,7 @@ fn to_scrape(scraped: Moment, take draft: Draft, counts: Counts) -> Scrape {
     }
   }
 
-  Scrape { time: scraped, started: draft.started, readings: draft.readings }
+  Scrape { time: scraped, started: draft.started, is_reset, readings: draft.readings }
 }
 
 fn invalid_scrape(host: Str, scraped: Moment, message: Str) -> Invalid {
@@ -146,16 +154,13 @@ fn to_host(name: Str, take drafts: Map<Moment, Draft>, counts: Counts) -> Host {
   var scrapes = List<Scrape>(), previous_rows = List<Reading>()
   for scraped in drafts.keys().sorted() {
     draft = drafts.swap_remove(scraped) else panic("it's one of the keys")
-    may_lack_row = counts is :per_bucket and has_lost_row(previous_rows, draft.readings)
+    is_reset = counts is :per_bucket and has_fallen(previous_rows, draft.readings)
     previous_rows = draft.readings
-    scrape = to_scrape(scraped, draft, counts) catch e {
+    scrape = to_scrape(scraped, draft, counts, is_reset) catch e {
       fail invalid_scrape(name, scraped, e.message)
     }
 
-    if may_lack_row
-        and scrapes.last() is some(before)
-        and scrape.start_since(before) is none
-        and not scrape.is_new_release(before.readings) {
+    if counts is :per_bucket and scrapes.last() is some(before) and has_lost_row(before, scrape) {
       fail invalid_scrape(
         name,
         scraped,

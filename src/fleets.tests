@@ -36,7 +36,7 @@ data DriftingHost {
 }
 
 type DriftingHosts = List<DriftingHost> where 1 <= it.size <= 3
-pub data DriftingFleet { opening: Opening, hosts: DriftingHosts }
+pub data DriftingFleet { opening: Opening, per_bucket: Bool, hosts: DriftingHosts }
 
 // The export only shows that it was served after `from`, and by the time it was `scraped`.
 pub data ServedCall { second: Int, took: Seconds, from: Int, scraped: Int, shown_at: List<Int> }
@@ -49,16 +49,23 @@ data View { boundaries: List<Int>, seen: List<Seconds> }
 
 fn View.count(self, above: Int, up_to: Int) -> Int { @seen.count(took => above < took <= up_to) }
 
-fn View.rows(self, prefix: Str) -> Text {
+// What the export says at this boundary.
+fn View.cell(self, le: Int, per_bucket: Bool) -> Int {
+  below = @boundaries.last_where(lower => per_bucket and lower < le) else -1
+  @count(below, le)
+}
+
+fn View.rows(self, prefix: Str, per_bucket: Bool) -> Text {
   @boundaries
-    .map(le => "{prefix},{if le == infinite { "inf" } else { "{le}" }},{@count(-1, le)}\n")
+    .map(le => "{prefix},{if le == infinite { "inf" } else { "{le}" }},{@cell(le, per_bucket)}\n")
     .join("")
 }
 
-fn boundaries_of(release: Release, lost: LostRows?) -> List<Int> {
+// A per-bucket export that has lost a row is refused, so none is lost there.
+fn boundaries_of(release: Release, lost: LostRows?, per_bucket: Bool) -> List<Int> {
   var kept = List<Int>()
   for at, boundary in releases[release] {
-    if (((lost else 0) >> at) & 1) == 0 { kept.push(boundary) }
+    if per_bucket or (((lost else 0) >> at) & 1) == 0 { kept.push(boundary) }
   }
 
   kept + [infinite]
@@ -68,8 +75,12 @@ fn looks_like_release(before: [Int], after: [Int]) -> Bool {
   before.any(le => not after.has(le)) and after.any(le => not before.has(le))
 }
 
-fn has_fewer(before: View, after: View) -> Bool {
+fn has_fewer(before: View, after: View, per_bucket: Bool) -> Bool {
   shared = after.boundaries.filter(le => before.boundaries.has(le))
+  if per_bucket {
+    return shared.any(le => after.cell(le, true) < before.cell(le, true))
+  }
+
   shared.any(
     up_to => ([-1] + shared).any(above => after.count(above, up_to) < before.count(above, up_to))
   )
@@ -78,14 +89,14 @@ fn has_fewer(before: View, after: View) -> Bool {
 // Without `started`, the counts can hide a restart, and lost rows can pass for a release. Nothing
 // could tell those apart from what they look like. So even a host that doesn't give `started` does
 // so after a hidden restart, and it keeps the rows whose loss would look like a release.
-fn Played.add_host(edit self, name: Str, host: DriftingHost, opening: Int) {
+fn Played.add_host(edit self, name: Str, host: DriftingHost, opening: Int, per_bucket: Bool) {
   var now = opening + host.begins, release = host.release, started = "{now}"
   var last = View { boundaries: [infinite], seen: [] }, fullest = List<Int>()
   if host.baseline is some(baseline) {
     started = if host.has_started { "0" } else { "" }
-    last.boundaries = boundaries_of(release, baseline.lost)
+    last.boundaries = boundaries_of(release, baseline.lost, per_bucket)
     fullest = copy last.boundaries
-    @input.add(last.rows("{now},{name},{started}"))
+    @input.add(last.rows("{now},{name},{started}", per_bucket))
   }
 
   for at, stretch in host.stretches {
@@ -98,18 +109,18 @@ fn Played.add_host(edit self, name: Str, host: DriftingHost, opening: Int) {
     }
 
     for call in stretch.calls { view.seen.push(call.took) }
-    view.boundaries = boundaries_of(release, stretch.lost)
+    view.boundaries = boundaries_of(release, stretch.lost, per_bucket)
     is_first = at == 0 and host.baseline is none
     var from = previous, shown_at = copy view.boundaries
     if is_first or stretch.restart is not none {
       if not is_first { @restarts.push(end) }
-      is_shown = has_fewer(last, view) or looks_like_release(fullest, view.boundaries)
+      is_shown = has_fewer(last, view, per_bucket) or looks_like_release(fullest, view.boundaries)
       started = if is_first or host.has_started or not is_shown { "{now}" } else { "" }
       if not started.is_empty() { from = now }
       fullest.clear()
     } else {
       if started.is_empty() and looks_like_release(fullest, view.boundaries) {
-        view.boundaries = boundaries_of(release, none)
+        view.boundaries = boundaries_of(release, none, per_bucket)
       }
 
       shown_at = view.boundaries.filter(le => last.boundaries.has(le))
@@ -121,13 +132,16 @@ fn Played.add_host(edit self, name: Str, host: DriftingHost, opening: Int) {
     }
 
     if view.boundaries.size > fullest.size { fullest = copy view.boundaries }
-    @input.add(view.rows("{end},{name},{started}"))
+    @input.add(view.rows("{end},{name},{started}", per_bucket))
     (now, last) = (end, view)
   }
 }
 
 pub fn play(fleet: DriftingFleet) -> Played {
   var played = Played { input: "time,host,started,le,count\n{fleet.opening},oldest,,inf,0\n" }
-  for number, host in fleet.hosts { played.add_host("h{number}", host, fleet.opening) }
+  for number, host in fleet.hosts {
+    played.add_host("h{number}", host, fleet.opening, fleet.per_bucket)
+  }
+
   played
 }

@@ -332,6 +332,16 @@ test "a stray time that would add too many periods is refused" with scenarios {
   })
 }
 
+test "a per-bucket row that falls shows a restart, though every cumulative count grew"
+    with scenarios {
+  with_tool(() => {
+    input = "time,host,le,count\n0,a,inf,7\n60,a,1,500\n60,a,inf,6\n"
+    ran = run_command("- {usual} --per-bucket --out new", input: input)
+    expect ran.stdout.lines()[0]
+      == "Carried 506 requests from 1 host into 1 period, across 1 restart."
+  })
+}
+
 fn start_of(row: [Text]) -> Int { (time.parse(row[0]) else panic("not a time")).seconds() }
 
 test "whenever the hosts were scraped, what's said of a period is true" (
@@ -342,7 +352,8 @@ test "whenever the hosts were scraped, what's said of a period is true" (
   served = played.served
   with_tool(() => {
     command = "- --buckets 1,4,5 --target p75={limit} --percentiles 75 --period 4s --out new"
-    expect run_command(command, input: played.input).exit_code == 0
+    flag = if fleet.per_bucket { " --per-bucket" } else { "" }
+    expect run_command(command + flag, input: played.input).exit_code == 0
     expect saved_rows("series").sum(row => number(row[2])) == served.size
     rows = saved_rows("periods")
     expect rows.sum(row => number(row[3])) == played.restarts.size
