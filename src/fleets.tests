@@ -25,7 +25,7 @@ data Stretch { wait: Wait, restart: Restart?, calls: Calls, lost: LostRows? }
 type Stretches = List<Stretch> where 1 <= it.size <= 5
 
 // The first scrape of a host that was running before the history began.
-data Baseline { lost: LostRows? }
+data Baseline { calls: Calls, lost: LostRows? }
 
 data DriftingHost {
   begins: Offset,
@@ -41,8 +41,14 @@ pub data DriftingFleet { opening: Opening, per_bucket: Bool, hosts: DriftingHost
 // The export only shows that it was served after `from`, and by the time it was `scraped`.
 pub data ServedCall { second: Int, took: Seconds, from: Int, scraped: Int, shown_at: List<Int> }
 
-// The export, and what really happened.
-pub data Played { input: Text, served: List<ServedCall> = [], restarts: List<Int> = [] }
+// The export, and what really happened. `restarts` has the time of the scrape after each restart,
+// and `left_out` that of the baseline which counted each earlier call.
+pub data Played {
+  input: Text,
+  served: List<ServedCall> = [],
+  restarts: List<Int> = [],
+  left_out: List<Int> = [],
+}
 
 // What one scrape shows.
 data View { boundaries: List<Int>, seen: List<Seconds> }
@@ -96,6 +102,11 @@ fn Played.add_host(edit self, name: Str, host: DriftingHost, opening: Int, per_b
     started = if host.has_started { "0" } else { "" }
     last.boundaries = boundaries_of(release, baseline.lost, per_bucket)
     fullest = copy last.boundaries
+    for call in baseline.calls {
+      last.seen.push(call.took)
+      @left_out.push(now)
+    }
+
     @input.add(last.rows("{now},{name},{started}", per_bucket))
   }
 

@@ -12,6 +12,8 @@ pub data History {
   request_count: Int,
   // What the hosts had already counted at their first scrapes, which belongs to no known period.
   baseline_count: i128,
+  // All of those had been served by this time.
+  baseline_end: Moment,
   // The spans in which a boundary came or went, with no sign of a restart.
   partial_spans: Int,
 }
@@ -33,6 +35,9 @@ spec fn History.is_of(self, hosts: [Host], length: PeriodLength) -> Bool {
       and timeline.are_periods_of(@periods, found.spans.flat_map(spans => spans), length)
       and @request_count == @periods.sum(period => measured(period.requests.buckets, :total))
       and @baseline_count == hosts.sum(host => left_out(host.scrapes, found.start))
+      and every host in hosts {
+        left_out(host.scrapes, found.start) == 0 or host.scrapes[0].time <= @baseline_end
+      }
   }
 }
 
@@ -50,6 +55,7 @@ pub fn recover(hosts: [Host], length: PeriodLength) -> History? {
 
   start = try hosts.filter_map(host => host.scrapes.first()?.time).min()
   var combined = Timeline.new(length), baseline_count: i128 = 0, partial_spans = 0
+  var baseline_end = Moment.epoch()
   spec var spans = List<List<Span>>()
   for at, host in hosts {
     invariant combined.length == length and combined.spans == spans.flat_map(own => own)
@@ -58,9 +64,13 @@ pub fn recover(hosts: [Host], length: PeriodLength) -> History? {
     }
 
     invariant baseline_count == hosts[..at].sum(done => left_out(done.scrapes, start))
+    invariant every done in hosts[..at] {
+      left_out(done.scrapes, start) == 0 or done.scrapes[0].time <= baseline_end
+    }
 
     if host.scrapes.first() is some(first) and first.start_during(start) is none {
       baseline_count += first.total()
+      if first.total() > 0 { baseline_end = max(baseline_end, first.time) }
     }
 
     spec before = combined.spans.size
@@ -75,6 +85,7 @@ pub fn recover(hosts: [Host], length: PeriodLength) -> History? {
     host_count: hosts.size,
     request_count,
     baseline_count,
+    baseline_end,
     partial_spans,
   }
 }

@@ -332,6 +332,50 @@ test "a stray time that would add too many periods is refused" with scenarios {
   })
 }
 
+test "verdicts leave out the baseline of a host that joins late, and the summary warns of it"
+    with scenarios {
+  with_tool(() => {
+    steady = export_of([("09:00:00", 0, 0), ("10:00:00", 100, 100), ("11:00:00", 200, 200)])
+    late = "2025-03-04T11:00:00Z,late"
+    summary = carry("{steady}{late},0.3,500\n{late},+Inf,1000\n")
+    expect saved_lines("periods") == ["09h,100,0,0,0,0.3,met,met", "10h,100,0,0,0,0.3,met,met"]
+    expect summary.lines().last_items(2) == [
+      "Requests left out, from before each host's first scrape: 1000",
+      "Those could change what's said of 2 periods that began before 2025-03-04T11:00:00Z.",
+    ]
+  })
+}
+
+test "a start time brings a late host's first counts into the verdicts" with scenarios {
+  with_tool(() => {
+    summary = carry("""
+      time,host,le,count,started
+      0,a,+Inf,0,
+      7200,late,0.3,500,1800
+      7200,late,+Inf,1000,1800
+      """)
+    expect saved_rows("unprovable").map(row => row[1..].join(","))
+      == ["0,0,500,scrape_gap", "1000,0,500,scrape_gap"]
+    expect not summary.contains("left out")
+  })
+}
+
+// README.md warns of this. The new process served 200 fast requests and 50 slow ones.
+test "a restart that the counts hide makes a verdict false, unless a start time shows it"
+    with scenarios {
+  with_tool(() => {
+    (started, period) = each(("", "100,0,0,0,0.3,met,met"), ("1", "250,0,1,0.3,+Inf,breach,breach"))
+    _ = carry("""
+      time,host,le,count,started
+      0,a,0.3,100,
+      0,a,+Inf,150,
+      3600,a,0.3,200,{started}
+      3600,a,+Inf,250,{started}
+      """)
+    expect saved_rows("periods").map(row => row[1..].join(",")) == [period]
+  })
+}
+
 test "a per-bucket row that falls shows a restart, though every cumulative count grew"
     with scenarios {
   with_tool(() => {
@@ -353,10 +397,12 @@ test "whenever the hosts were scraped, what's said of a period is true" (
   with_tool(() => {
     command = "- --buckets 1,4,5 --target p75={limit} --percentiles 75 --period 4s --out new"
     flag = if fleet.per_bucket { " --per-bucket" } else { "" }
-    expect run_command(command + flag, input: played.input).exit_code == 0
+    ran = run_command(command + flag, input: played.input)
+    expect ran.exit_code == 0
     expect saved_rows("series").sum(row => number(row[2])) == served.size
     rows = saved_rows("periods")
     expect rows.sum(row => number(row[3])) == played.restarts.size
+    expect_baselines_reported(ran.stdout, rows, played.left_out)
     for call in served {
       expect rows.any(row => start_of(row) < call.second <= start_of(row) + 4)
     }
@@ -368,6 +414,13 @@ test "whenever the hosts were scraped, what's said of a period is true" (
       expect_true_of(row, times.sorted(), limit)
     }
   })
+}
+
+fn expect_baselines_reported(summary: Str, rows: [List<Text>], left_out: [Int]) {
+  expect summary.contains("first scrape: {left_out.size}\n") == (left_out.size > 0)
+  exposed = rows.count(row => left_out.any(scraped => start_of(row) < scraped))
+  expect summary.contains("could change") == (exposed > 0)
+  expect summary.contains("what's said of {exposed} period") == (exposed > 0)
 }
 
 fn expect_counts(row: [Text], played: Played) {

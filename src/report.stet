@@ -87,6 +87,13 @@ pub fn Report.summary(self, past: History) -> Text {
     text.add("Requests left out, from before each host's first scrape: {past.baseline_count}\n")
   }
 
+  exposed = past.periods.count(period => period.start < past.baseline_end)
+  if exposed > 0 {
+    early = exposed.with_noun("period", "periods")
+    end = time.Timestamp.of(past.baseline_end)
+    text.add("Those could change what's said of {early} that began before {end}.\n")
+  }
+
   if past.partial_spans > 0 {
     text.add(
       "Scrapes that gained or lost a boundary with no sign of a restart: {past.partial_spans}\n"
