@@ -1,7 +1,7 @@
 // Redistributes a period's requests into the new system's buckets.
 import ./histogram { Bucket, Count, Histogram }
 import ./latency { Latency, unbounded }
-import ./placement { all_are_bounded, count_within, places_all }
+import ./placement { all_are_bounded, count_within, fastest, places_all, slowest }
 
 // The new system's boundaries, which rise to +Inf.
 pub data Layout { boundaries: List<Latency> }
@@ -31,9 +31,11 @@ spec fn is_shared(boundary: Int, requests: Histogram) -> Bool {
 }
 
 // Wherever the requests really were in the old buckets, the bounds hold both the true count and the
-// estimate. At a shared boundary they meet, so the estimate is the true count.
+// estimate, and each is reached. At a shared boundary they meet, so the estimate is the true count.
 spec fn is_faithful(new: NewBucket, requests: Histogram) -> Bool {
   new.at_least <= new.count <= new.at_most
+    and new.at_least == count_within(slowest(requests.buckets), new.up_to)
+    and new.at_most == count_within(fastest(requests.buckets), new.up_to)
     and (new.at_least == new.at_most or not is_shared(new.up_to, requests))
     and every real: List<List<Int>> {
       if places_all(real, requests.buckets) {
@@ -58,6 +60,8 @@ fn new_bucket(requests: Histogram, up_to: Latency, below: Int) -> NewBucket {
     if places_all(real, requests.buckets) { all_are_bounded(real, requests.buckets, up_to) }
   }
 
+  proof placement.slowest_reaches_bound(requests.buckets, up_to)
+  proof placement.fastest_reaches_bound(requests.buckets, up_to)
   count = requests.buckets.sum(bucket => estimate_within(bucket, up_to))
   NewBucket {
     up_to,
