@@ -94,6 +94,14 @@ fn save(folder: Path, wanted: Report, past: History) {
 }
 
 fn run(options: Options) {
+  // Nothing is written but that one folder, and only once the whole export has been accepted.
+  claim never uses files except [
+    files.read,
+    file_trees.save_tree_with,
+    file_trees.TreeWriter.add_file,
+  ]
+  claim before save(_, _, _) { read_history returned _ }
+
   wanted = report_for(options)
   past = read_history(options)
   save(options.out.path(), wanted, past) catch e {
