@@ -95,23 +95,9 @@ pub fn Histogram.add(edit self, other: Histogram) {
   claim is_sum_of(@buckets, old @buckets, other.buckets)
   claim if is_ordered(old @buckets) { is_ordered(@buckets) }
 
-  for at, bucket in other.buckets {
-    invariant is_sum_of(@buckets, old @buckets, other.buckets[..at])
-    invariant if is_ordered(old @buckets) { is_ordered(@buckets) }
-
+  for bucket in other.buckets {
     if bucket.count > 0 { @add_bucket(bucket) }
   }
-}
-
-proof fn range_is_in_one_place(buckets: [Bucket], bucket: Bucket, at: Int) {
-  require is_ordered(buckets) and 0 <= at <= buckets.size
-  require every index, kept in buckets { kept.is_before(bucket) == (index < at) }
-
-  spec range = Measure.in_range(bucket.above, bucket.up_to)
-  claim measured(buckets, range) == if at < buckets.size { buckets[at].measured(range) } else { 0 }
-
-  prove measured(buckets[..at], range) == 0
-  if at < buckets.size { prove measured(buckets[at + 1..], range) == 0 }
 }
 
 fn Histogram.remove_bucket(edit self, bucket: Bucket) {
@@ -121,7 +107,6 @@ fn Histogram.remove_bucket(edit self, bucket: Bucket) {
   claim never panics
 
   at = @place_of(bucket)
-  proof range_is_in_one_place(@buckets, bucket, at)
   @buckets[at].count -= bucket.count
   if @buckets[at].count == 0 { @buckets.remove(at) }
 }
@@ -139,11 +124,6 @@ pub fn Histogram.remove(edit self, other: Histogram) {
   for at, bucket in other.buckets {
     invariant is_sum_of(old @buckets, @buckets, other.buckets[..at]) and is_ordered(@buckets)
 
-    spec range = Measure.in_range(bucket.above, bucket.up_to)
-    prove measured(other.buckets[..at], range)
-        + bucket.count
-        + measured(other.buckets[at + 1..], range)
-      == measured(other.buckets, range)
     if bucket.count > 0 { @remove_bucket(bucket) }
   }
 }

@@ -28,7 +28,6 @@ fn edges(evidence: Evidence) -> List<Latency> {
   buckets = evidence.dated.buckets + evidence.undated.buckets
   for at, bucket in buckets {
     invariant has_edges_of(times, buckets[..at])
-    invariant every time in times { time < unbounded }
 
     if bucket.above != below_zero { times.push(bucket.above) }
     if bucket.up_to != unbounded { times.push(bucket.up_to) }

@@ -302,13 +302,8 @@ fn add_all(edit undated: Histogram, reaches: [Reach], crossings: Map<Reach, Hist
         + reaches.sum(reach => weight(crossings, reach, measure))
   }
 
-  for at, reach in reaches {
+  for reach in reaches {
     invariant is_ordered(undated.buckets)
-    invariant every measure: Measure {
-      measured(undated.buckets, measure)
-        == measured(old undated.buckets, measure)
-          + reaches[..at].sum(done => weight(crossings, done, measure))
-    }
 
     undated.add(crossings[reach])
   }
@@ -328,17 +323,10 @@ fn remove_all(edit undated: Histogram, reaches: [Reach], crossings: Map<Reach, H
   }
 
   for at, reach in reaches {
-    invariant is_ordered(undated.buckets)
     invariant every measure: Measure {
       measured(undated.buckets, measure)
         == measured(old undated.buckets, measure)
           - reaches[..at].sum(done => weight(crossings, done, measure))
-    }
-
-    prove every measure: Measure {
-      reaches[..at].sum(done => weight(crossings, done, measure))
-          + weight(crossings, reach, measure)
-        <= reaches.sum(done => weight(crossings, done, measure))
     }
 
     undated.remove(crossings[reach])

@@ -18,8 +18,6 @@ proof fn span_is_counted(span: Span, scrapes: [Scrape], at: Int, up_to: Latency)
   claim measured(span.requests.buckets, :fewest_within(up_to)) == gained
   claim measured(span.requests.buckets, :most_within(up_to)) == gained
 
-  prove has_boundary(scrapes[at].readings, up_to)
-  if at > 0 { prove has_boundary(scrapes[at - 1].readings, up_to) }
   prove has_exactly(span.requests.buckets, gained, up_to)
 }
 

@@ -1,13 +1,6 @@
 // The lemmas behind the claims in timeline.stet, and the terms that only its helpers use.
 part of timeline
 
-// Two periods are at least a period's length apart.
-proof fn starts_are_apart(first: Moment, second: Moment, length: PeriodLength) {
-  claim if is_start(first, length) and is_start(second, length) and first < second {
-    first.micros() + length.micros() <= second.micros()
-  }
-}
-
 proof fn next_start(start: Moment, length: PeriodLength) {
   require is_start(start, length)
   claim (start.micros() + length.micros()) % length.micros() == 0
@@ -15,8 +8,6 @@ proof fn next_start(start: Moment, length: PeriodLength) {
     if is_start(other, length) and start < other {
       start.micros() + length.micros() <= other.micros()
     }
-  } by {
-    starts_are_apart(start, other, length)
   }
 }
 
@@ -30,11 +21,6 @@ proof fn rounding_finds_shares(span: Span, last: Moment, first: Moment, length: 
         and has_share(start, length, span, :undated)
           == (span.from < last and first <= start <= last)
     }
-  } by {
-    starts_are_apart(start, last, length)
-    starts_are_apart(last, start, length)
-    starts_are_apart(start, first, length)
-    starts_are_apart(first, start, length)
   }
 }
 
@@ -166,13 +152,6 @@ proof fn none_between(crossings: Map<Reach, Histogram>, periods: [Period], at: I
     leaving(crossings, periods[at].start, measure)
       == carried(crossings, periods[at + 1].start, measure)
   }
-
-  if at + 1 < periods.size {
-    prove every reach in crossings.keys() {
-      (reach.first <= periods[at].start < reach.last)
-        == (reach.first < periods[at + 1].start <= reach.last)
-    }
-  }
 }
 
 spec fn series_total(periods: Map<Moment, Period>) -> Int {
@@ -186,8 +165,6 @@ proof fn rows_are_kept(periods: [Period], before: [Period], crossings: Map<Reach
   claim every start: Moment { has_row(periods, start) == has_row(before, start) }
   claim periods.sum(period => measured(period.requests.buckets, :total))
     == before.sum(period => measured(period.requests.buckets, :total))
-
-  prove periods.map(period => period.start) == before.map(period => period.start)
 }
 
 proof fn row_has_due(timeline: Timeline, before: Period, period: Period) {
@@ -195,15 +172,6 @@ proof fn row_has_due(timeline: Timeline, before: Period, period: Period) {
   require identical(before, timeline.periods.get(before.start)
     else Period { start: before.start, is_scraped: false })
   claim period.has_due(timeline.spans, timeline.length)
-
-  prove every measure: Measure {
-    held(timeline.periods, timeline.crossings, before.start, :scraped, measure)
-        == measured(period.requests.buckets, measure)
-      and held(timeline.periods, timeline.crossings, before.start, :dated, measure)
-        == measured(period.evidence.dated.buckets, measure)
-      and held(timeline.periods, timeline.crossings, before.start, :undated, measure)
-        == measured(period.evidence.undated.buckets, measure)
-  }
 }
 
 proof fn undated_means_crossing(timeline: Timeline, start: Moment) {

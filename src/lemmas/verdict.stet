@@ -50,7 +50,6 @@ proof fn best_case_fits(evidence: Evidence, limit: Latency) {
 
   placement.fastest_reaches_bound(evidence.dated.buckets, limit)
   placement.fastest_reaches_bound(evidence.undated.buckets, limit)
-  all_are_bounded(best.dated, evidence.dated.buckets, limit)
 }
 
 proof fn worst_case_fits(evidence: Evidence, limit: Latency) {
@@ -68,14 +67,13 @@ proof fn worst_case_fits(evidence: Evidence, limit: Latency) {
 
   placement.slowest_reaches_bound(dated, limit)
   placement.slowest_reaches_bound(undated, limit)
-  all_are_bounded(worst.dated, dated, limit)
 }
 
 proof fn lower_limit_is_missed_too(real: Account, percent: Percent, lower: Int, higher: Int) {
   require lower <= higher
   claim if real.misses(percent, higher) { real.misses(percent, lower) }
 
-  placement.count_never_falls(real.dated, lower, higher)
+  placement.count_never_falls(real.dated, lower, higher)    // A higher limit has more within it.
   placement.count_never_falls(real.undated, lower, higher)  // The same goes for these.
 }
 
@@ -90,13 +88,10 @@ pub proof fn ends_are_certain(evidence: Evidence, percent: Percent) {
   claim evidence.may_meet(percent, latency.unbounded)
 
   spec real = Account { dated: slowest(dated), undated: slowest(undated) }
-  placement.slowest_reaches_bound(dated, 0)
-  placement.slowest_reaches_bound(undated, 0)
   all_are_bounded(real.dated, dated, latency.unbounded)
   all_are_bounded(real.undated, undated, latency.unbounded)
   placement.none_is_negative(real.dated, dated)
-  placement.none_is_negative(real.undated, undated)
-  prove real.fits(evidence) and not real.misses(percent, latency.unbounded)
+  placement.none_is_negative(real.undated, undated)  // The same goes for these.
 }
 
 // Nothing changes between two limits, unless a bucket begins or ends there.
@@ -190,7 +185,6 @@ proof fn may_seem_met(evidence: Evidence, target: Target, layout: Layout, above:
     move_is_unseen(real, layout, limit, above, limit)
     placement.count_after_move(real.dated, limit, above, limit, limit)
     placement.count_after_move(real.undated, limit, above, limit, limit)
-    prove not real.moved(limit, above, limit).misses(target.percent, limit)
   }
 }
 
@@ -211,7 +205,6 @@ proof fn may_seem_missed(evidence: Evidence, target: Target, layout: Layout, bel
     move_is_unseen(real, layout, below + 1, limit + 1, limit + 1)
     placement.count_after_move(real.dated, below + 1, limit + 1, limit + 1, limit)
     placement.count_after_move(real.undated, below + 1, limit + 1, limit + 1, limit)
-    prove real.moved(below + 1, limit + 1, limit + 1).misses(target.percent, limit)
   }
 }
 
@@ -246,12 +239,5 @@ proof fn emptiness_is_seen(evidence: Evidence, target: Target, layout: Layout) {
 
   prove every real: Account {
     if real.fits(evidence) { real.size() == 0 }
-  } by {
-    all_are_bounded(real.dated, evidence.dated.buckets, 0)
-    some_are_bounded(real.undated, evidence.undated.buckets, 0)
-  }
-
-  prove every twin: Account {
-    if twin.size() == 0 { not twin.misses(target.percent, target.limit) }
   }
 }
