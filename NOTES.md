@@ -1,9 +1,11 @@
 # Notes
 
 ## Open questions
+- **Should a baseline count as "recorded" in rules 8 and 9?** If so, the program breaks them. It leaves a baseline out of every verdict, although its requests may have been served in any period that began before that scrape, and only warns of this in the summary. To keep the rules, they would have to be undated in all of those periods. One host that joins late with a large count and no `started` could then make years of verdicts uncertain, so that's left for the owner to decide.
+- **Should rules 1, 3, 6, 8 and 9 require `started`?** Without it, a hidden restart, or lost rows that look like a release, can break them, and such an export looks just like one where that didn't happen. The program accepts it, and README.md gives the risk.
 - **What does the old export look like?** SPEC.md gives no format, so the program reads the CSV that README.md describes. Counts are taken as cumulative unless `--per-bucket` says otherwise.
 - **Which periods "can no longer be proved"?** That could mean breaches that the new buckets lose, or also periods that were never certain. unprovable.csv has both, and `reason` tells them apart.
-- **Is a change of boundaries always a restart?** A dropped row looks the same, and to take one for a restart would count a host's whole running total twice. So if boundaries only come or only go, and nothing else shows a restart, the counters are taken to go on, and the summary counts such scrapes. If it was a restart, that span is undercounted, as with any restart after which every bucket outgrows its old count by the next scrape. A `started` column settles both.
+- **Is a change of boundaries always a restart?** A dropped row looks the same, and to take one for a restart would count a host's whole running total twice. So if boundaries only come or only go, and nothing else shows a restart, the counters are taken to go on, and the summary counts such scrapes. If it was a restart, that span is undercounted, as with any restart after which every bucket outgrows its old count by the next scrape. Two scrapes that lack different rows can also pass for a release. A `started` column settles all of these.
 
 ## Rules that must always hold
 1. Each period keeps exactly its number of requests.

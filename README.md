@@ -69,30 +69,72 @@ can't prove it. `slow_at_least` counts the dated requests that were certainly to
 `slow_at_most` the dated and undated ones that may have been, so it can be more than `requests`. The
 `reason` is `lost_in_new_buckets`, `old_buckets_too_wide` or `scrape_gap`.
 
-All of this is about the requests that were recorded. Those that a host served between its last
-scrape and a restart are in no export. NOTES.md says how restarts are found.
+## When a verdict can be false
+
+Verdicts and bounds are about the requests that were carried. They can be false of what your users
+saw in these ways:
+- **A host's first scrape is a baseline, and is left out,** even if the host joins in mid-history.
+  Two hours can both be `met` although a host that's first scraped at their end shows 500 slow
+  requests of 1,000. The summary says how many requests were left out, and how many periods they
+  could change. They're carried if `started` shows that the host began during the history.
+- **The counts can hide a restart.** Without `started`, it's missed if no bucket is smaller than at
+  the last scrape and no boundary has moved. The old counts are then subtracted from the new ones,
+  so requests are lost, and a breach can be called `met` or the reverse. The summary only hints at
+  it if a boundary came or went.
+- **Lost rows can pass for a release.** Without `started`, if one scrape lacks a row and a later one
+  lacks another, and the host has had no whole scrape since its last restart, its running total may
+  be counted again. With `--per-bucket`, a row that's lost at a restart can go unnoticed.
+- **Requests between a host's last scrape and a restart** are in no export.
+
+So give `started` if you can. NOTES.md says how restarts are found.
 
 ## What's proved, and what's tested
 
-Proved, for the requests once they've been recovered from the running counts:
-- Combining hosts adds each request to exactly one period, and redistributing a period keeps
-  exactly its number of requests.
-- No new bucket is negative.
+The proofs begin with each host's scrapes, once they've been read, and end with the numbers that go
+into the files. They're about runs that aren't refused and don't crash.
+
+Proved, from scrapes to stretches:
+- Each scrape ends one stretch, unless it's a baseline. A host's stretches never overlap, and the
+  only hole is from a scrape to the restart that `started` shows after it.
+- A restart is found just when the rule in NOTES.md says so. The stretch then has all of that
+  scrape's counts. Otherwise it has what they gained, at each boundary that both scrapes have.
+- So a host's stretches add up to its last count, plus the last before each restart that was found,
+  less its baseline. That holds in all, and at every boundary that all its scrapes have.
+- The number of requests that are reported as left out is the sum of the baselines.
+
+Proved, from stretches to periods:
+- The series has each stretch's requests once, in the period in which they were first scraped.
+- They're dated to a period if the whole stretch lies within it, and otherwise they're undated in
+  every period that it overlaps. A period has no others, and each keeps its old bucket's range.
+- There's one row for each period that has a stretch's end or undated requests, in order, and no
+  other rows.
+
+Proved, for a period:
+- Redistributing it keeps exactly its number of requests, and no new bucket is negative.
 - At a boundary that cuts no old bucket with requests in it, the count is exact. At any other, the
   true count and the estimate are both within the bounds.
-- The requests between two scrapes are dated to a period only if that whole stretch lies within it.
-- Given a period's dated and undated requests, `breach` and `met` are true of every placement, and
-  so are the bounds on percentiles and on slow requests.
-- If any placement of those requests misses the target, the period is a `breach` in the new buckets,
-  or is marked as unprovable.
+- `breach` and `met` are true of every placement of its dated requests and any of its undated ones,
+  and so are the bounds on percentiles and on slow requests.
+- Some placement reaches each bound on a count or a percentile, so none could be tighter. But where
+  every request is undated, the period may be empty, and its percentiles' lower bounds are 0.
+- `old_verdict` is `uncertain` only if one placement misses the target and another meets it.
+  `new_verdict` is certain just when the placements' counts at the new boundaries settle it.
+- If any placement misses the target, the period is a `breach` in the new buckets or is marked as
+  unprovable. No other period is marked, and only a certain breach is `lost_in_new_buckets`.
+
+A run is also proved to save nothing until it has accepted the export, and to write files only
+through the library call that saves a whole folder.
+
+Checked on every run, and not proved: that the reader gives each host's scrapes in order, with times
+from 1970 to 9999, counts that never fall as `le` rises, and no start that's after its scrape.
 
 Only tested:
-- Reading the export, finding restarts, recovering the counts, choosing a request's period in the
-  series, and writing the files. Two tests check the whole command against simulated fleets whose
-  every request is known, one of which is scraped at any times.
-- That requests are dated whenever they can be, that the rest are undated in just the periods that
-  their stretch overlaps, and that each of those gets a row, up to the limit. These are compared
-  with a plain model.
-- That a verdict is `uncertain` only when it has to be, and that the bounds on percentiles and slow
-  requests are as tight as they can be. These are compared with plain models of small periods.
+- Reading the export and the options, which includes adding up `--per-bucket` counts and seeing
+  that one has fallen. Also writing the numbers into the files and the summary, the `restarts`
+  column, and which of the two reasons an uncertain period gets.
+- That the steps above, taken together, say what's true of the requests that were really served.
+  Two tests check the whole command against simulated fleets whose every request is known. One is
+  scraped at any times, and has releases, lost rows, baselines, and restarts with and without
+  `started`. It has no hidden restarts, and no lost rows that pass for a release.
+- That a valid export is accepted, and the limit on added rows.
 - That the folder is whole or absent after a crash, and that nothing is overwritten.

@@ -376,6 +376,21 @@ test "a restart that the counts hide makes a verdict false, unless a start time 
   })
 }
 
+// README.md warns of this too. The host really served three requests.
+test "lost rows pass for a release, unless a start time shows one process" with scenarios {
+  with_tool(() => {
+    (started, carried) = each(("", "903"), ("1", "3"))
+    summary = carry("""
+      time,host,le,count,started
+      3600,a,0.3,500,{started}
+      3600,a,+Inf,900,{started}
+      7200,a,1,802,{started}
+      7200,a,+Inf,903,{started}
+      """)
+    expect summary.starts_with("Carried {carried} requests")
+  })
+}
+
 test "a per-bucket row that falls shows a restart, though every cumulative count grew"
     with scenarios {
   with_tool(() => {
