@@ -94,14 +94,6 @@ fn save(folder: Path, wanted: Report, past: History) {
 }
 
 fn run(options: Options) {
-  // Nothing is written but that one folder, and only once the whole export has been accepted.
-  claim never uses files except [
-    files.read,
-    file_trees.save_tree_with,
-    file_trees.TreeWriter.add_file,
-  ]
-  claim before save(_, _, _) { read_history returned _ }
-
   wanted = report_for(options)
   past = read_history(options)
   save(options.out.path(), wanted, past) catch e {
@@ -112,6 +104,14 @@ fn run(options: Options) {
 }
 
 fn main() -> u8 {
+  // Files are only written as a whole folder, and only once the whole export has been accepted.
+  claim never uses files except [
+    files.read,
+    file_trees.save_tree_with,
+    file_trees.TreeWriter.add_file,
+  ]
+  claim before save(_, _, _) { read_history returned _ }
+
   options = cli.read<Options>("rebucket", reject_repeats: true) catch e { return cli.report(e) }
   run(options) catch failure {
     (exit_code, message) = match failure {
