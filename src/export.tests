@@ -36,6 +36,8 @@ test "a bad cell is refused, with its line" {
     == "line 2: count has to be a whole number from 0 to 2^63 - 1"
   expect refusal("0,a,-1,1,") == "line 2: le has to be from 0 to 9e9 seconds, or +Inf"
   expect refusal("0,,+Inf,1,") == "line 2: host is empty"
+  expect refusal("0,a,+Inf,1,noon")
+    == "line 2: started has to be an RFC 3339 time or Unix seconds, from 1970 to 9999"
   expect refusal("0,a,+Inf,1,5") == "line 2: started is later than time"
   expect hosts_in("time,host,count\n0,a,1") fails Invalid {
     message: "line 2: the header has no column \"le\"",

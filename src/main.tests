@@ -75,6 +75,10 @@ test "each failure has its exit code, and saves nothing" with scenarios {
     expect run_command("x {usual} --out new") == refusal(2, "\"x\": no such file or folder")
     expect run_command("in --buckets 2,1 --target p99=1 --out new")
       == refusal(2, "--buckets takes rising numbers of seconds, such as 0.1,0.5,2")
+    expect run_command("in --buckets 1 --target 99 --out new")
+      == refusal(2, "--target takes a percentile and seconds, such as p99=0.3")
+    expect run_command("in {usual} --percentiles 0 --out new")
+      == refusal(2, "--percentiles takes numbers above 0 and up to 100, such as 95,99")
     expect run_command("in {usual} --out new --period 0s").exit_code == 2
     expect read_file("new/series.csv") is none
   })
