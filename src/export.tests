@@ -29,9 +29,21 @@ test "rows come in any order and spelling, and a repeat counts once" {
   expect hosts_in(text) == [Host { name: "a", scrapes }]
 }
 
+test "a time may be finer than a microsecond, however it's spelled" {
+  fine = each(
+    "2023-11-14T22:13:20.123456700Z",
+    "1700000000.1234567",
+    "1700000000.123456700",
+    "1.7000000001234567e+09",
+  )
+  scrape = hosts_in("time,host,le,count,started\n{fine},a,inf,1,{fine}")[0].scrapes[0]
+  expect scrape.time.micros() == 1_700_000_000_123_456 and scrape.started == scrape.time
+}
+
 test "a bad cell is refused, with its line" {
-  expect refusal("{each("noon", "-1", "1700000000000", "1969-12-31T00:00:00Z")},a,+Inf,1,")
-    == "line 2: time has to be an RFC 3339 time or Unix seconds, from 1970 to 9999"
+  expect refusal(
+    "{each("noon", "NaN", "-1", "-1e-9", "1700000000000", "1969-12-31T00:00:00Z")},a,+Inf,1,"
+  ) == "line 2: time has to be an RFC 3339 time or Unix seconds, from 1970 to 9999"
   expect refusal("0,a,+Inf,{each("", "-1", "1.5", "NaN", "9223372036854775808")},")
     == "line 2: count has to be a whole number from 0 to 2^63 - 1"
   expect refusal("0,a,-1,1,") == "line 2: le has to be from 0 to 9e9 seconds, or +Inf"
