@@ -32,4 +32,4 @@
 - The 99th percentile is the time of the slowest request among the fastest 99%, rounding that number of requests up. Exactly 99% within the limit meets a target of p99. A percentile may have six decimal places.
 - Boundaries are rounded to the nanosecond, so 0.3 and 0.30000000000000004 are the same one.
 - A repeated row counts once, and other columns are ignored. Rows that disagree, a bad cell, or cumulative counts that fall as `le` rises stop the run, and nothing is saved.
-- Times are from 1970 to 9999, and a history has at most 2^63 - 1 requests.
+- Times are from 1970 to 9999, and are cut to the microsecond. A history has at most 2^63 - 1 requests.

@@ -25,8 +25,14 @@ pub fn Export.new() -> Export { Export {} }
 type UnixTime = Decimal(6)
 type WholeNumber = Decimal(0)
 
+// What's finer than a microsecond is dropped, as it is from an RFC 3339 time.
+fn parse_unix_time(text: Str) -> Moment? {
+  seconds = try (UnixTime.read(text) else UnixTime.from_float(try text.to_float(), :floor))
+  Moment.checked_from_micros(seconds.units)
+}
+
 fn parse_time(text: Str) -> Moment? {
-  moment = try (time.parse(text) else Moment.checked_from_micros((try UnixTime.read(text)).units))
+  moment = try (time.parse(text) else parse_unix_time(text))
   if moment >= Moment.epoch() and moment.ms() <= time.max_millis { moment } else { none }
 }
 
