@@ -395,6 +395,25 @@ test "lost rows pass for a release, unless a start time shows one process" with 
   })
 }
 
+// The second scrape was taken while a request had been added to one row, and not yet to the other.
+test "a bucket that shrinks is refused if the start time shows one process" with scenarios {
+  with_tool(() => {
+    input = """
+      time,host,le,count,started
+      3600,a,0.3,900000,5
+      3600,a,+Inf,1000000,5
+      7200,a,0.3,901001,5
+      7200,a,+Inf,1001000,5
+      """
+    expect run_command("- {usual} --out new", input: input) == refusal(
+      1,
+      "host a at 1970-01-01T02:00:00Z: a bucket has fewer requests than at the scrape before, "
+        + "but started is the same. Remove the scrape that's wrong, "
+        + "or leave started blank here if the counters were reset",
+    )
+  })
+}
+
 test "a per-bucket row that falls shows a restart, though every cumulative count grew"
     with scenarios {
   with_tool(() => {
