@@ -214,6 +214,11 @@ fn span_between(before: Scrape, after: Scrape, known: [Reading]) -> Span {
   claim result.lies_between(before, after)
   claim (result.continuity is :restart) == shows_restart(before, after, known)
 
+  // No request is counted twice while `started` shows one process, whatever else the scrapes show.
+  claim if after.started is not none and after.started == before.started {
+    result.requests.total() == after.total() - before.total()
+  }
+
   started = after.start_since(before)
   if started is none
       and not after.is_reset
