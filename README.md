@@ -100,6 +100,7 @@ Proved, from scrapes to stretches:
   scrape's counts. Otherwise it has what they gained, at each boundary that both scrapes have.
 - So a host's stretches add up to its last count, plus the last before each restart that was found,
   less its baseline. That holds in all, and at every boundary that all its scrapes have.
+- Between two scrapes with the same `started`, a host has just the requests that its total gained.
 - The number of requests that are reported as left out is the sum of the baselines.
 
 Proved, from stretches to periods:

@@ -33,6 +33,10 @@ pub type Time = Moment where 0 <= it.ms() <= time.max_millis
 // The requests that a host served after `from`, and up to `to`.
 pub data Span { from: Time, to: Time, requests: Histogram, continuity: Continuity }
 
+// A bucket had fewer requests at this time than at the scrape before, though both were of one
+// process.
+pub data Shrunk { time: Moment }
+
 // The boundaries rise, and the counts never fall.
 pub fn is_cumulative(readings: [Reading]) -> Bool {
   every at in 1..readings.size {
@@ -211,11 +215,21 @@ pub fn Scrape.start_during(self, history_start: Moment) -> Moment? {
 
 // `known` is the fullest scrape since the last restart.
 fn span_between(before: Scrape, after: Scrape, known: [Reading]) -> Span {
-  claim result.lies_between(before, after)
-  claim (result.continuity is :restart) == shows_restart(before, after, known)
+  claim if succeeds { result.lies_between(before, after) }
+  claim if succeeds {
+    (result.continuity is :restart) == shows_restart(before, after, known)
+  }
+
+  claim if fails {
+    after.is_reset or has_shrunk(before.readings, after.readings)
+  }
+
+  claim if fails {
+    after.started is not none and after.started == before.started
+  }
 
   // No request is counted twice while `started` shows one process, whatever else the scrapes show.
-  claim if after.started is not none and after.started == before.started {
+  claim if succeeds and after.started is not none and after.started == before.started {
     result.requests.total() == after.total() - before.total()
   }
 
@@ -227,6 +241,10 @@ fn span_between(before: Scrape, after: Scrape, known: [Reading]) -> Span {
     is_whole = before.readings.size == requests.buckets.size == after.readings.size
     continuity: Continuity = if is_whole { :unbroken } else { :missing_rows }
     return Span { from: before.time, to: after.time, requests, continuity }
+  }
+
+  if after.started is not none and after.started == before.started {
+    fail Shrunk { time: after.time }
   }
 
   requests = to_histogram(after.readings)
@@ -256,7 +274,7 @@ spec fn fullest_up_to(scrapes: [Scrape], at: Int) -> Int {
 }
 
 // This is the span that ends at that scrape.
-spec fn Span.ends_at(self, scrapes: [Scrape], at: Int) -> Bool {
+pub spec fn Span.ends_at(self, scrapes: [Scrape], at: Int) -> Bool {
   0 <= at < scrapes.size
     and if at == 0 {
       first = scrapes[0]

@@ -71,6 +71,13 @@ test "a start time that wobbles isn't a restart" {
     == [span(0, 60, :unbroken, [(inf, 12)])]
 }
 
+test "a bucket that shrinks in one process fails, unless that scrape's start time is left out" {
+  (first, last) = (scrape(0, [(inf, 8)], started: -5), scrape(120, [(inf, 5)], started: -5))
+  expect spans([first, scrape(60, [(inf, 3)], started: -5), last]) fails Shrunk { .. }
+  expect spans([first, scrape(60, [(inf, 3)]), last])
+    == [span(0, 60, :restart, [(inf, 3)]), span(60, 120, :unbroken, [(inf, 2)])]
+}
+
 test "a host that began during the history keeps its first counts" {
   expect spans([scrape(60, [(inf, 8)], started: 50)]) == [span(50, 60, :new_host, [(inf, 8)])]
 }

@@ -152,7 +152,7 @@ fn to_scrape(scraped: Moment, take draft: Draft, counts: Counts, is_reset: Bool)
   Scrape { time: scraped, started: draft.started, is_reset, readings: draft.readings }
 }
 
-fn invalid_scrape(host: Str, scraped: Moment, message: Str) -> Invalid {
+pub fn invalid_scrape(host: Str, scraped: Moment, message: Str) -> Invalid {
   Invalid { message: "host {host} at {time.Timestamp.of(scraped)}: {message}" }
 }
 

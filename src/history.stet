@@ -74,7 +74,15 @@ pub fn recover(hosts: [Host], length: PeriodLength) -> History? {
     }
 
     spec before = combined.spans.size
-    partial_spans += add_host(edit combined, host.scrapes, start)
+    partial_spans += add_host(edit combined, host.scrapes, start) catch counters.Shrunk(shrunk) {
+      fail export.invalid_scrape(
+        host.name,
+        shrunk.time,
+        "a bucket has fewer requests than at the scrape before, but started is the same. "
+          + "Remove the scrape that's wrong, or leave started blank here if the counters were reset",
+      )
+    }
+
     spec spans = spans + [combined.spans[before..]]
   }
 
@@ -107,6 +115,7 @@ fn add_host(edit combined: Timeline, scrapes: [Scrape], start: Moment) -> Int {
     invariant next_scrape == counters.baseline_size(scrapes, start) + added.size
     invariant counters.are_first_spans_of(added, scrapes, start)
 
+    prove span.ends_at(scrapes, next_scrape)
     combined.add(span)
     spec added = added + [span]
     spec next_scrape += 1

@@ -65,6 +65,7 @@ fn read_history(options: Options) -> History {
   hosts = gathered.finish(counts) catch e { fail Failure.bad_export(e.message) }
   past = history.recover(hosts, options.period) catch e {
     fail Failure.bad_export(match e {
+      export.Invalid(invalid) => invalid.message
       timeline.TooManyRequests(_) => "the export has more than 2^63 - 1 requests in all"
       timeline.TooManyPeriods(_) =>
         "more than {timeline.max_unscraped_periods.with_commas()} periods have undated requests "
