@@ -364,6 +364,20 @@ test "a start time brings a late host's first counts into the verdicts" with sce
   })
 }
 
+test "a host that began in the first period keeps its first counts, though it's scraped first"
+    with scenarios {
+  with_tool(() => {
+    _ = carry("""
+      time,host,le,count,started
+      1800,a,0.3,100000,600
+      1800,a,+Inf,100000,600
+      3600,a,0.3,100090,600
+      3600,a,+Inf,100100,600
+      """)
+    expect saved_lines("periods") == ["1970-01-01T00h,100100,0,0,0,0.3,met,met"]
+  })
+}
+
 // README.md warns of this. The new process served 200 fast requests and 50 slow ones.
 test "a restart that the counts hide makes a verdict false, unless a start time shows it"
     with scenarios {
