@@ -11,9 +11,13 @@ pub const releases: List<List<Int>> = [[2, 4], [0, 3, 4, 6], [1, 2, 4]]
 // Stands for +Inf.
 pub const infinite = 99
 
+// The first period starts at this second, and is four long. An idle host is scraped `opening`
+// seconds into it, and the others begin at any time from its start.
+const first_edge = 100
+
 type Wait = Int where 1 <= it <= 13
 type Offset = Int where 0 <= it <= 12
-type Opening = Int where 1 <= it <= 4
+type Opening = Int where 0 <= it <= 3
 
 // Has a bit for each of a release's boundaries.
 type LostRows = Int where 1 <= it <= 15
@@ -95,8 +99,8 @@ fn has_fewer(before: View, after: View, per_bucket: Bool) -> Bool {
 // Without `started`, the counts can hide a restart, and lost rows can pass for a release. Nothing
 // could tell those apart from what they look like. So even a host that doesn't give `started` does
 // so after a hidden restart, and it keeps the rows whose loss would look like a release.
-fn Played.add_host(edit self, name: Str, host: DriftingHost, opening: Int, per_bucket: Bool) {
-  var now = opening + host.begins, release = host.release, started = "{now}"
+fn Played.add_host(edit self, name: Str, host: DriftingHost, per_bucket: Bool) {
+  var now = first_edge + host.begins, release = host.release, started = "{now}"
   var last = View { boundaries: [infinite], seen: [] }, fullest = List<Int>()
   if host.baseline is some(baseline) {
     started = if host.has_started { "0" } else { "" }
@@ -149,10 +153,9 @@ fn Played.add_host(edit self, name: Str, host: DriftingHost, opening: Int, per_b
 }
 
 pub fn play(fleet: DriftingFleet) -> Played {
-  var played = Played { input: "time,host,started,le,count\n{fleet.opening},oldest,,inf,0\n" }
-  for number, host in fleet.hosts {
-    played.add_host("h{number}", host, fleet.opening, fleet.per_bucket)
-  }
+  idle = "{first_edge + fleet.opening},idle,,inf,0\n"
+  var played = Played { input: "time,host,started,le,count\n{idle}" }
+  for number, host in fleet.hosts { played.add_host("h{number}", host, fleet.per_bucket) }
 
   played
 }
