@@ -12,12 +12,8 @@ pub type Readings = List<Reading> where is_complete(it)
 
 // One host's counters at one time. `started` is when its process began, if the export says.
 // `is_reset` means that a per-bucket row has fallen, which the cumulative counts needn't show.
-pub data Scrape {
-  time: Moment,
-  started: Moment? = none,
-  is_reset: Bool = false,
-  readings: Readings,
-} where (started else time) <= time
+pub data Scrape { time: Time, started: Moment? = none, is_reset: Bool = false, readings: Readings }
+  where (started else time) <= time
 
 // One host's scrapes, oldest first.
 pub type Scrapes = List<Scrape> where every at in 1..it.size { it[at - 1].time < it[at].time }
@@ -206,8 +202,8 @@ pub fn Scrape.start_since(self, before: Scrape) -> Moment? {
   if started >= before.time and @started != before.started { started } else { none }
 }
 
-// Returns when the process began, if that was during the history, and it isn't the first scrape of
-// all.
+// Returns when the process began, if that was during the history. A scrape at the history's very
+// start belongs to the period before it.
 pub fn Scrape.start_during(self, history_start: Moment) -> Moment? {
   started = try @started
   if started >= history_start and @time > history_start { started } else { none }

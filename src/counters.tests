@@ -82,6 +82,6 @@ test "a host that began during the history keeps its first counts" {
   expect spans([scrape(60, [(inf, 8)], started: 50)]) == [span(50, 60, :new_host, [(inf, 8)])]
 }
 
-test "the history's first scrape makes no span, even if its process had just begun" {
+test "a scrape at the history's start makes no span, even if its process had just begun" {
   expect spans([scrape(0, [(inf, 0)], started: 0)]).is_empty()
 }

@@ -21,8 +21,10 @@ pub data History {
 // When the history began, and each host's spans.
 spec data Recovery { start: Moment, spans: List<List<Span>> }
 
-spec fn Recovery.is_of(self, hosts: [Host]) -> Bool {
-  hosts.any(host => host.scrapes.first()?.time == @start)
+// The history begins at the last edge of a period that's no later than any scrape.
+spec fn Recovery.is_of(self, hosts: [Host], length: PeriodLength) -> Bool {
+  timeline.is_start(@start, length)
+    and hosts.any(host => host.scrapes.first() is some(first) and first.time - @start < length)
     and hosts.all(host => host.scrapes.is_empty() or @start <= host.scrapes[0].time)
     and @spans.size == hosts.size
     and every at, host in hosts { counters.are_spans_of(@spans[at], host.scrapes, @start) }
@@ -31,7 +33,7 @@ spec fn Recovery.is_of(self, hosts: [Host]) -> Bool {
 // The periods are those of every span of every host. What's left out is reported as a baseline.
 spec fn History.is_of(self, hosts: [Host], length: PeriodLength) -> Bool {
   any found: Recovery {
-    found.is_of(hosts)
+    found.is_of(hosts, length)
       and timeline.are_periods_of(@periods, found.spans.flat_map(spans => spans), length)
       and @request_count == @periods.sum(period => measured(period.requests.buckets, :total))
       and @baseline_count == hosts.sum(host => left_out(host.scrapes, found.start))
@@ -53,7 +55,8 @@ pub fn recover(hosts: [Host], length: PeriodLength) -> History? {
 
   claim if succeeds and result is some(past) { past.is_of(hosts, length) }
 
-  start = try hosts.filter_map(host => host.scrapes.first()?.time).min()
+  earliest = try hosts.filter_map(host => host.scrapes.first()?.time).min()
+  start = earliest.round_down(length)
   var combined = Timeline.new(length), baseline_count: i128 = 0, partial_spans = 0
   var baseline_end = Moment.epoch()
   spec var spans = List<List<Span>>()
@@ -86,7 +89,7 @@ pub fn recover(hosts: [Host], length: PeriodLength) -> History? {
     spec spans = spans + [combined.spans[before..]]
   }
 
-  prove Recovery { start, spans }.is_of(hosts)
+  prove Recovery { start, spans }.is_of(hosts, length)
   request_count = combined.total
   History {
     periods: combined.finish(),
