@@ -336,17 +336,28 @@ test "a stray time that would add too many periods is refused" with scenarios {
   })
 }
 
-test "verdicts leave out the baseline of a host that joins late, and the summary warns of it"
+test "a late host's baseline is undated in every earlier period, and isn't in the series"
     with scenarios {
   with_tool(() => {
     steady = export_of([("09:00:00", 0, 0), ("10:00:00", 100, 100), ("11:00:00", 200, 200)])
     late = "2025-03-04T11:00:00Z,late"
     summary = carry("{steady}{late},0.3,500\n{late},+Inf,1000\n")
-    expect saved_lines("periods") == ["09h,100,0,0,0,0.3,met,met", "10h,100,0,0,0,0.3,met,met"]
+    expect saved_lines("periods")
+      == ["09h,100,1000,0,0,+Inf,uncertain,uncertain", "10h,100,1000,0,0,+Inf,uncertain,uncertain"]
+    expect saved_lines("unprovable") == ["09h,100,0,500,scrape_gap", "10h,100,0,500,scrape_gap"]
     expect summary.lines().last_items(2) == [
       "Requests left out, from before each host's first scrape: 1000",
       "Those could change what's said of 2 periods that began before 2025-03-04T11:00:00Z.",
     ]
+  })
+}
+
+test "a breach isn't definite if a baseline's requests could undo it" with scenarios {
+  with_tool(() => {
+    late = "2025-03-04T10:00:00Z,late"
+    slow = export_of([("09:00:00", 0, 0), ("10:00:00", 90, 100)])
+    _ = carry("{slow}{late},0.3,100000\n{late},+Inf,100000\n")
+    expect saved_lines("periods") == ["09h,100,100000,0,0,+Inf,uncertain,uncertain"]
   })
 }
 
