@@ -13,7 +13,7 @@ pub const infinite = 99
 
 // The first period starts at this second, and is four long. An idle host is scraped `opening`
 // seconds into it, and the others begin at any time from its start.
-const first_edge = 100
+pub const first_edge = 100
 
 type Wait = Int where 1 <= it <= 13
 type Offset = Int where 0 <= it <= 12
@@ -46,12 +46,12 @@ pub data DriftingFleet { opening: Opening, per_bucket: Bool, hosts: DriftingHost
 pub data ServedCall { second: Int, took: Seconds, from: Int, scraped: Int, shown_at: List<Int> }
 
 // The export, and what really happened. `restarts` has the time of the scrape after each restart,
-// and `left_out` that of the baseline which counted each earlier call.
+// and `left_out` has the calls that a baseline counted, some of which came before the history.
 pub data Played {
   input: Text,
   served: List<ServedCall> = [],
   restarts: List<Int> = [],
-  left_out: List<Int> = [],
+  left_out: List<ServedCall> = [],
 }
 
 // What one scrape shows.
@@ -108,7 +108,8 @@ fn Played.add_host(edit self, name: Str, host: DriftingHost, per_bucket: Bool) {
     fullest = copy last.boundaries
     for call in baseline.calls {
       last.seen.push(call.took)
-      @left_out.push(now)
+      second = now - call.offset
+      @left_out.push(ServedCall { second, took: call.took, from: 0, scraped: now, shown_at: [] })
     }
 
     @input.add(last.rows("{now},{name},{started}", per_bucket))

@@ -456,13 +456,13 @@ test "whenever the hosts were scraped, what's said of a period is true" (
   limit: Seconds,
 ) with scenarios {
   played = fleets.play(fleet)
-  served = played.served
+  served = played.served + played.left_out.filter(call => call.second > fleets.first_edge)
   with_tool(() => {
     command = "- --buckets 1,4,5 --target p75={limit} --percentiles 75 --period 4s --out new"
     flag = if fleet.per_bucket { " --per-bucket" } else { "" }
     ran = run_command(command + flag, input: played.input)
     expect ran.exit_code == 0
-    expect saved_rows("series").sum(row => number(row[2])) == served.size
+    expect saved_rows("series").sum(row => number(row[2])) == played.served.size
     rows = saved_rows("periods")
     expect rows.sum(row => number(row[3])) == played.restarts.size
     expect_baselines_reported(ran.stdout, rows, played.left_out)
@@ -479,9 +479,9 @@ test "whenever the hosts were scraped, what's said of a period is true" (
   })
 }
 
-fn expect_baselines_reported(summary: Str, rows: [List<Text>], left_out: [Int]) {
+fn expect_baselines_reported(summary: Str, rows: [List<Text>], left_out: [fleets.ServedCall]) {
   expect summary.contains("first scrape: {left_out.size}\n") == (left_out.size > 0)
-  exposed = rows.count(row => left_out.any(scraped => start_of(row) < scraped))
+  exposed = rows.count(row => left_out.any(call => start_of(row) < call.scraped))
   expect summary.contains("could change") == (exposed > 0)
   expect summary.contains("what's said of {exposed} period") == (exposed > 0)
 }
@@ -489,7 +489,8 @@ fn expect_baselines_reported(summary: Str, rows: [List<Text>], left_out: [Int]) 
 fn expect_counts(row: [Text], played: Played) {
   (start, end) = (start_of(row), start_of(row) + 4)
   counted = played.served.filter(call => start < call.scraped <= end)
-  overlapping = played.served.filter(call => call.from < end and start < call.scraped)
+  overlapping =
+    (played.served + played.left_out).filter(call => call.from < end and start < call.scraped)
   expect number(row[1]) == counted.size
   expect number(row[2]) == overlapping.count(call => call.from < start or end < call.scraped)
   expect number(row[3]) == played.restarts.count(scraped => start < scraped <= end)
