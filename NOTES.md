@@ -1,7 +1,7 @@
 # Notes
 
 ## Open questions
-- **Should a baseline count as "recorded" in rules 8 and 9?** If so, the program breaks them. It leaves a baseline out of every verdict, although its requests may have been served in any period that began before that scrape, and only warns of this in the summary. To keep the rules, they would have to be undated in all of those periods. One host that joins late with a large count and no `started` could then make years of verdicts uncertain, so that's left for the owner to decide.
+- **Do you want a way to ignore baselines?** They count as "recorded" in rules 8 and 9, so they're undated from the history's start. That's the safe reading, but one host that joins late with a large count and no `started` can make years of verdicts uncertain. An option could leave them out, and a definite breach could then be false.
 - **Should rules 1, 3, 6, 8 and 9 require `started`?** Without it, a hidden restart, or lost rows that look like a release, can break them, and such an export looks just like one where that didn't happen. The program accepts it, and README.md gives the risk.
 - **What does the old export look like?** SPEC.md gives no format, so the program reads the CSV that README.md describes. Counts are taken as cumulative unless `--per-bucket` says otherwise.
 - **Which periods "can no longer be proved"?** That could mean breaches that the new buckets lose, or also periods that were never certain. unprovable.csv has both, and `reason` tells them apart.
@@ -13,7 +13,7 @@
 3. The count below a boundary that both systems share stays exact.
 4. A period is called a breach only if every placement of its requests within the old buckets would make it one, and is called met only if none would.
 5. The true percentile is never outside the bounds that I'm given.
-6. The series counts every request exactly once, in the period in which it was first scraped, whatever the order of the export's rows.
+6. The series counts every request but the baselines' exactly once, in the period in which it was first scraped, whatever the order of the export's rows.
 7. A run never overwrites my files, and never leaves half a result.
 8. Whenever the hosts were scraped, `breach`, `met` and the bounds on percentiles and slow requests are true of the recorded requests that were really served in that period.
 9. A period whose recorded requests really missed the target is a `breach` in the new buckets, or is in unprovable.csv.
@@ -23,7 +23,6 @@
 - If a bucket has fewer requests than at the last scrape and `started` is the same, the export contradicts itself, and is refused.
 - With `--per-bucket`, any row whose count falls shows a restart. Boundaries that change with no sign of a restart are refused, since a dropped row takes its requests with it.
 - The history begins at the last edge of a period that's no later than the export's first scrape.
-- A host's first scrape is only a baseline, unless `started` shows that it began during the history.
 - Periods are counted from the start of 1970 in UTC, so weeks begin on Thursday. Each includes its end but not its start.
 - Requests were served after their host's previous scrape (or after `started`, where that shows a restart or a new host), and no later than the scrape that counted them. If that stretch lies within one period, they're dated to it. Otherwise they're undated in every period that it overlaps, however slightly. To begin or end on an edge isn't to cross it.
 - If `started` is the very time of the scrape, its requests are dated to that scrape's period.
@@ -34,4 +33,4 @@
 - The 99th percentile is the time of the slowest request among the fastest 99%, rounding that number of requests up. Exactly 99% within the limit meets a target of p99. A percentile may have six decimal places.
 - Boundaries are rounded to the nanosecond, so 0.3 and 0.30000000000000004 are the same one.
 - A repeated row counts once, and other columns are ignored. Rows that disagree, a bad cell, or cumulative counts that fall as `le` rises stop the run, and nothing is saved.
-- Times are from 1970 to 9999, and are cut to the microsecond. A history has at most 2^63 - 1 requests.
+- Times are from 1970 to 9999, and are cut to the microsecond. A history has at most 2^63 - 1 requests, with its baselines.

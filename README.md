@@ -60,6 +60,11 @@ rest is about the requests that were really served in it:
   previous scrape (or its start) to the one that counted them crosses an edge of the period. The
   verdicts and bounds allow for any number of them to belong.
 
+A host's first scrape is a **baseline**, unless `started` shows that it began during the history.
+Those requests are left out of the series, as nothing says how old they are. They're undated in
+every period from the history's start to that scrape. So a host that joins late with a large count
+can make all the earlier periods uncertain. Give its `started`, or carry those periods without it.
+
 A period that has undated requests gets a row even if no host was scraped in it. Its `requests` is
 then 0, and it has no rows in series.csv. If that would add more than 1,000,000 rows, the run exits
 with 1 and saves nothing, so check the export's times or choose a longer `--period`.
@@ -71,12 +76,8 @@ can't prove it. `slow_at_least` counts the dated requests that were certainly to
 
 ## When a verdict can be false
 
-Verdicts and bounds are about the requests that were carried. They can be false of what your users
-saw in these ways:
-- **A host's first scrape is a baseline, and is left out,** even if the host joins in mid-history.
-  Two hours can both be `met` although a host that's first scraped at their end shows 500 slow
-  requests of 1,000. The summary says how many requests were left out, and how many periods they
-  could change. They're carried if `started` shows that the host began during the history.
+Verdicts and bounds are about the requests that the export records. They can be false of what your
+users saw in these ways:
 - **The counts can hide a restart.** Without `started`, it's missed if no bucket is smaller than at
   the last scrape and no boundary has moved. The old counts are then subtracted from the new ones,
   so requests are lost, and a breach can be called `met` or the reverse. The summary only hints at
@@ -94,21 +95,23 @@ The proofs begin with each host's scrapes, once they've been read, and end with 
 into the files. They're about runs that aren't refused and don't crash.
 
 Proved, from scrapes to stretches:
-- Each scrape ends one stretch, unless it's a baseline. A host's stretches never overlap, and the
-  only hole is from a scrape to the restart that `started` shows after it.
+- Each scrape ends one stretch, and a baseline's runs from the history's start. A host's stretches
+  never overlap, and the only hole is from a scrape to the restart that `started` shows after it.
 - A restart is found just when the rule in NOTES.md says so. The stretch then has all of that
   scrape's counts. Otherwise it has what they gained, at each boundary that both scrapes have.
-- So a host's stretches add up to its last count, plus the last before each restart that was found,
-  less its baseline. That holds in all, and at every boundary that all its scrapes have.
+- So a host's stretches add up to its last count, plus the last before each restart that was found.
+  That holds in all, and at every boundary that all its scrapes have.
 - Between two scrapes with the same `started`, a host has just the requests that its total gained.
 - The number of requests that are reported as left out is the sum of the baselines.
 
 Proved, from stretches to periods:
-- The series has each stretch's requests once, in the period in which they were first scraped.
-- They're dated to a period if the whole stretch lies within it, and otherwise they're undated in
-  every period that it overlaps. A period has no others, and each keeps its old bucket's range.
-- There's one row for each period that has a stretch's end or undated requests, in order, and no
-  other rows.
+- The series has each stretch's requests once, in the period in which they were first scraped, and
+  has no baseline's.
+- They're dated to a period if the whole stretch lies within it and isn't a baseline, and otherwise
+  they're undated in every period that it overlaps. A period has no others, and each keeps its old
+  bucket's range.
+- There's one row for each period that has undated requests, or a scrape that isn't a baseline. They
+  are in order, and there are no other rows.
 
 Proved, for a period:
 - Redistributing it keeps exactly its number of requests, and no new bucket is negative.

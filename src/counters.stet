@@ -21,12 +21,14 @@ pub type Scrapes = List<Scrape> where every at in 1..it.size { it[at - 1].time <
 pub fn Scrape.total(self) -> Count { @readings[@readings.size - 1].count }
 
 // :missing_rows means that the counters went on, but one of the two scrapes lacked some boundaries.
-pub type Continuity = unbroken | missing_rows | restart | new_host
+// A :baseline is what a host had counted at its first scrape, perhaps since before the history.
+pub type Continuity = unbroken | missing_rows | restart | new_host | baseline
 
 // From 1970 to 9999, which leaves room to add or subtract any period's length.
 pub type Time = Moment where 0 <= it.ms() <= time.max_millis
 
-// The requests that a host served after `from`, and up to `to`.
+// The requests that a host served after `from`, and up to `to`. A baseline runs from the history's
+// start, though its requests may be older.
 pub data Span { from: Time, to: Time, requests: Histogram, continuity: Continuity }
 
 // A bucket had fewer requests at this time than at the scrape before, though both were of one
@@ -109,7 +111,7 @@ spec fn Span.lies_between(self, before: Scrape, after: Scrape) -> Bool {
     and match @continuity {
       :restart => is_all_of(@requests.buckets, after.readings)
       :unbroken | :missing_rows => is_gain(@requests.buckets, before.readings, after.readings)
-      :new_host => false
+      :new_host | :baseline => false
     }
 }
 
@@ -248,7 +250,7 @@ fn span_between(before: Scrape, after: Scrape, known: [Reading]) -> Span {
 }
 
 // The first scrape is more than a baseline.
-spec fn is_new_host(scrapes: [Scrape], history_start: Moment) -> Bool {
+pub spec fn is_new_host(scrapes: [Scrape], history_start: Moment) -> Bool {
   scrapes.first() is some(first)
     and first.time > history_start
     and first.started is some(started)
@@ -270,40 +272,37 @@ spec fn fullest_up_to(scrapes: [Scrape], at: Int) -> Int {
 }
 
 // This is the span that ends at that scrape.
-pub spec fn Span.ends_at(self, scrapes: [Scrape], at: Int) -> Bool {
+pub spec fn Span.ends_at(self, scrapes: [Scrape], at: Int, history_start: Moment) -> Bool {
   0 <= at < scrapes.size
     and if at == 0 {
       first = scrapes[0]
-      @continuity is :new_host
-        and first.started == @from
-        and @to == first.time
+      @to == first.time
         and is_all_of(@requests.buckets, first.readings)
+        and if is_new_host(scrapes, history_start) {
+          @continuity is :new_host and first.started == @from
+        } else {
+          @continuity is :baseline and @from == history_start
+        }
     } else {
       @lies_between(scrapes[at - 1], scrapes[at])
         and (@continuity is :restart) == has_restarted(scrapes, at)
     }
 }
 
-pub spec fn baseline_size(scrapes: [Scrape], history_start: Moment) -> Int {
-  if scrapes.is_empty() or is_new_host(scrapes, history_start) { 0 } else { 1 }
-}
-
 pub spec fn are_first_spans_of(spans: [Span], scrapes: [Scrape], history_start: Moment) -> Bool {
-  every at, span in spans {
-    span.ends_at(scrapes, at + baseline_size(scrapes, history_start))
-  }
+  every at, span in spans { span.ends_at(scrapes, at, history_start) }
 }
 
-// Each scrape ends one span, unless it's a baseline.
+// Each scrape ends one span.
 pub spec fn are_spans_of(spans: [Span], scrapes: [Scrape], history_start: Moment) -> Bool {
-  spans.size + baseline_size(scrapes, history_start) == scrapes.size
-    and are_first_spans_of(spans, scrapes, history_start)
+  spans.size == scrapes.size and are_first_spans_of(spans, scrapes, history_start)
 }
 
 // No two spans overlap. The only hole is from a scrape to the restart that `started` shows after
 // it.
 pub proof fn spans_follow_each_other(spans: [Span], scrapes: Scrapes, history_start: Moment) {
   require are_spans_of(spans, scrapes, history_start)
+  require scrapes.is_empty() or history_start <= scrapes[0].time
   claim every span in spans { span.from <= span.to }
   claim every at in 1..spans.size {
     spans[at - 1].to == spans[at].from
@@ -336,28 +335,38 @@ spec fn counted_by(scrapes: [Scrape], last: Int, up_to: Latency) -> Int {
 }
 
 // At +Inf, and at any other boundary that every scrape has, the spans add up to the last count of
-// each process, less the baseline.
+// each process.
 pub proof fn spans_add_up(spans: [Span], scrapes: [Scrape], history_start: Moment, up_to: Latency) {
   require scrapes.size > 0 and are_spans_of(spans, scrapes, history_start)
   require up_to == unbounded or scrapes.all(scrape => has_boundary(scrape.readings, up_to))
 
   spec shown = counted_by(scrapes, scrapes.size - 1, up_to)
-    - baseline_size(scrapes, history_start) * count_at(scrapes[0], up_to)
   claim spans.sum(span => measured(span.requests.buckets, :fewest_within(up_to))) == shown
   claim spans.sum(span => measured(span.requests.buckets, :most_within(up_to))) == shown
 
   first_spans_add_up(spans, scrapes, history_start, up_to, scrapes.size - 1)
 }
 
-// Takes one host's scrapes, oldest first. The first is only a baseline, unless its process is known
-// to have begun during the history.
-pub fn each_span<E>(scrapes: [Scrape], history_start: Moment, handle: fn(Span) fails E) {
-  first = scrapes.first() else return
-  if first.start_during(history_start) is some(started) {
-    requests = to_histogram(first.readings)
-    handle(Span { from: started, to: first.time, requests, continuity: :new_host })
-  }
+// A host's first scrape is only a baseline, unless its process is known to have begun during the
+// history.
+fn first_span(scrapes: [Scrape], history_start: Moment) -> Span {
+  require scrapes.size > 0
+  claim result.ends_at(scrapes, 0, history_start)
 
+  first = scrapes[0]
+  started = first.start_during(history_start)
+  Span {
+    from: started else history_start,
+    to: first.time,
+    requests: to_histogram(first.readings),
+    continuity: if started is none { :baseline } else { :new_host },
+  }
+}
+
+// Takes one host's scrapes, oldest first.
+pub fn each_span<E>(scrapes: [Scrape], history_start: Moment, handle: fn(Span) fails E) {
+  if scrapes.is_empty() { return }
+  handle(first_span(scrapes, history_start))
   var fullest = 0
   for at in 1..scrapes.size {
     invariant fullest == fullest_up_to(scrapes, at - 1)

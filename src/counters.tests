@@ -10,10 +10,14 @@ fn scrape(second: Int, counts: [(Int, Int)], started: Int? = none) -> Scrape {
   }
 }
 
-fn spans(scrapes: [Scrape]) -> List<Span> {
+fn all_spans(scrapes: [Scrape]) -> List<Span> {
   var found = List<Span>()
   each_span(scrapes, Moment.epoch(), span => found.push(span))
   found
+}
+
+fn spans(scrapes: [Scrape]) -> List<Span> {
+  all_spans(scrapes).filter(found => found.continuity is not :baseline)
 }
 
 fn span(from: Int, to: Int, continuity: Continuity, counts: [(Int, Int)]) -> Span {
@@ -82,6 +86,11 @@ test "a host that began during the history keeps its first counts" {
   expect spans([scrape(60, [(inf, 8)], started: 50)]) == [span(50, 60, :new_host, [(inf, 8)])]
 }
 
-test "a scrape at the history's start makes no span, even if its process had just begun" {
-  expect spans([scrape(0, [(inf, 0)], started: 0)]).is_empty()
+test "any other host's baseline runs from the history's start" {
+  expect all_spans([scrape(60, [(inf, 8)], started: each(none, some(-5)))])
+    == [span(0, 60, :baseline, [(inf, 8)])]
+}
+
+test "a scrape at the history's start is a baseline, even if its process had just begun" {
+  expect all_spans([scrape(0, [(inf, 0)], started: 0)]) == [span(0, 0, :baseline, [(inf, 0)])]
 }

@@ -10,7 +10,7 @@ pub data History {
   periods: List<Period>,
   host_count: Int,
   request_count: Int,
-  // What the hosts had already counted at their first scrapes, which belongs to no known period.
+  // What the hosts had already counted at their first scrapes, which the series leaves out.
   baseline_count: i128,
   // All of those had been served by this time.
   baseline_end: Moment,
@@ -30,7 +30,7 @@ spec fn Recovery.is_of(self, hosts: [Host], length: PeriodLength) -> Bool {
     and every at, host in hosts { counters.are_spans_of(@spans[at], host.scrapes, @start) }
 }
 
-// The periods are those of every span of every host. What's left out is reported as a baseline.
+// The periods are those of every span of every host. What the series leaves out is reported.
 spec fn History.is_of(self, hosts: [Host], length: PeriodLength) -> Bool {
   any found: Recovery {
     found.is_of(hosts, length)
@@ -45,7 +45,7 @@ spec fn History.is_of(self, hosts: [Host], length: PeriodLength) -> Bool {
 
 spec fn left_out(scrapes: [Scrape], start: Moment) -> Int {
   first = scrapes.first() else return 0
-  if counters.baseline_size(scrapes, start) == 0 { 0 } else { first.total() }
+  if counters.is_new_host(scrapes, start) { 0 } else { first.total() }
 }
 
 pub fn recover(hosts: [Host], length: PeriodLength) -> History? {
@@ -90,7 +90,7 @@ pub fn recover(hosts: [Host], length: PeriodLength) -> History? {
   }
 
   prove Recovery { start, spans }.is_of(hosts, length)
-  request_count = combined.total
+  request_count = combined.series_count
   History {
     periods: combined.finish(),
     host_count: hosts.size,
@@ -111,14 +111,14 @@ fn add_host(edit combined: Timeline, scrapes: [Scrape], start: Moment) -> Int {
 
   var partial_spans = 0
   spec var added = List<Span>()
-  spec var next_scrape = counters.baseline_size(scrapes, start)
+  spec var next_scrape = 0
   counters.each_span(scrapes, start, span => {
     invariant combined.length == old combined.length
     invariant combined.spans == old combined.spans + added
-    invariant next_scrape == counters.baseline_size(scrapes, start) + added.size
+    invariant next_scrape == added.size
     invariant counters.are_first_spans_of(added, scrapes, start)
 
-    prove span.ends_at(scrapes, next_scrape)
+    prove span.ends_at(scrapes, next_scrape, start)
     combined.add(span)
     spec added = added + [span]
     spec next_scrape += 1

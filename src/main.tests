@@ -347,7 +347,7 @@ test "a late host's baseline is undated in every earlier period, and isn't in th
     expect saved_lines("unprovable") == ["09h,100,0,500,scrape_gap", "10h,100,0,500,scrape_gap"]
     expect summary.lines().last_items(2) == [
       "Requests left out, from before each host's first scrape: 1000",
-      "Those could change what's said of 2 periods that began before 2025-03-04T11:00:00Z.",
+      "The verdicts allow for those, as undated, in 2 periods that began before 2025-03-04T11:00:00Z.",
     ]
   })
 }
@@ -482,8 +482,8 @@ test "whenever the hosts were scraped, what's said of a period is true" (
 fn expect_baselines_reported(summary: Str, rows: [List<Text>], left_out: [fleets.ServedCall]) {
   expect summary.contains("first scrape: {left_out.size}\n") == (left_out.size > 0)
   exposed = rows.count(row => left_out.any(call => start_of(row) < call.scraped))
-  expect summary.contains("could change") == (exposed > 0)
-  expect summary.contains("what's said of {exposed} period") == (exposed > 0)
+  expect summary.contains("allow for those") == (exposed > 0)
+  expect summary.contains("as undated, in {exposed} period") == (exposed > 0)
 }
 
 fn expect_counts(row: [Text], played: Played) {

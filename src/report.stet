@@ -91,7 +91,7 @@ pub fn Report.summary(self, past: History) -> Text {
   if exposed > 0 {
     early = exposed.with_noun("period", "periods")
     end = time.Timestamp.of(past.baseline_end)
-    text.add("Those could change what's said of {early} that began before {end}.\n")
+    text.add("The verdicts allow for those, as undated, in {early} that began before {end}.\n")
   }
 
   if past.partial_spans > 0 {

@@ -1,4 +1,5 @@
 // Combines every host's requests into periods of one length.
+import time
 import ./counters { Span, Time }
 import ./histogram { Count, Histogram, Measure, is_ordered, measured }
 import ./verdict { Evidence }
@@ -38,11 +39,13 @@ pub spec fn is_start(start: Moment, length: PeriodLength) -> Bool {
 pub type Share = scraped | dated | undated
 
 // Says which periods have a span's requests, without the rounding that the code uses to find them.
+// A baseline's may be from before the history, so they're never dated, and aren't in the series.
 pub spec fn has_share(start: Moment, length: PeriodLength, span: Span, share: Share) -> Bool {
   (from, to) = (span.from.micros() - start.micros(), span.to.micros() - start.micros())
-  is_inside = 0 <= from and 0 < to <= length.micros()
+  is_scraped = 0 < to <= length.micros() and span.continuity is not :baseline
+  is_inside = 0 <= from and is_scraped
   match share {
-    :scraped => 0 < to <= length.micros()
+    :scraped => is_scraped
     :dated => is_inside
     :undated => 0 < to and from < length.micros() and not is_inside
   }
@@ -78,6 +81,15 @@ pub spec fn due(
   })
 }
 
+// All the requests but the baselines'.
+spec fn carried_total(spans: [Span]) -> Int {
+  spans.sum(span => if span.continuity is :baseline {
+    0
+  } else {
+    measured(span.requests.buckets, :total)
+  })
+}
+
 spec fn has_scrape(spans: [Span], start: Moment, length: PeriodLength) -> Bool {
   spans.any(span => has_share(start, length, span, :scraped))
 }
@@ -100,8 +112,7 @@ spec fn Period.has_due(self, spans: [Span], length: PeriodLength) -> Bool {
 pub spec fn are_periods_of(periods: [Period], spans: [Span], length: PeriodLength) -> Bool {
   is_rising(periods)
     and periods.all(period => period.has_due(spans, length))
-    and periods.sum(period => measured(period.requests.buckets, :total))
-      == spans.sum(span => measured(span.requests.buckets, :total))
+    and periods.sum(period => measured(period.requests.buckets, :total)) == carried_total(spans)
     and every start: Moment {
       if is_start(start, length) {
         has_row(periods, start)
@@ -113,13 +124,15 @@ pub spec fn are_periods_of(periods: [Period], spans: [Span], length: PeriodLengt
 pub type Timeline {
   pub readonly length: PeriodLength,
   periods: Map<Moment, Period> = Map(),
-  // The requests of the spans that cross a period's edge.
+  // The requests of the baselines, and of the spans that cross a period's edge.
   crossings: Map<Reach, Histogram> = Map(),
-  pub readonly total: Count = 0,
+  total: Count = 0,
+  // The total, less the baselines.
+  pub readonly series_count: Count = 0,
   pub readonly spans: ProofOnly<List<Span>> = proof_only([]),
 }
   claim @total == @spans.sum(span => measured(span.requests.buckets, :total))
-  claim @total == series_total(@periods)
+  claim @series_count == carried_total(@spans) and @series_count == series_total(@periods)
 
   // Each period holds just what it's due from the spans that have been added.
   claim every start: Moment {
@@ -142,7 +155,7 @@ pub type Timeline {
   }
 
   claim every reach, requests in @crossings {
-    reach.is_whole(@length) and @periods.has(reach.last) and measured(requests.buckets, :total) > 0
+    reach.is_whole(@length) and measured(requests.buckets, :total) > 0
   }
 
 pub fn Timeline.new(length: PeriodLength) -> Timeline {
@@ -183,15 +196,21 @@ pub fn Timeline.add(edit self, span: Span) {
 
   @spans = proof_only(@spans + [span])
 
-  start = period_of(span.to, @length)
-  proof rounding_finds_shares(span, start, span.from.round_down(@length), @length)
-  edit period = @periods.get_or_insert(start, Period { start })
-  period.requests.add(span.requests)
-  if span.continuity is :restart { period.restarts += 1 }
-  if span.from >= start {
-    period.evidence.dated.add(span.requests)
-  } else if span.requests.total() > 0 {
-    reach = Reach { first: span.from.round_down(@length), last: start }
+  reach = Reach { first: span.from.round_down(@length), last: period_of(span.to, @length) }
+  proof rounding_finds_shares(span, reach.last, reach.first, @length)
+  if span.continuity is not :baseline {
+    edit period = @periods.get_or_insert(reach.last, Period { start: reach.last })
+    period.requests.add(span.requests)
+    @series_count += span.requests.total()
+    if span.continuity is :restart { period.restarts += 1 }
+    if span.from >= reach.last {
+      period.evidence.dated.add(span.requests)
+      return
+    }
+  }
+
+  // A baseline at the history's very start overlaps no period.
+  if reach.first <= reach.last and span.requests.total() > 0 {
     @crossings.get_or_insert(reach, Histogram {}).add(span.requests)
   }
 }
@@ -203,7 +222,7 @@ fn add_unscraped(
   length: PeriodLength,
   max_added: Int,
 ) {
-  proved require every reach in reaches { reach.is_whole(length) and periods.has(reach.last) }
+  proved require every reach in reaches { reach.is_whole(length) }
   claim only_adds(periods, old periods, old reaches, length)
   claim series_total(periods) == series_total(old periods)
   claim if succeeds {
@@ -220,19 +239,23 @@ fn add_unscraped(
   for at, reach in reaches {
     invariant is_start(start, length) and only_adds(periods, old periods, reaches, length)
     invariant every done in reaches[..at] {
-      done.last <= start and has_all(periods, done.first, done.last, length)
+      done.last < start
+        and periods.has(done.last)
+        and has_all(periods, done.first, done.last, length)
     }
 
     invariant series_total(periods) == series_total(old periods)
     invariant at == reaches.size or has_all(periods, reaches[at].first, start, length)
 
     start = max(start, reach.first)
-    while start < reach.last {
+    while start <= reach.last {
       invariant is_start(start, length)
         and reach.first <= start
         and only_adds(periods, old periods, reaches, length)
       invariant every done in reaches[..at] {
-        done.last <= start and has_all(periods, done.first, done.last, length)
+        done.last < start
+          and periods.has(done.last)
+          and has_all(periods, done.first, done.last, length)
       }
 
       invariant has_all(periods, reach.first, start, length)
@@ -346,7 +369,7 @@ pub fn Timeline.finish(take self, max_added: Int = max_unscraped_periods) -> Lis
   spec sorted = periods
   prove every start: Moment { has_row(sorted, start) == by_start.has(start) }
   prove every period in sorted { identical(by_start.get(period.start), some(period)) }
-  prove sorted.sum(period => measured(period.requests.buckets, :total)) == timeline.total
+  prove sorted.sum(period => measured(period.requests.buckets, :total)) == timeline.series_count
   hand_out(edit periods, crossings)
   proof rows_are_kept(periods, sorted, crossings)
   prove every at, period in periods { period.has_due(timeline.spans, length) } by {

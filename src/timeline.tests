@@ -49,7 +49,7 @@ test "a total that's too large is refused" {
 
 type Second = Int where 0 <= it <= 40
 type Few = Int where 0 <= it <= 2
-data Drawn { from: Second, to: Second, fast: Few, slow: Few, limit: Few }
+data Drawn { from: Second, to: Second, fast: Few, slow: Few, limit: Few, is_baseline: Bool }
 type DrawnSpans = List<Drawn> where it.size <= 8
 
 fn Drawn.span(self) -> Span {
@@ -57,7 +57,7 @@ fn Drawn.span(self) -> Span {
     from: Moment.from_seconds(min(@from, @to)),
     to: Moment.from_seconds(max(@from, @to) + 1),
     requests: histogram_of([(@limit, @fast), (10, @slow)]),
-    continuity: :unbroken,
+    continuity: if @is_baseline { :baseline } else { :unbroken },
   }
 }
 
@@ -69,13 +69,15 @@ fn plain_periods(spans: [Span]) -> List<Period> {
     for span in spans {
       (from, to) = (span.from.seconds(), span.to.seconds())
       inside = List.filled_by(to - from, at => start < from + 1 + at <= start + 5)
-      if inside.last() == true {
+      is_baseline = span.continuity is :baseline
+      if inside.last() == true and not is_baseline {
         period.is_scraped = true
         period.requests.add(span.requests)
       }
 
       if not inside.has(true) { continue }
-      edit side = if inside.has(false) { period.evidence.undated } else { period.evidence.dated }
+      is_undated = is_baseline or inside.has(false)
+      edit side = if is_undated { period.evidence.undated } else { period.evidence.dated }
       side.add(span.requests)
     }
 

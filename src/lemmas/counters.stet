@@ -10,8 +10,14 @@ proof fn all_rise(readings: [Reading]) {
   }
 }
 
-proof fn span_is_counted(span: Span, scrapes: [Scrape], at: Int, up_to: Latency) {
-  require span.ends_at(scrapes, at)
+proof fn span_is_counted(
+  span: Span,
+  scrapes: [Scrape],
+  at: Int,
+  history_start: Moment,
+  up_to: Latency,
+) {
+  require span.ends_at(scrapes, at, history_start)
   require up_to == unbounded or scrapes.all(scrape => has_boundary(scrape.readings, up_to))
 
   spec gained = counted_by(scrapes, at, up_to) - counted_by(scrapes, at - 1, up_to)
@@ -28,13 +34,11 @@ proof fn first_spans_add_up(
   up_to: Latency,
   last: Int,
 ) {
-  spec skipped = baseline_size(scrapes, history_start)
-
   require 0 <= last < scrapes.size and are_spans_of(spans, scrapes, history_start)
   require up_to == unbounded or scrapes.all(scrape => has_boundary(scrape.readings, up_to))
 
-  spec shown = counted_by(scrapes, last, up_to) - skipped * count_at(scrapes[0], up_to)
-  spec done = spans[..last + 1 - skipped]
+  spec shown = counted_by(scrapes, last, up_to)
+  spec done = spans[..last + 1]
   claim done.sum(span => measured(span.requests.buckets, :fewest_within(up_to))) == shown
   claim done.sum(span => measured(span.requests.buckets, :most_within(up_to))) == shown
 
@@ -44,5 +48,5 @@ proof fn first_spans_add_up(
     first_spans_add_up(spans, scrapes, history_start, up_to, last - 1)
   }
 
-  if last >= skipped { span_is_counted(spans[last - skipped], scrapes, last, up_to) }
+  span_is_counted(spans[last], scrapes, last, history_start, up_to)
 }

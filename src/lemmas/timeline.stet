@@ -14,19 +14,24 @@ proof fn next_start(start: Moment, length: PeriodLength) {
 proof fn rounding_finds_shares(span: Span, last: Moment, first: Moment, length: PeriodLength) {
   require is_start(last, length) and 0 < span.to.micros() - last.micros() <= length.micros()
   require is_start(first, length) and 0 <= span.from.micros() - first.micros() < length.micros()
+
+  spec is_scraped = span.continuity is not :baseline
+  spec is_dated = is_scraped and span.from >= last
   claim every start: Moment {
     if is_start(start, length) {
-      has_share(start, length, span, :scraped) == (start == last)
-        and has_share(start, length, span, :dated) == (start == last and span.from >= last)
-        and has_share(start, length, span, :undated)
-          == (span.from < last and first <= start <= last)
+      has_share(start, length, span, :scraped) == (start == last and is_scraped)
+        and has_share(start, length, span, :dated) == (start == last and is_dated)
+        and has_share(start, length, span, :undated) == (not is_dated and first <= start <= last)
     }
   }
 }
 
-// It runs from one period's start to a later one's.
+// It runs from one period's start to the same or a later one's.
 spec fn Reach.is_whole(self, length: PeriodLength) -> Bool {
-  is_start(@first, length) and is_start(@last, length) and @first < @last
+  is_start(@first, length)
+    and is_start(@last, length)
+    and @first <= @last
+    and @last.ms() <= time.max_millis
 }
 
 // No period is missing from `from` until `before`.
