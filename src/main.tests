@@ -389,6 +389,50 @@ test "a host that began in the first period keeps its first counts, though it's 
   })
 }
 
+// In these three, the new process began while the old one was still being scraped.
+test "a start time that jumps to just before the last scrape shows a restart" with scenarios {
+  with_tool(() => {
+    summary = carry("""
+      time,host,le,count,started
+      3600,a,+Inf,0,5
+      5400,a,+Inf,150,5
+      7200,a,+Inf,250,5390
+      """)
+    expect summary.lines()[0] == "Carried 400 requests from 1 host into 1 period, across 1 restart."
+  })
+}
+
+test "a new process's requests may be from before the old one's last scrape" with scenarios {
+  with_tool(() => {
+    _ = carry("""
+      time,host,le,count,started
+      2025-03-04T09:00:00Z,a,0.3,0,2025-03-01T00:00:00Z
+      2025-03-04T09:00:00Z,a,+Inf,0,2025-03-01T00:00:00Z
+      2025-03-04T10:00:00Z,a,0.3,5000,2025-03-01T00:00:00Z
+      2025-03-04T10:00:00Z,a,+Inf,5000,2025-03-01T00:00:00Z
+      2025-03-04T11:00:00Z,a,0.3,1000,2025-03-04T09:50:00Z
+      2025-03-04T11:00:00Z,a,+Inf,1100,2025-03-04T09:50:00Z
+      """)
+    expect saved_lines("periods") == [
+      "09h,5000,1100,0,0,+Inf,uncertain,uncertain",
+      "10h,1100,1100,1,0,+Inf,uncertain,uncertain",
+    ]
+  })
+}
+
+test "a new process that's older than the history adds no period before it" with scenarios {
+  with_tool(() => {
+    _ = carry("""
+      time,host,le,count,started
+      2025-03-04T10:00:00Z,a,0.3,5000,2025-03-01T00:00:00Z
+      2025-03-04T10:00:00Z,a,+Inf,5000,2025-03-01T00:00:00Z
+      2025-03-04T11:00:00Z,a,0.3,1000,2025-03-04T09:50:00Z
+      2025-03-04T11:00:00Z,a,+Inf,1100,2025-03-04T09:50:00Z
+      """)
+    expect saved_lines("periods") == ["10h,1100,1100,1,0,+Inf,uncertain,uncertain"]
+  })
+}
+
 // README.md warns of this. The new process served 200 fast requests and 50 slow ones.
 test "a restart that the counts hide makes a verdict false, unless a start time shows it"
     with scenarios {
