@@ -24,7 +24,9 @@ type LostRows = Int where 1 <= it <= 15
 
 data Call { offset: Offset, took: Seconds }
 type Calls = List<Call> where it.size <= 4
-data Restart { offset: Offset, release: Release }
+
+// The new process begins `overlap` seconds before the old one's last scrape, or else after it.
+data Restart { offset: Offset, overlap: Wait?, release: Release }
 data Stretch { wait: Wait, restart: Restart?, calls: Calls, lost: LostRows? }
 type Stretches = List<Stretch> where 1 <= it.size <= 5
 
@@ -98,11 +100,13 @@ fn has_fewer(before: View, after: View, per_bucket: Bool) -> Bool {
 
 // Without `started`, the counts can hide a restart, and lost rows can pass for a release. Nothing
 // could tell those apart from what they look like. So even a host that doesn't give `started` does
-// so after a hidden restart, and it keeps the rows whose loss would look like a release.
+// so after a hidden restart, and it keeps the rows whose loss would look like a release. Processes
+// only overlap where the counts show the restart, or `started` jumps by more than the overlap.
 fn Played.add_host(edit self, name: Str, host: DriftingHost, per_bucket: Bool) {
-  var now = first_edge + host.begins, release = host.release, started = "{now}"
+  var now = first_edge + host.begins, release = host.release, began = now, started = "{now}"
   var last = View { boundaries: [infinite], seen: [] }, fullest = List<Int>()
   if host.baseline is some(baseline) {
+    began = 0
     started = if host.has_started { "0" } else { "" }
     last.boundaries = boundaries_of(release, baseline.lost, per_bucket)
     fullest = copy last.boundaries
@@ -131,10 +135,20 @@ fn Played.add_host(edit self, name: Str, host: DriftingHost, per_bucket: Bool) {
     if is_first or stretch.restart is not none {
       if not is_first { @restarts.push(end) }
       is_shown = has_fewer(last, view, per_bucket) or looks_like_release(fullest, view.boundaries)
-      started = if is_first or host.has_started or not is_shown { "{now}" } else { "" }
+      if stretch.restart?.overlap is some(overlap) and not is_first {
+        jump = previous - overlap - began
+        is_plain = has_fewer(last, view, per_bucket) or (jump > overlap and not started.is_empty())
+        if jump > 0 and is_plain { now = previous - overlap }
+      }
+
+      is_needed = is_first or now < previous or not is_shown
+      started = if is_needed or host.has_started { "{now}" } else { "" }
       if not started.is_empty() { from = now }
+      began = now
       fullest.clear()
     } else {
+      // The start time of a process from before the history wobbles by a second.
+      if began == 0 and host.has_started { started = "{stretch.wait % 2}" }
       if started.is_empty() and looks_like_release(fullest, view.boundaries) {
         view.boundaries = boundaries_of(release, none, per_bucket)
       }

@@ -500,7 +500,7 @@ test "whenever the hosts were scraped, what's said of a period is true" (
   limit: Seconds,
 ) with scenarios {
   played = fleets.play(fleet)
-  served = played.served + played.left_out.filter(call => call.second > fleets.first_edge)
+  served = (played.served + played.left_out).filter(call => call.second > fleets.first_edge)
   with_tool(() => {
     command = "- --buckets 1,4,5 --target p75={limit} --percentiles 75 --period 4s --out new"
     flag = if fleet.per_bucket { " --per-bucket" } else { "" }
