@@ -19,12 +19,12 @@
 9. A period whose recorded requests really missed the target is a `breach` in the new buckets, or is in unprovable.csv.
 
 ## Other rules
-- A host has restarted if a bucket has fewer requests than at the last scrape, or if `started` has changed to a time since then. Without `started`, it has also restarted if one boundary has gone and another has come, compared with its fullest scrape since the last restart. All of that scrape's counts are then new.
+- A host has restarted if a bucket has fewer requests than at the last scrape, or if `started` has changed to a time since then, or to one that's nearer to that scrape than to the start which it gave. Any other change of `started` is taken for a clock's wobble. Without `started`, it has also restarted if one boundary has gone and another has come, compared with its fullest scrape since the last restart. All of that scrape's counts are then new.
 - If a bucket has fewer requests than at the last scrape and `started` is the same, the export contradicts itself, and is refused.
 - With `--per-bucket`, any row whose count falls shows a restart. Boundaries that change with no sign of a restart are refused, since a dropped row takes its requests with it.
-- The history begins at the last edge of a period that's no later than the export's first scrape.
+- The history begins at the last edge of a period that's no later than the export's first scrape. No earlier period gets a row, even if a stretch reaches back into it.
 - Periods are counted from the start of 1970 in UTC, so weeks begin on Thursday. Each includes its end but not its start.
-- Requests were served after their host's previous scrape (or after `started`, where that shows a restart or a new host), and no later than the scrape that counted them. If that stretch lies within one period, they're dated to it. Otherwise they're undated in every period that it overlaps, however slightly. To begin or end on an edge isn't to cross it.
+- Requests were served after their host's previous scrape (or after `started`, for a restart or a new host, even if that's earlier), and no later than the scrape that counted them. If that stretch lies within one period, they're dated to it. Otherwise they're undated in every period that it overlaps, however slightly. To begin or end on an edge isn't to cross it.
 - If `started` is the very time of the scrape, its requests are dated to that scrape's period.
 - A period in which no host was scraped has no rows unless it has undated requests. A host's baseline isn't a scrape for this purpose.
 - A period with no requests, dated or undated, meets the target, and has no percentiles.

@@ -95,8 +95,8 @@ The proofs begin with each host's scrapes, once they've been read, and end with 
 into the files. They're about runs that aren't refused and don't crash.
 
 Proved, from scrapes to stretches:
-- Each scrape ends one stretch, and a baseline's runs from the history's start. A host's stretches
-  never overlap, and the only hole is from a scrape to the restart that `started` shows after it.
+- Each scrape ends one stretch. It begins at the scrape before, or at `started` for a restart or a
+  new host, and a baseline's begins with the history. No stretch is followed back any further.
 - A restart is found just when the rule in NOTES.md says so. The stretch then has all of that
   scrape's counts. Otherwise it has what they gained, at each boundary that both scrapes have.
 - So a host's stretches add up to its last count, plus the last before each restart that was found.

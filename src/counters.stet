@@ -29,7 +29,14 @@ pub type Time = Moment where 0 <= it.ms() <= time.max_millis
 
 // The requests that a host served after `from`, and up to `to`. A baseline runs from the history's
 // start, though its requests may be older.
-pub data Span { from: Time, to: Time, requests: Histogram, continuity: Continuity }
+pub data Span {
+  from: Time,
+  to: Time,
+  requests: Histogram,
+  continuity: Continuity,
+  // Its process began before the history, so it too runs from the history's start.
+  is_cut_short: Bool = false,
+}
 
 // A bucket had fewer requests at this time than at the scrape before, though both were of one
 // process.
@@ -95,7 +102,11 @@ spec fn has_moved(before: [Reading], after: [Reading]) -> Bool {
 }
 
 spec fn has_begun_anew(before: Scrape, after: Scrape) -> Bool {
-  after.started is some(started) and started >= before.time and before.started != started
+  after.started is some(started)
+    and before.started != started
+    and (started >= before.time
+      or (before.started is some(earlier)
+        and 2 * started.micros() > earlier.micros() + before.time.micros()))
 }
 
 spec fn shows_restart(before: Scrape, after: Scrape, known: [Reading]) -> Bool {
@@ -105,9 +116,15 @@ spec fn shows_restart(before: Scrape, after: Scrape, known: [Reading]) -> Bool {
     or (after.started is none and has_moved(known, after.readings))
 }
 
-spec fn Span.lies_between(self, before: Scrape, after: Scrape) -> Bool {
+// A new process's requests go back to its start, if that's known, and any others to the last
+// scrape.
+spec fn Span.lies_between(self, before: Scrape, after: Scrape, history_start: Moment) -> Bool {
   @to == after.time
-    and (if has_begun_anew(before, after) { after.started == @from } else { @from == before.time })
+    and (if @continuity is :restart and after.started is some(started) {
+      @from == max(started, history_start) and @is_cut_short == (started < history_start)
+    } else {
+      @from == before.time and not @is_cut_short
+    })
     and match @continuity {
       :restart => is_all_of(@requests.buckets, after.readings)
       :unbroken | :missing_rows => is_gain(@requests.buckets, before.readings, after.readings)
@@ -198,10 +215,14 @@ pub fn Scrape.is_new_release(self, known: [Reading]) -> Bool {
     and not has_boundaries_of(@readings, known)
 }
 
-// Returns when the process began, if that was since the scrape before.
-pub fn Scrape.start_since(self, before: Scrape) -> Moment? {
-  started = try @started
-  if started >= before.time and @started != before.started { started } else { none }
+// A new process may have begun while the old one was still being scraped, but one process's start
+// time may also wobble. So a start counts as new if it's nearer to the last scrape than to the old
+// start.
+pub fn Scrape.is_new_process(self, before: Scrape) -> Bool {
+  started = @started else return false
+  if before.started == started { return false }
+  started >= before.time
+    or (before.started is some(earlier) and started - earlier > before.time - started)
 }
 
 // Returns when the process began, if that was during the history. A scrape at the history's very
@@ -212,8 +233,8 @@ pub fn Scrape.start_during(self, history_start: Moment) -> Moment? {
 }
 
 // `known` is the fullest scrape since the last restart.
-fn span_between(before: Scrape, after: Scrape, known: [Reading]) -> Span {
-  claim if succeeds { result.lies_between(before, after) }
+fn span_between(before: Scrape, after: Scrape, known: [Reading], history_start: Moment) -> Span {
+  claim if succeeds { result.lies_between(before, after, history_start) }
   claim if succeeds {
     (result.continuity is :restart) == shows_restart(before, after, known)
   }
@@ -231,8 +252,7 @@ fn span_between(before: Scrape, after: Scrape, known: [Reading]) -> Span {
     result.requests.total() == after.total() - before.total()
   }
 
-  started = after.start_since(before)
-  if started is none
+  if not after.is_new_process(before)
       and not after.is_reset
       and not after.is_new_release(known)
       and increase(before.readings, after.readings) is some(requests) {
@@ -245,8 +265,13 @@ fn span_between(before: Scrape, after: Scrape, known: [Reading]) -> Span {
     fail Shrunk { time: after.time }
   }
 
-  requests = to_histogram(after.readings)
-  Span { from: started else before.time, to: after.time, requests, continuity: :restart }
+  Span {
+    from: after.started.map(started => max(started, history_start)) else before.time,
+    to: after.time,
+    requests: to_histogram(after.readings),
+    continuity: :restart,
+    is_cut_short: after.started is some(started) and started < history_start,
+  }
 }
 
 // The first scrape is more than a baseline.
@@ -277,6 +302,7 @@ pub spec fn Span.ends_at(self, scrapes: [Scrape], at: Int, history_start: Moment
     and if at == 0 {
       first = scrapes[0]
       @to == first.time
+        and not @is_cut_short
         and is_all_of(@requests.buckets, first.readings)
         and if is_new_host(scrapes, history_start) {
           @continuity is :new_host and first.started == @from
@@ -284,7 +310,7 @@ pub spec fn Span.ends_at(self, scrapes: [Scrape], at: Int, history_start: Moment
           @continuity is :baseline and @from == history_start
         }
     } else {
-      @lies_between(scrapes[at - 1], scrapes[at])
+      @lies_between(scrapes[at - 1], scrapes[at], history_start)
         and (@continuity is :restart) == has_restarted(scrapes, at)
     }
 }
@@ -298,17 +324,16 @@ pub spec fn are_spans_of(spans: [Span], scrapes: [Scrape], history_start: Moment
   spans.size == scrapes.size and are_first_spans_of(spans, scrapes, history_start)
 }
 
-// No two spans overlap. The only hole is from a scrape to the restart that `started` shows after
-// it.
+// Each span begins where the last one ended, unless `started` shows when a new process began.
 pub proof fn spans_follow_each_other(spans: [Span], scrapes: Scrapes, history_start: Moment) {
   require are_spans_of(spans, scrapes, history_start)
-  require scrapes.is_empty() or history_start <= scrapes[0].time
+  require every scrape in scrapes { history_start <= scrape.time }
   claim every span in spans { span.from <= span.to }
   claim every at in 1..spans.size {
     spans[at - 1].to == spans[at].from
-      or (spans[at - 1].to < spans[at].from
-        and spans[at].continuity is :restart
-        and scrapes.any(scrape => scrape.started == spans[at].from))
+      or (spans[at].continuity is :restart
+        and scrapes[at].started is some(started)
+        and spans[at].from == max(started, history_start))
   }
 
   claim spans.last() is none or spans.last()?.to == scrapes.last()?.time
@@ -371,7 +396,7 @@ pub fn each_span<E>(scrapes: [Scrape], history_start: Moment, handle: fn(Span) f
   for at in 1..scrapes.size {
     invariant fullest == fullest_up_to(scrapes, at - 1)
 
-    span = span_between(scrapes[at - 1], scrapes[at], scrapes[fullest].readings)
+    span = span_between(scrapes[at - 1], scrapes[at], scrapes[fullest].readings, history_start)
     is_fuller = scrapes[at].readings.size > scrapes[fullest].readings.size
     if is_fuller or span.continuity is :restart { fullest = at }
     handle(span)

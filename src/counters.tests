@@ -75,6 +75,14 @@ test "a start time that wobbles isn't a restart" {
     == [span(0, 60, :unbroken, [(inf, 12)])]
 }
 
+test "a start time is a new process's once it's nearer to the last scrape than to the old start" {
+  before = scrape(100, [(inf, 8)], started: -20)
+  expect spans([before, scrape(160, [(inf, 20)], started: each(-500, 40))])
+    == [span(100, 160, :unbroken, [(inf, 12)])]
+  expect spans([before, scrape(160, [(inf, 20)], started: 41)])
+    == [span(41, 160, :restart, [(inf, 20)])]
+}
+
 test "a bucket that shrinks in one process fails, unless that scrape's start time is left out" {
   (first, last) = (scrape(0, [(inf, 8)], started: -5), scrape(120, [(inf, 5)], started: -5))
   expect spans([first, scrape(60, [(inf, 3)], started: -5), last]) fails Shrunk { .. }

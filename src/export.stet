@@ -133,7 +133,7 @@ fn has_lost_row(before: Scrape, after: Scrape) -> Bool {
     or after.readings.any(now => counters.growth(before.readings, now) is none)
   is_changed
     and not after.is_reset
-    and after.start_since(before) is none
+    and not after.is_new_process(before)
     and not after.is_new_release(before.readings)
 }
 

@@ -43,7 +43,7 @@ pub type Share = scraped | dated | undated
 pub spec fn has_share(start: Moment, length: PeriodLength, span: Span, share: Share) -> Bool {
   (from, to) = (span.from.micros() - start.micros(), span.to.micros() - start.micros())
   is_scraped = 0 < to <= length.micros() and span.continuity is not :baseline
-  is_inside = 0 <= from and is_scraped
+  is_inside = 0 <= from and is_scraped and not span.is_cut_short
   match share {
     :scraped => is_scraped
     :dated => is_inside
@@ -203,7 +203,7 @@ pub fn Timeline.add(edit self, span: Span) {
     period.requests.add(span.requests)
     @series_count += span.requests.total()
     if span.continuity is :restart { period.restarts += 1 }
-    if span.from >= reach.last {
+    if span.from >= reach.last and not span.is_cut_short {
       period.evidence.dated.add(span.requests)
       return
     }

@@ -16,7 +16,7 @@ proof fn rounding_finds_shares(span: Span, last: Moment, first: Moment, length: 
   require is_start(first, length) and 0 <= span.from.micros() - first.micros() < length.micros()
 
   spec is_scraped = span.continuity is not :baseline
-  spec is_dated = is_scraped and span.from >= last
+  spec is_dated = is_scraped and span.from >= last and not span.is_cut_short
   claim every start: Moment {
     if is_start(start, length) {
       has_share(start, length, span, :scraped) == (start == last and is_scraped)
