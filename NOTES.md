@@ -2,10 +2,12 @@
 
 ## Open questions
 - **Do you want a way to ignore baselines?** They count as "recorded" in rules 8 and 9, so they're undated from the history's start. That's the safe reading, but one host that joins late with a large count and no `started` can make years of verdicts uncertain. An option could leave them out, and a definite breach could then be false.
-- **Should rules 1, 3, 6, 8 and 9 require `started`?** Without it, a hidden restart, or lost rows that look like a release, can break them, and such an export looks just like one where that didn't happen. The program accepts it, and README.md gives the risk.
+- **Should rules 1, 3, 6, 8 and 9 require `started`?** Without it, a hidden restart, lost rows that look like a release, a scrape that's slightly off, or processes that overlap can break them, and such an export looks just like one where that didn't happen. The program accepts it, and README.md gives the risk.
+- **Should a damaged export be mended?** A row that's lost in mid-period leaves only bounds at its boundary, against rule 3, although the scrapes on either side could give the exact count. A bucket that shrinks under one `started` stops the run, although such a scrape could be skipped. SPEC.md mentions neither, so the program doesn't pass over any scrape.
+- **Can an old process come back under the same `host`, as in a rollback to a standby?** The program assumes not, and counts its running total again. It could instead keep each `started` as a host of its own, but a start time that wobbles would then split one process in two.
 - **What does the old export look like?** SPEC.md gives no format, so the program reads the CSV that README.md describes. Counts are taken as cumulative unless `--per-bucket` says otherwise.
 - **Which periods "can no longer be proved"?** That could mean breaches that the new buckets lose, or also periods that were never certain. unprovable.csv has both, and `reason` tells them apart.
-- **Is a change of boundaries always a restart?** A dropped row looks the same, and to take one for a restart would count a host's whole running total twice. So if boundaries only come or only go, and nothing else shows a restart, the counters are taken to go on, and the summary counts such scrapes. If it was a restart, that span is undercounted, as with any restart after which every bucket outgrows its old count by the next scrape. Two scrapes that lack different rows can also pass for a release. A `started` column settles all of these.
+- **Is a change of boundaries always a restart?** A dropped row looks the same, and to take one for a restart would count a host's whole running total twice. So if boundaries only come or only go, and nothing else shows a restart, the counters are taken to go on, and the summary counts such scrapes. If it was a restart, that span is undercounted, as with any restart after which every bucket outgrows its old count by the next scrape. Two scrapes that lack different rows can also pass for a release. A `started` column settles these, unless it moves too little to show a new process.
 
 ## Rules that must always hold
 1. Each period keeps exactly its number of requests.

@@ -29,7 +29,8 @@ the result can't be saved.
 ## The export
 
 Give one or more CSV files, or `-` for standard input. Rows may come in any order. They're held in
-memory: three years of 30 hosts, in 35 million rows, took 8 seconds and 1.1 GB.
+memory: three years of 30 hosts, in 35 million rows, took 8 seconds and 1.1 GB. Each row
+takes longer as the boundaries multiply: with 1,000 of them, about ten times as long.
 
 | Column | Holds |
 |-|-|
@@ -47,7 +48,8 @@ memory: three years of 30 hosts, in 35 million rows, took 8 seconds and 1.1 GB.
 period in which it was first scraped. `in_bucket` is a bucket's own count, and `count` includes
 those below. Where a new boundary cuts an old bucket, these are estimates, and the true count is
 from `count_at_least` to `count_at_most`. Those bounds are about the requests that are counted
-there, some of which may have been served in an earlier period.
+there, some of which may have been served in an earlier period. A scrape that lacks a row widens the
+old buckets of the requests on both sides of it, so even a shared boundary then has only bounds.
 
 **periods.csv** has each period's `requests`, as the series counts them, and its `restarts`. The
 rest is about the requests that were really served in it:
@@ -79,12 +81,19 @@ can't prove it. `slow_at_least` counts the dated requests that were certainly to
 Verdicts and bounds are about the requests that the export records. They can be false of what your
 users saw in these ways:
 - **The counts can hide a restart.** Without `started`, it's missed if no bucket is smaller than at
-  the last scrape and no boundary has moved. The old counts are then subtracted from the new ones,
-  so requests are lost, and a breach can be called `met` or the reverse. The summary only hints at
-  it if a boundary came or went.
+  the last scrape and no boundary has moved. So it is if `started` moves so little that it passes
+  for a clock's wobble. The old counts are then subtracted from the new ones, so requests are lost,
+  and a breach can be called `met` or the reverse. The summary only hints at it if a boundary came
+  or went.
 - **Lost rows can pass for a release.** Without `started`, if one scrape lacks a row and a later one
   lacks another, and the host has had no whole scrape since its last restart, its running total may
   be counted again. With `--per-bucket`, a row that's lost at a restart can go unnoticed.
+- **A scrape that's slightly off can pass for a restart.** If a bucket seems to have lost even one
+  request, the host's running total is counted again. With an unchanged `started`, the export is
+  refused instead.
+- **Two processes can share a name.** Without `started`, a new one's requests are taken to come after
+  the old one's last scrape, though it may have been serving already. Even with it, an old process
+  that takes over again has its running total counted again. Give each its own `host`.
 - **Requests between a host's last scrape and a restart** are in no export.
 
 So give `started` if you can. NOTES.md says how restarts are found.
@@ -96,7 +105,7 @@ into the files. They're about runs that aren't refused and don't crash.
 
 Proved, from scrapes to stretches:
 - Each scrape ends one stretch. It begins at the scrape before, or at `started` for a restart or a
-  new host, and a baseline's begins with the history. No stretch is followed back any further.
+  new host. A baseline's begins with the history, and so does one that would begin earlier.
 - A restart is found just when the rule in NOTES.md says so. The stretch then has all of that
   scrape's counts. Otherwise it has what they gained, at each boundary that both scrapes have.
 - So a host's stretches add up to its last count, plus the last before each restart that was found.
@@ -107,9 +116,9 @@ Proved, from scrapes to stretches:
 Proved, from stretches to periods:
 - The series has each stretch's requests once, in the period in which they were first scraped, and
   has no baseline's.
-- They're dated to a period if the whole stretch lies within it and isn't a baseline, and otherwise
-  they're undated in every period that it overlaps. A period has no others, and each keeps its old
-  bucket's range.
+- They're dated to a period if the whole stretch lies within it, unless they may be from before the
+  history. Otherwise they're undated in every period that it overlaps. A period has no others, and
+  each keeps its old bucket's range.
 - There's one row for each period that has undated requests, or a scrape that isn't a baseline. They
   are in order, and there are no other rows.
 
@@ -138,7 +147,7 @@ Only tested:
   column, and which of the two reasons an uncertain period gets.
 - That the steps above, taken together, say what's true of the requests that were really served.
   Two tests check the whole command against simulated fleets whose every request is known. One is
-  scraped at any times, and has releases, lost rows, baselines, and restarts with and without
-  `started`. It has no hidden restarts, and no lost rows that pass for a release.
+  scraped at any times, and has releases, lost rows, baselines, processes that overlap, and restarts
+  with and without `started`. It has none of the cases in which a verdict can be false.
 - That a valid export is accepted, and the limit on added rows.
 - That the folder is whole or absent after a crash, and that nothing is overwritten.

@@ -464,6 +464,36 @@ test "lost rows pass for a release, unless a start time shows one process" with 
   })
 }
 
+// README.md warns of these two as well. The hosts really served 1,000 and 20 requests.
+test "without a start time, a scrape that's off by one request passes for a restart"
+    with scenarios {
+  with_tool(() => {
+    summary = carry(export_of([("09:00:00", 900_000, 1_000_000), ("10:00:00", 901_001, 1_001_000)]))
+    expect summary.starts_with("Carried 1,001,000 requests")
+  })
+}
+
+test "an old process that takes over again passes for the new one" with scenarios {
+  with_tool(() => {
+    summary = carry("""
+      time,host,le,count,started
+      3600,a,+Inf,1000,1
+      4000,a,+Inf,10,3900
+      5000,a,+Inf,1010,1
+      """)
+    expect summary.starts_with("Carried 1,010 requests")
+  })
+}
+
+// NOTES.md asks about this. The scrapes on the edges show that all 1,000 took at most 0.3 seconds.
+test "a row that's lost within a period leaves only bounds at its boundary" with scenarios {
+  with_tool(() => {
+    edges = export_of([("09:00:00", 0, 0), ("10:00:00", 1000, 1000)])
+    _ = carry("{edges}2025-03-04T09:30:00Z,a,+Inf,500\n")
+    expect saved_lines("series")[0] == "09h,0.3,0,0,0,1000"
+  })
+}
+
 // The second scrape was taken while a request had been added to one row, and not yet to the other.
 test "a bucket that shrinks is refused if the start time shows one process" with scenarios {
   with_tool(() => {
