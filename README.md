@@ -91,9 +91,9 @@ users saw in these ways:
 - **A scrape that's slightly off can pass for a restart.** If a bucket seems to have lost even one
   request, the host's running total is counted again. With an unchanged `started`, the export is
   refused instead.
-- **Two processes can share a name.** Without `started`, a new one's requests are taken to come after
-  the old one's last scrape, though it may have been serving already. Even with it, an old process
-  that takes over again has its running total counted again. Give each its own `host`.
+- **Two processes can share a name.** Without `started`, a new one's requests are taken to come
+  after the old one's last scrape, though it may have been serving already. Even with it, an old
+  process that takes over again has its running total counted again. Give each its own `host`.
 - **Requests between a host's last scrape and a restart** are in no export.
 
 So give `started` if you can. NOTES.md says how restarts are found.

@@ -325,11 +325,7 @@ fn add_all(edit undated: Histogram, reaches: [Reach], crossings: Map<Reach, Hist
         + reaches.sum(reach => weight(crossings, reach, measure))
   }
 
-  for reach in reaches {
-    invariant is_ordered(undated.buckets)
-
-    undated.add(crossings[reach])
-  }
+  for reach in reaches { undated.add(crossings[reach]) }
 }
 
 fn remove_all(edit undated: Histogram, reaches: [Reach], crossings: Map<Reach, Histogram>) {

@@ -90,7 +90,7 @@ pub proof fn ends_are_certain(evidence: Evidence, percent: Percent) {
   spec real = Account { dated: slowest(dated), undated: slowest(undated) }
   all_are_bounded(real.dated, dated, latency.unbounded)
   all_are_bounded(real.undated, undated, latency.unbounded)
-  placement.none_is_negative(real.dated, dated)
+  placement.none_is_negative(real.dated, dated)      // No dated request took less than no time.
   placement.none_is_negative(real.undated, undated)  // The same goes for these.
 }
 
