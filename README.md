@@ -81,10 +81,10 @@ can't prove it. `slow_at_least` counts the dated requests that were certainly to
 Verdicts and bounds are about the requests that the export records. They can be false of what your
 users saw in these ways:
 - **The counts can hide a restart.** Without `started`, it's missed if no bucket is smaller than at
-  the last scrape and no boundary has moved. So it is if `started` moves so little that it passes
-  for a clock's wobble. The old counts are then subtracted from the new ones, so requests are lost,
-  and a breach can be called `met` or the reverse. The summary only hints at it if a boundary came
-  or went.
+  the last scrape and no boundary has moved. The old counts are then subtracted from the new ones,
+  so requests are lost, and a breach can be called `met` or the reverse. The summary only hints at
+  it if a boundary came or went. With `started`, it's only missed if no bucket is smaller and the
+  change of start passes for a clock's wobble.
 - **Lost rows can pass for a release.** Without `started`, if one scrape lacks a row and a later one
   lacks another, and the host has had no whole scrape since its last restart, its running total may
   be counted again. With `--per-bucket`, a row that's lost at a restart can go unnoticed.

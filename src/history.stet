@@ -111,17 +111,14 @@ fn add_host(edit combined: Timeline, scrapes: [Scrape], start: Moment) -> Int {
 
   var partial_spans = 0
   spec var added = List<Span>()
-  spec var next_scrape = 0
   counters.each_span(scrapes, start, span => {
     invariant combined.length == old combined.length
     invariant combined.spans == old combined.spans + added
-    invariant next_scrape == added.size
     invariant counters.are_first_spans_of(added, scrapes, start)
 
-    prove span.ends_at(scrapes, next_scrape, start)
+    prove span.ends_at(scrapes, added.size, start)
     combined.add(span)
     spec added = added + [span]
-    spec next_scrape += 1
     if span.continuity is :missing_rows { partial_spans += 1 }
   })
 
