@@ -1,15 +1,11 @@
 # Notes
 
 ## Open questions
-- **Do you want a way to ignore baselines?** They count as "recorded" in rules 8 and 9, so they're undated from the history's start. That's the safe reading, but one host that joins late with a large count and no `started` can make years of verdicts uncertain. An option could leave them out, and a definite breach could then be false.
-- **Should rules 1, 3, 6, 8 and 9 require `started`?** Without it, a hidden restart, lost rows that look like a release, a scrape that's slightly off, or processes that overlap can break them, and such an export looks just like one where that didn't happen. The program accepts it, and README.md gives the risk.
-- **Should a damaged export be mended?** A row that's lost in mid-period leaves only bounds at its boundary, against rule 3, although the scrapes on either side could give the exact count. A bucket that shrinks under one `started` stops the run, although such a scrape could be skipped. SPEC.md mentions neither, so the program doesn't pass over any scrape.
-- **Can an old process come back under the same `host`, as in a rollback to a standby?** The program assumes not, and counts its running total again. It could instead keep each `started` as a host of its own, but a start time that wobbles would then split one process in two.
-- **What does the old export look like?** SPEC.md gives no format, so the program reads the CSV that README.md describes. Counts are taken as cumulative unless `--per-bucket` says otherwise.
-- **Which periods "can no longer be proved"?** That could mean breaches that the new buckets lose, or also periods that were never certain. unprovable.csv has both, and `reason` tells them apart.
-- **Is a change of boundaries always a restart?** A dropped row looks the same, and to take one for a restart would count a host's whole running total twice. So if boundaries only come or only go, and nothing else shows a restart, the counters are taken to go on, and the summary counts such scrapes. If it was a restart, that span is undercounted, as with any restart after which every bucket outgrows its old count by the next scrape. Two scrapes that lack different rows can also pass for a release. A `started` column settles these, unless it moves too little to show a new process.
+None.
 
 ## Rules that must always hold
+`started` is optional, so these hold for the restarts that the export shows.
+
 1. Each period keeps exactly its number of requests.
 2. No bucket goes negative, even across a restart.
 3. The count below a boundary that both systems share stays exact.
@@ -19,14 +15,17 @@
 7. A run never overwrites my files, and never leaves half a result.
 8. Whenever the hosts were scraped, `breach`, `met` and the bounds on percentiles and slow requests are true of the recorded requests that were really served in that period.
 9. A period whose recorded requests really missed the target is a `breach` in the new buckets, or is in unprovable.csv.
+10. With `--baseline-age`, rules 8 and 9 hold if no baseline's request is older than I said. The age never changes the series.
 
 ## Other rules
 - A host has restarted if a bucket has fewer requests than at the last scrape, or if `started` has changed to a time since then, or to one that's nearer to that scrape than to the start which it gave. Any other change of `started` is taken for a clock's wobble. Without `started`, it has also restarted if one boundary has gone and another has come, compared with its fullest scrape since the last restart. All of that scrape's counts are then new.
+- If boundaries only come or only go, and nothing else shows a restart, the counters are taken to go on, and the summary counts such scrapes.
 - If a bucket has fewer requests than at the last scrape and `started` is the same, the export contradicts itself, and is refused.
 - With `--per-bucket`, any row whose count falls shows a restart. Boundaries that change with no sign of a restart are refused, since a dropped row takes its requests with it.
 - The history begins at the last edge of a period that's no later than the export's first scrape. No earlier period gets a row, even if a stretch reaches back into it.
 - Periods are counted from the start of 1970 in UTC, so weeks begin on Thursday. Each includes its end but not its start.
 - Requests were served after their host's previous scrape (or after `started`, for a restart or a new host, even if that's earlier), and no later than the scrape that counted them. If that stretch lies within one period, they're dated to it. Otherwise they're undated in every period that it overlaps, however slightly. To begin or end on an edge isn't to cross it.
+- With `--baseline-age`, every baseline's requests, with or without `started`, were served after its scrape's time less that age. They're undated in just the periods of the history that this stretch overlaps, even if that's only one. The summary says so whenever requests were left out.
 - If `started` is the very time of the scrape, its requests are dated to that scrape's period.
 - A period in which no host was scraped has no rows unless it has undated requests. A host's baseline isn't a scrape for this purpose.
 - A period with no requests, dated or undated, meets the target, and has no percentiles.
