@@ -18,7 +18,7 @@ That target says that 99% of a period's requests should take at most 0.3 seconds
     Requests left out, from before each host's first scrape: 10637
 
 To lose no breach, make the target's limit one of the new boundaries. The other options are
-`--period` (1h), `--percentiles` (95,99,99.9) and `--per-bucket`.
+`--period` (1h), `--percentiles` (95,99,99.9), `--per-bucket` and `--baseline-age`.
 
 Where scrapes miss the periods' edges, a period has to be several scrapes long for much to be
 certain. The requests between two scrapes on either side of an edge may belong to either period.
@@ -65,7 +65,14 @@ rest is about the requests that were really served in it:
 A host's first scrape is a **baseline**, unless `started` shows that it began during the history.
 Those requests are left out of the series, as nothing says how old they are. They're undated in
 every period from the history's start to that scrape. So a host that joins late with a large count
-can make all the earlier periods uncertain. Give its `started`, or carry those periods without it.
+can make all the earlier periods uncertain. Give its `started`, or limit its age.
+
+Use **`--baseline-age`** if you know how soon each new host was scraped, as when hosts are replaced
+often and the export has no `started`. It takes a time as `--period` does, from `1s` to 1000 years.
+With `--baseline-age 5m`, every baseline's requests are taken as served less than five minutes
+before its scrape, whatever `started` says. They're undated in just the periods that those minutes
+overlap, and still aren't in the series. Too short an age can make a verdict false. It applies to
+every baseline, even that of a host which had been running for weeks when its scrapes began.
 
 A period that has undated requests gets a row even if no host was scraped in it. Its `requests` is
 then 0, and it has no rows in series.csv. If that would add more than 1,000,000 rows, the run exits
@@ -94,6 +101,8 @@ users saw in these ways:
 - **Two processes can share a name.** Without `started`, a new one's requests are taken to come
   after the old one's last scrape, though it may have been serving already. Even with it, an old
   process that takes over again has its running total counted again. Give each its own `host`.
+- **`--baseline-age` can be too short.** A baseline's older requests are then missing from the
+  periods that served them, so a breach can be called `met` or the reverse.
 - **Requests between a host's last scrape and a restart** are in no export.
 
 So give `started` if you can. NOTES.md says how restarts are found.
@@ -105,7 +114,8 @@ into the files. They're about runs that aren't refused and don't crash.
 
 Proved, from scrapes to stretches:
 - Each scrape ends one stretch. It begins at the scrape before, or at `started` for a restart or a
-  new host. A baseline's begins with the history, and so does one that would begin earlier.
+  new host. A baseline's begins `--baseline-age` before its scrape, or without that option, with the
+  history. None begins before the history.
 - A restart is found just when the rule in NOTES.md says so. The stretch then has all of that
   scrape's counts. Otherwise it has what they gained, at each boundary that both scrapes have.
 - So a host's stretches add up to its last count, plus the last before each restart that was found.
@@ -147,7 +157,8 @@ Only tested:
   column, and which of the two reasons an uncertain period gets.
 - That the steps above, taken together, say what's true of the requests that were really served.
   Two tests check the whole command against simulated fleets whose every request is known. One is
-  scraped at any times, and has releases, lost rows, baselines, processes that overlap, and restarts
-  with and without `started`. It has none of the cases in which a verdict can be false.
+  scraped at any times, and has releases, lost rows, baselines with and without an age, processes
+  that overlap, and restarts with and without `started`. It has none of the cases in which a verdict
+  can be false.
 - That a valid export is accepted, and the limit on added rows.
 - That the folder is whole or absent after a crash, and that nothing is overwritten.

@@ -2,6 +2,7 @@
 import time
 import ./histogram { Bucket, Count, Histogram, below_zero, measured }
 import ./latency { Latency, unbounded }
+import ./timeline { PeriodLength }
 
 part lemmas/counters
 
@@ -27,8 +28,12 @@ pub type Continuity = unbroken | missing_rows | restart | new_host | baseline
 // From 1970 to 9999, which leaves room to add or subtract any period's length.
 pub type Time = Moment where 0 <= it.ms() <= time.max_millis
 
+// What's needed to date a host's requests, besides its scrapes. `baseline_age` is how old a
+// baseline's requests can be, if the user has said.
+pub data Dating { history_start: Moment, baseline_age: PeriodLength? = none }
+
 // The requests that a host served after `from`, and up to `to`. A baseline runs from the history's
-// start, though its requests may be older.
+// start, though its requests may be older, unless a limit on its age rules that out.
 pub data Span {
   from: Time,
   to: Time,
@@ -296,44 +301,50 @@ spec fn fullest_up_to(scrapes: [Scrape], at: Int) -> Int {
   }
 }
 
+// It goes back to the history's start or by the whole age, whichever is less far.
+spec fn Span.is_as_old_as_allowed(self, dating: Dating) -> Bool {
+  age = dating.baseline_age else return @from == dating.history_start
+  @from.micros() == max(dating.history_start.micros(), @to.micros() - age.micros())
+}
+
 // This is the span that ends at that scrape.
-pub spec fn Span.ends_at(self, scrapes: [Scrape], at: Int, history_start: Moment) -> Bool {
+pub spec fn Span.ends_at(self, scrapes: [Scrape], at: Int, dating: Dating) -> Bool {
   0 <= at < scrapes.size
     and if at == 0 {
       first = scrapes[0]
       @to == first.time
         and not @is_cut_short
         and is_all_of(@requests.buckets, first.readings)
-        and if is_new_host(scrapes, history_start) {
+        and if is_new_host(scrapes, dating.history_start) {
           @continuity is :new_host and first.started == @from
         } else {
-          @continuity is :baseline and @from == history_start
+          @continuity is :baseline and @is_as_old_as_allowed(dating)
         }
     } else {
-      @lies_between(scrapes[at - 1], scrapes[at], history_start)
+      @lies_between(scrapes[at - 1], scrapes[at], dating.history_start)
         and (@continuity is :restart) == has_restarted(scrapes, at)
     }
 }
 
-pub spec fn are_first_spans_of(spans: [Span], scrapes: [Scrape], history_start: Moment) -> Bool {
-  every at, span in spans { span.ends_at(scrapes, at, history_start) }
+pub spec fn are_first_spans_of(spans: [Span], scrapes: [Scrape], dating: Dating) -> Bool {
+  every at, span in spans { span.ends_at(scrapes, at, dating) }
 }
 
 // Each scrape ends one span.
-pub spec fn are_spans_of(spans: [Span], scrapes: [Scrape], history_start: Moment) -> Bool {
-  spans.size == scrapes.size and are_first_spans_of(spans, scrapes, history_start)
+pub spec fn are_spans_of(spans: [Span], scrapes: [Scrape], dating: Dating) -> Bool {
+  spans.size == scrapes.size and are_first_spans_of(spans, scrapes, dating)
 }
 
 // Each span begins where the last one ended, unless `started` shows when a new process began.
-pub proof fn spans_follow_each_other(spans: [Span], scrapes: Scrapes, history_start: Moment) {
-  require are_spans_of(spans, scrapes, history_start)
-  require every scrape in scrapes { history_start <= scrape.time }
+pub proof fn spans_follow_each_other(spans: [Span], scrapes: Scrapes, dating: Dating) {
+  require are_spans_of(spans, scrapes, dating)
+  require every scrape in scrapes { dating.history_start <= scrape.time }
   claim every span in spans { span.from <= span.to }
   claim every at in 1..spans.size {
     spans[at - 1].to == spans[at].from
       or (spans[at].continuity is :restart
         and scrapes[at].started is some(started)
-        and spans[at].from == max(started, history_start))
+        and spans[at].from == max(started, dating.history_start))
   }
 
   claim spans.last() is none or spans.last()?.to == scrapes.last()?.time
@@ -361,27 +372,32 @@ spec fn counted_by(scrapes: [Scrape], last: Int, up_to: Latency) -> Int {
 
 // At +Inf, and at any other boundary that every scrape has, the spans add up to the last count of
 // each process.
-pub proof fn spans_add_up(spans: [Span], scrapes: [Scrape], history_start: Moment, up_to: Latency) {
-  require scrapes.size > 0 and are_spans_of(spans, scrapes, history_start)
+pub proof fn spans_add_up(spans: [Span], scrapes: [Scrape], dating: Dating, up_to: Latency) {
+  require scrapes.size > 0 and are_spans_of(spans, scrapes, dating)
   require up_to == unbounded or scrapes.all(scrape => has_boundary(scrape.readings, up_to))
 
   spec shown = counted_by(scrapes, scrapes.size - 1, up_to)
   claim spans.sum(span => measured(span.requests.buckets, :fewest_within(up_to))) == shown
   claim spans.sum(span => measured(span.requests.buckets, :most_within(up_to))) == shown
 
-  first_spans_add_up(spans, scrapes, history_start, up_to, scrapes.size - 1)
+  first_spans_add_up(spans, scrapes, dating, up_to, scrapes.size - 1)
+}
+
+fn Dating.baseline_start(self, scraped: Time) -> Moment {
+  age = @baseline_age else return @history_start
+  max(scraped - age, @history_start)
 }
 
 // A host's first scrape is only a baseline, unless its process is known to have begun during the
 // history.
-fn first_span(scrapes: [Scrape], history_start: Moment) -> Span {
+fn first_span(scrapes: [Scrape], dating: Dating) -> Span {
   require scrapes.size > 0
-  claim result.ends_at(scrapes, 0, history_start)
+  claim result.ends_at(scrapes, 0, dating)
 
   first = scrapes[0]
-  started = first.start_during(history_start)
+  started = first.start_during(dating.history_start)
   Span {
-    from: started else history_start,
+    from: started else dating.baseline_start(first.time),
     to: first.time,
     requests: to_histogram(first.readings),
     continuity: if started is none { :baseline } else { :new_host },
@@ -389,15 +405,16 @@ fn first_span(scrapes: [Scrape], history_start: Moment) -> Span {
 }
 
 // Takes one host's scrapes, oldest first.
-pub fn each_span<E>(scrapes: [Scrape], history_start: Moment, handle: fn(Span) fails E) {
+pub fn each_span<E>(scrapes: [Scrape], dating: Dating, handle: fn(Span) fails E) {
   if scrapes.is_empty() { return }
-  handle(first_span(scrapes, history_start))
+  handle(first_span(scrapes, dating))
   var fullest = 0
   for at in 1..scrapes.size {
     invariant fullest == fullest_up_to(scrapes, at - 1)
 
-    span = span_between(scrapes[at - 1], scrapes[at], scrapes[fullest].readings, history_start)
-    is_fuller = scrapes[at].readings.size > scrapes[fullest].readings.size
+    known = scrapes[fullest].readings
+    span = span_between(scrapes[at - 1], scrapes[at], known, dating.history_start)
+    is_fuller = scrapes[at].readings.size > known.size
     if is_fuller or span.continuity is :restart { fullest = at }
     handle(span)
   }

@@ -12,7 +12,7 @@ fn scrape(second: Int, counts: [(Int, Int)], started: Int? = none) -> Scrape {
 
 fn all_spans(scrapes: [Scrape]) -> List<Span> {
   var found = List<Span>()
-  each_span(scrapes, Moment.epoch(), span => found.push(span))
+  each_span(scrapes, Dating { history_start: Moment.epoch() }, span => found.push(span))
   found
 }
 

@@ -42,7 +42,14 @@ data DriftingHost {
 }
 
 type DriftingHosts = List<DriftingHost> where 1 <= it.size <= 3
-pub data DriftingFleet { opening: Opening, per_bucket: Bool, hosts: DriftingHosts }
+
+// If there's a `baseline_age`, every baseline's calls are younger than that.
+pub data DriftingFleet {
+  opening: Opening,
+  per_bucket: Bool,
+  baseline_age: Wait?,
+  hosts: DriftingHosts,
+}
 
 // The export only shows that it was served after `from`, and by the time it was `scraped`.
 pub data ServedCall { second: Int, took: Seconds, from: Int, scraped: Int, shown_at: List<Int> }
@@ -51,6 +58,7 @@ pub data ServedCall { second: Int, took: Seconds, from: Int, scraped: Int, shown
 // and `left_out` has the calls that a baseline counted, some of which came before the history.
 pub data Played {
   input: Text,
+  baseline_age: Wait?,
   served: List<ServedCall> = [],
   restarts: List<Int> = [],
   left_out: List<ServedCall> = [],
@@ -110,10 +118,11 @@ fn Played.add_host(edit self, name: Str, host: DriftingHost, per_bucket: Bool) {
     started = if host.has_started { "0" } else { "" }
     last.boundaries = boundaries_of(release, baseline.lost, per_bucket)
     fullest = copy last.boundaries
+    from = now - (@baseline_age else now)
     for call in baseline.calls {
       last.seen.push(call.took)
-      second = now - call.offset
-      @left_out.push(ServedCall { second, took: call.took, from: 0, scraped: now, shown_at: [] })
+      second = now - call.offset % (now - from)
+      @left_out.push(ServedCall { second, took: call.took, from, scraped: now, shown_at: [] })
     }
 
     @input.add(last.rows("{now},{name},{started}", per_bucket))
@@ -169,7 +178,11 @@ fn Played.add_host(edit self, name: Str, host: DriftingHost, per_bucket: Bool) {
 
 pub fn play(fleet: DriftingFleet) -> Played {
   idle = "{first_edge + fleet.opening},idle,,inf,0\n"
-  var played = Played { input: "time,host,started,le,count\n{idle}" }
+  var played = Played {
+    input: "time,host,started,le,count\n{idle}",
+    baseline_age: fleet.baseline_age,
+  }
+
   for number, host in fleet.hosts { played.add_host("h{number}", host, fleet.per_bucket) }
 
   played

@@ -1,5 +1,5 @@
 // Turns the hosts' scrapes into periods, and says which of them can still be judged.
-import ./counters { Scrape, Span }
+import ./counters { Dating, Scrape, Span }
 import ./export { Host }
 import ./histogram { measured }
 import ./series { Layout }
@@ -14,6 +14,8 @@ pub data History {
   baseline_count: i128,
   // All of those had been served by this time.
   baseline_end: Moment,
+  // How old they can be, if the user has said.
+  baseline_age: PeriodLength?,
   // The spans in which a boundary came or went, with no sign of a restart.
   partial_spans: Int,
 }
@@ -22,18 +24,24 @@ pub data History {
 spec data Recovery { start: Moment, spans: List<List<Span>> }
 
 // The history begins at the last edge of a period that's no later than any scrape.
-spec fn Recovery.is_of(self, hosts: [Host], length: PeriodLength) -> Bool {
+spec fn Recovery.is_of(
+  self,
+  hosts: [Host],
+  length: PeriodLength,
+  baseline_age: PeriodLength?,
+) -> Bool {
+  dating = Dating { history_start: @start, baseline_age }
   timeline.is_start(@start, length)
     and hosts.any(host => host.scrapes.first() is some(first) and first.time - @start < length)
     and hosts.all(host => host.scrapes.is_empty() or @start <= host.scrapes[0].time)
     and @spans.size == hosts.size
-    and every at, host in hosts { counters.are_spans_of(@spans[at], host.scrapes, @start) }
+    and every at, host in hosts { counters.are_spans_of(@spans[at], host.scrapes, dating) }
 }
 
 // The periods are those of every span of every host. What the series leaves out is reported.
 spec fn History.is_of(self, hosts: [Host], length: PeriodLength) -> Bool {
   any found: Recovery {
-    found.is_of(hosts, length)
+    found.is_of(hosts, length, @baseline_age)
       and timeline.are_periods_of(@periods, found.spans.flat_map(spans => spans), length)
       and @request_count == @periods.sum(period => measured(period.requests.buckets, :total))
       and @baseline_count == hosts.sum(host => left_out(host.scrapes, found.start))
@@ -48,22 +56,29 @@ spec fn left_out(scrapes: [Scrape], start: Moment) -> Int {
   if counters.is_new_host(scrapes, start) { 0 } else { first.total() }
 }
 
-pub fn recover(hosts: [Host], length: PeriodLength) -> History? {
+pub fn recover(
+  hosts: [Host],
+  length: PeriodLength,
+  baseline_age: PeriodLength? = none,
+) -> History? {
   claim if succeeds {
     (result is none) == hosts.all(host => host.scrapes.is_empty())
   }
 
-  claim if succeeds and result is some(past) { past.is_of(hosts, length) }
+  claim if succeeds and result is some(past) {
+    past.baseline_age == baseline_age and past.is_of(hosts, length)
+  }
 
   earliest = try hosts.filter_map(host => host.scrapes.first()?.time).min()
   start = earliest.round_down(length)
+  dating = Dating { history_start: start, baseline_age }
   var combined = Timeline.new(length), baseline_count: i128 = 0, partial_spans = 0
   var baseline_end = Moment.epoch()
   spec var spans = List<List<Span>>()
   for at, host in hosts {
     invariant combined.length == length and combined.spans == spans.flat_map(own => own)
     invariant spans.size == at and every done in 0..at {
-      counters.are_spans_of(spans[done], hosts[done].scrapes, start)
+      counters.are_spans_of(spans[done], hosts[done].scrapes, dating)
     }
 
     invariant baseline_count == hosts[..at].sum(done => left_out(done.scrapes, start))
@@ -77,7 +92,7 @@ pub fn recover(hosts: [Host], length: PeriodLength) -> History? {
     }
 
     spec before = combined.spans.size
-    partial_spans += add_host(edit combined, host.scrapes, start) catch counters.Shrunk(shrunk) {
+    partial_spans += add_host(edit combined, host.scrapes, dating) catch counters.Shrunk(shrunk) {
       fail export.invalid_scrape(
         host.name,
         shrunk.time,
@@ -89,7 +104,7 @@ pub fn recover(hosts: [Host], length: PeriodLength) -> History? {
     spec spans = spans + [combined.spans[before..]]
   }
 
-  prove Recovery { start, spans }.is_of(hosts, length)
+  prove Recovery { start, spans }.is_of(hosts, length, baseline_age)
   request_count = combined.series_count
   History {
     periods: combined.finish(),
@@ -97,26 +112,27 @@ pub fn recover(hosts: [Host], length: PeriodLength) -> History? {
     request_count,
     baseline_count,
     baseline_end,
+    baseline_age,
     partial_spans,
   }
 }
 
 // Returns how many of the host's spans lacked rows.
-fn add_host(edit combined: Timeline, scrapes: [Scrape], start: Moment) -> Int {
+fn add_host(edit combined: Timeline, scrapes: [Scrape], dating: Dating) -> Int {
   claim combined.length == old combined.length
   claim if succeeds {
     (old combined.spans).is_prefix_of(combined.spans)
-      and counters.are_spans_of(combined.spans[(old combined.spans).size..], scrapes, start)
+      and counters.are_spans_of(combined.spans[(old combined.spans).size..], scrapes, dating)
   }
 
   var partial_spans = 0
   spec var added = List<Span>()
-  counters.each_span(scrapes, start, span => {
+  counters.each_span(scrapes, dating, span => {
     invariant combined.length == old combined.length
     invariant combined.spans == old combined.spans + added
-    invariant counters.are_first_spans_of(added, scrapes, start)
+    invariant counters.are_first_spans_of(added, scrapes, dating)
 
-    prove span.ends_at(scrapes, added.size, start)
+    prove span.ends_at(scrapes, added.size, dating)
     combined.add(span)
     spec added = added + [span]
     if span.continuity is :missing_rows { partial_spans += 1 }

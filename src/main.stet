@@ -17,6 +17,7 @@ data Options {
   target: Text,  // the service target, such as p99=0.3
   out: cli.File,  // a new folder for series.csv, periods.csv and unprovable.csv
   period: PeriodLength = 1h,  // the length of a period
+  baseline_age: PeriodLength?,  // how long before a host's first scrape its counts may have begun
   percentiles: Text = "95,99,99.9",  // the percentiles to bound
   per_bucket: Bool,  // each count is one bucket's own, and leaves out those below
 }
@@ -28,6 +29,7 @@ Options is cli.Cli {
   buckets as "--buckets LIST",
   target as "--target TARGET",
   out as "--out FOLDER",
+  baseline_age as "--baseline-age TIME",
   percentiles as "--percentiles LIST"
 }
 
@@ -63,7 +65,7 @@ fn read_history(options: Options) -> History {
 
   counts: export.Counts = if options.per_bucket { :per_bucket } else { :cumulative }
   hosts = gathered.finish(counts) catch e { fail Failure.bad_export(e.message) }
-  past = history.recover(hosts, options.period) catch e {
+  past = history.recover(hosts, options.period, options.baseline_age) catch e {
     fail Failure.bad_export(match e {
       export.Invalid(invalid) => invalid.message
       timeline.TooManyRequests(_) => "the export has more than 2^63 - 1 requests in all"

@@ -213,8 +213,9 @@ fn export_of(scrapes: [(Str, Int, Int)]) -> Text {
 }
 
 // Returns the summary.
-fn carry(input: Str) -> Text {
-  ran = run_command("- --buckets 0.3,1 --target p99=0.3 --percentiles 99 --out new", input: input)
+fn carry(input: Str, options: Str = "") -> Text {
+  command = "- --buckets 0.3,1 --target p99=0.3 --percentiles 99 --out new {options}"
+  ran = run_command(command.trim_end(), input: input)
   expect ran.exit_code == 0
   ran.stdout
 }
@@ -358,6 +359,96 @@ test "a breach isn't definite if a baseline's requests could undo it" with scena
     slow = export_of([("09:00:00", 0, 0), ("10:00:00", 90, 100)])
     _ = carry("{slow}{late},0.3,100000\n{late},+Inf,100000\n")
     expect saved_lines("periods") == ["09h,100,100000,0,0,+Inf,uncertain,uncertain"]
+  })
+}
+
+// Host a breaches the target in the second of three hours, and b joins halfway through the third.
+const late_joiner = """
+  time,host,le,count,started
+  2025-03-04T09:00:00Z,a,0.3,0,
+  2025-03-04T09:00:00Z,a,+Inf,0,
+  2025-03-04T10:00:00Z,a,0.3,100,
+  2025-03-04T10:00:00Z,a,+Inf,100,
+  2025-03-04T11:00:00Z,a,0.3,190,
+  2025-03-04T11:00:00Z,a,+Inf,200,
+  2025-03-04T12:00:00Z,a,0.3,290,
+  2025-03-04T12:00:00Z,a,+Inf,300,
+  2025-03-04T11:30:00Z,b,0.3,1000,START
+  2025-03-04T11:30:00Z,b,+Inf,1500,START
+
+  """
+
+const aged_line = "The verdicts allow for those only as far back as --baseline-age."
+
+test "a baseline is undated only as far back as its age, and never changes the series"
+    with scenarios {
+  with_tool(() => {
+    (option, undated) = each(
+      ("--baseline-age 1s", "0 0 1500"),
+      ("--baseline-age 30m", "0 0 1500"),
+      ("--baseline-age 31m", "0 1500 1500"),
+      ("--baseline-age 8760000h", "1500 1500 1500"),
+      ("", "1500 1500 1500"),
+    )
+    summary = carry(late_joiner.replace("START", each("", "2025-03-01T00:00:00Z")), option)
+    expect saved_rows("periods").map(row => row[2]).join(" ") == undated
+    expect saved_lines("series").filter(line => line.contains(",0.3,"))
+      == ["09h,0.3,100,100,100,100", "10h,0.3,90,90,90,90", "11h,0.3,100,100,100,100"]
+    expect summary.starts_with("Carried 300 requests from 2 hosts into 3 periods")
+    expect summary.lines().last()
+      == if option.is_empty() {
+        "The verdicts allow for those, as undated, in 3 periods that began before 2025-03-04T11:30:00Z."
+      } else {
+        aged_line
+      }
+  })
+}
+
+test "an age for baselines keeps the earlier verdicts certain" with scenarios {
+  with_tool(() => {
+    expect carry(late_joiner.replace("START", ""), "--baseline-age 30m") == """
+      Carried 300 requests from 2 hosts into 3 periods, across 0 restarts.
+      Periods by the target, p99 <= 0.3:
+              1 met
+              1 breach, which the new buckets still prove
+              0 breach, which only the old buckets prove
+              0 uncertain, as the old buckets were too wide
+              1 uncertain, as some requests can't be dated to one period
+      Requests left out, from before each host's first scrape: 1500
+      {aged_line}
+
+      """
+  })
+}
+
+test "each baseline's age is counted from its own scrape" with scenarios {
+  with_tool(() => {
+    last = "2025-03-04T12:00:00Z,c"
+    input = late_joiner.replace("START", "2025-03-01T00:00:00Z")
+    summary = carry("{input}{last},0.3,1500,\n{last},+Inf,1500,\n", "--baseline-age 31m")
+    expect saved_rows("periods").map(row => "{row[2]} {row[6]}")
+      == ["0 met", "1500 uncertain", "3000 uncertain"]
+    expect summary.lines().last_items(2)
+      == ["Requests left out, from before each host's first scrape: 3000", aged_line]
+  })
+}
+
+test "the summary names the age whenever requests were left out, even if no period has them"
+    with scenarios {
+  with_tool(() => {
+    first = each(0, 50)
+    summary = carry(export_of([("09:00:00", 0, first), ("10:00:00", 90, 150)]), "--baseline-age 5m")
+    expect saved_rows("periods").map(row => row[2]) == ["0"]
+    expect summary.contains(aged_line) == (first > 0)
+  })
+}
+
+test "a baseline's age has the form and limits of a period" with scenarios {
+  with_tool(() => {
+    age = each("0s", "999ms", "8760001h", "5", "soon")
+    ran = run_command("in {usual} --out new --baseline-age {age}")
+    expect ran.exit_code == 2 and ran.stdout.is_empty() and ran.stderr.contains("--baseline-age")
+    expect read_file("new/series.csv") is none
   })
 }
 
@@ -534,12 +625,13 @@ test "whenever the hosts were scraped, what's said of a period is true" (
   with_tool(() => {
     command = "- --buckets 1,4,5 --target p75={limit} --percentiles 75 --period 4s --out new"
     flag = if fleet.per_bucket { " --per-bucket" } else { "" }
-    ran = run_command(command + flag, input: played.input)
+    age = if played.baseline_age is some(seconds) { " --baseline-age {seconds}s" } else { "" }
+    ran = run_command(command + flag + age, input: played.input)
     expect ran.exit_code == 0
     expect saved_rows("series").sum(row => number(row[2])) == played.served.size
     rows = saved_rows("periods")
     expect rows.sum(row => number(row[3])) == played.restarts.size
-    expect_baselines_reported(ran.stdout, rows, played.left_out)
+    expect_baselines_reported(ran.stdout, rows, played)
     for call in served {
       expect rows.any(row => start_of(row) < call.second <= start_of(row) + 4)
     }
@@ -553,8 +645,11 @@ test "whenever the hosts were scraped, what's said of a period is true" (
   })
 }
 
-fn expect_baselines_reported(summary: Str, rows: [List<Text>], left_out: [fleets.ServedCall]) {
+fn expect_baselines_reported(summary: Str, rows: [List<Text>], played: Played) {
+  left_out = played.left_out
   expect summary.contains("first scrape: {left_out.size}\n") == (left_out.size > 0)
+  expect summary.contains(aged_line) == (played.baseline_age is not none and left_out.size > 0)
+  if played.baseline_age is not none { return }
   exposed = rows.count(row => left_out.any(call => start_of(row) < call.scraped))
   expect summary.contains("allow for those") == (exposed > 0)
   expect summary.contains("as undated, in {exposed} period") == (exposed > 0)
@@ -563,10 +658,11 @@ fn expect_baselines_reported(summary: Str, rows: [List<Text>], left_out: [fleets
 fn expect_counts(row: [Text], played: Played) {
   (start, end) = (start_of(row), start_of(row) + 4)
   counted = played.served.filter(call => start < call.scraped <= end)
-  overlapping =
-    (played.served + played.left_out).filter(call => call.from < end and start < call.scraped)
+  overlapping = played.served.filter(call => call.from < end and start < call.scraped)
+  baselines = played.left_out.count(call => call.from < end and start < call.scraped)
   expect number(row[1]) == counted.size
-  expect number(row[2]) == overlapping.count(call => call.from < start or end < call.scraped)
+  expect number(row[2])
+    == baselines + overlapping.count(call => call.from < start or end < call.scraped)
   expect number(row[3]) == played.restarts.count(scraped => start < scraped <= end)
 
   buckets = saved_rows("series").filter(bucket => bucket[0] == row[0])

@@ -66,6 +66,19 @@ fn Report.unprovable_row(self, start: Str, period: Period) -> Text {
 
 fn tally(count: Int, label: Str) -> Text { "{count.with_commas().pad_start(9)} {label}\n" }
 
+// Says where the verdicts allow for the requests that were left out.
+fn baseline_allowance(past: History) -> Text {
+  if past.baseline_age is not none {
+    return "The verdicts allow for those only as far back as --baseline-age.\n"
+  }
+
+  exposed = past.periods.count(period => period.start < past.baseline_end)
+  if exposed == 0 { return "" }
+  early = exposed.with_noun("period", "periods")
+  end = time.Timestamp.of(past.baseline_end)
+  "The verdicts allow for those, as undated, in {early} that began before {end}.\n"
+}
+
 pub fn Report.summary(self, past: History) -> Text {
   judgments = past.periods.map(period => history.judge(period, @target, @layout))
   requests = past.request_count.with_noun("request", "requests")
@@ -85,13 +98,7 @@ pub fn Report.summary(self, past: History) -> Text {
 
   if past.baseline_count > 0 {
     text.add("Requests left out, from before each host's first scrape: {past.baseline_count}\n")
-  }
-
-  exposed = past.periods.count(period => period.start < past.baseline_end)
-  if exposed > 0 {
-    early = exposed.with_noun("period", "periods")
-    end = time.Timestamp.of(past.baseline_end)
-    text.add("The verdicts allow for those, as undated, in {early} that began before {end}.\n")
+    text.add(baseline_allowance(past))
   }
 
   if past.partial_spans > 0 {

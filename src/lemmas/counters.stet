@@ -10,14 +10,8 @@ proof fn all_rise(readings: [Reading]) {
   }
 }
 
-proof fn span_is_counted(
-  span: Span,
-  scrapes: [Scrape],
-  at: Int,
-  history_start: Moment,
-  up_to: Latency,
-) {
-  require span.ends_at(scrapes, at, history_start)
+proof fn span_is_counted(span: Span, scrapes: [Scrape], at: Int, dating: Dating, up_to: Latency) {
+  require span.ends_at(scrapes, at, dating)
   require up_to == unbounded or scrapes.all(scrape => has_boundary(scrape.readings, up_to))
 
   spec gained = counted_by(scrapes, at, up_to) - counted_by(scrapes, at - 1, up_to)
@@ -30,11 +24,11 @@ proof fn span_is_counted(
 proof fn first_spans_add_up(
   spans: [Span],
   scrapes: [Scrape],
-  history_start: Moment,
+  dating: Dating,
   up_to: Latency,
   last: Int,
 ) {
-  require 0 <= last < scrapes.size and are_spans_of(spans, scrapes, history_start)
+  require 0 <= last < scrapes.size and are_spans_of(spans, scrapes, dating)
   require up_to == unbounded or scrapes.all(scrape => has_boundary(scrape.readings, up_to))
 
   spec shown = counted_by(scrapes, last, up_to)
@@ -44,9 +38,7 @@ proof fn first_spans_add_up(
 
   decreases last
 
-  if last > 0 {
-    first_spans_add_up(spans, scrapes, history_start, up_to, last - 1)
-  }
+  if last > 0 { first_spans_add_up(spans, scrapes, dating, up_to, last - 1) }
 
-  span_is_counted(spans[last], scrapes, last, history_start, up_to)
+  span_is_counted(spans[last], scrapes, last, dating, up_to)
 }
