@@ -229,7 +229,7 @@ fn summary_of(
   scrape_gap: Int = 0,
 ) -> Text {
   """
-    Carried {requests} requests from 1 host into {periods} periods, across {restarts}.
+    Carried {requests} requests from 1 host into {periods.with_noun("period", "periods")}, across {restarts}.
     Periods by the target, p99 <= 0.3:
             {met} met
             {breach} breach, which the new buckets still prove
@@ -521,6 +521,21 @@ test "a new process that's older than the history adds no period before it" with
       2025-03-04T11:00:00Z,a,+Inf,1100,2025-03-04T09:50:00Z
       """)
     expect saved_lines("periods") == ["10h,1100,1100,1,0,+Inf,uncertain,uncertain"]
+  })
+}
+
+test "a column headed Started shows a restart" with scenarios {
+  with_tool(() => {
+    summary = carry("""
+      {each("time,host,le,count,Started", "Time,HOST,le, count, Started")}
+      2025-03-04T09:00:00Z,a,0.3,0,2025-03-04T08:00:00Z
+      2025-03-04T09:00:00Z,a,+Inf,50,2025-03-04T08:00:00Z
+      2025-03-04T10:00:00Z,a,0.3,950,2025-03-04T09:10:00Z
+      2025-03-04T10:00:00Z,a,+Inf,1000,2025-03-04T09:10:00Z
+      """)
+    expect summary
+      == summary_of("1,000", periods: 1, restarts: "1 restart", breach: 1)
+        + "Requests left out, from before each host's first scrape: 50\n"
   })
 }
 
