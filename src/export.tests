@@ -86,3 +86,46 @@ test "per-bucket scrapes that lack different rows are refused if the start time 
     .contains("lacks a row")
   expect refusal("9,a,1,500,\n9,a,inf,7,\n60,a,2,30,\n60,a,inf,8,", :per_bucket) == "accepted"
 }
+
+const column_names: List<Text> = ["time", "host", "le", "count", "started"]
+
+type Padding = Int where 0 <= it <= 3
+type ColumnNumber = Int where 0 <= it <= 4
+
+// `capitals` has a bit for each letter.
+data Spelling { capitals: u8, before: Padding, after: Padding }
+
+fn Spelling.spell(self, name: Str) -> Text {
+  paddings = ["", " ", "\t ", "\u{a0}"]
+  var text = copy paddings[@before]
+  for at in 0..name.size {
+    letter = name[at..at + 1]
+    text.add(if ((@capitals >> at) & 1) == 1 { letter.upper_ascii() } else { letter })
+  }
+
+  text + paddings[@after]
+}
+
+fn header_of(spellings: [Spelling]) -> Text {
+  List.filled_by(5, at => spellings[at].spell(column_names[at])).join(",")
+}
+
+test "every column is read, however its name is spelled" (spellings: [Spelling; 5]) {
+  readings = [Reading { up_to: unbounded, count: 7 }]
+  scrape = Scrape { time: Moment.from_seconds(60), started: Moment.from_seconds(5), readings }
+  expect hosts_in("Note,{header_of(spellings)},note,restarted\nx,60,A,inf,7,5,y,9")
+    == [Host { name: "A", scrapes: [scrape] }]
+}
+
+test "no column may be there twice, even in a file with no rows" (
+  spellings: [Spelling; 5],
+  repeated: ColumnNumber,
+  again: Spelling,
+) {
+  header = "{header_of(spellings)},{again.spell(column_names[repeated])}"
+  rows = each("", "\n60,a,inf,7,5,5")
+  expect hosts_in(header + rows) fails Invalid { .. }
+  expect hosts_in(
+    "{column_names.join(",")},{again.spell(column_names[repeated])}{rows}"
+  ) fails Invalid { .. }
+}
