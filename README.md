@@ -40,6 +40,9 @@ takes longer as the boundaries multiply: with 1,000 of them, about ten times as 
 | `count` | the running count of requests that took at most `le`, as in Prometheus. With `--per-bucket`, that of this bucket alone |
 | `started` | optional: when the process began, which shows restarts that the counts hide |
 
+These names match whatever their case or the spaces around them. A file in which two columns match
+the same one is refused.
+
 ## The result
 
 `--out` names a new or empty folder, which gets three files. `period` is a period's start, in UTC.

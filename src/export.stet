@@ -1,6 +1,7 @@
 // Reads the old system's export, and gathers its rows into each host's scrapes.
 import csv
 import time
+import unicode
 import ./counters { Reading, Scrape, Scrapes }
 import ./histogram { Count }
 import ./latency { unbounded }
@@ -11,6 +12,13 @@ pub data Invalid { message: Text }
 pub type Counts = cumulative | per_bucket
 
 pub data Host { name: Text, scrapes: Scrapes }
+
+type Column = time | host | le | count | started
+
+// One CSV file that's being read. `places` says where its header has each Column.
+pub type File { rows: csv.LineReader, has_header: Bool = false, places: [Int?; 5] = [none; 5] }
+
+pub fn File.new() -> File { File { rows: csv.named_line_reader(',') } }
 
 data Row { time: Moment, host: Str, reading: Reading, started: Moment? }
 
@@ -36,31 +44,47 @@ fn parse_time(text: Str) -> Moment? {
   if moment >= Moment.epoch() and moment.ms() <= time.max_millis { moment } else { none }
 }
 
-fn no_column(column: Str) -> Invalid {
-  Invalid { message: "the header has no column \"{column}\"" }
+// A name matches whatever its case or the spaces around it.
+fn File.read_header(edit self) {
+  for at, name in @rows.names {
+    column = Column.from_name(unicode.trim(name).lower_ascii()) else continue
+    if @places[Int(column)] is not none {
+      fail Invalid { message: "the header has the column \"{column.name}\" twice" }
+    }
+
+    @places[Int(column)] = at
+  }
+
+  @has_header = not @rows.names.is_empty()
 }
 
-fn cell(rows: csv.LineReader, column: Str) -> Str {
-  text = rows.get(column) else fail no_column(column)
-  text.trim()
+fn File.has(self, column: Column) -> Bool { @places[Int(column)] is not none }
+
+fn no_column(column: Column) -> Invalid {
+  Invalid { message: "the header has no column \"{column.name}\"" }
+}
+
+fn File.cell(self, column: Column) -> Str {
+  at = @places[Int(column)] else fail no_column(column)
+  @rows.row[at].trim()
 }
 
 fn bad_time(column: Str) -> Invalid {
   Invalid { message: "{column} has to be an RFC 3339 time or Unix seconds, from 1970 to 9999" }
 }
 
-fn parse_row(rows: csv.LineReader) -> Row {
-  scraped = parse_time(cell(rows, "time")) else fail bad_time("time")
-  host = cell(rows, "host")
+fn parse_row(file: File) -> Row {
+  scraped = parse_time(file.cell(:time)) else fail bad_time("time")
+  host = file.cell(:host)
   if host.is_empty() { fail Invalid { message: "host is empty" } }
-  up_to = latency.parse(cell(rows, "le"))
+  up_to = latency.parse(file.cell(:le))
     else fail Invalid { message: "le has to be from 0 to 9e9 seconds, or +Inf" }
-  count = parse_count(cell(rows, "count"))
+  count = parse_count(file.cell(:count))
     else fail Invalid { message: "count has to be a whole number from 0 to 2^63 - 1" }
 
   var started: Moment? = none
-  if rows.get("started") is some(text) and not text.is_blank() {
-    start = parse_time(text.trim()) else fail bad_time("started")
+  if file.has(:started) and not file.cell(:started).is_blank() {
+    start = parse_time(file.cell(:started)) else fail bad_time("started")
     if start > scraped { fail Invalid { message: "started is later than time" } }
     started = start
   }
@@ -87,29 +111,28 @@ fn Export.add(edit self, row: Row) {
   }
 }
 
-// Each file needs its own `rows`, which remembers that file's header.
-pub fn Export.add_line(edit self, edit rows: csv.LineReader, line: [u8]) {
-  outcome = rows.add_line(line)
-  @accept(rows, outcome)
+pub fn Export.add_line(edit self, edit file: File, line: [u8]) {
+  outcome = file.rows.add_line(line)
+  @accept(edit file, outcome)
 }
 
 // A file with no rows still needs a header, so that a failed download isn't taken for a quiet
 // month.
-pub fn Export.end_file(edit self, edit rows: csv.LineReader) {
-  outcome = rows.end()
-  @accept(rows, outcome)
-  for column in ["time", "host", "le", "count"] {
-    if not rows.names.has(column) { fail no_column(column) }
+pub fn Export.end_file(edit self, edit file: File) {
+  outcome = file.rows.end()
+  @accept(edit file, outcome)
+  for column in [Column.time, :host, :le, :count] {
+    if not file.has(column) { fail no_column(column) }
   }
 }
 
-fn Export.accept(edit self, rows: csv.LineReader, outcome: csv.LineResult) {
+fn Export.accept(edit self, edit file: File, outcome: csv.LineResult) {
   match outcome {
-    :row => @add(parse_row(rows)) catch e {
-      fail Invalid { message: "line {rows.line}: {e.message}" }
+    :row => @add(parse_row(file)) catch e {
+      fail Invalid { message: "line {file.rows.line}: {e.message}" }
     }
-    :need_input => {}
-    :invalid(kind) => fail Invalid { message: "line {rows.error_line()}: {kind.message()}" }
+    :need_input => if not file.has_header { file.read_header() }
+    :invalid(kind) => fail Invalid { message: "line {file.rows.error_line()}: {kind.message()}" }
   }
 }
 

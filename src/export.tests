@@ -1,7 +1,7 @@
 fn hosts_in(text: Str, counts: Counts = :cumulative) -> List<Host> {
-  var export = Export.new(), rows = csv.named_line_reader(',')
-  for line in text.lines() { export.add_line(edit rows, line) }
-  export.end_file(edit rows)
+  var export = Export.new(), file = File.new()
+  for line in text.lines() { export.add_line(edit file, line) }
+  export.end_file(edit file)
   export.finish(counts)
 }
 
@@ -115,6 +115,12 @@ test "every column is read, however its name is spelled" (spellings: [Spelling; 
   scrape = Scrape { time: Moment.from_seconds(60), started: Moment.from_seconds(5), readings }
   expect hosts_in("Note,{header_of(spellings)},note,restarted\nx,60,A,inf,7,5,y,9")
     == [Host { name: "A", scrapes: [scrape] }]
+}
+
+test "a column that's there twice is named" {
+  expect hosts_in("time,host,le,count,started, Started") fails Invalid {
+    message: "the header has the column \"started\" twice",
+  }
 }
 
 test "no column may be there twice, even in a file with no rows" (

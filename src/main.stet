@@ -1,6 +1,5 @@
 // The command: it reads the exports, and saves the report as a new folder.
 import cli
-import csv
 import file_trees
 import io
 import system
@@ -46,10 +45,10 @@ fn report_for(options: Options) -> Report {
   Report { layout, target, percents }
 }
 
-fn read_export(file: cli.FileOrDash, edit gathered: Export) {
-  var rows = csv.named_line_reader(',')
-  io.reader_or_stdin(file.path()).each_line(line => gathered.add_line(edit rows, line))
-  gathered.end_file(edit rows)
+fn read_export(source: cli.FileOrDash, edit gathered: Export) {
+  var file = export.File.new()
+  io.reader_or_stdin(source.path()).each_line(line => gathered.add_line(edit file, line))
+  gathered.end_file(edit file)
 }
 
 fn read_history(options: Options) -> History {
