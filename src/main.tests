@@ -571,7 +571,7 @@ test "lost rows pass for a release, unless a start time shows one process" with 
   })
 }
 
-// README.md warns of these two as well. The hosts really served 1,000 and 20 requests.
+// README.md warns of this as well. The host really served 1,000 requests.
 test "without a start time, a scrape that's off by one request passes for a restart"
     with scenarios {
   with_tool(() => {
@@ -580,15 +580,23 @@ test "without a start time, a scrape that's off by one request passes for a rest
   })
 }
 
-test "an old process that takes over again passes for the new one" with scenarios {
+test "an old process that takes over again is refused" with scenarios {
   with_tool(() => {
-    summary = carry("""
+    input = """
       time,host,le,count,started
-      3600,a,+Inf,1000,1
-      4000,a,+Inf,10,3900
-      5000,a,+Inf,1010,1
-      """)
-    expect summary.starts_with("Carried 1,010 requests")
+      2025-03-04T09:00:00Z,a,0.3,900000,2025-03-01T00:00:00Z
+      2025-03-04T09:00:00Z,a,+Inf,1000000,2025-03-01T00:00:00Z
+      2025-03-04T09:30:00Z,a,0.3,100,2025-03-04T09:20:00Z
+      2025-03-04T09:30:00Z,a,+Inf,100,2025-03-04T09:20:00Z
+      2025-03-04T10:00:00Z,a,0.3,900100,2025-03-01T00:00:00Z
+      2025-03-04T10:00:00Z,a,+Inf,1000100,2025-03-01T00:00:00Z
+      """
+    expect run_command("- {usual} --out new", input: input) == refusal(
+      1,
+      "host a at 2025-03-04T10:00:00Z: started has gone back to an earlier value, "
+        + "so an old process has taken over again. Give each process its own host",
+    )
+    expect read_file("new/series.csv") is none
   })
 }
 
