@@ -135,3 +135,36 @@ test "no column may be there twice, even in a file with no rows" (
     "{column_names.join(",")},{again.spell(column_names[repeated])}{rows}"
   ) fails Invalid { .. }
 }
+
+// In microseconds. These are 60 seconds apart, a little more, and less.
+const start_times: List<Int> = [0, 1, 30_000_000, 60_000_000, 60_000_001, 120_000_002]
+
+type StartNumber = Int where 0 <= it <= 5
+type StartNumbers = List<StartNumber?> where it.size <= 8
+
+fn is_return(starts: [Int?], at: Int) -> Bool {
+  start = starts[at] else return false
+  first = starts.find(start) else at
+  starts[first..at].any(between => between is some(other) and other > start + 60_000_000)
+}
+
+test "a host is refused at the first start time that comes back from over a minute later" (
+  numbers: StartNumbers,
+) {
+  starts = numbers.map(number => number.map(at => start_times[at]))
+  var rows = ""
+  for at, start in reverse starts {
+    started = start.map(micros => UnixTime.units(micros).text()) else ""
+    rows.add("{3600 * (at + 1)},a,inf,0,{started}\n{3600 * (at + 1)},b,inf,0,0\n")
+  }
+
+  said = refusal(rows)
+  for at in 0..starts.size {
+    if is_return(starts, at) {
+      expect said.starts_with("host a at 1970-01-01T0{at + 1}:00:00Z: started has gone back")
+      return
+    }
+  }
+
+  expect said == "accepted"
+}

@@ -600,6 +600,46 @@ test "an old process that takes over again is refused" with scenarios {
   })
 }
 
+// A process has the release of its own number, and begins just before its first scrape.
+data Turn { process: Release, served: Served }
+type Turns = List<Turn> where 1 <= it.size <= 6
+
+test "processes that take turns as one host are counted once, until one comes back" (
+  turns: Turns,
+  per_bucket: Bool,
+) with scenarios {
+  var input = "time,host,le,count,started\n", comeback: Moment? = none
+  for at, turn in turns {
+    first = turns.find_where(other => other.process == turn.process) else at
+    scraped = 100 * (at + 1)
+    if comeback is none and first < at and turns[at - 1].process != turn.process {
+      comeback = Moment.from_seconds(scraped)
+    }
+
+    seen =
+      turns[..at + 1].filter(done => done.process == turn.process).flat_map(done => done.served)
+    var above = -1
+    for boundary in releases[turn.process] + [infinite] {
+      le = if boundary == infinite { "inf" } else { "{boundary}" }
+      count = seen.count(took => above < took <= boundary)
+      input.add("{scraped},a,{le},{count},{100 * first + 90}\n")
+      if per_bucket { above = boundary }
+    }
+  }
+
+  with_tool(() => {
+    flag = if per_bucket { " --per-bucket" } else { "" }
+    ran = run_command("- {usual} --out new{flag}", input: input)
+    if comeback is some(scraped) {
+      expect ran.exit_code == 1 and read_file("new/series.csv") is none
+      expect ran.stderr.contains("host a at {time.Timestamp.of(scraped)}")
+      expect ran.stderr.contains("its own host")
+    } else {
+      expect ran.stdout.starts_with("Carried {turns.sum(turn => turn.served.size)} request")
+    }
+  })
+}
+
 // NOTES.md asks about this. The scrapes on the edges show that all 1,000 took at most 0.3 seconds.
 test "a row that's lost within a period leaves only bounds at its boundary" with scenarios {
   with_tool(() => {
