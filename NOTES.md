@@ -21,6 +21,7 @@ None.
 - A host has restarted if a bucket has fewer requests than at the last scrape, or if `started` has changed to a time since then, or to one that's nearer to that scrape than to the start which it gave. Any other change of `started` is taken for a clock's wobble. Without `started`, it has also restarted if one boundary has gone and another has come, compared with its fullest scrape since the last restart. All of that scrape's counts are then new.
 - If boundaries only come or only go, and nothing else shows a restart, the counters are taken to go on, and the summary counts such scrapes.
 - If a bucket has fewer requests than at the last scrape and `started` is the same, the export contradicts itself, and is refused.
+- If a host's `started` returns to exactly an earlier value, having been more than 60 seconds later in between, the run exits with 1 and saves nothing. The message names the host and its first such scrape.
 - With `--per-bucket`, any row whose count falls shows a restart. Boundaries that change with no sign of a restart are refused, since a dropped row takes its requests with it.
 - The history begins at the last edge of a period that's no later than the export's first scrape. No earlier period gets a row, even if a stretch reaches back into it.
 - Periods are counted from the start of 1970 in UTC, so weeks begin on Thursday. Each includes its end but not its start.

@@ -102,8 +102,13 @@ users saw in these ways:
   request, the host's running total is counted again. With an unchanged `started`, the export is
   refused instead.
 - **Two processes can share a name.** Without `started`, a new one's requests are taken to come
-  after the old one's last scrape, though it may have been serving already. Even with it, an old
-  process that takes over again has its running total counted again. Give each its own `host`.
+  after the old one's last scrape, though it may have been serving already. Give each its own
+  `host`.
+- **A rollback can go unnoticed.** An export is refused if a host's `started` returns to exactly an
+  earlier value, having been more than 60 seconds later in between. A return isn't noticed if
+  `started` comes back even a microsecond off, if no process in between began more than 60 seconds
+  after the old one, if the old one hadn't been scraped before, or if `started` is blank where it
+  would have shown that. The old process's running total may then be counted again.
 - **`--baseline-age` can be too short.** A baseline's older requests are then missing from the
   periods that served them, so a breach can be called `met` or the reverse.
 - **Requests between a host's last scrape and a restart** are in no export.
@@ -114,6 +119,9 @@ So give `started` if you can. NOTES.md says how restarts are found.
 
 The proofs begin with each host's scrapes, once they've been read, and end with the numbers that go
 into the files. They're about runs that aren't refused and don't crash.
+
+Proved, of the scrapes: no host's `started` returns to an earlier value after being more than 60
+seconds later. The check for that refuses nothing else.
 
 Proved, from scrapes to stretches:
 - Each scrape ends one stretch. It begins at the scrape before, or at `started` for a restart or a

@@ -5,6 +5,7 @@ import unicode
 import ./counters { Reading, Scrape, Scrapes }
 import ./histogram { Count }
 import ./latency { unbounded }
+import ./starts { Starts, was_replaced }
 
 pub data Invalid { message: Text }
 
@@ -179,10 +180,34 @@ pub fn invalid_scrape(host: Str, scraped: Moment, message: Str) -> Invalid {
   Invalid { message: "host {host} at {time.Timestamp.of(scraped)}: {message}" }
 }
 
+// No scrape has the start time of a process that had been replaced.
+spec fn has_no_return(scrapes: [Scrape]) -> Bool {
+  every at, scrape in scrapes {
+    if scrape.started is some(start) {
+      not was_replaced(scrapes[..at].map(earlier => earlier.started), start)
+    }
+  }
+}
+
 fn to_host(name: Str, take drafts: Map<Moment, Draft>, counts: Counts) -> Host {
-  var scrapes = List<Scrape>(), previous_rows = List<Reading>()
+  claim if succeeds { has_no_return(result.scrapes) }
+
+  var scrapes = List<Scrape>(), previous_rows = List<Reading>(), start_times = Starts.new()
   for scraped in drafts.keys().sorted() {
+    invariant start_times.given == scrapes.map(scrape => scrape.started) and has_no_return(scrapes)
+
     draft = drafts.swap_remove(scraped) else panic("it's one of the keys")
+
+    // This comes before the test for a lost row, since an old process may have other boundaries.
+    start_times.add(draft.started) catch _ {
+      fail invalid_scrape(
+        name,
+        scraped,
+        "started has gone back to an earlier value, so an old process has taken over again. "
+          + "Give each process its own host",
+      )
+    }
+
     is_reset = counts is :per_bucket and has_fallen(previous_rows, draft.readings)
     previous_rows = draft.readings
     scrape = to_scrape(scraped, draft, counts, is_reset) catch e {
@@ -205,6 +230,8 @@ fn to_host(name: Str, take drafts: Map<Moment, Draft>, counts: Counts) -> Host {
 
 // Returns each host's scrapes, oldest first.
 pub fn Export.finish(take self, counts: Counts) -> List<Host> {
+  claim if succeeds { result.all(host => has_no_return(host.scrapes)) }
+
   var hosts = List<Host>()
   for name in @drafts.keys() {
     drafts = @drafts.swap_remove(name) else panic("it's one of the keys")
