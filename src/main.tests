@@ -640,12 +640,39 @@ test "processes that take turns as one host are counted once, until one comes ba
   })
 }
 
-// NOTES.md asks about this. The scrapes on the edges show that all 1,000 took at most 0.3 seconds.
-test "a row that's lost within a period leaves only bounds at its boundary" with scenarios {
+fn partial_line(count: Int) -> Text {
+  "Scrapes that gained or lost a boundary with no sign of a restart: {count}\n"
+}
+
+test "a row that's lost within a period leaves the count at its boundary exact" with scenarios {
   with_tool(() => {
     edges = export_of([("09:00:00", 0, 0), ("10:00:00", 1000, 1000)])
-    _ = carry("{edges}2025-03-04T09:30:00Z,a,+Inf,500\n")
-    expect saved_lines("series")[0] == "09h,0.3,0,0,0,1000"
+    summary = carry("{edges}2025-03-04T09:30:00Z,a,+Inf,500\n")
+    expect saved_lines("series")[0] == "09h,0.3,1000,1000,1000,1000"
+    expect summary == summary_of("1,000", periods: 1, met: 1) + partial_line(2)
+  })
+}
+
+test "a row that's lost on a period's edge leaves only bounds" with scenarios {
+  with_tool(() => {
+    whole = export_of([("09:00:00", 0, 0), ("10:00:00", 900, 1000), ("12:00:00", 2900, 3000)])
+    summary = carry("""
+      {whole}2025-03-04T09:20:00Z,a,+Inf,300
+      2025-03-04T09:40:00Z,a,+Inf,600
+      2025-03-04T11:00:00Z,a,+Inf,2000
+      """)
+    expect saved_lines("series").filter(line => line.contains(",0.3,"))
+      == ["09h,0.3,900,900,900,900", "10h,0.3,0,0,0,1000", "11h,0.3,0,0,0,1000"]
+    expect summary == """
+      Carried 3,000 requests from 1 host into 3 periods, across 0 restarts.
+      Periods by the target, p99 <= 0.3:
+              0 met
+              1 breach, which the new buckets still prove
+              0 breach, which only the old buckets prove
+              2 uncertain, as the old buckets were too wide
+              0 uncertain, as some requests can't be dated to one period
+      {partial_line(4)}
+      """
   })
 }
 
