@@ -1,0 +1,164 @@
+// A host whose scrapes lose any of their rows, and a slow model of what should be made of them.
+import ./counters { Reading, Scrape }
+import ./export { Host }
+import ./history { History }
+import ./latency { unbounded }
+
+const period_seconds = 8
+
+type Wait = Int where 1 <= it <= 3
+type Few = Int where 0 <= it <= 2
+type Luck = Int where 0 <= it <= 15
+
+// `served` has a count for each of the three buckets. With some luck, the counters are first reset,
+// or `started` is left blank or moves to a few seconds ago.
+data Step { wait: Wait, has_low: Bool, has_high: Bool, served: [Few; 3], luck: Luck }
+type Steps = List<Step> where 3 <= it.size <= 10
+
+fn scrapes_of(steps: [Step], has_started: Bool) -> List<Scrape> {
+  var scrapes = List<Scrape>(), now = 6, started = 0, counts = [0, 0, 0]
+  for step in steps {
+    now += step.wait
+    if step.luck is 5 | 6 { counts = [0, 0, 0] }
+    if step.luck is 6 | 7 { started = now - 3 }
+    for at in 0..3 { counts[at] += step.served[at] }
+    var readings = List<Reading>()
+    if step.has_low { readings.push(Reading { up_to: 10, count: counts[0] }) }
+    if step.has_high {
+      readings.push(Reading { up_to: 20, count: counts[0] + counts[1] })
+    }
+
+    readings.push(Reading { up_to: unbounded, count: counts.sum() })
+    is_given = has_started and step.luck is not 3 | 4
+    scrapes.push(Scrape {
+      time: Moment.from_seconds(now),
+      started: if is_given { Moment.from_seconds(started) } else { none },
+      readings,
+    })
+  }
+
+  scrapes
+}
+
+fn boundaries(scrape: Scrape) -> List<Int> { scrape.readings.map(reading => Int(reading.up_to)) }
+
+fn lacks_some(scrape: Scrape, other: Scrape) -> Bool {
+  boundaries(other).any(up_to => not boundaries(scrape).has(up_to))
+}
+
+// What the count gained at each boundary that both scrapes have.
+fn gains(before: Scrape, after: Scrape) -> List<(Int, Int)> {
+  after.readings.filter_map(
+    now => before.readings
+      .first_where(earlier => earlier.up_to == now.up_to)
+      .map(earlier => (Int(now.up_to), now.count - earlier.count))
+  )
+}
+
+fn has_fewer(before: Scrape, after: Scrape) -> Bool {
+  not ([0] + gains(before, after).map(gain => gain.1)).is_sorted()
+}
+
+fn shows_restart(before: Scrape, after: Scrape, fullest: Scrape) -> Bool {
+  if has_fewer(before, after) { return true }
+  started = after.started else return lacks_some(after, fullest) and lacks_some(fullest, after)
+  before.started != started
+    and (started >= before.time
+      or (before.started is some(earlier) and before.time - started < started - earlier))
+}
+
+// `fullest` is the scrape that a later one's boundaries are compared with.
+data Seen { scrape: Scrape, is_restart: Bool, fullest: Scrape }
+
+fn look_at(scrapes: [Scrape]) -> List<Seen> {
+  var seen: List<Seen> = [Seen { scrape: scrapes[0], is_restart: false, fullest: scrapes[0] }]
+  for scrape in scrapes[1..] {
+    last = seen[seen.size - 1]
+    is_restart = shows_restart(last.scrape, scrape, last.fullest)
+    is_fullest = is_restart or scrape.readings.size > last.fullest.readings.size
+    seen.push(Seen { scrape, is_restart, fullest: if is_fullest { scrape } else { last.fullest } })
+  }
+
+  seen
+}
+
+fn period_of(second: Int) -> Int { (second - 1).floor_div(period_seconds) * period_seconds }
+
+// The scrapes between these two are damaged, and should make no difference to the periods.
+fn is_mended(seen: [Seen], first: Int, last: Int) -> Bool {
+  (before, after) = (seen[first].scrape, seen[last].scrape)
+  boundaries(before) == boundaries(after)
+    and seen[first + 1..last].all(
+      between => lacks_some(between.scrape, before) and not lacks_some(before, between.scrape)
+    )
+    and period_of(before.time.seconds() + 1) == period_of(after.time.seconds())
+    and not seen[first + 1..last + 1].any(step => step.is_restart)
+    and not shows_restart(before, after, seen[first].fullest)
+}
+
+fn without_damaged(seen: [Seen]) -> List<Seen> {
+  var is_kept = List.filled(seen.size, true)
+  for first in 0..seen.size {
+    for last in first + 2..seen.size {
+      if not is_mended(seen, first, last) { continue }
+      for at in first + 1..last { is_kept[at] = false }
+    }
+  }
+
+  List.filled_by(seen.size, at => at).filter(at => is_kept[at]).map(at => seen[at])
+}
+
+// The fewest and the most of a period's requests that can have taken at most `limit`.
+fn bounds(kept: [Seen], start: Int, limit: Int) -> (Int, Int) {
+  var fewest = 0, most = 0
+  for at in 1..kept.size {
+    scrape = kept[at].scrape
+    if period_of(scrape.time.seconds()) != start { continue }
+    shown = if kept[at].is_restart {
+      scrape.readings.map(reading => (Int(reading.up_to), Int(reading.count)))
+    } else {
+      gains(kept[at - 1].scrape, scrape)
+    }
+
+    fewest += shown.last_where(gain => gain.0 <= limit)?.1 else 0
+    most += shown.first_where(gain => gain.0 >= limit)?.1 else panic("both have +Inf")
+  }
+
+  (fewest, most)
+}
+
+// The first scrape is at the history's start, so it's a baseline.
+fn carry(seen: [Seen]) -> History {
+  host = Host { name: "a", scrapes: seen.map(one => one.scrape) }
+  history.recover([host], 1s * period_seconds) else panic("there are scrapes")
+}
+
+test "lost rows widen the bounds only where no two scrapes of a period make up for them" (
+  steps: Steps,
+  has_started: Bool,
+) {
+  opening = Scrape { time: Moment.epoch(), readings: [Reading { up_to: unbounded, count: 0 }] }
+  seen = look_at([opening] + scrapes_of(steps, has_started))
+  var partial = 0
+  for at in 1..seen.size {
+    (before, after) = (seen[at - 1].scrape, seen[at].scrape)
+    if has_fewer(before, after) and after.started is not none and after.started == before.started {
+      expect carry(seen) fails export.Invalid { .. }
+      return
+    }
+
+    if not seen[at].is_restart and boundaries(before) != boundaries(after) { partial += 1 }
+  }
+
+  (past, kept) = (carry(seen), without_damaged(seen))
+  for period in past.periods {
+    for limit in [10, 20, unbounded] {
+      expect (period.requests.fewest_within(limit), period.requests.most_within(limit))
+        == bounds(kept, period.start.seconds(), limit)
+    }
+  }
+
+  expect past.periods == carry(kept).periods
+  expect past.periods.sum(period => period.restarts) == seen.count(one => one.is_restart)
+  expect past.partial_spans == partial
+}
