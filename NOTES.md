@@ -8,7 +8,7 @@ None.
 
 1. Each period keeps exactly its number of requests.
 2. No bucket goes negative, even across a restart.
-3. The count below a boundary that both systems share stays exact.
+3. The count below a boundary that both systems share stays exact. Where a scrape has lost that row, it's exact only if the scrape is passed over, as below. Other lost rows give bounds.
 4. A period is called a breach only if every placement of its requests within the old buckets would make it one, and is called met only if none would.
 5. The true percentile is never outside the bounds that I'm given.
 6. The series counts every request but the baselines' exactly once, in the period in which it was first scraped, whatever the order of the export's rows.
@@ -20,12 +20,13 @@ None.
 ## Other rules
 - A host has restarted if a bucket has fewer requests than at the last scrape, or if `started` has changed to a time since then, or to one that's nearer to that scrape than to the start which it gave. Any other change of `started` is taken for a clock's wobble. Without `started`, it has also restarted if one boundary has gone and another has come, compared with its fullest scrape since the last restart. All of that scrape's counts are then new.
 - If boundaries only come or only go, and nothing else shows a restart, the counters are taken to go on, and the summary counts such scrapes.
+- Take two scrapes of a host with the same boundaries, where each scrape between them has only some of those boundaries, and no others. If the stretch between the two lies within one period, the scrapes between are passed over, and the files are as if they weren't there. That doesn't apply if a restart shows at any step, or by comparing the two directly. Restarts, refusals and the summary's count still come from every scrape, so what shows only in the direct comparison is neither counted as a restart nor refused.
 - If a bucket has fewer requests than at the last scrape and `started` is the same, the export contradicts itself, and is refused.
 - If a host's `started` returns to exactly an earlier value, having been more than 60 seconds later in between, the run exits with 1 and saves nothing. The message names the host and its first such scrape.
 - With `--per-bucket`, any row whose count falls shows a restart. Boundaries that change with no sign of a restart are refused, since a dropped row takes its requests with it.
 - The history begins at the last edge of a period that's no later than the export's first scrape. No earlier period gets a row, even if a stretch reaches back into it.
 - Periods are counted from the start of 1970 in UTC, so weeks begin on Thursday. Each includes its end but not its start.
-- Requests were served after their host's previous scrape (or after `started`, for a restart or a new host, even if that's earlier), and no later than the scrape that counted them. If that stretch lies within one period, they're dated to it. Otherwise they're undated in every period that it overlaps, however slightly. To begin or end on an edge isn't to cross it.
+- Requests were served after their host's previous scrape that isn't passed over (or after `started`, for a restart or a new host, even if that's earlier), and no later than the scrape that counted them. If that stretch lies within one period, they're dated to it. Otherwise they're undated in every period that it overlaps, however slightly. To begin or end on an edge isn't to cross it.
 - With `--baseline-age`, every baseline's requests, with or without `started`, were served after its scrape's time less that age. They're undated in just the periods of the history that this stretch overlaps, even if that's only one. The summary says so whenever requests were left out.
 - If `started` is the very time of the scrape, its requests are dated to that scrape's period.
 - A period in which no host was scraped has no rows unless it has undated requests. A host's baseline isn't a scrape for this purpose.

@@ -51,8 +51,13 @@ the same one is refused.
 period in which it was first scraped. `in_bucket` is a bucket's own count, and `count` includes
 those below. Where a new boundary cuts an old bucket, these are estimates, and the true count is
 from `count_at_least` to `count_at_most`. Those bounds are about the requests that are counted
-there, some of which may have been served in an earlier period. A scrape that lacks a row widens the
-old buckets of the requests on both sides of it, so even a shared boundary then has only bounds.
+there, some of which may have been served in an earlier period.
+
+Scrapes that have lost rows are **passed over** if they lie between two that have the same
+boundaries, the stretch between those two is within one period, and no restart shows. The files are
+then as if the damaged scrapes weren't there, though the summary counts them. Any other lost row
+widens the old buckets of the requests on both sides of it, so even a shared boundary then has only
+bounds.
 
 **periods.csv** has each period's `requests`, as the series counts them, and its `restarts`. The
 rest is about the requests that were really served in it:
@@ -124,14 +129,17 @@ Proved, of the scrapes: no host's `started` returns to an earlier value after be
 seconds later. The check for that refuses nothing else.
 
 Proved, from scrapes to stretches:
-- Each scrape ends one stretch. It begins at the scrape before, or at `started` for a restart or a
-  new host. A baseline's begins `--baseline-age` before its scrape, or without that option, with the
-  history. None begins before the history.
+- A scrape is passed over just when the rule in NOTES.md says so, and then adds no requests.
+- Each other scrape ends one stretch. It begins at the last scrape that wasn't passed over, or at
+  `started` for a restart or a new host. A baseline's begins `--baseline-age` before its scrape, or
+  without that option, with the history. None begins before the history.
 - A restart is found just when the rule in NOTES.md says so. The stretch then has all of that
   scrape's counts. Otherwise it has what they gained, at each boundary that both scrapes have.
+- Where scrapes are passed over, the requests between the two on either side have an exact count at
+  every boundary that those two have.
 - So a host's stretches add up to its last count, plus the last before each restart that was found.
   That holds in all, and at every boundary that all its scrapes have.
-- Between two scrapes with the same `started`, a host has just the requests that its total gained.
+- A stretch between two scrapes with the same `started` has just the requests that the total gained.
 - The number of requests that are reported as left out is the sum of the baselines.
 
 Proved, from stretches to periods:
@@ -171,5 +179,7 @@ Only tested:
   scraped at any times, and has releases, lost rows, baselines with and without an age, processes
   that overlap, and restarts with and without `started`. It has none of the cases in which a verdict
   can be false.
+- That the periods are the same as if the scrapes that are passed over weren't in the export, and
+  the summary's count of scrapes that gained or lost a boundary.
 - That a valid export is accepted, and the limit on added rows.
 - That the folder is whole or absent after a crash, and that nothing is overwritten.

@@ -4,7 +4,7 @@ import ./histogram { Bucket, Count, Histogram, below_zero, measured }
 import ./latency { Latency, unbounded }
 import ./timeline { PeriodLength }
 
-part lemmas/counters
+part bridges, lemmas/counters
 
 // `count` requests have taken at most `up_to`.
 pub data Reading { up_to: Latency, count: Count }
@@ -30,7 +30,7 @@ pub type Time = Moment where 0 <= it.ms() <= time.max_millis
 
 // What's needed to date a host's requests, besides its scrapes. `baseline_age` is how old a
 // baseline's requests can be, if the user has said.
-pub data Dating { history_start: Moment, baseline_age: PeriodLength? = none }
+pub data Dating { history_start: Moment, period: PeriodLength, baseline_age: PeriodLength? = none }
 
 // The requests that a host served after `from`, and up to `to`. A baseline runs from the history's
 // start, though its requests may be older, unless a limit on its age rules that out.
@@ -237,7 +237,16 @@ pub fn Scrape.start_during(self, history_start: Moment) -> Moment? {
   if started >= history_start and @time > history_start { started } else { none }
 }
 
-// `known` is the fullest scrape since the last restart.
+// Returns none if the two scrapes show a restart. `known` is the fullest one since the last
+// restart.
+fn gain_between(before: Scrape, after: Scrape, known: [Reading]) -> Histogram? {
+  claim (result is none) == shows_restart(before, after, known)
+  claim if result is some(requests) { is_gain(requests.buckets, before.readings, after.readings) }
+
+  if after.is_new_process(before) or after.is_reset or after.is_new_release(known) { return none }
+  increase(before.readings, after.readings)
+}
+
 fn span_between(before: Scrape, after: Scrape, known: [Reading], history_start: Moment) -> Span {
   claim if succeeds { result.lies_between(before, after, history_start) }
   claim if succeeds {
@@ -257,10 +266,7 @@ fn span_between(before: Scrape, after: Scrape, known: [Reading], history_start: 
     result.requests.total() == after.total() - before.total()
   }
 
-  if not after.is_new_process(before)
-      and not after.is_reset
-      and not after.is_new_release(known)
-      and increase(before.readings, after.readings) is some(requests) {
+  if gain_between(before, after, known) is some(requests) {
     is_whole = before.readings.size == requests.buckets.size == after.readings.size
     continuity: Continuity = if is_whole { :unbroken } else { :missing_rows }
     return Span { from: before.time, to: after.time, requests, continuity }
@@ -290,6 +296,7 @@ pub spec fn is_new_host(scrapes: [Scrape], history_start: Moment) -> Bool {
 // The first of the fullest scrapes from the last restart up to `at`.
 spec fn fullest_up_to(scrapes: [Scrape], at: Int) -> Int {
   claim 0 <= result <= max(at, 0)
+  claim if 0 <= at < scrapes.size { scrapes[at].readings.size <= scrapes[result].readings.size }
 
   if at <= 0 or at >= scrapes.size { return 0 }
   fullest = fullest_up_to(scrapes, at - 1)
@@ -307,7 +314,7 @@ spec fn Span.is_as_old_as_allowed(self, dating: Dating) -> Bool {
   @from.micros() == max(dating.history_start.micros(), @to.micros() - age.micros())
 }
 
-// This is the span that ends at that scrape.
+// This is the span that ends at that scrape. It's empty if the scrape is passed over.
 pub spec fn Span.ends_at(self, scrapes: [Scrape], at: Int, dating: Dating) -> Bool {
   0 <= at < scrapes.size
     and if at == 0 {
@@ -320,8 +327,14 @@ pub spec fn Span.ends_at(self, scrapes: [Scrape], at: Int, dating: Dating) -> Bo
         } else {
           @continuity is :baseline and @is_as_old_as_allowed(dating)
         }
+    } else if is_passed_over(scrapes, at, dating.period) {
+      @from == @to == scrapes[at].time
+        and @requests.buckets.is_empty()
+        and not @is_cut_short
+        and @continuity is :unbroken | :missing_rows
     } else {
-      @lies_between(scrapes[at - 1], scrapes[at], dating.history_start)
+      before = scrapes[kept_up_to(scrapes, at - 1, dating.period)]
+      @lies_between(before, scrapes[at], dating.history_start)
         and (@continuity is :restart) == has_restarted(scrapes, at)
     }
 }
@@ -335,13 +348,15 @@ pub spec fn are_spans_of(spans: [Span], scrapes: [Scrape], dating: Dating) -> Bo
   spans.size == scrapes.size and are_first_spans_of(spans, scrapes, dating)
 }
 
-// Each span begins where the last one ended, unless `started` shows when a new process began.
+// Apart from those of the scrapes that are passed over, each span begins where the last one ended,
+// unless `started` shows when a new process began.
 pub proof fn spans_follow_each_other(spans: [Span], scrapes: Scrapes, dating: Dating) {
   require are_spans_of(spans, scrapes, dating)
   require every scrape in scrapes { dating.history_start <= scrape.time }
   claim every span in spans { span.from <= span.to }
   claim every at in 1..spans.size {
-    spans[at - 1].to == spans[at].from
+    is_passed_over(scrapes, at, dating.period)
+      or spans[kept_up_to(scrapes, at - 1, dating.period)].to == spans[at].from
       or (spans[at].continuity is :restart
         and scrapes[at].started is some(started)
         and spans[at].from == max(started, dating.history_start))
@@ -383,6 +398,25 @@ pub proof fn spans_add_up(spans: [Span], scrapes: [Scrape], dating: Dating, up_t
   first_spans_add_up(spans, scrapes, dating, up_to, scrapes.size - 1)
 }
 
+// Rows that are lost between the ends of a bridge leave no doubt at any boundary that those have.
+pub proof fn bridges_keep_counts_exact(
+  spans: [Span],
+  scrapes: [Scrape],
+  dating: Dating,
+  first: Int,
+  last: Int,
+) {
+  require are_spans_of(spans, scrapes, dating) and is_bridge(scrapes, first, last, dating.period)
+  claim every at in first + 1..last + 1 {
+    every reading in scrapes[first].readings {
+      measured(spans[at].requests.buckets, :fewest_within(reading.up_to))
+        == measured(spans[at].requests.buckets, :most_within(reading.up_to))
+    }
+  } by {
+    bridge_is_exact(spans[at], scrapes, dating, first, last, at, reading)
+  }
+}
+
 fn Dating.baseline_start(self, scraped: Time) -> Moment {
   age = @baseline_age else return @history_start
   max(scraped - age, @history_start)
@@ -404,18 +438,56 @@ fn first_span(scrapes: [Scrape], dating: Dating) -> Span {
   }
 }
 
+// Places in one host's scrapes. `fullest` is the fullest since the last restart. The next requests
+// are those from the scrape at `from` to the one at `to`, and any between them are passed over.
+data Walk { fullest: Int = 0, from: Int = 0, to: Int = 0 }
+
+// The walk has come as far as this scrape.
+spec fn Walk.is_at(self, scrapes: [Scrape], at: Int, period: PeriodLength) -> Bool {
+  0 <= @from <= at <= @to < scrapes.size
+    and @fullest == fullest_up_to(scrapes, at)
+    and not is_passed_over(scrapes, @from, period)
+    and not is_passed_over(scrapes, @to, period)
+    and (at == @to
+      or (is_bridge(scrapes, @from, @to, period)
+        and kept_up_to(scrapes, at, period) == @from
+        and @fullest == fullest_up_to(scrapes, @from)))
+}
+
+// Returns the span that ends at this scrape.
+fn Walk.step_to(edit self, scrapes: [Scrape], at: Int, dating: Dating) -> Span {
+  proved require at < scrapes.size and @is_at(scrapes, at - 1, dating.period)
+  claim if succeeds {
+    result.ends_at(scrapes, at, dating) and @is_at(scrapes, at, dating.period)
+  }
+
+  known = scrapes[@fullest].readings
+  if @to < at {
+    (@from, @to) = (at - 1, bridge_end(scrapes, at - 1, known, dating.period) else at)
+  }
+
+  proof next_is_kept(scrapes, @from, @to, dating.period)
+
+  // Even on a bridge, a scrape's continuity is with the one just before it.
+  step = span_between(scrapes[at - 1], scrapes[at], known, dating.history_start)
+  if scrapes[at].readings.size > known.size or step.continuity is :restart { @fullest = at }
+  if @from + 1 == @to { return step }
+  if at < @to {
+    return Span { ..step, from: step.to, requests: Histogram {} }
+  }
+
+  bridge = span_between(scrapes[@from], scrapes[at], known, dating.history_start)
+  Span { ..bridge, continuity: step.continuity }
+}
+
 // Takes one host's scrapes, oldest first.
 pub fn each_span<E>(scrapes: [Scrape], dating: Dating, handle: fn(Span) fails E) {
   if scrapes.is_empty() { return }
   handle(first_span(scrapes, dating))
-  var fullest = 0
+  var walk = Walk {}
   for at in 1..scrapes.size {
-    invariant fullest == fullest_up_to(scrapes, at - 1)
+    invariant walk.is_at(scrapes, at - 1, dating.period)
 
-    known = scrapes[fullest].readings
-    span = span_between(scrapes[at - 1], scrapes[at], known, dating.history_start)
-    is_fuller = scrapes[at].readings.size > known.size
-    if is_fuller or span.continuity is :restart { fullest = at }
-    handle(span)
+    handle(walk.step_to(scrapes, at, dating))
   }
 }

@@ -12,7 +12,7 @@ fn scrape(second: Int, counts: [(Int, Int)], started: Int? = none) -> Scrape {
 
 fn all_spans(scrapes: [Scrape]) -> List<Span> {
   var found = List<Span>()
-  each_span(scrapes, Dating { history_start: Moment.epoch() }, span => found.push(span))
+  each_span(scrapes, Dating { history_start: Moment.epoch(), period: 1h }, span => found.push(span))
   found
 }
 
@@ -101,4 +101,45 @@ test "any other host's baseline runs from the history's start" {
 
 test "a scrape at the history's start is a baseline, even if its process had just begun" {
   expect all_spans([scrape(0, [(inf, 0)], started: 0)]) == [span(0, 0, :baseline, [(inf, 0)])]
+}
+
+test "damaged scrapes end empty spans, and the whole one after them has all the requests" {
+  expect spans([
+    scrape(0, [(10, 0), (20, 0), (inf, 0)]),
+    scrape(60, [(10, 1), (inf, 2)]),
+    scrape(120, [(inf, 4)]),
+    scrape(180, [(inf, 5)]),
+    scrape(240, [(10, 3), (20, 5), (inf, 6)]),
+  ])
+    == [
+      span(60, 60, :missing_rows, []),
+      span(120, 120, :missing_rows, []),
+      span(180, 180, :unbroken, []),
+      span(0, 240, :missing_rows, [(10, 3), (20, 2), (inf, 1)]),
+    ]
+}
+
+test "damage within other damage is passed over, even if the rest crosses a period's edge" {
+  expect spans([
+    scrape(0, [(10, 0), (20, 0), (inf, 0)]),
+    scrape(60, [(10, 1), (inf, 2)]),
+    scrape(120, [(inf, 4)]),
+    scrape(3600, [(10, 3), (inf, 5)]),
+    scrape(3601, [(10, 3), (20, 5), (inf, 6)]),
+  ])
+    == [
+      span(0, 60, :missing_rows, [(10, 1), (inf, 1)]),
+      span(120, 120, :missing_rows, []),
+      span(60, 3600, :missing_rows, [(10, 2), (inf, 1)]),
+      span(3600, 3601, :missing_rows, [(10, 0), (inf, 1)]),
+    ]
+}
+
+test "a bucket that shrinks only across a damaged scrape leaves bounds, and isn't refused" {
+  started = each(none, some(-5))
+  expect spans([
+    scrape(0, [(10, 5), (inf, 8)], started),
+    scrape(60, [(inf, 9)], started),
+    scrape(120, [(10, 4), (inf, 11)], started),
+  ]) == [span(0, 60, :missing_rows, [(inf, 1)]), span(60, 120, :missing_rows, [(inf, 2)])]
 }

@@ -10,11 +10,71 @@ proof fn all_rise(readings: [Reading]) {
   }
 }
 
+// Like `counted_by`, but a scrape that's passed over has added nothing yet.
+spec fn carried_by(scrapes: [Scrape], at: Int, period: PeriodLength, up_to: Latency) -> Int {
+  if not (0 <= at < scrapes.size) { return 0 }
+  counted_by(scrapes, at, up_to)
+    - count_at(scrapes[at], up_to)
+    + count_at(scrapes[kept_up_to(scrapes, at, period)], up_to)
+}
+
+// Bridges may lie within each other, but never cross.
+proof fn next_is_kept(scrapes: [Scrape], from: Int, to: Int, period: PeriodLength) {
+  require 0 <= from < to < scrapes.size and not is_passed_over(scrapes, from, period)
+  require is_bridge(scrapes, from, to, period)
+    or (to == from + 1
+      and every last in 0..scrapes.size { not is_bridge(scrapes, from, last, period) })
+  claim not is_passed_over(scrapes, to, period)
+}
+
+proof fn kept_is_before_bridge(
+  scrapes: [Scrape],
+  first: Int,
+  last: Int,
+  at: Int,
+  period: PeriodLength,
+) {
+  require is_bridge(scrapes, first, last, period) and first <= at < last
+  claim kept_up_to(scrapes, at, period) == kept_up_to(scrapes, first, period)
+  decreases at - first
+
+  if at > first { kept_is_before_bridge(scrapes, first, last, at - 1, period) }
+}
+
+proof fn bridge_is_exact(
+  span: Span,
+  scrapes: [Scrape],
+  dating: Dating,
+  first: Int,
+  last: Int,
+  at: Int,
+  reading: Reading,
+) {
+  require is_bridge(scrapes, first, last, dating.period) and first < at <= last
+  require span.ends_at(scrapes, at, dating) and scrapes[first].readings.has(reading)
+  claim measured(span.requests.buckets, :fewest_within(reading.up_to))
+    == measured(span.requests.buckets, :most_within(reading.up_to))
+
+  kept_is_before_bridge(scrapes, first, last, last - 1, dating.period)
+  if not is_passed_over(scrapes, at, dating.period) {
+    prove at == last
+    prove not is_passed_over(scrapes, first, dating.period)
+    prove is_gain(span.requests.buckets, scrapes[first].readings, scrapes[last].readings)
+    prove has_boundary(scrapes[last].readings, reading.up_to)
+    prove has_exactly(
+      span.requests.buckets,
+      count_at(scrapes[last], reading.up_to) - reading.count,
+      reading.up_to,
+    )
+  }
+}
+
 proof fn span_is_counted(span: Span, scrapes: [Scrape], at: Int, dating: Dating, up_to: Latency) {
   require span.ends_at(scrapes, at, dating)
   require up_to == unbounded or scrapes.all(scrape => has_boundary(scrape.readings, up_to))
 
-  spec gained = counted_by(scrapes, at, up_to) - counted_by(scrapes, at - 1, up_to)
+  spec gained = carried_by(scrapes, at, dating.period, up_to)
+    - carried_by(scrapes, at - 1, dating.period, up_to)
   claim measured(span.requests.buckets, :fewest_within(up_to)) == gained
   claim measured(span.requests.buckets, :most_within(up_to)) == gained
 
@@ -31,7 +91,7 @@ proof fn first_spans_add_up(
   require 0 <= last < scrapes.size and are_spans_of(spans, scrapes, dating)
   require up_to == unbounded or scrapes.all(scrape => has_boundary(scrape.readings, up_to))
 
-  spec shown = counted_by(scrapes, last, up_to)
+  spec shown = carried_by(scrapes, last, dating.period, up_to)
   spec done = spans[..last + 1]
   claim done.sum(span => measured(span.requests.buckets, :fewest_within(up_to))) == shown
   claim done.sum(span => measured(span.requests.buckets, :most_within(up_to))) == shown
