@@ -60,7 +60,6 @@ proof fn bridge_is_exact(
     prove at == last
     prove not is_passed_over(scrapes, first, dating.period)
     prove is_gain(span.requests.buckets, scrapes[first].readings, scrapes[last].readings)
-    prove has_boundary(scrapes[last].readings, reading.up_to)
     prove has_exactly(
       span.requests.buckets,
       count_at(scrapes[last], reading.up_to) - reading.count,
