@@ -30,7 +30,8 @@ the result can't be saved.
 
 Give one or more CSV files, or `-` for standard input. Rows may come in any order. They're held in
 memory: three years of 30 hosts, in 35 million rows, took 8 seconds and 1.1 GB. Each row
-takes longer as the boundaries multiply: with 1,000 of them, about ten times as long.
+takes longer as the boundaries multiply: with 1,000 of them, about ten times as long. It's slower
+still if hundreds of scrapes in one period each lose one more row than the last, around a restart.
 
 | Column | Holds |
 |-|-|
@@ -54,10 +55,10 @@ from `count_at_least` to `count_at_most`. Those bounds are about the requests th
 there, some of which may have been served in an earlier period.
 
 Scrapes that have lost rows are **passed over** if they lie between two that have the same
-boundaries, the stretch between those two is within one period, and no restart shows. The files are
-then as if the damaged scrapes weren't there, though the summary counts them. Any other lost row
-widens the old buckets of the requests on both sides of it, so even a shared boundary then has only
-bounds.
+boundaries, and have only some of those. The stretch between the two has to be within one period,
+with no sign of a restart. The files are then as if the damaged scrapes weren't there, though the
+summary counts them. Any other lost row widens the old buckets of the requests on both sides of it,
+so even a shared boundary then has only bounds.
 
 **periods.csv** has each period's `requests`, as the series counts them, and its `restarts`. The
 rest is about the requests that were really served in it:
@@ -135,19 +136,19 @@ Proved, from scrapes to stretches:
   without that option, with the history. None begins before the history.
 - A restart is found just when the rule in NOTES.md says so. The stretch then has all of that
   scrape's counts. Otherwise it has what they gained, at each boundary that both scrapes have.
-- Where scrapes are passed over, the requests between the two on either side have an exact count at
-  every boundary that those two have.
 - So a host's stretches add up to its last count, plus the last before each restart that was found.
   That holds in all, and at every boundary that all its scrapes have.
+- Where scrapes are passed over, the requests between the two on either side have an exact count at
+  every boundary that those two have.
 - A stretch between two scrapes with the same `started` has just the requests that the total gained.
 - The number of requests that are reported as left out is the sum of the baselines.
 
 Proved, from stretches to periods:
 - The series has each stretch's requests once, in the period in which they were first scraped, and
   has no baseline's.
-- They're dated to a period if the whole stretch lies within it, unless they may be from before the
-  history. Otherwise they're undated in every period that it overlaps. A period has no others, and
-  each keeps its old bucket's range.
+- They're dated to a period if the whole stretch lies within it, unless they're a baseline's or may
+  be from before the history. Otherwise they're undated in every period that it overlaps. A period
+  has no others, and each keeps its old bucket's range.
 - There's one row for each period that has undated requests, or a scrape that isn't a baseline. They
   are in order, and there are no other rows.
 

@@ -39,7 +39,7 @@ pub spec fn is_start(start: Moment, length: PeriodLength) -> Bool {
 pub type Share = scraped | dated | undated
 
 // Says which periods have a span's requests, without the rounding that the code uses to find them.
-// A baseline's may be from before the history, so they're never dated, and aren't in the series.
+// A baseline's are never dated, whatever their age, and aren't in the series.
 pub spec fn has_share(start: Moment, length: PeriodLength, span: Span, share: Share) -> Bool {
   (from, to) = (span.from.micros() - start.micros(), span.to.micros() - start.micros())
   is_scraped = 0 < to <= length.micros() and span.continuity is not :baseline
