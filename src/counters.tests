@@ -143,3 +143,11 @@ test "a bucket that shrinks only across a damaged scrape leaves bounds, and isn'
     scrape(120, [(10, 4), (inf, 11)], started),
   ]) == [span(0, 60, :missing_rows, [(inf, 1)]), span(60, 120, :missing_rows, [(inf, 2)])]
 }
+
+test "a scrape with a boundary that the two around it lack isn't passed over" {
+  expect spans([
+    scrape(0, [(10, 0), (20, 0), (inf, 0)], started: -5),
+    scrape(60, [(15, 1), (inf, 2)], started: -5),
+    scrape(120, [(10, 3), (20, 5), (inf, 6)], started: -5),
+  ]) == [span(0, 60, :missing_rows, [(inf, 2)]), span(60, 120, :missing_rows, [(inf, 4)])]
+}
