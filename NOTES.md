@@ -16,6 +16,9 @@ None.
 8. Whenever the hosts were scraped, `breach`, `met` and the bounds on percentiles and slow requests are true of the recorded requests that were really served in that period.
 9. A period whose recorded requests really missed the target is a `breach` in the new buckets, or is in unprovable.csv.
 10. With `--baseline-age`, rules 8 and 9 hold if no baseline's request is older than I said. The age never changes the series.
+11. An incident's verdicts and bounds, and each of its hosts', are true of the recorded requests that were really served in it, as rules 8 and 10 say of periods. Its hosts' request counts and slow counts add up to its own.
+12. An incident with a period's edges and target has that period's verdicts and bounds, unless it's `no_data`.
+13. Incidents never change series.csv, periods.csv or unprovable.csv, or each other's rows.
 
 ## Other rules
 - A host has restarted if a bucket has fewer requests than at the last scrape, or if `started` has changed to a time since then, or to one that's nearer to that scrape than to the start which it gave. Any other change of `started` is taken for a clock's wobble. Without `started`, it has also restarted if one boundary has gone and another has come, compared with its fullest scrape since the last restart. All of that scrape's counts are then new.
@@ -37,3 +40,7 @@ None.
 - Boundaries are rounded to the nanosecond, so 0.3 and 0.30000000000000004 are the same one.
 - A repeated row counts once, and other columns are ignored. Rows that disagree, a bad cell, or cumulative counts that fall as `le` rises stop the run, and nothing is saved.
 - Times are from 1970 to 9999, and are cut to the microsecond. A history has at most 2^63 - 1 requests, with its baselines.
+- An incident is judged by these rules as if it were a period, with its own edges. Which scrapes are baselines or restarts, and where the history begins, still come from the export and `--period`.
+- An incident's `restarts` include those of hosts that have no requests in it, and so no row. For `no_data`, `restarts` is blank like the other counts.
+- An incident's name loses the spaces around it, as a host's does, and names are then compared byte for byte. A name is more than one line if it still has any of Unicode's line breaks. It's never altered to keep a spreadsheet from running it.
+- The list of incidents needs its header even if it has no rows. It's read before the export, so if both are bad, the exit code is 2.
