@@ -1,5 +1,6 @@
 // A host whose scrapes lose any of their rows, and a slow model of what should be made of them.
 import ./counters { Reading, Scrape }
+import ./csv_file
 import ./export { Host }
 import ./history { History }
 import ./latency { unbounded }
@@ -143,7 +144,7 @@ test "lost rows widen the bounds only where no two scrapes of a period make up f
   for at in 1..seen.size {
     (before, after) = (seen[at - 1].scrape, seen[at].scrape)
     if has_fewer(before, after) and after.started is not none and after.started == before.started {
-      expect carry(seen) fails export.Invalid { .. }
+      expect carry(seen) fails csv_file.Invalid { .. }
       return
     }
 

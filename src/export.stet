@@ -1,13 +1,10 @@
 // Reads the old system's export, and gathers its rows into each host's scrapes.
-import csv
 import time
-import unicode
 import ./counters { Reading, Scrape, Scrapes }
+import ./csv_file { File, Invalid }
 import ./histogram { Count }
 import ./latency { unbounded }
 import ./starts { Starts, was_replaced }
-
-pub data Invalid { message: Text }
 
 // Whether a row's count includes the buckets below it.
 pub type Counts = cumulative | per_bucket
@@ -16,10 +13,7 @@ pub data Host { name: Text, scrapes: Scrapes }
 
 type Column = time | host | le | count | started
 
-// One CSV file that's being read. `places` says where its header has each Column.
-pub type File { rows: csv.LineReader, has_header: Bool = false, places: [Int?; 5] = [none; 5] }
-
-pub fn File.new() -> File { File { rows: csv.named_line_reader(',') } }
+pub fn new_file() -> File { File.new(Column.all.map(column => column.name)) }
 
 data Row { time: Moment, host: Str, reading: Reading, started: Moment? }
 
@@ -31,61 +25,20 @@ pub type Export { drafts: Map<Text, Map<Moment, Draft>> = Map() }
 
 pub fn Export.new() -> Export { Export {} }
 
-type UnixTime = Decimal(6)
 type WholeNumber = Decimal(0)
 
-// What's finer than a microsecond is dropped, as it is from an RFC 3339 time.
-fn parse_unix_time(text: Str) -> Moment? {
-  seconds = try (UnixTime.read(text) else UnixTime.from_float(try text.to_float(), :floor))
-  Moment.checked_from_micros(seconds.units)
-}
-
-fn parse_time(text: Str) -> Moment? {
-  moment = try (time.parse(text) else parse_unix_time(text))
-  if moment >= Moment.epoch() and moment.ms() <= time.max_millis { moment } else { none }
-}
-
-// A name matches whatever its case or the spaces around it.
-fn File.read_header(edit self) {
-  for at, name in @rows.names {
-    column = Column.from_name(unicode.trim(name).lower_ascii()) else continue
-    if @places[Int(column)] is not none {
-      fail Invalid { message: "the header has the column \"{column.name}\" twice" }
-    }
-
-    @places[Int(column)] = at
-  }
-
-  @has_header = not @rows.names.is_empty()
-}
-
-fn File.has(self, column: Column) -> Bool { @places[Int(column)] is not none }
-
-fn no_column(column: Column) -> Invalid {
-  Invalid { message: "the header has no column \"{column.name}\"" }
-}
-
-fn File.cell(self, column: Column) -> Str {
-  at = @places[Int(column)] else fail no_column(column)
-  @rows.row[at].trim()
-}
-
-fn bad_time(column: Str) -> Invalid {
-  Invalid { message: "{column} has to be an RFC 3339 time or Unix seconds, from 1970 to 9999" }
-}
-
 fn parse_row(file: File) -> Row {
-  scraped = parse_time(file.cell(:time)) else fail bad_time("time")
-  host = file.cell(:host)
+  scraped = file.time(Int(Column.time))
+  host = file.cell(Int(Column.host))
   if host.is_empty() { fail Invalid { message: "host is empty" } }
-  up_to = latency.parse(file.cell(:le))
+  up_to = latency.parse(file.cell(Int(Column.le)))
     else fail Invalid { message: "le has to be from 0 to 9e9 seconds, or +Inf" }
-  count = parse_count(file.cell(:count))
+  count = parse_count(file.cell(Int(Column.count)))
     else fail Invalid { message: "count has to be a whole number from 0 to 2^63 - 1" }
 
   var started: Moment? = none
-  if file.has(:started) and not file.cell(:started).is_blank() {
-    start = parse_time(file.cell(:started)) else fail bad_time("started")
+  if file.has(Int(Column.started)) and not file.cell(Int(Column.started)).is_blank() {
+    start = file.time(Int(Column.started))
     if start > scraped { fail Invalid { message: "started is later than time" } }
     started = start
   }
@@ -113,28 +66,14 @@ fn Export.add(edit self, row: Row) {
 }
 
 pub fn Export.add_line(edit self, edit file: File, line: [u8]) {
-  outcome = file.rows.add_line(line)
-  @accept(edit file, outcome)
+  file.add_line(line, row => @add(parse_row(row)))
 }
 
 // A file with no rows still needs a header, so that a failed download isn't taken for a quiet
 // month.
 pub fn Export.end_file(edit self, edit file: File) {
-  outcome = file.rows.end()
-  @accept(edit file, outcome)
-  for column in [Column.time, :host, :le, :count] {
-    if not file.has(column) { fail no_column(column) }
-  }
-}
-
-fn Export.accept(edit self, edit file: File, outcome: csv.LineResult) {
-  match outcome {
-    :row => @add(parse_row(file)) catch e {
-      fail Invalid { message: "line {file.rows.line}: {e.message}" }
-    }
-    :need_input => if not file.has_header { file.read_header() }
-    :invalid(kind) => fail Invalid { message: "line {file.rows.error_line()}: {kind.message()}" }
-  }
+  file.end(row => @add(parse_row(row)))
+  for column in [Column.time, :host, :le, :count] { file.check_has(Int(column)) }
 }
 
 fn accumulate(edit readings: List<Reading>) {

@@ -1,5 +1,5 @@
 fn hosts_in(text: Str, counts: Counts = :cumulative) -> List<Host> {
-  var export = Export.new(), file = File.new()
+  var export = Export.new(), file = new_file()
   for line in text.lines() { export.add_line(edit file, line) }
   export.end_file(edit file)
   export.finish(counts)
@@ -154,7 +154,7 @@ test "a host is refused at the first start time that comes back from over a minu
   starts = numbers.map(number => number.map(at => start_times[at]))
   var rows = ""
   for at, start in reverse starts {
-    started = start.map(micros => UnixTime.units(micros).text()) else ""
+    started = start.map(micros => csv_file.UnixTime.units(micros).text()) else ""
     rows.add("{3600 * (at + 1)},a,inf,0,{started}\n{3600 * (at + 1)},b,inf,0,0\n")
   }
 

@@ -4,6 +4,7 @@ import file_trees
 import io
 import system
 import ./arguments
+import ./csv_file
 import ./export { Export }
 import ./history { History }
 import ./report { Report, Sheet }
@@ -46,7 +47,7 @@ fn report_for(options: Options) -> Report {
 }
 
 fn read_export(source: cli.FileOrDash, edit gathered: Export) {
-  var file = export.File.new()
+  var file = export.new_file()
   io.reader_or_stdin(source.path()).each_line(line => gathered.add_line(edit file, line))
   gathered.end_file(edit file)
 }
@@ -56,7 +57,7 @@ fn read_history(options: Options) -> History {
   for file in options.exports {
     read_export(file, edit gathered) catch e {
       match e {
-        export.Invalid(invalid) => fail Failure.bad_export("{file.text()}: {invalid.message}")
+        csv_file.Invalid(invalid) => fail Failure.bad_export("{file.text()}: {invalid.message}")
         io.Error(reason) => fail Failure.read_failed("{reason}")
       }
     }
@@ -66,7 +67,7 @@ fn read_history(options: Options) -> History {
   hosts = gathered.finish(counts) catch e { fail Failure.bad_export(e.message) }
   past = history.recover(hosts, options.period, options.baseline_age) catch e {
     fail Failure.bad_export(match e {
-      export.Invalid(invalid) => invalid.message
+      csv_file.Invalid(invalid) => invalid.message
       timeline.TooManyRequests(_) => "the export has more than 2^63 - 1 requests in all"
       timeline.TooManyPeriods(_) =>
         "more than {timeline.max_unscraped_periods.with_commas()} periods have undated requests "
