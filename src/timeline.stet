@@ -20,6 +20,9 @@ pub data Period {
   is_scraped: Bool = true,
 }
 
+// The time that an incident took. Like a period, it includes its end but not its start.
+pub data Window { start: Time, end: Time } where start < end
+
 pub const max_unscraped_periods = 1_000_000
 
 pub data TooManyRequests {}
