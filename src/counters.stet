@@ -2,7 +2,7 @@
 import time
 import ./histogram { Bucket, Count, Histogram, below_zero, measured }
 import ./latency { Latency, unbounded }
-import ./timeline { PeriodLength }
+import ./timeline { PeriodLength, Window }
 
 part bridges, lemmas/counters
 
@@ -28,9 +28,12 @@ pub type Continuity = unbroken | missing_rows | restart | new_host | baseline
 // From 1970 to 9999, which leaves room to add or subtract any period's length.
 pub type Time = Moment where 0 <= it.ms() <= time.max_millis
 
+// What's being judged. Damaged scrapes are never passed over across one of its edges.
+pub type Edges = periods(PeriodLength) | incident(Window)
+
 // What's needed to date a host's requests, besides its scrapes. `baseline_age` is how old a
 // baseline's requests can be, if the user has said.
-pub data Dating { history_start: Moment, period: PeriodLength, baseline_age: PeriodLength? = none }
+pub data Dating { history_start: Moment, edges: Edges, baseline_age: PeriodLength? = none }
 
 // The requests that a host served after `from`, and up to `to`. A baseline runs from the history's
 // start, though its requests may be older, unless a limit on its age rules that out.
@@ -327,13 +330,13 @@ pub spec fn Span.ends_at(self, scrapes: [Scrape], at: Int, dating: Dating) -> Bo
         } else {
           @continuity is :baseline and @is_as_old_as_allowed(dating)
         }
-    } else if is_passed_over(scrapes, at, dating.period) {
+    } else if is_passed_over(scrapes, at, dating.edges) {
       @from == @to == scrapes[at].time
         and @requests.buckets.is_empty()
         and not @is_cut_short
         and @continuity is :unbroken | :missing_rows
     } else {
-      before = scrapes[kept_up_to(scrapes, at - 1, dating.period)]
+      before = scrapes[kept_up_to(scrapes, at - 1, dating.edges)]
       @lies_between(before, scrapes[at], dating.history_start)
         and (@continuity is :restart) == has_restarted(scrapes, at)
     }
@@ -355,8 +358,8 @@ pub proof fn spans_follow_each_other(spans: [Span], scrapes: Scrapes, dating: Da
   require every scrape in scrapes { dating.history_start <= scrape.time }
   claim every span in spans { span.from <= span.to }
   claim every at in 1..spans.size {
-    is_passed_over(scrapes, at, dating.period)
-      or spans[kept_up_to(scrapes, at - 1, dating.period)].to == spans[at].from
+    is_passed_over(scrapes, at, dating.edges)
+      or spans[kept_up_to(scrapes, at - 1, dating.edges)].to == spans[at].from
       or (spans[at].continuity is :restart
         and scrapes[at].started is some(started)
         and spans[at].from == max(started, dating.history_start))
@@ -406,7 +409,7 @@ pub proof fn bridges_keep_counts_exact(
   first: Int,
   last: Int,
 ) {
-  require are_spans_of(spans, scrapes, dating) and is_bridge(scrapes, first, last, dating.period)
+  require are_spans_of(spans, scrapes, dating) and is_bridge(scrapes, first, last, dating.edges)
   claim every at in first + 1..last + 1 {
     every reading in scrapes[first].readings {
       measured(spans[at].requests.buckets, :fewest_within(reading.up_to))
@@ -443,30 +446,30 @@ fn first_span(scrapes: [Scrape], dating: Dating) -> Span {
 data Walk { fullest: Int = 0, from: Int = 0, to: Int = 0 }
 
 // The walk has come as far as this scrape.
-spec fn Walk.is_at(self, scrapes: [Scrape], at: Int, period: PeriodLength) -> Bool {
+spec fn Walk.is_at(self, scrapes: [Scrape], at: Int, edges: Edges) -> Bool {
   0 <= @from <= at <= @to < scrapes.size
     and @fullest == fullest_up_to(scrapes, at)
-    and not is_passed_over(scrapes, @from, period)
-    and not is_passed_over(scrapes, @to, period)
+    and not is_passed_over(scrapes, @from, edges)
+    and not is_passed_over(scrapes, @to, edges)
     and (at == @to
-      or (is_bridge(scrapes, @from, @to, period)
-        and kept_up_to(scrapes, at, period) == @from
+      or (is_bridge(scrapes, @from, @to, edges)
+        and kept_up_to(scrapes, at, edges) == @from
         and @fullest == fullest_up_to(scrapes, @from)))
 }
 
 // Returns the span that ends at this scrape.
 fn Walk.step_to(edit self, scrapes: [Scrape], at: Int, dating: Dating) -> Span {
-  proved require at < scrapes.size and @is_at(scrapes, at - 1, dating.period)
+  proved require at < scrapes.size and @is_at(scrapes, at - 1, dating.edges)
   claim if succeeds {
-    result.ends_at(scrapes, at, dating) and @is_at(scrapes, at, dating.period)
+    result.ends_at(scrapes, at, dating) and @is_at(scrapes, at, dating.edges)
   }
 
   known = scrapes[@fullest].readings
   if @to < at {
-    (@from, @to) = (at - 1, bridge_end(scrapes, at - 1, known, dating.period) else at)
+    (@from, @to) = (at - 1, bridge_end(scrapes, at - 1, known, dating.edges) else at)
   }
 
-  proof next_is_kept(scrapes, @from, @to, dating.period)
+  proof next_is_kept(scrapes, @from, @to, dating.edges)
 
   // Even on a bridge, a scrape's continuity is with the one just before it.
   step = span_between(scrapes[at - 1], scrapes[at], known, dating.history_start)
@@ -486,7 +489,7 @@ pub fn each_span<E>(scrapes: [Scrape], dating: Dating, handle: fn(Span) fails E)
   handle(first_span(scrapes, dating))
   var walk = Walk {}
   for at in 1..scrapes.size {
-    invariant walk.is_at(scrapes, at - 1, dating.period)
+    invariant walk.is_at(scrapes, at - 1, dating.edges)
 
     handle(walk.step_to(scrapes, at, dating))
   }

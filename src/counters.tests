@@ -10,9 +10,9 @@ fn scrape(second: Int, counts: [(Int, Int)], started: Int? = none) -> Scrape {
   }
 }
 
-fn all_spans(scrapes: [Scrape]) -> List<Span> {
+fn all_spans(scrapes: [Scrape], edges: Edges = :periods(1h)) -> List<Span> {
   var found = List<Span>()
-  each_span(scrapes, Dating { history_start: Moment.epoch(), period: 1h }, span => found.push(span))
+  each_span(scrapes, Dating { history_start: Moment.epoch(), edges }, span => found.push(span))
   found
 }
 
@@ -150,4 +150,20 @@ test "a scrape with a boundary that the two around it lack isn't passed over" {
     scrape(60, [(15, 1), (inf, 2)], started: -5),
     scrape(120, [(10, 3), (20, 5), (inf, 6)], started: -5),
   ]) == [span(0, 60, :missing_rows, [(inf, 2)]), span(60, 120, :missing_rows, [(inf, 4)])]
+}
+
+fn window(start: Int, end: Int) -> Window {
+  Window { start: Moment.from_seconds(start), end: Moment.from_seconds(end) }
+}
+
+test "an incident's own edges decide whether a damaged scrape is passed over" {
+  scrapes = [
+    scrape(3000, [(10, 0), (inf, 0)]),
+    scrape(3600, [(inf, 2)]),
+    scrape(4200, [(10, 3), (inf, 5)]),
+  ]
+  expect all_spans(scrapes, :incident(window(3000, 4200)))[1..]
+    == [span(3600, 3600, :missing_rows, []), span(3000, 4200, :missing_rows, [(10, 3), (inf, 2)])]
+  expect all_spans(scrapes, :incident(each(window(3001, 4200), window(3000, 4199))))[1..]
+    == [span(3000, 3600, :missing_rows, [(inf, 2)]), span(3600, 4200, :missing_rows, [(inf, 3)])]
 }

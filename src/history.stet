@@ -30,7 +30,7 @@ spec fn Recovery.is_of(
   length: PeriodLength,
   baseline_age: PeriodLength?,
 ) -> Bool {
-  dating = Dating { history_start: @start, period: length, baseline_age }
+  dating = Dating { history_start: @start, edges: :periods(length), baseline_age }
   timeline.is_start(@start, length)
     and hosts.any(host => host.scrapes.first() is some(first) and first.time - @start < length)
     and hosts.all(host => host.scrapes.is_empty() or @start <= host.scrapes[0].time)
@@ -71,7 +71,7 @@ pub fn recover(
 
   earliest = try hosts.filter_map(host => host.scrapes.first()?.time).min()
   start = earliest.round_down(length)
-  dating = Dating { history_start: start, period: length, baseline_age }
+  dating = Dating { history_start: start, edges: :periods(length), baseline_age }
   var combined = Timeline.new(length), baseline_count: i128 = 0, partial_spans = 0
   var baseline_end = Moment.epoch()
   spec var spans = List<List<Span>>()

@@ -11,34 +11,28 @@ proof fn all_rise(readings: [Reading]) {
 }
 
 // Like `counted_by`, but a scrape that's passed over has added nothing yet.
-spec fn carried_by(scrapes: [Scrape], at: Int, period: PeriodLength, up_to: Latency) -> Int {
+spec fn carried_by(scrapes: [Scrape], at: Int, edges: Edges, up_to: Latency) -> Int {
   if not (0 <= at < scrapes.size) { return 0 }
   counted_by(scrapes, at, up_to)
     - count_at(scrapes[at], up_to)
-    + count_at(scrapes[kept_up_to(scrapes, at, period)], up_to)
+    + count_at(scrapes[kept_up_to(scrapes, at, edges)], up_to)
 }
 
 // Bridges may lie within each other, but never cross.
-proof fn next_is_kept(scrapes: [Scrape], from: Int, to: Int, period: PeriodLength) {
-  require 0 <= from < to < scrapes.size and not is_passed_over(scrapes, from, period)
-  require is_bridge(scrapes, from, to, period)
+proof fn next_is_kept(scrapes: [Scrape], from: Int, to: Int, edges: Edges) {
+  require 0 <= from < to < scrapes.size and not is_passed_over(scrapes, from, edges)
+  require is_bridge(scrapes, from, to, edges)
     or (to == from + 1
-      and every last in 0..scrapes.size { not is_bridge(scrapes, from, last, period) })
-  claim not is_passed_over(scrapes, to, period)
+      and every last in 0..scrapes.size { not is_bridge(scrapes, from, last, edges) })
+  claim not is_passed_over(scrapes, to, edges)
 }
 
-proof fn kept_is_before_bridge(
-  scrapes: [Scrape],
-  first: Int,
-  last: Int,
-  at: Int,
-  period: PeriodLength,
-) {
-  require is_bridge(scrapes, first, last, period) and first <= at < last
-  claim kept_up_to(scrapes, at, period) == kept_up_to(scrapes, first, period)
+proof fn kept_is_before_bridge(scrapes: [Scrape], first: Int, last: Int, at: Int, edges: Edges) {
+  require is_bridge(scrapes, first, last, edges) and first <= at < last
+  claim kept_up_to(scrapes, at, edges) == kept_up_to(scrapes, first, edges)
   decreases at - first
 
-  if at > first { kept_is_before_bridge(scrapes, first, last, at - 1, period) }
+  if at > first { kept_is_before_bridge(scrapes, first, last, at - 1, edges) }
 }
 
 proof fn bridge_is_exact(
@@ -50,15 +44,15 @@ proof fn bridge_is_exact(
   at: Int,
   reading: Reading,
 ) {
-  require is_bridge(scrapes, first, last, dating.period) and first < at <= last
+  require is_bridge(scrapes, first, last, dating.edges) and first < at <= last
   require span.ends_at(scrapes, at, dating) and scrapes[first].readings.has(reading)
   claim measured(span.requests.buckets, :fewest_within(reading.up_to))
     == measured(span.requests.buckets, :most_within(reading.up_to))
 
-  kept_is_before_bridge(scrapes, first, last, last - 1, dating.period)
-  if not is_passed_over(scrapes, at, dating.period) {
+  kept_is_before_bridge(scrapes, first, last, last - 1, dating.edges)
+  if not is_passed_over(scrapes, at, dating.edges) {
     prove at == last
-    prove not is_passed_over(scrapes, first, dating.period)
+    prove not is_passed_over(scrapes, first, dating.edges)
     prove is_gain(span.requests.buckets, scrapes[first].readings, scrapes[last].readings)
     prove has_exactly(
       span.requests.buckets,
@@ -72,8 +66,8 @@ proof fn span_is_counted(span: Span, scrapes: [Scrape], at: Int, dating: Dating,
   require span.ends_at(scrapes, at, dating)
   require up_to == unbounded or scrapes.all(scrape => has_boundary(scrape.readings, up_to))
 
-  spec gained = carried_by(scrapes, at, dating.period, up_to)
-    - carried_by(scrapes, at - 1, dating.period, up_to)
+  spec gained =
+    carried_by(scrapes, at, dating.edges, up_to) - carried_by(scrapes, at - 1, dating.edges, up_to)
   claim measured(span.requests.buckets, :fewest_within(up_to)) == gained
   claim measured(span.requests.buckets, :most_within(up_to)) == gained
 
@@ -90,7 +84,7 @@ proof fn first_spans_add_up(
   require 0 <= last < scrapes.size and are_spans_of(spans, scrapes, dating)
   require up_to == unbounded or scrapes.all(scrape => has_boundary(scrape.readings, up_to))
 
-  spec shown = carried_by(scrapes, last, dating.period, up_to)
+  spec shown = carried_by(scrapes, last, dating.edges, up_to)
   spec done = spans[..last + 1]
   claim done.sum(span => measured(span.requests.buckets, :fewest_within(up_to))) == shown
   claim done.sum(span => measured(span.requests.buckets, :most_within(up_to))) == shown
