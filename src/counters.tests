@@ -167,3 +167,34 @@ test "an incident's own edges decide whether a damaged scrape is passed over" {
   expect all_spans(scrapes, :incident(each(window(3001, 4200), window(3000, 4199))))[1..]
     == [span(3000, 3600, :missing_rows, [(inf, 2)]), span(3600, 4200, :missing_rows, [(inf, 3)])]
 }
+
+fn ends_for(scrapes: [Scrape], start: Int, end: Int) -> List<Int> {
+  index = Index.new(copy scrapes, Dating { history_start: Moment.epoch(), edges: :periods(1h) })
+  index.spans_for(window(start, end)).map(found => found.to.seconds())
+}
+
+test "an incident gets the spans around it, and a later one that reaches back to it" {
+  scrapes = [
+    scrape(100, [(inf, 1)], started: 50),
+    scrape(200, [(inf, 2)], started: 50),
+    scrape(300, [(inf, 3)], started: 50),
+    scrape(400, [(inf, 4)], started: 50),
+    scrape(500, [(inf, 1)], started: 150),
+  ]
+  expect ends_for(scrapes, 10, 49).is_empty() and ends_for(scrapes, 500, 600).is_empty()
+  expect ends_for(scrapes, 10, 51) == [100]
+  expect ends_for(scrapes, 100, 150) == [200]
+  expect ends_for(scrapes, 100, 151) == [200, 500]
+  expect ends_for(scrapes, 250, 350) == [300, 400, 500]
+  expect ends_for(scrapes, 400, 600) == [500]
+}
+
+test "a release is found by comparing with a scrape from before the incident" {
+  scrapes = [
+    scrape(0, [(10, 1), (inf, 1)]),
+    scrape(60, [(inf, 2)]),
+    scrape(120, [(20, 5), (inf, 6)]),
+  ]
+  index = Index.new(scrapes, Dating { history_start: Moment.epoch(), edges: :periods(1h) })
+  expect index.spans_for(window(60, 120)) == [span(60, 120, :restart, [(20, 5), (inf, 1)])]
+}

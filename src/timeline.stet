@@ -23,6 +23,8 @@ pub data Period {
 // The time that an incident took. Like a period, it includes its end but not its start.
 pub data Window { start: Time, end: Time } where start < end
 
+pub spec fn Window.length(self) -> Duration { @end - @start }
+
 pub const max_unscraped_periods = 1_000_000
 
 pub data TooManyRequests {}
@@ -43,7 +45,7 @@ pub type Share = scraped | dated | undated
 
 // Says which periods have a span's requests, without the rounding that the code uses to find them.
 // A baseline's are never dated, whatever their age, and aren't in the series.
-pub spec fn has_share(start: Moment, length: PeriodLength, span: Span, share: Share) -> Bool {
+pub spec fn has_share(start: Moment, length: Duration, span: Span, share: Share) -> Bool {
   (from, to) = (span.from.micros() - start.micros(), span.to.micros() - start.micros())
   is_scraped = 0 < to <= length.micros() and span.continuity is not :baseline
   is_inside = 0 <= from and is_scraped and not span.is_cut_short
@@ -55,12 +57,7 @@ pub spec fn has_share(start: Moment, length: PeriodLength, span: Span, share: Sh
 }
 
 // Whenever a request was served, that period has it, dated or undated. No other has it as dated.
-pub proof fn is_where_it_was_served(
-  span: Span,
-  served: Moment,
-  start: Moment,
-  length: PeriodLength,
-) {
+pub proof fn is_where_it_was_served(span: Span, served: Moment, start: Moment, length: Duration) {
   require span.from < served <= span.to
   claim if 0 < served.micros() - start.micros() <= length.micros() {
     has_share(start, length, span, :dated) != has_share(start, length, span, :undated)
@@ -73,7 +70,7 @@ pub proof fn is_where_it_was_served(
 pub spec fn due(
   spans: [Span],
   start: Moment,
-  length: PeriodLength,
+  length: Duration,
   share: Share,
   measure: Measure,
 ) -> Int {

@@ -1,0 +1,133 @@
+// Finds the spans that an incident needs, without going through the rest of a host's scrapes.
+part of counters
+
+// The scrape at `at` shows a new process, which had `started` before the old one's last scrape. So
+// its span can reach back to an incident that ended long before.
+data Overlap { at: Int, started: Moment }
+
+pub type Index {
+  pub readonly scrapes: Scrapes,
+  pub readonly dating: Dating,
+  // For each scrape, the fullest one since the last restart, so that a walk can begin there.
+  fullest: List<Int>,
+  overlaps: List<Overlap>,
+  // No span begins before this.
+  earliest: Moment,
+}
+  claim @scrapes.size > 0 and are_fullest(@fullest, @scrapes, @scrapes.size)
+  claim are_overlaps(@overlaps, @scrapes, @scrapes.size)
+  claim @earliest <= @scrapes[0].time
+    and every overlap in @overlaps { @earliest <= overlap.started }
+  claim every span: Span {
+    if span.ends_at(@scrapes, 0, @dating) { @earliest <= span.from }
+  }
+
+spec fn are_fullest(fullest: [Int], scrapes: [Scrape], count: Int) -> Bool {
+  fullest.size == count and every at, place in fullest { place == fullest_up_to(scrapes, at) }
+}
+
+spec fn is_overlap(scrapes: [Scrape], at: Int) -> Bool {
+  has_restarted(scrapes, at)
+    and scrapes[at].started is some(started)
+    and started < scrapes[at - 1].time
+}
+
+// These are all the overlaps among the first `count` scrapes, in order.
+spec fn are_overlaps(overlaps: [Overlap], scrapes: [Scrape], count: Int) -> Bool {
+  (every overlap in overlaps {
+    overlap.at < count
+      and is_overlap(scrapes, overlap.at)
+      and scrapes[overlap.at].started == overlap.started
+  })
+    and (every at in 0..count {
+      if is_overlap(scrapes, at) { overlaps.any(overlap => overlap.at == at) }
+    })
+    and every first in 0..overlaps.size {
+      every second in first + 1..overlaps.size { overlaps[first].at < overlaps[second].at }
+    }
+}
+
+pub fn Index.new(take scrapes: Scrapes, dating: Dating) -> Index {
+  require scrapes.size > 0
+  claim result.scrapes == old scrapes and result.dating == dating
+
+  var fullest: List<Int> = [0], overlaps = List<Overlap>()
+  var earliest: Moment = min(first_span(scrapes, dating).from, scrapes[0].time)
+  for at in 1..scrapes.size {
+    invariant are_fullest(fullest, scrapes, at) and are_overlaps(overlaps, scrapes, at)
+    invariant earliest <= scrapes[0].time and earliest <= first_span(scrapes, dating).from
+    invariant every overlap in overlaps { earliest <= overlap.started }
+
+    (before, after, known) = (scrapes[at - 1], scrapes[at], scrapes[fullest[at - 1]].readings)
+    is_restart = gain_between(before, after, known) is none
+    fullest.push(if is_restart or after.readings.size > known.size { at } else { fullest[at - 1] })
+    if is_restart and after.started is some(started) and started < before.time {
+      overlaps.push(Overlap { at, started })
+      earliest = min(earliest, started)
+    }
+  }
+
+  Index { scrapes, dating, fullest, overlaps, earliest }
+}
+
+// These are some of the host's spans, as the incident's edges make them. None is there twice, and
+// the incident has no share in any that's left out.
+pub spec fn are_spans_for(
+  spans: [Span],
+  scrapes: [Scrape],
+  dating: Dating,
+  window: Window,
+) -> Bool {
+  own = Dating { ..dating, edges: :incident(window) }
+  are_some_spans_of(spans, scrapes, own) and every at in 0..scrapes.size {
+    spans.any(span => span.to == scrapes[at].time) or is_apart(scrapes, at, own, window)
+  }
+}
+
+spec fn are_some_spans_of(spans: [Span], scrapes: [Scrape], dating: Dating) -> Bool {
+  (every span in spans {
+    any at in 0..scrapes.size { span.ends_at(scrapes, at, dating) }
+  })
+    and every first in 0..spans.size {
+      every second in first + 1..spans.size { spans[first].to < spans[second].to }
+    }
+}
+
+// The incident has no share in the span that ends at this scrape.
+spec fn is_apart(scrapes: [Scrape], at: Int, dating: Dating, window: Window) -> Bool {
+  every span: Span {
+    every share: timeline.Share {
+      if span.ends_at(scrapes, at, dating) {
+        not timeline.has_share(window.start, window.length(), span, share)
+      }
+    }
+  }
+}
+
+pub fn Index.spans_for(self, window: Window) -> List<Span> {
+  claim if succeeds { are_spans_for(result, @scrapes, @dating, window) }
+
+  var spans = List<Span>()
+  if window.end < @earliest or @scrapes[@scrapes.size - 1].time <= window.start { return spans }
+  dating = Dating { ..@dating, edges: :incident(window) }
+
+  // The walk runs from the last scrape up to the incident's start, to the first from its end on.
+  var first = @scrapes.partition_point(scrape => scrape.time <= window.start) - 1
+  last = min(@scrapes.partition_point(scrape => scrape.time < window.end), @scrapes.size - 1)
+  if first < 0 {
+    spans.push(first_span(@scrapes, dating))
+    first = 0
+  }
+
+  var walk = Walk { fullest: @fullest[first], from: first, to: first }
+  for at in first + 1..last + 1 { spans.push(walk.step_to(@scrapes, at, dating)) }
+
+  for overlap in @overlaps {
+    if overlap.at <= last or overlap.started >= window.end { continue }
+    known = @scrapes[@fullest[overlap.at - 1]].readings
+    (before, after) = (@scrapes[overlap.at - 1], @scrapes[overlap.at])
+    spans.push(span_between(before, after, known, dating.history_start))
+  }
+
+  spans
+}
