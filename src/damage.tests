@@ -2,8 +2,10 @@
 import ./counters { Reading, Scrape }
 import ./csv_file
 import ./export { Host }
+import ./findings { Fleet }
 import ./history { History }
 import ./latency { unbounded }
+import ./timeline { Period, Window }
 
 const period_seconds = 8
 
@@ -85,23 +87,31 @@ fn look_at(scrapes: [Scrape]) -> List<Seen> {
 
 fn period_of(second: Int) -> Int { (second - 1).floor_div(period_seconds) * period_seconds }
 
-// The scrapes between these two are damaged, and should make no difference to the periods.
-fn is_mended(seen: [Seen], first: Int, last: Int) -> Bool {
+// Whether the time between two scrapes lies within the incident, or if there's none, within a
+// period.
+fn is_inside(before: Scrape, after: Scrape, incident: Window?) -> Bool {
+  window =
+    incident else return period_of(before.time.seconds() + 1) == period_of(after.time.seconds())
+  before.time >= window.start and after.time <= window.end
+}
+
+// The scrapes between these two are damaged, and should make no difference.
+fn is_mended(seen: [Seen], first: Int, last: Int, incident: Window?) -> Bool {
   (before, after) = (seen[first].scrape, seen[last].scrape)
   boundaries(before) == boundaries(after)
     and seen[first + 1..last].all(
       between => lacks_some(between.scrape, before) and not lacks_some(before, between.scrape)
     )
-    and period_of(before.time.seconds() + 1) == period_of(after.time.seconds())
+    and is_inside(before, after, incident)
     and not seen[first + 1..last + 1].any(step => step.is_restart)
     and not shows_restart(before, after, seen[first].fullest)
 }
 
-fn without_damaged(seen: [Seen]) -> List<Seen> {
+fn without_damaged(seen: [Seen], incident: Window? = none) -> List<Seen> {
   var is_kept = List.filled(seen.size, true)
   for first in 0..seen.size {
     for last in first + 2..seen.size {
-      if not is_mended(seen, first, last) { continue }
+      if not is_mended(seen, first, last, incident) { continue }
       for at in first + 1..last { is_kept[at] = false }
     }
   }
@@ -109,12 +119,13 @@ fn without_damaged(seen: [Seen]) -> List<Seen> {
   List.filled_by(seen.size, at => at).filter(at => is_kept[at]).map(at => seen[at])
 }
 
-// The fewest and the most of a period's requests that can have taken at most `limit`.
-fn bounds(kept: [Seen], start: Int, limit: Int) -> (Int, Int) {
+// Of the requests that were first scraped after `start` and by `end`, the fewest and the most that
+// can have taken at most `limit`.
+fn bounds(kept: [Seen], start: Moment, end: Moment, limit: Int) -> (Int, Int) {
   var fewest = 0, most = 0
   for at in 1..kept.size {
     scrape = kept[at].scrape
-    if period_of(scrape.time.seconds()) != start { continue }
+    if not (start < scrape.time <= end) { continue }
     shown = if kept[at].is_restart {
       scrape.readings.map(reading => (Int(reading.up_to), Int(reading.count)))
     } else {
@@ -128,7 +139,9 @@ fn bounds(kept: [Seen], start: Int, limit: Int) -> (Int, Int) {
   (fewest, most)
 }
 
-// The first scrape is at the history's start, so it's a baseline.
+// It's at the history's start, so it's a baseline.
+const opening = Scrape { time: Moment.epoch(), readings: [Reading { up_to: unbounded, count: 0 }] }
+
 fn carry(seen: [Seen]) -> History {
   host = Host { name: "a", scrapes: seen.map(one => one.scrape) }
   history.recover([host], 1s * period_seconds) else panic("there are scrapes")
@@ -138,7 +151,6 @@ test "lost rows widen the bounds only where no two scrapes of a period make up f
   steps: Steps,
   has_started: Bool,
 ) {
-  opening = Scrape { time: Moment.epoch(), readings: [Reading { up_to: unbounded, count: 0 }] }
   seen = look_at([opening] + scrapes_of(steps, has_started))
   var partial = 0
   for at in 1..seen.size {
@@ -155,11 +167,46 @@ test "lost rows widen the bounds only where no two scrapes of a period make up f
   for period in past.periods {
     for limit in [10, 20, unbounded] {
       expect (period.requests.fewest_within(limit), period.requests.most_within(limit))
-        == bounds(kept, period.start.seconds(), limit)
+        == bounds(kept, period.start, period.start + 1s * period_seconds, limit)
     }
   }
 
   expect past.periods == carry(kept).periods
   expect past.periods.sum(period => period.restarts) == seen.count(one => one.is_restart)
   expect past.partial_spans == partial
+}
+
+test "an incident's own edges decide which scrapes are passed over, and which restarts it has" (
+  steps: Steps,
+  has_started: Bool,
+) {
+  seen = look_at([opening] + scrapes_of(steps, has_started))
+  past = carry(seen) catch _ { return }  // The test above says when an export is refused.
+  fleet = Fleet.new([Host { name: "a", scrapes: seen.map(one => one.scrape) }], past.dating)
+  for end in 6..=fleet.last_scrape.seconds() {
+    for start in 5..end {
+      window = Window { start: Moment.from_seconds(start), end: Moment.from_seconds(end) }
+      kept = without_damaged(seen, window)
+      :found(whole, _) = fleet.examine(window) else {
+        expect bounds(kept, window.start, window.end, unbounded) == (0, 0)
+        continue
+      }
+
+      expect whole.restarts
+        == seen.count(one => one.is_restart and start < one.scrape.time.seconds() <= end)
+      for limit in [10, 20, unbounded] {
+        expect (whole.requests.fewest_within(limit), whole.requests.most_within(limit))
+          == bounds(kept, window.start, window.end, limit)
+      }
+    }
+  }
+
+  for period in past.periods {
+    window = Window { start: period.start, end: period.start + 1s * period_seconds }
+    match fleet.examine(window) {
+      :found(whole, _) => expect Period { ..whole, is_scraped: period.is_scraped } == period
+      :no_data(:no_requests) => expect period.evidence.is_empty()
+      :no_data(:outside_export) => expect window.end > fleet.last_scrape
+    }
+  }
 }

@@ -7,6 +7,7 @@ import ./timeline { Period, PeriodLength, Timeline }
 import ./verdict { Evidence, Target, Verdict }
 
 pub data History {
+  dating: Dating,
   periods: List<Period>,
   host_count: Int,
   request_count: Int,
@@ -14,8 +15,6 @@ pub data History {
   baseline_count: i128,
   // All of those had been served by this time.
   baseline_end: Moment,
-  // How old they can be, if the user has said.
-  baseline_age: PeriodLength?,
   // The spans in which a boundary came or went, with no sign of a restart.
   partial_spans: Int,
 }
@@ -41,7 +40,8 @@ spec fn Recovery.is_of(
 // The periods are those of every span of every host. What the series leaves out is reported.
 spec fn History.is_of(self, hosts: [Host], length: PeriodLength) -> Bool {
   any found: Recovery {
-    found.is_of(hosts, length, @baseline_age)
+    found.is_of(hosts, length, @dating.baseline_age)
+      and found.start == @dating.history_start
       and timeline.are_periods_of(@periods, found.spans.flat_map(spans => spans), length)
       and @request_count == @periods.sum(period => measured(period.requests.buckets, :total))
       and @baseline_count == hosts.sum(host => left_out(host.scrapes, found.start))
@@ -66,7 +66,7 @@ pub fn recover(
   }
 
   claim if succeeds and result is some(past) {
-    past.baseline_age == baseline_age and past.is_of(hosts, length)
+    past.dating.baseline_age == baseline_age and past.is_of(hosts, length)
   }
 
   earliest = try hosts.filter_map(host => host.scrapes.first()?.time).min()
@@ -107,12 +107,12 @@ pub fn recover(
   prove Recovery { start, spans }.is_of(hosts, length, baseline_age)
   request_count = combined.series_count
   History {
+    dating,
     periods: combined.finish(),
     host_count: hosts.size,
     request_count,
     baseline_count,
     baseline_end,
-    baseline_age,
     partial_spans,
   }
 }

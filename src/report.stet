@@ -68,7 +68,7 @@ fn tally(count: Int, label: Str) -> Text { "{count.with_commas().pad_start(9)} {
 
 // Says where the verdicts allow for the requests that were left out.
 fn baseline_allowance(past: History) -> Text {
-  if past.baseline_age is not none {
+  if past.dating.baseline_age is not none {
     return "The verdicts allow for those only as far back as --baseline-age.\n"
   }
 
