@@ -5,10 +5,14 @@ import io
 import system
 import ./arguments
 import ./csv_file
-import ./export { Export }
+import ./export { Export, Host }
+import ./findings
 import ./history { History }
+import ./incident_report
+import ./incidents { Incident }
 import ./report { Report, Sheet }
 import ./timeline { PeriodLength }
+import ./verdict { Target }
 
 // Carries response-time histograms into new buckets, and shows which periods can still be judged.
 data Options {
@@ -18,6 +22,7 @@ data Options {
   out: cli.File,  // a new folder for series.csv, periods.csv and unprovable.csv
   period: PeriodLength = 1h,  // the length of a period
   baseline_age: PeriodLength?,  // how long before a host's first scrape its counts may have begun
+  incidents: cli.File?,  // a CSV file of incidents to judge, with the columns name, start and end
   percentiles: Text = "95,99,99.9",  // the percentiles to bound
   per_bucket: Bool,  // each count is one bucket's own, and leaves out those below
 }
@@ -30,6 +35,7 @@ Options is cli.Cli {
   target as "--target TARGET",
   out as "--out FOLDER",
   baseline_age as "--baseline-age TIME",
+  incidents as "--incidents FILE",
   percentiles as "--percentiles LIST"
 }
 
@@ -46,13 +52,26 @@ fn report_for(options: Options) -> Report {
   Report { layout, target, percents }
 }
 
+fn read_incidents(file: cli.File, usual_target: Target) -> List<Incident> {
+  var reader = incidents.Reader.new(usual_target)
+  {
+    io.reader(file.path()).each_line(line => reader.add_line(line))
+    reader.finish()
+  } catch e {
+    match e {
+      csv_file.Invalid(invalid) => fail Failure.bad_option("{file.text()}: {invalid.message}")
+      io.Error(reason) => fail Failure.read_failed("{reason}")
+    }
+  }
+}
+
 fn read_export(source: cli.FileOrDash, edit gathered: Export) {
   var file = export.new_file()
   io.reader_or_stdin(source.path()).each_line(line => gathered.add_line(edit file, line))
   gathered.end_file(edit file)
 }
 
-fn read_history(options: Options) -> History {
+fn read_history(options: Options) -> (History, List<Host>) {
   var gathered = Export.new()
   for file in options.exports {
     read_export(file, edit gathered) catch e {
@@ -75,17 +94,22 @@ fn read_history(options: Options) -> History {
     })
   }
 
-  past else fail Failure.bad_export("the export has no rows")
+  (past else fail Failure.bad_export("the export has no rows"), hosts)
 }
 
+// The incidents that the user listed, and what's needed to judge them.
+data Inquiry { listed: List<Incident>, fleet: findings.Fleet }
+
 // The folder appears whole or not at all, and never takes the place of anything but an empty one.
-fn save(folder: Path, wanted: Report, past: History) {
+// Returns the summary.
+fn save(folder: Path, wanted: Report, past: History, inquiry: Inquiry?) -> Text {
   options = system.TreeOptions {
     max_total_bytes: Size.largest(),
     mode: 0o666,
     allow_empty_target: true,
   }
 
+  var summary = wanted.summary(past)
   file_trees.save_tree_with(folder, options, tree => {
     for sheet in Sheet.all {
       tree.add_file("{sheet.name}.csv", add => {
@@ -93,17 +117,36 @@ fn save(folder: Path, wanted: Report, past: History) {
         for period in past.periods { add(wanted.rows(sheet, period)) }
       })
     }
+
+    if inquiry is some(asked) {
+      var sheet = ""
+      tree.add_file("incident_hosts.csv", add => {
+        overview = incident_report.write(asked.listed, asked.fleet, wanted, rows => add(rows))
+        sheet = overview.sheet
+        summary.add(overview.summary)
+      })
+
+      tree.add_file("incidents.csv", add => add(sheet))
+    }
   })
+
+  summary
 }
 
 fn run(options: Options) {
   wanted = report_for(options)
-  past = read_history(options)
-  save(options.out.path(), wanted, past) catch e {
+  listed = options.incidents.map(file => read_incidents(file, wanted.target))
+  (past, hosts) = read_history(options)
+  var inquiry: Inquiry? = none
+  if listed is some(all) {
+    inquiry = Inquiry { listed: all, fleet: findings.Fleet.new(hosts, past.dating) }
+  }
+
+  summary = save(options.out.path(), wanted, past, inquiry) catch e {
     fail Failure.write_failed("can't make the new folder \"{options.out.text()}\": {e}")
   }
 
-  Console.print(wanted.summary(past).trim_end())
+  Console.print(summary.trim_end())
 }
 
 fn main() -> u8 {
@@ -113,7 +156,7 @@ fn main() -> u8 {
     file_trees.save_tree_with,
     file_trees.TreeWriter.add_file,
   ]
-  claim before save(_, _, _) { read_history returned _ }
+  claim before save(_, _, _, _) { read_history returned _ }
 
   options = cli.read<Options>("rebucket", reject_repeats: true) catch e { return cli.report(e) }
   run(options) catch failure {

@@ -15,10 +15,7 @@ pub type Sheet = series | periods | unprovable
 pub fn Report.header(self, sheet: Sheet) -> Text {
   match sheet {
     :series => "period,le,in_bucket,count,count_at_least,count_at_most\n"
-    :periods => {
-      bounds = @percents.map(percent => "{name_of(percent)}_low,{name_of(percent)}_high,").join("")
-      "period,requests,undated,restarts,{bounds}old_verdict,new_verdict\n"
-    }
+    :periods => "period,requests,undated,restarts,{@percentile_columns()}old_verdict,new_verdict\n"
     :unprovable => "period,requests,slow_at_least,slow_at_most,reason\n"
   }
 }
@@ -32,7 +29,7 @@ pub fn Report.rows(self, sheet: Sheet, period: Period) -> Text {
   }
 }
 
-fn name_of(percent: Percent) -> Text { "p{percent.text().without_trailing_zeros()}" }
+pub fn name_of(percent: Percent) -> Text { "p{percent.text().without_trailing_zeros()}" }
 
 fn Report.series_rows(self, start: Str, period: Period) -> Text {
   if not period.is_scraped { return "" }
@@ -47,12 +44,19 @@ fn Report.series_rows(self, start: Str, period: Period) -> Text {
 
 fn Report.period_row(self, start: Str, period: Period) -> Text {
   counts = "{period.requests.total()},{period.evidence.undated.total()},{period.restarts}"
-  bounds = @percents.map(percent => percentile_cells(period, percent)).join("")
   judgment = history.judge(period, @target, @layout)
-  "{start},{counts},{bounds}{judgment.by_old.name},{judgment.by_new.name}\n"
+  "{start},{counts},{@percentile_cells(period)}{judgment.by_old.name},{judgment.by_new.name}\n"
 }
 
-fn percentile_cells(period: Period, percent: Percent) -> Text {
+pub fn Report.percentile_columns(self) -> Text {
+  @percents.map(percent => "{name_of(percent)}_low,{name_of(percent)}_high,").join("")
+}
+
+pub fn Report.percentile_cells(self, period: Period) -> Text {
+  @percents.map(percent => bound_cells(period, percent)).join("")
+}
+
+fn bound_cells(period: Period, percent: Percent) -> Text {
   if period.evidence.is_empty() { return ",," }
   bounds = percentile.bounds(period.evidence, percent)
   "{latency.format(bounds.above else 0)},{latency.format(bounds.up_to else unbounded)},"
