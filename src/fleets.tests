@@ -52,7 +52,14 @@ pub data DriftingFleet {
 }
 
 // The export only shows that it was served after `from`, and by the time it was `scraped`.
-pub data ServedCall { second: Int, took: Seconds, from: Int, scraped: Int, shown_at: List<Int> }
+pub data ServedCall {
+  host: Text,
+  second: Int,
+  took: Seconds,
+  from: Int,
+  scraped: Int,
+  shown_at: List<Int>,
+}
 
 // The export, and what really happened. `restarts` has the time of the scrape after each restart,
 // and `left_out` has the calls that a baseline counted, some of which came before the history.
@@ -122,7 +129,14 @@ fn Played.add_host(edit self, name: Str, host: DriftingHost, per_bucket: Bool) {
     for call in baseline.calls {
       last.seen.push(call.took)
       second = now - call.offset % (now - from)
-      @left_out.push(ServedCall { second, took: call.took, from, scraped: now, shown_at: [] })
+      @left_out.push(ServedCall {
+        host: name,
+        second,
+        took: call.took,
+        from,
+        scraped: now,
+        shown_at: [],
+      })
     }
 
     @input.add(last.rows("{now},{name},{started}", per_bucket))
@@ -167,7 +181,7 @@ fn Played.add_host(edit self, name: Str, host: DriftingHost, per_bucket: Bool) {
 
     for call in stretch.calls {
       second = now + 1 + call.offset % (end - now)
-      @served.push(ServedCall { second, took: call.took, from, scraped: end, shown_at })
+      @served.push(ServedCall { host: name, second, took: call.took, from, scraped: end, shown_at })
     }
 
     if view.boundaries.size > fullest.size { fullest = copy view.boundaries }

@@ -133,8 +133,8 @@ fn export_rows(fleet: Fleet, host: Int, per_bucket: Bool) -> List<Text> {
   rows
 }
 
-fn saved_rows(name: Str) -> List<List<Text>> {
-  copy csv.rows(read_file("new/{name}.csv") else panic("it was saved"), ',')[1..]
+fn saved_rows(name: Str, folder: Str = "new") -> List<List<Text>> {
+  copy csv.rows(read_file("{folder}/{name}.csv") else panic("it was saved"), ',')[1..]
 }
 
 fn number(cell: Str) -> Int {
@@ -991,5 +991,131 @@ test "whatever fails, a folder with incidents is whole or isn't there" with scen
   with_tool(() => {
     write_file("list", "name,start,end\na,0,60\n")
     check_all_or_nothing("in {usual} --out new --incidents list")
+  })
+}
+
+// In seconds from a drifting fleet's first edge.
+type Early = Int where -1 <= it <= 30
+type Brief = Int where 1 <= it <= 20
+data Trouble { start: Early, length: Brief, limit: Seconds }
+type Troubles = List<Trouble> where 1 <= it.size <= 6
+
+// Runs the command on a drifting fleet. Each incident is named by its place in `troubles`.
+fn run_drifting(fleet: DriftingFleet, out: Str, troubles: [Trouble]?, from: Int = 0) {
+  var command = "- --buckets 1,4,5 --target p75=3 --percentiles 75 --period 4s --out {out}"
+  if fleet.per_bucket { command.add(" --per-bucket") }
+  if fleet.baseline_age is some(seconds) { command.add(" --baseline-age {seconds}s") }
+  if troubles is some(all) {
+    var listed = "name,start,end,target\n"
+    for at in from..all.size {
+      start = fleets.first_edge + all[at].start
+      listed.add("{at},{start},{start + all[at].length},p75={all[at].limit}\n")
+    }
+
+    write_file("list", listed)
+    command.add(" --incidents list")
+  }
+
+  expect run_command(command, input: fleets.play(fleet).input).exit_code == 0
+}
+
+// Takes the cells from `dated` on. They're about one host, or else about all of them.
+fn expect_judged(cells: [Text], trouble: Trouble, played: Played, host: Str?) {
+  [dated, undated, _, at_least, at_most, low, high, by_old, by_new, reason] =
+    cells else panic("there are ten")
+  start = fleets.first_edge + trouble.start
+  end = start + trouble.length
+  counted = played.served.filter(call => (host else call.host) == call.host)
+  baselines = played.left_out.filter(call => (host else call.host) == call.host)
+  expect number(dated) == counted.count(call => start <= call.from and call.scraped <= end)
+  expect number(dated) + number(undated)
+    == (counted + baselines).count(call => call.from < end and start < call.scraped)
+
+  served = (counted + baselines).filter(call => start < call.second <= end)
+  times = served.map(call => call.took).sorted()
+  expect number(at_least) <= times.count(took => took > trouble.limit) <= number(at_most)
+  var real = "met"
+  if not times.is_empty() {
+    p75 = times[(times.size * 3).ceil_div(4) - 1]
+    expect p75 <= number(high) and (low == "0" or number(low) < p75)
+    if p75 > trouble.limit { real = "breach" }
+  }
+
+  for said in [by_old, by_new] { expect said == real or said == "uncertain" }
+  expect reason.is_empty() == (by_old == "met" or by_new == "breach")
+}
+
+test "whenever the hosts were scraped, what's said of an incident and its hosts is true" (
+  fleet: DriftingFleet,
+  troubles: Troubles,
+) with scenarios {
+  played = fleets.play(fleet)
+  scraped = csv.rows(played.input, ',')[1..].map(row => number(row[0]))
+  with_tool(() => {
+    run_drifting(fleet, "new", troubles)
+    rows = saved_rows("incidents")
+    for at, trouble in troubles {
+      start = fleets.first_edge + trouble.start
+      end = start + trouble.length
+      (row, hosts) = (rows[at], saved_rows("incident_hosts").filter(own => own[0] == "{at}"))
+      calls =
+        (played.served + played.left_out).filter(call => call.from < end and start < call.scraped)
+      is_outside = scraped.all(second => start < second) or scraped.all(second => second < end)
+      if is_outside or calls.is_empty() {
+        reason = if is_outside { "outside_export" } else { "no_requests" }
+        expect row[4..].join(",") == ",,,,,,,no_data,no_data,{reason}" and hosts.is_empty()
+        continue
+      }
+
+      expect_judged(row[4..], trouble, played, none)
+      expect number(row[6]) == played.restarts.count(second => start < second <= end)
+      expect Set.of(hosts.map(own => own[1])) == Set.of(calls.map(call => call.host))
+      expect hosts.map(own => (-number(own[5]), own[1])).is_sorted()
+      for own in hosts { expect_judged(own[2..], trouble, played, own[1]) }
+      for column in [0, 1, 3, 4] {
+        expect hosts.sum(own => number(own[2 + column])) == number(row[4 + column])
+      }
+    }
+  })
+}
+
+test "an incident with a period's edges and target has its verdicts, bounds and reason" (
+  fleet: DriftingFleet,
+) with scenarios {
+  with_tool(() => {
+    run_drifting(fleet, "new", List.filled_by(8, at => Trouble {
+      start: 4 * at,
+      length: 4,
+      limit: 3,
+    }))
+
+    (periods, doubts) = (saved_rows("periods"), saved_rows("unprovable"))
+    for row in saved_rows("incidents").filter(row => row[11] != "no_data") {
+      period = periods.first_where(own => own[0] == row[1]) else panic("it has requests")
+      expect row[5..7] + row[9..13] == period[2..]
+      doubt = doubts.first_where(own => own[0] == row[1])
+      expect row[13] == (doubt.map(own => own[4]) else "")
+      if doubt is some(own) { expect row[7..9] == own[2..4] }
+    }
+  })
+}
+
+test "incidents never change the three old files, or each other's rows" (
+  fleet: DriftingFleet,
+  troubles: Troubles,
+) with scenarios {
+  with_tool(() => {
+    last = troubles.size - 1
+    run_drifting(fleet, "new", troubles)
+    run_drifting(fleet, "alone", troubles, from: last)
+    run_drifting(fleet, "plain", none)
+    for name in ["series", "periods", "unprovable"] {
+      expect read_file("new/{name}.csv") == read_file("plain/{name}.csv")
+    }
+
+    for name in ["incidents", "incident_hosts"] {
+      expect read_file("plain/{name}.csv") is none
+      expect saved_rows(name).filter(row => row[0] == "{last}") == saved_rows(name, "alone")
+    }
   })
 }
