@@ -74,6 +74,7 @@ pub fn Fleet.examine(self, window: Window) -> Finding {
   var whole = Period { start: window.start }, parts = List<HostPart>()
   for host in @hosts {
     spans = host.index.spans_for(window) catch _ { panic("the export would have been refused") }
+    if spans.is_empty() { continue }
     period = share_of(spans, window)
     whole.restarts += period.restarts
     if period.evidence.is_empty() { continue }
