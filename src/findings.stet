@@ -2,9 +2,14 @@
 import ./counters { Dating, Index, Span }
 import ./export { Host }
 import ./histogram { Measure, measured }
+import ./latency { Latency }
 import ./timeline { Period, Window }
 
 data IndexedHost { name: Text, index: Index }
+
+spec fn IndexedHost.is_of(self, host: Host, dating: Dating) -> Bool {
+  @name == host.name and @index.scrapes == host.scrapes and @index.dating == dating
+}
 
 // Every host, and the times of the export's first and last scrapes.
 pub data Fleet { hosts: List<IndexedHost>, first_scrape: Moment, last_scrape: Moment }
@@ -21,11 +26,23 @@ pub type Finding = no_data(Silence) | found(whole: Period, hosts: List<HostPart>
 // Takes the hosts of an export that has been accepted.
 pub fn Fleet.new(take hosts: List<Host>, dating: Dating) -> Fleet {
   require hosts.size > 0 and hosts.all(host => host.scrapes.size > 0)
+  claim result.hosts.size == (old hosts).size
+    and every at, host in old hosts { result.hosts[at].is_of(host, dating) }
+
+  claim (old hosts).any(host => host.scrapes[0].time == result.first_scrape)
+  claim (old hosts).any(host => host.scrapes.last()?.time == result.last_scrape)
+  claim every host in old hosts {
+    result.first_scrape <= host.scrapes[0].time
+      and host.scrapes[host.scrapes.size - 1].time <= result.last_scrape
+  }
 
   first_scrape = hosts.map(host => host.scrapes[0].time).min() else never
   last_scrape = hosts.map(host => host.scrapes[host.scrapes.size - 1].time).max() else never
   var indexed = List<IndexedHost>()
-  for host in take hosts {
+  for at, host in take hosts {
+    invariant indexed.size == at
+      and every done in 0..at { indexed[done].is_of((old hosts)[done], dating) }
+
     Host { name, scrapes } = take host
     indexed.push(IndexedHost { name, index: Index.new(scrapes, dating) })
   }
@@ -69,15 +86,84 @@ fn share_of(spans: [Span], window: Window) -> Period {
   period
 }
 
+spec fn is_share_of(period: Period, host: IndexedHost, window: Window) -> Bool {
+  any spans: List<Span> {
+    counters.are_spans_for(spans, host.index.scrapes, host.index.dating, window)
+      and has_due(period, spans, window)
+  }
+}
+
+spec fn has_requests(period: Period) -> Bool {
+  measured(period.evidence.dated.buckets, :total) > 0
+    or measured(period.evidence.undated.buckets, :total) > 0
+}
+
+// Each host that has requests in the incident has one part, which is its share. No other has one.
+spec fn are_parts_of(parts: [HostPart], hosts: [IndexedHost], window: Window) -> Bool {
+  any shares: List<HostPart> {
+    are_shares_of(shares, hosts, window) and parts == shares.filter(own => has_requests(own.period))
+  }
+}
+
+spec fn are_shares_of(shares: [HostPart], hosts: [IndexedHost], window: Window) -> Bool {
+  shares.size == hosts.size and every at, own in shares {
+    own.host == hosts[at].name and is_share_of(own.period, hosts[at], window)
+  }
+}
+
+// The hosts' requests add up to the incident's, in all and in each old bucket.
+spec fn is_sum_of(whole: Period, parts: [HostPart]) -> Bool {
+  every measure: Measure {
+    measured(whole.requests.buckets, measure)
+        == parts.sum(own => measured(own.period.requests.buckets, measure))
+      and measured(whole.evidence.dated.buckets, measure)
+        == parts.sum(own => measured(own.period.evidence.dated.buckets, measure))
+      and measured(whole.evidence.undated.buckets, measure)
+        == parts.sum(own => measured(own.period.evidence.undated.buckets, measure))
+  }
+}
+
+// So do their slow counts.
+pub proof fn slow_counts_add_up(whole: Period, parts: [HostPart], limit: Latency) {
+  require is_sum_of(whole, parts)
+  claim whole.evidence.fewest_slow(limit)
+    == parts.sum(own => own.period.evidence.fewest_slow(limit))
+  claim whole.evidence.most_slow(limit) == parts.sum(own => own.period.evidence.most_slow(limit))
+}
+
 pub fn Fleet.examine(self, window: Window) -> Finding {
+  claim (result is :no_data(:outside_export))
+    == not (@first_scrape <= window.start and window.end <= @last_scrape)
+  claim if result is :no_data(:no_requests) { are_parts_of([], @hosts, window) }
+  claim if result is :found(whole, parts) {
+    are_parts_of(parts, @hosts, window) and is_sum_of(whole, parts)
+  }
+
+  // Silence never gets a verdict.
+  claim if result is :found(whole, _) { has_requests(whole) }
+
   if window.start < @first_scrape or window.end > @last_scrape { return :no_data(:outside_export) }
   var whole = Period { start: window.start }, parts = List<HostPart>()
-  for host in @hosts {
+  spec var shares = List<HostPart>()
+  for at, host in @hosts {
+    invariant are_shares_of(shares, @hosts[..at], window)
+    invariant parts == shares.filter(own => has_requests(own.period))
+    invariant is_sum_of(whole, parts) and (parts.is_empty() or has_requests(whole))
+
     spans = host.index.spans_for(window) catch _ { panic("the export would have been refused") }
-    if spans.is_empty() { continue }
+    if spans.is_empty() {
+      spec idle = Period { start: window.start }
+      prove has_due(idle, spans, window)
+      spec shares = shares + [HostPart { host: host.name, period: idle }]
+      continue
+    }
+
     period = share_of(spans, window)
+    spec shares = shares + [HostPart { host: host.name, period }]
     whole.restarts += period.restarts
-    if period.evidence.is_empty() { continue }
+    is_idle = period.evidence.is_empty()
+    prove is_idle != has_requests(period)
+    if is_idle { continue }
     whole.requests.add(period.requests)
     whole.evidence.dated.add(period.evidence.dated)
     whole.evidence.undated.add(period.evidence.undated)

@@ -104,30 +104,98 @@ spec fn is_apart(scrapes: [Scrape], at: Int, dating: Dating, window: Window) -> 
   }
 }
 
-pub fn Index.spans_for(self, window: Window) -> List<Span> {
-  claim if succeeds { are_spans_for(result, @scrapes, @dating, window) }
-
-  var spans = List<Span>()
-  if window.end < @earliest or @scrapes[@scrapes.size - 1].time <= window.start { return spans }
-  dating = Dating { ..@dating, edges: :incident(window) }
-
-  // The walk runs from the last scrape up to the incident's start, to the first from its end on.
-  var first = @scrapes.partition_point(scrape => scrape.time <= window.start) - 1
-  last = min(@scrapes.partition_point(scrape => scrape.time < window.end), @scrapes.size - 1)
-  if first < 0 {
-    spans.push(first_span(@scrapes, dating))
-    first = 0
+// Returns the spans that end at the scrapes from `first` to `last`.
+fn Index.walk(self, first: Int, last: Int, dating: Dating) -> List<Span> {
+  proved require 0 <= first <= last < @scrapes.size
+  proved require not is_passed_over(@scrapes, max(first - 1, 0), dating.edges)
+  claim if succeeds {
+    result.size == last + 1 - first
+      and every at, span in result { span.ends_at(@scrapes, first + at, dating) }
   }
 
-  var walk = Walk { fullest: @fullest[first], from: first, to: first }
-  for at in first + 1..last + 1 { spans.push(walk.step_to(@scrapes, at, dating)) }
+  var spans = List<Span>()
+  if first == 0 { spans.push(first_span(@scrapes, dating)) }
+  from = max(first - 1, 0)
+  var walk = Walk { fullest: @fullest[from], from, to: from }
+  for at in from + 1..last + 1 {
+    invariant walk.is_at(@scrapes, at - 1, dating.edges) and spans.size == at - first
+    invariant every done, span in spans { span.ends_at(@scrapes, first + done, dating) }
 
-  for overlap in @overlaps {
-    if overlap.at <= last or overlap.started >= window.end { continue }
-    known = @scrapes[@fullest[overlap.at - 1]].readings
-    (before, after) = (@scrapes[overlap.at - 1], @scrapes[overlap.at])
-    spans.push(span_between(before, after, known, dating.history_start))
+    spans.push(walk.step_to(@scrapes, at, dating))
   }
 
   spans
+}
+
+fn Index.span_of(self, overlap: Overlap, dating: Dating) -> Span {
+  proved require is_overlap(@scrapes, overlap.at)
+  claim if succeeds { result.ends_at(@scrapes, overlap.at, dating) }
+
+  prove not is_passed_over(@scrapes, overlap.at, dating.edges)
+  prove not is_passed_over(@scrapes, overlap.at - 1, dating.edges)
+  known = @scrapes[@fullest[overlap.at - 1]].readings
+  span_between(@scrapes[overlap.at - 1], @scrapes[overlap.at], known, dating.history_start)
+}
+
+pub fn Index.spans_for(self, window: Window) -> List<Span> {
+  claim if succeeds { are_spans_for(result, @scrapes, @dating, window) }
+
+  dating = Dating { ..@dating, edges: :incident(window) }
+  proof times_rise(@scrapes)
+  if window.end < @earliest or @scrapes[@scrapes.size - 1].time <= window.start {
+    prove every at in 0..@scrapes.size { is_apart(@scrapes, at, dating, window) } by {
+      far_is_apart(self, at, window)
+    }
+
+    return []
+  }
+
+  // These are the first scrape after the incident's start, and the first from its end on.
+  first = @scrapes.partition_point(scrape => scrape.time <= window.start)
+  last = min(@scrapes.partition_point(scrape => scrape.time < window.end), @scrapes.size - 1)
+  var spans = @walk(first, last, dating)
+  spec walked = spans
+  prove every at, span in walked { span.to == @scrapes[first + at].time }
+  for done, overlap in @overlaps {
+    invariant are_some_spans_of(spans, @scrapes, dating) and walked.is_prefix_of(spans)
+    invariant every span in spans {
+      span.to <= @scrapes[last].time
+        or (done > 0 and span.to <= @scrapes[@overlaps[done - 1].at].time)
+    }
+
+    invariant every earlier in @overlaps[..done] {
+      if earlier.at > last and earlier.started < window.end {
+        spans.any(span => span.to == @scrapes[earlier.at].time)
+      }
+    }
+
+    if overlap.at > last and overlap.started < window.end { spans.push(@span_of(overlap, dating)) }
+  }
+
+  prove every at in 0..@scrapes.size {
+    spans.any(span => span.to == @scrapes[at].time) or is_apart(@scrapes, at, dating, window)
+  } by {
+    far_is_apart(self, at, window)
+    if first <= at <= last { prove spans[at - first].to == @scrapes[at].time }
+  }
+
+  spans
+}
+
+// An incident with a period's edges passes over just the scrapes that the period does.
+pub proof fn period_edges_agree(scrapes: Scrapes, at: Int, window: Window, length: PeriodLength) {
+  require timeline.is_start(window.start, length) and window.length() == length
+  require 0 <= at < scrapes.size and window.start <= scrapes[at].time <= window.end
+  claim is_passed_over(scrapes, at, :incident(window))
+    == is_passed_over(scrapes, at, :periods(length))
+
+  times_rise(scrapes)
+  prove every first in 0..at {
+    every last in at + 1..scrapes.size {
+      is_within(scrapes[first].time, scrapes[last].time, :incident(window))
+        == is_within(scrapes[first].time, scrapes[last].time, :periods(length))
+    }
+  } by {
+    only_one_period_holds(scrapes[first].time, scrapes[at].time, scrapes[last].time, window, length)
+  }
 }

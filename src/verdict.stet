@@ -1,5 +1,5 @@
 // Decides whether a period certainly missed a service target, certainly met it, or neither.
-import ./histogram { Histogram }
+import ./histogram { Histogram, measured }
 import ./latency { Latency }
 import ./placement {
   all_are_bounded, count_within, fastest, only_fast, only_slow, places_all, places_some,
@@ -90,8 +90,20 @@ pub fn Evidence.must_meet(self, percent: Percent, limit: Latency) -> Bool {
 
 pub data SlowCount { at_least: Int, at_most: Int }
 
+pub spec fn Evidence.fewest_slow(self, limit: Latency) -> Int {
+  measured(@dated.buckets, :total) - measured(@dated.buckets, :most_within(limit))
+}
+
+pub spec fn Evidence.most_slow(self, limit: Latency) -> Int {
+  measured(@dated.buckets, :total)
+    - measured(@dated.buckets, :fewest_within(limit))
+    + measured(@undated.buckets, :total)
+    - measured(@undated.buckets, :fewest_within(limit))
+}
+
 // Bounds how many of the requests that were served in the period took longer than `limit`.
 pub fn Evidence.count_slow(self, limit: Latency) -> SlowCount {
+  claim result.at_least == @fewest_slow(limit) and result.at_most == @most_slow(limit)
   claim every real: Account {
     if real.fits(self) { result.at_least <= real.slower_than(limit) <= result.at_most }
   } by {

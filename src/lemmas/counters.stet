@@ -1,4 +1,5 @@
-// The lemmas behind the claims in counters.stet, and the terms that only its helpers use.
+// The lemmas behind the claims in counters.stet and its parts, and the terms that only their
+// helpers use.
 part of counters
 
 proof fn all_rise(readings: [Reading]) {
@@ -94,4 +95,53 @@ proof fn first_spans_add_up(
   if last > 0 { first_spans_add_up(spans, scrapes, dating, up_to, last - 1) }
 
   span_is_counted(spans[last], scrapes, last, dating, up_to)
+}
+
+proof fn times_rise(scrapes: Scrapes) {
+  claim every first in 0..scrapes.size {
+    every second in first + 1..scrapes.size { scrapes[first].time < scrapes[second].time }
+  }
+}
+
+// A span that ends by the incident's start has no share in it. Nor has one that follows a scrape
+// from its end on, unless it reaches back.
+proof fn far_is_apart(index: Index, at: Int, window: Window) {
+  require 0 <= at < index.scrapes.size
+
+  spec scrapes = index.scrapes
+  spec dating = Dating { ..index.dating, edges: :incident(window) }
+  spec is_later = at > 0
+    and window.end <= scrapes[at - 1].time
+    and not index.overlaps.any(overlap => overlap.at == at and overlap.started < window.end)
+  claim if scrapes[at].time <= window.start or window.end < index.earliest or is_later {
+    is_apart(scrapes, at, dating, window)
+  }
+
+  times_rise(scrapes)
+  if at > 0 and window.end <= scrapes[at - 1].time {
+    prove not is_passed_over(scrapes, at, dating.edges)
+    prove not is_passed_over(scrapes, at - 1, dating.edges)
+  }
+
+  prove every span: Span {
+    if span.ends_at(scrapes, 0, dating) { span.ends_at(scrapes, 0, index.dating) }
+  }
+}
+
+proof fn only_one_period_holds(
+  from: Moment,
+  inside: Moment,
+  to: Moment,
+  window: Window,
+  length: PeriodLength,
+) {
+  require timeline.is_start(window.start, length) and window.length() == length
+  require from < inside < to and window.start <= inside <= window.end
+  claim is_within(from, to, :incident(window)) == is_within(from, to, :periods(length))
+
+  prove every start: Moment {
+    if timeline.is_start(start, length) and start != window.start {
+      (start.micros() - window.start.micros()).abs() >= length.micros()
+    }
+  }
 }
