@@ -55,8 +55,6 @@ pub fn Index.new(take scrapes: Scrapes, dating: Dating) -> Index {
   var earliest: Moment = min(first_span(scrapes, dating).from, scrapes[0].time)
   for at in 1..scrapes.size {
     invariant are_fullest(fullest, scrapes, at) and are_overlaps(overlaps, scrapes, at)
-    invariant earliest <= scrapes[0].time and earliest <= first_span(scrapes, dating).from
-    invariant every overlap in overlaps { earliest <= overlap.started }
 
     (before, after, known) = (scrapes[at - 1], scrapes[at], scrapes[fullest[at - 1]].readings)
     is_restart = gain_between(before, after, known) is none
@@ -117,12 +115,7 @@ fn Index.walk(self, first: Int, last: Int, dating: Dating) -> List<Span> {
   if first == 0 { spans.push(first_span(@scrapes, dating)) }
   from = max(first - 1, 0)
   var walk = Walk { fullest: @fullest[from], from, to: from }
-  for at in from + 1..last + 1 {
-    invariant walk.is_at(@scrapes, at - 1, dating.edges) and spans.size == at - first
-    invariant every done, span in spans { span.ends_at(@scrapes, first + done, dating) }
-
-    spans.push(walk.step_to(@scrapes, at, dating))
-  }
+  for at in from + 1..last + 1 { spans.push(walk.step_to(@scrapes, at, dating)) }
 
   spans
 }
@@ -131,8 +124,6 @@ fn Index.span_of(self, overlap: Overlap, dating: Dating) -> Span {
   proved require is_overlap(@scrapes, overlap.at)
   claim if succeeds { result.ends_at(@scrapes, overlap.at, dating) }
 
-  prove not is_passed_over(@scrapes, overlap.at, dating.edges)
-  prove not is_passed_over(@scrapes, overlap.at - 1, dating.edges)
   known = @scrapes[@fullest[overlap.at - 1]].readings
   span_between(@scrapes[overlap.at - 1], @scrapes[overlap.at], known, dating.history_start)
 }
@@ -175,8 +166,8 @@ pub fn Index.spans_for(self, window: Window) -> List<Span> {
   prove every at in 0..@scrapes.size {
     spans.any(span => span.to == @scrapes[at].time) or is_apart(@scrapes, at, dating, window)
   } by {
+    // What's outside the walk has no share, unless it's an overlap that reaches back.
     far_is_apart(self, at, window)
-    if first <= at <= last { prove spans[at - first].to == @scrapes[at].time }
   }
 
   spans
@@ -195,7 +186,5 @@ pub proof fn period_edges_agree(scrapes: Scrapes, at: Int, window: Window, lengt
       is_within(scrapes[first].time, scrapes[last].time, :incident(window))
         == is_within(scrapes[first].time, scrapes[last].time, :periods(length))
     }
-  } by {
-    only_one_period_holds(scrapes[first].time, scrapes[at].time, scrapes[last].time, window, length)
   }
 }

@@ -118,30 +118,4 @@ proof fn far_is_apart(index: Index, at: Int, window: Window) {
   }
 
   times_rise(scrapes)
-  if at > 0 and window.end <= scrapes[at - 1].time {
-    prove not is_passed_over(scrapes, at, dating.edges)
-    prove not is_passed_over(scrapes, at - 1, dating.edges)
-  }
-
-  prove every span: Span {
-    if span.ends_at(scrapes, 0, dating) { span.ends_at(scrapes, 0, index.dating) }
-  }
-}
-
-proof fn only_one_period_holds(
-  from: Moment,
-  inside: Moment,
-  to: Moment,
-  window: Window,
-  length: PeriodLength,
-) {
-  require timeline.is_start(window.start, length) and window.length() == length
-  require from < inside < to and window.start <= inside <= window.end
-  claim is_within(from, to, :incident(window)) == is_within(from, to, :periods(length))
-
-  prove every start: Moment {
-    if timeline.is_start(start, length) and start != window.start {
-      (start.micros() - window.start.micros()).abs() >= length.micros()
-    }
-  }
 }
