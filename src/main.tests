@@ -921,6 +921,8 @@ test "an incident has its restarts, and a baseline as far back as its age" with 
       "  before: met, new buckets met, slow 0 to 0, hosts in breach 0 of 1",
     ]
     expect saved_rows("incidents")[0][4..7] == ["500", "200", "1"]
+    expect saved_rows("incident_hosts").map(row => row[..5].join(","))
+      == ["deploy,a,500,0,1", "deploy,b,0,200,0", "before,a,1000,0,0"]
   })
 }
 
