@@ -1,7 +1,7 @@
 # Notes
 
 ## Open questions
-None.
+- Should a host whose only requests in an incident are its baseline's have a row in incident_hosts.csv? It does now, as they're undated requests. But with thousands of short-lived hosts, and neither `started` nor `--baseline-age`, that makes millions of rows, and a thousand incidents then more than double the run's time.
 
 ## Rules that must always hold
 `started` is optional, so these hold for the restarts that the export shows.

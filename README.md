@@ -18,13 +18,13 @@ That target says that 99% of a period's requests should take at most 0.3 seconds
     Requests left out, from before each host's first scrape: 10637
 
 To lose no breach, make the target's limit one of the new boundaries. The other options are
-`--period` (1h), `--percentiles` (95,99,99.9), `--per-bucket` and `--baseline-age`.
+`--period` (1h), `--percentiles` (95,99,99.9), `--per-bucket`, `--baseline-age` and `--incidents`.
 
 Where scrapes miss the periods' edges, a period has to be several scrapes long for much to be
 certain. The requests between two scrapes on either side of an edge may belong to either period.
 
-The exit code is 1 for an invalid export, 2 for a bad option or a file that can't be read, and 3 if
-the result can't be saved.
+The exit code is 1 for an invalid export, 2 for a bad option, a bad list of incidents or a file that
+can't be read, and 3 if the result can't be saved.
 
 ## The export
 
@@ -46,7 +46,8 @@ the same one is refused.
 
 ## The result
 
-`--out` names a new or empty folder, which gets three files. `period` is a period's start, in UTC.
+`--out` names a new or empty folder, which gets three files, and two more with `--incidents`.
+`period` is a period's start, in UTC.
 
 **series.csv** has the new buckets, for all hosts together. It counts each request once, in the
 period in which it was first scraped. `in_bucket` is a bucket's own count, and `count` includes
@@ -91,6 +92,53 @@ with 1 and saves nothing, so check the export's times or choose a longer `--peri
 can't prove it. `slow_at_least` counts the dated requests that were certainly too slow, and
 `slow_at_most` the dated and undated ones that may have been, so it can be more than `requests`. The
 `reason` is `lost_in_new_buckets`, `old_buckets_too_wide` or `scrape_gap`.
+
+## Incidents
+
+A short incident can miss the target in an hour that meets it. `--incidents` judges each one between
+its own start and end, and shows which hosts were slow.
+
+    tmp/main example/export.csv --buckets 0.1,0.2,0.5,1 --target p99=0.3 --incidents example/incidents.csv --out tmp/judged
+
+The summary then ends with each one's old and new verdicts, its slow counts, and how many of its
+hosts have an `old_verdict` of `breach`:
+
+    Incidents:
+      db failover: breach, new buckets breach, slow 550 to 550, hosts in breach 2 of 2
+      slow checkout: met, new buckets met, slow 0 to 43, hosts in breach 0 of 2
+      last year: no_data
+
+The list is a CSV file whose columns and times are read as the export's are. Incidents may overlap
+and come in any order.
+
+| Column | Holds |
+|-|-|
+| `name` | one line that isn't blank, and that no other row has |
+| `start` | when it began. That moment isn't part of it |
+| `end` | its last moment, which has to be after `start` |
+| `target` | optional: written like `--target`, which applies if it's blank |
+
+An incident is judged as a period is. Its own edges decide which requests are dated or undated,
+which damaged scrapes are passed over, which restarts it has, and its reason. So it too has to be
+several scrapes long for much to be certain.
+
+**incidents.csv** has a row for each incident, in the list's order. `dated` counts the requests that
+were certainly served in it, `target` is the one that was used, and the other columns are as in
+periods.csv and unprovable.csv. `reason` is blank if it met the target, or the new buckets prove the
+breach. An incident's `new_verdict` is about the new boundaries alone. The series still has only
+whole periods, so it may not show a breach that those boundaries could prove.
+
+Both verdicts are `no_data` if the incident begins before the export's first scrape or ends after
+its last (`outside_export`), or otherwise has no dated or undated requests (`no_requests`). Its
+counts and bounds are then blank, and it has no hosts.
+
+**incident_hosts.csv** judges each host that has dated or undated requests in an incident, by
+itself. The greatest `slow_at_least` comes first, and ties go by host in byte order.
+
+A thousand incidents of an hour or two usually add a quarter or less to the time that a year's export
+takes. But a baseline with no limit on its age gives its host a row in every earlier incident. With
+ten hosts replaced daily and no `started`, that made 1.8 million rows, and took seven times as long.
+`--baseline-age` avoids that.
 
 ## When a verdict can be false
 
@@ -165,6 +213,17 @@ Proved, for a period:
 - If any placement misses the target, the period is a `breach` in the new buckets or is marked as
   unprovable. No other period is marked, and only a certain breach is `lost_in_new_buckets`.
 
+Proved, for an incident:
+- It's `outside_export` just when it begins before the first scrape or ends after the last.
+  Otherwise it's `no_requests` just when no host has dated or undated requests in it.
+- Each host's stretches are as above, with the incident's edges deciding which scrapes are passed
+  over. Their requests are dated or undated by the same rule as for a period. None is counted twice,
+  and none that overlaps it is missed, however much later it was scraped.
+- Its hosts are just those with such requests. Their requests and slow counts add up to its own.
+- With a period's edges, it passes over just the scrapes that the period does.
+- It and each of its hosts are judged by the code that judges a period. So what's proved above of
+  verdicts, percentiles and slow counts holds for them too.
+
 A run is also proved to save nothing until it has accepted the export, and to write files only
 through the library call that saves a whole folder.
 
@@ -172,15 +231,18 @@ Checked on every run, and not proved: that the reader gives each host's scrapes 
 from 1970 to 9999, counts that never fall as `le` rises, and no start that's after its scrape.
 
 Only tested:
-- Reading the export and the options, which includes adding up `--per-bucket` counts and seeing
-  that one has fallen. Also writing the numbers into the files and the summary, the `restarts`
-  column, and which of the two reasons an uncertain period gets.
+- Reading the export, the list of incidents and the options, which includes adding up `--per-bucket`
+  counts and seeing that one has fallen. Also writing the numbers into the files and the summary,
+  the order of an incident's hosts, the `restarts` columns, and which of the two reasons an
+  uncertain period or incident gets.
 - That the steps above, taken together, say what's true of the requests that were really served.
-  Two tests check the whole command against simulated fleets whose every request is known. One is
-  scraped at any times, and has releases, lost rows, baselines with and without an age, processes
-  that overlap, and restarts with and without `started`. It has none of the cases in which a verdict
-  can be false.
+  Tests check the whole command against two simulated fleets whose every request is known. The one
+  that incidents use too is scraped at any times, and has releases, lost rows, baselines with and
+  without an age, processes that overlap, and restarts with and without `started`. It has none of
+  the cases in which a verdict can be false.
 - That the periods are the same as if the scrapes that are passed over weren't in the export, and
   the summary's count of scrapes that gained or lost a boundary.
+- That an incident with a period's edges and target has that period's verdicts and bounds, and that
+  incidents never change the three other files or each other's rows.
 - That a valid export is accepted, and the limit on added rows.
 - That the folder is whole or absent after a crash, and that nothing is overwritten.
