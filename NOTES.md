@@ -1,7 +1,8 @@
 # Notes
 
 ## Open questions
-- Should a host whose only requests in an incident are its baseline's have a row in incident_hosts.csv? It does now, as they're undated requests. But with thousands of short-lived hosts, and neither `started` nor `--baseline-age`, that makes millions of rows, and a thousand incidents then more than double the run's time.
+- Should `--replace` keep files that I've added to a result's folder, or accept `--incidents` naming the incidents.csv that it would replace? Both are refused now, because of rule 7.
+- Should `--replace` notice my edits below a result's header? It doesn't now, and they're lost with the result. Noticing would take a checksum, which the results from before this option don't have.
 
 ## Rules that must always hold
 `started` is optional, so these hold for the restarts that the export shows.
@@ -12,13 +13,15 @@
 4. A period is called a breach only if every placement of its requests within the old buckets would make it one, and is called met only if none would.
 5. The true percentile is never outside the bounds that I'm given.
 6. The series counts every request but the baselines' exactly once, in the period in which it was first scraped, whatever the order of the export's rows.
-7. A run never overwrites my files, and never leaves half a result.
+7. A run never overwrites or removes my files, and never leaves half a result. Only `--replace` removes anything, and only an earlier result.
 8. Whenever the hosts were scraped, `breach`, `met` and the bounds on percentiles and slow requests are true of the recorded requests that were really served in that period.
 9. A period whose recorded requests really missed the target is a `breach` in the new buckets, or is in unprovable.csv.
 10. With `--baseline-age`, rules 8 and 9 hold if no baseline's request is older than I said. The age never changes the series.
 11. An incident's verdicts and bounds, and each of its hosts', are true of the recorded requests that were really served in it, as rules 8 and 10 say of periods. Its hosts' request counts and slow counts add up to its own.
 12. An incident with a period's edges and target has that period's verdicts and bounds, unless it's `no_data`.
 13. Incidents never change series.csv, periods.csv or unprovable.csv, or each other's rows.
+14. A result saved with `--replace` is byte for byte what the same run would write into a new folder, and has the same summary.
+15. A run that exits with 1, 2 or 3 leaves the earlier result as it was.
 
 ## Other rules
 - A host has restarted if a bucket has fewer requests than at the last scrape, or if `started` has changed to a time since then, or to one that's nearer to that scrape than to the start which it gave. Any other change of `started` is taken for a clock's wobble. Without `started`, it has also restarted if one boundary has gone and another has come, compared with its fullest scrape since the last restart. All of that scrape's counts are then new.
@@ -41,6 +44,10 @@
 - A repeated row counts once, and other columns are ignored. Rows that disagree, a bad cell, or cumulative counts that fall as `le` rises stop the run, and nothing is saved.
 - Times are from 1970 to 9999, and are cut to the microsecond. A history has at most 2^63 - 1 requests, with its baselines.
 - An incident is judged by these rules as if it were a period, with its own edges. Which scrapes are baselines or restarts, and where the history begins, still come from the export and `--period`.
+- A host whose only requests in an incident are its baseline's has a row, even where that makes millions of rows and more than doubles the run's time.
 - An incident's `restarts` include those of hosts that have no requests in it, and so no row. For `no_data`, `restarts` is blank like the other counts.
 - An incident's name loses the spaces around it, as a host's does, and names are then compared byte for byte. A name is more than one line if it still has any of Unicode's line breaks. It's never altered to keep a spreadsheet from running it.
 - The list of incidents needs its header even if it has no rows. It's read before the export, so if both are bad, the exit code is 2.
+- A folder is an earlier result if it has just the three files, or just the five, and each is a plain file with exactly the header that one run would give it. `--replace` refuses any other folder that isn't empty with 3, even if all that's extra is a hidden file. It also refuses a folder that holds this run's list of incidents.
+- The folder is looked at last, so a bad export or option gives 1 or 2 whatever is in it.
+- If the disk fails once the new result has taken an earlier one's place, the run warns and exits with 0, since 3 would say that the earlier one is still there.
