@@ -17,6 +17,15 @@ fn judged_columns(wanted: Report) -> Text {
     + "old_verdict,new_verdict,reason"
 }
 
+pub type Sheet = incidents | incident_hosts
+
+pub fn header(wanted: Report, sheet: Sheet) -> Text {
+  match sheet {
+    :incidents => "name,start,end,target,{judged_columns(wanted)}\n"
+    :incident_hosts => "name,host,{judged_columns(wanted)}\n"
+  }
+}
+
 fn judge(period: Period, target: Target, wanted: Report) -> Judged {
   judgment = history.judge(period, target, wanted.layout)
   slow = period.evidence.count_slow(target.limit)
@@ -73,8 +82,8 @@ pub fn write<E>(
   wanted: Report,
   add_host_rows: fn(Str) fails E,
 ) -> Overview {
-  var sheet = "name,start,end,target,{judged_columns(wanted)}\n", summary = "Incidents:\n"
-  add_host_rows("name,host,{judged_columns(wanted)}\n")
+  var sheet = header(wanted, :incidents), summary = "Incidents:\n"
+  add_host_rows(header(wanted, :incident_hosts))
   for incident in listed {
     entry = entry_for(incident, fleet.examine(incident.window), wanted)
     sheet.add("{listed_cells(incident)},{entry.cells}\n")

@@ -1,0 +1,66 @@
+// Tells an earlier result from the user's own files. Results carry no mark, so one is known by its
+// files' names and headers. A name alone won't do, as the user's list may be incidents.csv too.
+import io
+import ./arguments
+import ./incident_report
+import ./report { Report }
+
+// Says why a folder mustn't be replaced.
+pub data Refusal { message: Text }
+
+// The header of each file that a run writes, by the file's name.
+fn headers(asked: Report, has_incidents: Bool) -> Map<Text, Text> {
+  var by_name = Map.of(report.Sheet.all, sheet => ("{sheet.name}.csv", asked.header(sheet)))
+  if has_incidents {
+    for sheet in incident_report.Sheet.all {
+      by_name["{sheet.name}.csv"] = incident_report.header(asked, sheet)
+    }
+  }
+
+  by_name
+}
+
+// Of all the options, only the percentiles show in the headers. periods.csv says which they were.
+fn asked_earlier(folder: io.Folder, wanted: Report) -> Report {
+  file = folder.open("periods.csv")
+  var reader = file.reader()
+  header = (reader.read_line() else []).utf8_lossy()
+  names = header.split(',').filter_map(column => column.strip_suffix("_low"))
+  percents = arguments.parse_percents(names.join(",")) else fail not_ours("periods.csv")
+  Report { ..wanted, percents }
+}
+
+fn not_ours(name: Str) -> Refusal { Refusal { message: "\"{name}\" isn't part of a result" } }
+
+// Fails unless the folder is empty, or holds one whole result and nothing else.
+fn check_files(folder: io.Folder, wanted: Report) {
+  names = folder.list_names()
+  if names.is_empty() { return }
+
+  // Nothing is opened until it's known to be a plain file, since a pipe might never answer.
+  possible = headers(wanted, has_incidents: true)
+  for name in names {
+    if not possible.has(name) or folder.stat(name)?.kind != :file { fail not_ours(name) }
+  }
+
+  has_incidents = incident_report.Sheet.all.any(sheet => names.has("{sheet.name}.csv"))
+  asked = if names.has("periods.csv") { asked_earlier(folder, wanted) } else { wanted }
+  for name, header in headers(asked, has_incidents) {
+    if not names.has(name) {
+      fail Refusal { message: "it isn't a whole result, as it has no {name}" }
+    }
+
+    if folder.open(name).read_exact(0, header.size) != header.bytes { fail not_ours(name) }
+  }
+}
+
+// Fails if replacing the folder would lose anything but an earlier result. `list` is this run's
+// list of incidents. A result's incidents.csv can serve as one, but none of its files is an export.
+pub fn check(path: Path, wanted: Report, list: Path?) {
+  if not io.exists(path) { return }
+  if list is some(file) and io.is_within(file, path) {
+    fail Refusal { message: "the list of incidents is in it" }
+  }
+
+  check_files(io.Folder.open_to_read(path), wanted)
+}
