@@ -58,9 +58,13 @@ fn check_files(folder: io.Folder, wanted: Report) {
 // list of incidents. A result's incidents.csv can serve as one, but none of its files is an export.
 pub fn check(path: Path, wanted: Report, list: Path?) {
   if not io.exists(path) { return }
-  if list is some(file) and io.is_within(file, path) {
+  if list is some(file) and io.is_same_file(file, "{path}/incidents.csv") {
     fail Refusal { message: "the list of incidents is in it" }
   }
 
   check_files(io.Folder.open_to_read(path), wanted)
+}
+
+pub fn is_empty_folder(path: Path) -> Bool {
+  io.stat(path)?.kind == :folder and io.list_names(path).is_empty()
 }

@@ -1,10 +1,12 @@
 // The command: it reads the exports, and saves the report as a new folder.
 import cli
+import error
 import file_trees
 import io
 import system
 import ./arguments
 import ./csv_file
+import ./earlier
 import ./export { Export, Host }
 import ./findings
 import ./history { History }
@@ -20,6 +22,7 @@ data Options {
   buckets: Text,  // the new boundaries in seconds, such as 0.1,0.5,2
   target: Text,  // the service target, such as p99=0.3
   out: cli.File,  // a new folder for series.csv, periods.csv and unprovable.csv
+  replace: Bool,  // let --out name an earlier result, and put the new one in its place
   period: PeriodLength = 1h,  // the length of a period
   baseline_age: PeriodLength?,  // how long before a host's first scrape its counts may have begun
   incidents: cli.File?,  // a CSV file of incidents to judge, with the columns name, start and end
@@ -100,17 +103,22 @@ fn read_history(options: Options) -> (History, List<Host>) {
 // The incidents that the user listed, and what's needed to judge them.
 data Inquiry { listed: List<Incident>, fleet: findings.Fleet }
 
-// The folder appears whole or not at all, and never takes the place of anything but an empty one.
-// Returns the summary.
-fn save(folder: Path, wanted: Report, past: History, inquiry: Inquiry?) -> Text {
-  options = system.TreeOptions {
+// The folder appears whole or not at all. It only takes the place of an empty one or, with
+// --replace, of an earlier result. Returns the summary.
+fn save(options: Options, wanted: Report, past: History, inquiry: Inquiry?) -> Text {
+  folder = options.out.path()
+
+  // An empty folder is left to `allow_empty_target`, which accepts more of them.
+  may_replace = options.replace and not earlier.is_empty_folder(folder)
+  tree_options = system.TreeOptions {
     max_total_bytes: Size.largest(),
     mode: 0o666,
     allow_empty_target: true,
+    replace_target: may_replace,
   }
 
   var summary = wanted.summary(past)
-  file_trees.save_tree_with(folder, options, tree => {
+  file_trees.save_tree_with(folder, tree_options, tree => {
     for sheet in Sheet.all {
       tree.add_file("{sheet.name}.csv", add => {
         add(wanted.header(sheet))
@@ -128,6 +136,9 @@ fn save(folder: Path, wanted: Report, past: History, inquiry: Inquiry?) -> Text 
 
       tree.add_file("incidents.csv", add => add(sheet))
     }
+
+    // This comes last, so that it sees what was put in the folder while the files were written.
+    if may_replace { earlier.check(folder, wanted, options.incidents?.path()) }
   })
 
   summary
@@ -142,8 +153,15 @@ fn run(options: Options) {
     inquiry = Inquiry { listed: all, fleet: findings.Fleet.new(hosts, past.dating) }
   }
 
-  summary = save(options.out.path(), wanted, past, inquiry) catch e {
-    fail Failure.write_failed("can't make the new folder \"{options.out.text()}\": {e}")
+  summary = save(options, wanted, past, inquiry) catch e {
+    out = "\"{options.out.text()}\""
+    fail Failure.write_failed(match e {
+      earlier.Refusal(refusal) => "can't replace {out}: {refusal.message}"
+      io.Error(reason) => "can't replace {out}: {reason}"
+      error.Error(reason) if reason.code == "exists" and not options.replace =>
+        "can't make the new folder {out}: {reason}. If it's an earlier result, give --replace"
+      error.Error(reason) => "can't make the new folder {out}: {reason}"
+    })
   }
 
   Console.print(summary.trim_end())
