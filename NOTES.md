@@ -1,6 +1,7 @@
 # Notes
 
 ## Open questions
+- Is a new exit code, 4, right for a disk that fails while one result is taking another's place? The ticket gives 3 for a result that can't be saved, but 3 would then break rule 15, and 0 would say that the new result is safe.
 - Should `--replace` keep files that I've added to a result's folder, or accept `--incidents` naming the incidents.csv that it would replace? Both are refused now, because of rule 7.
 - Should `--replace` notice my edits below a result's header? It doesn't now, and they're lost with the result. Noticing would take a checksum, which the results from before this option don't have.
 
@@ -50,4 +51,4 @@
 - The list of incidents needs its header even if it has no rows. It's read before the export, so if both are bad, the exit code is 2.
 - A folder is an earlier result if it has just the three files, or just the five, and each is a plain file with exactly the header that one run would give it. `--replace` refuses any other folder that isn't empty with 3, even if all that's extra is a hidden file. It also refuses a folder that holds this run's list of incidents.
 - The folder is looked at last, so a bad export or option gives 1 or 2 whatever is in it.
-- If the disk fails once the new result has taken an earlier one's place, the run warns and exits with 0, since 3 would say that the earlier one is still there.
+- If the disk fails partway through a replacement, and the earlier result isn't then seen to be in place, the exit code is 4.

@@ -56,13 +56,21 @@ fn check_files(folder: io.Folder, wanted: Report) {
 
 // Fails if replacing the folder would lose anything but an earlier result. `list` is this run's
 // list of incidents. A result's incidents.csv can serve as one, but none of its files is an export.
-pub fn check(path: Path, wanted: Report, list: Path?) {
-  if not io.exists(path) { return }
+// Returns the folder's identity, or none if it isn't there.
+pub fn check(path: Path, wanted: Report, list: Path?) -> io.Stat? {
+  found = try io.stat(path)
   if list is some(file) and io.is_same_file(file, "{path}/incidents.csv") {
     fail Refusal { message: "the list of incidents is in it" }
   }
 
   check_files(io.Folder.open_to_read(path), wanted)
+  found
+}
+
+// Whether the folder that `check` found is known to be there still. A failed save doesn't say.
+pub fn is_in_place(found: io.Stat, path: Path) -> Bool {
+  now = io.stat(path) catch _ { return false }
+  now is some(folder) and folder.is_same_file(found)
 }
 
 pub fn is_empty_folder(path: Path) -> Bool {

@@ -30,7 +30,7 @@ fn make_result(file_count: Int) {
 }
 
 fn refusal(list: Path? = none) -> Text? {
-  check("out", wanted, list) catch Refusal(refused) { return refused.message }
+  _ = check("out", wanted, list) catch Refusal(refused) { return refused.message }
   none
 }
 

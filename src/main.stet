@@ -43,7 +43,12 @@ Options is cli.Cli {
 }
 
 // Each one holds the message for the user.
-type Failure = bad_export(Text) | bad_option(Text) | read_failed(Text) | write_failed(Text)
+type Failure =
+  | bad_export(Text)
+  | bad_option(Text)
+  | read_failed(Text)
+  | write_failed(Text)
+  | interrupted(Text)
 
 fn report_for(options: Options) -> Report {
   layout = arguments.parse_layout(options.buckets)
@@ -103,6 +108,9 @@ fn read_history(options: Options) -> (History, List<Host>) {
 // The incidents that the user listed, and what's needed to judge them.
 data Inquiry { listed: List<Incident>, fleet: findings.Fleet }
 
+// The disk failed partway through a replacement, so neither result can be counted on.
+type Interrupted {}
+
 // The folder appears whole or not at all. It only takes the place of an empty one or, with
 // --replace, of an earlier result. Returns the summary.
 fn save(options: Options, wanted: Report, past: History, inquiry: Inquiry?) -> Text {
@@ -118,6 +126,7 @@ fn save(options: Options, wanted: Report, past: History, inquiry: Inquiry?) -> T
   }
 
   var summary = wanted.summary(past)
+  var found: io.Stat? = none
   file_trees.save_tree_with(folder, tree_options, tree => {
     for sheet in Sheet.all {
       tree.add_file("{sheet.name}.csv", add => {
@@ -138,8 +147,15 @@ fn save(options: Options, wanted: Report, past: History, inquiry: Inquiry?) -> T
     }
 
     // This comes last, so that it sees what was put in the folder while the files were written.
-    if may_replace { earlier.check(folder, wanted, options.incidents?.path()) }
-  })
+    if may_replace {
+      found = earlier.check(folder, wanted, options.incidents?.path())
+    }
+  }) catch error.Error(reason) {
+    // Exit code 3 promises that the earlier result is still there, but a save can fail after its
+    // swap.
+    if found is some(identity) and not earlier.is_in_place(identity, folder) { fail Interrupted {} }
+    fail reason
+  }
 
   summary
 }
@@ -155,13 +171,17 @@ fn run(options: Options) {
 
   summary = save(options, wanted, past, inquiry) catch e {
     out = "\"{options.out.text()}\""
-    fail Failure.write_failed(match e {
-      earlier.Refusal(refusal) => "can't replace {out}: {refusal.message}"
-      io.Error(reason) => "can't replace {out}: {reason}"
-      error.Error(reason) if reason.code == "exists" and not options.replace =>
-        "can't make the new folder {out}: {reason}. If it's an earlier result, give --replace"
-      error.Error(reason) => "can't make the new folder {out}: {reason}"
-    })
+    fail match e {
+      earlier.Refusal(refusal) => Failure.write_failed("can't replace {out}: {refusal.message}")
+      io.Error(reason) => Failure.write_failed("can't replace {out}: {reason}")
+      error.Error(reason) => {
+        is_taken = reason.code == "exists" and not options.replace
+        hint = if is_taken { ". If it's an earlier result, give --replace" } else { "" }
+        Failure.write_failed("can't make the new folder {out}: {reason}{hint}")
+      }
+      Interrupted(_) =>
+        Failure.interrupted("the disk failed while {out} was being replaced, so run this again")
+    }
   }
 
   Console.print(summary.trim_end())
@@ -182,6 +202,7 @@ fn main() -> u8 {
       :bad_export(text) => (u8(1), text)
       :bad_option(text) | :read_failed(text) => (u8(2), text)
       :write_failed(text) => (u8(3), text)
+      :interrupted(text) => (u8(4), text)
     }
 
     return io.report(exit_code, "rebucket: {system.unquoted_line(message)}")

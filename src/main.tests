@@ -4,7 +4,8 @@ import file_details
 import random
 import time
 import server/scenarios {
-  CommandResult, check_all_or_nothing, check_concurrent, read_file, run_command, write_file,
+  CommandResult, check_all_or_nothing, check_concurrent, main_host, read_file, run_command,
+  set_disk_fault, write_file,
 }
 import ./fleets { DriftingFleet, Played, Release, Seconds, infinite, releases }
 
@@ -1280,5 +1281,58 @@ test "two runs that replace at once don't mix their files" with scenarios {
     if each(true, false) { _ = earlier_result() }
     command = "in {usual} --out new --replace"
     check_concurrent(command, "{command} --period 2h", busy: ["busy"])
+  })
+}
+
+test "whatever fails, the exit code says which result the folder has" with scenarios {
+  with_tool(() => {
+    before = earlier_result()
+    fresh = run_command("in {usual} --out fresh")
+    can_swap = each(true, false)
+    main_host().edit_disk(disk => { disk.supports_swaps = can_swap })
+    ran = simulate(() => run_command("in {usual} --out new --replace"))
+    if ran.exit_code is 1..=3 { expect result_in("new") == before }
+    if ran.exit_code == 0 {
+      expect result_in("new") == result_in("fresh") and ran.stdout == fresh.stdout
+    }
+  })
+}
+
+fn interrupted() -> CommandResult {
+  refusal(4, "the disk failed while \"new\" was being replaced, so run this again")
+}
+
+test "a sync that fails after the swap gives 4, and any before it gives 3" with scenarios {
+  with_tool(() => {
+    before = earlier_result()
+    expect run_command("in {usual} --out fresh").exit_code == 0
+    var good_syncs = 0
+    loop {
+      set_disk_fault(:error_after(good_syncs))
+      ran = run_command("in {usual} --out new --replace")
+      set_disk_fault(:ok)
+      if result_in("new") != before {
+        expect good_syncs > 0 and ran == interrupted()
+        break
+      }
+
+      expect ran.exit_code == 3
+      good_syncs += 1
+    }
+
+    expect result_in("new") == result_in("fresh")
+  })
+}
+
+test "an earlier result that can't be put back gives 4, and the next run puts it back"
+    with scenarios {
+  with_tool(() => {
+    before = earlier_result()
+    main_host().edit_disk(disk => { disk.supports_swaps = false })
+    faults = "error(FileControl.rename_new_in, 1, failed(other)), "
+      + "error(FileControl.rename_new_in, 2, failed(other))"
+    expect simulate(replay: faults, () => run_command("in {usual} --out new --replace"))
+      == interrupted()
+    expect run_command("in {usual} --out new").exit_code == 3 and result_in("new") == before
   })
 }
