@@ -114,6 +114,11 @@ type Interrupted {}
 // The folder appears whole or not at all. It only takes the place of an empty one or, with
 // --replace, of an earlier result. Returns the summary.
 fn save(options: Options, wanted: Report, past: History, inquiry: Inquiry?) -> Text {
+  // Without --replace, the library is never allowed to replace a folder that has anything in it.
+  claim before file_trees.save_tree_with(_, allowed, _) {
+    options.replace or not allowed.replace_target
+  }
+
   folder = options.out.path()
 
   // An empty folder is left to `allow_empty_target`, which accepts more of them.

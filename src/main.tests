@@ -2,10 +2,11 @@
 import csv
 import file_details
 import random
+import sim
 import time
 import server/scenarios {
-  CommandResult, check_all_or_nothing, check_concurrent, main_host, read_file, run_command,
-  set_disk_fault, write_file,
+  CommandResult, check_all_or_nothing, check_concurrent, main_host, read_file, remove_file,
+  run_command, set_disk_fault, write_file,
 }
 import ./fleets { DriftingFleet, Played, Release, Seconds, infinite, releases }
 
@@ -1334,5 +1335,40 @@ test "an earlier result that can't be put back gives 4, and the next run puts it
     expect simulate(replay: faults, () => run_command("in {usual} --out new --replace"))
       == interrupted()
     expect run_command("in {usual} --out new").exit_code == 3 and result_in("new") == before
+  })
+}
+
+// Whether a run has begun the last of its three files, in its private folder.
+fn has_begun_last_file() -> Bool {
+  main_host().edit_disk(disk => {
+    disk.files.any((path, _) => path.contains(".partial-") and path.ends_with("/unprovable.csv"))
+  })
+}
+
+// README.md warns that a file which comes after the folder has been checked can be lost.
+test "a file that's put in the folder while the new result is written is kept" with scenarios {
+  with_tool(() => {
+    before = earlier_result()
+    var operation = 1
+    loop {
+      (ran, was_added) = sim.pause_at_file_operation(
+        operation,
+        1m,
+        () => run_command("in {usual} --out new --replace"),
+        _ => {
+          if has_begun_last_file() { return false }
+          write_file("new/notes", "mine")
+          true
+        },
+      )
+
+      if was_added == false { break }
+      expect ran == refusal(3, "can't replace \"new\": \"notes\" isn't part of a result")
+      expect read_file("new/notes") == "mine" and result_in("new") == before
+      remove_file("new/notes")
+      operation += 1
+    }
+
+    expect operation > 1
   })
 }
