@@ -18,13 +18,14 @@ That target says that 99% of a period's requests should take at most 0.3 seconds
     Requests left out, from before each host's first scrape: 10637
 
 To lose no breach, make the target's limit one of the new boundaries. The other options are
-`--period` (1h), `--percentiles` (95,99,99.9), `--per-bucket`, `--baseline-age` and `--incidents`.
+`--period` (1h), `--percentiles` (95,99,99.9), `--per-bucket`, `--baseline-age`, `--incidents` and
+`--replace`.
 
 Where scrapes miss the periods' edges, a period has to be several scrapes long for much to be
 certain. The requests between two scrapes on either side of an edge may belong to either period.
 
 The exit code is 1 for an invalid export, 2 for a bad option, a bad list of incidents or a file that
-can't be read, and 3 if the result can't be saved.
+can't be read, and 3 if the result can't be saved. With `--replace` it can also be 4, as below.
 
 ## The export
 
@@ -46,8 +47,8 @@ the same one is refused.
 
 ## The result
 
-`--out` names a new or empty folder, which gets three files, and two more with `--incidents`.
-`period` is a period's start, in UTC.
+`--out` names a new or empty folder, or with `--replace` an earlier result. It gets three files, and
+two more with `--incidents`. `period` is a period's start, in UTC.
 
 **series.csv** has the new buckets, for all hosts together. It counts each request once, in the
 period in which it was first scraped. `in_bucket` is a bucket's own count, and `count` includes
@@ -92,6 +93,26 @@ with 1 and saves nothing, so check the export's times or choose a longer `--peri
 can't prove it. `slow_at_least` counts the dated requests that were certainly too slow, and
 `slow_at_most` the dated and undated ones that may have been, so it can be more than `requests`. The
 `reason` is `lost_in_new_buckets`, `old_buckets_too_wide` or `scrape_gap`.
+
+## Running again into the same folder
+
+With **`--replace`**, `--out` may also name the folder of an earlier result, whatever its export and
+options were. The new result takes its place, and is just what a new folder would have got. So if
+only the earlier run had `--incidents`, the two incident files are gone. A script can always give
+the option, as it changes nothing if the folder is empty or isn't there.
+
+    tmp/main example/export.csv --buckets 0.1,0.3,1 --target p99=0.3 --out tmp/carried --replace
+
+The folder has to hold one whole result and nothing else, which is judged by the files' names and
+headers. If you've added a file, removed one or changed a header, the run exits with 3 and names the
+file. It also does so if `--incidents` is that folder's own incidents.csv, so copy that elsewhere
+first. **Edits below a header aren't noticed, and are lost.** Nor is a file noticed if it's put there
+at the very end of a run, while the new result is being synced to the disk.
+
+A run that exits with 1, 2 or 3 leaves the earlier result as it was. Exit code 4 means that the disk
+failed partway through the replacement, so run the command again. After that or a crash, the folder
+has one whole result or the other. But on a disk that can't swap two folders, such as NFS, it may be
+missing until the next run that saves there.
 
 ## Incidents
 
@@ -225,7 +246,8 @@ Proved, for an incident:
   verdicts, percentiles and slow counts holds for them too.
 
 A run is also proved to save nothing until it has accepted the export, and to write files only
-through the library call that saves a whole folder.
+through the library call that saves a whole folder. Without `--replace`, it never lets that call
+replace a folder that has anything in it.
 
 Checked on every run, and not proved: that the reader gives each host's scrapes in order, with times
 from 1970 to 9999, counts that never fall as `le` rises, and no start that's after its scrape.
@@ -245,4 +267,7 @@ Only tested:
 - That an incident with a period's edges and target has that period's verdicts and bounds, and that
   incidents never change the three other files or each other's rows.
 - That a valid export is accepted, and the limit on added rows.
-- That the folder is whole or absent after a crash, and that nothing is overwritten.
+- That the folder is whole or absent after a crash, and that your files aren't overwritten.
+- That `--replace` tells an earlier result from your own files, saves what a new folder would get,
+  and leaves the earlier result as it was if it exits with 1, 2 or 3. That's tried with a failing
+  disk, with crashes and with two runs at once.
