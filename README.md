@@ -169,7 +169,8 @@ users saw in these ways:
   the last scrape and no boundary has moved. The old counts are then subtracted from the new ones,
   so requests are lost, and a breach can be called `met` or the reverse. The summary only hints at
   it if a boundary came or went. With `started`, it's only missed if no bucket is smaller and the
-  change of start passes for a clock's wobble.
+  change of start passes for a clock's wobble. A change of any size can pass if `started` is blank
+  at the new process's first scrape.
 - **Lost rows can pass for a release.** Without `started`, if one scrape lacks a row and a later one
   lacks another, and the host has had no whole scrape since its last restart, its running total may
   be counted again. With `--per-bucket`, a row that's lost at a restart can go unnoticed.
@@ -193,7 +194,13 @@ So give `started` if you can. NOTES.md says how restarts are found.
 ## What's proved, and what's tested
 
 The proofs begin with each host's scrapes, once they've been read, and end with the numbers that go
-into the files. They're about runs that aren't refused and don't crash.
+into the files. They're about runs that aren't refused and don't crash. They show that the rules in
+NOTES.md are followed, so a verdict can still be false in the ways above.
+
+A **stretch** is the time from one scrape of a host, or from its start, to the next scrape. A
+**placement** gives each of its requests a response time within that request's old bucket. If a row
+is lost and the scrape isn't passed over, those buckets are wider. What's said below of bounds and of
+`uncertain` is about those wider buckets, and the export as a whole may show more.
 
 Proved, of the scrapes: no host's `started` returns to an earlier value after being more than 60
 seconds later. The check for that refuses nothing else.
@@ -201,8 +208,8 @@ seconds later. The check for that refuses nothing else.
 Proved, from scrapes to stretches:
 - A scrape is passed over just when the rule in NOTES.md says so, and then adds no requests.
 - Each other scrape ends one stretch. It begins at the last scrape that wasn't passed over, or at
-  `started` for a restart or a new host. A baseline's begins `--baseline-age` before its scrape, or
-  without that option, with the history. None begins before the history.
+  `started` if a restart or a new host gives one. A baseline's stretch begins `--baseline-age` before
+  its scrape, or at the history's start without that option. None begins before the history.
 - A restart is found just when the rule in NOTES.md says so. The stretch then has all of that
   scrape's counts. Otherwise it has what they gained, at each boundary that both scrapes have.
 - So a host's stretches add up to its last count, plus the last before each restart that was found.
@@ -227,10 +234,11 @@ Proved, for a period:
   true count and the estimate are both within the bounds.
 - `breach` and `met` are true of every placement of its dated requests and any of its undated ones,
   and so are the bounds on percentiles and on slow requests.
-- Some placement reaches each bound on a count or a percentile, so none could be tighter. But where
-  every request is undated, the period may be empty, and its percentiles' lower bounds are 0.
+- Some placement reaches each bound on a count or a percentile, so no tighter bound holds for them
+  all. But where every request is undated, the period may be empty, and its percentiles' lower bounds
+  are 0.
 - `old_verdict` is `uncertain` only if one placement misses the target and another meets it.
-  `new_verdict` is certain just when the placements' counts at the new boundaries settle it.
+  `new_verdict` is `uncertain` just when the counts at the new boundaries can't settle it.
 - If any placement misses the target, the period is a `breach` in the new buckets or is marked as
   unprovable. No other period is marked, and only a certain breach is `lost_in_new_buckets`.
 
@@ -242,8 +250,9 @@ Proved, for an incident:
   and none that overlaps it is missed, however much later it was scraped.
 - Its hosts are just those with such requests. Their requests and slow counts add up to its own.
 - With a period's edges, it passes over just the scrapes that the period does.
-- It and each of its hosts are judged by the code that judges a period. So what's proved above of
-  verdicts, percentiles and slow counts holds for them too.
+
+An incident and each of its hosts are then judged by the code that's proved above for a period. That
+each is judged on its own requests, and by the incident's own target, is only tested.
 
 A run is also proved to save nothing until it has accepted the export, and to write files only
 through the library call that saves a whole folder. Without `--replace`, it never lets that call
@@ -257,6 +266,7 @@ Only tested:
   counts and seeing that one has fallen. Also writing the numbers into the files and the summary,
   the order of an incident's hosts, the `restarts` columns, and which of the two reasons an
   uncertain period or incident gets.
+- That the estimates spread an old bucket's requests evenly.
 - That the steps above, taken together, say what's true of the requests that were really served.
   Tests check the whole command against two simulated fleets whose every request is known. The one
   that incidents use too is scraped at any times, and has releases, lost rows, baselines with and
