@@ -1,9 +1,7 @@
 # Notes
 
 ## Open questions
-- Is a new exit code, 4, right for a disk that fails while one result is taking another's place? The ticket gives 3 for a result that can't be saved, but 3 would then break rule 15, and 0 would say that the new result is safe.
-- Should `--replace` keep files that I've added to a result's folder, or accept `--incidents` naming the incidents.csv that it would replace? Both are refused now, because of rule 7.
-- Should `--replace` notice my edits below a result's header? It doesn't now, and they're lost with the result. Noticing would take a checksum, which the results from before this option don't have.
+None.
 
 ## Rules that must always hold
 `started` is optional, so these hold for the restarts that the export shows.
@@ -49,6 +47,6 @@
 - An incident's `restarts` include those of hosts that have no requests in it, and so no row. For `no_data`, `restarts` is blank like the other counts.
 - An incident's name loses the spaces around it, as a host's does, and names are then compared byte for byte. A name is more than one line if it still has any of Unicode's line breaks. It's never altered to keep a spreadsheet from running it.
 - The list of incidents needs its header even if it has no rows. It's read before the export, so if both are bad, the exit code is 2.
-- A folder is an earlier result if it has just the three files, or just the five, and each is a plain file with exactly the header that one run would give it. `--replace` refuses any other folder that isn't empty with 3, even if all that's extra is a hidden file. It also refuses a folder that holds this run's list of incidents.
+- A folder is an earlier result if it has just the three files, or just the five, and each is a plain file with exactly the header that one run would give it. `--replace` refuses any other folder that isn't empty with 3, even if all that's extra is a hidden file. It also refuses a folder that holds this run's list of incidents. Edits below a header aren't noticed, and are lost.
 - The folder is looked at last, so a bad export or option gives 1 or 2 whatever is in it.
 - If the disk fails partway through a replacement, and the earlier result isn't then seen to be in place, the exit code is 4.
