@@ -4,7 +4,7 @@ import ./histogram { Bucket, Count, Histogram, below_zero, measured }
 import ./latency { Latency, unbounded }
 import ./timeline { PeriodLength, Window }
 
-part bridges, index, lemmas/counters
+part blanks, bridges, index, lemmas/counters
 
 // `count` requests have taken at most `up_to`.
 pub data Reading { up_to: Latency, count: Count }

@@ -1,7 +1,7 @@
 // A host whose scrapes lose any of their rows, and a slow model of what should be made of them.
 import ./counters { Reading, Scrape }
 import ./csv_file
-import ./export { Host }
+import ./export { Export, Host }
 import ./findings { Fleet }
 import ./history { History }
 import ./latency { unbounded }
@@ -65,6 +65,10 @@ fn has_fewer(before: Scrape, after: Scrape) -> Bool {
 fn shows_restart(before: Scrape, after: Scrape, fullest: Scrape) -> Bool {
   if has_fewer(before, after) { return true }
   started = after.started else return lacks_some(after, fullest) and lacks_some(fullest, after)
+  is_new_start(before, started)
+}
+
+fn is_new_start(before: Scrape, started: Moment) -> Bool {
   before.started != started
     and (started >= before.time
       or (before.started is some(earlier) and before.time - started < started - earlier))
@@ -83,6 +87,21 @@ fn look_at(scrapes: [Scrape]) -> List<Seen> {
   }
 
   seen
+}
+
+// Gives the new start to the blanks after it, wherever only the starts around them show a restart.
+fn with_starts_filled(take scrapes: List<Scrape>) -> List<Scrape> {
+  for last in 0..scrapes.size {
+    started = scrapes[last].started else continue
+    first = scrapes[..last].find_last_where(scrape => scrape.started is not none) else continue
+    if not is_new_start(scrapes[first], started) { continue }
+    if look_at(scrapes)[first + 1..last + 1].any(step => step.is_restart) { continue }
+    for at in first + 1..last {
+      if scrapes[at].time > started { scrapes[at].started = started }
+    }
+  }
+
+  scrapes
 }
 
 fn period_of(second: Int) -> Int { (second - 1).floor_div(period_seconds) * period_seconds }
@@ -209,4 +228,32 @@ test "an incident's own edges decide which scrapes are passed over, and which re
       :no_data(:outside_export) => expect window.end > fleet.last_scrape
     }
   }
+}
+
+// Writes the scrapes as an export, and reads them back.
+fn read_back(scrapes: [Scrape]) -> List<Scrape> {
+  var gathered = Export.new(), file = export.new_file()
+  gathered.add_line(edit file, "time,host,le,count,started")
+  for scrape in scrapes {
+    started = scrape.started.map(start => "{start}") else ""
+    for reading in scrape.readings {
+      le = latency.format(reading.up_to)
+      gathered.add_line(edit file, "{scrape.time},a,{le},{reading.count},{started}")
+    }
+  }
+
+  gathered.end_file(edit file)
+  gathered.finish(:cumulative)[0].scrapes
+}
+
+test "just the blanks that would hide a restart are given its start time" (
+  steps: Steps,
+  blanks: [Bool; 10],
+) {
+  var scrapes = scrapes_of(steps, has_started: true)
+  for at, edit scrape in scrapes {
+    if blanks[at] { scrape.started = none }
+  }
+
+  expect read_back(scrapes) == with_starts_filled(scrapes)
 }

@@ -130,6 +130,7 @@ spec fn has_no_return(scrapes: [Scrape]) -> Bool {
 
 fn to_host(name: Str, take drafts: Map<Moment, Draft>, counts: Counts) -> Host {
   claim if succeeds { has_no_return(result.scrapes) }
+  claim if succeeds { counters.blanks_hide_nothing(result.scrapes) }
 
   var scrapes = List<Scrape>(), previous_rows = List<Reading>(), start_times = Starts.new()
   for scraped in drafts.keys().sorted() {
@@ -170,6 +171,9 @@ fn to_host(name: Str, take drafts: Map<Moment, Draft>, counts: Counts) -> Host {
 // Returns each host's scrapes, oldest first.
 pub fn Export.finish(take self, counts: Counts) -> List<Host> {
   claim if succeeds { result.all(host => has_no_return(host.scrapes)) }
+  claim if succeeds {
+    result.all(host => counters.blanks_hide_nothing(host.scrapes))
+  }
 
   var hosts = List<Host>()
   for name in @drafts.keys() {

@@ -627,6 +627,46 @@ test "a per-bucket row may come or go at a restart that a blank start time hid" 
   })
 }
 
+// A host is scraped every 100 seconds, and may have restarted `after` the scrape before.
+type Delay = Int where 0 <= it <= 99
+data Relaunch { after: Delay, release: Release }
+data Visit { relaunch: Relaunch?, is_blank: Bool, served: Served }
+type Visits = List<Visit> where 1 <= it.size <= 8
+
+test "every request and restart is counted if each process gives its start time even once" (
+  visits: Visits,
+  per_bucket: Bool,
+) with scenarios {
+  var input = "time,host,le,count,started\n3600,a,2,0,0\n3600,a,4,0,0\n3600,a,inf,0,0\n"
+  var release = 0, started = 0, has_given = true, seen = List<Seconds>()
+  for at, visit in visits {
+    previous = 3600 + 100 * at
+    if visit.relaunch is some(relaunch) {
+      (release, started, has_given) = (relaunch.release, previous + relaunch.after, false)
+      seen.clear()
+    }
+
+    is_last_chance =
+      not has_given and (at + 1 == visits.size or visits[at + 1].relaunch is not none)
+    cell = if visit.is_blank and not is_last_chance { "" } else { "{started}" }
+    if not cell.is_empty() { has_given = true }
+    seen.extend(visit.served)
+    var above = -1
+    for boundary in releases[release] + [infinite] {
+      le = if boundary == infinite { "inf" } else { "{boundary}" }
+      input.add("{previous + 100},a,{le},{seen.count(took => above < took <= boundary)},{cell}\n")
+      if per_bucket { above = boundary }
+    }
+  }
+
+  with_tool(() => {
+    _ = carry(input, if per_bucket { "--per-bucket" } else { "" })
+    [period] = saved_rows("periods") else panic("the scrapes are all in one hour")
+    expect number(period[1]) == visits.sum(visit => visit.served.size)
+    expect number(period[3]) == visits.count(visit => visit.relaunch is not none)
+  })
+}
+
 // README.md warns of this. The new process served 200 fast requests and 50 slow ones.
 test "a restart that the counts hide makes a verdict false, unless a start time shows it"
     with scenarios {
