@@ -45,6 +45,10 @@ still if hundreds of scrapes in one period each lose one more row than the last,
 These names match whatever their case or the spaces around them. A file in which two columns match
 the same one is refused.
 
+`started` may be blank. If the starts on either side of some blanks show a restart, and no step from
+one of those scrapes to the next does, each blank that was scraped later than the new start is taken
+to have given it. This can be wrong if the old process was still being scraped.
+
 ## The result
 
 `--out` names a new or empty folder, or with `--replace` an earlier result. It gets three files, and
@@ -169,8 +173,11 @@ users saw in these ways:
   the last scrape and no boundary has moved. The old counts are then subtracted from the new ones,
   so requests are lost, and a breach can be called `met` or the reverse. The summary only hints at
   it if a boundary came or went. With `started`, it's only missed if no bucket is smaller and the
-  change of start passes for a clock's wobble. A change of any size can pass if `started` is blank
-  at the new process's first scrape.
+  change of start passes for a clock's wobble. Blanks can still hide one if the host has no
+  `started` on one side of them, or restarted more than once among them.
+- **A blank can be given the wrong start.** This happens if the old process was still being scraped
+  after the new one began, and left `started` blank. That scrape is taken for the new process's, so
+  the old one's running total is counted again.
 - **Lost rows can pass for a release.** Without `started`, if one scrape lacks a row and a later one
   lacks another, and the host has had no whole scrape since its last restart, its running total may
   be counted again. With `--per-bucket`, a row that's lost at a restart can go unnoticed.
@@ -202,8 +209,12 @@ A **stretch** is the time from one scrape of a host, or from its start, to the n
 is lost and the scrape isn't passed over, those buckets are wider. What's said below of bounds and of
 `uncertain` is about those wider buckets, and the export as a whole may show more.
 
-Proved, of the scrapes: no host's `started` returns to an earlier value after being more than 60
-seconds later. The check for that refuses nothing else.
+Proved, of the scrapes:
+- No host's `started` returns to an earlier value after being more than 60 seconds later. The check
+  for that refuses nothing else.
+- If the starts on either side of some blanks show a restart, one is found between them. Only such
+  blanks are filled in, with the new start, and only if they were scraped later than it. That they
+  stay blank where a step shows the restart, and are otherwise all filled in, is only tested.
 
 Proved, from scrapes to stretches:
 - A scrape is passed over just when the rule in NOTES.md says so, and then adds no requests.

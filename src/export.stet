@@ -91,7 +91,8 @@ fn has_fallen(before: [Reading], after: [Reading]) -> Bool {
 
 // With per-bucket counts, a lost row takes its requests with it. That would pass for a restart, and
 // the host's whole running total would be counted again.
-fn has_lost_row(before: Scrape, after: Scrape) -> Bool {
+fn has_lost_row(before: Scrape, after: Scrape, counts: Counts) -> Bool {
+  if counts is :cumulative { return false }
   is_changed = before.readings.size != after.readings.size
     or after.readings.any(now => counters.growth(before.readings, now) is none)
   is_changed
@@ -128,41 +129,49 @@ spec fn has_no_return(scrapes: [Scrape]) -> Bool {
   }
 }
 
-fn to_host(name: Str, take drafts: Map<Moment, Draft>, counts: Counts) -> Host {
-  claim if succeeds { has_no_return(result.scrapes) }
-  claim if succeeds { counters.blanks_hide_nothing(result.scrapes) }
-
-  var scrapes = List<Scrape>(), previous_rows = List<Reading>(), start_times = Starts.new()
+fn to_scrapes(name: Str, take drafts: Map<Moment, Draft>, counts: Counts) -> List<Scrape> {
+  var scrapes = List<Scrape>(), previous_rows = List<Reading>()
   for scraped in drafts.keys().sorted() {
-    invariant start_times.given == scrapes.map(scrape => scrape.started) and has_no_return(scrapes)
-
     draft = drafts.swap_remove(scraped) else panic("it's one of the keys")
-
-    // This comes before the test for a lost row, since an old process may have other boundaries.
-    start_times.add(draft.started) catch _ {
-      fail invalid_scrape(
-        name,
-        scraped,
-        "started has gone back to an earlier value, so an old process has taken over again. "
-          + "Give each process its own host",
-      )
-    }
-
     is_reset = counts is :per_bucket and has_fallen(previous_rows, draft.readings)
     previous_rows = draft.readings
     scrape = to_scrape(scraped, draft, counts, is_reset) catch e {
       fail invalid_scrape(name, scraped, e.message)
     }
 
-    if counts is :per_bucket and scrapes.last() is some(before) and has_lost_row(before, scrape) {
+    scrapes.push(scrape)
+  }
+
+  scrapes
+}
+
+fn to_host(name: Str, take drafts: Map<Moment, Draft>, counts: Counts) -> Host {
+  claim if succeeds { has_no_return(result.scrapes) }
+  claim if succeeds { counters.blanks_hide_nothing(result.scrapes) }
+
+  var scrapes = to_scrapes(name, drafts, counts), start_times = Starts.new()
+  counters.fill_blanks(edit scrapes, (before, after) => has_lost_row(before, after, counts))
+  for at, scrape in scrapes {
+    invariant start_times.given == scrapes[..at].map(done => done.started)
+      and has_no_return(scrapes[..at])
+
+    // This comes before the test for a lost row, since an old process may have other boundaries.
+    start_times.add(scrape.started) catch _ {
       fail invalid_scrape(
         name,
-        scraped,
-        "this scrape or the one before lacks a row. Add it, or give started if the host restarted",
+        scrape.time,
+        "started has gone back to an earlier value, so an old process has taken over again. "
+          + "Give each process its own host",
       )
     }
 
-    scrapes.push(scrape)
+    if at > 0 and has_lost_row(scrapes[at - 1], scrape, counts) {
+      fail invalid_scrape(
+        name,
+        scrape.time,
+        "this scrape or the one before lacks a row. Add it, or give started if the host restarted",
+      )
+    }
   }
 
   Host { name, scrapes }

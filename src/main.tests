@@ -601,8 +601,8 @@ test "a blank gets a new start only if it's later, and no step shows the restart
       "hour,b,200,0,0",
       "hour,c,1100,0,1",
       "middle,a,1000,0,1",
-      "middle,b,100,0,0",
-      "middle,c,1000,100,0",
+      "middle,b,0,100,0",
+      "middle,c,0,1100,0",
     ]
   })
 }

@@ -119,3 +119,82 @@ proof fn far_is_apart(index: Index, at: Int, window: Window) {
 
   times_rise(scrapes)
 }
+
+// A restart doesn't depend on any later scrape.
+proof fn past_is_kept(scrapes: [Scrape], other: [Scrape], at: Int) {
+  require 0 <= at < scrapes.size == other.size
+  require every done in 0..at + 1 { scrapes[done] == other[done] }
+  claim fullest_up_to(scrapes, at) == fullest_up_to(other, at)
+  claim has_restarted(scrapes, at) == has_restarted(other, at)
+  decreases at
+
+  if at > 0 { past_is_kept(scrapes, other, at - 1) }
+}
+
+spec fn is_filled_between(
+  filled: [Scrape],
+  scrapes: [Scrape],
+  first: Int,
+  last: Int,
+  started: Moment,
+) -> Bool {
+  filled.size == scrapes.size and every at, scrape in scrapes {
+    if first < at < last and started < scrape.time {
+      filled[at] == Scrape { ..scrape, started }
+    } else {
+      filled[at] == scrape
+    }
+  }
+}
+
+// The restart now shows at the first scrape that has the new start.
+proof fn filling_shows_restart(
+  filled: [Scrape],
+  scrapes: [Scrape],
+  first: Int,
+  last: Int,
+  started: Moment,
+) {
+  require starts_show_restart(scrapes, first, last) and scrapes[last].started == started
+  require is_filled_between(filled, scrapes, first, last, started) and hide_nothing(scrapes, last)
+  claim hide_nothing(filled, last + 1)
+  claim fullest_up_to(filled, first) == fullest_up_to(scrapes, first)
+
+  prove every at in 0..first + 1 { has_restarted(filled, at) == has_restarted(scrapes, at) } by {
+    past_is_kept(filled, scrapes, at)
+  }
+
+  past_is_kept(filled, scrapes, first)
+  prove every later in 0..last + 1 {
+    every earlier in 0..later {
+      if starts_show_restart(filled, earlier, later) { has_restart_between(filled, earlier, later) }
+    }
+  } by {
+    if starts_show_restart(filled, earlier, later) {
+      if later <= first {
+        prove starts_show_restart(scrapes, earlier, later)
+      } else {
+        prove earlier == first
+        prove has_begun_anew(filled[later - 1], filled[later])
+        prove has_restarted(filled, later)
+      }
+    }
+  }
+}
+
+proof fn filling_keeps_the_rest(
+  filled: [Scrape],
+  scrapes: [Scrape],
+  original: [Scrape],
+  first: Int,
+  last: Int,
+  started: Moment,
+) {
+  require starts_show_restart(scrapes, first, last) and scrapes[last].started == started
+  require is_filled_between(filled, scrapes, first, last, started)
+  require only_fills(scrapes, original, last)
+  claim only_fills(filled, original, last + 1)
+
+  prove every at in first..last + 1 { scrapes[at] == original[at] }
+  prove starts_show_restart(original, first, last)
+}
