@@ -1011,6 +1011,10 @@ test "each incident may have its own target" with scenarios {
     expect saved_rows("incidents").map(row => row[3])
       == ["p99=0.3", "p99=0.5", "p90=0.2", "p95=0.3"]
     expect reasons() == ["", "lost_in_new_buckets", "", "old_buckets_too_wide"]
+    expect carry(on_the_day(input), "--incidents list --replace").starts_with(
+      summary_of("1,000", periods: 1, breach: 1)
+        + "Columns ignored in the list of incidents: Ticket\nIncidents:\n"
+    )
   })
 }
 
@@ -1120,6 +1124,45 @@ test "whatever fails, a folder with incidents is whole or isn't there" with scen
   with_tool(() => {
     write_file("list", "name,start,end\na,0,60\n")
     check_all_or_nothing("in {usual} --out new --incidents list")
+  })
+}
+
+test "the summary names the columns that were ignored, which may share a name" with scenarios {
+  with_tool(() => {
+    write_file("one.csv", on_the_day("""
+      time,host,le,count, start_time ,note,note
+      @09:00,a,0.3,50,@08:00,x,y
+      @09:00,a,+Inf,100,@08:00,x,y
+      """))
+    write_file("two.csv", on_the_day("""
+      ,Zone,time,host,le,count,start_time
+      1,eu,@10:00,a,0.3,1950,@09:10
+      2,eu,@10:00,a,+Inf,2000,@09:10
+      """))
+    write_file(
+      "list.csv",
+      on_the_day("name,start,end,slo,link,link\ndeploy,@09:00,@10:00,p99.9=0.3,x,y"),
+    )
+    command = "one.csv two.csv --buckets 0.3,1 --target p99=0.3"
+    summary = summary_of("1,900", periods: 1, met: 1)
+      + left_out_line(100)
+      + "Columns ignored in the export: Zone, note, start_time\n"
+    expect run_command("{command} --out plain") == CommandResult { stdout: summary }
+    expect run_command("{command} --out new --incidents list.csv") == CommandResult {
+      stdout: """
+        {summary}Columns ignored in the list of incidents: link, slo
+        Incidents:
+          deploy: met, new buckets met, slow 0 to 0, hosts in breach 0 of 1
+
+        """,
+    }
+  })
+}
+
+test "a column's name can't add a line to the summary" with scenarios {
+  with_tool(() => {
+    summary = carry("time,host,le,count,\"a\nIncidents:\"\n0,a,inf,0,x")
+    expect summary.lines().last() == "Columns ignored in the export: a\u{fffd}Incidents:"
   })
 }
 
