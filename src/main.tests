@@ -1159,6 +1159,59 @@ test "the summary names the columns that were ignored, which may share a name" w
   })
 }
 
+// In byte order. Neither kind of file uses any of them.
+const spare_names: List<Text> = ["Note", "Zone", "note", "start time", "start_time", "é"]
+
+// A column that isn't used, and may have no name. It goes in at `place`, counted round the header.
+type SpareName = Int where 0 <= it <= 5
+data Spare { name: SpareName?, is_padded: Bool, place: u8 }
+type Spares = List<Spare> where it.size <= 4
+
+// Adds the columns to a header and any rows.
+fn with_spares(lines: [Str], spares: [Spare]) -> Text {
+  var rows = lines.map(line => line.split(',').map(cell => Text(cell)))
+  for spare in spares {
+    name = spare.name.map(at => spare_names[at]) else ""
+    heading = if spare.is_padded { " {name}\u{a0}" } else { name }
+    for at, edit row in rows {
+      row.insert(Int(spare.place) % (row.size + 1), if at == 0 { heading } else { "x" })
+    }
+  }
+
+  rows.map(row => row.join(",")).join("\n")
+}
+
+fn ignored_line(place: Str, spares: [Spare]) -> Text {
+  names = spare_names.filter(name => spares.any(spare => spare.name == spare_names.find(name)))
+  if names.is_empty() { "" } else { "Columns ignored in {place}: {names.join(", ")}\n" }
+}
+
+// Returns the summary from the end of its tallies.
+fn run_with_spares(spares: [List<Spare>], out: Str) -> Text {
+  write_file("1", with_spares(["time,host,le,count", "0,a,inf,5"], spares[0]))
+  write_file("2", with_spares(["time,host,le,count, Started", "60,a,inf,7,30"], spares[1]))
+  write_file("3", with_spares(["time,host,le,count"], spares[2]))
+  write_file("list", with_spares(["name,start,end,Target", "all,0,60,p50=1"], spares[3]))
+  ran = run_command("1 2 3 {usual} --incidents list --out {out}")
+  expect ran.exit_code == 0
+  ran.stdout.lines()[7..].join("\n")
+}
+
+test "every named column is used or is in the summary, and the others change nothing else" (
+  spares: [Spares; 4],
+) with scenarios {
+  with_tool(() => {
+    _ = run_with_spares(List.filled(4, List<Spare>()), "plain")
+    lines = run_with_spares(spares.map(own => copy own[..]), "new")
+    expect lines
+      == left_out_line(5)
+        + ignored_line("the export", spares[0] + spares[1] + spares[2])
+        + ignored_line("the list of incidents", spares[3])
+        + "Incidents:\n  all: uncertain, new buckets uncertain, slow 0 to 7, hosts in breach 0 of 1"
+    expect result_in("new") == result_in("plain")
+  })
+}
+
 test "a column's name can't add a line to the summary" with scenarios {
   with_tool(() => {
     summary = carry("time,host,le,count,\"a\nIncidents:\"\n0,a,inf,0,x")
