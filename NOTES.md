@@ -22,6 +22,7 @@ None.
 14. A result saved with `--replace` is byte for byte what the same run would write into a new folder, and has the same summary.
 15. A run that exits with 1, 2 or 3 leaves the earlier result as it was.
 16. A blank `started` never hides a restart that the starts on either side of it show.
+17. Every named column is used, or is in the summary.
 
 ## Other rules
 - A host has restarted if a bucket has fewer requests than at the last scrape, or if `started` has changed to a time since then, or to one that's nearer to that scrape than to the start which it gave. Any other change of `started` is taken for a clock's wobble. Without `started`, it has also restarted if one boundary has gone and another has come, compared with its fullest scrape since the last restart. All of that scrape's counts are then new.
@@ -42,7 +43,8 @@ None.
 - Estimates spread an old bucket's requests evenly over its range. Those in an old `+Inf` bucket stay in `+Inf`.
 - The 99th percentile is the time of the slowest request among the fastest 99%, rounding that number of requests up. Exactly 99% within the limit meets a target of p99. A percentile may have six decimal places.
 - Boundaries are rounded to the nanosecond, so 0.3 and 0.30000000000000004 are the same one.
-- A repeated row counts once, and other columns are ignored. Rows that disagree, a bad cell, or cumulative counts that fall as `le` rises stop the run, and nothing is saved.
+- Unused columns may share a name. The summary has a line for the export's and then one for the list of incidents', just before `Incidents:`, or last without that. Names lose the spaces around them, keep their case, and come once each in byte order, from all the export's files together. Blank names are left out, and so is a line with no names. A line break or another control character in a name is shown as U+FFFD.
+- A repeated row counts once. Rows that disagree, a bad cell, or cumulative counts that fall as `le` rises stop the run, and nothing is saved.
 - Times are from 1970 to 9999, and are cut to the microsecond. A history has at most 2^63 - 1 requests, with its baselines.
 - An incident is judged by these rules as if it were a period, with its own edges. Which scrapes are baselines or restarts, and where the history begins, still come from the export and `--period`.
 - A host whose only requests in an incident are its baseline's has a row, even where that makes millions of rows and more than doubles the run's time.

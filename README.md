@@ -43,7 +43,10 @@ still if hundreds of scrapes in one period each lose one more row than the last,
 | `started` | optional: when the process began, which shows restarts that the counts hide |
 
 These names match whatever their case or the spaces around them. A file in which two columns match
-the same one is refused.
+the same one is refused. Other columns are ignored, and may share a name. The summary lists them, so
+look there for a misnamed `started`, or a label that tells two sets of counters apart:
+
+    Columns ignored in the export: note, start_time
 
 `started` may be blank. If the starts on either side of some blanks show a restart, and no step from
 one of those scrapes to the next does, each blank that was scraped later than the new start is taken
@@ -134,7 +137,7 @@ hosts have an `old_verdict` of `breach`:
       last year: no_data
 
 The list is a CSV file whose columns and times are read as the export's are. Incidents may overlap
-and come in any order.
+and come in any order. The summary has a line for its ignored columns too.
 
 | Column | Holds |
 |-|-|
@@ -287,6 +290,7 @@ Only tested:
   the summary's count of scrapes that gained or lost a boundary.
 - That an incident with a period's edges and target has that period's verdicts and bounds, and that
   incidents never change the three other files or each other's rows.
+- That every named column is used, or is in the summary.
 - That a valid export is accepted, and the limit on added rows.
 - That the folder is whole or absent after a crash, and that your files aren't overwritten.
 - That `--replace` tells an earlier result from your own files, saves what a new folder would get,

@@ -6,22 +6,32 @@ import ./counters { Time }
 
 pub data Invalid { message: Text }
 
-// A column is known by its position in `wanted`. `places` says where the header has each one.
+// A column is known by its position in `wanted`. `places` says where the header has each one, and
+// `ignored` has the header's other names, apart from blank ones.
 pub type File {
   rows: csv.LineReader,
   wanted: List<Text>,
   places: List<Int?>,
+  pub readonly ignored: List<Text> = [],
   has_header: Bool = false,
 }
 
 pub fn File.new(take wanted: List<Text>) -> File {
-  File { rows: csv.named_line_reader(','), places: wanted.map(_ => none), wanted }
+  // Columns that aren't wanted may share a name. `read_header` refuses a wanted one that's
+  // repeated.
+  options = csv.Options { header_rules: csv.HeaderRules { duplicate_names: :first } }
+  File { rows: csv.named_line_reader_with(options), places: wanted.map(_ => none), wanted }
 }
 
 // A name matches whatever its case or the spaces around it.
 fn File.read_header(edit self) {
-  for at, name in @rows.names {
-    column = @wanted.find(unicode.trim(name).lower_ascii()) else continue
+  for at, heading in @rows.names {
+    name = unicode.trim(heading)
+    column = @wanted.find(name.lower_ascii()) else {
+      if not name.is_empty() { @ignored.push(name) }
+      continue
+    }
+
     if @has(column) {
       fail Invalid { message: "the header has the column \"{@wanted[column]}\" twice" }
     }

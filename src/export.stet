@@ -21,7 +21,11 @@ data Row { time: Moment, host: Str, reading: Reading, started: Moment? }
 data Draft { started: Moment?, readings: List<Reading> = [] }
 
 // Rows may come in any order, so no scrape is known to be whole until all have been read.
-pub type Export { drafts: Map<Text, Map<Moment, Draft>> = Map() }
+pub type Export {
+  drafts: Map<Text, Map<Moment, Draft>> = Map(),
+  // The names of the unused columns, in the files that have ended.
+  pub readonly ignored: List<Text> = [],
+}
 
 pub fn Export.new() -> Export { Export {} }
 
@@ -74,6 +78,7 @@ pub fn Export.add_line(edit self, edit file: File, line: [u8]) {
 pub fn Export.end_file(edit self, edit file: File) {
   file.end(row => @add(parse_row(row)))
   for column in [Column.time, :host, :le, :count] { file.check_has(Int(column)) }
+  @ignored.extend(file.ignored)
 }
 
 fn accumulate(edit readings: List<Reading>) {

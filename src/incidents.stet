@@ -42,6 +42,9 @@ pub fn Reader.add_line(edit self, line: [u8]) {
   @file.add_line(line, row => add(edit @by_name, parse_row(row, @usual_target)))
 }
 
+// The names of the header's unused columns.
+pub fn Reader.ignored(self) -> List<Text> { @file.ignored }
+
 // Returns the incidents in the list's order.
 pub fn Reader.finish(take self) -> List<Incident> {
   @file.end(row => add(edit @by_name, parse_row(row, @usual_target)))

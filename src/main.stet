@@ -60,11 +60,14 @@ fn report_for(options: Options) -> Report {
   Report { layout, target, percents }
 }
 
-fn read_incidents(file: cli.File, usual_target: Target) -> List<Incident> {
+// `ignored` has the names of the list's unused columns.
+data Listing { listed: List<Incident>, ignored: List<Text> }
+
+fn read_incidents(file: cli.File, usual_target: Target) -> Listing {
   var reader = incidents.Reader.new(usual_target)
   {
     io.reader(file.path()).each_line(line => reader.add_line(line))
-    reader.finish()
+    Listing { ignored: reader.ignored(), listed: reader.finish() }
   } catch e {
     match e {
       csv_file.Invalid(invalid) => fail Failure.bad_option("{file.text()}: {invalid.message}")
@@ -79,7 +82,8 @@ fn read_export(source: cli.FileOrDash, edit gathered: Export) {
   gathered.end_file(edit file)
 }
 
-fn read_history(options: Options) -> (History, List<Host>) {
+// Also returns the names of the export's unused columns.
+fn read_history(options: Options) -> (History, List<Host>, List<Text>) {
   var gathered = Export.new()
   for file in options.exports {
     read_export(file, edit gathered) catch e {
@@ -90,6 +94,7 @@ fn read_history(options: Options) -> (History, List<Host>) {
     }
   }
 
+  ignored = gathered.ignored
   counts: export.Counts = if options.per_bucket { :per_bucket } else { :cumulative }
   hosts = gathered.finish(counts) catch e { fail Failure.bad_export(e.message) }
   past = history.recover(hosts, options.period, options.baseline_age) catch e {
@@ -102,7 +107,7 @@ fn read_history(options: Options) -> (History, List<Host>) {
     })
   }
 
-  (past else fail Failure.bad_export("the export has no rows"), hosts)
+  (past else fail Failure.bad_export("the export has no rows"), hosts, ignored)
 }
 
 // The incidents that the user listed, and what's needed to judge them.
@@ -112,7 +117,7 @@ data Inquiry { listed: List<Incident>, fleet: findings.Fleet }
 type Interrupted {}
 
 // The folder appears whole or not at all. It only takes the place of an empty one or, with
-// --replace, of an earlier result. Returns the summary.
+// --replace, of an earlier result. Returns the summary's lines about incidents.
 fn save(options: Options, wanted: Report, past: History, inquiry: Inquiry?) -> Text {
   // Without --replace, the library is never allowed to replace a folder that has anything in it.
   claim before file_trees.save_tree_with(_, allowed, _) {
@@ -130,7 +135,7 @@ fn save(options: Options, wanted: Report, past: History, inquiry: Inquiry?) -> T
     replace_target: may_replace,
   }
 
-  var summary = wanted.summary(past)
+  var summary = ""
   var found: io.Stat? = none
   file_trees.save_tree_with(folder, tree_options, tree => {
     for sheet in Sheet.all {
@@ -145,7 +150,7 @@ fn save(options: Options, wanted: Report, past: History, inquiry: Inquiry?) -> T
       tree.add_file("incident_hosts.csv", add => {
         overview = incident_report.write(asked.listed, asked.fleet, wanted, rows => add(rows))
         sheet = overview.sheet
-        summary.add(overview.summary)
+        summary = overview.summary
       })
 
       tree.add_file("incidents.csv", add => add(sheet))
@@ -167,14 +172,16 @@ fn save(options: Options, wanted: Report, past: History, inquiry: Inquiry?) -> T
 
 fn run(options: Options) {
   wanted = report_for(options)
-  listed = options.incidents.map(file => read_incidents(file, wanted.target))
-  (past, hosts) = read_history(options)
+  listing = options.incidents.map(file => read_incidents(file, wanted.target))
+  (past, hosts, ignored) = read_history(options)
+  var summary = wanted.summary(past) + report.ignored_line("the export", ignored)
   var inquiry: Inquiry? = none
-  if listed is some(all) {
-    inquiry = Inquiry { listed: all, fleet: findings.Fleet.new(hosts, past.dating) }
+  if listing is some(list) {
+    summary.add(report.ignored_line("the list of incidents", list.ignored))
+    inquiry = Inquiry { listed: list.listed, fleet: findings.Fleet.new(hosts, past.dating) }
   }
 
-  summary = save(options, wanted, past, inquiry) catch e {
+  summary += save(options, wanted, past, inquiry) catch e {
     out = "\"{options.out.text()}\""
     fail match e {
       earlier.Refusal(refusal) => Failure.write_failed("can't replace {out}: {refusal.message}")

@@ -1,4 +1,5 @@
 // The three CSV files and the summary. No cell holds text from the export, so none needs quotes.
+import printf
 import time
 import ./history { History }
 import ./latency { unbounded }
@@ -81,6 +82,14 @@ fn baseline_allowance(past: History) -> Text {
   early = exposed.with_noun("period", "periods")
   end = time.Timestamp.of(past.baseline_end)
   "The verdicts allow for those, as undated, in {early} that began before {end}.\n"
+}
+
+// The summary's line about a kind of file's unused columns, if it has any. A name can't break the
+// line, or send a command to the terminal.
+pub fn ignored_line(place: Str, names: [Text]) -> Text {
+  if names.is_empty() { return "" }
+  listed = Set.of(names).keys().sorted().join(", ")
+  "Columns ignored in {place}: {printf.replace_control_chars(listed)}\n"
 }
 
 pub fn Report.summary(self, past: History) -> Text {
