@@ -28,6 +28,9 @@ pub fn parse_percents(text: Str) -> List<Percent>? {
 
 // Reads a target such as "p99=0.3".
 pub fn parse_target(text: Str) -> Target? {
+  // A number that could be a fraction, as 0.99 is in Prometheus, is never taken for a percentage.
+  claim if result is some(target) { target.percent > 1 or text.contains("p") }
+
   (percent, some(seconds)) = text.cut('=') else return none
   limit = try latency.parse(seconds.trim())
   if limit == unbounded { return none }
@@ -48,4 +51,14 @@ test "a percentile is above 0, and at most 100" {
 test "a target has a percentile and a finite limit" {
   expect parse_target("p99.5=0.3") == Target { percent: 99.5, limit: 300_000_000 }
   expect parse_target(each("p99", "0.3", "p0=1", "p99=+Inf", "p99=300ms")) is none
+}
+
+test "a target needs its p just when it could be a fraction" (percent: Percent) {
+  for written in [percent, 0.000001, 0.99, 1, 1.000001] {
+    (before, after) = each(("", ""), (" ", " "))
+    target = Target { percent: written, limit: 300_000_000 }
+    expect parse_target("{before}p{written}{after}=0.3") == target
+    expect parse_target("{before}{written}{after}=0.3") == if written > 1 { target } else { none }
+    expect parse_percents("{written}") == [written]
+  }
 }
