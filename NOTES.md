@@ -42,6 +42,7 @@ None.
 - An uncertain period's reason is `scrape_gap` if the requests that were first scraped in it would give a certain verdict by themselves, and otherwise `old_buckets_too_wide`.
 - Estimates spread an old bucket's requests evenly over its range. Those in an old `+Inf` bucket stay in `+Inf`.
 - The 99th percentile is the time of the slowest request among the fastest 99%, rounding that number of requests up. Exactly 99% within the limit meets a target of p99. A percentile may have six decimal places.
+- A target whose percentile is 1 or less and has no `p` exits with 2, in `--target` or in the list of incidents. The message shows `p99=0.3`. `--percentiles` needs no `p`.
 - Boundaries are rounded to the nanosecond, so 0.3 and 0.30000000000000004 are the same one.
 - Unused columns may share a name. The summary has a line for the export's and then one for the list of incidents', just before `Incidents:`, or last without that. Names lose the spaces around them, keep their case, and come once each in byte order, from all the export's files together. Blank names are left out, and so is a line with no names. A line break or another control character in a name is shown as U+FFFD.
 - A repeated row counts once. Rows that disagree, a bad cell, or cumulative counts that fall as `le` rises stop the run, and nothing is saved.

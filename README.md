@@ -17,6 +17,8 @@ That target says that 99% of a period's requests should take at most 0.3 seconds
             0 uncertain, as some requests can't be dated to one period
     Requests left out, from before each host's first scrape: 10637
 
+A target's `p` may be left out only if its percentile is above 1, so `0.99=0.3` is refused.
+
 To lose no breach, make the target's limit one of the new boundaries. The other options are
 `--period` (1h), `--percentiles` (95,99,99.9), `--per-bucket`, `--baseline-age`, `--incidents` and
 `--replace`.

@@ -31,10 +31,12 @@ pub fn parse_target(text: Str) -> Target? {
   // A number that could be a fraction, as 0.99 is in Prometheus, is never taken for a percentage.
   claim if result is some(target) { target.percent > 1 or text.contains("p") }
 
-  (percent, some(seconds)) = text.cut('=') else return none
+  (name, some(seconds)) = text.cut('=') else return none
+  percent = try parse_percent(name)
+  if percent <= 1 and not name.trim().starts_with("p") { return none }
   limit = try latency.parse(seconds.trim())
   if limit == unbounded { return none }
-  Target { percent: try parse_percent(percent), limit }
+  Target { percent, limit }
 }
 
 test "a layout has to rise, and ends at +Inf" {
