@@ -803,6 +803,51 @@ test "a row that's lost on a period's edge leaves only bounds" with scenarios {
   })
 }
 
+// The bucket up to 0.1 shrinks, and the scrape that lacks its row shows nothing.
+const lost_row = """
+  time,host,le,count,started
+  @09:00,web-1,0.1,50,OLD
+  @09:00,web-1,0.3,50,OLD
+  @09:00,web-1,+Inf,100,OLD
+  @09:30,web-1,0.3,950,
+  @09:30,web-1,+Inf,1000,
+  @10:00,web-1,0.1,10,NEW
+  @10:00,web-1,0.3,1950,NEW
+  @10:00,web-1,+Inf,2000,NEW
+  """
+
+fn lost_row_with(old_start: Str, new_start: Str) -> Text {
+  on_the_day(lost_row.replace("OLD", old_start).replace("NEW", new_start))
+}
+
+test "a restart that a lost row hides is refused, whatever the edges" with scenarios {
+  with_tool(() => {
+    input = lost_row_with("", "")
+    write_file("list", on_the_day("name,start,end\nearly,@09:00,@09:10\n"))
+    options = each("--period 1h", "--period 10m", "--incidents list")
+    expect run_command("- {usual} --out new {options}", input: input) == refusal(
+      1,
+      on_the_day("host web-1 at @10:00: a bucket has fewer requests than at @09:00, ")
+        + "and the scrapes between them have lost rows, so nothing shows when it restarted. "
+        + "Removing the scrapes between them settles it",
+    )
+    expect read_file("new/series.csv") is none
+
+    settled = input.lines().filter(line => not line.contains("T09:30")).join("\n")
+    expect carry(settled)
+      == summary_of("2,000", periods: 1, restarts: "1 restart", breach: 1) + left_out_line(100)
+  })
+}
+
+test "the starts around a blank can place a restart that a lost row hides" with scenarios {
+  with_tool(() => {
+    expect carry(lost_row_with("@08:00", "@09:10"))
+      == summary_of("2,000", periods: 1, restarts: "1 restart", breach: 1)
+        + left_out_line(100)
+        + partial_line(1)
+  })
+}
+
 // The second scrape was taken while a request had been added to one row, and not yet to the other.
 test "a bucket that shrinks is refused if the start time shows one process" with scenarios {
   with_tool(() => {
