@@ -22,13 +22,32 @@ spec fn is_within(from: Moment, to: Moment, edges: Edges) -> Bool {
   }
 }
 
-spec fn is_bridge(scrapes: [Scrape], first: Int, last: Int, edges: Edges) -> Bool {
+// These two have the same boundaries, and each scrape between them has only some of those.
+spec fn surround_damage(scrapes: [Scrape], first: Int, last: Int) -> Bool {
   0 <= first
     and first + 1 < last < scrapes.size
     and has_same_boundaries(scrapes[first].readings, scrapes[last].readings)
     and (every at in first + 1..last {
       has_only_some_of(scrapes[at].readings, scrapes[first].readings)
     })
+}
+
+// A bucket has shrunk across damaged scrapes, though no restart is found there.
+spec fn hides_restart(scrapes: [Scrape], first: Int, last: Int) -> Bool {
+  surround_damage(scrapes, first, last)
+    and has_shrunk(scrapes[first].readings, scrapes[last].readings)
+    and not has_restart_between(scrapes, first, last)
+}
+
+// Among the first `count` scrapes, no damage hides a restart that the two around it show.
+pub spec fn damage_hides_nothing(scrapes: [Scrape], count: Int) -> Bool {
+  every last in 0..count {
+    every first in 0..last { not hides_restart(scrapes, first, last) }
+  }
+}
+
+spec fn is_bridge(scrapes: [Scrape], first: Int, last: Int, edges: Edges) -> Bool {
+  surround_damage(scrapes, first, last)
     and is_within(scrapes[first].time, scrapes[last].time, edges)
     and (every at in first + 1..last + 1 { not has_restarted(scrapes, at) })
     and not shows_restart(

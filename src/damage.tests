@@ -1,4 +1,5 @@
 // A host whose scrapes lose any of their rows, and a slow model of what should be made of them.
+import time
 import ./counters { Reading, Scrape }
 import ./csv_file
 import ./export { Export, Host }
@@ -114,15 +115,31 @@ fn is_inside(before: Scrape, after: Scrape, incident: Window?) -> Bool {
   before.time >= window.start and after.time <= window.end
 }
 
-// The scrapes between these two are damaged, and should make no difference.
-fn is_mended(seen: [Seen], first: Int, last: Int, incident: Window?) -> Bool {
+// The scrapes between these two have only lost rows, and no step shows a restart.
+fn is_quiet_damage(seen: [Seen], first: Int, last: Int) -> Bool {
   (before, after) = (seen[first].scrape, seen[last].scrape)
   boundaries(before) == boundaries(after)
     and seen[first + 1..last].all(
       between => lacks_some(between.scrape, before) and not lacks_some(before, between.scrape)
     )
-    and is_inside(before, after, incident)
     and not seen[first + 1..last + 1].any(step => step.is_restart)
+}
+
+// Returns the earlier scrape, if a bucket has shrunk from there to `last` behind lost rows.
+fn shrunk_since(seen: [Seen], last: Int) -> Scrape? {
+  for first in 0..last - 1 {
+    before = seen[first].scrape
+    if is_quiet_damage(seen, first, last) and has_fewer(before, seen[last].scrape) { return before }
+  }
+
+  none
+}
+
+// The scrapes between these two are damaged, and should make no difference.
+fn is_mended(seen: [Seen], first: Int, last: Int, incident: Window?) -> Bool {
+  (before, after) = (seen[first].scrape, seen[last].scrape)
+  is_quiet_damage(seen, first, last)
+    and is_inside(before, after, incident)
     and not shows_restart(before, after, seen[first].fullest)
 }
 
@@ -166,6 +183,11 @@ fn carry(seen: [Seen]) -> History {
   history.recover([host], 1s * period_seconds) else panic("there are scrapes")
 }
 
+fn refusal(seen: [Seen]) -> Text {
+  _ = carry(seen) catch csv_file.Invalid(invalid) { return invalid.message }
+  "accepted"
+}
+
 test "lost rows widen the bounds only where no two scrapes of a period make up for them" (
   steps: Steps,
   has_started: Bool,
@@ -176,6 +198,13 @@ test "lost rows widen the bounds only where no two scrapes of a period make up f
     (before, after) = (seen[at - 1].scrape, seen[at].scrape)
     if has_fewer(before, after) and after.started is not none and after.started == before.started {
       expect carry(seen) fails csv_file.Invalid { .. }
+      return
+    }
+
+    if shrunk_since(seen, at) is some(earlier) {
+      said = refusal(seen)
+      expect said.starts_with("host a at {time.Timestamp.of(after.time)}: ")
+      expect said.contains("than at {time.Timestamp.of(earlier.time)}, ")
       return
     }
 
@@ -227,6 +256,24 @@ test "an incident's own edges decide which scrapes are passed over, and which re
       :no_data(:no_requests) => expect period.evidence.is_empty()
       :no_data(:outside_export) => expect window.end > fleet.last_scrape
     }
+  }
+}
+
+test "whatever rows are lost between two whole scrapes, their restart is found or refused" (
+  steps: Steps,
+  has_started: Bool,
+) {
+  var whole_ends = copy steps[..]
+  for at, edit step in whole_ends {
+    is_end = at == 0 or at == steps.size - 1
+    step.has_high = is_end or (step.has_high and not step.has_low)
+    step.has_low = is_end or step.has_low
+  }
+
+  scrapes = scrapes_of(whole_ends, has_started)
+  past = carry(look_at(scrapes)) catch csv_file.Invalid(_) { return }
+  if has_fewer(scrapes[0], scrapes[scrapes.size - 1]) {
+    expect past.periods.any(period => period.restarts > 0)
   }
 }
 

@@ -69,6 +69,10 @@ pub fn recover(
     past.dating.baseline_age == baseline_age and past.is_of(hosts, length)
   }
 
+  claim if succeeds {
+    hosts.all(host => counters.damage_hides_nothing(host.scrapes, host.scrapes.size))
+  }
+
   earliest = try hosts.filter_map(host => host.scrapes.first()?.time).min()
   start = earliest.round_down(length)
   dating = Dating { history_start: start, edges: :periods(length), baseline_age }
