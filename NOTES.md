@@ -28,7 +28,8 @@ None.
 - A host has restarted if a bucket has fewer requests than at the last scrape, or if `started` has changed to a time since then, or to one that's nearer to that scrape than to the start which it gave. Any other change of `started` is taken for a clock's wobble. Without `started`, it has also restarted if one boundary has gone and another has come, compared with its fullest scrape since the last restart. All of that scrape's counts are then new.
 - Take two scrapes of a host that give `started`, with only blanks between them. If those two starts show a restart by that rule, and no step between them shows one, the result is as if each blank that was scraped later than the new start had given it. Other blanks stay blank. Blanks are filled in from the oldest on, and before the other rules here apply. With `--per-bucket`, a step that would be refused for a lost row shows no restart.
 - If boundaries only come or only go, and nothing else shows a restart, the counters are taken to go on, and the summary counts such scrapes.
-- Take two scrapes of a host with the same boundaries, where each scrape between them has only some of those boundaries, and no others. If the stretch between the two lies within one period, the scrapes between are passed over, and the files are as if they weren't there. That doesn't apply if a restart shows at any step, or by comparing the two directly. Restarts, refusals and the summary's count still come from every scrape, so what shows only in the direct comparison is neither counted as a restart nor refused.
+- Take two scrapes of a host with the same boundaries, where each scrape between them has only some of those boundaries, and no others. If the stretch between the two lies within one period, the scrapes between are passed over, and the files are as if they weren't there. That doesn't apply if a restart shows at any step, or by comparing the two directly. Restarts, refusals and the summary's count still come from every scrape.
+- If a bucket has fewer requests at the later of two such scrapes, and no restart is found between them, even once blanks are filled in, the run exits with 1 and saves nothing. The edges of periods and incidents don't matter, and nor does a `started` that's the same. The message names the host and both times, and says that removing the scrapes between them settles it. Anything else that shows only in the direct comparison is neither counted as a restart nor refused.
 - If a bucket has fewer requests than at the last scrape and `started` is the same, the export contradicts itself, and is refused.
 - If a host's `started` returns to exactly an earlier value, having been more than 60 seconds later in between, the run exits with 1 and saves nothing. The message names the host and its first such scrape.
 - With `--per-bucket`, any row whose count falls shows a restart. Boundaries that change with no sign of a restart are refused, since a dropped row takes its requests with it.

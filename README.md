@@ -71,6 +71,10 @@ with no sign of a restart. The files are then as if the damaged scrapes weren't 
 summary counts them. Any other lost row widens the old buckets of the requests on both sides of it,
 so even a shared boundary then has only bounds.
 
+If a bucket has fewer requests at the later of those two scrapes, and no restart is found between
+them, the export can't say when the host restarted. The run then exits with 1 and saves nothing,
+wherever the periods' edges are. Remove the scrapes between the two times that the message gives.
+
 **periods.csv** has each period's `requests`, as the series counts them, and its `restarts`. The
 rest is about the requests that were really served in it:
 - bounds such as `p99_low` and `p99_high`, from the old buckets. The percentile is above the first
@@ -183,6 +187,9 @@ users saw in these ways:
 - **A blank can be given the wrong start.** This happens if the old process was still being scraped
   after the new one began, and left `started` blank. That scrape is taken for the new process's, so
   the old one's running total is counted again.
+- **Lost rows can hide a restart.** That's refused between two scrapes with the same boundaries, if
+  those in between have only some of them. Other patterns of lost rows can still hide one, as when
+  the scrape after the damage has gained or lost a boundary too.
 - **Lost rows can pass for a release.** Without `started`, if one scrape lacks a row and a later one
   lacks another, and the host has had no whole scrape since its last restart, its running total may
   be counted again. With `--per-bucket`, a row that's lost at a restart can go unnoticed.
@@ -230,6 +237,8 @@ Proved, from scrapes to stretches:
   scrape's counts. Otherwise it has what they gained, at each boundary that both scrapes have.
 - So a host's stretches add up to its last count, plus the last before each restart that was found.
   That holds in all, and at every boundary that all its scrapes have.
+- If a bucket shrinks between two scrapes with the same boundaries, and those in between have only
+  some of them, a restart is found there or the run is refused. That check refuses nothing else.
 - Where scrapes are passed over, the requests between the two on either side have an exact count at
   every boundary that those two have.
 - A stretch between two scrapes with the same `started` has just the requests that the total gained.

@@ -1,6 +1,6 @@
 // Finds the scrapes that lost rows, but that two others in the same period or incident make up for.
 // Those two are the ends of a bridge, and the requests between them are found by comparing just
-// those two.
+// those two. Also refuses damage that hides a restart.
 part of counters
 
 spec fn has_same_boundaries(readings: [Reading], other: [Reading]) -> Bool {
@@ -121,4 +121,28 @@ fn bridge_end(scrapes: [Scrape], first: Int, known: [Reading], edges: Edges) -> 
   }
 
   last
+}
+
+// `restart` is the last scrape up to `at` that shows one, or else the first scrape.
+spec fn is_last_restart(scrapes: [Scrape], restart: Int, at: Int) -> Bool {
+  0 <= restart <= at < scrapes.size
+    and (restart == 0 or has_restarted(scrapes, restart))
+    and not has_restart_between(scrapes, restart, at)
+}
+
+// Fails if a bucket has shrunk across the damaged scrapes before `last`, with no restart since.
+fn check_damage(scrapes: [Scrape], restart: Int, last: Int) {
+  proved require is_last_restart(scrapes, restart, last)
+  claim fails == any first in 0..last { hides_restart(scrapes, first, last) }
+
+  whole = scrapes[last].readings
+  offset = scrapes[restart..last].find_last_where(earlier => earlier.readings.size >= whole.size)
+  first = restart + (offset else return)
+  if first + 1 < last
+      and is_laid_out_like(scrapes[first].readings, whole)
+      and increase(scrapes[first].readings, whole) is none
+      and scrapes[first + 1..last].all(damaged => has_boundaries_of(whole, damaged.readings)) {
+    prove hides_restart(scrapes, first, last)
+    fail Shrunk.across_damage(scrapes[first].time, scrapes[last].time)
+  }
 }

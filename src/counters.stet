@@ -46,9 +46,12 @@ pub data Span {
   is_cut_short: Bool = false,
 }
 
-// A bucket had fewer requests at this time than at the scrape before, though both were of one
-// process.
-pub data Shrunk { time: Moment }
+// A bucket had fewer requests than before, and no restart was found to explain it.
+pub type Shrunk =
+  // This scrape and the one before it gave the same start.
+  | in_one_process(Moment)
+  // The scrapes between these two had lost the rows that would show when.
+  | across_damage(from: Moment, to: Moment)
 
 // The boundaries rise, and the counts never fall.
 pub fn is_cumulative(readings: [Reading]) -> Bool {
@@ -276,7 +279,7 @@ fn span_between(before: Scrape, after: Scrape, known: [Reading], history_start: 
   }
 
   if after.started is not none and after.started == before.started {
-    fail Shrunk { time: after.time }
+    fail Shrunk.in_one_process(after.time)
   }
 
   Span {
@@ -485,12 +488,18 @@ fn Walk.step_to(edit self, scrapes: [Scrape], at: Int, dating: Dating) -> Span {
 
 // Takes one host's scrapes, oldest first.
 pub fn each_span<E>(scrapes: [Scrape], dating: Dating, handle: fn(Span) fails E) {
+  claim if succeeds { damage_hides_nothing(scrapes, scrapes.size) }
+
   if scrapes.is_empty() { return }
   handle(first_span(scrapes, dating))
-  var walk = Walk {}
+  var walk = Walk {}, restart = 0
   for at in 1..scrapes.size {
     invariant walk.is_at(scrapes, at - 1, dating.edges)
+    invariant is_last_restart(scrapes, restart, at - 1) and damage_hides_nothing(scrapes, at)
 
-    handle(walk.step_to(scrapes, at, dating))
+    span = walk.step_to(scrapes, at, dating)
+    if span.continuity is :restart { restart = at }
+    check_damage(scrapes, restart, at)
+    handle(span)
   }
 }

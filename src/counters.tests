@@ -85,7 +85,7 @@ test "a start time is a new process's once it's nearer to the last scrape than t
 
 test "a bucket that shrinks in one process fails, unless that scrape's start time is left out" {
   (first, last) = (scrape(0, [(inf, 8)], started: -5), scrape(120, [(inf, 5)], started: -5))
-  expect spans([first, scrape(60, [(inf, 3)], started: -5), last]) fails Shrunk { .. }
+  expect spans([first, scrape(60, [(inf, 3)], started: -5), last]) fails :in_one_process(_)
   expect spans([first, scrape(60, [(inf, 3)]), last])
     == [span(0, 60, :restart, [(inf, 3)]), span(60, 120, :unbroken, [(inf, 2)])]
 }
@@ -135,12 +135,31 @@ test "damage within other damage is passed over, even if the rest crosses a peri
     ]
 }
 
-test "a bucket that shrinks only across a damaged scrape leaves bounds, and isn't refused" {
+test "a bucket that shrinks only across a damaged scrape is refused" {
   started = each(none, some(-5))
   expect spans([
     scrape(0, [(10, 5), (inf, 8)], started),
     scrape(60, [(inf, 9)], started),
     scrape(120, [(10, 4), (inf, 11)], started),
+  ]) fails :across_damage(_, _)
+}
+
+test "a bucket that shrinks is refused within other damage too" {
+  expect spans([
+    scrape(0, [(10, 5), (20, 5), (inf, 8)]),
+    scrape(60, [(10, 5), (inf, 8)]),
+    scrape(120, [(inf, 9)]),
+    scrape(180, [(10, 4), (inf, 11)]),
+    scrape(240, [(10, 9), (20, 9), (inf, 20)]),
+  ]) fails :across_damage(_, _)
+}
+
+// README.md warns of this.
+test "other patterns of lost rows still hide a restart" {
+  expect spans([
+    scrape(0, [(10, 5), (inf, 8)]),
+    scrape(60, [(inf, 9)]),
+    scrape(120, [(10, 4), (20, 4), (inf, 11)]),
   ]) == [span(0, 60, :missing_rows, [(inf, 1)]), span(60, 120, :missing_rows, [(inf, 2)])]
 }
 

@@ -1,5 +1,7 @@
 // Turns the hosts' scrapes into periods, and says which of them can still be judged.
+import time
 import ./counters { Dating, Scrape, Span }
+import ./csv_file
 import ./export { Host }
 import ./histogram { measured }
 import ./series { Layout }
@@ -85,6 +87,10 @@ pub fn recover(
       counters.are_spans_of(spans[done], hosts[done].scrapes, dating)
     }
 
+    invariant every done in hosts[..at] {
+      counters.damage_hides_nothing(done.scrapes, done.scrapes.size)
+    }
+
     invariant baseline_count == hosts[..at].sum(done => left_out(done.scrapes, start))
     invariant every done in hosts[..at] {
       left_out(done.scrapes, start) == 0 or done.scrapes[0].time <= baseline_end
@@ -97,12 +103,7 @@ pub fn recover(
 
     spec before = combined.spans.size
     partial_spans += add_host(edit combined, host.scrapes, dating) catch counters.Shrunk(shrunk) {
-      fail export.invalid_scrape(
-        host.name,
-        shrunk.time,
-        "a bucket has fewer requests than at the scrape before, but started is the same. "
-          + "Remove the scrape that's wrong, or leave started blank here if the counters were reset",
-      )
+      fail explain(host.name, shrunk)
     }
 
     spec spans = spans + [combined.spans[before..]]
@@ -121,6 +122,24 @@ pub fn recover(
   }
 }
 
+fn explain(host: Str, shrunk: counters.Shrunk) -> csv_file.Invalid {
+  match shrunk {
+    :in_one_process(scraped) => export.invalid_scrape(
+      host,
+      scraped,
+      "a bucket has fewer requests than at the scrape before, but started is the same. "
+        + "Remove the scrape that's wrong, or leave started blank here if the counters were reset",
+    )
+    :across_damage(from, to) => export.invalid_scrape(
+      host,
+      to,
+      "a bucket has fewer requests than at {time.Timestamp.of(from)}, "
+        + "and the scrapes between them have lost rows, so nothing shows when it restarted. "
+        + "Removing the scrapes between them settles it",
+    )
+  }
+}
+
 // Returns how many of the host's spans lacked rows.
 fn add_host(edit combined: Timeline, scrapes: [Scrape], dating: Dating) -> Int {
   claim combined.length == old combined.length
@@ -128,6 +147,8 @@ fn add_host(edit combined: Timeline, scrapes: [Scrape], dating: Dating) -> Int {
     (old combined.spans).is_prefix_of(combined.spans)
       and counters.are_spans_of(combined.spans[(old combined.spans).size..], scrapes, dating)
   }
+
+  claim if succeeds { counters.damage_hides_nothing(scrapes, scrapes.size) }
 
   var partial_spans = 0
   spec var added = List<Span>()
