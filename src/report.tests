@@ -1,3 +1,4 @@
+import ./histogram { Bucket, Histogram }
 import ./samples { histogram_of }
 import ./verdict { Evidence }
 
@@ -26,6 +27,36 @@ test "a lost breach has rows in all three sheets" {
 test "an idle period has no percentiles" {
   expect rows_for([])
     == ["T,0.2,0,0,0,0\nT,0.5,0,0,0,0\nT,+Inf,0,0,0,0\n", "T,0,0,0,,,,,met,met\n", ""]
+}
+
+// A test's steps are limited. Code that went through all of these buckets for each boundary and
+// percentile would be far over that limit.
+test "a period's rows take little work, however many buckets, boundaries and percentiles it has" {
+  (starts, widths, parts) = each((100_000, 1, 10), (1000, 100, 1000), (100, 1000, 1000))
+  var requests = Histogram {}
+  for above in 0..starts {
+    for width in 1..=widths {
+      requests.buckets.push(Bucket { above, up_to: above + width, count: 1 })
+    }
+  }
+
+  is_dated = each(true, false)
+  evidence = if is_dated { Evidence { dated: requests } } else { Evidence { undated: requests } }
+  period = Period { start: Moment.epoch(), requests, evidence }
+  wanted = Report {
+    ..report,
+    percents: List.filled_by(parts, at => Percent.units(verdict.whole / parts * (at + 1))),
+  }
+
+  cells = Sheet.all.map(sheet => wanted.rows(sheet, period))[1].split(',').list()[4..]
+
+  lows = requests.buckets.map(bucket => bucket.above).sorted()
+  highs = requests.buckets.map(bucket => Int(bucket.up_to)).sorted()
+  for at in 0..parts {
+    rank = lows.size / parts * (at + 1) - 1
+    (low, high) = if is_dated { (lows[rank], highs[rank]) } else { (0, highs[highs.size - 1]) }
+    expect (cells[2 * at], cells[2 * at + 1]) == (latency.format(low), latency.format(high))
+  }
 }
 
 expect report.header(:periods)
