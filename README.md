@@ -36,6 +36,10 @@ memory: three years of 30 hosts, in 35 million rows, took 8 seconds and 1.1 GB. 
 takes longer as the boundaries multiply: with 1,000 of them, about ten times as long. It's slower
 still if hundreds of scrapes in one period each lose one more row than the last, around a restart.
 
+Sparse histograms, which list only the buckets that have had a request, need more memory if hosts are
+often replaced and give no `started`. A year of five hosts that were replaced daily, in 6.7 million
+rows, took 5 seconds and 1.2 GB. With `--baseline-age` it took 3 seconds and 260 MB.
+
 | Column | Holds |
 |-|-|
 | `time` | when the counters were scraped, in RFC 3339 or Unix seconds |

@@ -1,11 +1,58 @@
 // Bounds a percentile of a period's response times. The 99th is the time of the slowest request
 // among the fastest 99%, rounding that number of requests up.
-import ./histogram { Bucket, below_zero }
+import ./histogram { Bucket, Count, Histogram, below_zero }
 import ./latency { Latency, unbounded }
 import ./verdict { Account, Evidence, Percent }
 
 // The percentile is more than `above`, and at most `up_to`. None means that there's no such bound.
 pub data Bounds { above: Latency?, up_to: Latency? }
+
+type Pace = fastest | slowest
+
+fn time_at(bucket: Bucket, pace: Pace) -> Latency {
+  if pace is :fastest { bucket.above + 1 } else { bucket.up_to }
+}
+
+// The same requests, each as fast or as slow as its bucket allows.
+spec fn is_at_pace(moved: [Bucket], buckets: [Bucket], pace: Pace) -> Bool {
+  moved.sum(bucket => bucket.count) == buckets.sum(bucket => bucket.count)
+    and (every bucket in buckets {
+      moved.any(own => own.up_to == time_at(bucket, pace) and own.above == own.up_to - 1)
+    })
+    and every limit: Latency {
+      if pace is :fastest {
+        moved.sum(own => own.most_within(limit)) == buckets.sum(bucket => bucket.most_within(limit))
+      } else {
+        moved.sum(own => own.fewest_within(limit))
+          == buckets.sum(bucket => bucket.fewest_within(limit))
+      }
+    }
+}
+
+// Sparse histograms can have a bucket for each pair of boundaries. This has at most one for each
+// boundary.
+fn at_pace(requests: Histogram, pace: Pace) -> Histogram {
+  claim is_at_pace(result.buckets, requests.buckets, pace)
+
+  var counts = Map<Latency, Count>()
+  for at, bucket in requests.buckets {
+    invariant every done in requests.buckets[..at] { counts.has(time_at(done, pace)) }
+    invariant counts.entry_list().sum(entry => entry.value)
+      == requests.buckets[..at].sum(done => done.count)
+    invariant every limit: Latency {
+      counts.entry_list().sum(entry => if entry.key <= limit { entry.value } else { 0 })
+        == requests.buckets[..at].sum(done => if time_at(done, pace) <= limit {
+          done.count
+        } else {
+          0
+        })
+    }
+
+    counts.get_or_insert(time_at(bucket, pace), 0) += bucket.count
+  }
+
+  Histogram { buckets: counts.map((time, count) => Bucket { above: time - 1, up_to: time, count }) }
+}
 
 spec fn has_edges_of(times: [Latency], buckets: [Bucket]) -> Bool {
   every bucket in buckets {
@@ -14,22 +61,27 @@ spec fn has_edges_of(times: [Latency], buckets: [Bucket]) -> Bool {
   }
 }
 
-// The times at which what's known can change, in order.
-fn edges(evidence: Evidence) -> List<Latency> {
-  claim every first in 0..result.size {
-    every second in first + 1..result.size { result[first] < result[second] }
+spec fn are_in_order(times: [Latency]) -> Bool {
+  (every time in times { time < unbounded }) and every first in 0..times.size {
+    every second in first + 1..times.size { times[first] < times[second] }
+  }
+}
+
+// The lower ends of the first buckets and the upper ends of the others, in order.
+fn edges(lower: [Bucket], upper: [Bucket]) -> List<Latency> {
+  claim are_in_order(result)
+  claim every bucket in lower {
+    bucket.above == below_zero or result.any(time => time == bucket.above)
   }
 
-  claim every time in result { time < unbounded }
-  claim has_edges_of(result, evidence.dated.buckets)
-    and has_edges_of(result, evidence.undated.buckets)
+  claim every bucket in upper { bucket.up_to == unbounded or result.has(bucket.up_to) }
 
   var times = List<Latency>()
-  buckets = evidence.dated.buckets + evidence.undated.buckets
-  for at, bucket in buckets {
-    invariant has_edges_of(times, buckets[..at])
-
+  for bucket in lower {
     if bucket.above != below_zero { times.push(bucket.above) }
+  }
+
+  for bucket in upper {
     if bucket.up_to != unbounded { times.push(bucket.up_to) }
   }
 
@@ -38,34 +90,93 @@ fn edges(evidence: Evidence) -> List<Latency> {
   times
 }
 
-pub fn bounds(evidence: Evidence, percent: Percent) -> Bounds {
+// All that a period's percentiles depend on. The edges are the times at which what's known can
+// change.
+pub type Outline {
+  fastest: Evidence,
+  slowest: Evidence,
+  edges: List<Latency>,
+  pub readonly evidence: ProofOnly<Evidence>,
+}
+  claim is_at_pace(@fastest.dated.buckets, @evidence.dated.buckets, :fastest)
+    and is_at_pace(@fastest.undated.buckets, @evidence.undated.buckets, :fastest)
+  claim is_at_pace(@slowest.dated.buckets, @evidence.dated.buckets, :slowest)
+    and is_at_pace(@slowest.undated.buckets, @evidence.undated.buckets, :slowest)
+  claim has_edges_of(@edges, @evidence.dated.buckets)
+    and has_edges_of(@edges, @evidence.undated.buckets)
+  claim are_in_order(@edges)
+
+pub fn Outline.new(evidence: Evidence) -> Outline {
+  claim result.evidence == evidence
+
+  (dated, undated) = (evidence.dated, evidence.undated)
+  fastest = Evidence { dated: at_pace(dated, :fastest), undated: at_pace(undated, :fastest) }
+  slowest = Evidence { dated: at_pace(dated, :slowest), undated: at_pace(undated, :slowest) }
+  times = edges(
+    fastest.dated.buckets + fastest.undated.buckets,
+    slowest.dated.buckets + slowest.undated.buckets,
+  )
+  Outline { fastest, slowest, edges: times, evidence: proof_only(evidence) }
+}
+
+spec fn is_met(evidence: Evidence, percent: Percent, limit: Latency, pace: Pace) -> Bool {
+  if pace is :fastest {
+    evidence.may_meet(percent, limit)
+  } else {
+    not evidence.may_miss(percent, limit)
+  }
+}
+
+fn Outline.meets(self, percent: Percent, limit: Latency, pace: Pace) -> Bool {
+  claim result == is_met(@evidence, percent, limit, pace)
+
+  proof verdict.sums_decide(@evidence, percent, limit)
+  match pace {
+    :fastest => not @fastest.must_miss(percent, limit)
+    :slowest => @slowest.must_meet(percent, limit)
+  }
+}
+
+// Returns the place of the first edge that's met as a limit. A target only gets easier as its limit
+// rises, so that's found by halving.
+fn Outline.first_met(self, percent: Percent, pace: Pace) -> Int {
+  claim 0 <= result <= @edges.size
+  claim result == 0 or not is_met(@evidence, percent, @edges[result - 1], pace)
+  claim result == @edges.size or is_met(@evidence, percent, @edges[result], pace)
+
+  var low = 0, high = @edges.size
+  while low < high {
+    invariant 0 <= low <= high <= @edges.size
+    invariant low == 0 or not is_met(@evidence, percent, @edges[low - 1], pace)
+    invariant high == @edges.size or is_met(@evidence, percent, @edges[high], pace)
+
+    middle = (low + high) / 2
+    if @meets(percent, @edges[middle], pace) { high = middle } else { low = middle + 1 }
+  }
+
+  low
+}
+
+pub fn Outline.bounds(self, percent: Percent) -> Bounds {
   claim every real: Account {
-    if real.fits(evidence) and result.above is some(time) { real.misses(percent, time) }
+    if real.fits(@evidence) and result.above is some(time) { real.misses(percent, time) }
   }
 
   claim every real: Account {
-    if real.fits(evidence) and result.up_to is some(time) { not real.misses(percent, time) }
+    if real.fits(@evidence) and result.up_to is some(time) { not real.misses(percent, time) }
   }
 
   // Each bound is reached: the percentile may be a nanosecond above the first, or be the second.
-  claim evidence.may_meet(percent, (result.above else below_zero) + 1)
-  claim evidence.is_empty() or evidence.may_miss(percent, (result.up_to else unbounded) - 1)
+  claim @evidence.may_meet(percent, (result.above else below_zero) + 1)
+  claim @evidence.is_empty() or @evidence.may_miss(percent, (result.up_to else unbounded) - 1)
 
-  proof verdict.ends_are_certain(evidence, percent)
-  var above: Latency? = none
-  times = edges(evidence)
-  for at, time in times {
-    spec previous = if at == 0 { below_zero } else { times[at - 1] }
+  (at_best, at_worst) = (@first_met(percent, :fastest), @first_met(percent, :slowest))
+  (above, up_to) = (@edges.get(at_best - 1), @edges.get(at_worst))
 
-    invariant (above else below_zero) == previous
-      or evidence.may_meet(percent, (above else below_zero) + 1)
-    invariant evidence.is_empty() or evidence.may_miss(percent, previous)
-
-    proof verdict.only_edges_matter(evidence, percent, previous, time)
-    if evidence.must_meet(percent, time) { return Bounds { above, up_to: time } }
-    if evidence.must_miss(percent, time) { above = time }
-  }
-
-  proof verdict.only_edges_matter(evidence, percent, times.last() else below_zero, unbounded)
-  Bounds { above, up_to: none }
+  spec next = @edges.get(at_best) else unbounded
+  spec previous = @edges.get(at_worst - 1) else below_zero
+  proof verdict.ends_are_certain(@evidence, percent)
+  proof verdict.only_edges_matter(@evidence, percent, above else below_zero, next)
+  proof verdict.only_edges_matter(@evidence, percent, previous, up_to else unbounded)
+  Bounds { above, up_to }
 }

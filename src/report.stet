@@ -54,12 +54,12 @@ pub fn Report.percentile_columns(self) -> Text {
 }
 
 pub fn Report.percentile_cells(self, period: Period) -> Text {
-  @percents.map(percent => bound_cells(period, percent)).join("")
+  if period.evidence.is_empty() { return ",,".repeat(@percents.size) }
+  outline = percentile.Outline.new(period.evidence)
+  @percents.map(percent => bound_cells(outline.bounds(percent))).join("")
 }
 
-fn bound_cells(period: Period, percent: Percent) -> Text {
-  if period.evidence.is_empty() { return ",," }
-  bounds = percentile.bounds(period.evidence, percent)
+fn bound_cells(bounds: percentile.Bounds) -> Text {
   "{latency.format(bounds.above else 0)},{latency.format(bounds.up_to else unbounded)},"
 }
 

@@ -69,6 +69,41 @@ proof fn worst_case_fits(evidence: Evidence, limit: Latency) {
   placement.slowest_reaches_bound(undated, limit)
 }
 
+// Whether a target can be met, or missed, depends only on how many requests can be within its
+// limit.
+pub proof fn sums_decide(evidence: Evidence, percent: Percent, limit: Latency) {
+  spec dated = evidence.dated.buckets
+  spec undated = evidence.undated.buckets
+  spec total = dated.sum(bucket => bucket.count)
+  spec most = dated.sum(bucket => bucket.most_within(limit))
+  spec fewest = dated.sum(bucket => bucket.fewest_within(limit))
+  spec fast_undated = undated.sum(bucket => bucket.most_within(limit))
+  spec slow_undated =
+    undated.sum(bucket => bucket.count) - undated.sum(bucket => bucket.fewest_within(limit))
+  claim evidence.may_meet(percent, limit)
+    == ((most + fast_undated) * (whole - percent.units) >= (total - most) * percent.units)
+  claim evidence.may_miss(percent, limit)
+    == (fewest * (whole - percent.units) < (total - fewest + slow_undated) * percent.units)
+
+  best_case_fits(evidence, limit)
+  worst_case_fits(evidence, limit)
+  prove every real: Account {
+    if real.fits(evidence) and not real.misses(percent, limit) {
+      (most + fast_undated) * (whole - percent.units) >= (total - most) * percent.units
+    }
+  } by {
+    bounds_decide(real, evidence, percent, limit)
+  }
+
+  prove every real: Account {
+    if real.fits(evidence) and real.misses(percent, limit) {
+      fewest * (whole - percent.units) < (total - fewest + slow_undated) * percent.units
+    }
+  } by {
+    bounds_decide(real, evidence, percent, limit)
+  }
+}
+
 proof fn lower_limit_is_missed_too(real: Account, percent: Percent, lower: Int, higher: Int) {
   require lower <= higher
   claim if real.misses(percent, higher) { real.misses(percent, lower) }
