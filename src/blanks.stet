@@ -74,8 +74,6 @@ fn Scan.finds_restart(
 
   var ahead = self
   while ahead.at < last {
-    invariant ahead.is_in(scrapes) and @at <= ahead.at
-
     if ahead.advance(scrapes) and not is_refused(scrapes[ahead.at - 1], scrapes[ahead.at]) {
       return true
     }
@@ -89,8 +87,6 @@ fn fill_between(edit scrapes: List<Scrape>, first: Int, last: Int, started: Mome
   claim is_filled_between(scrapes, old scrapes, first, last, started)
 
   for at in first + 1..last {
-    invariant is_filled_between(scrapes, old scrapes, first, at, started)
-
     if scrapes[at].time > started { scrapes[at].started = started }
   }
 }
@@ -111,12 +107,7 @@ pub fn fill_blanks(edit scrapes: List<Scrape>, is_refused: fn(Scrape, Scrape) ->
     started = scrapes[last].started else continue
     first = scrapes[..last].find_last_where(scrape => scrape.started is not none) else continue
     if first + 1 == last or not scrapes[last].is_new_process(scrapes[first]) { continue }
-    while scan.at < first {
-      invariant scan.is_in(scrapes) and scan.at <= first
-
-      _ = scan.advance(scrapes)
-    }
-
+    while scan.at < first { _ = scan.advance(scrapes) }
     if scan.finds_restart(scrapes, last, is_refused) { continue }
     spec unfilled = scrapes
     fill_between(edit scrapes, first, last, started)

@@ -87,10 +87,6 @@ pub fn recover(
       counters.are_spans_of(spans[done], hosts[done].scrapes, dating)
     }
 
-    invariant every done in hosts[..at] {
-      counters.damage_hides_nothing(done.scrapes, done.scrapes.size)
-    }
-
     invariant baseline_count == hosts[..at].sum(done => left_out(done.scrapes, start))
     invariant every done in hosts[..at] {
       left_out(done.scrapes, start) == 0 or done.scrapes[0].time <= baseline_end

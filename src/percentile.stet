@@ -147,6 +147,8 @@ fn Outline.first_met(self, percent: Percent, pace: Pace) -> Int {
   var low = 0, high = @edges.size
   while low < high {
     invariant 0 <= low <= high <= @edges.size
+
+    // The edge before `low` is missed, and the one at `high` is met.
     invariant low == 0 or not is_met(@evidence, percent, @edges[low - 1], pace)
     invariant high == @edges.size or is_met(@evidence, percent, @edges[high], pace)
 

@@ -164,7 +164,6 @@ proof fn filling_shows_restart(
     past_is_kept(filled, scrapes, at)
   }
 
-  past_is_kept(filled, scrapes, first)
   prove every later in 0..last + 1 {
     every earlier in 0..later {
       if starts_show_restart(filled, earlier, later) { has_restart_between(filled, earlier, later) }
@@ -174,8 +173,6 @@ proof fn filling_shows_restart(
       if later <= first {
         prove starts_show_restart(scrapes, earlier, later)
       } else {
-        prove earlier == first
-        prove has_begun_anew(filled[later - 1], filled[later])
         prove has_restarted(filled, later)
       }
     }
@@ -194,7 +191,4 @@ proof fn filling_keeps_the_rest(
   require is_filled_between(filled, scrapes, first, last, started)
   require only_fills(scrapes, original, last)
   claim only_fills(filled, original, last + 1)
-
-  prove every at in first..last + 1 { scrapes[at] == original[at] }
-  prove starts_show_restart(original, first, last)
 }

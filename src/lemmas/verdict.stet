@@ -99,8 +99,6 @@ pub proof fn sums_decide(evidence: Evidence, percent: Percent, limit: Latency) {
     if real.fits(evidence) and real.misses(percent, limit) {
       fewest * (whole - percent.units) < (total - fewest + slow_undated) * percent.units
     }
-  } by {
-    bounds_decide(real, evidence, percent, limit)
   }
 }
 
