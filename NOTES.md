@@ -1,7 +1,8 @@
 # Notes
 
 ## Open questions
-None.
+- Should a second restart among blanks be looked for? Take a blank at 09:10 whose counts fall, a blank at 09:30 whose counts don't, and then a start of 09:20. That start shows that the host restarted again, but a step has shown one restart, so the blanks stay blank and the second is missed.
+- Should the refusal for a bucket that shrinks behind lost rows have other advice when both scrapes give the same `started`? It says that removing the scrapes between them settles it, but the export is then refused for contradicting itself.
 
 ## Rules that must always hold
 `started` is optional, so these hold for the restarts that the export shows.

@@ -33,7 +33,7 @@ can't be read, and 3 if the result can't be saved. With `--replace` it can also 
 
 Give one or more CSV files, or `-` for standard input. Rows may come in any order. They're held in
 memory: three years of 30 hosts, in 35 million rows, took 8 seconds and 1.1 GB. Each row
-takes longer as the boundaries multiply: with 1,000 of them, about ten times as long. It's slower
+takes longer as the boundaries multiply: with 1,000 of them, two or three times as long. It's slower
 still if hundreds of scrapes in one period each lose one more row than the last, around a restart.
 
 Sparse histograms, which list only the buckets that have had a request, need more memory if hosts are
