@@ -42,11 +42,14 @@ rows, took 5 seconds and 1.2 GB. With `--baseline-age` it took 3 seconds and 260
 
 | Column | Holds |
 |-|-|
-| `time` | when the counters were scraped, in RFC 3339 or Unix seconds |
+| `time` | when the counters were scraped, in RFC 3339 or Unix seconds, from 1970 to 9999 |
 | `host` | any name for one set of counters |
 | `le` | the bucket's upper boundary in seconds. Every scrape needs a `+Inf` row |
 | `count` | the running count of requests that took at most `le`, as in Prometheus. With `--per-bucket`, that of this bucket alone |
 | `started` | optional: when the process began, which shows restarts that the counts hide |
+
+An export may have at most 2^63 - 1 requests, with its baselines. A Unix time in nanoseconds can be
+rounded up to the next microsecond.
 
 These names match whatever their case or the spaces around them. A file in which two columns match
 the same one is refused. Other columns are ignored, and may share a name. The summary lists them, so
@@ -77,7 +80,8 @@ so even a shared boundary then has only bounds.
 
 If a bucket has fewer requests at the later of those two scrapes, and no restart is found between
 them, the export can't say when the host restarted. The run then exits with 1 and saves nothing,
-wherever the periods' edges are. Remove the scrapes between the two times that the message gives.
+wherever the periods' edges are. Remove the scrapes between the two times that the message gives. If
+those two have the same `started`, the export is then refused for that.
 
 **periods.csv** has each period's `requests`, as the series counts them, and its `restarts`. The
 rest is about the requests that were really served in it:
