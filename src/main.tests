@@ -8,9 +8,12 @@ import server/scenarios {
   CommandResult, check_all_or_nothing, check_concurrent, main_host, read_file, remove_file,
   run_command, set_disk_fault, write_file,
 }
-import ./fleets { DriftingFleet, Played, Release, Seconds, infinite, releases }
+import ./command/helpers/exports { export_of, on_the_day }
+import ./command/helpers/fleets { DriftingFleet, Played, Release, Seconds, infinite, releases }
+import ./command/helpers/saved { number, result_in, saved_lines, saved_rows }
+import ./command/helpers/summaries { aged_line, left_out_line, partial_line, summary_of }
 
-const sample = """
+pub const sample = """
   time,host,le,count
   0,a,0.3,50
   0,a,+Inf,50
@@ -18,14 +21,30 @@ const sample = """
   3600,a,+Inf,150
   """
 
-const usual = "--buckets 0.1,0.5 --target p99=0.3"
+pub const usual = "--buckets 0.1,0.5 --target p99=0.3"
 
-fn with_tool(scene: fn()) {
+pub fn with_tool(scene: fn()) {
   scenarios.run(main, autostart: false, files: [("in", sample)], scene)
 }
 
-fn refusal(exit_code: u8, message: Str) -> CommandResult {
+pub fn refusal(exit_code: u8, message: Str) -> CommandResult {
   CommandResult { exit_code, stderr: "rebucket: {message}\n" }
+}
+
+// Returns the summary.
+pub fn carry(input: Str, options: Str = "") -> Text {
+  command = "- --buckets 0.3,1 --target p99=0.3 --percentiles 99 --out new {options}"
+  ran = run_command(command.trim_end(), input: input)
+  expect ran.exit_code == 0
+  ran.stdout
+}
+
+// Returns the summary's lines about incidents. Both files are written as for `on_the_day`.
+pub fn judge_incidents(input: Str, listed: Str, options: Str = "") -> List<Text> {
+  write_file("list", on_the_day(listed))
+  summary = carry(on_the_day(input), "--incidents list {options}")
+  (_, some(lines)) = summary.cut_text("\nIncidents:\n") else panic("it has the heading")
+  lines.lines().map(line => Text(line))
 }
 
 test "a run saves three files, and prints a summary" with scenarios {
@@ -137,14 +156,6 @@ fn export_rows(fleet: Fleet, host: Int, per_bucket: Bool) -> List<Text> {
   rows
 }
 
-fn saved_rows(name: Str, folder: Str = "new") -> List<List<Text>> {
-  copy csv.rows(read_file("{folder}/{name}.csv") else panic("it was saved"), ',')[1..]
-}
-
-fn number(cell: Str) -> Int {
-  if cell == "+Inf" { infinite } else { cell.to_int() else panic("not a number") }
-}
-
 test "the files agree with what a fleet really served" (
   fleet: Fleet,
   limit: Seconds,
@@ -205,49 +216,6 @@ test "a damaged export is read or refused, and never crashes the program" (
     exit_code = run_command("- {usual} --out new", input: input).exit_code
     expect exit_code == if read_file("new/series.csv") is none { 1 } else { 0 }
   })
-}
-
-// One host's export for a day. Each scrape has its time, and its running counts up to 0.3 and +Inf.
-fn export_of(scrapes: [(Str, Int, Int)]) -> Text {
-  var text = "time,host,le,count\n"
-  for (clock, fast, all) in scrapes {
-    text.add("2025-03-04T{clock}Z,a,0.3,{fast}\n2025-03-04T{clock}Z,a,+Inf,{all}\n")
-  }
-
-  text
-}
-
-// Returns the summary.
-fn carry(input: Str, options: Str = "") -> Text {
-  command = "- --buckets 0.3,1 --target p99=0.3 --percentiles 99 --out new {options}"
-  ran = run_command(command.trim_end(), input: input)
-  expect ran.exit_code == 0
-  ran.stdout
-}
-
-fn summary_of(
-  requests: Str,
-  periods: Int,
-  restarts: Str = "0 restarts",
-  met: Int = 0,
-  breach: Int = 0,
-  scrape_gap: Int = 0,
-) -> Text {
-  """
-    Carried {requests} requests from 1 host into {periods.with_noun("period", "periods")}, across {restarts}.
-    Periods by the target, p99 <= 0.3:
-            {met} met
-            {breach} breach, which the new buckets still prove
-            0 breach, which only the old buckets prove
-            0 uncertain, as the old buckets were too wide
-            {scrape_gap} uncertain, as some requests can't be dated to one period
-
-    """
-}
-
-// The saved rows, with each period's start cut down to its hour.
-fn saved_lines(name: Str) -> List<Text> {
-  saved_rows(name).map(row => row.join(",").replace("2025-03-04T", "").replace(":00:00Z", "h"))
 }
 
 test "an incident that straddles an edge leaves both hours uncertain" with scenarios {
@@ -382,8 +350,6 @@ const late_joiner = """
   2025-03-04T11:30:00Z,b,+Inf,1500,START
 
   """
-
-const aged_line = "The verdicts allow for those only as far back as --baseline-age."
 
 test "a baseline is undated only as far back as its age, and never changes the series"
     with scenarios {
@@ -539,13 +505,8 @@ test "a column headed Started shows a restart" with scenarios {
       2025-03-04T10:00:00Z,a,+Inf,1000,2025-03-04T09:10:00Z
       """)
     expect summary
-      == summary_of("1,000", periods: 1, restarts: "1 restart", breach: 1)
-        + "Requests left out, from before each host's first scrape: 50\n"
+      == summary_of("1,000", periods: 1, restarts: "1 restart", breach: 1) + left_out_line(50)
   })
-}
-
-fn left_out_line(count: Int) -> Text {
-  "Requests left out, from before each host's first scrape: {count}\n"
 }
 
 test "a blank start time doesn't hide a restart" with scenarios {
@@ -767,10 +728,6 @@ test "processes that take turns as one host are counted once, until one comes ba
   })
 }
 
-fn partial_line(count: Int) -> Text {
-  "Scrapes that gained or lost a boundary with no sign of a restart: {count}\n"
-}
-
 test "a row that's lost within a period leaves the count at its boundary exact" with scenarios {
   with_tool(() => {
     edges = export_of([("09:00:00", 0, 0), ("10:00:00", 1000, 1000)])
@@ -950,19 +907,6 @@ fn expect_true_of(row: [Text], served: [Seconds], limit: Int) {
   } else {
     expect real == "met" or by_new == "breach"
   }
-}
-
-// Returns the summary's lines about incidents. In both files, "@09:20" is a time on 4 March 2025.
-fn judge_incidents(input: Str, listed: Str, options: Str = "") -> List<Text> {
-  write_file("list", on_the_day(listed))
-  summary = carry(on_the_day(input), "--incidents list {options}")
-  (_, some(lines)) = summary.cut_text("\nIncidents:\n") else panic("it has the heading")
-  lines.lines().map(line => Text(line))
-}
-
-fn on_the_day(text: Str) -> Text {
-  parts = text.split('@').list()
-  parts[0] + parts[1..].map(part => "2025-03-04T{part[..5]}:00Z{part[5..]}").join("")
 }
 
 const incident_columns = "dated,undated,restarts,slow_at_least,slow_at_most,p99_low,p99_high,old_verdict,new_verdict,reason"
@@ -1413,12 +1357,6 @@ test "incidents never change the three old files, or each other's rows" (
       expect saved_rows(name).filter(row => row[0] == "{last}") == saved_rows(name, "alone")
     }
   })
-}
-
-const result_files = ["series", "periods", "unprovable", "incidents", "incident_hosts"]
-
-fn result_in(folder: Str) -> List<Text?> {
-  result_files[..].map(name => read_file("{folder}/{name}.csv"))
 }
 
 fn file_count(folder: Str) -> Int { result_in(folder).count(file => file is not none) }
