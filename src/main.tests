@@ -1,5 +1,4 @@
 // These tests run the real main on a simulated machine.
-import csv
 import file_details
 import random
 import sim
@@ -10,7 +9,9 @@ import server/scenarios {
 }
 import ./command/helpers/exports { export_of, on_the_day }
 import ./command/helpers/fleets { DriftingFleet, Played, Release, Seconds, infinite, releases }
-import ./command/helpers/saved { number, result_in, saved_lines, saved_rows }
+import ./command/helpers/saved {
+  Row, host_counts, result_in, rows_of, saved_column, saved_lines, saved_period, saved_rows,
+}
 import ./command/helpers/summaries { aged_line, left_out_line, partial_line, summary_of }
 
 pub const sample = """
@@ -181,11 +182,11 @@ test "the files agree with what a fleet really served" (
   })
 }
 
-fn expect_series(rows: [List<Text>], served: [Seconds], shared: [Int]) {
+fn expect_series(rows: [Row], served: [Seconds], shared: [Int]) {
   var sum = 0
   for row in rows {
-    [le, in_bucket, count, at_least, at_most] =
-      row[1..].map(cell => number(cell)) else panic("a row has six cells")
+    (le, in_bucket, count) = (row.number("le"), row.number("in_bucket"), row.number("count"))
+    (at_least, at_most) = (row.number("count_at_least"), row.number("count_at_most"))
     real = served.count(seconds => seconds <= le)
     sum += in_bucket
     expect in_bucket >= 0 and count == sum and at_least <= real <= at_most
@@ -193,15 +194,15 @@ fn expect_series(rows: [List<Text>], served: [Seconds], shared: [Int]) {
   }
 }
 
-fn expect_period(row: [Text], served: [Seconds], limit: Int) {
-  [start, requests, _, _, low, high, by_old, by_new] = row else panic("a row has eight cells")
-  expect number(requests) == served.size
+fn expect_period(row: Row, served: [Seconds], limit: Int) {
+  (by_old, by_new) = (row.cell("old_verdict"), row.cell("new_verdict"))
+  expect row.number("requests") == served.size
   if served.is_empty() { return }
   p75 = served[(served.size * 3).ceil_div(4) - 1]
-  expect number(low) <= p75 <= number(high)
+  expect row.number("p75_low") <= p75 <= row.number("p75_high")
   real = if p75 > limit { "breach" } else { "met" }
   for said in [by_old, by_new] { expect said == real or (said == "uncertain" and limit != 4) }
-  is_listed = saved_rows("unprovable").any(listed => listed[0] == start)
+  is_listed = saved_period("unprovable", row.cell("period")) is not none
   expect is_listed == (by_old != "met" and by_new != "breach")
 }
 
@@ -245,7 +246,7 @@ test "scrapes on the edges leave nothing undated" with scenarios {
       ("12:00:00", 2500, 3000),
     ]))
     expect summary == summary_of("3,000", periods: 3, met: 2, breach: 1)
-    expect saved_rows("periods").all(row => row[2] == "0")
+    expect saved_rows("periods").all(row => row.cell("undated") == "0")
   })
 }
 
@@ -362,7 +363,7 @@ test "a baseline is undated only as far back as its age, and never changes the s
       ("", "1500 1500 1500"),
     )
     summary = carry(late_joiner.replace("START", each("", "2025-03-01T00:00:00Z")), option)
-    expect saved_rows("periods").map(row => row[2]).join(" ") == undated
+    expect saved_column("periods", "undated").join(" ") == undated
     expect saved_lines("series").filter(line => line.contains(",0.3,"))
       == ["09h,0.3,100,100,100,100", "10h,0.3,90,90,90,90", "11h,0.3,100,100,100,100"]
     expect summary.starts_with("Carried 300 requests from 2 hosts into 3 periods")
@@ -397,8 +398,8 @@ test "each baseline's age is counted from its own scrape" with scenarios {
     last = "2025-03-04T12:00:00Z,c"
     input = late_joiner.replace("START", "2025-03-01T00:00:00Z")
     summary = carry("{input}{last},0.3,1500,\n{last},+Inf,1500,\n", "--baseline-age 31m")
-    expect saved_rows("periods").map(row => "{row[2]} {row[6]}")
-      == ["0 met", "1500 uncertain", "3000 uncertain"]
+    expect saved_rows("periods").map(row => row.pick(["undated", "old_verdict"]))
+      == ["0,met", "1500,uncertain", "3000,uncertain"]
     expect summary.lines().last_items(2)
       == ["Requests left out, from before each host's first scrape: 3000", aged_line]
   })
@@ -409,7 +410,7 @@ test "the summary names the age whenever requests were left out, even if no peri
   with_tool(() => {
     first = each(0, 50)
     summary = carry(export_of([("09:00:00", 0, first), ("10:00:00", 90, 150)]), "--baseline-age 5m")
-    expect saved_rows("periods").map(row => row[2]) == ["0"]
+    expect saved_column("periods", "undated") == ["0"]
     expect summary.contains(aged_line) == (first > 0)
   })
 }
@@ -431,7 +432,7 @@ test "a start time brings a late host's first counts into the verdicts" with sce
       7200,late,0.3,500,1800
       7200,late,+Inf,1000,1800
       """)
-    expect saved_rows("unprovable").map(row => row[1..].join(","))
+    expect saved_rows("unprovable").map(row => row.onward("requests"))
       == ["0,0,500,scrape_gap", "1000,0,500,scrape_gap"]
     expect not summary.contains("left out")
   })
@@ -557,7 +558,7 @@ test "a blank gets a new start only if it's later, and no step shows the restart
 
     listed = "name,start,end\nhour,@09:00,@10:00\nmiddle,@09:05,@09:30\n"
     _ = judge_incidents(input, listed, "--replace")
-    expect saved_rows("incident_hosts").map(row => row[..5].join(",")) == [
+    expect host_counts() == [
       "hour,a,2100,0,1",
       "hour,b,200,0,0",
       "hour,c,1100,0,1",
@@ -623,8 +624,8 @@ test "every request and restart is counted if each process gives its start time 
   with_tool(() => {
     _ = carry(input, if per_bucket { "--per-bucket" } else { "" })
     [period] = saved_rows("periods") else panic("the scrapes are all in one hour")
-    expect number(period[1]) == visits.sum(visit => visit.served.size)
-    expect number(period[3]) == visits.count(visit => visit.relaunch is not none)
+    expect period.number("requests") == visits.sum(visit => visit.served.size)
+    expect period.number("restarts") == visits.count(visit => visit.relaunch is not none)
   })
 }
 
@@ -640,7 +641,7 @@ test "a restart that the counts hide makes a verdict false, unless a start time 
       3600,a,0.3,200,{started}
       3600,a,+Inf,250,{started}
       """)
-    expect saved_rows("periods").map(row => row[1..].join(",")) == [period]
+    expect saved_rows("periods").map(row => row.onward("requests")) == [period]
   })
 }
 
@@ -834,7 +835,9 @@ test "a per-bucket row that falls shows a restart, though every cumulative count
   })
 }
 
-fn start_of(row: [Text]) -> Int { (time.parse(row[0]) else panic("not a time")).seconds() }
+fn start_of(row: Row) -> Int {
+  (time.parse(row.cell("period")) else panic("not a time")).seconds()
+}
 
 test "whenever the hosts were scraped, what's said of a period is true" (
   fleet: DriftingFleet,
@@ -848,9 +851,9 @@ test "whenever the hosts were scraped, what's said of a period is true" (
     age = if played.baseline_age is some(seconds) { " --baseline-age {seconds}s" } else { "" }
     ran = run_command(command + flag + age, input: played.input)
     expect ran.exit_code == 0
-    expect saved_rows("series").sum(row => number(row[2])) == played.served.size
+    expect saved_rows("series").sum(row => row.number("in_bucket")) == played.served.size
     rows = saved_rows("periods")
-    expect rows.sum(row => number(row[3])) == played.restarts.size
+    expect rows.sum(row => row.number("restarts")) == played.restarts.size
     expect_baselines_reported(ran.stdout, rows, played)
     for call in served {
       expect rows.any(row => start_of(row) < call.second <= start_of(row) + 4)
@@ -865,7 +868,7 @@ test "whenever the hosts were scraped, what's said of a period is true" (
   })
 }
 
-fn expect_baselines_reported(summary: Str, rows: [List<Text>], played: Played) {
+fn expect_baselines_reported(summary: Str, rows: [Row], played: Played) {
   left_out = played.left_out
   expect summary.contains("first scrape: {left_out.size}\n") == (left_out.size > 0)
   expect summary.contains(aged_line) == (played.baseline_age is not none and left_out.size > 0)
@@ -875,43 +878,43 @@ fn expect_baselines_reported(summary: Str, rows: [List<Text>], played: Played) {
   expect summary.contains("as undated, in {exposed} period") == (exposed > 0)
 }
 
-fn expect_counts(row: [Text], played: Played) {
+fn expect_counts(row: Row, played: Played) {
   (start, end) = (start_of(row), start_of(row) + 4)
   counted = played.served.filter(call => start < call.scraped <= end)
   overlapping = played.served.filter(call => call.from < end and start < call.scraped)
   baselines = played.left_out.count(call => call.from < end and start < call.scraped)
-  expect number(row[1]) == counted.size
-  expect number(row[2])
+  expect row.number("requests") == counted.size
+  expect row.number("undated")
     == baselines + overlapping.count(call => call.from < start or end < call.scraped)
-  expect number(row[3]) == played.restarts.count(scraped => start < scraped <= end)
+  expect row.number("restarts") == played.restarts.count(scraped => start < scraped <= end)
 
-  buckets = saved_rows("series").filter(bucket => bucket[0] == row[0])
+  buckets = saved_rows("series").filter(bucket => bucket.cell("period") == row.cell("period"))
   expect buckets.size == 4 or counted.is_empty()
   shared = [1, 4, infinite].filter(le => counted.all(call => call.shown_at.has(le)))
   expect_series(buckets, counted.map(call => call.took), shared)
 }
 
-fn expect_true_of(row: [Text], served: [Seconds], limit: Int) {
-  [start, _, _, _, low, high, by_old, by_new] = row else panic("a row has eight cells")
+fn expect_true_of(row: Row, served: [Seconds], limit: Int) {
+  (by_old, by_new) = (row.cell("old_verdict"), row.cell("new_verdict"))
   var real = "met"
   if not served.is_empty() {
     p75 = served[(served.size * 3).ceil_div(4) - 1]
-    expect not high.is_empty() and p75 <= number(high)
-    expect low == "0" or number(low) < p75
+    expect p75 <= row.number("p75_high")
+    expect row.cell("p75_low") == "0" or row.number("p75_low") < p75
     if p75 > limit { real = "breach" }
   }
 
   for said in [by_old, by_new] { expect said == real or said == "uncertain" }
-  if saved_rows("unprovable").first_where(listed => listed[0] == start) is some(listed) {
-    expect number(listed[2]) <= served.count(took => took > limit) <= number(listed[3])
+  if saved_period("unprovable", row.cell("period")) is some(listed) {
+    expect listed.number("slow_at_least")
+      <= served.count(took => took > limit)
+      <= listed.number("slow_at_most")
   } else {
     expect real == "met" or by_new == "breach"
   }
 }
 
 const incident_columns = "dated,undated,restarts,slow_at_least,slow_at_most,p99_low,p99_high,old_verdict,new_verdict,reason"
-
-fn reasons() -> List<Text> { saved_rows("incidents").map(row => row[13]) }
 
 test "an incident is a breach in an hour that met the target, and its slow host comes first"
     with scenarios {
@@ -973,7 +976,7 @@ test "requests that cross an incident's edge are undated" with scenarios {
       "  late: uncertain, new buckets uncertain, slow 5 to 55, hosts in breach 0 of 1",
       "  blip: uncertain, new buckets uncertain, slow 0 to 5, hosts in breach 0 of 1",
     ]
-    expect reasons() == ["", "scrape_gap", "scrape_gap"]
+    expect saved_column("incidents", "reason") == ["", "scrape_gap", "scrape_gap"]
   })
 }
 
@@ -997,9 +1000,9 @@ test "each incident may have its own target" with scenarios {
       "  loose, old: met, new buckets uncertain, slow 100 to 100, hosts in breach 0 of 1",
       "  cut: uncertain, new buckets uncertain, slow 20 to 100, hosts in breach 0 of 1",
     ]
-    expect saved_rows("incidents").map(row => row[3])
-      == ["p99=0.3", "p99=0.5", "p90=0.2", "p95=0.3"]
-    expect reasons() == ["", "lost_in_new_buckets", "", "old_buckets_too_wide"]
+    expect saved_column("incidents", "target") == ["p99=0.3", "p99=0.5", "p90=0.2", "p95=0.3"]
+    expect saved_column("incidents", "reason")
+      == ["", "lost_in_new_buckets", "", "old_buckets_too_wide"]
     expect carry(on_the_day(input), "--incidents list --replace").starts_with(
       summary_of("1,000", periods: 1, breach: 1)
         + "Columns ignored in the list of incidents: Ticket\nIncidents:\n"
@@ -1065,9 +1068,8 @@ test "an incident has its restarts, and a baseline as far back as its age" with 
       "  deploy: breach, new buckets breach, slow 50 to 60, hosts in breach 1 of 2",
       "  before: met, new buckets met, slow 0 to 0, hosts in breach 0 of 1",
     ]
-    expect saved_rows("incidents")[0][4..7] == ["500", "200", "1"]
-    expect saved_rows("incident_hosts").map(row => row[..5].join(","))
-      == ["deploy,a,500,0,1", "deploy,b,0,200,0", "before,a,1000,0,0"]
+    expect saved_rows("incidents")[0].pick(["dated", "undated", "restarts"]) == "500,200,1"
+    expect host_counts() == ["deploy,a,500,0,1", "deploy,b,0,200,0", "before,a,1000,0,0"]
   })
 }
 
@@ -1087,9 +1089,10 @@ test "silence doesn't read as met" with scenarios {
       "  silent: no_data",
       "  all of it: met, new buckets met, slow 0 to 0, hosts in breach 0 of 1",
     ]
-    expect reasons() == ["outside_export", "outside_export", "no_requests", ""]
-    expect saved_rows("incidents")[2][4..].join(",") == ",,,,,,,no_data,no_data,no_requests"
-    expect saved_rows("incident_hosts").map(row => row[0]) == ["all of it"]
+    expect saved_column("incidents", "reason")
+      == ["outside_export", "outside_export", "no_requests", ""]
+    expect saved_rows("incidents")[2].onward("dated") == ",,,,,,,no_data,no_data,no_requests"
+    expect saved_column("incident_hosts", "name") == ["all of it"]
   })
 }
 
@@ -1102,10 +1105,10 @@ test "hosts that tie go in byte order, and any name reads back as it was" with s
 
     expect judge_incidents(input, "name,start,end,target\n\"\"\"x\"\", y\",0.25,60,99.50 = 3e-1")
       == ["  \"x\", y: uncertain, new buckets uncertain, slow 0 to 25000, hosts in breach 0 of 5"]
-    expect saved_rows("incidents")[0][..4]
+    row = saved_rows("incidents")[0]
+    expect ["name", "start", "end", "target"].map(column => row.cell(column))
       == ["\"x\", y", "1970-01-01T00:00:00.25Z", "1970-01-01T00:01:00Z", "p99.5=0.3"]
-    expect saved_rows("incident_hosts").map(row => row[1])
-      == ["=B", "a \"b\"", "b", "two\nlines", "é"]
+    expect saved_column("incident_hosts", "host") == ["=B", "a \"b\"", "b", "two\nlines", "é"]
   })
 }
 
@@ -1258,30 +1261,32 @@ fn run_drifting(fleet: DriftingFleet, out: Str, troubles: [Trouble]?, from: Int 
   expect run_command(command, input: fleets.play(fleet).input).exit_code == 0
 }
 
-// Takes the cells from `dated` on. They're about one host, or else about all of them.
-fn expect_judged(cells: [Text], trouble: Trouble, played: Played, host: Str?) {
-  [dated, undated, _, at_least, at_most, low, high, by_old, by_new, reason] =
-    cells else panic("there are ten")
+// The row is about one host, or else about all of them.
+fn expect_judged(row: Row, trouble: Trouble, played: Played, host: Str?) {
+  (by_old, by_new) = (row.cell("old_verdict"), row.cell("new_verdict"))
   start = fleets.first_edge + trouble.start
   end = start + trouble.length
   counted = played.served.filter(call => (host else call.host) == call.host)
   baselines = played.left_out.filter(call => (host else call.host) == call.host)
-  expect number(dated) == counted.count(call => start <= call.from and call.scraped <= end)
-  expect number(dated) + number(undated)
+  expect row.number("dated") == counted.count(call => start <= call.from and call.scraped <= end)
+  expect row.number("dated") + row.number("undated")
     == (counted + baselines).count(call => call.from < end and start < call.scraped)
 
   served = (counted + baselines).filter(call => start < call.second <= end)
   times = served.map(call => call.took).sorted()
-  expect number(at_least) <= times.count(took => took > trouble.limit) <= number(at_most)
+  expect row.number("slow_at_least")
+    <= times.count(took => took > trouble.limit)
+    <= row.number("slow_at_most")
   var real = "met"
   if not times.is_empty() {
     p75 = times[(times.size * 3).ceil_div(4) - 1]
-    expect p75 <= number(high) and (low == "0" or number(low) < p75)
+    expect p75 <= row.number("p75_high")
+      and (row.cell("p75_low") == "0" or row.number("p75_low") < p75)
     if p75 > trouble.limit { real = "breach" }
   }
 
   for said in [by_old, by_new] { expect said == real or said == "uncertain" }
-  expect reason.is_empty() == (by_old == "met" or by_new == "breach")
+  expect row.cell("reason").is_empty() == (by_old == "met" or by_new == "breach")
 }
 
 test "whenever the hosts were scraped, what's said of an incident and its hosts is true" (
@@ -1289,30 +1294,31 @@ test "whenever the hosts were scraped, what's said of an incident and its hosts 
   troubles: Troubles,
 ) with scenarios {
   played = fleets.play(fleet)
-  scraped = csv.rows(played.input, ',')[1..].map(row => number(row[0]))
+  scraped = rows_of(played.input).map(row => row.number("time"))
   with_tool(() => {
     run_drifting(fleet, "new", troubles)
     rows = saved_rows("incidents")
     for at, trouble in troubles {
       start = fleets.first_edge + trouble.start
       end = start + trouble.length
-      (row, hosts) = (rows[at], saved_rows("incident_hosts").filter(own => own[0] == "{at}"))
+      row = rows[at]
+      hosts = saved_rows("incident_hosts").filter(own => own.cell("name") == "{at}")
       calls =
         (played.served + played.left_out).filter(call => call.from < end and start < call.scraped)
       is_outside = scraped.all(second => start < second) or scraped.all(second => second < end)
       if is_outside or calls.is_empty() {
         reason = if is_outside { "outside_export" } else { "no_requests" }
-        expect row[4..].join(",") == ",,,,,,,no_data,no_data,{reason}" and hosts.is_empty()
+        expect row.onward("dated") == ",,,,,,,no_data,no_data,{reason}" and hosts.is_empty()
         continue
       }
 
-      expect_judged(row[4..], trouble, played, none)
-      expect number(row[6]) == played.restarts.count(second => start < second <= end)
-      expect Set.of(hosts.map(own => own[1])) == Set.of(calls.map(call => call.host))
-      expect hosts.map(own => (-number(own[5]), own[1])).is_sorted()
-      for own in hosts { expect_judged(own[2..], trouble, played, own[1]) }
-      for column in [0, 1, 3, 4] {
-        expect hosts.sum(own => number(own[2 + column])) == number(row[4 + column])
+      expect_judged(row, trouble, played, none)
+      expect row.number("restarts") == played.restarts.count(second => start < second <= end)
+      expect Set.of(hosts.map(own => own.cell("host"))) == Set.of(calls.map(call => call.host))
+      expect hosts.map(own => (-own.number("slow_at_least"), own.cell("host"))).is_sorted()
+      for own in hosts { expect_judged(own, trouble, played, own.cell("host")) }
+      for column in ["dated", "undated", "slow_at_least", "slow_at_most"] {
+        expect hosts.sum(own => own.number(column)) == row.number(column)
       }
     }
   })
@@ -1328,13 +1334,14 @@ test "an incident with a period's edges and target has its verdicts, bounds and 
       limit: 3,
     }))
 
-    (periods, doubts) = (saved_rows("periods"), saved_rows("unprovable"))
-    for row in saved_rows("incidents").filter(row => row[11] != "no_data") {
-      period = periods.first_where(own => own[0] == row[1]) else panic("it has requests")
-      expect row[5..7] + row[9..13] == period[2..]
-      doubt = doubts.first_where(own => own[0] == row[1])
-      expect row[13] == (doubt.map(own => own[4]) else "")
-      if doubt is some(own) { expect row[7..9] == own[2..4] }
+    judged = ["undated", "restarts", "p75_low", "p75_high", "old_verdict", "new_verdict"]
+    slow = ["slow_at_least", "slow_at_most"]
+    for row in saved_rows("incidents").filter(row => row.cell("old_verdict") != "no_data") {
+      period = saved_period("periods", row.cell("start")) else panic("it has requests")
+      expect row.pick(judged) == period.onward("undated")
+      doubt = saved_period("unprovable", row.cell("start"))
+      expect row.cell("reason") == (doubt.map(own => own.cell("reason")) else "")
+      if doubt is some(own) { expect row.pick(slow) == own.pick(slow) }
     }
   })
 }
@@ -1354,14 +1361,15 @@ test "incidents never change the three old files, or each other's rows" (
 
     for name in ["incidents", "incident_hosts"] {
       expect read_file("plain/{name}.csv") is none
-      expect saved_rows(name).filter(row => row[0] == "{last}") == saved_rows(name, "alone")
+      expect saved_rows(name).filter(row => row.cell("name") == "{last}")
+        == saved_rows(name, "alone")
     }
   })
 }
 
 fn file_count(folder: Str) -> Int { result_in(folder).count(file => file is not none) }
 
-fn boundaries() -> List<Text> { saved_rows("series")[..3].map(row => row[1]) }
+fn boundaries() -> List<Text> { copy saved_column("series", "le")[..3] }
 
 test "one folder takes try after try" with scenarios {
   with_tool(() => {
