@@ -8,11 +8,16 @@ import server/scenarios {
   run_command, set_disk_fault, write_file,
 }
 import ./command/helpers/exports { export_of, on_the_day }
-import ./command/helpers/fleets { DriftingFleet, Played, Release, Seconds, infinite, releases }
+import ./command/helpers/fleets {
+  DriftingFleet, Played, Release, Seconds, infinite, view_header, whole_view,
+}
 import ./command/helpers/saved {
   Row, host_counts, result_in, rows_of, saved_column, saved_lines, saved_period, saved_rows,
 }
 import ./command/helpers/summaries { aged_line, left_out_line, partial_line, summary_of }
+import ./command/helpers/truth {
+  expect_series, expect_slow_counts, expect_true_of, is_unprovable, true_verdict,
+}
 
 pub const sample = """
   time,host,le,count
@@ -135,23 +140,17 @@ type Served = List<Seconds> where it.size <= 12
 data HostHour { restart: Release?, served: Served }
 type Fleet = List<[HostHour; 2]> where 1 <= it.size <= 6
 
-fn export_rows(fleet: Fleet, host: Int, per_bucket: Bool) -> List<Text> {
-  var rows = ["2", "4", "inf"].map(le => "0,h{host},{le},0,0")
-  var release = 0, started = 0, seen = List<Int>()
+fn host_rows(fleet: Fleet, host: Int, per_bucket: Bool) -> Text {
+  var release = 0, started = 0, seen = List<Seconds>()
+  var rows = whole_view(release, seen).rows("0,h{host},{started}", per_bucket)
   for hour, hosts in fleet {
     if hosts[host].restart is some(next) {
       (release, started) = (next, hour * 3600 + 1)
       seen.clear()
     }
 
-    for seconds in hosts[host].served { seen.push(seconds) }
-    var below = 0
-    for boundary in releases[release] + [infinite] {
-      le = if boundary == infinite { "inf" } else { "{boundary}" }
-      count = seen.count(seconds => seconds <= boundary)
-      rows.push("{(hour + 1) * 3600},h{host},{le},{count - below},{started}")
-      if per_bucket { below = count }
-    }
+    seen.extend(hosts[host].served)
+    rows.add(whole_view(release, seen).rows("{(hour + 1) * 3600},h{host},{started}", per_bucket))
   }
 
   rows
@@ -163,47 +162,32 @@ test "the files agree with what a fleet really served" (
   per_bucket: Bool,
   seed: u64,
 ) with scenarios {
-  var rows = export_rows(fleet, 0, per_bucket) + export_rows(fleet, 1, per_bucket)
-  rows += export_rows(fleet, 1, per_bucket)
+  // The second host's rows are all there twice.
+  text = host_rows(fleet, 0, per_bucket) + host_rows(fleet, 1, per_bucket).repeat(2)
+  var rows = text.lines()
   var rng = random.new(seed)
   rng.shuffle(edit rows)
   with_tool(() => {
     flag = if per_bucket { " --per-bucket" } else { "" }
     command = "- --buckets 1,4,5 --target p75={limit} --percentiles 75 --out new{flag}"
-    expect run_command(command, input: "time,host,le,count,started\n{rows.join("\n")}").exit_code
-      == 0
+    expect run_command(command, input: view_header + rows.join("\n")).exit_code == 0
     (buckets, periods) = (saved_rows("series"), saved_rows("periods"))
     expect periods.size == fleet.size and buckets.size == 4 * fleet.size
     for hour, hosts in fleet {
-      served = (hosts[0].served + hosts[1].served).sorted()
+      served = hosts[0].served + hosts[1].served
       expect_series(buckets[4 * hour..4 * hour + 4], served, shared: [4, infinite])
-      expect_period(periods[hour], served, limit)
+      expect_hour(periods[hour], served, limit)
     }
   })
 }
 
-fn expect_series(rows: [Row], served: [Seconds], shared: [Int]) {
-  var sum = 0
-  for row in rows {
-    (le, in_bucket, count) = (row.number("le"), row.number("in_bucket"), row.number("count"))
-    (at_least, at_most) = (row.number("count_at_least"), row.number("count_at_most"))
-    real = served.count(seconds => seconds <= le)
-    sum += in_bucket
-    expect in_bucket >= 0 and count == sum and at_least <= real <= at_most
-    if shared.has(le) { expect at_least == count == real == at_most }
-  }
-}
-
-fn expect_period(row: Row, served: [Seconds], limit: Int) {
-  (by_old, by_new) = (row.cell("old_verdict"), row.cell("new_verdict"))
+// Every release has the boundary 4, and so do the new buckets, so that limit leaves no doubt.
+fn expect_hour(row: Row, served: [Seconds], limit: Int) {
   expect row.number("requests") == served.size
-  if served.is_empty() { return }
-  p75 = served[(served.size * 3).ceil_div(4) - 1]
-  expect row.number("p75_low") <= p75 <= row.number("p75_high")
-  real = if p75 > limit { "breach" } else { "met" }
-  for said in [by_old, by_new] { expect said == real or (said == "uncertain" and limit != 4) }
+  expect_true_of(row, served, limit)
+  if limit == 4 { expect not row.onward("old_verdict").contains("uncertain") }
   is_listed = saved_period("unprovable", row.cell("period")) is not none
-  expect is_listed == (by_old != "met" and by_new != "breach")
+  expect is_listed == is_unprovable(row)
 }
 
 test "a damaged export is read or refused, and never crashes the program" (
@@ -599,8 +583,8 @@ test "every request and restart is counted if each process gives its start time 
   visits: Visits,
   per_bucket: Bool,
 ) with scenarios {
-  var input = "time,host,le,count,started\n3600,a,2,0,0\n3600,a,4,0,0\n3600,a,inf,0,0\n"
   var release = 0, started = 0, has_given = true, seen = List<Seconds>()
+  var input = view_header + whole_view(release, seen).rows("3600,a,{started}", per_bucket)
   for at, visit in visits {
     previous = 3600 + 100 * at
     if visit.relaunch is some(relaunch) {
@@ -613,12 +597,7 @@ test "every request and restart is counted if each process gives its start time 
     cell = if visit.is_blank and not is_last_chance { "" } else { "{started}" }
     if not cell.is_empty() { has_given = true }
     seen.extend(visit.served)
-    var above = -1
-    for boundary in releases[release] + [infinite] {
-      le = if boundary == infinite { "inf" } else { "{boundary}" }
-      input.add("{previous + 100},a,{le},{seen.count(took => above < took <= boundary)},{cell}\n")
-      if per_bucket { above = boundary }
-    }
+    input.add(whole_view(release, seen).rows("{previous + 100},a,{cell}", per_bucket))
   }
 
   with_tool(() => {
@@ -697,7 +676,7 @@ test "processes that take turns as one host are counted once, until one comes ba
   turns: Turns,
   per_bucket: Bool,
 ) with scenarios {
-  var input = "time,host,le,count,started\n", comeback: Moment? = none
+  var input = copy view_header, comeback: Moment? = none
   for at, turn in turns {
     first = turns.find_where(other => other.process == turn.process) else at
     scraped = 100 * (at + 1)
@@ -707,13 +686,7 @@ test "processes that take turns as one host are counted once, until one comes ba
 
     seen =
       turns[..at + 1].filter(done => done.process == turn.process).flat_map(done => done.served)
-    var above = -1
-    for boundary in releases[turn.process] + [infinite] {
-      le = if boundary == infinite { "inf" } else { "{boundary}" }
-      count = seen.count(took => above < took <= boundary)
-      input.add("{scraped},a,{le},{count},{100 * first + 90}\n")
-      if per_bucket { above = boundary }
-    }
+    input.add(whole_view(turn.process, seen).rows("{scraped},a,{100 * first + 90}", per_bucket))
   }
 
   with_tool(() => {
@@ -863,7 +836,8 @@ test "whenever the hosts were scraped, what's said of a period is true" (
       start = start_of(row)
       expect_counts(row, played)
       times = served.filter(call => start < call.second <= start + 4).map(call => call.took)
-      expect_true_of(row, times.sorted(), limit)
+      expect_true_of(row, times, limit)
+      expect_miss_is_reported(row, times, limit)
     }
   })
 }
@@ -894,23 +868,11 @@ fn expect_counts(row: Row, played: Played) {
   expect_series(buckets, counted.map(call => call.took), shared)
 }
 
-fn expect_true_of(row: Row, served: [Seconds], limit: Int) {
-  (by_old, by_new) = (row.cell("old_verdict"), row.cell("new_verdict"))
-  var real = "met"
-  if not served.is_empty() {
-    p75 = served[(served.size * 3).ceil_div(4) - 1]
-    expect p75 <= row.number("p75_high")
-    expect row.cell("p75_low") == "0" or row.number("p75_low") < p75
-    if p75 > limit { real = "breach" }
-  }
-
-  for said in [by_old, by_new] { expect said == real or said == "uncertain" }
+fn expect_miss_is_reported(row: Row, served: [Seconds], limit: Int) {
   if saved_period("unprovable", row.cell("period")) is some(listed) {
-    expect listed.number("slow_at_least")
-      <= served.count(took => took > limit)
-      <= listed.number("slow_at_most")
+    expect_slow_counts(listed, served, limit)
   } else {
-    expect real == "met" or by_new == "breach"
+    expect true_verdict(served, limit) == "met" or row.cell("new_verdict") == "breach"
   }
 }
 
@@ -1263,7 +1225,6 @@ fn run_drifting(fleet: DriftingFleet, out: Str, troubles: [Trouble]?, from: Int 
 
 // The row is about one host, or else about all of them.
 fn expect_judged(row: Row, trouble: Trouble, played: Played, host: Str?) {
-  (by_old, by_new) = (row.cell("old_verdict"), row.cell("new_verdict"))
   start = fleets.first_edge + trouble.start
   end = start + trouble.length
   counted = played.served.filter(call => (host else call.host) == call.host)
@@ -1273,20 +1234,10 @@ fn expect_judged(row: Row, trouble: Trouble, played: Played, host: Str?) {
     == (counted + baselines).count(call => call.from < end and start < call.scraped)
 
   served = (counted + baselines).filter(call => start < call.second <= end)
-  times = served.map(call => call.took).sorted()
-  expect row.number("slow_at_least")
-    <= times.count(took => took > trouble.limit)
-    <= row.number("slow_at_most")
-  var real = "met"
-  if not times.is_empty() {
-    p75 = times[(times.size * 3).ceil_div(4) - 1]
-    expect p75 <= row.number("p75_high")
-      and (row.cell("p75_low") == "0" or row.number("p75_low") < p75)
-    if p75 > trouble.limit { real = "breach" }
-  }
-
-  for said in [by_old, by_new] { expect said == real or said == "uncertain" }
-  expect row.cell("reason").is_empty() == (by_old == "met" or by_new == "breach")
+  times = served.map(call => call.took)
+  expect_slow_counts(row, times, trouble.limit)
+  expect_true_of(row, times, trouble.limit)
+  expect row.cell("reason").is_empty() != is_unprovable(row)
 }
 
 test "whenever the hosts were scraped, what's said of an incident and its hosts is true" (

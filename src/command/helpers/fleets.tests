@@ -6,7 +6,7 @@ pub type Seconds = Int where 0 <= it <= 7
 pub type Release = Int where 0 <= it <= 2
 
 // Every release has the boundary 4.
-pub const releases: List<List<Int>> = [[2, 4], [0, 3, 4, 6], [1, 2, 4]]
+const releases: List<List<Int>> = [[2, 4], [0, 3, 4, 6], [1, 2, 4]]
 
 // Stands for +Inf.
 pub const infinite = 99
@@ -71,8 +71,15 @@ pub data Played {
   left_out: List<ServedCall> = [],
 }
 
+pub const view_header = "time,host,started,le,count\n"
+
 // What one scrape shows.
-data View { boundaries: List<Int>, seen: List<Seconds> }
+pub data View { boundaries: List<Int>, seen: List<Seconds> }
+
+// A scrape that has lost no rows, of a process that has served these requests.
+pub fn whole_view(release: Release, seen: [Seconds]) -> View {
+  View { boundaries: releases[release] + [infinite], seen }
+}
 
 fn View.count(self, above: Int, up_to: Int) -> Int { @seen.count(took => above < took <= up_to) }
 
@@ -82,7 +89,8 @@ fn View.cell(self, le: Int, per_bucket: Bool) -> Int {
   @count(below, le)
 }
 
-fn View.rows(self, prefix: Str, per_bucket: Bool) -> Text {
+// The scrape's rows under `view_header`. `prefix` has their time, host and started.
+pub fn View.rows(self, prefix: Str, per_bucket: Bool) -> Text {
   @boundaries
     .map(le => "{prefix},{if le == infinite { "inf" } else { "{le}" }},{@cell(le, per_bucket)}\n")
     .join("")
@@ -192,10 +200,7 @@ fn Played.add_host(edit self, name: Str, host: DriftingHost, per_bucket: Bool) {
 
 pub fn play(fleet: DriftingFleet) -> Played {
   idle = "{first_edge + fleet.opening},idle,,inf,0\n"
-  var played = Played {
-    input: "time,host,started,le,count\n{idle}",
-    baseline_age: fleet.baseline_age,
-  }
+  var played = Played { input: view_header + idle, baseline_age: fleet.baseline_age }
 
   for number, host in fleet.hosts { played.add_host("h{number}", host, fleet.per_bucket) }
 
