@@ -4,12 +4,12 @@ import time
 import server/scenarios { CommandResult, read_file, run_command, write_file }
 import ./command/helpers/exports { export_of, on_the_day }
 import ./command/helpers/fleets {
-  DriftingFleet, Played, Release, Seconds, infinite, view_header, whole_view,
+  DriftingFleet, Played, Release, Seconds, Served, infinite, view_header, whole_view,
 }
 import ./command/helpers/saved {
   Row, host_counts, result_in, rows_of, saved_column, saved_lines, saved_period, saved_rows,
 }
-import ./command/helpers/summaries { aged_line, left_out_line, partial_line, summary_of }
+import ./command/helpers/summaries { aged_line, left_out_line, summary_of }
 import ./command/helpers/truth {
   expect_series, expect_slow_counts, expect_true_of, is_unprovable, true_verdict,
 }
@@ -110,7 +110,6 @@ test "each failure has its exit code, and saves nothing" with scenarios {
 
 // A made-up fleet, whose requests are known one by one. In each hour, two hosts serve some requests
 // and are scraped once. A host may first restart, with any of three sets of boundaries.
-type Served = List<Seconds> where it.size <= 12
 data HostHour { restart: Release?, served: Served }
 type Fleet = List<[HostHour; 2]> where 1 <= it.size <= 6
 
@@ -174,378 +173,6 @@ test "a damaged export is read or refused, and never crashes the program" (
   with_tool(() => {
     exit_code = run_command("- {usual} --out new", input: input).exit_code
     expect exit_code == if read_file("new/series.csv") is none { 1 } else { 0 }
-  })
-}
-
-// In these three, the new process began while the old one was still being scraped.
-test "a start time that jumps to just before the last scrape shows a restart" with scenarios {
-  with_tool(() => {
-    summary = carry("""
-      time,host,le,count,started
-      3600,a,+Inf,0,5
-      5400,a,+Inf,150,5
-      7200,a,+Inf,250,5390
-      """)
-    expect summary.lines()[0] == "Carried 400 requests from 1 host into 1 period, across 1 restart."
-  })
-}
-
-test "a new process's requests may be from before the old one's last scrape" with scenarios {
-  with_tool(() => {
-    _ = carry("""
-      time,host,le,count,started
-      2025-03-04T09:00:00Z,a,0.3,0,2025-03-01T00:00:00Z
-      2025-03-04T09:00:00Z,a,+Inf,0,2025-03-01T00:00:00Z
-      2025-03-04T10:00:00Z,a,0.3,5000,2025-03-01T00:00:00Z
-      2025-03-04T10:00:00Z,a,+Inf,5000,2025-03-01T00:00:00Z
-      2025-03-04T11:00:00Z,a,0.3,1000,2025-03-04T09:50:00Z
-      2025-03-04T11:00:00Z,a,+Inf,1100,2025-03-04T09:50:00Z
-      """)
-    expect saved_lines("periods") == [
-      "09h,5000,1100,0,0,+Inf,uncertain,uncertain",
-      "10h,1100,1100,1,0,+Inf,uncertain,uncertain",
-    ]
-  })
-}
-
-test "a new process that's older than the history adds no period before it" with scenarios {
-  with_tool(() => {
-    _ = carry("""
-      time,host,le,count,started
-      2025-03-04T10:00:00Z,a,0.3,5000,2025-03-01T00:00:00Z
-      2025-03-04T10:00:00Z,a,+Inf,5000,2025-03-01T00:00:00Z
-      2025-03-04T11:00:00Z,a,0.3,1000,2025-03-04T09:50:00Z
-      2025-03-04T11:00:00Z,a,+Inf,1100,2025-03-04T09:50:00Z
-      """)
-    expect saved_lines("periods") == ["10h,1100,1100,1,0,+Inf,uncertain,uncertain"]
-  })
-}
-
-test "a column headed Started shows a restart" with scenarios {
-  with_tool(() => {
-    summary = carry("""
-      {each("time,host,le,count,Started", "Time,HOST,le, count, Started")}
-      2025-03-04T09:00:00Z,a,0.3,0,2025-03-04T08:00:00Z
-      2025-03-04T09:00:00Z,a,+Inf,50,2025-03-04T08:00:00Z
-      2025-03-04T10:00:00Z,a,0.3,950,2025-03-04T09:10:00Z
-      2025-03-04T10:00:00Z,a,+Inf,1000,2025-03-04T09:10:00Z
-      """)
-    expect summary
-      == summary_of("1,000", periods: 1, restarts: "1 restart", breach: 1) + left_out_line(50)
-  })
-}
-
-test "a blank start time doesn't hide a restart" with scenarios {
-  with_tool(() => {
-    summary = carry(on_the_day("""
-      time,host,le,count,started
-      @09:00,a,0.3,50,@08:00
-      @09:00,a,+Inf,100,@08:00
-      @09:30,a,0.3,950,
-      @09:30,a,+Inf,1000,
-      @10:00,a,0.3,1950,@09:10
-      @10:00,a,+Inf,2000,@09:10
-      """))
-    expect summary
-      == summary_of("2,000", periods: 1, restarts: "1 restart", breach: 1) + left_out_line(100)
-    expect saved_lines("periods") == ["09h,2000,0,1,0.3,+Inf,breach,breach"]
-  })
-}
-
-// Host a restarts between its two blanks, b's start only wobbles, and c's counts show its restart.
-test "a blank gets a new start only if it's later, and no step shows the restart" with scenarios {
-  with_tool(() => {
-    input = on_the_day("""
-      time,host,le,count,started
-      @09:00,a,0.3,50,@08:00
-      @09:00,a,+Inf,100,@08:00
-      @09:05,a,0.3,150,
-      @09:05,a,+Inf,200,
-      @09:30,a,0.3,950,
-      @09:30,a,+Inf,1000,
-      @10:00,a,0.3,1950,@09:10
-      @10:00,a,+Inf,2000,@09:10
-      @09:00,b,0.3,100,@08:00
-      @09:00,b,+Inf,100,@08:00
-      @09:30,b,0.3,200,
-      @09:30,b,+Inf,200,
-      @10:00,b,0.3,300,2025-03-04T08:00:01Z
-      @10:00,b,+Inf,300,2025-03-04T08:00:01Z
-      @09:00,c,0.3,5000,@08:00
-      @09:00,c,+Inf,5000,@08:00
-      @09:30,c,0.3,6000,
-      @09:30,c,+Inf,6000,
-      @10:00,c,0.3,100,@09:25
-      @10:00,c,+Inf,100,@09:25
-      """)
-    summary = summary_of("3,400", periods: 1, restarts: "2 restarts", breach: 1)
-    expect carry(input) == summary.replace("1 host", "3 hosts") + left_out_line(5200)
-
-    listed = "name,start,end\nhour,@09:00,@10:00\nmiddle,@09:05,@09:30\n"
-    _ = judge_incidents(input, listed, "--replace")
-    expect host_counts() == [
-      "hour,a,2100,0,1",
-      "hour,b,200,0,0",
-      "hour,c,1100,0,1",
-      "middle,a,1000,0,1",
-      "middle,b,0,100,0",
-      "middle,c,0,1100,0",
-    ]
-  })
-}
-
-test "a per-bucket row may come or go at a restart that a blank start time hid" with scenarios {
-  with_tool(() => {
-    (old_row, new_row) =
-      each(("", "@09:30,a,1,0,\n@10:00,a,1,0,@09:10"), ("@09:00,a,1,900,@08:00", ""))
-    input = on_the_day("""
-      time,host,le,count,started
-      @09:00,a,0.3,50,@08:00
-      @09:00,a,+Inf,50,@08:00
-      {old_row}
-      @09:30,a,0.3,950,
-      @09:30,a,+Inf,50,
-      @10:00,a,0.3,1950,@09:10
-      @10:00,a,+Inf,50,@09:10
-      {new_row}
-      """)
-    expect carry(input, "--per-bucket")
-      .starts_with(summary_of("2,000", periods: 1, restarts: "1 restart", breach: 1))
-  })
-}
-
-// A host is scraped every 100 seconds, and may have restarted `after` the scrape before.
-type Delay = Int where 0 <= it <= 99
-data Relaunch { after: Delay, release: Release }
-data Visit { relaunch: Relaunch?, is_blank: Bool, served: Served }
-type Visits = List<Visit> where 1 <= it.size <= 8
-
-test "every request and restart is counted if each process gives its start time even once" (
-  visits: Visits,
-  per_bucket: Bool,
-) with scenarios {
-  var release = 0, started = 0, has_given = true, seen = List<Seconds>()
-  var input = view_header + whole_view(release, seen).rows("3600,a,{started}", per_bucket)
-  for at, visit in visits {
-    previous = 3600 + 100 * at
-    if visit.relaunch is some(relaunch) {
-      (release, started, has_given) = (relaunch.release, previous + relaunch.after, false)
-      seen.clear()
-    }
-
-    is_last_chance =
-      not has_given and (at + 1 == visits.size or visits[at + 1].relaunch is not none)
-    cell = if visit.is_blank and not is_last_chance { "" } else { "{started}" }
-    if not cell.is_empty() { has_given = true }
-    seen.extend(visit.served)
-    input.add(whole_view(release, seen).rows("{previous + 100},a,{cell}", per_bucket))
-  }
-
-  with_tool(() => {
-    _ = carry(input, if per_bucket { "--per-bucket" } else { "" })
-    [period] = saved_rows("periods") else panic("the scrapes are all in one hour")
-    expect period.number("requests") == visits.sum(visit => visit.served.size)
-    expect period.number("restarts") == visits.count(visit => visit.relaunch is not none)
-  })
-}
-
-// README.md warns of this. The new process served 200 fast requests and 50 slow ones.
-test "a restart that the counts hide makes a verdict false, unless a start time shows it"
-    with scenarios {
-  with_tool(() => {
-    (started, period) = each(("", "100,0,0,0,0.3,met,met"), ("1", "250,0,1,0.3,+Inf,breach,breach"))
-    _ = carry("""
-      time,host,le,count,started
-      0,a,0.3,100,
-      0,a,+Inf,150,
-      3600,a,0.3,200,{started}
-      3600,a,+Inf,250,{started}
-      """)
-    expect saved_rows("periods").map(row => row.onward("requests")) == [period]
-  })
-}
-
-// README.md warns of this too. The host really served three requests.
-test "lost rows pass for a release, unless a start time shows one process" with scenarios {
-  with_tool(() => {
-    (started, carried) = each(("", "903"), ("1", "3"))
-    summary = carry("""
-      time,host,le,count,started
-      3600,a,0.3,500,{started}
-      3600,a,+Inf,900,{started}
-      7200,a,1,802,{started}
-      7200,a,+Inf,903,{started}
-      """)
-    expect summary.starts_with("Carried {carried} requests")
-  })
-}
-
-// README.md warns of this as well. The host really served 1,000 requests.
-test "without a start time, a scrape that's off by one request passes for a restart"
-    with scenarios {
-  with_tool(() => {
-    summary = carry(export_of([("09:00:00", 900_000, 1_000_000), ("10:00:00", 901_001, 1_001_000)]))
-    expect summary.starts_with("Carried 1,001,000 requests")
-  })
-}
-
-test "an old process that takes over again is refused" with scenarios {
-  with_tool(() => {
-    input = """
-      time,host,le,count,started
-      2025-03-04T09:00:00Z,a,0.3,900000,2025-03-01T00:00:00Z
-      2025-03-04T09:00:00Z,a,+Inf,1000000,2025-03-01T00:00:00Z
-      2025-03-04T09:30:00Z,a,0.3,100,2025-03-04T09:20:00Z
-      2025-03-04T09:30:00Z,a,+Inf,100,2025-03-04T09:20:00Z
-      2025-03-04T10:00:00Z,a,0.3,900100,2025-03-01T00:00:00Z
-      2025-03-04T10:00:00Z,a,+Inf,1000100,2025-03-01T00:00:00Z
-      """
-    expect run_command("- {usual} --out new", input: input) == refusal(
-      1,
-      "host a at 2025-03-04T10:00:00Z: started has gone back to an earlier value, "
-        + "so an old process has taken over again. Give each process its own host",
-    )
-    expect read_file("new/series.csv") is none
-  })
-}
-
-// A process has the release of its own number, and begins just before its first scrape.
-data Turn { process: Release, served: Served }
-type Turns = List<Turn> where 1 <= it.size <= 6
-
-test "processes that take turns as one host are counted once, until one comes back" (
-  turns: Turns,
-  per_bucket: Bool,
-) with scenarios {
-  var input = copy view_header, comeback: Moment? = none
-  for at, turn in turns {
-    first = turns.find_where(other => other.process == turn.process) else at
-    scraped = 100 * (at + 1)
-    if comeback is none and first < at and turns[at - 1].process != turn.process {
-      comeback = Moment.from_seconds(scraped)
-    }
-
-    seen =
-      turns[..at + 1].filter(done => done.process == turn.process).flat_map(done => done.served)
-    input.add(whole_view(turn.process, seen).rows("{scraped},a,{100 * first + 90}", per_bucket))
-  }
-
-  with_tool(() => {
-    flag = if per_bucket { " --per-bucket" } else { "" }
-    ran = run_command("- {usual} --out new{flag}", input: input)
-    if comeback is some(scraped) {
-      expect ran.exit_code == 1 and read_file("new/series.csv") is none
-      expect ran.stderr.contains("host a at {time.Timestamp.of(scraped)}")
-      expect ran.stderr.contains("its own host")
-    } else {
-      expect ran.stdout.starts_with("Carried {turns.sum(turn => turn.served.size)} request")
-    }
-  })
-}
-
-test "a row that's lost within a period leaves the count at its boundary exact" with scenarios {
-  with_tool(() => {
-    edges = export_of([("09:00:00", 0, 0), ("10:00:00", 1000, 1000)])
-    summary = carry("{edges}2025-03-04T09:30:00Z,a,+Inf,500\n")
-    expect saved_lines("series")[0] == "09h,0.3,1000,1000,1000,1000"
-    expect summary == summary_of("1,000", periods: 1, met: 1) + partial_line(2)
-  })
-}
-
-test "a row that's lost on a period's edge leaves only bounds" with scenarios {
-  with_tool(() => {
-    whole = export_of([("09:00:00", 0, 0), ("10:00:00", 900, 1000), ("12:00:00", 2900, 3000)])
-    summary = carry("""
-      {whole}2025-03-04T09:20:00Z,a,+Inf,300
-      2025-03-04T09:40:00Z,a,+Inf,600
-      2025-03-04T11:00:00Z,a,+Inf,2000
-      """)
-    expect saved_lines("series").filter(line => line.contains(",0.3,"))
-      == ["09h,0.3,900,900,900,900", "10h,0.3,0,0,0,1000", "11h,0.3,0,0,0,1000"]
-    expect summary == """
-      Carried 3,000 requests from 1 host into 3 periods, across 0 restarts.
-      Periods by the target, p99 <= 0.3:
-              0 met
-              1 breach, which the new buckets still prove
-              0 breach, which only the old buckets prove
-              2 uncertain, as the old buckets were too wide
-              0 uncertain, as some requests can't be dated to one period
-      {partial_line(4)}
-      """
-  })
-}
-
-// The bucket up to 0.1 shrinks, and the scrape that lacks its row shows nothing.
-const lost_row = """
-  time,host,le,count,started
-  @09:00,web-1,0.1,50,OLD
-  @09:00,web-1,0.3,50,OLD
-  @09:00,web-1,+Inf,100,OLD
-  @09:30,web-1,0.3,950,
-  @09:30,web-1,+Inf,1000,
-  @10:00,web-1,0.1,10,NEW
-  @10:00,web-1,0.3,1950,NEW
-  @10:00,web-1,+Inf,2000,NEW
-  """
-
-fn lost_row_with(old_start: Str, new_start: Str) -> Text {
-  on_the_day(lost_row.replace("OLD", old_start).replace("NEW", new_start))
-}
-
-test "a restart that a lost row hides is refused, whatever the edges" with scenarios {
-  with_tool(() => {
-    input = lost_row_with("", "")
-    write_file("list", on_the_day("name,start,end\nearly,@09:00,@09:10\n"))
-    options = each("--period 1h", "--period 10m", "--incidents list")
-    expect run_command("- {usual} --out new {options}", input: input) == refusal(
-      1,
-      on_the_day("host web-1 at @10:00: a bucket has fewer requests than at @09:00, ")
-        + "and the scrapes between them have lost rows, so nothing shows when it restarted. "
-        + "Removing the scrapes between them settles it",
-    )
-    expect read_file("new/series.csv") is none
-
-    settled = input.lines().filter(line => not line.contains("T09:30")).join("\n")
-    expect carry(settled)
-      == summary_of("2,000", periods: 1, restarts: "1 restart", breach: 1) + left_out_line(100)
-  })
-}
-
-test "the starts around a blank can place a restart that a lost row hides" with scenarios {
-  with_tool(() => {
-    expect carry(lost_row_with("@08:00", "@09:10"))
-      == summary_of("2,000", periods: 1, restarts: "1 restart", breach: 1)
-        + left_out_line(100)
-        + partial_line(1)
-  })
-}
-
-// The second scrape was taken while a request had been added to one row, and not yet to the other.
-test "a bucket that shrinks is refused if the start time shows one process" with scenarios {
-  with_tool(() => {
-    input = """
-      time,host,le,count,started
-      3600,a,0.3,900000,5
-      3600,a,+Inf,1000000,5
-      7200,a,0.3,901001,5
-      7200,a,+Inf,1001000,5
-      """
-    expect run_command("- {usual} --out new", input: input) == refusal(
-      1,
-      "host a at 1970-01-01T02:00:00Z: a bucket has fewer requests than at the scrape before, "
-        + "but started is the same. Remove the scrape that's wrong, "
-        + "or leave started blank here if the counters were reset",
-    )
-  })
-}
-
-test "a per-bucket row that falls shows a restart, though every cumulative count grew"
-    with scenarios {
-  with_tool(() => {
-    input = "time,host,le,count\n0,a,inf,7\n60,a,1,500\n60,a,inf,6\n"
-    ran = run_command("- {usual} --per-bucket --out new", input: input)
-    expect ran.stdout.lines()[0]
-      == "Carried 506 requests from 1 host into 1 period, across 1 restart."
   })
 }
 

@@ -3,6 +3,7 @@
 // moments after that. Any scrape may lose rows.
 
 pub type Seconds = Int where 0 <= it <= 7
+pub type Served = List<Seconds> where it.size <= 12
 pub type Release = Int where 0 <= it <= 2
 
 // Every release has the boundary 4.
