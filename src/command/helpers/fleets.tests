@@ -199,6 +199,14 @@ fn Played.add_host(edit self, name: Str, host: DriftingHost, per_bucket: Bool) {
   }
 }
 
+// The arguments that carry the fleet's export from standard input, all but --out.
+pub fn DriftingFleet.arguments(self, limit: Int) -> Text {
+  var arguments = "- --buckets 1,4,5 --target p75={limit} --percentiles 75 --period 4s"
+  if @per_bucket { arguments.add(" --per-bucket") }
+  if @baseline_age is some(seconds) { arguments.add(" --baseline-age {seconds}s") }
+  arguments
+}
+
 pub fn play(fleet: DriftingFleet) -> Played {
   idle = "{first_edge + fleet.opening},idle,,inf,0\n"
   var played = Played { input: view_header + idle, baseline_age: fleet.baseline_age }
