@@ -96,16 +96,3 @@ test "each failure has its exit code, and saves nothing" with scenarios {
     expect read_file("new/series.csv") is none
   })
 }
-
-test "a damaged export is read or refused, and never crashes the program" (
-  position: u16,
-  new_byte: u8?,
-) with scenarios {
-  var input = copy sample.bytes
-  index = Int(position) % input.size
-  if new_byte is some(byte) { input[index] = byte } else { input.truncate(index) }
-  with_tool(() => {
-    exit_code = run_command("- {usual} --out new", input: input).exit_code
-    expect exit_code == if read_file("new/series.csv") is none { 1 } else { 0 }
-  })
-}

@@ -65,6 +65,25 @@ test "a blank gets a new start only if it's later, and no step shows the restart
   })
 }
 
+// README.md warns of this. The start of 09:20 shows that the host restarted again after 09:10.
+test "a second restart among blanks is missed if a step shows the first" with scenarios {
+  with_tool(() => {
+    summary = carry(on_the_day("""
+      time,host,le,count,started
+      @09:00,a,0.3,5000,@08:00
+      @09:00,a,+Inf,5000,@08:00
+      @09:10,a,0.3,50,
+      @09:10,a,+Inf,100,
+      @09:30,a,0.3,950,
+      @09:30,a,+Inf,1000,
+      @10:00,a,0.3,1950,@09:20
+      @10:00,a,+Inf,2000,@09:20
+      """))
+    expect summary
+      == summary_of("2,000", periods: 1, restarts: "1 restart", breach: 1) + left_out_line(5000)
+  })
+}
+
 test "a per-bucket row may come or go at a restart that a blank start time hid" with scenarios {
   with_tool(() => {
     (old_row, new_row) =

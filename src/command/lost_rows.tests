@@ -54,6 +54,10 @@ fn lost_row_with(old_start: Str, new_start: Str) -> Text {
   on_the_day(lost_row.replace("OLD", old_start).replace("NEW", new_start))
 }
 
+fn without_damaged(input: Str) -> Text {
+  input.lines().filter(line => not line.contains("T09:30")).join("\n")
+}
+
 test "a restart that a lost row hides is refused, whatever the edges" with scenarios {
   with_tool(() => {
     input = lost_row_with("", "")
@@ -67,9 +71,19 @@ test "a restart that a lost row hides is refused, whatever the edges" with scena
     )
     expect read_file("new/series.csv") is none
 
-    settled = input.lines().filter(line => not line.contains("T09:30")).join("\n")
-    expect carry(settled)
+    expect carry(without_damaged(input))
       == summary_of("2,000", periods: 1, restarts: "1 restart", breach: 1) + left_out_line(100)
+  })
+}
+
+test "with the same start on both sides, removing the damaged scrapes leads to another refusal"
+    with scenarios {
+  with_tool(() => {
+    input = lost_row_with("@08:00", "@08:00")
+    first = run_command("- {usual} --out new", input: input)
+    expect first.exit_code == 1 and first.stderr.contains("Removing the scrapes between them")
+    second = run_command("- {usual} --out new", input: without_damaged(input))
+    expect second.exit_code == 1 and second.stderr.contains("started is the same")
   })
 }
 

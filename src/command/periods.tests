@@ -2,7 +2,7 @@
 import server/scenarios { read_file, run_command }
 import /src/main { carry, refusal, usual, with_tool }
 import ./helpers/exports { export_of }
-import ./helpers/saved { saved_lines, saved_rows }
+import ./helpers/saved { saved_column, saved_lines, saved_rows }
 import ./helpers/summaries { summary_of }
 
 test "an incident that straddles an edge leaves both hours uncertain" with scenarios {
@@ -82,6 +82,22 @@ test "idle hours without a scrape aren't listed" with scenarios {
     summary = carry(export_of([("09:00:00", 0, 0), ("10:00:00", 100, 100), ("13:00:00", 100, 100)]))
     expect summary == summary_of("100", periods: 2, met: 2)
     expect saved_rows("series").size == 6
+  })
+}
+
+test "weeks begin on Thursday" with scenarios {
+  with_tool(() => {
+    input = """
+      time,host,le,count
+      2025-03-05T00:00:00Z,a,0.3,0
+      2025-03-05T00:00:00Z,a,+Inf,0
+      2025-03-06T00:00:00Z,a,0.3,100
+      2025-03-06T00:00:00Z,a,+Inf,100
+      2025-03-07T00:00:00Z,a,0.3,190
+      2025-03-07T00:00:00Z,a,+Inf,200
+      """
+    expect carry(input, "--period 168h") == summary_of("200", periods: 2, met: 1, breach: 1)
+    expect saved_column("periods", "period") == ["2025-02-27T00:00:00Z", "2025-03-06T00:00:00Z"]
   })
 }
 

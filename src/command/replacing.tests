@@ -6,7 +6,7 @@ import server/scenarios {
   run_command, set_disk_fault, write_file,
 }
 import /src/main { refusal, sample, usual, with_tool }
-import ./helpers/exports { on_the_day }
+import ./helpers/exports { on_the_day, tenth_slow }
 import ./helpers/saved { result_in, saved_column, saved_rows }
 
 fn file_count(folder: Str) -> Int { result_in(folder).count(file => file is not none) }
@@ -144,6 +144,15 @@ test "--replace never removes a file that was put beside a result" with scenario
     expect run_command("{each("in", "new/export.csv")} {usual} --out new --replace")
       == refusal(3, "can't replace \"new\": \"export.csv\" isn't part of a result")
     expect result_in("new") == before and read_file("new/export.csv") == sample
+  })
+}
+
+test "--replace refuses a folder that has only the user's file" with scenarios {
+  with_tool(() => {
+    write_file("new/notes.txt", "mine\n")
+    expect run_command("- {usual} --out new --replace", input: tenth_slow)
+      == refusal(3, "can't replace \"new\": \"notes.txt\" isn't part of a result")
+    expect read_file("new/notes.txt") == "mine\n" and file_count("new") == 0
   })
 }
 

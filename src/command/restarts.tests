@@ -2,7 +2,7 @@
 import time
 import server/scenarios { read_file, run_command }
 import /src/main { carry, refusal, usual, with_tool }
-import ./helpers/exports { export_of }
+import ./helpers/exports { export_of, on_the_day }
 import ./helpers/fleets { Release, Served, view_header, whole_view }
 import ./helpers/saved { saved_lines, saved_rows }
 import ./helpers/summaries { left_out_line, summary_of }
@@ -28,6 +28,47 @@ test "a per-bucket row that falls shows a restart, though every cumulative count
     ran = run_command("- {usual} --per-bucket --out new", input: input)
     expect ran.stdout.lines()[0]
       == "Carried 506 requests from 1 host into 1 period, across 1 restart."
+  })
+}
+
+test "after a per-bucket restart, all of the scrape's rows are new" with scenarios {
+  with_tool(() => {
+    input = on_the_day("""
+      time,host,le,count
+      @09:00,a,0.3,0
+      @09:00,a,1,0
+      @09:00,a,+Inf,0
+      @10:00,a,0.3,990
+      @10:00,a,1,10
+      @10:00,a,+Inf,0
+      @11:00,a,0.3,2000
+      @11:00,a,1,5
+      @11:00,a,+Inf,100
+      """)
+    expect carry(input, "--per-bucket")
+      == summary_of("3,105", periods: 2, restarts: "1 restart", met: 1, breach: 1)
+    expect saved_rows("periods").map(row => row.pick(["requests", "restarts", "old_verdict"]))
+      == ["1000,0,met", "2105,1,breach"]
+  })
+}
+
+test "a release shows a restart, and its buckets are combined with another host's" with scenarios {
+  with_tool(() => {
+    input = on_the_day("""
+      time,host,le,count
+      @09:00,a,0.2,100
+      @09:00,a,+Inf,100
+      @10:00,a,0.1,200
+      @10:00,a,0.5,1000
+      @10:00,a,+Inf,1000
+      @09:00,b,0.3,0
+      @09:00,b,+Inf,0
+      @10:00,b,0.3,500
+      @10:00,b,+Inf,500
+      """)
+    summary = summary_of("1,500", periods: 1, restarts: "1 restart", too_wide: 1)
+    expect carry(input) == summary.replace("1 host", "2 hosts") + left_out_line(100)
+    expect saved_lines("series")[0] == "09h,0.3,1100,1100,700,1500"
   })
 }
 
@@ -131,6 +172,7 @@ test "a bucket that shrinks is refused if the start time shows one process" with
         + "but started is the same. Remove the scrape that's wrong, "
         + "or leave started blank here if the counters were reset",
     )
+    expect read_file("new/series.csv") is none
   })
 }
 

@@ -1,10 +1,8 @@
 // A target that could be a fraction needs its p, in --target and in the list of incidents.
 import server/scenarios { CommandResult, read_file, run_command, write_file }
 import /src/main { refusal, usual, with_tool }
-import ./helpers/exports { export_of, on_the_day }
+import ./helpers/exports { on_the_day, tenth_slow }
 import ./helpers/summaries { summary_of }
-
-const tenth_slow = export_of([("09:00:00", 0, 0), ("10:00:00", 900, 1000)])
 
 test "a target that's written as a fraction is refused" with scenarios {
   with_tool(() => {

@@ -15,3 +15,6 @@ pub fn export_of(scrapes: [(Str, Int, Int)]) -> Text {
 
   text
 }
+
+// One hour with 1,000 requests, of which 100 took more than 0.3 seconds.
+pub const tenth_slow = export_of([("09:00:00", 0, 0), ("10:00:00", 900, 1000)])

@@ -6,6 +6,7 @@ pub fn summary_of(
   restarts: Str = "0 restarts",
   met: Int = 0,
   breach: Int = 0,
+  too_wide: Int = 0,
   scrape_gap: Int = 0,
 ) -> Text {
   """
@@ -14,7 +15,7 @@ pub fn summary_of(
             {met} met
             {breach} breach, which the new buckets still prove
             0 breach, which only the old buckets prove
-            0 uncertain, as the old buckets were too wide
+            {too_wide} uncertain, as the old buckets were too wide
             {scrape_gap} uncertain, as some requests can't be dated to one period
 
     """
