@@ -9,10 +9,6 @@ spec fn starts_show_restart(scrapes: [Scrape], first: Int, last: Int) -> Bool {
     and has_begun_anew(scrapes[first], scrapes[last])
 }
 
-spec fn has_restart_between(scrapes: [Scrape], first: Int, last: Int) -> Bool {
-  any at in first + 1..last + 1 { has_restarted(scrapes, at) }
-}
-
 // No blank hides a restart that the starts on either side of it show.
 pub spec fn blanks_hide_nothing(scrapes: [Scrape]) -> Bool { hide_nothing(scrapes, scrapes.size) }
 
@@ -41,25 +37,6 @@ spec fn only_fills(filled: [Scrape], scrapes: [Scrape], count: Int) -> Bool {
         and any first in 0..at { starts_show_restart(scrapes, first, last) }
     }
   }
-}
-
-// A place in one host's scrapes, and the fullest one since the last restart.
-data Scan { at: Int = 0, fullest: Int = 0 }
-
-spec fn Scan.is_in(self, scrapes: [Scrape]) -> Bool {
-  0 <= @at < scrapes.size and @fullest == fullest_up_to(scrapes, @at)
-}
-
-// Moves to the next scrape, and returns whether that shows a restart.
-fn Scan.advance(edit self, scrapes: [Scrape]) -> Bool {
-  proved require @is_in(scrapes) and @at + 1 < scrapes.size
-  claim @is_in(scrapes) and @at == old @at + 1 and result == has_restarted(scrapes, @at)
-
-  known = scrapes[@fullest].readings
-  @at += 1
-  is_restart = gain_between(scrapes[@at - 1], scrapes[@at], known) is none
-  if is_restart or scrapes[@at].readings.size > known.size { @fullest = @at }
-  is_restart
 }
 
 // Whether a step from here up to `last` shows a restart.

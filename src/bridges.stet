@@ -3,10 +3,6 @@
 // those two. Also refuses damage that hides a restart.
 part of counters
 
-spec fn has_same_boundaries(readings: [Reading], other: [Reading]) -> Bool {
-  readings.size == other.size and every at, reading in readings { reading.up_to == other[at].up_to }
-}
-
 spec fn has_only_some_of(readings: [Reading], whole: [Reading]) -> Bool {
   readings.size < whole.size and every reading in readings { has_boundary(whole, reading.up_to) }
 }
@@ -69,12 +65,6 @@ spec fn kept_up_to(scrapes: [Scrape], at: Int, edges: Edges) -> Int {
 
   if at <= 0 { return 0 }
   if is_passed_over(scrapes, at, edges) { kept_up_to(scrapes, at - 1, edges) } else { at }
-}
-
-fn is_laid_out_like(readings: [Reading], other: [Reading]) -> Bool {
-  claim result == has_same_boundaries(readings, other)
-
-  readings.map(reading => reading.up_to) == other.map(reading => reading.up_to)
 }
 
 fn fits_within(from: Time, to: Time, edges: Edges) -> Bool {

@@ -1,0 +1,128 @@
+// Goes through one host's scrapes, and makes the span that ends at each.
+part of counters
+
+// Returns when the process began, if that was during the history. A scrape at the history's very
+// start belongs to the period before it.
+pub fn Scrape.start_during(self, history_start: Moment) -> Moment? {
+  started = try @started
+  if started >= history_start and @time > history_start { started } else { none }
+}
+
+fn Dating.baseline_start(self, scraped: Time) -> Moment {
+  age = @baseline_age else return @history_start
+  max(scraped - age, @history_start)
+}
+
+// A host's first scrape is only a baseline, unless its process is known to have begun during the
+// history.
+fn first_span(scrapes: [Scrape], dating: Dating) -> Span {
+  require scrapes.size > 0
+  claim result.ends_at(scrapes, 0, dating)
+
+  first = scrapes[0]
+  started = first.start_during(dating.history_start)
+  Span {
+    from: started else dating.baseline_start(first.time),
+    to: first.time,
+    requests: to_histogram(first.readings),
+    continuity: if started is none { :baseline } else { :new_host },
+  }
+}
+
+fn span_between(before: Scrape, after: Scrape, known: [Reading], history_start: Moment) -> Span {
+  claim if succeeds { result.lies_between(before, after, history_start) }
+  claim if succeeds {
+    (result.continuity is :restart) == shows_restart(before, after, known)
+  }
+
+  claim if fails {
+    after.is_reset or has_shrunk(before.readings, after.readings)
+  }
+
+  claim if fails {
+    after.started is not none and after.started == before.started
+  }
+
+  // No request is counted twice while `started` shows one process, whatever else the scrapes show.
+  claim if succeeds and after.started is not none and after.started == before.started {
+    result.requests.total() == after.total() - before.total()
+  }
+
+  if gain_between(before, after, known) is some(requests) {
+    is_whole = before.readings.size == requests.buckets.size == after.readings.size
+    continuity: Continuity = if is_whole { :unbroken } else { :missing_rows }
+    return Span { from: before.time, to: after.time, requests, continuity }
+  }
+
+  if after.started is not none and after.started == before.started {
+    fail Shrunk.in_one_process(after.time)
+  }
+
+  Span {
+    from: after.started.map(started => max(started, history_start)) else before.time,
+    to: after.time,
+    requests: to_histogram(after.readings),
+    continuity: :restart,
+    is_cut_short: after.started is some(started) and started < history_start,
+  }
+}
+
+// Places in one host's scrapes. `fullest` is the fullest since the last restart. The next requests
+// are those from the scrape at `from` to the one at `to`, and any between them are passed over.
+data Walk { fullest: Int = 0, from: Int = 0, to: Int = 0 }
+
+// The walk has come as far as this scrape.
+spec fn Walk.is_at(self, scrapes: [Scrape], at: Int, edges: Edges) -> Bool {
+  0 <= @from <= at <= @to < scrapes.size
+    and @fullest == fullest_up_to(scrapes, at)
+    and not is_passed_over(scrapes, @from, edges)
+    and not is_passed_over(scrapes, @to, edges)
+    and (at == @to
+      or (is_bridge(scrapes, @from, @to, edges)
+        and kept_up_to(scrapes, at, edges) == @from
+        and @fullest == fullest_up_to(scrapes, @from)))
+}
+
+// Returns the span that ends at this scrape.
+fn Walk.step_to(edit self, scrapes: [Scrape], at: Int, dating: Dating) -> Span {
+  proved require at < scrapes.size and @is_at(scrapes, at - 1, dating.edges)
+  claim if succeeds {
+    result.ends_at(scrapes, at, dating) and @is_at(scrapes, at, dating.edges)
+  }
+
+  known = scrapes[@fullest].readings
+  if @to < at {
+    (@from, @to) = (at - 1, bridge_end(scrapes, at - 1, known, dating.edges) else at)
+  }
+
+  proof next_is_kept(scrapes, @from, @to, dating.edges)
+
+  // Even on a bridge, a scrape's continuity is with the one just before it.
+  step = span_between(scrapes[at - 1], scrapes[at], known, dating.history_start)
+  if scrapes[at].readings.size > known.size or step.continuity is :restart { @fullest = at }
+  if @from + 1 == @to { return step }
+  if at < @to {
+    return Span { ..step, from: step.to, requests: Histogram {} }
+  }
+
+  bridge = span_between(scrapes[@from], scrapes[at], known, dating.history_start)
+  Span { ..bridge, continuity: step.continuity }
+}
+
+// Takes one host's scrapes, oldest first.
+pub fn each_span<E>(scrapes: [Scrape], dating: Dating, handle: fn(Span) fails E) {
+  claim if succeeds { damage_hides_nothing(scrapes, scrapes.size) }
+
+  if scrapes.is_empty() { return }
+  handle(first_span(scrapes, dating))
+  var walk = Walk {}, restart = 0
+  for at in 1..scrapes.size {
+    invariant walk.is_at(scrapes, at - 1, dating.edges)
+    invariant is_last_restart(scrapes, restart, at - 1) and damage_hides_nothing(scrapes, at)
+
+    span = walk.step_to(scrapes, at, dating)
+    if span.continuity is :restart { restart = at }
+    check_damage(scrapes, restart, at)
+    handle(span)
+  }
+}
