@@ -51,7 +51,7 @@ fn Scan.finds_restart(
 
   var ahead = self
   while ahead.at < last {
-    if ahead.advance(scrapes) and not is_refused(scrapes[ahead.at - 1], scrapes[ahead.at]) {
+    if ahead.advance(scrapes) is none and not is_refused(scrapes[ahead.at - 1], scrapes[ahead.at]) {
       return true
     }
   }

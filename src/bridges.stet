@@ -80,54 +80,50 @@ fn fits_within(from: Time, to: Time, edges: Edges) -> Bool {
   }
 }
 
-// Returns the end of the bridge that begins at `first`, if one does.
-fn bridge_end(scrapes: [Scrape], first: Int, known: [Reading], edges: Edges) -> Int? {
-  proved require 0 <= first < scrapes.size
-    and known == scrapes[fullest_up_to(scrapes, first)].readings
-  claim if result is some(last) { is_bridge(scrapes, first, last, edges) }
+// Returns the end of the bridge that begins where the scan is, if one does.
+fn bridge_end(scrapes: [Scrape], scan: Scan, edges: Edges) -> Int? {
+  proved require scan.is_in(scrapes)
+  claim if result is some(last) { is_bridge(scrapes, scan.at, last, edges) }
   claim if result is none {
-    every last in 0..scrapes.size { not is_bridge(scrapes, first, last, edges) }
+    every last in 0..scrapes.size { not is_bridge(scrapes, scan.at, last, edges) }
   }
 
-  whole = scrapes[first]
+  (first, whole) = (scan.at, scrapes[scan.at])
   damaged = try scrapes[first + 1..].find_where(later => later.readings.size >= whole.readings.size)
   last = first + 1 + damaged
   if damaged == 0
       or not fits_within(whole.time, scrapes[last].time, edges)
       or not is_laid_out_like(whole.readings, scrapes[last].readings)
-      or gain_between(whole, scrapes[last], known) is none {
+      or scan.gain_to(scrapes, last) is none {
     return none
   }
 
+  var ahead = scan
   for at in first + 1..last + 1 {
-    invariant at > last or fullest_up_to(scrapes, at - 1) == fullest_up_to(scrapes, first)
+    invariant ahead.is_in(scrapes) and ahead.at == at - 1
     invariant every done in first + 1..at {
       not has_restarted(scrapes, done)
         and (done == last or has_only_some_of(scrapes[done].readings, whole.readings))
     }
 
     if not has_boundaries_of(whole.readings, scrapes[at].readings) { return none }
-    if gain_between(scrapes[at - 1], scrapes[at], known) is none { return none }
+    if ahead.advance(scrapes) is none { return none }
   }
 
   last
 }
 
-// `restart` is the last scrape up to `at` that shows one, or else the first scrape.
-spec fn is_last_restart(scrapes: [Scrape], restart: Int, at: Int) -> Bool {
-  0 <= restart <= at < scrapes.size
-    and (restart == 0 or has_restarted(scrapes, restart))
-    and not has_restart_between(scrapes, restart, at)
-}
+// Fails if a bucket has shrunk across damaged scrapes that end where the scan is, with no restart
+// since. Such damage can't begin before the fullest scrape since the last restart.
+fn check_damage(scrapes: [Scrape], scan: Scan) {
+  proved require scan.is_in(scrapes)
+  claim fails == any first in 0..scan.at { hides_restart(scrapes, first, scan.at) }
 
-// Fails if a bucket has shrunk across the damaged scrapes before `last`, with no restart since.
-fn check_damage(scrapes: [Scrape], restart: Int, last: Int) {
-  proved require is_last_restart(scrapes, restart, last)
-  claim fails == any first in 0..last { hides_restart(scrapes, first, last) }
-
-  whole = scrapes[last].readings
-  offset = scrapes[restart..last].find_last_where(earlier => earlier.readings.size >= whole.size)
-  first = restart + (offset else return)
+  (last, whole) = (scan.at, scrapes[scan.at].readings)
+  proof fullest_bounds_damage(scrapes, last)
+  offset =
+    scrapes[scan.fullest..last].find_last_where(earlier => earlier.readings.size >= whole.size)
+  first = scan.fullest + (offset else return)
   if first + 1 < last
       and is_laid_out_like(scrapes[first].readings, whole)
       and increase(scrapes[first].readings, whole) is none

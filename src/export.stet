@@ -90,20 +90,13 @@ fn accumulate(edit readings: List<Reading>) {
   }
 }
 
-fn has_fallen(before: [Reading], after: [Reading]) -> Bool {
-  after.any(now => counters.growth(before, now) is some(grown) and grown < 0)
-}
-
 // With per-bucket counts, a lost row takes its requests with it. That would pass for a restart, and
 // the host's whole running total would be counted again.
 fn has_lost_row(before: Scrape, after: Scrape, counts: Counts) -> Bool {
   if counts is :cumulative { return false }
   is_changed = before.readings.size != after.readings.size
     or after.readings.any(now => counters.growth(before.readings, now) is none)
-  is_changed
-    and not after.is_reset
-    and not after.is_new_process(before)
-    and not after.is_new_release(before.readings)
+  is_changed and not after.has_sign_of_restart(before, before.readings)
 }
 
 fn to_scrape(scraped: Moment, take draft: Draft, counts: Counts, is_reset: Bool) -> Scrape {
@@ -138,7 +131,7 @@ fn to_scrapes(name: Str, take drafts: Map<Moment, Draft>, counts: Counts) -> Lis
   var scrapes = List<Scrape>(), previous_rows = List<Reading>()
   for scraped in drafts.keys().sorted() {
     draft = drafts.swap_remove(scraped) else panic("it's one of the keys")
-    is_reset = counts is :per_bucket and has_fallen(previous_rows, draft.readings)
+    is_reset = counts is :per_bucket and counters.has_fallen(previous_rows, draft.readings)
     previous_rows = draft.readings
     scrape = to_scrape(scraped, draft, counts, is_reset) catch e {
       fail invalid_scrape(name, scraped, e.message)

@@ -8,13 +8,13 @@ data Overlap { at: Int, started: Moment }
 pub type Index {
   pub readonly scrapes: Scrapes,
   pub readonly dating: Dating,
-  // For each scrape, the fullest one since the last restart, so that a walk can begin there.
-  fullest: List<Int>,
+  // One for each scrape, so that a walk can begin there.
+  scans: List<Scan>,
   overlaps: List<Overlap>,
   // No span begins before this.
   earliest: Moment,
 }
-  claim @scrapes.size > 0 and are_fullest(@fullest, @scrapes, @scrapes.size)
+  claim @scrapes.size > 0 and are_scans(@scans, @scrapes, @scrapes.size)
   claim are_overlaps(@overlaps, @scrapes, @scrapes.size)
   claim @earliest <= @scrapes[0].time
     and every overlap in @overlaps { @earliest <= overlap.started }
@@ -22,8 +22,8 @@ pub type Index {
     if span.ends_at(@scrapes, 0, @dating) { @earliest <= span.from }
   }
 
-spec fn are_fullest(fullest: [Int], scrapes: [Scrape], count: Int) -> Bool {
-  fullest.size == count and every at, place in fullest { place == fullest_up_to(scrapes, at) }
+spec fn are_scans(scans: [Scan], scrapes: [Scrape], count: Int) -> Bool {
+  scans.size == count and every at, scan in scans { scan.at == at and scan.is_in(scrapes) }
 }
 
 spec fn is_overlap(scrapes: [Scrape], at: Int) -> Bool {
@@ -51,21 +51,22 @@ pub fn Index.new(take scrapes: Scrapes, dating: Dating) -> Index {
   require scrapes.size > 0
   claim result.scrapes == old scrapes and result.dating == dating
 
-  var fullest: List<Int> = [0], overlaps = List<Overlap>()
+  var scan = Scan {}
+  var scans: List<Scan> = [scan], overlaps = List<Overlap>()
   var earliest: Moment = min(first_span(scrapes, dating).from, scrapes[0].time)
   for at in 1..scrapes.size {
-    invariant are_fullest(fullest, scrapes, at) and are_overlaps(overlaps, scrapes, at)
+    invariant scan.at == at - 1 and scan.is_in(scrapes)
+    invariant are_scans(scans, scrapes, at) and are_overlaps(overlaps, scrapes, at)
 
-    (before, after, known) = (scrapes[at - 1], scrapes[at], scrapes[fullest[at - 1]].readings)
-    is_restart = gain_between(before, after, known) is none
-    fullest.push(if is_restart or after.readings.size > known.size { at } else { fullest[at - 1] })
-    if is_restart and after.started is some(started) and started < before.time {
+    is_restart = scan.advance(scrapes) is none
+    scans.push(scan)
+    if is_restart and scrapes[at].started is some(started) and started < scrapes[at - 1].time {
       overlaps.push(Overlap { at, started })
       earliest = min(earliest, started)
     }
   }
 
-  Index { scrapes, dating, fullest, overlaps, earliest }
+  Index { scrapes, dating, scans, overlaps, earliest }
 }
 
 // These are some of the host's spans, as the incident's edges make them. None is there twice, and
@@ -114,7 +115,7 @@ fn Index.walk(self, first: Int, last: Int, dating: Dating) -> List<Span> {
   var spans = List<Span>()
   if first == 0 { spans.push(first_span(@scrapes, dating)) }
   from = max(first - 1, 0)
-  var walk = Walk { fullest: @fullest[from], from, to: from }
+  var walk = Walk.new(@scans[from])
   for at in from + 1..last + 1 { spans.push(walk.step_to(@scrapes, at, dating)) }
 
   spans
@@ -124,8 +125,7 @@ fn Index.span_of(self, overlap: Overlap, dating: Dating) -> Span {
   proved require is_overlap(@scrapes, overlap.at)
   claim if succeeds { result.ends_at(@scrapes, overlap.at, dating) }
 
-  known = @scrapes[@fullest[overlap.at - 1]].readings
-  span_between(@scrapes[overlap.at - 1], @scrapes[overlap.at], known, dating.history_start)
+  span_between(@scrapes[overlap.at - 1], @scrapes[overlap.at], none, dating.history_start)
 }
 
 pub fn Index.spans_for(self, window: Window) -> List<Span> {

@@ -29,26 +29,28 @@ fn first_span(scrapes: [Scrape], dating: Dating) -> Span {
   }
 }
 
-fn span_between(before: Scrape, after: Scrape, known: [Reading], history_start: Moment) -> Span {
+// `gain` is what a Scan found between the two scrapes, so it's none at a restart.
+fn span_between(
+  before: Scrape,
+  after: Scrape,
+  take gain: Histogram?,
+  history_start: Moment,
+) -> Span {
+  proved require if gain is some(requests) {
+    is_gain(requests.buckets, before.readings, after.readings)
+  }
+
   claim if succeeds { result.lies_between(before, after, history_start) }
-  claim if succeeds {
-    (result.continuity is :restart) == shows_restart(before, after, known)
-  }
-
-  claim if fails {
-    after.is_reset or has_shrunk(before.readings, after.readings)
-  }
-
-  claim if fails {
-    after.started is not none and after.started == before.started
-  }
+  claim if succeeds { (result.continuity is :restart) == (old gain is none) }
+  claim fails
+    == (old gain is none and after.started is not none and after.started == before.started)
 
   // No request is counted twice while `started` shows one process, whatever else the scrapes show.
   claim if succeeds and after.started is not none and after.started == before.started {
     result.requests.total() == after.total() - before.total()
   }
 
-  if gain_between(before, after, known) is some(requests) {
+  if take gain is some(requests) {
     is_whole = before.readings.size == requests.buckets.size == after.readings.size
     continuity: Continuity = if is_whole { :unbroken } else { :missing_rows }
     return Span { from: before.time, to: after.time, requests, continuity }
@@ -67,20 +69,23 @@ fn span_between(before: Scrape, after: Scrape, known: [Reading], history_start: 
   }
 }
 
-// Places in one host's scrapes. `fullest` is the fullest since the last restart. The next requests
-// are those from the scrape at `from` to the one at `to`, and any between them are passed over.
-data Walk { fullest: Int = 0, from: Int = 0, to: Int = 0 }
+// `scan` is at the last scrape that was visited. The next requests are those from the scrape at
+// `from` to the one at `to`, and any between them are passed over.
+data Walk { scan: Scan, from: Scan, to: Int }
+
+// Takes a scan that's at a scrape which isn't passed over.
+fn Walk.new(scan: Scan) -> Walk { Walk { scan, from: scan, to: scan.at } }
 
 // The walk has come as far as this scrape.
 spec fn Walk.is_at(self, scrapes: [Scrape], at: Int, edges: Edges) -> Bool {
-  0 <= @from <= at <= @to < scrapes.size
-    and @fullest == fullest_up_to(scrapes, at)
-    and not is_passed_over(scrapes, @from, edges)
+  @scan.at == at
+    and @scan.is_in(scrapes)
+    and @from.is_in(scrapes)
+    and @from.at <= at <= @to < scrapes.size
+    and not is_passed_over(scrapes, @from.at, edges)
     and not is_passed_over(scrapes, @to, edges)
     and (at == @to
-      or (is_bridge(scrapes, @from, @to, edges)
-        and kept_up_to(scrapes, at, edges) == @from
-        and @fullest == fullest_up_to(scrapes, @from)))
+      or (is_bridge(scrapes, @from.at, @to, edges) and kept_up_to(scrapes, at, edges) == @from.at))
 }
 
 // Returns the span that ends at this scrape.
@@ -90,23 +95,29 @@ fn Walk.step_to(edit self, scrapes: [Scrape], at: Int, dating: Dating) -> Span {
     result.ends_at(scrapes, at, dating) and @is_at(scrapes, at, dating.edges)
   }
 
-  known = scrapes[@fullest].readings
-  if @to < at {
-    (@from, @to) = (at - 1, bridge_end(scrapes, at - 1, known, dating.edges) else at)
+  // It only fails if a bucket has shrunk while `started` shows one process.
+  claim if fails {
+    (scrapes[at].is_reset or has_shrunk(scrapes[at - 1].readings, scrapes[at].readings))
+      and scrapes[at].started is not none
+      and scrapes[at].started == scrapes[at - 1].started
   }
 
-  proof next_is_kept(scrapes, @from, @to, dating.edges)
+  if @to < at {
+    (@from, @to) = (@scan, bridge_end(scrapes, @scan, dating.edges) else at)
+  }
+
+  proof next_is_kept(scrapes, @from.at, @to, dating.edges)
 
   // Even on a bridge, a scrape's continuity is with the one just before it.
-  step = span_between(scrapes[at - 1], scrapes[at], known, dating.history_start)
-  if scrapes[at].readings.size > known.size or step.continuity is :restart { @fullest = at }
-  if @from + 1 == @to { return step }
+  step = span_between(scrapes[at - 1], scrapes[at], @scan.advance(scrapes), dating.history_start)
+  if @from.at + 1 == @to { return step }
   if at < @to {
     return Span { ..step, from: step.to, requests: Histogram {} }
   }
 
-  bridge = span_between(scrapes[@from], scrapes[at], known, dating.history_start)
-  Span { ..bridge, continuity: step.continuity }
+  gain = @from.gain_to(scrapes, at)
+  whole = span_between(scrapes[@from.at], scrapes[at], gain, dating.history_start)
+  Span { ..whole, continuity: step.continuity }
 }
 
 // Takes one host's scrapes, oldest first.
@@ -115,14 +126,12 @@ pub fn each_span<E>(scrapes: [Scrape], dating: Dating, handle: fn(Span) fails E)
 
   if scrapes.is_empty() { return }
   handle(first_span(scrapes, dating))
-  var walk = Walk {}, restart = 0
+  var walk = Walk.new(Scan {})
   for at in 1..scrapes.size {
-    invariant walk.is_at(scrapes, at - 1, dating.edges)
-    invariant is_last_restart(scrapes, restart, at - 1) and damage_hides_nothing(scrapes, at)
+    invariant walk.is_at(scrapes, at - 1, dating.edges) and damage_hides_nothing(scrapes, at)
 
     span = walk.step_to(scrapes, at, dating)
-    if span.continuity is :restart { restart = at }
-    check_damage(scrapes, restart, at)
+    check_damage(scrapes, walk.scan)
     handle(span)
   }
 }

@@ -19,6 +19,39 @@ spec fn carried_by(scrapes: [Scrape], at: Int, edges: Edges, up_to: Latency) -> 
     + count_at(scrapes[kept_up_to(scrapes, at, edges)], up_to)
 }
 
+// There's no restart after the fullest scrape, and any scrape before it is smaller or is cut off by
+// a restart.
+proof fn fullest_bounds_damage(scrapes: [Scrape], at: Int) {
+  require 0 <= at < scrapes.size
+
+  spec fullest = fullest_up_to(scrapes, at)
+  claim not has_restart_between(scrapes, fullest, at)
+  claim every earlier in 0..fullest {
+    scrapes[earlier].readings.size < scrapes[fullest].readings.size
+      or has_restart_between(scrapes, earlier, at)
+  } by {
+    fullest_is_first(scrapes, earlier, at)
+  }
+
+  decreases at
+
+  if at > 0 { fullest_bounds_damage(scrapes, at - 1) }
+}
+
+proof fn fullest_is_first(scrapes: [Scrape], earlier: Int, at: Int) {
+  require 0 <= earlier <= at < scrapes.size
+
+  spec fullest = fullest_up_to(scrapes, at)
+  claim if not has_restart_between(scrapes, earlier, at) {
+    scrapes[earlier].readings.size <= scrapes[fullest].readings.size
+      and (fullest <= earlier or scrapes[earlier].readings.size < scrapes[fullest].readings.size)
+  }
+
+  decreases at
+
+  if earlier < at { fullest_is_first(scrapes, earlier, at - 1) }
+}
+
 // Bridges may lie within each other, but never cross.
 proof fn next_is_kept(scrapes: [Scrape], from: Int, to: Int, edges: Edges) {
   require 0 <= from < to < scrapes.size and not is_passed_over(scrapes, from, edges)
