@@ -80,6 +80,58 @@ fn fits_within(from: Time, to: Time, edges: Edges) -> Bool {
   }
 }
 
+// The places of two scrapes that have the same boundaries, and only smaller scrapes between them.
+data Damage { first: Int, last: Int }
+
+spec fn Damage.is_in(self, scrapes: [Scrape]) -> Bool {
+  0 <= @first
+    and @first + 1 < @last < scrapes.size
+    and has_same_boundaries(scrapes[@first].readings, scrapes[@last].readings)
+    and every at in @first + 1..@last { scrapes[at].readings.size < scrapes[@first].readings.size }
+}
+
+// Finds the damage that has one end at `end`, and the other no further away than `limit`, which may
+// be earlier or later. That other end can only be the nearest scrape that's as full.
+fn find_damage(scrapes: [Scrape], end: Int, limit: Int) -> Damage? {
+  proved require 0 <= end < scrapes.size and 0 <= limit < scrapes.size
+  claim if result is some(damage) {
+    damage.is_in(scrapes)
+      and if limit < end {
+        limit <= damage.first and damage.last == end
+      } else {
+        damage.first == end
+      }
+  }
+
+  claim every first in limit..end {
+    if surround_damage(scrapes, first, end) { result == Damage { first, last: end } }
+  }
+
+  claim every last in end + 1..limit + 1 {
+    if surround_damage(scrapes, end, last) { result == Damage { first: end, last } }
+  }
+
+  size = scrapes[end].readings.size
+  other = if limit < end {
+    limit + (try scrapes[limit..end].find_last_where(scrape => scrape.readings.size >= size))
+  } else {
+    end + 1 + (try scrapes[end + 1..limit + 1].find_where(scrape => scrape.readings.size >= size))
+  }
+
+  (first, last) = (min(end, other), max(end, other))
+  if first + 1 == last or not is_laid_out_like(scrapes[first].readings, scrapes[last].readings) {
+    return none
+  }
+
+  Damage { first, last }
+}
+
+// Whether a scrape in the damage has only lost rows, and has no boundary of its own. This is slow
+// for many scrapes, so `find_damage` leaves it until its caller has ruled out all that it can.
+fn Damage.has_only_lost_rows(self, scrapes: [Scrape], damaged: Scrape) -> Bool {
+  has_boundaries_of(scrapes[@first].readings, damaged.readings)
+}
+
 // Returns the end of the bridge that begins where the scan is, if one does.
 fn bridge_end(scrapes: [Scrape], scan: Scan, edges: Edges) -> Int? {
   proved require scan.is_in(scrapes)
@@ -88,25 +140,19 @@ fn bridge_end(scrapes: [Scrape], scan: Scan, edges: Edges) -> Int? {
     every last in 0..scrapes.size { not is_bridge(scrapes, scan.at, last, edges) }
   }
 
-  (first, whole) = (scan.at, scrapes[scan.at])
-  damaged = try scrapes[first + 1..].find_where(later => later.readings.size >= whole.readings.size)
-  last = first + 1 + damaged
-  if damaged == 0
-      or not fits_within(whole.time, scrapes[last].time, edges)
-      or not is_laid_out_like(whole.readings, scrapes[last].readings)
-      or scan.gain_to(scrapes, last) is none {
-    return none
-  }
-
+  damage = try find_damage(scrapes, scan.at, limit: scrapes.size - 1)
+  (first, last) = (damage.first, damage.last)
+  if not fits_within(scrapes[first].time, scrapes[last].time, edges) { return none }
+  if scan.gain_to(scrapes, last) is none { return none }
   var ahead = scan
   for at in first + 1..last + 1 {
     invariant ahead.is_in(scrapes) and ahead.at == at - 1
     invariant every done in first + 1..at {
       not has_restarted(scrapes, done)
-        and (done == last or has_only_some_of(scrapes[done].readings, whole.readings))
+        and (done == last or has_only_some_of(scrapes[done].readings, scrapes[first].readings))
     }
 
-    if not has_boundaries_of(whole.readings, scrapes[at].readings) { return none }
+    if not damage.has_only_lost_rows(scrapes, scrapes[at]) { return none }
     if ahead.advance(scrapes) is none { return none }
   }
 
@@ -119,15 +165,11 @@ fn check_damage(scrapes: [Scrape], scan: Scan) {
   proved require scan.is_in(scrapes)
   claim fails == any first in 0..scan.at { hides_restart(scrapes, first, scan.at) }
 
-  (last, whole) = (scan.at, scrapes[scan.at].readings)
-  proof fullest_bounds_damage(scrapes, last)
-  offset =
-    scrapes[scan.fullest..last].find_last_where(earlier => earlier.readings.size >= whole.size)
-  first = scan.fullest + (offset else return)
-  if first + 1 < last
-      and is_laid_out_like(scrapes[first].readings, whole)
-      and increase(scrapes[first].readings, whole) is none
-      and scrapes[first + 1..last].all(damaged => has_boundaries_of(whole, damaged.readings)) {
+  proof fullest_bounds_damage(scrapes, scan.at)
+  damage = find_damage(scrapes, scan.at, limit: scan.fullest) else return
+  (first, last) = (damage.first, damage.last)
+  if increase(scrapes[first].readings, scrapes[last].readings) is none
+      and scrapes[first + 1..last].all(damaged => damage.has_only_lost_rows(scrapes, damaged)) {
     prove hides_restart(scrapes, first, last)
     fail Shrunk.across_damage(scrapes[first].time, scrapes[last].time)
   }
