@@ -2,31 +2,26 @@
 // files' names and headers. A name alone won't do, as the user's list may be incidents.csv too.
 import io
 import ./arguments
-import ./incident_report
 import ./report { Report }
+import ./sheets { Sheet }
 
 // Says why a folder mustn't be replaced.
 pub data Refusal { message: Text }
 
 // The header of each file that a run writes, by the file's name.
 fn headers(asked: Report, has_incidents: Bool) -> Map<Text, Text> {
-  var by_name = Map.of(report.Sheet.all, sheet => ("{sheet.name}.csv", asked.header(sheet)))
-  if has_incidents {
-    for sheet in incident_report.Sheet.all {
-      by_name["{sheet.name}.csv"] = incident_report.header(asked, sheet)
-    }
-  }
-
-  by_name
+  written = Sheet.all.filter(sheet => has_incidents or not sheet.is_about_incidents)
+  Map.of(written, sheet => (sheet.file_name(), sheet.header(asked)))
 }
 
 // Of all the options, only the percentiles show in the headers. periods.csv says which they were.
 fn asked_earlier(folder: io.Folder, wanted: Report) -> Report {
-  file = folder.open("periods.csv")
+  name = Sheet.periods.file_name()
+  file = folder.open(name)
   var reader = file.reader()
   header = (reader.read_line() else []).utf8_lossy()
   names = header.split(',').filter_map(column => column.strip_suffix("_low"))
-  percents = arguments.parse_percents(names.join(",")) else fail not_ours("periods.csv")
+  percents = arguments.parse_percents(names.join(",")) else fail not_ours(name)
   Report { ..wanted, percents }
 }
 
@@ -43,8 +38,9 @@ fn check_files(folder: io.Folder, wanted: Report) {
     if not possible.has(name) or folder.stat(name)?.kind != :file { fail not_ours(name) }
   }
 
-  has_incidents = incident_report.Sheet.all.any(sheet => names.has("{sheet.name}.csv"))
-  asked = if names.has("periods.csv") { asked_earlier(folder, wanted) } else { wanted }
+  has_incidents = Sheet.all.any(sheet => sheet.is_about_incidents and names.has(sheet.file_name()))
+  has_periods = names.has(Sheet.periods.file_name())
+  asked = if has_periods { asked_earlier(folder, wanted) } else { wanted }
   for name, header in headers(asked, has_incidents) {
     if not names.has(name) {
       fail Refusal { message: "it isn't a whole result, as it has no {name}" }
@@ -59,7 +55,7 @@ fn check_files(folder: io.Folder, wanted: Report) {
 // Returns the folder's identity, or none if it isn't there.
 pub fn check(path: Path, wanted: Report, list: Path?) -> io.Stat? {
   found = try io.stat(path)
-  if list is some(file) and io.is_same_file(file, "{path}/incidents.csv") {
+  if list is some(file) and io.is_same_file(file, "{path}/{Sheet.incidents.file_name()}") {
     fail Refusal { message: "the list of incidents is in it" }
   }
 

@@ -10,9 +10,9 @@ import ./earlier
 import ./export { Export, Host }
 import ./findings
 import ./history { History }
-import ./incident_report
 import ./incidents { Incident }
-import ./report { Report, Sheet }
+import ./report { Report }
+import ./sheets { Inquiry }
 import ./timeline { PeriodLength }
 import ./verdict { Target }
 
@@ -110,9 +110,6 @@ fn read_history(options: Options) -> (History, List<Host>, List<Text>) {
   (past else fail Failure.bad_export("the export has no rows"), hosts, ignored)
 }
 
-// The incidents that the user listed, and what's needed to judge them.
-data Inquiry { listed: List<Incident>, fleet: findings.Fleet }
-
 // The disk failed partway through a replacement, so neither result can be counted on.
 type Interrupted {}
 
@@ -138,22 +135,9 @@ fn save(options: Options, wanted: Report, past: History, inquiry: Inquiry?) -> T
   var summary = ""
   var found: io.Stat? = none
   file_trees.save_tree_with(folder, tree_options, tree => {
-    for sheet in Sheet.all {
-      tree.add_file("{sheet.name}.csv", add => {
-        add(wanted.header(sheet))
-        for period in past.periods { add(wanted.rows(sheet, period)) }
-      })
-    }
-
+    sheets.add_periods(edit tree, wanted, past.periods)
     if inquiry is some(asked) {
-      var sheet = ""
-      tree.add_file("incident_hosts.csv", add => {
-        overview = incident_report.write(asked.listed, asked.fleet, wanted, rows => add(rows))
-        sheet = overview.sheet
-        summary = overview.summary
-      })
-
-      tree.add_file("incidents.csv", add => add(sheet))
+      summary = "Incidents:\n" + sheets.add_incidents(edit tree, wanted, asked).join("")
     }
 
     // This comes last, so that it sees what was put in the folder while the files were written.

@@ -1,4 +1,5 @@
-// The three CSV files and the summary. No cell holds text from the export, so none needs quotes.
+// A period's rows in the three files about periods, and the summary. No cell holds text from the
+// export, so none needs quotes.
 import printf
 import time
 import ./history { History }
@@ -11,29 +12,13 @@ import ./verdict { Percent, Target }
 // What the user asked for.
 pub data Report { layout: Layout, target: Target, percents: List<Percent> }
 
-pub type Sheet = series | periods | unprovable
-
-pub fn Report.header(self, sheet: Sheet) -> Text {
-  match sheet {
-    :series => "period,le,in_bucket,count,count_at_least,count_at_most\n"
-    :periods => "period,requests,undated,restarts,{@percentile_columns()}old_verdict,new_verdict\n"
-    :unprovable => "period,requests,slow_at_least,slow_at_most,reason\n"
-  }
-}
-
-pub fn Report.rows(self, sheet: Sheet, period: Period) -> Text {
-  start = "{time.Timestamp.of(period.start)}"
-  match sheet {
-    :series => @series_rows(start, period)
-    :periods => @period_row(start, period)
-    :unprovable => @unprovable_row(start, period)
-  }
-}
-
 pub fn name_of(percent: Percent) -> Text { "p{percent.text().without_trailing_zeros()}" }
 
-fn Report.series_rows(self, start: Str, period: Period) -> Text {
+fn start_cell(period: Period) -> Text { "{time.Timestamp.of(period.start)}" }
+
+pub fn Report.series_rows(self, period: Period) -> Text {
   if not period.is_scraped { return "" }
+  start = start_cell(period)
   var rows = ""
   for new in series.redistribute(period.requests, @layout) {
     boundary = latency.format(new.up_to)
@@ -43,7 +28,8 @@ fn Report.series_rows(self, start: Str, period: Period) -> Text {
   rows
 }
 
-fn Report.period_row(self, start: Str, period: Period) -> Text {
+pub fn Report.period_row(self, period: Period) -> Text {
+  start = start_cell(period)
   counts = "{period.requests.total()},{period.evidence.undated.total()},{period.restarts}"
   judgment = history.judge(period, @target, @layout)
   "{start},{counts},{@percentile_cells(period)}{judgment.by_old.name},{judgment.by_new.name}\n"
@@ -63,10 +49,10 @@ fn bound_cells(bounds: percentile.Bounds) -> Text {
   "{latency.format(bounds.above else 0)},{latency.format(bounds.up_to else unbounded)},"
 }
 
-fn Report.unprovable_row(self, start: Str, period: Period) -> Text {
+pub fn Report.unprovable_row(self, period: Period) -> Text {
   doubt = history.judge(period, @target, @layout).doubt else return ""
   slow = period.evidence.count_slow(@target.limit)
-  "{start},{period.requests.total()},{slow.at_least},{slow.at_most},{doubt.name}\n"
+  "{start_cell(period)},{period.requests.total()},{slow.at_least},{slow.at_most},{doubt.name}\n"
 }
 
 fn tally(count: Int, label: Str) -> Text { "{count.with_commas().pad_start(9)} {label}\n" }

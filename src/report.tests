@@ -1,5 +1,6 @@
 import ./histogram { Bucket, Histogram }
 import ./samples { histogram_of }
+import ./sheets { Sheet }
 import ./verdict { Evidence }
 
 const ms = 1_000_000
@@ -10,10 +11,14 @@ const report = Report {
   percents: [50, 99.9],
 }
 
+fn Report.all_rows(self, period: Period) -> List<Text> {
+  [@series_rows(period), @period_row(period), @unprovable_row(period)]
+}
+
 fn rows_for(counts: [(Int, Int)]) -> List<Text> {
   requests = histogram_of(counts)
   period = Period { start: Moment.epoch(), requests, evidence: Evidence { dated: requests } }
-  Sheet.all.map(sheet => report.rows(sheet, period).replace("1970-01-01T00:00:00Z", "T"))
+  report.all_rows(period).map(rows => rows.replace("1970-01-01T00:00:00Z", "T"))
 }
 
 test "a lost breach has rows in all three sheets" {
@@ -48,7 +53,7 @@ test "a period's rows take little work, however many buckets, boundaries and per
     percents: List.filled_by(parts, at => Percent.units(verdict.whole / parts * (at + 1))),
   }
 
-  cells = Sheet.all.map(sheet => wanted.rows(sheet, period))[1].split(',').list()[4..]
+  cells = wanted.all_rows(period)[1].split(',').list()[4..]
 
   lows = requests.buckets.map(bucket => bucket.above).sorted()
   highs = requests.buckets.map(bucket => Int(bucket.up_to)).sorted()
@@ -59,5 +64,5 @@ test "a period's rows take little work, however many buckets, boundaries and per
   }
 }
 
-expect report.header(:periods)
+expect Sheet.periods.header(report)
   == "period,requests,undated,restarts,p50_low,p50_high,p99.9_low,p99.9_high,old_verdict,new_verdict\n"
