@@ -1,11 +1,14 @@
-// The command: it reads the exports, and saves the report as a new folder.
+// The command. It reads the options, any list of incidents and the exports, saves the result in a
+// new folder or in place of an earlier result, and prints a summary. It also gives each failure its
+// message and exit code.
 import cli
 import error
-import file_trees
+import file_trees { TreeWriter }
 import io
 import system
 import ./arguments
 import ./csv_file
+import ./destination { Destination }
 import ./earlier
 import ./export { Export, Host }
 import ./findings
@@ -110,48 +113,40 @@ fn read_history(options: Options) -> (History, List<Host>, List<Text>) {
   (past else fail Failure.bad_export("the export has no rows"), hosts, ignored)
 }
 
-// The disk failed partway through a replacement, so neither result can be counted on.
-type Interrupted {}
+// Returns the outcome of each incident, if there's a list of them.
+fn add_sheets(
+  edit tree: TreeWriter,
+  wanted: Report,
+  past: History,
+  inquiry: Inquiry?,
+) -> List<Text>? {
+  sheets.add_periods(edit tree, wanted, past.periods)
+  sheets.add_incidents(edit tree, wanted, try inquiry)
+}
 
-// The folder appears whole or not at all. It only takes the place of an empty one or, with
-// --replace, of an earlier result. Returns the summary's lines about incidents.
-fn save(options: Options, wanted: Report, past: History, inquiry: Inquiry?) -> Text {
+// Returns what `add_sheets` does, once the result has been saved.
+fn save(options: Options, wanted: Report, past: History, inquiry: Inquiry?) -> List<Text>? {
   // Without --replace, the library is never allowed to replace a folder that has anything in it.
   claim before file_trees.save_tree_with(_, allowed, _) {
     options.replace or not allowed.replace_target
   }
 
-  folder = options.out.path()
-
-  // An empty folder is left to `allow_empty_target`, which accepts more of them.
-  may_replace = options.replace and not earlier.is_empty_folder(folder)
-  tree_options = system.TreeOptions {
-    max_total_bytes: Size.largest(),
-    mode: 0o666,
-    allow_empty_target: true,
-    replace_target: may_replace,
-  }
-
-  var summary = ""
-  var found: io.Stat? = none
-  file_trees.save_tree_with(folder, tree_options, tree => {
-    sheets.add_periods(edit tree, wanted, past.periods)
-    if inquiry is some(asked) {
-      summary = "Incidents:\n" + sheets.add_incidents(edit tree, wanted, asked).join("")
+  list = options.incidents?.path()
+  place = Destination { folder: options.out.path(), replace: options.replace, list }
+  place.save(wanted, tree => add_sheets(edit tree, wanted, past, inquiry)) catch e {
+    out = "\"{options.out.text()}\""
+    fail match e {
+      earlier.Refusal(refusal) => Failure.write_failed("can't replace {out}: {refusal.message}")
+      io.Error(reason) => Failure.write_failed("can't replace {out}: {reason}")
+      error.Error(reason) => {
+        is_taken = reason.code == "exists" and not options.replace
+        hint = if is_taken { ". If it's an earlier result, give --replace" } else { "" }
+        Failure.write_failed("can't make the new folder {out}: {reason}{hint}")
+      }
+      destination.Interrupted(_) =>
+        Failure.interrupted("the disk failed while {out} was being replaced, so run this again")
     }
-
-    // This comes last, so that it sees what was put in the folder while the files were written.
-    if may_replace {
-      found = earlier.check(folder, wanted, options.incidents?.path())
-    }
-  }) catch error.Error(reason) {
-    // Exit code 3 promises that the earlier result is still there, but a save can fail after its
-    // swap.
-    if found is some(identity) and not earlier.is_in_place(identity, folder) { fail Interrupted {} }
-    fail reason
   }
-
-  summary
 }
 
 fn run(options: Options) {
@@ -165,19 +160,8 @@ fn run(options: Options) {
     inquiry = Inquiry { listed: list.listed, fleet: findings.Fleet.new(hosts, past.dating) }
   }
 
-  summary += save(options, wanted, past, inquiry) catch e {
-    out = "\"{options.out.text()}\""
-    fail match e {
-      earlier.Refusal(refusal) => Failure.write_failed("can't replace {out}: {refusal.message}")
-      io.Error(reason) => Failure.write_failed("can't replace {out}: {reason}")
-      error.Error(reason) => {
-        is_taken = reason.code == "exists" and not options.replace
-        hint = if is_taken { ". If it's an earlier result, give --replace" } else { "" }
-        Failure.write_failed("can't make the new folder {out}: {reason}{hint}")
-      }
-      Interrupted(_) =>
-        Failure.interrupted("the disk failed while {out} was being replaced, so run this again")
-    }
+  if save(options, wanted, past, inquiry) is some(outcomes) {
+    summary.add("Incidents:\n" + outcomes.join(""))
   }
 
   Console.print(summary.trim_end())
