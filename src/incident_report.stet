@@ -35,15 +35,19 @@ fn listed_cells(incident: Incident) -> Text {
   "{name_cell(incident.name)}{start},{end},{target}"
 }
 
-// One incident's part of each file, and its line of the summary.
-pub data Entry { row: Text, host_rows: Text = "", outcome: Text }
+// What the summary says of an incident. It has no `ruling` if it's `no_data`.
+pub data Outcome { name: Text, ruling: Ruling? = none }
+pub data Ruling { judgment: Judgment, slow: SlowCount, hosts_in_breach: Int, host_count: Int }
+
+// One incident's part of each file, and of the summary.
+pub data Entry { row: Text, host_rows: Text = "", outcome: Outcome }
 
 pub fn entry_for(incident: Incident, finding: Finding, wanted: Report) -> Entry {
   listed = listed_cells(incident)
   match finding {
     :no_data(silence) => {
       blanks = ",".repeat(5 + 2 * wanted.percents.size)
-      outcome = "  {incident.name}: no_data\n"
+      outcome = Outcome { name: incident.name }
       Entry { row: "{listed},{blanks}no_data,no_data,{silence.name}\n", outcome }
     }
     :found(whole, parts) => {
@@ -51,10 +55,10 @@ pub fn entry_for(incident: Incident, finding: Finding, wanted: Report) -> Entry 
       hosts.sort_by(((host, own)) => (-own.slow.at_least, host[..]))
       name = name_cell(incident.name)
       host_rows = hosts.map(((host, own)) => "{name}{name_cell(host)}{own.cells}\n").join("")
-      in_breach = hosts.count(((_, own)) => own.judgment.by_old is :breach)
+      hosts_in_breach = hosts.count(((_, own)) => own.judgment.by_old is :breach)
       Judged { judgment, slow, cells } = judge(whole, incident.target, wanted)
-      outcome = "  {incident.name}: {judgment.by_old.name}, new buckets {judgment.by_new.name}, "
-        + "slow {slow.at_least} to {slow.at_most}, hosts in breach {in_breach} of {hosts.size}\n"
+      ruling = Ruling { judgment, slow, hosts_in_breach, host_count: hosts.size }
+      outcome = Outcome { name: incident.name, ruling }
       Entry { row: "{listed},{cells}\n", host_rows, outcome }
     }
   }

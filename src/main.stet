@@ -13,9 +13,11 @@ import ./earlier
 import ./export { Export, Host }
 import ./findings
 import ./history { History }
+import ./incident_report { Outcome }
 import ./incidents { Incident }
 import ./report { Report }
 import ./sheets { Inquiry }
+import ./summary
 import ./timeline { PeriodLength }
 import ./verdict { Target }
 
@@ -85,8 +87,10 @@ fn read_export(source: cli.FileOrDash, edit gathered: Export) {
   gathered.end_file(edit file)
 }
 
-// Also returns the names of the export's unused columns.
-fn read_history(options: Options) -> (History, List<Host>, List<Text>) {
+// What the exports hold together. `ignored` has the names of their unused columns.
+data Contents { hosts: List<Host>, ignored: List<Text> }
+
+fn read_exports(options: Options) -> Contents {
   var gathered = Export.new()
   for file in options.exports {
     read_export(file, edit gathered) catch e {
@@ -100,6 +104,10 @@ fn read_history(options: Options) -> (History, List<Host>, List<Text>) {
   ignored = gathered.ignored
   counts: export.Counts = if options.per_bucket { :per_bucket } else { :cumulative }
   hosts = gathered.finish(counts) catch e { fail Failure.bad_export(e.message) }
+  Contents { hosts, ignored }
+}
+
+fn recover_history(options: Options, hosts: [Host]) -> History {
   past = history.recover(hosts, options.period, options.baseline_age) catch e {
     fail Failure.bad_export(match e {
       csv_file.Invalid(invalid) => invalid.message
@@ -110,7 +118,7 @@ fn read_history(options: Options) -> (History, List<Host>, List<Text>) {
     })
   }
 
-  (past else fail Failure.bad_export("the export has no rows"), hosts, ignored)
+  past else fail Failure.bad_export("the export has no rows")
 }
 
 // Returns the outcome of each incident, if there's a list of them.
@@ -119,13 +127,13 @@ fn add_sheets(
   wanted: Report,
   past: History,
   inquiry: Inquiry?,
-) -> List<Text>? {
+) -> List<Outcome>? {
   sheets.add_periods(edit tree, wanted, past.periods)
   sheets.add_incidents(edit tree, wanted, try inquiry)
 }
 
 // Returns what `add_sheets` does, once the result has been saved.
-fn save(options: Options, wanted: Report, past: History, inquiry: Inquiry?) -> List<Text>? {
+fn save(options: Options, wanted: Report, past: History, inquiry: Inquiry?) -> List<Outcome>? {
   // Without --replace, the library is never allowed to replace a folder that has anything in it.
   claim before file_trees.save_tree_with(_, allowed, _) {
     options.replace or not allowed.replace_target
@@ -152,19 +160,16 @@ fn save(options: Options, wanted: Report, past: History, inquiry: Inquiry?) -> L
 fn run(options: Options) {
   wanted = report_for(options)
   listing = options.incidents.map(file => read_incidents(file, wanted.target))
-  (past, hosts, ignored) = read_history(options)
-  var summary = wanted.summary(past) + report.ignored_line("the export", ignored)
+  Contents { hosts, ignored: in_export } = read_exports(options)
+  past = recover_history(options, hosts)
   var inquiry: Inquiry? = none
   if listing is some(list) {
-    summary.add(report.ignored_line("the list of incidents", list.ignored))
     inquiry = Inquiry { listed: list.listed, fleet: findings.Fleet.new(hosts, past.dating) }
   }
 
-  if save(options, wanted, past, inquiry) is some(outcomes) {
-    summary.add("Incidents:\n" + outcomes.join(""))
-  }
-
-  Console.print(summary.trim_end())
+  outcomes = save(options, wanted, past, inquiry)
+  ignored = summary.Ignored { in_export, in_list: listing?.ignored else [] }
+  Console.print(summary.text(wanted, past, ignored, outcomes).trim_end())
 }
 
 fn main() -> u8 {
@@ -174,7 +179,7 @@ fn main() -> u8 {
     file_trees.save_tree_with,
     file_trees.TreeWriter.add_file,
   ]
-  claim before save(_, _, _, _) { read_history returned _ }
+  claim before save(_, _, _, _) { read_exports returned _ and recover_history returned _ }
 
   options = cli.read<Options>("rebucket", reject_repeats: true) catch e { return cli.report(e) }
   run(options) catch failure {

@@ -1,7 +1,7 @@
 // The CSV files that make up a result: their names, their headers and the writing of them.
 import file_trees { TreeWriter }
 import ./findings { Fleet }
-import ./incident_report
+import ./incident_report { Outcome }
 import ./incidents { Incident }
 import ./report { Report }
 import ./timeline { Period }
@@ -53,8 +53,8 @@ pub data Inquiry { listed: List<Incident>, fleet: Fleet }
 
 // Returns each incident's outcome. incident_hosts.csv can be too long to hold in memory, so the
 // incidents are judged as it's written.
-pub fn add_incidents(edit tree: TreeWriter, wanted: Report, inquiry: Inquiry) -> List<Text> {
-  var rows = List<Text>(), outcomes = List<Text>()
+pub fn add_incidents(edit tree: TreeWriter, wanted: Report, inquiry: Inquiry) -> List<Outcome> {
+  var rows = List<Text>(), outcomes = List<Outcome>()
   add_sheet(edit tree, :incident_hosts, wanted, inquiry.listed, incident => {
     entry = incident_report.entry_for(incident, inquiry.fleet.examine(incident.window), wanted)
     rows.push(entry.row)
