@@ -3,7 +3,7 @@ import time
 import ./counters { Reading, Scrape }
 import ./csv_file
 import ./export { Export, Host }
-import ./findings { Fleet }
+import ./findings { IndexedExport }
 import ./history { History }
 import ./latency { unbounded }
 import ./timeline { Period, Window }
@@ -230,12 +230,13 @@ test "an incident's own edges decide which scrapes are passed over, and which re
 ) {
   seen = look_at([opening] + scrapes_of(steps, has_started))
   past = carry(seen) catch _ { return }  // The test above says when an export is refused.
-  fleet = Fleet.new([Host { name: "a", scrapes: seen.map(one => one.scrape) }], past.dating)
-  for end in 6..=fleet.last_scrape.seconds() {
+  indexed =
+    IndexedExport.new([Host { name: "a", scrapes: seen.map(one => one.scrape) }], past.dating)
+  for end in 6..=indexed.last_scrape.seconds() {
     for start in 5..end {
       window = Window { start: Moment.from_seconds(start), end: Moment.from_seconds(end) }
       kept = without_damaged(seen, window)
-      :found(whole, _) = fleet.examine(window) else {
+      :found(whole, _) = indexed.examine(window) else {
         expect bounds(kept, window.start, window.end, unbounded) == (0, 0)
         continue
       }
@@ -251,10 +252,10 @@ test "an incident's own edges decide which scrapes are passed over, and which re
 
   for period in past.periods {
     window = Window { start: period.start, end: period.start + 1s * period_seconds }
-    match fleet.examine(window) {
+    match indexed.examine(window) {
       :found(whole, _) => expect Period { ..whole, is_scraped: period.is_scraped } == period
       :no_data(:no_requests) => expect period.evidence.is_empty()
-      :no_data(:outside_export) => expect window.end > fleet.last_scrape
+      :no_data(:outside_export) => expect window.end > indexed.last_scrape
     }
   }
 }

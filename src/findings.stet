@@ -12,7 +12,7 @@ spec fn IndexedHost.is_of(self, host: Host, dating: Dating) -> Bool {
 }
 
 // Every host, and the times of the export's first and last scrapes.
-pub data Fleet { hosts: List<IndexedHost>, first_scrape: Moment, last_scrape: Moment }
+pub data IndexedExport { hosts: List<IndexedHost>, first_scrape: Moment, last_scrape: Moment }
 
 // An incident is judged as a period is, so what it has is kept as a Period.
 pub data HostPart { host: Text, period: Period }
@@ -24,7 +24,7 @@ pub type Silence = outside_export | no_requests
 pub type Finding = no_data(Silence) | found(whole: Period, hosts: List<HostPart>)
 
 // Takes the hosts of an export that has been accepted.
-pub fn Fleet.new(take hosts: List<Host>, dating: Dating) -> Fleet {
+pub fn IndexedExport.new(take hosts: List<Host>, dating: Dating) -> IndexedExport {
   require hosts.size > 0 and hosts.all(host => host.scrapes.size > 0)
   claim result.hosts.size == (old hosts).size
     and every at, host in old hosts { result.hosts[at].is_of(host, dating) }
@@ -47,7 +47,7 @@ pub fn Fleet.new(take hosts: List<Host>, dating: Dating) -> Fleet {
     indexed.push(IndexedHost { name, index: Index.new(scrapes, dating) })
   }
 
-  Fleet { hosts: indexed, first_scrape, last_scrape }
+  IndexedExport { hosts: indexed, first_scrape, last_scrape }
 }
 
 // It has what a period with the incident's edges is due from these spans, and nothing else.
@@ -131,7 +131,7 @@ pub proof fn slow_counts_add_up(whole: Period, parts: [HostPart], limit: Latency
   claim whole.evidence.most_slow(limit) == parts.sum(own => own.period.evidence.most_slow(limit))
 }
 
-pub fn Fleet.examine(self, window: Window) -> Finding {
+pub fn IndexedExport.examine(self, window: Window) -> Finding {
   claim (result is :no_data(:outside_export))
     == not (@first_scrape <= window.start and window.end <= @last_scrape)
   claim if result is :no_data(:no_requests) { are_parts_of([], @hosts, window) }

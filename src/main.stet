@@ -164,7 +164,10 @@ fn run(options: Options) {
   past = recover_history(options, hosts)
   var inquiry: Inquiry? = none
   if listing is some(list) {
-    inquiry = Inquiry { listed: list.listed, fleet: findings.Fleet.new(hosts, past.dating) }
+    inquiry = Inquiry {
+      listed: list.listed,
+      indexed: findings.IndexedExport.new(hosts, past.dating),
+    }
   }
 
   outcomes = save(options, wanted, past, inquiry)

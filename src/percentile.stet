@@ -54,7 +54,7 @@ fn at_pace(requests: Histogram, pace: Pace) -> Histogram {
   Histogram { buckets: counts.map((time, count) => Bucket { above: time - 1, up_to: time, count }) }
 }
 
-spec fn has_edges_of(times: [Latency], buckets: [Bucket]) -> Bool {
+spec fn covers(times: [Latency], buckets: [Bucket]) -> Bool {
   every bucket in buckets {
     (bucket.above == below_zero or times.any(time => time == bucket.above))
       and (bucket.up_to == unbounded or times.has(bucket.up_to))
@@ -68,7 +68,7 @@ spec fn are_in_order(times: [Latency]) -> Bool {
 }
 
 // The lower ends of the first buckets and the upper ends of the others, in order.
-fn edges(lower: [Bucket], upper: [Bucket]) -> List<Latency> {
+fn boundaries_of(lower: [Bucket], upper: [Bucket]) -> List<Latency> {
   claim are_in_order(result)
   claim every bucket in lower {
     bucket.above == below_zero or result.any(time => time == bucket.above)
@@ -90,21 +90,21 @@ fn edges(lower: [Bucket], upper: [Bucket]) -> List<Latency> {
   times
 }
 
-// All that a period's percentiles depend on. The edges are the times at which what's known can
+// All that a period's percentiles depend on. The boundaries are the times at which what's known can
 // change.
 pub type Outline {
   fastest: Evidence,
   slowest: Evidence,
-  edges: List<Latency>,
+  boundaries: List<Latency>,
   pub readonly evidence: ProofOnly<Evidence>,
 }
   claim is_at_pace(@fastest.dated.buckets, @evidence.dated.buckets, :fastest)
     and is_at_pace(@fastest.undated.buckets, @evidence.undated.buckets, :fastest)
   claim is_at_pace(@slowest.dated.buckets, @evidence.dated.buckets, :slowest)
     and is_at_pace(@slowest.undated.buckets, @evidence.undated.buckets, :slowest)
-  claim has_edges_of(@edges, @evidence.dated.buckets)
-    and has_edges_of(@edges, @evidence.undated.buckets)
-  claim are_in_order(@edges)
+  claim covers(@boundaries, @evidence.dated.buckets)
+    and covers(@boundaries, @evidence.undated.buckets)
+  claim are_in_order(@boundaries)
 
 pub fn Outline.new(evidence: Evidence) -> Outline {
   claim result.evidence == evidence
@@ -112,11 +112,11 @@ pub fn Outline.new(evidence: Evidence) -> Outline {
   (dated, undated) = (evidence.dated, evidence.undated)
   fastest = Evidence { dated: at_pace(dated, :fastest), undated: at_pace(undated, :fastest) }
   slowest = Evidence { dated: at_pace(dated, :slowest), undated: at_pace(undated, :slowest) }
-  times = edges(
+  times = boundaries_of(
     fastest.dated.buckets + fastest.undated.buckets,
     slowest.dated.buckets + slowest.undated.buckets,
   )
-  Outline { fastest, slowest, edges: times, evidence: proof_only(evidence) }
+  Outline { fastest, slowest, boundaries: times, evidence: proof_only(evidence) }
 }
 
 spec fn is_met(evidence: Evidence, percent: Percent, limit: Latency, pace: Pace) -> Bool {
@@ -137,23 +137,23 @@ fn Outline.meets(self, percent: Percent, limit: Latency, pace: Pace) -> Bool {
   }
 }
 
-// Returns the place of the first edge that's met as a limit. A target only gets easier as its limit
-// rises, so that's found by halving.
+// Returns the place of the first boundary that's met as a limit. A target only gets easier as its
+// limit rises, so that's found by halving.
 fn Outline.first_met(self, percent: Percent, pace: Pace) -> Int {
-  claim 0 <= result <= @edges.size
-  claim result == 0 or not is_met(@evidence, percent, @edges[result - 1], pace)
-  claim result == @edges.size or is_met(@evidence, percent, @edges[result], pace)
+  claim 0 <= result <= @boundaries.size
+  claim result == 0 or not is_met(@evidence, percent, @boundaries[result - 1], pace)
+  claim result == @boundaries.size or is_met(@evidence, percent, @boundaries[result], pace)
 
-  var low = 0, high = @edges.size
+  var low = 0, high = @boundaries.size
   while low < high {
-    invariant 0 <= low <= high <= @edges.size
+    invariant 0 <= low <= high <= @boundaries.size
 
-    // The edge before `low` is missed, and the one at `high` is met.
-    invariant low == 0 or not is_met(@evidence, percent, @edges[low - 1], pace)
-    invariant high == @edges.size or is_met(@evidence, percent, @edges[high], pace)
+    // The boundary before `low` is missed, and the one at `high` is met.
+    invariant low == 0 or not is_met(@evidence, percent, @boundaries[low - 1], pace)
+    invariant high == @boundaries.size or is_met(@evidence, percent, @boundaries[high], pace)
 
     middle = (low + high) / 2
-    if @meets(percent, @edges[middle], pace) { high = middle } else { low = middle + 1 }
+    if @meets(percent, @boundaries[middle], pace) { high = middle } else { low = middle + 1 }
   }
 
   low
@@ -173,12 +173,12 @@ pub fn Outline.bounds(self, percent: Percent) -> Bounds {
   claim @evidence.is_empty() or @evidence.may_miss(percent, (result.up_to else unbounded) - 1)
 
   (at_best, at_worst) = (@first_met(percent, :fastest), @first_met(percent, :slowest))
-  (above, up_to) = (@edges.get(at_best - 1), @edges.get(at_worst))
+  (above, up_to) = (@boundaries.get(at_best - 1), @boundaries.get(at_worst))
 
-  spec next = @edges.get(at_best) else unbounded
-  spec previous = @edges.get(at_worst - 1) else below_zero
+  spec next = @boundaries.get(at_best) else unbounded
+  spec previous = @boundaries.get(at_worst - 1) else below_zero
   proof verdict.ends_are_certain(@evidence, percent)
-  proof verdict.only_edges_matter(@evidence, percent, above else below_zero, next)
-  proof verdict.only_edges_matter(@evidence, percent, previous, up_to else unbounded)
+  proof verdict.only_boundaries_matter(@evidence, percent, above else below_zero, next)
+  proof verdict.only_boundaries_matter(@evidence, percent, previous, up_to else unbounded)
   Bounds { above, up_to }
 }

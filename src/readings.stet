@@ -22,7 +22,7 @@ spec fn has_boundary(readings: [Reading], up_to: Int) -> Bool {
 }
 
 // No bucket is narrower than these readings show it to be.
-spec fn has_edges_in(buckets: [Bucket], readings: [Reading]) -> Bool {
+spec fn has_boundaries_in(buckets: [Bucket], readings: [Reading]) -> Bool {
   every bucket in buckets {
     has_boundary(readings, bucket.up_to)
       and (bucket.above == below_zero or has_boundary(readings, bucket.above))
@@ -31,17 +31,19 @@ spec fn has_edges_in(buckets: [Bucket], readings: [Reading]) -> Bool {
 
 // The buckets hold all that the counters have counted.
 spec fn is_all_of(buckets: [Bucket], readings: [Reading]) -> Bool {
-  has_edges_in(buckets, readings)
+  has_boundaries_in(buckets, readings)
     and every reading in readings { has_exactly(buckets, reading.count, reading.up_to) }
 }
 
 // The buckets hold what the counters have gained, at each boundary that both scrapes have.
 spec fn is_gain(buckets: [Bucket], before: [Reading], after: [Reading]) -> Bool {
-  has_edges_in(buckets, before) and has_edges_in(buckets, after) and every earlier in before {
-    every now in after {
-      if now.up_to == earlier.up_to { has_exactly(buckets, now.count - earlier.count, now.up_to) }
+  has_boundaries_in(buckets, before)
+    and has_boundaries_in(buckets, after)
+    and every earlier in before {
+      every now in after {
+        if now.up_to == earlier.up_to { has_exactly(buckets, now.count - earlier.count, now.up_to) }
+      }
     }
-  }
 }
 
 // There are fewer requests than before up to some boundary, or between two of them.
@@ -68,7 +70,7 @@ fn to_histogram(readings: [Reading]) -> Histogram {
       done.up_to <= above and has_exactly(buckets, done.count, done.up_to)
     }
 
-    invariant has_edges_in(buckets, readings)
+    invariant has_boundaries_in(buckets, readings)
       and (above == below_zero or has_boundary(readings, above))
 
     buckets.push(Bucket { above, up_to: reading.up_to, count: reading.count - below })

@@ -1,6 +1,6 @@
 // The CSV files that make up a result: their names, their headers and the writing of them.
 import file_trees { TreeWriter }
-import ./findings { Fleet }
+import ./findings { IndexedExport }
 import ./incident_report { Outcome }
 import ./incidents { Incident }
 import ./report { Report }
@@ -49,14 +49,14 @@ pub fn add_periods(edit tree: TreeWriter, wanted: Report, periods: [Period]) {
 }
 
 // The incidents that the user listed, and what's needed to judge them.
-pub data Inquiry { listed: List<Incident>, fleet: Fleet }
+pub data Inquiry { listed: List<Incident>, indexed: IndexedExport }
 
 // Returns each incident's outcome. incident_hosts.csv can be too long to hold in memory, so the
 // incidents are judged as it's written.
 pub fn add_incidents(edit tree: TreeWriter, wanted: Report, inquiry: Inquiry) -> List<Outcome> {
   var rows = List<Text>(), outcomes = List<Outcome>()
   add_sheet(edit tree, :incident_hosts, wanted, inquiry.listed, incident => {
-    entry = incident_report.entry_for(incident, inquiry.fleet.examine(incident.window), wanted)
+    entry = incident_report.entry_for(incident, inquiry.indexed.examine(incident.window), wanted)
     rows.push(entry.row)
     outcomes.push(entry.outcome)
     entry.host_rows

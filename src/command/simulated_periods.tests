@@ -15,9 +15,9 @@ import ./helpers/truth {
 // A made-up fleet, whose requests are known one by one. In each hour, two hosts serve some requests
 // and are scraped once. A host may first restart, with any of three sets of boundaries.
 data HostHour { restart: Release?, served: Served }
-type Fleet = List<[HostHour; 2]> where 1 <= it.size <= 6
+type HourlyFleet = List<[HostHour; 2]> where 1 <= it.size <= 6
 
-fn host_rows(fleet: Fleet, host: Int, per_bucket: Bool) -> Text {
+fn host_rows(fleet: HourlyFleet, host: Int, per_bucket: Bool) -> Text {
   var release = 0, started = 0, seen = List<Seconds>()
   var rows = whole_view(release, seen).rows("0,h{host},{started}", per_bucket)
   for hour, hosts in fleet {
@@ -43,7 +43,7 @@ fn expect_hour(row: Row, served: [Seconds], limit: Int) {
 }
 
 test "the files agree with what a fleet really served" (
-  fleet: Fleet,
+  fleet: HourlyFleet,
   limit: Seconds,
   per_bucket: Bool,
   seed: u64,

@@ -128,7 +128,7 @@ pub proof fn ends_are_certain(evidence: Evidence, percent: Percent) {
 }
 
 // Nothing changes between two limits, unless a bucket begins or ends there.
-pub proof fn only_edges_matter(evidence: Evidence, percent: Percent, low: Int, high: Latency) {
+pub proof fn only_boundaries_matter(evidence: Evidence, percent: Percent, low: Int, high: Latency) {
   spec dated = evidence.dated.buckets
   spec undated = evidence.undated.buckets
 

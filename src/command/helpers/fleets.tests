@@ -28,8 +28,10 @@ type Calls = List<Call> where it.size <= 4
 
 // The new process begins `overlap` seconds before the old one's last scrape, or else after it.
 data Restart { offset: Offset, overlap: Wait?, release: Release }
-data Stretch { wait: Wait, restart: Restart?, calls: Calls, lost: LostRows? }
-type Stretches = List<Stretch> where 1 <= it.size <= 5
+
+// A wait, and the scrape that ends it.
+data Round { wait: Wait, restart: Restart?, calls: Calls, lost: LostRows? }
+type Rounds = List<Round> where 1 <= it.size <= 5
 
 // The first scrape of a host that was running before the history began.
 data Baseline { calls: Calls, lost: LostRows? }
@@ -39,7 +41,7 @@ data DriftingHost {
   release: Release,
   baseline: Baseline?,
   has_started: Bool,
-  stretches: Stretches,
+  rounds: Rounds,
 }
 
 type DriftingHosts = List<DriftingHost> where 1 <= it.size <= 3
@@ -151,23 +153,23 @@ fn Played.add_host(edit self, name: Str, host: DriftingHost, per_bucket: Bool) {
     @input.add(last.rows("{now},{name},{started}", per_bucket))
   }
 
-  for at, stretch in host.stretches {
-    (previous, end) = (now, now + stretch.wait)
+  for at, round in host.rounds {
+    (previous, end) = (now, now + round.wait)
     var view = View { boundaries: [], seen: last.seen }
-    if stretch.restart is some(restart) {
-      now += restart.offset % stretch.wait
+    if round.restart is some(restart) {
+      now += restart.offset % round.wait
       release = restart.release
       view.seen.clear()
     }
 
-    for call in stretch.calls { view.seen.push(call.took) }
-    view.boundaries = boundaries_of(release, stretch.lost, per_bucket)
+    for call in round.calls { view.seen.push(call.took) }
+    view.boundaries = boundaries_of(release, round.lost, per_bucket)
     is_first = at == 0 and host.baseline is none
     var from = previous, shown_at = copy view.boundaries
-    if is_first or stretch.restart is not none {
+    if is_first or round.restart is not none {
       if not is_first { @restarts.push(end) }
       is_shown = has_fewer(last, view, per_bucket) or looks_like_release(fullest, view.boundaries)
-      if stretch.restart?.overlap is some(overlap) and not is_first {
+      if round.restart?.overlap is some(overlap) and not is_first {
         jump = previous - overlap - began
         is_plain = has_fewer(last, view, per_bucket) or (jump > overlap and not started.is_empty())
         if jump > 0 and is_plain { now = previous - overlap }
@@ -180,7 +182,7 @@ fn Played.add_host(edit self, name: Str, host: DriftingHost, per_bucket: Bool) {
       fullest.clear()
     } else {
       // The start time of a process from before the history wobbles by a second.
-      if began == 0 and host.has_started { started = "{stretch.wait % 2}" }
+      if began == 0 and host.has_started { started = "{round.wait % 2}" }
       if started.is_empty() and looks_like_release(fullest, view.boundaries) {
         view.boundaries = boundaries_of(release, none, per_bucket)
       }
@@ -188,7 +190,7 @@ fn Played.add_host(edit self, name: Str, host: DriftingHost, per_bucket: Bool) {
       shown_at = view.boundaries.filter(le => last.boundaries.has(le))
     }
 
-    for call in stretch.calls {
+    for call in round.calls {
       second = now + 1 + call.offset % (end - now)
       @served.push(ServedCall { host: name, second, took: call.took, from, scraped: end, shown_at })
     }
