@@ -5,7 +5,7 @@ import ./histogram { Bucket, Count, Histogram, below_zero, measured }
 import ./latency { Latency, unbounded }
 import ./timeline { PeriodLength, Window }
 
-part readings, restarts, blanks, bridges, walk, index, lemmas/counters
+part readings, restarts, blanks, lost_rows, walk, index, lemmas/counters
 
 // `count` requests have taken at most `up_to`.
 pub data Reading { up_to: Latency, count: Count }
@@ -22,9 +22,9 @@ pub type Scrapes = List<Scrape> where every at in 1..it.size { it[at - 1].time <
 
 pub fn Scrape.total(self) -> Count { @readings[@readings.size - 1].count }
 
-// :missing_rows means that the counters went on, but one of the two scrapes lacked some boundaries.
+// :boundaries_changed means that the counters went on, though a boundary was gained or lost.
 // A :baseline is what a host had counted at its first scrape, perhaps since before the history.
-pub type Continuity = unbroken | missing_rows | restart | new_host | baseline
+pub type Continuity = unbroken | boundaries_changed | restart | new_host | baseline
 
 // From 1970 to 9999, which leaves room to add or subtract any period's length.
 pub type Time = Moment where 0 <= it.ms() <= time.max_millis
@@ -65,7 +65,7 @@ spec fn Span.lies_between(self, before: Scrape, after: Scrape, history_start: Mo
     })
     and match @continuity {
       :restart => is_all_of(@requests.buckets, after.readings)
-      :unbroken | :missing_rows => is_gain(@requests.buckets, before.readings, after.readings)
+      :unbroken | :boundaries_changed => is_gain(@requests.buckets, before.readings, after.readings)
       :new_host | :baseline => false
     }
 }
@@ -101,7 +101,7 @@ pub spec fn Span.ends_at(self, scrapes: [Scrape], at: Int, dating: Dating) -> Bo
       @from == @to == scrapes[at].time
         and @requests.buckets.is_empty()
         and not @is_cut_short
-        and @continuity is :unbroken | :missing_rows
+        and @continuity is :unbroken | :boundaries_changed
     } else {
       before = scrapes[kept_up_to(scrapes, at - 1, dating.edges)]
       @lies_between(before, scrapes[at], dating.history_start)
@@ -159,21 +159,21 @@ pub proof fn spans_add_up(spans: [Span], scrapes: [Scrape], dating: Dating, up_t
   first_spans_add_up(spans, scrapes, dating, up_to, scrapes.size - 1)
 }
 
-// Rows that are lost between the ends of a bridge leave no doubt at any boundary that those have.
-pub proof fn bridges_keep_counts_exact(
+// Scrapes that are passed over leave no doubt at any boundary that the two on either side have.
+pub proof fn passing_over_keeps_counts_exact(
   spans: [Span],
   scrapes: [Scrape],
   dating: Dating,
   first: Int,
   last: Int,
 ) {
-  require are_spans_of(spans, scrapes, dating) and is_bridge(scrapes, first, last, dating.edges)
+  require are_spans_of(spans, scrapes, dating) and passes_over(scrapes, first, last, dating.edges)
   claim every at in first + 1..last + 1 {
     every reading in scrapes[first].readings {
       measured(spans[at].requests.buckets, :fewest_within(reading.up_to))
         == measured(spans[at].requests.buckets, :most_within(reading.up_to))
     }
   } by {
-    bridge_is_exact(spans[at], scrapes, dating, first, last, at, reading)
+    passing_over_is_exact(spans[at], scrapes, dating, first, last, at, reading)
   }
 }

@@ -52,9 +52,9 @@ test "missing rows aren't a restart, and only make the buckets wider" {
     scrape(180, [(20, 806), (inf, 909)]),
   ]
   expect spans(scrapes) == [
-    span(0, 60, :missing_rows, [(20, 2), (inf, 1)]),
-    span(60, 120, :missing_rows, [(10, 1), (inf, 2)]),
-    span(120, 180, :missing_rows, [(inf, 3)]),
+    span(0, 60, :boundaries_changed, [(20, 2), (inf, 1)]),
+    span(60, 120, :boundaries_changed, [(10, 1), (inf, 2)]),
+    span(120, 180, :boundaries_changed, [(inf, 3)]),
   ]
 }
 
@@ -62,7 +62,7 @@ test "two scrapes that lack different rows aren't a release if the start time sa
   expect spans([
     scrape(0, [(10, 500), (inf, 900)], started: -5),
     scrape(60, [(20, 802), (inf, 903)], started: each(-5, -4)),
-  ]) == [span(0, 60, :missing_rows, [(inf, 3)])]
+  ]) == [span(0, 60, :boundaries_changed, [(inf, 3)])]
 }
 
 test "a start time shows a restart that the counts hide" {
@@ -112,10 +112,10 @@ test "damaged scrapes end empty spans, and the whole one after them has all the 
     scrape(240, [(10, 3), (20, 5), (inf, 6)]),
   ])
     == [
-      span(60, 60, :missing_rows, []),
-      span(120, 120, :missing_rows, []),
+      span(60, 60, :boundaries_changed, []),
+      span(120, 120, :boundaries_changed, []),
       span(180, 180, :unbroken, []),
-      span(0, 240, :missing_rows, [(10, 3), (20, 2), (inf, 1)]),
+      span(0, 240, :boundaries_changed, [(10, 3), (20, 2), (inf, 1)]),
     ]
 }
 
@@ -128,10 +128,10 @@ test "damage within other damage is passed over, even if the rest crosses a peri
     scrape(3601, [(10, 3), (20, 5), (inf, 6)]),
   ])
     == [
-      span(0, 60, :missing_rows, [(10, 1), (inf, 1)]),
-      span(120, 120, :missing_rows, []),
-      span(60, 3600, :missing_rows, [(10, 2), (inf, 1)]),
-      span(3600, 3601, :missing_rows, [(10, 0), (inf, 1)]),
+      span(0, 60, :boundaries_changed, [(10, 1), (inf, 1)]),
+      span(120, 120, :boundaries_changed, []),
+      span(60, 3600, :boundaries_changed, [(10, 2), (inf, 1)]),
+      span(3600, 3601, :boundaries_changed, [(10, 0), (inf, 1)]),
     ]
 }
 
@@ -160,7 +160,11 @@ test "other patterns of lost rows still hide a restart" {
     scrape(0, [(10, 5), (inf, 8)]),
     scrape(60, [(inf, 9)]),
     scrape(120, [(10, 4), (20, 4), (inf, 11)]),
-  ]) == [span(0, 60, :missing_rows, [(inf, 1)]), span(60, 120, :missing_rows, [(inf, 2)])]
+  ])
+    == [
+      span(0, 60, :boundaries_changed, [(inf, 1)]),
+      span(60, 120, :boundaries_changed, [(inf, 2)]),
+    ]
 }
 
 test "a scrape with a boundary that the two around it lack isn't passed over" {
@@ -168,7 +172,11 @@ test "a scrape with a boundary that the two around it lack isn't passed over" {
     scrape(0, [(10, 0), (20, 0), (inf, 0)], started: -5),
     scrape(60, [(15, 1), (inf, 2)], started: -5),
     scrape(120, [(10, 3), (20, 5), (inf, 6)], started: -5),
-  ]) == [span(0, 60, :missing_rows, [(inf, 2)]), span(60, 120, :missing_rows, [(inf, 4)])]
+  ])
+    == [
+      span(0, 60, :boundaries_changed, [(inf, 2)]),
+      span(60, 120, :boundaries_changed, [(inf, 4)]),
+    ]
 }
 
 fn window(start: Int, end: Int) -> Window {
@@ -181,10 +189,14 @@ test "an incident's own edges decide whether a damaged scrape is passed over" {
     scrape(3600, [(inf, 2)]),
     scrape(4200, [(10, 3), (inf, 5)]),
   ]
-  expect all_spans(scrapes, :incident(window(3000, 4200)))[1..]
-    == [span(3600, 3600, :missing_rows, []), span(3000, 4200, :missing_rows, [(10, 3), (inf, 2)])]
-  expect all_spans(scrapes, :incident(each(window(3001, 4200), window(3000, 4199))))[1..]
-    == [span(3000, 3600, :missing_rows, [(inf, 2)]), span(3600, 4200, :missing_rows, [(inf, 3)])]
+  expect all_spans(scrapes, :incident(window(3000, 4200)))[1..] == [
+    span(3600, 3600, :boundaries_changed, []),
+    span(3000, 4200, :boundaries_changed, [(10, 3), (inf, 2)]),
+  ]
+  expect all_spans(scrapes, :incident(each(window(3001, 4200), window(3000, 4199))))[1..] == [
+    span(3000, 3600, :boundaries_changed, [(inf, 2)]),
+    span(3600, 4200, :boundaries_changed, [(inf, 3)]),
+  ]
 }
 
 fn ends_for(scrapes: [Scrape], start: Int, end: Int) -> List<Int> {

@@ -136,7 +136,7 @@ fn shrunk_since(seen: [Seen], last: Int) -> Scrape? {
 }
 
 // The scrapes between these two are damaged, and should make no difference.
-fn is_mended(seen: [Seen], first: Int, last: Int, incident: Window?) -> Bool {
+fn passes_over(seen: [Seen], first: Int, last: Int, incident: Window?) -> Bool {
   (before, after) = (seen[first].scrape, seen[last].scrape)
   is_quiet_damage(seen, first, last)
     and is_inside(before, after, incident)
@@ -147,7 +147,7 @@ fn without_damaged(seen: [Seen], incident: Window? = none) -> List<Seen> {
   var is_kept = List.filled(seen.size, true)
   for first in 0..seen.size {
     for last in first + 2..seen.size {
-      if not is_mended(seen, first, last, incident) { continue }
+      if not passes_over(seen, first, last, incident) { continue }
       for at in first + 1..last { is_kept[at] = false }
     }
   }
@@ -193,7 +193,7 @@ test "lost rows widen the bounds only where no two scrapes of a period make up f
   has_started: Bool,
 ) {
   seen = look_at([opening] + scrapes_of(steps, has_started))
-  var partial = 0
+  var changes = 0
   for at in 1..seen.size {
     (before, after) = (seen[at - 1].scrape, seen[at].scrape)
     if has_fewer(before, after) and after.started is not none and after.started == before.started {
@@ -208,7 +208,7 @@ test "lost rows widen the bounds only where no two scrapes of a period make up f
       return
     }
 
-    if not seen[at].is_restart and boundaries(before) != boundaries(after) { partial += 1 }
+    if not seen[at].is_restart and boundaries(before) != boundaries(after) { changes += 1 }
   }
 
   (past, kept) = (carry(seen), without_damaged(seen))
@@ -221,7 +221,7 @@ test "lost rows widen the bounds only where no two scrapes of a period make up f
 
   expect past.periods == carry(kept).periods
   expect past.periods.sum(period => period.restarts) == seen.count(one => one.is_restart)
-  expect past.partial_spans == partial
+  expect past.boundary_changes == changes
 }
 
 test "an incident's own edges decide which scrapes are passed over, and which restarts it has" (

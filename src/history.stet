@@ -17,8 +17,8 @@ pub data History {
   baseline_count: i128,
   // All of those had been served by this time.
   baseline_end: Moment,
-  // The spans in which a boundary came or went, with no sign of a restart.
-  partial_spans: Int,
+  // The scrapes that gained or lost a boundary, with no sign of a restart.
+  boundary_changes: Int,
 }
 
 // When the history began, and each host's spans.
@@ -78,7 +78,7 @@ pub fn recover(
   earliest = try hosts.filter_map(host => host.scrapes.first()?.time).min()
   start = earliest.round_down(length)
   dating = Dating { history_start: start, edges: :periods(length), baseline_age }
-  var combined = Timeline.new(length), baseline_count: i128 = 0, partial_spans = 0
+  var combined = Timeline.new(length), baseline_count: i128 = 0, boundary_changes = 0
   var baseline_end = Moment.epoch()
   spec var spans = List<List<Span>>()
   for at, host in hosts {
@@ -98,7 +98,11 @@ pub fn recover(
     }
 
     spec before = combined.spans.size
-    partial_spans += add_host(edit combined, host.scrapes, dating) catch counters.Shrunk(shrunk) {
+    boundary_changes += add_host(
+      edit combined,
+      host.scrapes,
+      dating,
+    ) catch counters.Shrunk(shrunk) {
       fail explain(host.name, shrunk)
     }
 
@@ -114,7 +118,7 @@ pub fn recover(
     request_count,
     baseline_count,
     baseline_end,
-    partial_spans,
+    boundary_changes,
   }
 }
 
@@ -136,7 +140,7 @@ fn explain(host: Str, shrunk: counters.Shrunk) -> csv_file.Invalid {
   }
 }
 
-// Returns how many of the host's spans lacked rows.
+// Returns how many of the host's scrapes gained or lost a boundary with no sign of a restart.
 fn add_host(edit combined: Timeline, scrapes: [Scrape], dating: Dating) -> Int {
   claim combined.length == old combined.length
   claim if succeeds {
@@ -146,7 +150,7 @@ fn add_host(edit combined: Timeline, scrapes: [Scrape], dating: Dating) -> Int {
 
   claim if succeeds { counters.damage_hides_nothing(scrapes, scrapes.size) }
 
-  var partial_spans = 0
+  var boundary_changes = 0
   spec var added = List<Span>()
   counters.each_span(scrapes, dating, span => {
     invariant combined.length == old combined.length
@@ -156,10 +160,10 @@ fn add_host(edit combined: Timeline, scrapes: [Scrape], dating: Dating) -> Int {
     prove span.ends_at(scrapes, added.size, dating)
     combined.add(span)
     spec added = added + [span]
-    if span.continuity is :missing_rows { partial_spans += 1 }
+    if span.continuity is :boundaries_changed { boundary_changes += 1 }
   })
 
-  partial_spans
+  boundary_changes
 }
 
 // Why a period that may have missed the target can't be proved to have.

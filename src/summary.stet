@@ -65,8 +65,8 @@ fn baseline_allowance(past: History) -> Text {
 }
 
 fn boundary_line(past: History) -> Text {
-  if past.partial_spans == 0 { return "" }
-  "Scrapes that gained or lost a boundary with no sign of a restart: {past.partial_spans}\n"
+  if past.boundary_changes == 0 { return "" }
+  "Scrapes that gained or lost a boundary with no sign of a restart: {past.boundary_changes}\n"
 }
 
 // The line about a kind of file's unused columns, if it has any. A name can't break the line, or

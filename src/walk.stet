@@ -52,7 +52,7 @@ fn span_between(
 
   if take gain is some(requests) {
     is_whole = before.readings.size == requests.buckets.size == after.readings.size
-    continuity: Continuity = if is_whole { :unbroken } else { :missing_rows }
+    continuity: Continuity = if is_whole { :unbroken } else { :boundaries_changed }
     return Span { from: before.time, to: after.time, requests, continuity }
   }
 
@@ -85,7 +85,8 @@ spec fn Walk.is_at(self, scrapes: [Scrape], at: Int, edges: Edges) -> Bool {
     and not is_passed_over(scrapes, @from.at, edges)
     and not is_passed_over(scrapes, @to, edges)
     and (at == @to
-      or (is_bridge(scrapes, @from.at, @to, edges) and kept_up_to(scrapes, at, edges) == @from.at))
+      or (passes_over(scrapes, @from.at, @to, edges)
+        and kept_up_to(scrapes, at, edges) == @from.at))
 }
 
 // Returns the span that ends at this scrape.
@@ -103,12 +104,12 @@ fn Walk.step_to(edit self, scrapes: [Scrape], at: Int, dating: Dating) -> Span {
   }
 
   if @to < at {
-    (@from, @to) = (@scan, bridge_end(scrapes, @scan, dating.edges) else at)
+    (@from, @to) = (@scan, pass_over(scrapes, @scan, dating.edges) else at)
   }
 
   proof next_is_kept(scrapes, @from.at, @to, dating.edges)
 
-  // Even on a bridge, a scrape's continuity is with the one just before it.
+  // A scrape's continuity is with the one just before it, even if that's passed over.
   step = span_between(scrapes[at - 1], scrapes[at], @scan.advance(scrapes), dating.history_start)
   if @from.at + 1 == @to { return step }
   if at < @to {

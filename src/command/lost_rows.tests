@@ -3,14 +3,14 @@ import server/scenarios { read_file, run_command, write_file }
 import /src/main { carry, refusal, usual, with_tool }
 import ./helpers/exports { export_of, on_the_day }
 import ./helpers/saved { saved_lines }
-import ./helpers/summaries { left_out_line, partial_line, summary_of }
+import ./helpers/summaries { left_out_line, boundary_line, summary_of }
 
 test "a row that's lost within a period leaves the count at its boundary exact" with scenarios {
   with_tool(() => {
     edges = export_of([("09:00:00", 0, 0), ("10:00:00", 1000, 1000)])
     summary = carry("{edges}2025-03-04T09:30:00Z,a,+Inf,500\n")
     expect saved_lines("series")[0] == "09h,0.3,1000,1000,1000,1000"
-    expect summary == summary_of("1,000", periods: 1, met: 1) + partial_line(2)
+    expect summary == summary_of("1,000", periods: 1, met: 1) + boundary_line(2)
   })
 }
 
@@ -32,7 +32,7 @@ test "a row that's lost on a period's edge leaves only bounds" with scenarios {
               0 breach, which only the old buckets prove
               2 uncertain, as the old buckets were too wide
               0 uncertain, as some requests can't be dated to one period
-      {partial_line(4)}
+      {boundary_line(4)}
       """
   })
 }
@@ -92,6 +92,6 @@ test "the starts around a blank can place a restart that a lost row hides" with 
     expect carry(lost_row_with("@08:00", "@09:10"))
       == summary_of("2,000", periods: 1, restarts: "1 restart", breach: 1)
         + left_out_line(100)
-        + partial_line(1)
+        + boundary_line(1)
   })
 }

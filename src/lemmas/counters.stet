@@ -52,24 +52,24 @@ proof fn fullest_is_first(scrapes: [Scrape], earlier: Int, at: Int) {
   if earlier < at { fullest_is_first(scrapes, earlier, at - 1) }
 }
 
-// Bridges may lie within each other, but never cross.
+// Runs of scrapes that are passed over may lie within each other, but never cross.
 proof fn next_is_kept(scrapes: [Scrape], from: Int, to: Int, edges: Edges) {
   require 0 <= from < to < scrapes.size and not is_passed_over(scrapes, from, edges)
-  require is_bridge(scrapes, from, to, edges)
+  require passes_over(scrapes, from, to, edges)
     or (to == from + 1
-      and every last in 0..scrapes.size { not is_bridge(scrapes, from, last, edges) })
+      and every last in 0..scrapes.size { not passes_over(scrapes, from, last, edges) })
   claim not is_passed_over(scrapes, to, edges)
 }
 
-proof fn kept_is_before_bridge(scrapes: [Scrape], first: Int, last: Int, at: Int, edges: Edges) {
-  require is_bridge(scrapes, first, last, edges) and first <= at < last
+proof fn kept_is_before_damage(scrapes: [Scrape], first: Int, last: Int, at: Int, edges: Edges) {
+  require passes_over(scrapes, first, last, edges) and first <= at < last
   claim kept_up_to(scrapes, at, edges) == kept_up_to(scrapes, first, edges)
   decreases at - first
 
-  if at > first { kept_is_before_bridge(scrapes, first, last, at - 1, edges) }
+  if at > first { kept_is_before_damage(scrapes, first, last, at - 1, edges) }
 }
 
-proof fn bridge_is_exact(
+proof fn passing_over_is_exact(
   span: Span,
   scrapes: [Scrape],
   dating: Dating,
@@ -78,12 +78,12 @@ proof fn bridge_is_exact(
   at: Int,
   reading: Reading,
 ) {
-  require is_bridge(scrapes, first, last, dating.edges) and first < at <= last
+  require passes_over(scrapes, first, last, dating.edges) and first < at <= last
   require span.ends_at(scrapes, at, dating) and scrapes[first].readings.has(reading)
   claim measured(span.requests.buckets, :fewest_within(reading.up_to))
     == measured(span.requests.buckets, :most_within(reading.up_to))
 
-  kept_is_before_bridge(scrapes, first, last, last - 1, dating.edges)
+  kept_is_before_damage(scrapes, first, last, last - 1, dating.edges)
   if not is_passed_over(scrapes, at, dating.edges) {
     prove at == last
     prove not is_passed_over(scrapes, first, dating.edges)

@@ -27,6 +27,6 @@ pub fn left_out_line(count: Int) -> Text {
 
 pub const aged_line = "The verdicts allow for those only as far back as --baseline-age."
 
-pub fn partial_line(count: Int) -> Text {
+pub fn boundary_line(count: Int) -> Text {
   "Scrapes that gained or lost a boundary with no sign of a restart: {count}\n"
 }

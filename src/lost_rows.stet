@@ -1,6 +1,6 @@
-// Finds the scrapes that lost rows, but that two others in the same period or incident make up for.
-// Those two are the ends of a bridge, and the requests between them are found by comparing just
-// those two. Also refuses damage that hides a restart.
+// Finds the scrapes that have lost rows, but that two others in the same period or incident make up
+// for. Those scrapes are passed over, and the requests are found by comparing just the two on
+// either side. Also refuses damage that hides a restart.
 part of counters
 
 spec fn has_only_some_of(readings: [Reading], whole: [Reading]) -> Bool {
@@ -42,7 +42,8 @@ pub spec fn damage_hides_nothing(scrapes: [Scrape], count: Int) -> Bool {
   }
 }
 
-spec fn is_bridge(scrapes: [Scrape], first: Int, last: Int, edges: Edges) -> Bool {
+// The stretch from `first` to `last` passes over the scrapes between them.
+spec fn passes_over(scrapes: [Scrape], first: Int, last: Int, edges: Edges) -> Bool {
   surround_damage(scrapes, first, last)
     and is_within(scrapes[first].time, scrapes[last].time, edges)
     and (every at in first + 1..last + 1 { not has_restarted(scrapes, at) })
@@ -55,7 +56,7 @@ spec fn is_bridge(scrapes: [Scrape], first: Int, last: Int, edges: Edges) -> Boo
 
 spec fn is_passed_over(scrapes: [Scrape], at: Int, edges: Edges) -> Bool {
   any first in 0..at {
-    any last in at + 1..scrapes.size { is_bridge(scrapes, first, last, edges) }
+    any last in at + 1..scrapes.size { passes_over(scrapes, first, last, edges) }
   }
 }
 
@@ -132,12 +133,13 @@ fn Damage.has_only_lost_rows(self, scrapes: [Scrape], damaged: Scrape) -> Bool {
   has_boundaries_of(scrapes[@first].readings, damaged.readings)
 }
 
-// Returns the end of the bridge that begins where the scan is, if one does.
-fn bridge_end(scrapes: [Scrape], scan: Scan, edges: Edges) -> Int? {
+// If the scrapes just after the scan are passed over, returns the place of the one that follows
+// them.
+fn pass_over(scrapes: [Scrape], scan: Scan, edges: Edges) -> Int? {
   proved require scan.is_in(scrapes)
-  claim if result is some(last) { is_bridge(scrapes, scan.at, last, edges) }
+  claim if result is some(last) { passes_over(scrapes, scan.at, last, edges) }
   claim if result is none {
-    every last in 0..scrapes.size { not is_bridge(scrapes, scan.at, last, edges) }
+    every last in 0..scrapes.size { not passes_over(scrapes, scan.at, last, edges) }
   }
 
   damage = try find_damage(scrapes, scan.at, limit: scrapes.size - 1)
