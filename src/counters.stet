@@ -1,5 +1,5 @@
 // Recovers the requests between one host's scrapes from its running counts. This file has the
-// types, and says what a host's spans have to be. The parts find them.
+// types, and says what a host's stretches have to be. The parts find them.
 import time
 import ./histogram { Bucket, Count, Histogram, below_zero, measured }
 import ./latency { Latency, unbounded }
@@ -38,7 +38,7 @@ pub data Dating { history_start: Moment, edges: Edges, baseline_age: PeriodLengt
 
 // The requests that a host served after `from`, and up to `to`. A baseline runs from the history's
 // start, though its requests may be older, unless a limit on its age rules that out.
-pub data Span {
+pub data Stretch {
   from: Time,
   to: Time,
   requests: Histogram,
@@ -56,7 +56,7 @@ pub type Shrunk =
 
 // A new process's requests go back to its start, if that's known, and any others to the last
 // scrape.
-spec fn Span.lies_between(self, before: Scrape, after: Scrape, history_start: Moment) -> Bool {
+spec fn Stretch.lies_between(self, before: Scrape, after: Scrape, history_start: Moment) -> Bool {
   @to == after.time
     and (if @continuity is :restart and after.started is some(started) {
       @from == max(started, history_start) and @is_cut_short == (started < history_start)
@@ -79,13 +79,13 @@ pub spec fn is_new_host(scrapes: [Scrape], history_start: Moment) -> Bool {
 }
 
 // It goes back to the history's start or by the whole age, whichever is less far.
-spec fn Span.is_as_old_as_allowed(self, dating: Dating) -> Bool {
+spec fn Stretch.is_as_old_as_allowed(self, dating: Dating) -> Bool {
   age = dating.baseline_age else return @from == dating.history_start
   @from.micros() == max(dating.history_start.micros(), @to.micros() - age.micros())
 }
 
-// This is the span that ends at that scrape. It's empty if the scrape is passed over.
-pub spec fn Span.ends_at(self, scrapes: [Scrape], at: Int, dating: Dating) -> Bool {
+// This is the stretch that ends at that scrape. It's empty if the scrape is passed over.
+pub spec fn Stretch.ends_at(self, scrapes: [Scrape], at: Int, dating: Dating) -> Bool {
   0 <= at < scrapes.size
     and if at == 0 {
       first = scrapes[0]
@@ -109,30 +109,34 @@ pub spec fn Span.ends_at(self, scrapes: [Scrape], at: Int, dating: Dating) -> Bo
     }
 }
 
-pub spec fn are_first_spans_of(spans: [Span], scrapes: [Scrape], dating: Dating) -> Bool {
-  every at, span in spans { span.ends_at(scrapes, at, dating) }
+pub spec fn are_first_stretches_of(
+  stretches: [Stretch],
+  scrapes: [Scrape],
+  dating: Dating,
+) -> Bool {
+  every at, stretch in stretches { stretch.ends_at(scrapes, at, dating) }
 }
 
-// Each scrape ends one span.
-pub spec fn are_spans_of(spans: [Span], scrapes: [Scrape], dating: Dating) -> Bool {
-  spans.size == scrapes.size and are_first_spans_of(spans, scrapes, dating)
+// Each scrape ends one stretch.
+pub spec fn are_stretches_of(stretches: [Stretch], scrapes: [Scrape], dating: Dating) -> Bool {
+  stretches.size == scrapes.size and are_first_stretches_of(stretches, scrapes, dating)
 }
 
-// Apart from those of the scrapes that are passed over, each span begins where the last one ended,
-// unless `started` shows when a new process began.
-pub proof fn spans_follow_each_other(spans: [Span], scrapes: Scrapes, dating: Dating) {
-  require are_spans_of(spans, scrapes, dating)
+// Apart from those of the scrapes that are passed over, each stretch begins where the last one
+// ended, unless `started` shows when a new process began.
+pub proof fn stretches_follow_each_other(stretches: [Stretch], scrapes: Scrapes, dating: Dating) {
+  require are_stretches_of(stretches, scrapes, dating)
   require every scrape in scrapes { dating.history_start <= scrape.time }
-  claim every span in spans { span.from <= span.to }
-  claim every at in 1..spans.size {
+  claim every stretch in stretches { stretch.from <= stretch.to }
+  claim every at in 1..stretches.size {
     is_passed_over(scrapes, at, dating.edges)
-      or spans[kept_up_to(scrapes, at - 1, dating.edges)].to == spans[at].from
-      or (spans[at].continuity is :restart
+      or stretches[kept_up_to(scrapes, at - 1, dating.edges)].to == stretches[at].from
+      or (stretches[at].continuity is :restart
         and scrapes[at].started is some(started)
-        and spans[at].from == max(started, dating.history_start))
+        and stretches[at].from == max(started, dating.history_start))
   }
 
-  claim spans.last() is none or spans.last()?.to == scrapes.last()?.time
+  claim stretches.last() is none or stretches.last()?.to == scrapes.last()?.time
 }
 
 spec fn count_at(scrape: Scrape, up_to: Latency) -> Int {
@@ -146,34 +150,40 @@ spec fn counted_by(scrapes: [Scrape], last: Int, up_to: Latency) -> Int {
     .sum(at => if has_restarted(scrapes, at + 1) { count_at(scrapes[at], up_to) } else { 0 })
 }
 
-// At +Inf, and at any other boundary that every scrape has, the spans add up to the last count of
-// each process.
-pub proof fn spans_add_up(spans: [Span], scrapes: [Scrape], dating: Dating, up_to: Latency) {
-  require scrapes.size > 0 and are_spans_of(spans, scrapes, dating)
+// At +Inf, and at any other boundary that every scrape has, the stretches add up to the last count
+// of each process.
+pub proof fn stretches_add_up(
+  stretches: [Stretch],
+  scrapes: [Scrape],
+  dating: Dating,
+  up_to: Latency,
+) {
+  require scrapes.size > 0 and are_stretches_of(stretches, scrapes, dating)
   require up_to == unbounded or scrapes.all(scrape => has_boundary(scrape.readings, up_to))
 
   spec shown = counted_by(scrapes, scrapes.size - 1, up_to)
-  claim spans.sum(span => measured(span.requests.buckets, :fewest_within(up_to))) == shown
-  claim spans.sum(span => measured(span.requests.buckets, :most_within(up_to))) == shown
+  claim stretches.sum(stretch => measured(stretch.requests.buckets, :fewest_within(up_to))) == shown
+  claim stretches.sum(stretch => measured(stretch.requests.buckets, :most_within(up_to))) == shown
 
-  first_spans_add_up(spans, scrapes, dating, up_to, scrapes.size - 1)
+  first_stretches_add_up(stretches, scrapes, dating, up_to, scrapes.size - 1)
 }
 
 // Scrapes that are passed over leave no doubt at any boundary that the two on either side have.
 pub proof fn passing_over_keeps_counts_exact(
-  spans: [Span],
+  stretches: [Stretch],
   scrapes: [Scrape],
   dating: Dating,
   first: Int,
   last: Int,
 ) {
-  require are_spans_of(spans, scrapes, dating) and passes_over(scrapes, first, last, dating.edges)
+  require are_stretches_of(stretches, scrapes, dating)
+    and passes_over(scrapes, first, last, dating.edges)
   claim every at in first + 1..last + 1 {
     every reading in scrapes[first].readings {
-      measured(spans[at].requests.buckets, :fewest_within(reading.up_to))
-        == measured(spans[at].requests.buckets, :most_within(reading.up_to))
+      measured(stretches[at].requests.buckets, :fewest_within(reading.up_to))
+        == measured(stretches[at].requests.buckets, :most_within(reading.up_to))
     }
   } by {
-    passing_over_is_exact(spans[at], scrapes, dating, first, last, at, reading)
+    passing_over_is_exact(stretches[at], scrapes, dating, first, last, at, reading)
   }
 }

@@ -10,38 +10,45 @@ fn scrape(second: Int, counts: [(Int, Int)], started: Int? = none) -> Scrape {
   }
 }
 
-fn all_spans(scrapes: [Scrape], edges: Edges = :periods(1h)) -> List<Span> {
-  var found = List<Span>()
-  each_span(scrapes, Dating { history_start: Moment.epoch(), edges }, span => found.push(span))
+fn all_stretches(scrapes: [Scrape], edges: Edges = :periods(1h)) -> List<Stretch> {
+  var found = List<Stretch>()
+  each_stretch(
+    scrapes,
+    Dating { history_start: Moment.epoch(), edges },
+    stretch => found.push(stretch),
+  )
   found
 }
 
-fn spans(scrapes: [Scrape]) -> List<Span> {
-  all_spans(scrapes).filter(found => found.continuity is not :baseline)
+fn stretches(scrapes: [Scrape]) -> List<Stretch> {
+  all_stretches(scrapes).filter(found => found.continuity is not :baseline)
 }
 
-fn span(from: Int, to: Int, continuity: Continuity, counts: [(Int, Int)]) -> Span {
+fn stretch(from: Int, to: Int, continuity: Continuity, counts: [(Int, Int)]) -> Stretch {
   requests = histogram_of(counts)
-  Span { from: Moment.from_seconds(from), to: Moment.from_seconds(to), requests, continuity }
+  Stretch { from: Moment.from_seconds(from), to: Moment.from_seconds(to), requests, continuity }
 }
 
 test "the first scrape is a baseline for the second" {
-  expect spans([scrape(0, [(10, 5), (inf, 8)]), scrape(60, [(10, 9), (inf, 13)])])
-    == [span(0, 60, :unbroken, [(10, 4), (inf, 1)])]
+  expect stretches([scrape(0, [(10, 5), (inf, 8)]), scrape(60, [(10, 9), (inf, 13)])])
+    == [stretch(0, 60, :unbroken, [(10, 4), (inf, 1)])]
 }
 
 test "one bucket that shrinks shows a restart, though every cumulative count grew" {
-  expect spans([scrape(0, [(10, 5), (inf, 8)]), scrape(60, [(10, 20), (inf, 21)])])
-    == [span(0, 60, :restart, [(10, 20), (inf, 1)])]
+  expect stretches([scrape(0, [(10, 5), (inf, 8)]), scrape(60, [(10, 20), (inf, 21)])])
+    == [stretch(0, 60, :restart, [(10, 20), (inf, 1)])]
 }
 
 test "a boundary that moves shows a restart, though nothing shrank" {
-  expect spans([
+  expect stretches([
     scrape(0, [(10, 5), (inf, 8)]),
     scrape(60, [(20, 30), (inf, 40)]),
     scrape(120, [(20, 31), (inf, 41)]),
   ])
-    == [span(0, 60, :restart, [(20, 30), (inf, 10)]), span(60, 120, :unbroken, [(20, 1), (inf, 0)])]
+    == [
+      stretch(0, 60, :restart, [(20, 30), (inf, 10)]),
+      stretch(60, 120, :unbroken, [(20, 1), (inf, 0)]),
+    ]
 }
 
 test "missing rows aren't a restart, and only make the buckets wider" {
@@ -51,60 +58,62 @@ test "missing rows aren't a restart, and only make the buckets wider" {
     scrape(120, [(10, 502), (inf, 906)]),
     scrape(180, [(20, 806), (inf, 909)]),
   ]
-  expect spans(scrapes) == [
-    span(0, 60, :boundaries_changed, [(20, 2), (inf, 1)]),
-    span(60, 120, :boundaries_changed, [(10, 1), (inf, 2)]),
-    span(120, 180, :boundaries_changed, [(inf, 3)]),
+  expect stretches(scrapes) == [
+    stretch(0, 60, :boundaries_changed, [(20, 2), (inf, 1)]),
+    stretch(60, 120, :boundaries_changed, [(10, 1), (inf, 2)]),
+    stretch(120, 180, :boundaries_changed, [(inf, 3)]),
   ]
 }
 
 test "two scrapes that lack different rows aren't a release if the start time says so" {
-  expect spans([
+  expect stretches([
     scrape(0, [(10, 500), (inf, 900)], started: -5),
     scrape(60, [(20, 802), (inf, 903)], started: each(-5, -4)),
-  ]) == [span(0, 60, :boundaries_changed, [(inf, 3)])]
+  ]) == [stretch(0, 60, :boundaries_changed, [(inf, 3)])]
 }
 
 test "a start time shows a restart that the counts hide" {
-  expect spans([scrape(0, [(inf, 8)], started: -5), scrape(60, [(inf, 20)], started: 30)])
-    == [span(30, 60, :restart, [(inf, 20)])]
+  expect stretches([scrape(0, [(inf, 8)], started: -5), scrape(60, [(inf, 20)], started: 30)])
+    == [stretch(30, 60, :restart, [(inf, 20)])]
 }
 
 test "a start time that wobbles isn't a restart" {
-  expect spans([scrape(0, [(inf, 8)], started: -5), scrape(60, [(inf, 20)], started: -4)])
-    == [span(0, 60, :unbroken, [(inf, 12)])]
+  expect stretches([scrape(0, [(inf, 8)], started: -5), scrape(60, [(inf, 20)], started: -4)])
+    == [stretch(0, 60, :unbroken, [(inf, 12)])]
 }
 
 test "a start time is a new process's once it's nearer to the last scrape than to the old start" {
   before = scrape(100, [(inf, 8)], started: -20)
-  expect spans([before, scrape(160, [(inf, 20)], started: each(-500, 40))])
-    == [span(100, 160, :unbroken, [(inf, 12)])]
-  expect spans([before, scrape(160, [(inf, 20)], started: 41)])
-    == [span(41, 160, :restart, [(inf, 20)])]
+  expect stretches([before, scrape(160, [(inf, 20)], started: each(-500, 40))])
+    == [stretch(100, 160, :unbroken, [(inf, 12)])]
+  expect stretches([before, scrape(160, [(inf, 20)], started: 41)])
+    == [stretch(41, 160, :restart, [(inf, 20)])]
 }
 
 test "a bucket that shrinks in one process fails, unless that scrape's start time is left out" {
   (first, last) = (scrape(0, [(inf, 8)], started: -5), scrape(120, [(inf, 5)], started: -5))
-  expect spans([first, scrape(60, [(inf, 3)], started: -5), last]) fails :in_one_process(_)
-  expect spans([first, scrape(60, [(inf, 3)]), last])
-    == [span(0, 60, :restart, [(inf, 3)]), span(60, 120, :unbroken, [(inf, 2)])]
+  expect stretches([first, scrape(60, [(inf, 3)], started: -5), last]) fails :in_one_process(_)
+  expect stretches([first, scrape(60, [(inf, 3)]), last])
+    == [stretch(0, 60, :restart, [(inf, 3)]), stretch(60, 120, :unbroken, [(inf, 2)])]
 }
 
 test "a host that began during the history keeps its first counts" {
-  expect spans([scrape(60, [(inf, 8)], started: 50)]) == [span(50, 60, :new_host, [(inf, 8)])]
+  expect stretches([scrape(60, [(inf, 8)], started: 50)])
+    == [stretch(50, 60, :new_host, [(inf, 8)])]
 }
 
 test "any other host's baseline runs from the history's start" {
-  expect all_spans([scrape(60, [(inf, 8)], started: each(none, some(-5)))])
-    == [span(0, 60, :baseline, [(inf, 8)])]
+  expect all_stretches([scrape(60, [(inf, 8)], started: each(none, some(-5)))])
+    == [stretch(0, 60, :baseline, [(inf, 8)])]
 }
 
 test "a scrape at the history's start is a baseline, even if its process had just begun" {
-  expect all_spans([scrape(0, [(inf, 0)], started: 0)]) == [span(0, 0, :baseline, [(inf, 0)])]
+  expect all_stretches([scrape(0, [(inf, 0)], started: 0)])
+    == [stretch(0, 0, :baseline, [(inf, 0)])]
 }
 
-test "damaged scrapes end empty spans, and the whole one after them has all the requests" {
-  expect spans([
+test "damaged scrapes end empty stretches, and the whole one after them has all the requests" {
+  expect stretches([
     scrape(0, [(10, 0), (20, 0), (inf, 0)]),
     scrape(60, [(10, 1), (inf, 2)]),
     scrape(120, [(inf, 4)]),
@@ -112,15 +121,15 @@ test "damaged scrapes end empty spans, and the whole one after them has all the 
     scrape(240, [(10, 3), (20, 5), (inf, 6)]),
   ])
     == [
-      span(60, 60, :boundaries_changed, []),
-      span(120, 120, :boundaries_changed, []),
-      span(180, 180, :unbroken, []),
-      span(0, 240, :boundaries_changed, [(10, 3), (20, 2), (inf, 1)]),
+      stretch(60, 60, :boundaries_changed, []),
+      stretch(120, 120, :boundaries_changed, []),
+      stretch(180, 180, :unbroken, []),
+      stretch(0, 240, :boundaries_changed, [(10, 3), (20, 2), (inf, 1)]),
     ]
 }
 
 test "damage within other damage is passed over, even if the rest crosses a period's edge" {
-  expect spans([
+  expect stretches([
     scrape(0, [(10, 0), (20, 0), (inf, 0)]),
     scrape(60, [(10, 1), (inf, 2)]),
     scrape(120, [(inf, 4)]),
@@ -128,16 +137,16 @@ test "damage within other damage is passed over, even if the rest crosses a peri
     scrape(3601, [(10, 3), (20, 5), (inf, 6)]),
   ])
     == [
-      span(0, 60, :boundaries_changed, [(10, 1), (inf, 1)]),
-      span(120, 120, :boundaries_changed, []),
-      span(60, 3600, :boundaries_changed, [(10, 2), (inf, 1)]),
-      span(3600, 3601, :boundaries_changed, [(10, 0), (inf, 1)]),
+      stretch(0, 60, :boundaries_changed, [(10, 1), (inf, 1)]),
+      stretch(120, 120, :boundaries_changed, []),
+      stretch(60, 3600, :boundaries_changed, [(10, 2), (inf, 1)]),
+      stretch(3600, 3601, :boundaries_changed, [(10, 0), (inf, 1)]),
     ]
 }
 
 test "a bucket that shrinks only across a damaged scrape is refused" {
   started = each(none, some(-5))
-  expect spans([
+  expect stretches([
     scrape(0, [(10, 5), (inf, 8)], started),
     scrape(60, [(inf, 9)], started),
     scrape(120, [(10, 4), (inf, 11)], started),
@@ -145,7 +154,7 @@ test "a bucket that shrinks only across a damaged scrape is refused" {
 }
 
 test "a bucket that shrinks is refused within other damage too" {
-  expect spans([
+  expect stretches([
     scrape(0, [(10, 5), (20, 5), (inf, 8)]),
     scrape(60, [(10, 5), (inf, 8)]),
     scrape(120, [(inf, 9)]),
@@ -156,26 +165,26 @@ test "a bucket that shrinks is refused within other damage too" {
 
 // README.md warns of this.
 test "other patterns of lost rows still hide a restart" {
-  expect spans([
+  expect stretches([
     scrape(0, [(10, 5), (inf, 8)]),
     scrape(60, [(inf, 9)]),
     scrape(120, [(10, 4), (20, 4), (inf, 11)]),
   ])
     == [
-      span(0, 60, :boundaries_changed, [(inf, 1)]),
-      span(60, 120, :boundaries_changed, [(inf, 2)]),
+      stretch(0, 60, :boundaries_changed, [(inf, 1)]),
+      stretch(60, 120, :boundaries_changed, [(inf, 2)]),
     ]
 }
 
 test "a scrape with a boundary that the two around it lack isn't passed over" {
-  expect spans([
+  expect stretches([
     scrape(0, [(10, 0), (20, 0), (inf, 0)], started: -5),
     scrape(60, [(15, 1), (inf, 2)], started: -5),
     scrape(120, [(10, 3), (20, 5), (inf, 6)], started: -5),
   ])
     == [
-      span(0, 60, :boundaries_changed, [(inf, 2)]),
-      span(60, 120, :boundaries_changed, [(inf, 4)]),
+      stretch(0, 60, :boundaries_changed, [(inf, 2)]),
+      stretch(60, 120, :boundaries_changed, [(inf, 4)]),
     ]
 }
 
@@ -189,22 +198,22 @@ test "an incident's own edges decide whether a damaged scrape is passed over" {
     scrape(3600, [(inf, 2)]),
     scrape(4200, [(10, 3), (inf, 5)]),
   ]
-  expect all_spans(scrapes, :incident(window(3000, 4200)))[1..] == [
-    span(3600, 3600, :boundaries_changed, []),
-    span(3000, 4200, :boundaries_changed, [(10, 3), (inf, 2)]),
+  expect all_stretches(scrapes, :incident(window(3000, 4200)))[1..] == [
+    stretch(3600, 3600, :boundaries_changed, []),
+    stretch(3000, 4200, :boundaries_changed, [(10, 3), (inf, 2)]),
   ]
-  expect all_spans(scrapes, :incident(each(window(3001, 4200), window(3000, 4199))))[1..] == [
-    span(3000, 3600, :boundaries_changed, [(inf, 2)]),
-    span(3600, 4200, :boundaries_changed, [(inf, 3)]),
+  expect all_stretches(scrapes, :incident(each(window(3001, 4200), window(3000, 4199))))[1..] == [
+    stretch(3000, 3600, :boundaries_changed, [(inf, 2)]),
+    stretch(3600, 4200, :boundaries_changed, [(inf, 3)]),
   ]
 }
 
 fn ends_for(scrapes: [Scrape], start: Int, end: Int) -> List<Int> {
   index = Index.new(copy scrapes, Dating { history_start: Moment.epoch(), edges: :periods(1h) })
-  index.spans_for(window(start, end)).map(found => found.to.seconds())
+  index.stretches_for(window(start, end)).map(found => found.to.seconds())
 }
 
-test "an incident gets the spans around it, and a later one that reaches back to it" {
+test "an incident gets the stretches around it, and a later one that reaches back to it" {
   scrapes = [
     scrape(100, [(inf, 1)], started: 50),
     scrape(200, [(inf, 2)], started: 50),
@@ -227,5 +236,5 @@ test "a release is found by comparing with a scrape from before the incident" {
     scrape(120, [(20, 5), (inf, 6)]),
   ]
   index = Index.new(scrapes, Dating { history_start: Moment.epoch(), edges: :periods(1h) })
-  expect index.spans_for(window(60, 120)) == [span(60, 120, :restart, [(20, 5), (inf, 1)])]
+  expect index.stretches_for(window(60, 120)) == [stretch(60, 120, :restart, [(20, 5), (inf, 1)])]
 }

@@ -1,5 +1,5 @@
 // Gathers the requests that an incident has, in all and from each host.
-import ./counters { Dating, Index, Span }
+import ./counters { Dating, Index, Stretch }
 import ./export { Host }
 import ./histogram { Measure, measured }
 import ./latency { Latency }
@@ -50,36 +50,36 @@ pub fn IndexedExport.new(take hosts: List<Host>, dating: Dating) -> IndexedExpor
   IndexedExport { hosts: indexed, first_scrape, last_scrape }
 }
 
-// It has what a period with the incident's edges is due from these spans, and nothing else.
-spec fn has_due(period: Period, spans: [Span], window: Window) -> Bool {
+// It has what a period with the incident's edges is due from these stretches, and nothing else.
+spec fn has_due(period: Period, stretches: [Stretch], window: Window) -> Bool {
   (start, length) = (window.start, window.length())
   every measure: Measure {
     measured(period.requests.buckets, measure)
-        == timeline.due(spans, start, length, :scraped, measure)
+        == timeline.due(stretches, start, length, :scraped, measure)
       and measured(period.evidence.dated.buckets, measure)
-        == timeline.due(spans, start, length, :dated, measure)
+        == timeline.due(stretches, start, length, :dated, measure)
       and measured(period.evidence.undated.buckets, measure)
-        == timeline.due(spans, start, length, :undated, measure)
+        == timeline.due(stretches, start, length, :undated, measure)
   }
 }
 
-fn share_of(spans: [Span], window: Window) -> Period {
-  claim has_due(result, spans, window)
+fn share_of(stretches: [Stretch], window: Window) -> Period {
+  claim has_due(result, stretches, window)
 
   var period = Period { start: window.start }
-  for at, span in spans {
-    invariant has_due(period, spans[..at], window)
+  for at, stretch in stretches {
+    invariant has_due(period, stretches[..at], window)
 
-    is_scraped = window.start < span.to <= window.end and span.continuity is not :baseline
+    is_scraped = window.start < stretch.to <= window.end and stretch.continuity is not :baseline
     if is_scraped {
-      period.requests.add(span.requests)
-      if span.continuity is :restart { period.restarts += 1 }
+      period.requests.add(stretch.requests)
+      if stretch.continuity is :restart { period.restarts += 1 }
     }
 
-    if is_scraped and window.start <= span.from and not span.is_cut_short {
-      period.evidence.dated.add(span.requests)
-    } else if window.start < span.to and span.from < window.end {
-      period.evidence.undated.add(span.requests)
+    if is_scraped and window.start <= stretch.from and not stretch.is_cut_short {
+      period.evidence.dated.add(stretch.requests)
+    } else if window.start < stretch.to and stretch.from < window.end {
+      period.evidence.undated.add(stretch.requests)
     }
   }
 
@@ -87,9 +87,9 @@ fn share_of(spans: [Span], window: Window) -> Period {
 }
 
 spec fn is_share_of(period: Period, host: IndexedHost, window: Window) -> Bool {
-  any spans: List<Span> {
-    counters.are_spans_for(spans, host.index.scrapes, host.index.dating, window)
-      and has_due(period, spans, window)
+  any stretches: List<Stretch> {
+    counters.are_stretches_for(stretches, host.index.scrapes, host.index.dating, window)
+      and has_due(period, stretches, window)
   }
 }
 
@@ -150,15 +150,18 @@ pub fn IndexedExport.examine(self, window: Window) -> Finding {
     invariant parts == shares.filter(own => has_requests(own.period))
     invariant is_sum_of(whole, parts) and (parts.is_empty() or has_requests(whole))
 
-    spans = host.index.spans_for(window) catch _ { panic("the export would have been refused") }
-    if spans.is_empty() {
+    stretches = host.index.stretches_for(window) catch _ {
+      panic("the export would have been refused")
+    }
+
+    if stretches.is_empty() {
       spec idle = Period { start: window.start }
-      prove has_due(idle, spans, window)
+      prove has_due(idle, stretches, window)
       spec shares = shares + [HostPart { host: host.name, period: idle }]
       continue
     }
 
-    period = share_of(spans, window)
+    period = share_of(stretches, window)
     spec shares = shares + [HostPart { host: host.name, period }]
     whole.restarts += period.restarts
     is_idle = period.evidence.is_empty()

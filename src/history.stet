@@ -1,6 +1,6 @@
 // Turns the hosts' scrapes into periods, and says which of them can still be judged.
 import time
-import ./counters { Dating, Scrape, Span }
+import ./counters { Dating, Scrape, Stretch }
 import ./csv_file
 import ./export { Host }
 import ./histogram { measured }
@@ -21,8 +21,8 @@ pub data History {
   boundary_changes: Int,
 }
 
-// When the history began, and each host's spans.
-spec data Recovery { start: Moment, spans: List<List<Span>> }
+// When the history began, and each host's stretches.
+spec data Recovery { start: Moment, stretches: List<List<Stretch>> }
 
 // The history begins at the last edge of a period that's no later than any scrape.
 spec fn Recovery.is_of(
@@ -35,16 +35,22 @@ spec fn Recovery.is_of(
   timeline.is_start(@start, length)
     and hosts.any(host => host.scrapes.first() is some(first) and first.time - @start < length)
     and hosts.all(host => host.scrapes.is_empty() or @start <= host.scrapes[0].time)
-    and @spans.size == hosts.size
-    and every at, host in hosts { counters.are_spans_of(@spans[at], host.scrapes, dating) }
+    and @stretches.size == hosts.size
+    and every at, host in hosts {
+      counters.are_stretches_of(@stretches[at], host.scrapes, dating)
+    }
 }
 
-// The periods are those of every span of every host. What the series leaves out is reported.
+// The periods are those of every stretch of every host. What the series leaves out is reported.
 spec fn History.is_of(self, hosts: [Host], length: PeriodLength) -> Bool {
   any found: Recovery {
     found.is_of(hosts, length, @dating.baseline_age)
       and found.start == @dating.history_start
-      and timeline.are_periods_of(@periods, found.spans.flat_map(spans => spans), length)
+      and timeline.are_periods_of(
+        @periods,
+        found.stretches.flat_map(stretches => stretches),
+        length,
+      )
       and @request_count == @periods.sum(period => measured(period.requests.buckets, :total))
       and @baseline_count == hosts.sum(host => left_out(host.scrapes, found.start))
       and every host in hosts {
@@ -80,11 +86,11 @@ pub fn recover(
   dating = Dating { history_start: start, edges: :periods(length), baseline_age }
   var combined = Timeline.new(length), baseline_count: i128 = 0, boundary_changes = 0
   var baseline_end = Moment.epoch()
-  spec var spans = List<List<Span>>()
+  spec var stretches = List<List<Stretch>>()
   for at, host in hosts {
-    invariant combined.length == length and combined.spans == spans.flat_map(own => own)
-    invariant spans.size == at and every done in 0..at {
-      counters.are_spans_of(spans[done], hosts[done].scrapes, dating)
+    invariant combined.length == length and combined.stretches == stretches.flat_map(own => own)
+    invariant stretches.size == at and every done in 0..at {
+      counters.are_stretches_of(stretches[done], hosts[done].scrapes, dating)
     }
 
     invariant baseline_count == hosts[..at].sum(done => left_out(done.scrapes, start))
@@ -97,7 +103,7 @@ pub fn recover(
       if first.total() > 0 { baseline_end = max(baseline_end, first.time) }
     }
 
-    spec before = combined.spans.size
+    spec before = combined.stretches.size
     boundary_changes += add_host(
       edit combined,
       host.scrapes,
@@ -106,10 +112,10 @@ pub fn recover(
       fail explain(host.name, shrunk)
     }
 
-    spec spans = spans + [combined.spans[before..]]
+    spec stretches = stretches + [combined.stretches[before..]]
   }
 
-  prove Recovery { start, spans }.is_of(hosts, length, baseline_age)
+  prove Recovery { start, stretches }.is_of(hosts, length, baseline_age)
   request_count = combined.series_count
   History {
     dating,
@@ -144,23 +150,27 @@ fn explain(host: Str, shrunk: counters.Shrunk) -> csv_file.Invalid {
 fn add_host(edit combined: Timeline, scrapes: [Scrape], dating: Dating) -> Int {
   claim combined.length == old combined.length
   claim if succeeds {
-    (old combined.spans).is_prefix_of(combined.spans)
-      and counters.are_spans_of(combined.spans[(old combined.spans).size..], scrapes, dating)
+    (old combined.stretches).is_prefix_of(combined.stretches)
+      and counters.are_stretches_of(
+        combined.stretches[(old combined.stretches).size..],
+        scrapes,
+        dating,
+      )
   }
 
   claim if succeeds { counters.damage_hides_nothing(scrapes, scrapes.size) }
 
   var boundary_changes = 0
-  spec var added = List<Span>()
-  counters.each_span(scrapes, dating, span => {
+  spec var added = List<Stretch>()
+  counters.each_stretch(scrapes, dating, stretch => {
     invariant combined.length == old combined.length
-    invariant combined.spans == old combined.spans + added
-    invariant counters.are_first_spans_of(added, scrapes, dating)
+    invariant combined.stretches == old combined.stretches + added
+    invariant counters.are_first_stretches_of(added, scrapes, dating)
 
-    prove span.ends_at(scrapes, added.size, dating)
-    combined.add(span)
-    spec added = added + [span]
-    if span.continuity is :boundaries_changed { boundary_changes += 1 }
+    prove stretch.ends_at(scrapes, added.size, dating)
+    combined.add(stretch)
+    spec added = added + [stretch]
+    if stretch.continuity is :boundaries_changed { boundary_changes += 1 }
   })
 
   boundary_changes

@@ -1,6 +1,6 @@
 // Combines every host's requests into periods of one length.
 import time
-import ./counters { Span, Time }
+import ./counters { Stretch, Time }
 import ./histogram { Count, Histogram, Measure, is_ordered, measured }
 import ./verdict { Evidence }
 
@@ -30,7 +30,7 @@ pub const max_unscraped_periods = 1_000_000
 pub data TooManyRequests {}
 pub data TooManyPeriods {}
 
-// The starts of the first and last periods that a span overlaps.
+// The starts of the first and last periods that a stretch overlaps.
 data Reach { first: Moment, last: Moment }
 
 spec fn Reach.has(self, start: Moment) -> Bool { @first <= start <= @last }
@@ -40,15 +40,15 @@ pub spec fn is_start(start: Moment, length: PeriodLength) -> Bool {
   start.micros() % length.micros() == 0
 }
 
-// The ways in which a period can have a span's requests.
+// The ways in which a period can have a stretch's requests.
 pub type Share = scraped | dated | undated
 
-// Says which periods have a span's requests, without the rounding that the code uses to find them.
-// A baseline's are never dated, whatever their age, and aren't in the series.
-pub spec fn has_share(start: Moment, length: Duration, span: Span, share: Share) -> Bool {
-  (from, to) = (span.from.micros() - start.micros(), span.to.micros() - start.micros())
-  is_scraped = 0 < to <= length.micros() and span.continuity is not :baseline
-  is_inside = 0 <= from and is_scraped and not span.is_cut_short
+// Says which periods have a stretch's requests, without the rounding that the code uses to find
+// them. A baseline's are never dated, whatever their age, and aren't in the series.
+pub spec fn has_share(start: Moment, length: Duration, stretch: Stretch, share: Share) -> Bool {
+  (from, to) = (stretch.from.micros() - start.micros(), stretch.to.micros() - start.micros())
+  is_scraped = 0 < to <= length.micros() and stretch.continuity is not :baseline
+  is_inside = 0 <= from and is_scraped and not stretch.is_cut_short
   match share {
     :scraped => is_scraped
     :dated => is_inside
@@ -57,66 +57,72 @@ pub spec fn has_share(start: Moment, length: Duration, span: Span, share: Share)
 }
 
 // Whenever a request was served, that period has it, dated or undated. No other has it as dated.
-pub proof fn is_where_it_was_served(span: Span, served: Moment, start: Moment, length: Duration) {
-  require span.from < served <= span.to
+pub proof fn is_where_it_was_served(
+  stretch: Stretch,
+  served: Moment,
+  start: Moment,
+  length: Duration,
+) {
+  require stretch.from < served <= stretch.to
   claim if 0 < served.micros() - start.micros() <= length.micros() {
-    has_share(start, length, span, :dated) != has_share(start, length, span, :undated)
+    has_share(start, length, stretch, :dated) != has_share(start, length, stretch, :undated)
   } else {
-    not has_share(start, length, span, :dated)
+    not has_share(start, length, stretch, :dated)
   }
 }
 
-// What a period should get from these spans.
+// What a period should get from these stretches.
 pub spec fn due(
-  spans: [Span],
+  stretches: [Stretch],
   start: Moment,
   length: Duration,
   share: Share,
   measure: Measure,
 ) -> Int {
-  spans.sum(span => if has_share(start, length, span, share) {
-    measured(span.requests.buckets, measure)
+  stretches.sum(stretch => if has_share(start, length, stretch, share) {
+    measured(stretch.requests.buckets, measure)
   } else {
     0
   })
 }
 
 // All the requests but the baselines'.
-spec fn carried_total(spans: [Span]) -> Int {
-  spans.sum(span => if span.continuity is :baseline {
+spec fn carried_total(stretches: [Stretch]) -> Int {
+  stretches.sum(stretch => if stretch.continuity is :baseline {
     0
   } else {
-    measured(span.requests.buckets, :total)
+    measured(stretch.requests.buckets, :total)
   })
 }
 
-spec fn has_scrape(spans: [Span], start: Moment, length: PeriodLength) -> Bool {
-  spans.any(span => has_share(start, length, span, :scraped))
+spec fn has_scrape(stretches: [Stretch], start: Moment, length: PeriodLength) -> Bool {
+  stretches.any(stretch => has_share(start, length, stretch, :scraped))
 }
 
 // The period has all that it's due, and nothing else.
-spec fn Period.has_due(self, spans: [Span], length: PeriodLength) -> Bool {
+spec fn Period.has_due(self, stretches: [Stretch], length: PeriodLength) -> Bool {
   is_start(@start, length)
-    and @is_scraped == has_scrape(spans, @start, length)
+    and @is_scraped == has_scrape(stretches, @start, length)
     and every measure: Measure {
-      measured(@requests.buckets, measure) == due(spans, @start, length, :scraped, measure)
+      measured(@requests.buckets, measure) == due(stretches, @start, length, :scraped, measure)
         and measured(@evidence.dated.buckets, measure)
-          == due(spans, @start, length, :dated, measure)
+          == due(stretches, @start, length, :dated, measure)
         and measured(@evidence.undated.buckets, measure)
-          == due(spans, @start, length, :undated, measure)
+          == due(stretches, @start, length, :undated, measure)
     }
 }
 
 // There's one row for each period that has a scrape or undated requests, and no others. Each has
 // what it's due, and the series counts every request once.
-pub spec fn are_periods_of(periods: [Period], spans: [Span], length: PeriodLength) -> Bool {
+pub spec fn are_periods_of(periods: [Period], stretches: [Stretch], length: PeriodLength) -> Bool {
   is_rising(periods)
-    and periods.all(period => period.has_due(spans, length))
-    and periods.sum(period => measured(period.requests.buckets, :total)) == carried_total(spans)
+    and periods.all(period => period.has_due(stretches, length))
+    and periods.sum(period => measured(period.requests.buckets, :total)) == carried_total(stretches)
     and every start: Moment {
       if is_start(start, length) {
         has_row(periods, start)
-          == (has_scrape(spans, start, length) or due(spans, start, length, :undated, :total) > 0)
+          == (has_scrape(stretches, start, length)
+            or due(stretches, start, length, :undated, :total) > 0)
       }
     }
 }
@@ -124,30 +130,32 @@ pub spec fn are_periods_of(periods: [Period], spans: [Span], length: PeriodLengt
 pub type Timeline {
   pub readonly length: PeriodLength,
   periods: Map<Moment, Period> = Map(),
-  // The requests of the baselines, and of the spans that cross a period's edge.
+  // The requests of the baselines, and of the stretches that cross a period's edge.
   crossings: Map<Reach, Histogram> = Map(),
   total: Count = 0,
   // The total, less the baselines.
   pub readonly series_count: Count = 0,
-  pub readonly spans: ProofOnly<List<Span>> = proof_only([]),
+  pub readonly stretches: ProofOnly<List<Stretch>> = proof_only([]),
 }
-  claim @total == @spans.sum(span => measured(span.requests.buckets, :total))
-  claim @series_count == carried_total(@spans) and @series_count == series_total(@periods)
+  claim @total == @stretches.sum(stretch => measured(stretch.requests.buckets, :total))
+  claim @series_count == carried_total(@stretches) and @series_count == series_total(@periods)
 
-  // Each period holds just what it's due from the spans that have been added.
+  // Each period holds just what it's due from the stretches that have been added.
   claim every start: Moment {
     every share: Share {
       every measure: Measure {
         if is_start(start, @length) {
           held(@periods, @crossings, start, share, measure)
-            == due(@spans, start, @length, share, measure)
+            == due(@stretches, start, @length, share, measure)
         }
       }
     }
   }
 
   claim every start: Moment {
-    if is_start(start, @length) { @periods.has(start) == has_scrape(@spans, start, @length) }
+    if is_start(start, @length) {
+      @periods.has(start) == has_scrape(@stretches, start, @length)
+    }
   }
 
   claim every start, period in @periods {
@@ -159,7 +167,7 @@ pub type Timeline {
   }
 
 pub fn Timeline.new(length: PeriodLength) -> Timeline {
-  claim result.length == length and result.spans == []
+  claim result.length == length and result.stretches == []
 
   Timeline { length }
 }
@@ -186,32 +194,32 @@ spec fn held(
   }
 }
 
-pub fn Timeline.add(edit self, span: Span) {
+pub fn Timeline.add(edit self, stretch: Stretch) {
   claim @length == old @length
-  claim if succeeds { @spans == old @spans + [span] }
-  claim fails == (old @total + span.requests.total() > Int.max_value())
+  claim if succeeds { @stretches == old @stretches + [stretch] }
+  claim fails == (old @total + stretch.requests.total() > Int.max_value())
 
   // Every later sum is a part of this one, so none of them can overflow.
-  @total = @total.checked_add(span.requests.total()) else fail TooManyRequests {}
+  @total = @total.checked_add(stretch.requests.total()) else fail TooManyRequests {}
 
-  @spans = proof_only(@spans + [span])
+  @stretches = proof_only(@stretches + [stretch])
 
-  reach = Reach { first: span.from.round_down(@length), last: period_of(span.to, @length) }
-  proof rounding_finds_shares(span, reach.last, reach.first, @length)
-  if span.continuity is not :baseline {
+  reach = Reach { first: stretch.from.round_down(@length), last: period_of(stretch.to, @length) }
+  proof rounding_finds_shares(stretch, reach.last, reach.first, @length)
+  if stretch.continuity is not :baseline {
     edit period = @periods.get_or_insert(reach.last, Period { start: reach.last })
-    period.requests.add(span.requests)
-    @series_count += span.requests.total()
-    if span.continuity is :restart { period.restarts += 1 }
-    if span.from >= reach.last and not span.is_cut_short {
-      period.evidence.dated.add(span.requests)
+    period.requests.add(stretch.requests)
+    @series_count += stretch.requests.total()
+    if stretch.continuity is :restart { period.restarts += 1 }
+    if stretch.from >= reach.last and not stretch.is_cut_short {
+      period.evidence.dated.add(stretch.requests)
       return
     }
   }
 
   // A baseline at the history's very start overlaps no period.
-  if reach.first <= reach.last and span.requests.total() > 0 {
-    @crossings.get_or_insert(reach, Histogram {}).add(span.requests)
+  if reach.first <= reach.last and stretch.requests.total() > 0 {
+    @crossings.get_or_insert(reach, Histogram {}).add(stretch.requests)
   }
 }
 
@@ -354,7 +362,9 @@ fn remove_all(edit undated: Histogram, reaches: [Reach], crossings: Map<Reach, H
 
 // Returns the periods in order, each with the requests of the crossings that overlap it.
 pub fn Timeline.finish(take self, max_added: Int = max_unscraped_periods) -> List<Period> {
-  claim if succeeds { are_periods_of(result, (old self).spans, (old self).length) }
+  claim if succeeds {
+    are_periods_of(result, (old self).stretches, (old self).length)
+  }
 
   spec timeline = self
   Timeline { length, periods: scraped, crossings, .. } = take self
@@ -368,15 +378,15 @@ pub fn Timeline.finish(take self, max_added: Int = max_unscraped_periods) -> Lis
   prove sorted.sum(period => measured(period.requests.buckets, :total)) == timeline.series_count
   hand_out(edit periods, crossings)
   proof rows_are_kept(periods, sorted, crossings)
-  prove every at, period in periods { period.has_due(timeline.spans, length) } by {
+  prove every at, period in periods { period.has_due(timeline.stretches, length) } by {
     row_has_due(timeline, sorted[at], period)
   }
 
   prove every start: Moment {
     if is_start(start, length) {
       by_start.has(start)
-        == (has_scrape(timeline.spans, start, length)
-          or due(timeline.spans, start, length, :undated, :total) > 0)
+        == (has_scrape(timeline.stretches, start, length)
+          or due(timeline.stretches, start, length, :undated, :total) > 0)
     }
   } by {
     undated_means_crossing(timeline, start)

@@ -1,4 +1,4 @@
-// Goes through one host's scrapes, and makes the span that ends at each.
+// Goes through one host's scrapes, and makes the stretch that ends at each.
 part of counters
 
 // Returns when the process began, if that was during the history. A scrape at the history's very
@@ -15,13 +15,13 @@ fn Dating.baseline_start(self, scraped: Time) -> Moment {
 
 // A host's first scrape is only a baseline, unless its process is known to have begun during the
 // history.
-fn first_span(scrapes: [Scrape], dating: Dating) -> Span {
+fn first_stretch(scrapes: [Scrape], dating: Dating) -> Stretch {
   require scrapes.size > 0
   claim result.ends_at(scrapes, 0, dating)
 
   first = scrapes[0]
   started = first.start_during(dating.history_start)
-  Span {
+  Stretch {
     from: started else dating.baseline_start(first.time),
     to: first.time,
     requests: to_histogram(first.readings),
@@ -30,12 +30,12 @@ fn first_span(scrapes: [Scrape], dating: Dating) -> Span {
 }
 
 // `gain` is what a Scan found between the two scrapes, so it's none at a restart.
-fn span_between(
+fn stretch_between(
   before: Scrape,
   after: Scrape,
   take gain: Histogram?,
   history_start: Moment,
-) -> Span {
+) -> Stretch {
   proved require if gain is some(requests) {
     is_gain(requests.buckets, before.readings, after.readings)
   }
@@ -53,14 +53,14 @@ fn span_between(
   if take gain is some(requests) {
     is_whole = before.readings.size == requests.buckets.size == after.readings.size
     continuity: Continuity = if is_whole { :unbroken } else { :boundaries_changed }
-    return Span { from: before.time, to: after.time, requests, continuity }
+    return Stretch { from: before.time, to: after.time, requests, continuity }
   }
 
   if after.started is not none and after.started == before.started {
     fail Shrunk.in_one_process(after.time)
   }
 
-  Span {
+  Stretch {
     from: after.started.map(started => max(started, history_start)) else before.time,
     to: after.time,
     requests: to_histogram(after.readings),
@@ -89,8 +89,8 @@ spec fn Walk.is_at(self, scrapes: [Scrape], at: Int, edges: Edges) -> Bool {
         and kept_up_to(scrapes, at, edges) == @from.at))
 }
 
-// Returns the span that ends at this scrape.
-fn Walk.step_to(edit self, scrapes: [Scrape], at: Int, dating: Dating) -> Span {
+// Returns the stretch that ends at this scrape.
+fn Walk.step_to(edit self, scrapes: [Scrape], at: Int, dating: Dating) -> Stretch {
   proved require at < scrapes.size and @is_at(scrapes, at - 1, dating.edges)
   claim if succeeds {
     result.ends_at(scrapes, at, dating) and @is_at(scrapes, at, dating.edges)
@@ -110,29 +110,29 @@ fn Walk.step_to(edit self, scrapes: [Scrape], at: Int, dating: Dating) -> Span {
   proof next_is_kept(scrapes, @from.at, @to, dating.edges)
 
   // A scrape's continuity is with the one just before it, even if that's passed over.
-  step = span_between(scrapes[at - 1], scrapes[at], @scan.advance(scrapes), dating.history_start)
+  step = stretch_between(scrapes[at - 1], scrapes[at], @scan.advance(scrapes), dating.history_start)
   if @from.at + 1 == @to { return step }
   if at < @to {
-    return Span { ..step, from: step.to, requests: Histogram {} }
+    return Stretch { ..step, from: step.to, requests: Histogram {} }
   }
 
   gain = @from.gain_to(scrapes, at)
-  whole = span_between(scrapes[@from.at], scrapes[at], gain, dating.history_start)
-  Span { ..whole, continuity: step.continuity }
+  whole = stretch_between(scrapes[@from.at], scrapes[at], gain, dating.history_start)
+  Stretch { ..whole, continuity: step.continuity }
 }
 
 // Takes one host's scrapes, oldest first.
-pub fn each_span<E>(scrapes: [Scrape], dating: Dating, handle: fn(Span) fails E) {
+pub fn each_stretch<E>(scrapes: [Scrape], dating: Dating, handle: fn(Stretch) fails E) {
   claim if succeeds { damage_hides_nothing(scrapes, scrapes.size) }
 
   if scrapes.is_empty() { return }
-  handle(first_span(scrapes, dating))
+  handle(first_stretch(scrapes, dating))
   var walk = Walk.new(Scan {})
   for at in 1..scrapes.size {
     invariant walk.is_at(scrapes, at - 1, dating.edges) and damage_hides_nothing(scrapes, at)
 
-    span = walk.step_to(scrapes, at, dating)
+    stretch = walk.step_to(scrapes, at, dating)
     check_damage(scrapes, walk.scan)
-    handle(span)
+    handle(stretch)
   }
 }

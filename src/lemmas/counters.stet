@@ -70,7 +70,7 @@ proof fn kept_is_before_damage(scrapes: [Scrape], first: Int, last: Int, at: Int
 }
 
 proof fn passing_over_is_exact(
-  span: Span,
+  stretch: Stretch,
   scrapes: [Scrape],
   dating: Dating,
   first: Int,
@@ -79,55 +79,63 @@ proof fn passing_over_is_exact(
   reading: Reading,
 ) {
   require passes_over(scrapes, first, last, dating.edges) and first < at <= last
-  require span.ends_at(scrapes, at, dating) and scrapes[first].readings.has(reading)
-  claim measured(span.requests.buckets, :fewest_within(reading.up_to))
-    == measured(span.requests.buckets, :most_within(reading.up_to))
+  require stretch.ends_at(scrapes, at, dating) and scrapes[first].readings.has(reading)
+  claim measured(stretch.requests.buckets, :fewest_within(reading.up_to))
+    == measured(stretch.requests.buckets, :most_within(reading.up_to))
 
   kept_is_before_damage(scrapes, first, last, last - 1, dating.edges)
   if not is_passed_over(scrapes, at, dating.edges) {
     prove at == last
     prove not is_passed_over(scrapes, first, dating.edges)
-    prove is_gain(span.requests.buckets, scrapes[first].readings, scrapes[last].readings)
+    prove is_gain(stretch.requests.buckets, scrapes[first].readings, scrapes[last].readings)
     prove has_exactly(
-      span.requests.buckets,
+      stretch.requests.buckets,
       count_at(scrapes[last], reading.up_to) - reading.count,
       reading.up_to,
     )
   }
 }
 
-proof fn span_is_counted(span: Span, scrapes: [Scrape], at: Int, dating: Dating, up_to: Latency) {
-  require span.ends_at(scrapes, at, dating)
+proof fn stretch_is_counted(
+  stretch: Stretch,
+  scrapes: [Scrape],
+  at: Int,
+  dating: Dating,
+  up_to: Latency,
+) {
+  require stretch.ends_at(scrapes, at, dating)
   require up_to == unbounded or scrapes.all(scrape => has_boundary(scrape.readings, up_to))
 
   spec gained =
     carried_by(scrapes, at, dating.edges, up_to) - carried_by(scrapes, at - 1, dating.edges, up_to)
-  claim measured(span.requests.buckets, :fewest_within(up_to)) == gained
-  claim measured(span.requests.buckets, :most_within(up_to)) == gained
+  claim measured(stretch.requests.buckets, :fewest_within(up_to)) == gained
+  claim measured(stretch.requests.buckets, :most_within(up_to)) == gained
 
-  prove has_exactly(span.requests.buckets, gained, up_to)
+  prove has_exactly(stretch.requests.buckets, gained, up_to)
 }
 
-proof fn first_spans_add_up(
-  spans: [Span],
+proof fn first_stretches_add_up(
+  stretches: [Stretch],
   scrapes: [Scrape],
   dating: Dating,
   up_to: Latency,
   last: Int,
 ) {
-  require 0 <= last < scrapes.size and are_spans_of(spans, scrapes, dating)
+  require 0 <= last < scrapes.size and are_stretches_of(stretches, scrapes, dating)
   require up_to == unbounded or scrapes.all(scrape => has_boundary(scrape.readings, up_to))
 
   spec shown = carried_by(scrapes, last, dating.edges, up_to)
-  spec done = spans[..last + 1]
-  claim done.sum(span => measured(span.requests.buckets, :fewest_within(up_to))) == shown
-  claim done.sum(span => measured(span.requests.buckets, :most_within(up_to))) == shown
+  spec done = stretches[..last + 1]
+  claim done.sum(stretch => measured(stretch.requests.buckets, :fewest_within(up_to))) == shown
+  claim done.sum(stretch => measured(stretch.requests.buckets, :most_within(up_to))) == shown
 
   decreases last
 
-  if last > 0 { first_spans_add_up(spans, scrapes, dating, up_to, last - 1) }
+  if last > 0 {
+    first_stretches_add_up(stretches, scrapes, dating, up_to, last - 1)
+  }
 
-  span_is_counted(spans[last], scrapes, last, dating, up_to)
+  stretch_is_counted(stretches[last], scrapes, last, dating, up_to)
 }
 
 proof fn times_rise(scrapes: Scrapes) {
@@ -136,7 +144,7 @@ proof fn times_rise(scrapes: Scrapes) {
   }
 }
 
-// A span that ends by the incident's start has no share in it. Nor has one that follows a scrape
+// A stretch that ends by the incident's start has no share in it. Nor has one that follows a scrape
 // from its end on, unless it reaches back.
 proof fn far_is_apart(index: Index, at: Int, window: Window) {
   require 0 <= at < index.scrapes.size

@@ -11,17 +11,22 @@ proof fn next_start(start: Moment, length: PeriodLength) {
   }
 }
 
-proof fn rounding_finds_shares(span: Span, last: Moment, first: Moment, length: PeriodLength) {
-  require is_start(last, length) and 0 < span.to.micros() - last.micros() <= length.micros()
-  require is_start(first, length) and 0 <= span.from.micros() - first.micros() < length.micros()
+proof fn rounding_finds_shares(
+  stretch: Stretch,
+  last: Moment,
+  first: Moment,
+  length: PeriodLength,
+) {
+  require is_start(last, length) and 0 < stretch.to.micros() - last.micros() <= length.micros()
+  require is_start(first, length) and 0 <= stretch.from.micros() - first.micros() < length.micros()
 
-  spec is_scraped = span.continuity is not :baseline
-  spec is_dated = is_scraped and span.from >= last and not span.is_cut_short
+  spec is_scraped = stretch.continuity is not :baseline
+  spec is_dated = is_scraped and stretch.from >= last and not stretch.is_cut_short
   claim every start: Moment {
     if is_start(start, length) {
-      has_share(start, length, span, :scraped) == (start == last and is_scraped)
-        and has_share(start, length, span, :dated) == (start == last and is_dated)
-        and has_share(start, length, span, :undated) == (not is_dated and first <= start <= last)
+      has_share(start, length, stretch, :scraped) == (start == last and is_scraped)
+        and has_share(start, length, stretch, :dated) == (start == last and is_dated)
+        and has_share(start, length, stretch, :undated) == (not is_dated and first <= start <= last)
     }
   }
 }
@@ -176,12 +181,12 @@ proof fn row_has_due(timeline: Timeline, before: Period, period: Period) {
   require is_start(before.start, timeline.length) and is_handed(period, before, timeline.crossings)
   require identical(before, timeline.periods.get(before.start)
     else Period { start: before.start, is_scraped: false })
-  claim period.has_due(timeline.spans, timeline.length)
+  claim period.has_due(timeline.stretches, timeline.length)
 }
 
 proof fn undated_means_crossing(timeline: Timeline, start: Moment) {
   require is_start(start, timeline.length)
-  claim (due(timeline.spans, start, timeline.length, :undated, :total) > 0)
+  claim (due(timeline.stretches, start, timeline.length, :undated, :total) > 0)
     == timeline.crossings.keys().any(reach => reach.has(start))
 
   prove held(timeline.periods, timeline.crossings, start, :undated, :total)
