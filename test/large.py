@@ -5,10 +5,10 @@ The optional argument is the number of hosts. Each one makes about 1.2 million r
 """
 import csv
 import itertools
-import os
 import random
-import subprocess
 import sys
+
+import program
 
 HOSTS = int(sys.argv[1]) if len(sys.argv) > 1 else 2
 START = 1_672_531_200
@@ -22,8 +22,8 @@ RELEASES = [
 rng = random.Random(1)
 served = {"1": [0] * HOURS, "+Inf": [0] * HOURS}
 options = "- --buckets 0.02,0.05,0.1,0.2,0.4,0.8,1,2,4 --target p99=0.3 --out new"
-program = subprocess.Popen([os.environ["PROGRAM"], *options.split()], stdin=subprocess.PIPE, text=True)
-program.stdin.write("time,host,le,count\n")
+process = program.start(options)
+process.stdin.write("time,host,le,count\n")
 for host in range(HOSTS):
     boundaries = RELEASES[0]
     counts = [0] * len(boundaries)
@@ -37,9 +37,9 @@ for host in range(HOSTS):
             for le, hours in served.items():
                 hours[(scrape - 1) // SCRAPES_PER_HOUR] += added[boundaries.index(le)]
         prefix = f"{START + scrape * 3600 // SCRAPES_PER_HOUR},web-{host}"
-        program.stdin.write("".join(f"{prefix},{le},{count}\n" for le, count in zip(boundaries, counts)))
-program.stdin.close()
-assert program.wait() == 0
+        process.stdin.write("".join(f"{prefix},{le},{count}\n" for le, count in zip(boundaries, counts)))
+ran = program.finish(process)
+assert ran.returncode == 0, ran
 
 carried = {le: [] for le in served}
 with open("new/series.csv") as series:

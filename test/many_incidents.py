@@ -4,8 +4,8 @@ import csv
 import itertools
 import os
 import random
-import shutil
-import subprocess
+
+import program
 
 START = 1_672_531_200
 STEP = 900
@@ -43,19 +43,9 @@ with open("incidents.csv", "w") as incidents:
         rows.sort(key=lambda row: -row[5])
         expected += [[str(cell) for cell in row] for row in rows]
 
-
-def cpu_seconds(out, *more):
-    shutil.rmtree(out, ignore_errors=True)
-    options = f"export.csv --buckets 0.1,0.5,1 --target p99=0.3 --out {out}".split()
-    before = os.times().children_user
-    subprocess.run([os.environ["PROGRAM"], *options, *more], check=True, stdout=subprocess.DEVNULL)
-    return os.times().children_user - before
-
-
-# The runs take turns, and the best of each counts, so that a busy machine doesn't fail the test.
-runs = [(cpu_seconds("plain"), cpu_seconds("new", "--incidents", "incidents.csv")) for _ in range(5)]
-plain, with_incidents = map(min, zip(*runs))
-assert with_incidents <= 2 * plain, runs
+options = "export.csv --buckets 0.1,0.5,1 --target p99=0.3"
+plain, judged = program.best_cpu_seconds(5, plain=options, new=f"{options} --incidents incidents.csv")
+assert judged <= 2 * plain, (plain, judged)
 
 with open("new/incident_hosts.csv") as hosts:
     assert [row[:7] for row in csv.reader(hosts)][1:] == expected

@@ -7,10 +7,9 @@ thousands of different buckets.
 import collections
 import hashlib
 import math
-import os
 import random
-import shutil
-import subprocess
+
+import program
 
 # The files as they were written when every boundary was tried in turn for each percentile.
 EXPECTED = {
@@ -32,20 +31,10 @@ with open("export.csv", "w") as export:
                 export.write(f"{row},{1.02 ** step:.6g},{total}\n")
             export.write(f"{row},+Inf,{total}\n")
 
-
-def cpu_seconds(out, *more):
-    shutil.rmtree(out, ignore_errors=True)
-    options = f"export.csv --buckets 0.3,1 --target p99=0.3 --out {out}".split()
-    before = os.times().children_user
-    subprocess.run([os.environ["PROGRAM"], *options, *more], check=True, stdout=subprocess.DEVNULL)
-    return os.times().children_user - before
-
-
-# The runs take turns, and the best of each counts, so that a busy machine doesn't fail the test.
-runs = [(cpu_seconds("aged", "--baseline-age", "5m"), cpu_seconds("new")) for _ in range(2)]
+options = "export.csv --buckets 0.3,1 --target p99=0.3"
+aged, unlimited = program.best_cpu_seconds(2, aged=f"{options} --baseline-age 5m", new=options)
 for name, digest in EXPECTED.items():
     with open(f"new/{name}", "rb") as saved:
         assert hashlib.sha256(saved.read()).hexdigest() == digest, name
 
-aged, unlimited = map(min, zip(*runs))
-assert unlimited <= 4 * aged, runs
+assert unlimited <= 4 * aged, (aged, unlimited)

@@ -1,7 +1,11 @@
 #!/usr/bin/env python3
-"""Gives $PROGRAM a restart that only shows across many scrapes, which have no start and lack a row."""
+"""Gives $PROGRAM a restart that only shows across many scrapes, which have no start and lack a row.
+
+It's refused, unless the starts on either side say when it was.
+"""
 import os
-import subprocess
+
+import program
 
 SCRAPES = 500_000
 FIRST = 1000
@@ -14,13 +18,7 @@ def run(old_start, new_start):
     rows += [f"{second},a,+Inf,{second},\n" for second in range(FIRST + 1, LAST)]
     rows += [f"{LAST},a,1,10,{new_start}\n", f"{LAST},a,+Inf,{LAST},{new_start}\n"]
     options = "- --buckets 1 --target p99=1 --out new"
-    return subprocess.run(
-        [os.environ["PROGRAM"], *options.split()],
-        input="time,host,le,count,started\n" + "".join(rows),
-        capture_output=True,
-        text=True,
-        timeout=60,
-    )
+    return program.run(options, "time,host,le,count,started\n" + "".join(rows), timeout=60)
 
 
 refused = run("", "")

@@ -1,7 +1,11 @@
 #!/usr/bin/env python3
-"""Gives $PROGRAM one period of many scrapes, each with its own start time and all but two damaged."""
+"""Gives $PROGRAM one period of many scrapes, each with its own start time and all but two damaged.
+
+The damaged scrapes are all passed over, and a return to any of those start times is refused.
+"""
 import os
-import subprocess
+
+import program
 
 SCRAPES = 500_000
 FIRST = 1000
@@ -11,13 +15,7 @@ def run(ending):
     rows = [f"{FIRST},a,1,0,1\n", f"{FIRST + SCRAPES},a,1,{SCRAPES},1.{SCRAPES:06}\n"]
     rows += [f"{FIRST + n},a,+Inf,{n},1.{n:06}\n" for n in range(SCRAPES + 1)]
     options = "- --buckets 1 --target p99=1 --period 1000h --out new"
-    return subprocess.run(
-        [os.environ["PROGRAM"], *options.split()],
-        input="time,host,le,count,started\n" + "".join(rows) + ending,
-        capture_output=True,
-        text=True,
-        timeout=60,
-    )
+    return program.run(options, "time,host,le,count,started\n" + "".join(rows) + ending, timeout=60)
 
 
 refused = run("600000,a,+Inf,0,599999\n600060,a,+Inf,0,1.25\n")

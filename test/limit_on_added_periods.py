@@ -1,7 +1,8 @@
 #!/usr/bin/env python3
 """Leaves many hosts unscraped for the most periods that $PROGRAM allows, and then for one more."""
 import os
-import subprocess
+
+import program
 
 HOSTS = 300
 MOST_ADDED = 1_000_000
@@ -10,12 +11,7 @@ MOST_ADDED = 1_000_000
 def run(end):
     rows = "".join(f"{host},h{host},+Inf,0\n{end},h{host},+Inf,1\n" for host in range(HOSTS))
     options = "- --buckets 1 --target p99=1 --percentiles 99 --period 1s --out new"
-    return subprocess.run(
-        [os.environ["PROGRAM"], *options.split()],
-        input="time,host,le,count\n" + rows,
-        capture_output=True,
-        text=True,
-    )
+    return program.run(options, "time,host,le,count\n" + rows)
 
 
 refused = run(MOST_ADDED + 2)
