@@ -1,12 +1,32 @@
 # rebucket
 
-Carries response-time histograms into a monitoring system with different bucket boundaries, and
-shows which past incidents can still be judged with certainty.
+rebucket is for people who are changing monitoring systems and need to keep their history of
+response times. It carries the old system's histograms into the new system's buckets, and shows
+which past hours and incidents can still be judged with certainty.
+
+## Carrying a history
+
+The old system counts each host's requests in **buckets**, such as those that took at most 0.3
+seconds. That time is the bucket's **boundary**. The counts keep running until the host restarts,
+and a **scrape** is one reading of them. You give rebucket an **export** of the scrapes, as a CSV
+file. These rows of example/export.csv are one scrape, at which web-1 had served 5,925 requests:
+
+    time,host,le,count
+    2025-03-04T09:00:00Z,web-1,0.1,5000
+    2025-03-04T09:00:00Z,web-1,0.3,5900
+    2025-03-04T09:00:00Z,web-1,0.5,5920
+    2025-03-04T09:00:00Z,web-1,1,5925
+    2025-03-04T09:00:00Z,web-1,+Inf,5925
+
+Build the program, and give it the export, the new boundaries, a target and a folder for the result:
 
     stet build
     tmp/main example/export.csv --buckets 0.1,0.2,0.5,1 --target p99=0.3 --out tmp/carried
 
-That target says that 99% of a period's requests should take at most 0.3 seconds. The run prints:
+That **target** says that 99% of the requests in each **period**, which is an hour here, should take
+at most 0.3 seconds. Buckets don't give each request's exact time, so a period gets one of three
+**verdicts**. It's a **breach** if it certainly missed the target, `met` if it certainly didn't, and
+otherwise `uncertain`. The run prints a summary:
 
     Carried 9,500 requests from 2 hosts into 5 periods, across 3 restarts.
     Periods by the target, p99 <= 0.3:
@@ -17,128 +37,129 @@ That target says that 99% of a period's requests should take at most 0.3 seconds
             0 uncertain, as some requests can't be dated to one period
     Requests left out, from before each host's first scrape: 10637
 
-A target's `p` may be left out only if its percentile is above 1, so `0.99=0.3` is refused.
+It saves three files in tmp/carried. series.csv has the counts in the new buckets. The old system
+had no boundary at 0.2, so the count there is an estimate, with bounds:
 
-To lose no breach, make the target's limit one of the new boundaries. The other options are
-`--period` (1h), `--percentiles` (95,99,99.9), `--per-bucket`, `--baseline-age`, `--incidents` and
-`--replace`.
+    period,le,in_bucket,count,count_at_least,count_at_most
+    2025-03-04T09:00:00Z,0.1,1550,1550,1550,1550
+    2025-03-04T09:00:00Z,0.2,222,1772,1550,1994
+    2025-03-04T09:00:00Z,0.5,227,1999,1999,1999
 
-Where scrapes miss the periods' edges, a period has to be several scrapes long for much to be
-certain. The requests between two scrapes on either side of an edge may belong to either period.
+periods.csv has bounds on the slowest percentiles, and the verdicts by the old and the new buckets:
 
-The exit code is 1 for an invalid export, 2 for a bad option, a bad list of incidents or a file that
-can't be read, and 3 if the result can't be saved. With `--replace` it can also be 4, as below.
+    period,requests,undated,restarts,p95_low,p95_high,p99_low,p99_high,p99.9_low,p99.9_high,old_verdict,new_verdict
+    2025-03-04T09:00:00Z,2000,0,0,0.1,0.3,0.1,0.3,0.3,0.5,met,uncertain
+    2025-03-04T10:00:00Z,1500,0,1,0.5,1,1,+Inf,1,+Inf,breach,breach
+    2025-03-04T11:00:00Z,2000,0,0,0.1,0.3,0.3,0.5,0.5,1,breach,uncertain
+
+unprovable.csv has the periods that missed the target, or may have, where the new buckets can't
+prove it:
+
+    period,requests,slow_at_least,slow_at_most,reason
+    2025-03-04T11:00:00Z,2000,100,100,lost_in_new_buckets
+    2025-03-04T12:00:00Z,2000,3,43,old_buckets_too_wide
+
+The breach at 11:00 was lost because 0.3 isn't among the new boundaries. To lose no breach, make the
+target's limit one of them. Before you rely on a verdict, read [the limits](#limits) and
+[what's proved](#whats-proved-and-whats-tested).
+
+These are the other options:
+
+| Option | What it does |
+|-|-|
+| `--period` | It sets the length of a period, from `1s` to 1000 years. The default is `1h`. |
+| `--percentiles` | It lists the percentiles to bound. The default is `95,99,99.9`. |
+| `--per-bucket` | It says that each count in the export is one bucket's own. |
+| `--baseline-age` | It limits how old [a host's first counts](#a-hosts-first-scrape) can be. |
+| `--incidents` | It names a list of [incidents](#incidents) to judge. |
+| `--replace` | It lets the result [take an earlier one's place](#running-again-into-the-same-folder). |
 
 ## The export
 
-Give one or more CSV files, or `-` for standard input. Rows may come in any order. They're held in
-memory: three years of 30 hosts, in 35 million rows, took 8 seconds and 1.1 GB. Each row
-takes longer as the boundaries multiply: with 1,000 of them, two or three times as long. It's slower
-still if hundreds of scrapes in one period each lose one more row than the last, around a restart.
-
-Sparse histograms, which list only the buckets that have had a request, need more memory if hosts are
-often replaced and give no `started`. A year of five hosts that were replaced daily, in 6.7 million
-rows, took 5 seconds and 1.2 GB. With `--baseline-age` it took 3 seconds and 260 MB.
+Give one or more CSV files, or `-` for standard input. Rows may come in any order.
 
 | Column | Holds |
 |-|-|
-| `time` | when the counters were scraped, in RFC 3339 or Unix seconds, from 1970 to 9999 |
+| `time` | when the counters were scraped, in RFC 3339 or Unix seconds |
 | `host` | any name for one set of counters |
 | `le` | the bucket's upper boundary in seconds. Every scrape needs a `+Inf` row |
 | `count` | the running count of requests that took at most `le`, as in Prometheus. With `--per-bucket`, that of this bucket alone |
 | `started` | optional: when the process began, which shows restarts that the counts hide |
 
-An export may have at most 2^63 - 1 requests, with its baselines. A Unix time in nanoseconds can be
-rounded up to the next microsecond.
-
-These names match whatever their case or the spaces around them. A file in which two columns match
-the same one is refused. Other columns are ignored, and may share a name. The summary lists them, so
-look there for a misnamed `started`, or a label that tells two sets of counters apart:
+These names match whatever their case or the spaces around them. Other columns are ignored, and may
+share a name. The summary lists them, so look there for a misnamed `started`, or a label that tells
+two sets of counters apart:
 
     Columns ignored in the export: note, start_time
 
+A restart shows as a bucket that has shrunk, a new `started`, or a boundary that has moved, as in a
+new release. NOTES.md has the exact rule. Give `started` if you can, since the other signs can be
+missed or mistaken.
+
 `started` may be blank. If the starts on either side of some blanks show a restart, and no step from
 one of those scrapes to the next does, each blank that was scraped later than the new start is taken
-to have given it. This can be wrong if the old process was still being scraped.
+to have given it.
 
 ## The result
 
-`--out` names a new or empty folder, or with `--replace` an earlier result. It gets three files, and
-two more with `--incidents`. `period` is a period's start, in UTC.
+`--out` names a new or empty folder, or with `--replace` an earlier result. In each file, `period`
+is a period's start, in UTC.
+
+The export only shows that a request was served in a **stretch**, which is the time from one scrape
+of a host, or from its start, to the next scrape. If the stretch lies within one period, its
+requests are **dated** to that period. If it crosses an **edge**, which is a period's start or end,
+they're **undated** in every period that it overlaps. So where scrapes miss the edges, a period has
+to be several scrapes long for much to be certain.
 
 **series.csv** has the new buckets, for all hosts together. It counts each request once, in the
 period in which it was first scraped. `in_bucket` is a bucket's own count, and `count` includes
-those below. Where a new boundary cuts an old bucket, these are estimates, and the true count is
-from `count_at_least` to `count_at_most`. Those bounds are about the requests that are counted
-there, some of which may have been served in an earlier period.
-
-Scrapes that have lost rows are **passed over** if they lie between two that have the same
-boundaries, and have only some of those. The stretch between the two has to be within one period,
-with no sign of a restart. The files are then as if the damaged scrapes weren't there, though the
-summary counts them. Any other lost row widens the old buckets of the requests on both sides of it,
-so even a shared boundary then has only bounds.
-
-If a bucket has fewer requests at the later of those two scrapes, and no restart is found between
-them, the export can't say when the host restarted. The run then exits with 1 and saves nothing,
-wherever the periods' edges are. Remove the scrapes between the two times that the message gives. If
-those two have the same `started`, the export is then refused for that.
+those below. Where a new boundary cuts an old bucket, these are estimates that spread its requests
+evenly, and the true count is from `count_at_least` to `count_at_most`. Those bounds are about the
+requests that are counted there, some of which may have been served in an earlier period.
 
 **periods.csv** has each period's `requests`, as the series counts them, and its `restarts`. The
 rest is about the requests that were really served in it:
-- bounds such as `p99_low` and `p99_high`, from the old buckets. The percentile is above the first
-  (unless that's 0), and at most the second.
-- `old_verdict`, which is `breach` if every placement of requests within the old buckets misses the
-  target, `met` if none does, and otherwise `uncertain`.
-- `new_verdict`, which is what can still be said from the bounds at the new boundaries alone.
-- `undated`, the requests that may or may not belong here, because the stretch from their host's
-  previous scrape (or its start) to the one that counted them crosses an edge of the period. The
-  verdicts and bounds allow for any number of them to belong.
+- `undated` counts the requests that may or may not belong here. The verdicts and bounds allow for
+  any number of them to belong.
+- Bounds such as `p99_low` and `p99_high` come from the old buckets. The percentile is above the
+  first (unless that's 0), and at most the second.
+- `old_verdict` considers every **placement**, which is a way to give each request a response time
+  within its old bucket. It's `breach` if they all miss the target, `met` if none does, and
+  otherwise `uncertain`.
+- `new_verdict` is what can still be said from the bounds at the new boundaries alone.
+
+A period that has undated requests gets a row even if no host was scraped in it. Its `requests` is
+then 0, and it has no rows in series.csv.
+
+In **unprovable.csv**, `slow_at_least` counts the dated requests that were certainly too slow, and
+`slow_at_most` the dated and undated ones that may have been, so it can be more than `requests`. The
+`reason` is `lost_in_new_buckets`, `old_buckets_too_wide` or `scrape_gap`.
+
+### A host's first scrape
 
 A host's first scrape is a **baseline**, unless `started` shows that it began during the history.
 Those requests are left out of the series, as nothing says how old they are. They're undated in
 every period from the history's start to that scrape. So a host that joins late with a large count
 can make all the earlier periods uncertain. Give its `started`, or limit its age.
 
-Use **`--baseline-age`** if you know how soon each new host was scraped, as when hosts are replaced
-often and the export has no `started`. It takes a time as `--period` does, from `1s` to 1000 years.
-With `--baseline-age 5m`, every baseline's requests are taken as served less than five minutes
-before its scrape, whatever `started` says. They're undated in just the periods that those minutes
-overlap, and still aren't in the series. Too short an age can make a verdict false. It applies to
-every baseline, even that of a host which had been running for weeks when its scrapes began.
+Use `--baseline-age` if you know how soon each new host was scraped, as when hosts are replaced
+often and the export has no `started`. It takes a time as `--period` does. With `--baseline-age 5m`,
+every baseline's requests are taken as served less than five minutes before its scrape, whatever
+`started` says. They're undated in just the periods that those minutes overlap, and still aren't in
+the series.
 
-A period that has undated requests gets a row even if no host was scraped in it. Its `requests` is
-then 0, and it has no rows in series.csv. If that would add more than 1,000,000 rows, the run exits
-with 1 and saves nothing, so check the export's times or choose a longer `--period`.
+### Scrapes that have lost rows
 
-**unprovable.csv** lists the periods that missed the target, or may have, where the new buckets
-can't prove it. `slow_at_least` counts the dated requests that were certainly too slow, and
-`slow_at_most` the dated and undated ones that may have been, so it can be more than `requests`. The
-`reason` is `lost_in_new_buckets`, `old_buckets_too_wide` or `scrape_gap`.
-
-## Running again into the same folder
-
-With **`--replace`**, `--out` may also name the folder of an earlier result, whatever its export and
-options were. The new result takes its place, and is just what a new folder would have got. So if
-only the earlier run had `--incidents`, the two incident files are gone. A script can always give
-the option, as it changes nothing if the folder is empty or isn't there.
-
-    tmp/main example/export.csv --buckets 0.1,0.3,1 --target p99=0.3 --out tmp/carried --replace
-
-The folder has to hold one whole result and nothing else, which is judged by the files' names and
-headers. If you've added a file, removed one or changed a header, the run exits with 3 and names the
-file. It also does so if `--incidents` is that folder's own incidents.csv, so copy that elsewhere
-first. **Edits below a header aren't noticed, and are lost.** Nor is a file noticed if it's put there
-at the very end of a run, while the new result is being synced to the disk.
-
-A run that exits with 1, 2 or 3 leaves the earlier result as it was. Exit code 4 means that the disk
-failed partway through the replacement, so run the command again. After that or a crash, the folder
-has one whole result or the other. But on a disk that can't swap two folders, such as NFS, it may be
-missing until the next run that saves there.
+A scrape that has lost rows is **damaged**. Damaged scrapes are **passed over** if they lie between
+two that have the same boundaries, and have only some of those. The stretch between the two has to
+be within one period, with no sign of a restart. The files are then as if the damaged scrapes
+weren't there, though the summary counts them. Any other lost row widens the old buckets of the
+requests on both sides of it, so even a boundary that both systems share then has only bounds.
 
 ## Incidents
 
 A short incident can miss the target in an hour that meets it. `--incidents` judges each one between
-its own start and end, and shows which hosts were slow.
+its own start and end, and shows which hosts were slow. It adds two files to the result.
 
     tmp/main example/export.csv --buckets 0.1,0.2,0.5,1 --target p99=0.3 --incidents example/incidents.csv --out tmp/judged
 
@@ -177,12 +198,34 @@ counts and bounds are then blank, and it has no hosts.
 **incident_hosts.csv** judges each host that has dated or undated requests in an incident, by
 itself. The greatest `slow_at_least` comes first, and ties go by host in byte order.
 
-A thousand incidents of an hour or two usually add a quarter or less to the time that a year's export
-takes. But a baseline with no limit on its age gives its host a row in every earlier incident. With
-ten hosts replaced daily and no `started`, that made 1.8 million rows, and took seven times as long.
-`--baseline-age` avoids that.
+## Running again into the same folder
 
-## When a verdict can be false
+With `--replace`, `--out` may also name the folder of an earlier result, whatever its export and
+options were. The new result takes its place, and is just what a new folder would have got. So if
+only the earlier run had `--incidents`, the two incident files are gone. A script can always give
+the option, as it changes nothing if the folder is empty or isn't there.
+
+    tmp/main example/export.csv --buckets 0.1,0.3,1 --target p99=0.3 --out tmp/carried --replace
+
+The folder has to hold one whole result and nothing else, which is judged by the files' names and
+headers. If you've added a file, removed one or changed a header, the run is refused, and names the
+file. **Edits below a header aren't noticed, and are lost.**
+
+## Exit codes
+
+| Code | What it means |
+|-|-|
+| 1 | The export is invalid. |
+| 2 | An option or the list of incidents is bad, or a file can't be read. |
+| 3 | The result can't be saved. |
+| 4 | The disk failed partway through a replacement, so run the command again. |
+| 101 | The program crashed, or couldn't write the summary. In the second case, the result has been saved. |
+
+A run that exits with 1, 2 or 3 saves nothing, and leaves any earlier result as it was.
+
+## Limits
+
+### When a verdict can be false
 
 Verdicts and bounds are about the requests that the export records. They can be false of what your
 users saw in these ways:
@@ -204,6 +247,9 @@ users saw in these ways:
 - **A scrape that's slightly off can pass for a restart.** If a bucket seems to have lost even one
   request, the host's running total is counted again. With an unchanged `started`, the export is
   refused instead.
+- **Other small faults can pass for a restart too.** They are an export that's cut off in its last
+  number, a boundary that's spelled with fewer digits, and a `started` that wobbles up to the last
+  scrape.
 - **Two processes can share a name.** Without `started`, a new one's requests are taken to come
   after the old one's last scrape, though it may have been serving already. Give each its own
   `host`.
@@ -213,31 +259,72 @@ users saw in these ways:
   after the old one, if the old one hadn't been scraped before, or if `started` is blank where it
   would have shown that. The old process's running total may then be counted again.
 - **`--baseline-age` can be too short.** A baseline's older requests are then missing from the
-  periods that served them, so a breach can be called `met` or the reverse.
+  periods that served them, so a breach can be called `met` or the reverse. The age applies to every
+  baseline, even that of a host which had been running for weeks when its scrapes began.
+- **`--per-bucket` on cumulative counts isn't noticed.** Requests are then counted more than once.
+- **A period that the export barely covers** is judged on the requests that it has.
 - **Requests between a host's last scrape and a restart** are in no export.
 
-So give `started` if you can. NOTES.md says how restarts are found.
+### What's refused
+
+- A target's `p` may be left out only if its percentile is above 1, so `0.99=0.3` is refused.
+- Times have to be from 1970 to 9999, and an export may have at most 2^63 - 1 requests, with its
+  baselines.
+- A file is refused if two of its columns match the same name that's used.
+- An export is refused if a bucket shrinks from one scrape to the next while `started` is the same.
+- An export is refused if a bucket shrinks between two scrapes with the same boundaries, those in
+  between have only some of them, and no restart is found there. It then can't say when the host
+  restarted, wherever the periods' edges are. Remove the scrapes between the two times that the
+  message gives. With the same `started` on both sides, the export is then refused for that.
+- An export is refused if more than 1,000,000 periods have undated requests but no scrape. Check its
+  times, or choose a longer `--period`.
+
+### Names, times and folders
+
+- A no-break space isn't trimmed from a host's or an incident's name, so it makes a different name.
+- A Unix time in nanoseconds can be rounded up to the next microsecond.
+- `--out .` is refused. A folder that's shared with a group may lose that, or be refused.
+- `--replace` is refused if `--incidents` is that folder's own incidents.csv, so copy that elsewhere
+  first. It doesn't notice a file that's put in the folder at the very end of a run, while the new
+  result is being synced to the disk.
+- After exit code 4 or a crash, the folder has one whole result or the other. But on a disk that
+  can't swap two folders, such as NFS, it may be missing until the next run that saves there.
+
+### Time and memory
+
+The export's rows are held in memory. Three years of 30 hosts, in 35 million rows, took 8 seconds
+and 1.1 GB. Each row takes longer as the boundaries multiply: with 1,000 of them, two or three times
+as long. It's slower still if hundreds of scrapes in one period each lose one more row than the
+last, around a restart.
+
+Sparse histograms, which list only the buckets that have had a request, need more memory if hosts
+are often replaced and give no `started`. A year of five hosts that were replaced daily, in 6.7
+million rows, took 5 seconds and 1.2 GB. With `--baseline-age` it took 3 seconds and 260 MB.
+
+A thousand incidents of an hour or two usually add a quarter or less to the time that a year's export
+takes. But a baseline with no limit on its age gives its host a row in every earlier incident. With
+ten hosts replaced daily and no `started`, that made 1.8 million rows, and took seven times as long.
+`--baseline-age` avoids that.
 
 ## What's proved, and what's tested
 
 The proofs begin with each host's scrapes, once they've been read, and end with the numbers that go
-into the files. They're about runs that aren't refused and don't crash. They show that the rules in
-NOTES.md are followed, so a verdict can still be false in the ways above.
+into the files. They're about runs that aren't refused and don't crash. They show that the rules here
+and in NOTES.md are followed, so a verdict can still be false in the ways above.
 
-A **stretch** is the time from one scrape of a host, or from its start, to the next scrape. A
-**placement** gives each of its requests a response time within that request's old bucket. If a row
-is lost and the scrape isn't passed over, those buckets are wider. What's said below of bounds and of
-`uncertain` is about those wider buckets, and the export as a whole may show more.
+If a row is lost and the scrape isn't passed over, the old buckets are wider. What's said below of
+bounds and of `uncertain` is about those wider buckets, and the export as a whole may show more.
 
-Proved, of the scrapes:
+These things are proved of the scrapes:
 - No host's `started` returns to an earlier value after being more than 60 seconds later. The check
   for that refuses nothing else.
 - If the starts on either side of some blanks show a restart, one is found between them. Only such
   blanks are filled in, with the new start, and only if they were scraped later than it. That they
   stay blank where a step shows the restart, and are otherwise all filled in, is only tested.
 
-Proved, from scrapes to stretches:
-- A scrape is passed over just when the rule in NOTES.md says so, and then adds no requests.
+These are proved of the step from scrapes to stretches:
+- A scrape is passed over just when the rule here and in NOTES.md says so, and then adds no
+  requests.
 - Each other scrape ends one stretch. It begins at the last scrape that wasn't passed over, or at
   `started` if a restart or a new host gives one. A baseline's stretch begins `--baseline-age` before
   its scrape, or at the history's start without that option. None begins before the history.
@@ -252,7 +339,7 @@ Proved, from scrapes to stretches:
 - A stretch between two scrapes with the same `started` has just the requests that the total gained.
 - The number of requests that are reported as left out is the sum of the baselines.
 
-Proved, from stretches to periods:
+These are proved of the step from stretches to periods:
 - The series has each stretch's requests once, in the period in which they were first scraped, and
   has no baseline's.
 - They're dated to a period if the whole stretch lies within it, unless they're a baseline's or may
@@ -261,7 +348,7 @@ Proved, from stretches to periods:
 - There's one row for each period that has undated requests, or a scrape that isn't a baseline. They
   are in order, and there are no other rows.
 
-Proved, for a period:
+These are proved for a period:
 - Redistributing it keeps exactly its number of requests, and no new bucket is negative.
 - At a boundary that cuts no old bucket with requests in it, the count is exact. At any other, the
   true count and the estimate are both within the bounds.
@@ -275,7 +362,7 @@ Proved, for a period:
 - If any placement misses the target, the period is a `breach` in the new buckets or is marked as
   unprovable. No other period is marked, and only a certain breach is `lost_in_new_buckets`.
 
-Proved, for an incident:
+These are proved for an incident:
 - It's `outside_export` just when it begins before the first scrape or ends after the last.
   Otherwise it's `no_requests` just when no host has dated or undated requests in it.
 - Each host's stretches are as above, with the incident's edges deciding which scrapes are passed
@@ -291,10 +378,10 @@ A run is also proved to save nothing until it has accepted the export, and to wr
 through the library call that saves a whole folder. Without `--replace`, it never lets that call
 replace a folder that has anything in it.
 
-Checked on every run, and not proved: that the reader gives each host's scrapes in order, with times
-from 1970 to 9999, counts that never fall as `le` rises, and no start that's after its scrape.
+It's checked on every run, and not proved, that the reader gives each host's scrapes in order, with
+times from 1970 to 9999, counts that never fall as `le` rises, and no start that's after its scrape.
 
-Only tested:
+The rest is only tested:
 - Reading the export, the list of incidents and the options, which includes adding up `--per-bucket`
   counts and seeing that one has fallen. Also writing the numbers into the files and the summary,
   the order of an incident's hosts, the `restarts` columns, and which of the two reasons an
