@@ -309,8 +309,8 @@ ten hosts replaced daily and no `started`, that made 1.8 million rows, and took 
 ## What's proved, and what's tested
 
 The proofs begin with each host's scrapes, once they've been read, and end with the numbers that go
-into the files. They're about runs that aren't refused and don't crash. They show that the rules here
-and in NOTES.md are followed, so a verdict can still be false in the ways above.
+into the files. They're about runs that aren't refused and don't crash. They show that the rules
+here and in NOTES.md are followed, so a verdict can still be false in the ways above.
 
 If a row is lost and the scrape isn't passed over, the old buckets are wider. What's said below of
 bounds and of `uncertain` is about those wider buckets, and the export as a whole may show more.

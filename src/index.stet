@@ -133,13 +133,7 @@ pub fn Index.stretches_for(self, window: Window) -> List<Stretch> {
 
   dating = Dating { ..@dating, edges: :incident(window) }
   proof times_rise(@scrapes)
-  if window.end < @earliest or @scrapes[@scrapes.size - 1].time <= window.start {
-    prove every at in 0..@scrapes.size { is_apart(@scrapes, at, dating, window) } by {
-      far_is_apart(self, at, window)
-    }
-
-    return []
-  }
+  if window.end < @earliest or @scrapes[@scrapes.size - 1].time <= window.start { return [] }
 
   // These are the first scrape after the incident's start, and the first from its end on.
   first = @scrapes.partition_point(scrape => scrape.time <= window.start)

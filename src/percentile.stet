@@ -146,10 +146,10 @@ fn Outline.first_met(self, percent: Percent, pace: Pace) -> Int {
 
   var low = 0, high = @boundaries.size
   while low < high {
-    invariant 0 <= low <= high <= @boundaries.size
-
-    // The boundary before `low` is missed, and the one at `high` is met.
+    // The boundary before `low` is missed.
     invariant low == 0 or not is_met(@evidence, percent, @boundaries[low - 1], pace)
+
+    // The one at `high` is met.
     invariant high == @boundaries.size or is_met(@evidence, percent, @boundaries[high], pace)
 
     middle = (low + high) / 2
